@@ -1,0 +1,40 @@
+// A pair is one run of each build, made back to back. It's the only thing that can be excluded, so
+// no run is ever dropped without its partner.
+import json { Json }
+import unicode
+
+// How long one run took, in its trial's unit.
+pub type Timing = F64 where 0.000001 <= it <= 1_000_000_000.0
+
+pub type Reason = Text where not unicode.trim(it).is_empty(), "Give a reason."
+
+pub type Order = old_first | new_first
+
+pub data Timings { old_time: Timing, new_time: Timing }
+
+// `after_pair` is how many pairs had been run when this one was excluded. A pair that has `failed`
+// was never finished, so it may lack either timing.
+pub type Outcome =
+  | counted(Timings)
+  | excluded(timings: Timings, reason: Reason, after_pair: Int)
+  | failed(old_time: Timing?, new_time: Timing?, reason: Reason)
+
+pub data Pair is Json { order: Order, outcome: Outcome, recorded_at: Moment }
+
+// Logarithms make "twice as slow" and "twice as fast" the same distance from no change.
+pub fn Timings.log_ratio(self) -> F64 { (@new_time / @old_time).ln() }
+
+pub fn Pair.is_counted(self) -> Bool { @outcome is :counted(_) }
+
+pub fn Pair.counted_timings(self) -> Timings? {
+  :counted(timings) = @outcome else return none
+  timings
+}
+
+// Both timings, whether or not they count.
+pub fn Pair.timings(self) -> Timings? {
+  match @outcome {
+    :counted(timings) | :excluded(timings, _, _) => timings
+    :failed(_, _, _) => none
+  }
+}

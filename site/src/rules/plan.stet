@@ -1,0 +1,35 @@
+// What is decided before the first timing.
+import json { Json }
+
+// Five pairs are the fewest from which the test can decide at every confidence.
+pub const min_runs = 10
+pub const max_runs = 400
+
+pub type Percent = Decimal(2)
+pub type Threshold = Percent where 0.01 <= it <= 100.0, "Give a percentage from 0.01 to 100."
+pub type Runs = Int where min_runs <= it <= max_runs, "Give a whole number from 10 to 400."
+
+// `risk` is the chance that the interval ever misses the true slowdown, over a whole trial.
+pub table Confidence | label: Str | risk: F64 {
+  ninety             | "90%"      | 0.10
+  ninety_five        | "95%"      | 0.05
+  ninety_nine        | "99%"      | 0.01
+}
+
+pub table Unit | symbol: Str | label: Str     | power_of_ten: Int {
+  milliseconds | "ms"        | "Milliseconds" | -3
+  seconds      | "s"         | "Seconds"      | 0
+}
+
+pub data Plan is Json {
+  title: Text,
+  threshold: Threshold,  // The smallest slowdown that matters.
+  runs: Runs,
+  confidence: Confidence,
+  unit: Unit,
+}
+
+// How many pairs the budget pays for. An odd run has no partner, so it's never asked for.
+pub fn Plan.max_pairs(self) -> Int { @runs / 2 }
+
+pub fn Plan.threshold_percent(self) -> F64 { F64(@threshold.units) / 100.0 }
