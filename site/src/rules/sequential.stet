@@ -1,0 +1,81 @@
+// The sequential test. An ordinary confidence interval is valid for one look, and is wrong far too
+// often for someone who looks after every pair. This is a confidence sequence: the chance that it
+// ever misses the true slowdown, over any number of looks, is at most the chosen risk.
+//
+// It's the scale-invariant t-test of Wang and Ramdas, "Anytime-valid t-tests and confidence
+// sequences for Gaussian means with unknown variance" (2023), applied to each pair's log ratio.
+import ./pair { Timings }
+import ./plan { Confidence }
+import ./summary { Summary }
+
+pub const min_pairs = 4
+
+// The paper's c². Any value is valid, and this one suits trials of five to fifty pairs.
+const prior_precision = 0.25
+
+// The slowdowns that the timings haven't ruled out, in percent.
+pub data Interval { low: F64, high: F64 }
+
+pub type Finding = real | negligible
+
+// Returns none while the interval still touches the threshold.
+pub fn Interval.finding(self, threshold: F64) -> Finding? {
+  if @low > threshold { :real } else if @high < threshold { :negligible } else { none }
+}
+
+pub fn percent_of_log(log_ratio: F64) -> F64 { 100.0 * log_ratio.expm1() }
+
+pub fn log_of_percent(percent: F64) -> F64 { (percent / 100.0).log1p() }
+
+// The best estimate of the slowdown in percent, from the geometric mean of the pairs' ratios.
+pub fn estimate(pairs: [Timings]) -> F64? {
+  if pairs.is_empty() { return none }
+  percent_of_log(log_ratios(pairs).mean)
+}
+
+// Returns none until there are enough pairs to rule anything out.
+pub fn interval(pairs: [Timings], confidence: Confidence) -> Interval? {
+  claim if pairs.size < min_pairs { result is none }
+
+  spreads = try margin_in_spreads(pairs.size, confidence)
+  ratios = log_ratios(pairs)
+  around(ratios.mean, spreads * ratios.spread() + rounding_margin(pairs, ratios.spread()))
+}
+
+// Both arguments are log ratios.
+pub fn around(mean: F64, margin: F64) -> Interval {
+  Interval { low: percent_of_log(mean - margin), high: percent_of_log(mean + margin) }
+}
+
+// How far the interval reaches on each side of the mean, as a multiple of the ratios' spread.
+pub fn margin_in_spreads(pair_count: Int, confidence: Confidence) -> F64? {
+  if pair_count < min_pairs { return none }
+  precision = F64(pair_count) + prior_precision
+  root = (confidence.risk.powi(2) * prior_precision / precision).pow(1.0 / F64(pair_count))
+  room = root * precision - prior_precision
+  if room <= 0.0 { return none }
+  (precision * (1.0 - root) / room).sqrt()
+}
+
+fn log_ratios(pairs: [Timings]) -> Summary { Summary.of(pairs.map(it => it.log_ratio())) }
+
+// A coarse clock can read 12 s on every run of both builds, which looks like perfect evidence and
+// hides a slowdown of 8%. Noise averages rounding away, so the interval is widened only by as much
+// of the last digit as the noise doesn't cover.
+fn rounding_margin(pairs: [Timings], spread: F64) -> F64 {
+  var finest_digit = 1.0, shortest = F64.infinity()
+  for pair in pairs {
+    for timing in [pair.old_time, pair.new_time] {
+      finest_digit = min(finest_digit, last_digit(timing))
+      shortest = min(shortest, timing)
+    }
+  }
+
+  max(0.0, finest_digit / shortest - 2.0 * spread)
+}
+
+// What the last digit that isn't zero is worth, such as 0.01 for 12.25.
+fn last_digit(timing: F64) -> F64 {
+  (_, exponent) = timing.decimal_digits() else panic("a timing is finite")
+  F64.from_decimal(1, exponent)
+}
