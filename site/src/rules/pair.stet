@@ -38,3 +38,5 @@ pub fn Pair.timings(self) -> Timings? {
     :failed(_, _, _) => none
   }
 }
+
+pub fn counted(pairs: [Pair]) -> List<Timings> { pairs.filter_map(it => it.counted_timings()) }

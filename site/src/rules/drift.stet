@@ -1,0 +1,70 @@
+// Notices when the machine's speed changes during a trial. It watches each pair's level, which is
+// the two timings taken together, so a steady difference between the builds never looks like drift.
+import json { Json }
+import ./pair { Pair, Timings }
+import ./sequential
+import ./summary { Summary }
+
+// In standard errors. About one steady trial of 20 pairs in twenty gets a needless question.
+const min_score = 4.0
+const min_shift = 0.02
+const min_steady_pairs = 3
+
+// One slow pair at the start is a cold cache, but one at the end is more likely a hiccup.
+pub table Cause | min_slow_pairs: Int | reason: Str {
+  warm_up       | 1                   | "The machine was warming up"
+  heat          | 2                   | "The machine was hot"
+}
+
+// The slow pairs are those at `from..until` that counted, and they took `percent` longer than the
+// rest.
+pub data Drift is Json { cause: Cause, from: Size, until: Size, percent: F64 }
+
+// The position of the first pair after the machine's speed changed.
+pub fn Drift.turning_point(self) -> Size {
+  match @cause {
+    :warm_up => @until
+    :heat => @from
+  }
+}
+
+// Tries each way to cut the pairs from `since` on into earlier and later, and returns the clearest
+// change.
+pub fn find(pairs: [Pair], since: Size) -> Drift? {
+  var clearest: Drift? = none, best_score = min_score
+  for cut in since + 1..pairs.size {
+    (earlier, later) = (pair.counted(pairs[since..cut]), pair.counted(pairs[cut..]))
+    if compare(earlier, later, :warm_up) is some(gap) and gap.score > best_score {
+      clearest = Drift { cause: :warm_up, from: since, until: cut, percent: gap.percent }
+      best_score = gap.score
+    }
+
+    if compare(later, earlier, :heat) is some(gap) and gap.score > best_score {
+      clearest = Drift { cause: :heat, from: cut, until: pairs.size, percent: gap.percent }
+      best_score = gap.score
+    }
+  }
+
+  clearest
+}
+
+data Gap { percent: F64, score: F64 }
+
+fn compare(slow: [Timings], steady: [Timings], cause: Cause) -> Gap? {
+  if slow.size < cause.min_slow_pairs or steady.size < min_steady_pairs { return none }
+  (slow_levels, steady_levels) = (Summary.of(slow.map(level)), Summary.of(steady.map(level)))
+  shift = slow_levels.mean - steady_levels.mean
+  if shift < min_shift { return none }
+
+  // A few levels can agree by luck, so the ratios give a second opinion of the noise.
+  level_deviations = slow_levels.squared_deviations + steady_levels.squared_deviations
+  ratio_deviations = Summary.of(steady.map(it => it.log_ratio() / 2.0)).squared_deviations
+  variance = max(
+    level_deviations / F64(slow.size + steady.size - 2),
+    ratio_deviations / F64(steady.size - 1),
+  )
+  standard_error = (variance / F64(slow.size) + variance / F64(steady.size)).sqrt()
+  Gap { percent: sequential.percent_of_log(shift), score: shift / standard_error }
+}
+
+fn level(timings: Timings) -> F64 { (timings.old_time * timings.new_time).ln() / 2.0 }
