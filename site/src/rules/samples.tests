@@ -1,0 +1,41 @@
+// Plans and timings that several files' tests share. Their intervals were worked out by a separate
+// program, which solved the paper's inequality by bisection.
+import ./pair { Timings }
+import ./plan { Plan, Runs }
+import ./trial { Trial }
+
+// +9.45%, from +4.24% to +14.92%.
+pub const slower: List<(F64, F64)> = [
+  (1000.0, 1100.0), (1020.0, 1090.0), (990.0, 1105.0), (1010.0, 1085.0), (1005.0, 1120.0),
+]
+
+// +0.10%, from -1.03% to +1.25%.
+pub const unchanged: List<(F64, F64)> = [
+  (1000.0, 1003.0), (1004.0, 1001.0), (998.0, 1002.0), (1001.0, 1001.0),
+]
+
+// -0.16%, from -11.20% to +12.26%.
+pub const noisy: List<(F64, F64)> = [
+  (1000.0, 1050.0), (1040.0, 980.0), (970.0, 1010.0), (1030.0, 985.0), (995.0, 1002.0),
+]
+
+// The first pair took 30% longer than the rest.
+pub const cold_start: List<(F64, F64)> = [
+  (1350.0, 1270.0), (1000.0, 1020.0), (1010.0, 990.0), (995.0, 1025.0),
+]
+
+pub fn plan_of(runs: Runs) -> Plan {
+  Plan { title: "Lazy fonts", threshold: 2.0, runs, confidence: :ninety_five, unit: :milliseconds }
+}
+
+pub fn record_all(edit trial: Trial, pairs: [(F64, F64)]) {
+  for (old_time, new_time) in pairs {
+    trial.record(trial.pairs.size, :counted(Timings { old_time, new_time }), Clock.now())
+  }
+}
+
+pub fn trial_of(pairs: [(F64, F64)], runs: Runs = 40) -> Trial {
+  var made = Trial(plan_of(runs), 1, Clock.now())
+  record_all(edit made, pairs)
+  made
+}

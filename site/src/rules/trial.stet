@@ -1,0 +1,153 @@
+// A trial is a plan and all that has happened since. Other files can read it, but can change it
+// only by the methods here, and every one of those has to keep the claims below the type.
+import json { Json }
+import random
+import ./balance
+import ./drift { Drift }
+import ./pair { Order, Outcome, Pair, Reason }
+import ./plan { Plan }
+import ./sequential { Interval }
+
+// What she said when the page asked about a drift.
+pub data Answer { drift: Drift, is_excluded: Bool, after_pair: Int }
+
+pub type Verdict = real | negligible | unresolved
+
+pub type Status = running | asking(Drift) | ended(Verdict)
+
+// The trial has moved on, so the step no longer applies. A second tab can cause this.
+pub data Refused {}
+
+pub type Trial {
+  pub readonly plan: Plan,
+  pub readonly started_at: Moment,
+  pub readonly seed: u32,
+  pub readonly pairs: List<Pair>,
+  pub readonly answers: List<Answer>,
+  pub readonly stop_reason: Reason?,
+}
+  claim 2 * @pairs.size <= @plan.runs
+  claim every method { identical(@plan, old @plan) }
+  claim every method { keeps_evidence(old @pairs, @pairs) }
+  // A verdict is final, so nobody can go on adding or excluding pairs to get another.
+  claim every method {
+    if (old self).has_ended() { identical(self, old self) }
+  }
+
+pub Trial is Json
+
+// Every pair is still there with both its timings, and all that can have happened to one is that it
+// was excluded.
+spec fn keeps_evidence(was: [Pair], now: [Pair]) -> Bool {
+  was.size <= now.size and every at in 0..was.size {
+    identical(now[at], was[at]) or is_exclusion(was[at], now[at])
+  }
+}
+
+spec fn is_exclusion(was: Pair, now: Pair) -> Bool {
+  now.outcome is :excluded(timings, _, _)
+    and identical(was, Pair { ..now, outcome: :counted(timings) })
+}
+
+pub fn Trial.new(plan: Plan, seed: u32, now: Moment) -> Trial {
+  claim identical(result.plan, plan) and result.pairs.is_empty()
+
+  Trial { plan, started_at: now, seed, pairs: [], answers: [], stop_reason: none }
+}
+
+pub fn Trial.interval(self) -> Interval? {
+  sequential.interval(pair.counted(@pairs), @plan.confidence)
+}
+
+pub fn Trial.estimate(self) -> F64? { sequential.estimate(pair.counted(@pairs)) }
+
+pub fn Trial.pairs_left(self) -> Int { @plan.max_pairs() - @pairs.size }
+
+pub fn Trial.has_ended(self) -> Bool { @status() is :ended(_) }
+
+pub fn Trial.status(self) -> Status {
+  spec threshold = @plan.threshold_percent()
+  spec is_above = @interval() is some(range) and range.low > threshold
+  spec is_below = @interval() is some(range) and range.high < threshold
+  spec is_sound = balance.is_balanced(@pairs) and @open_question() is none and @stop_reason is none
+  spec is_out_of_runs = 2 * @pairs.size + 2 > @plan.runs
+
+  claim (result is :ended(:real)) == (is_sound and is_above)
+  claim (result is :ended(:negligible)) == (is_sound and is_below and not is_above)
+  claim if result is :ended(:unresolved) { is_out_of_runs or @stop_reason is not none }
+  claim if is_out_of_runs { result is not :running }
+  claim (result is :asking(_)) == (@open_question() is not none and @stop_reason is none)
+
+  if @stop_reason is not none { return :ended(:unresolved) }
+  if @open_question() is some(found) { return :asking(found) }
+  match @interval()?.finding(@plan.threshold_percent()) {
+    some(:real) if balance.is_balanced(@pairs) => :ended(:real)
+    some(:negligible) if balance.is_balanced(@pairs) => :ended(:negligible)
+    else => if @pairs_left() > 0 { :running } else { :ended(:unresolved) }
+  }
+}
+
+// There's at most one question after each pair, and none about a change that she chose to keep.
+fn Trial.open_question(self) -> Drift? {
+  if @answers.last()?.after_pair == @pairs.size { return none }
+  kept = @answers.last_where(answer => not answer.is_excluded)
+  drift.find(@pairs, kept?.drift.turning_point() else 0)
+}
+
+// The toss comes from the seed, so reloading the page can't change the order.
+pub fn Trial.next_order(self) -> Order {
+  var coin = random.stream(@seed, @pairs.size)
+  balance.next_order(@pairs, if coin.below(2) == 0 { :old_first } else { :new_first })
+}
+
+// Adds the pair that was asked for at `position`, unless that one has been recorded already.
+pub fn Trial.record(edit self, position: Int, outcome: Outcome, now: Moment) {
+  spec added = Pair { order: (old self).next_order(), outcome, recorded_at: now }
+  claim succeeds == ((old self).status() is :running and position == old @pairs.size)
+  claim if succeeds { identical(@pairs, old @pairs + [added]) } else { identical(self, old self) }
+  claim if balance.is_balanced(old @pairs) { balance.is_balanced(@pairs) }
+
+  if @status() is not :running or position != @pairs.size { fail Refused {} }
+  @pairs.push(Pair { order: @next_order(), outcome, recorded_at: now })
+}
+
+pub fn Trial.exclude(edit self, position: Size, reason: Reason) {
+  claim succeeds
+    == (not (old self).has_ended() and (old @pairs).get(position)?.is_counted() == true)
+  claim if succeeds {
+    @pairs[position].outcome is :excluded(_, given, _) and given == reason
+  }
+
+  claim every at in 0..old @pairs.size { at == position or identical(@pairs[at], (old @pairs)[at]) }
+
+  if @has_ended() or @pairs.get(position)?.is_counted() != true { fail Refused {} }
+  exclude_range(edit @pairs, position, position + 1, reason)
+}
+
+// Answers the question about `asked`, by excluding its slow pairs or by keeping them.
+pub fn Trial.answer(edit self, asked: Drift, is_excluded: Bool) {
+  claim if fails or not is_excluded { identical(@pairs, old @pairs) }
+
+  if @status() != :asking(asked) { fail Refused {} }
+  if is_excluded {
+    exclude_range(edit @pairs, asked.from, asked.until, asked.cause.reason)
+  }
+
+  @answers.push(Answer { drift: asked, is_excluded, after_pair: @pairs.size })
+}
+
+pub fn Trial.stop(edit self, take reason: Reason) {
+  claim succeeds == not (old self).has_ended()
+  claim if succeeds { @status() is :ended(:unresolved) }
+
+  if @has_ended() { fail Refused {} }
+  @stop_reason = reason
+}
+
+fn exclude_range(edit pairs: List<Pair>, from: Int, until: Int, reason: Reason) {
+  for at in 0..pairs.size {
+    if from <= at < until and pairs[at].outcome is :counted(timings) {
+      pairs[at].outcome = :excluded(timings, reason, pairs.size)
+    }
+  }
+}

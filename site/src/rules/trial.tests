@@ -1,0 +1,83 @@
+import json
+import ./samples { record_all, trial_of }
+
+test "a clear slowdown is called real as soon as the interval clears the threshold" {
+  expect trial_of(samples.slower[..4]).status() == :running
+  expect trial_of(samples.slower).status() == :ended(:real)
+  expect trial_of(samples.slower, runs: 10).status() == :ended(:real)
+}
+
+test "steady timings that agree are called negligible" {
+  expect trial_of(samples.unchanged).status() == :ended(:negligible)
+}
+
+test "running out of runs is unresolved, even when the new build looks faster" {
+  trial = trial_of(samples.noisy, runs: each(10, 11))
+  expect trial.estimate() is some(percent) and percent < 0.0
+  expect trial.status() == :ended(:unresolved)
+}
+
+test "nothing changes after a verdict" {
+  var trial = trial_of(samples.slower)
+  expect record_all(edit trial, [(1.0, 1.0)]) fails Refused {}
+  expect trial.exclude(0, "I don't like it") fails Refused {}
+  expect trial.stop("Never mind") fails Refused {}
+}
+
+test "the same pair can't be recorded or excluded twice" {
+  var trial = trial_of(samples.noisy[..2])
+  expect trial.record(1, :failed(none, none, "Crashed"), Clock.now()) fails Refused {}
+  trial.exclude(0, "A backup ran")
+  expect trial.exclude(0, "Another reason") fails Refused {}
+}
+
+test "excluded and failed pairs use up runs, but aren't evidence" {
+  var trial = trial_of([(100.0, 300.0), (100.0, 110.0)], runs: 10)
+  trial.exclude(0, "A backup ran")
+  trial.record(2, :failed(500.0, none, "Crashed"), Clock.now())
+  expect trial.pairs_left() == 2
+  expect trial.estimate()?.to_fixed(3) == "10.000"
+}
+
+test "a drift holds the verdict back until it's answered" {
+  var trial = trial_of([(1300.0, 1431.0), (1000.0, 1101.0), (1010.0, 1110.0), (995.0, 1096.0)])
+  :asking(asked) = trial.status() else panic("the first pair is slow")
+  expect record_all(edit trial, [(1.0, 1.0)]) fails Refused {}
+  trial.answer(asked, false)
+  expect trial.status() == :ended(:real)
+}
+
+test "a question isn't asked again, whichever way it's answered" {
+  var trial = trial_of(samples.cold_start)
+  is_excluded = each(true, false)
+  :asking(asked) = trial.status() else panic("the first pair is slow")
+  trial.answer(asked, is_excluded)
+  expect trial.answer(asked, is_excluded) fails Refused {}
+  record_all(edit trial, [(1020.0, 990.0)])
+  expect trial.status() == :running
+  expect trial.pairs.map(it => it.is_counted()) == [not is_excluded, true, true, true, true]
+}
+
+test "exclusions that tip the order hold the verdict back until it's even again" {
+  var trial = trial_of([])
+  for at in 0..8 {
+    new_time = if trial.next_order() == :old_first { 1100.0 } else { 900.0 }
+    record_all(edit trial, [(2000.0 - new_time, new_time + F64(at))])
+  }
+
+  for at in 0..8 {
+    if trial.pairs[at].order == :new_first { trial.exclude(at, "It disagrees with me") }
+  }
+
+  expect trial.interval()?.finding(2.0) == :real and trial.status() == :running
+  expect trial.next_order() == :new_first
+}
+
+test "a saved trial reads back, unless it has been edited to break a rule" {
+  var trial = trial_of(samples.noisy + [(1000.0, 1000.0)], runs: 14)
+  trial.exclude(0, "A backup ran")
+  saved = json.encode(trial)
+  expect json.try_decode<Trial>(saved) == trial
+  expect json.try_decode<Trial>(saved.replace("A backup ran", " ")) is none
+  expect json.try_decode<Trial>(saved.replace(`"runs":14`, `"runs":10`)) is none
+}
