@@ -38,7 +38,7 @@ pub Trial is Json
 
 // Every pair is still there with both its timings, and all that can have happened to one is that it
 // was excluded.
-spec fn keeps_evidence(was: [Pair], now: [Pair]) -> Bool {
+pub spec fn keeps_evidence(was: [Pair], now: [Pair]) -> Bool {
   was.size <= now.size and every at in 0..was.size {
     identical(now[at], was[at]) or is_exclusion(was[at], now[at])
   }

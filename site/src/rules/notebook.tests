@@ -1,0 +1,26 @@
+import ./pair { Timings }
+import ./samples { plan_of }
+
+test "a revised plan starts an empty trial, which remembers each earlier attempt" {
+  var notebook = Notebook()
+  first = notebook.start(plan_of(10), 1, Clock.now())
+  notebook.apply(first, :record(0, :counted(Timings { old_time: 9.0, new_time: 9.5 }), Clock.now()))
+  second = notebook.revise(first, plan_of(20), 2, Clock.now())
+  expect notebook.entries[first].trial.plan.runs == 10
+  expect notebook.entries[first].trial.status() == :ended(:unresolved)
+
+  notebook.delete(first)
+  third = notebook.revise(second, plan_of(30), 3, Clock.now())
+  expect notebook.entries.keys() == [2, 3]
+  expect notebook.entries[third].earlier.map(it => (it.id, Int(it.plan.runs), it.pair_count))
+    == [(1, 10, 1), (2, 20, 0)]
+}
+
+test "a deleted trial takes no more steps, and its id isn't used again" {
+  var notebook = Notebook()
+  id = notebook.start(plan_of(10), 1, Clock.now())
+  notebook.delete(id)
+  expect notebook.start(plan_of(10), 1, Clock.now()) != id
+  expect notebook.apply(id, :stop("Too late")) fails Refused {}
+  expect notebook.revise(id, plan_of(20), 1, Clock.now()) fails Refused {}
+}
