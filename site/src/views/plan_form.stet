@@ -1,0 +1,96 @@
+// The questions that come before the first timing.
+import icons { Icon }
+import unicode
+import ../rules/plan { Confidence, Plan, Unit, max_runs, min_runs }
+import ../text/figures
+import ../text/typed
+
+pub view PlanForm(initial: Plan, on.start: Plan) {
+  var title = initial.title
+  var threshold_text = figures.plain(initial.threshold_percent())
+  var runs_text = "{initial.runs}"
+  var confidence = initial.confidence
+  var unit = initial.unit
+
+  live threshold = typed.threshold(@threshold_text)
+  live runs = typed.runs(@runs_text)
+  live name = if unicode.trim(@title).is_empty() {
+    "Untitled change"
+  } else {
+    Text(unicode.trim(@title))
+  }
+
+  live proposal: Plan? = if @threshold is some(threshold) and @runs is some(runs) {
+    Plan { title: @name, threshold, runs, confidence: @confidence, unit: @unit }
+  } else {
+    none
+  }
+
+  <div class="two-up">
+    <form class="card plan" on.submit={if @proposal is some(chosen) { on.start(chosen) }}>
+      <label>
+        <span class="question">"What changed?"</span>
+        <input value={edit @title} maxlength="120" placeholder="Lazy font loading"/>
+      </label>
+      <Question
+        text="How small a slowdown matters?"
+        unit="%"
+        answer={edit @threshold_text}
+        is_valid={@threshold is not none}
+      >
+        if @threshold is not none {
+          "Anything smaller will be called negligible."
+        } else {
+          "Give a percentage from 0.01 to 100, with at most two decimals."
+        }
+      </Question>
+      <Question
+        text="How many runs can you afford?"
+        unit="runs"
+        answer={edit @runs_text}
+        is_valid={@runs is not none}
+      >
+        match @runs {
+          some(count)
+            if count % 2 == 0 => "That's {count / 2} pairs of old and new. You may need fewer."
+          some(count) => "That's {count / 2} pairs of old and new, and a run to spare."
+          none => "Give a whole number from {min_runs} to {max_runs}."
+        }
+      </Question>
+      <div class="halves">
+        <label>
+          "Confidence"
+          <select value={edit @confidence}>
+            for choice in Confidence.all { <option value={choice.name}>{choice.label}</option> }
+          </select>
+        </label>
+        <label>
+          "Timings are in"
+          <select value={edit @unit}>
+            for choice in Unit.all { <option value={choice.name}>{choice.label}</option> }
+          </select>
+        </label>
+      </div>
+      <button class="primary" disabled={@proposal is none}>
+        <Icon name={icons.lock}/>"Fix these and begin"
+      </button>
+    </form>
+  </div>
+}
+
+// A question with a number for its answer. The children are its hint.
+view Question(text: Str, unit: Str, edit answer: Text, is_valid: Bool, children: view()) {
+  <label>
+    <span class="question">{text}</span>
+    <span class="input">
+      <input
+        aria-label={text}
+        inputmode="decimal"
+        aria-invalid={not is_valid}
+        value={edit @answer}
+      />
+      {unit}
+    </span>
+    <small class.danger={not is_valid} aria-live="polite">children()</small>
+  </label>
+}

@@ -1,0 +1,26 @@
+// One trial, from its first question to its verdict.
+import icons { Icon }
+import ../rules/notebook { Entry }
+import ../text/figures
+
+pub view TrialScreen(id: Int, entry: Entry) {
+  <title>"{entry.trial.plan.title} · Is the slowdown real?"</title>
+  <Heading id={id} entry={entry}/>
+}
+
+view Heading(id: Int, entry: Entry) {
+  live plan = entry.trial.plan
+
+  <header class="heading">
+    <hgroup>
+      <p class="eyebrow">"Trial {id}"</p>
+      <h1>{@plan.title}</h1>
+    </hgroup>
+    <div class="terms">
+      <Icon name={icons.lock}/>
+      <span>"Threshold " <b>{figures.threshold(@plan)}</b></span>
+      <span>"Budget " <b>"{@plan.runs} runs"</b></span>
+      <span>"Confidence " <b>{@plan.confidence.label}</b></span>
+    </div>
+  </header>
+}
