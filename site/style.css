@@ -42,6 +42,15 @@ h2 { font-size: 1.4rem; line-height: 1.2 }
 .terms { display: flex; flex-wrap: wrap; align-items: center; gap: 0.25rem 1rem; color: var(--muted-foreground) }
 .terms b { color: var(--foreground) }
 
+.old_build { --tone: var(--old) }
+.new_build { --tone: var(--new) }
+
+.interview h2 { margin-top: 0.35rem; font-size: 1.75rem }
+.interview h2 span { color: var(--tone) }
+.run input { height: 3rem; font-size: 1.4rem; font-variant-numeric: tabular-nums }
+.place { display: inline-grid; place-items: center; width: 1.4rem; height: 1.4rem; margin-inline-end: 0.5rem; border-radius: 50%; background: var(--tone); color: var(--card); font-size: 0.8rem }
+.caution { display: grid; justify-items: start; gap: 0.5rem; padding: 0.75rem 1rem; border-radius: var(--radius); background: color-mix(in srgb, var(--unresolved) 13%, transparent) }
+
 @media (max-width: 56rem) {
   .two-up { grid-template-columns: minmax(0, 1fr) }
 }

@@ -3,6 +3,7 @@
 import icons { Icon }
 import router
 import site
+import widgets/toasts
 import ./state
 import ./views/home { Home }
 import ./views/trial_screen { TrialScreen }
@@ -22,6 +23,7 @@ view Page() {
       <Screen/>
     </main>
     <footer>"Your timings stay in this browser."</footer>
+    <toasts.ToastList/>
   </div>
 }
 

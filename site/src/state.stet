@@ -1,10 +1,29 @@
 // What the page keeps in the browser. Other files change it only through the functions here.
+import json { Json }
 import storage
-import ./rules/notebook { Notebook }
+import widgets/toasts
+import ./rules/notebook { Notebook, Step }
+import ./rules/pair { Build, Outcome }
 import ./rules/plan { Plan }
+
+// What has been typed so far for the pair at `position`.
+pub data Draft is Json { position: Int, old_text: Text = "", new_text: Text = "" }
+
+pub fn Draft.text_for(self, build: Build) -> Text {
+  if build == :old_build { @old_text } else { @new_text }
+}
+
+pub fn Draft.with_text(self, build: Build, text: Str) -> Draft {
+  if build == :old_build {
+    Draft { ..self, old_text: text }
+  } else {
+    Draft { ..self, new_text: text }
+  }
+}
 
 // A timing takes minutes to get, and `:unsent` is the area that outlasts a crash of the browser.
 live store = storage.slot("slowdown-notebook", Notebook(), area: :unsent)
+live drafts = storage.slot("slowdown-drafts", Map<Int, Draft>(), area: :unsent)
 
 pub live entries = @store.value.entries
 pub live is_unreadable = @store.is_unreadable
@@ -14,5 +33,22 @@ pub fn start(plan: Plan) -> Int {
   (seed, now) = (new_seed(), Clock.now())
   @store.change(it => it.start(plan, seed, now))
 }
+
+pub fn apply(id: Int, step: Step) {
+  @store.change(it => it.apply(id, step)) catch _ {
+    toasts.show("That wasn't recorded, because the trial had already moved on.", kind: :warning)
+  }
+}
+
+pub fn record(id: Int, position: Int, outcome: Outcome) {
+  apply(id, :record(position, outcome, Clock.now()))
+}
+
+pub fn draft_for(id: Int, position: Int) -> Draft {
+  if @drafts.value.get(id) is some(draft) and draft.position == position { return draft }
+  Draft { position }
+}
+
+pub fn set_draft(id: Int, draft: Draft) { @drafts.change(it => it[id] = draft) }
 
 fn new_seed() -> u32 { u32(Random.below(1 << 32)) }

@@ -8,7 +8,15 @@ pub type Timing = F64 where 0.000001 <= it <= 1_000_000_000.0
 
 pub type Reason = Text where not unicode.trim(it).is_empty(), "Give a reason."
 
-pub type Order = old_first | new_first
+pub table Build | word: Str | label: Str {
+  old_build     | "old"     | "Old build"
+  new_build     | "new"     | "New build"
+}
+
+pub table Order | first: Build | second: Build | label: Str {
+  old_first     | :old_build   | :new_build    | "old, new"
+  new_first     | :new_build   | :old_build    | "new, old"
+}
 
 pub data Timings { old_time: Timing, new_time: Timing }
 

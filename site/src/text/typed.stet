@@ -1,11 +1,21 @@
 // Reads what people type.
-import ../rules/plan { Percent, Runs, Threshold }
+import ../rules/pair { Timing }
+import ../rules/plan { Percent, Runs, Threshold, Unit }
 
 pub fn threshold(text: Str) -> Threshold? {
   Threshold.of(try Percent.read(try number_before("%", text)))
 }
 
 pub fn runs(text: Str) -> Runs? { Runs.of(try text.trim().to_int()) }
+
+// Returns the timing in `unit`, even if it was typed with the other one, as in "1.25 s".
+pub fn timing(text: Str, unit: Unit) -> Timing? {
+  given = Unit.all.first_where(it => text.trim().ends_with(it.symbol)) else unit
+  number = try number_before(given.symbol, text)
+
+  // An exponent moves the point exactly, where multiplying by 1000 would leave stray digits.
+  Timing.of(try "{number}e{given.power_of_ten - unit.power_of_ten}".to_float())
+}
 
 // Takes off the unit, if it's there, and turns a decimal comma into a point. "1,250" could mean two
 // very different numbers, so it gives none.

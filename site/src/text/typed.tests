@@ -10,3 +10,15 @@ test "a budget is a whole number within the limits" {
   expect runs(" 10") == 10 and runs("400") == 400
   expect runs(each("", "9", "401", "20.5")) is none
 }
+
+test "a timing is converted to the trial's unit" {
+  expect timing(each("1001", " 1001ms ", "1.001 s", "1001,0"), :milliseconds) == 1001.0
+  expect timing(each("1.001", "1001 ms"), :seconds) == 1.001
+}
+
+test "a timing has to be one number above zero" {
+  expect timing(
+    each("", "ms", "0", "-5", "NaN", "1,250", "1 250", "12 min", "9999999999"),
+    :milliseconds,
+  ) is none
+}

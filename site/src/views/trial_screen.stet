@@ -2,10 +2,16 @@
 import icons { Icon }
 import ../rules/notebook { Entry }
 import ../text/figures
+import ./pair_form { PairForm }
 
 pub view TrialScreen(id: Int, entry: Entry) {
   <title>"{entry.trial.plan.title} · Is the slowdown real?"</title>
   <Heading id={id} entry={entry}/>
+  <div class="two-up">
+    if entry.trial.status() is :running {
+      <PairForm key={entry.trial.pairs.size} id={id} trial={entry.trial}/>
+    }
+  </div>
 }
 
 view Heading(id: Int, entry: Entry) {
