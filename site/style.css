@@ -51,6 +51,16 @@ h2 { font-size: 1.4rem; line-height: 1.2 }
 .place { display: inline-grid; place-items: center; width: 1.4rem; height: 1.4rem; margin-inline-end: 0.5rem; border-radius: 50%; background: var(--tone); color: var(--card); font-size: 0.8rem }
 .caution { display: grid; justify-items: start; gap: 0.5rem; padding: 0.75rem 1rem; border-radius: var(--radius); background: color-mix(in srgb, var(--unresolved) 13%, transparent) }
 
+.real { --tone: var(--real) }
+.negligible { --tone: var(--negligible) }
+.unresolved, .asking { --tone: var(--unresolved) }
+
+.verdict, .asking { border-color: color-mix(in srgb, var(--tone) 45%, transparent); background: color-mix(in srgb, var(--tone) 6%, var(--card)); outline: none }
+.verdict h2 { margin-top: 0.35rem; color: var(--tone); font-size: 2.3rem; line-height: 1.05 }
+.asking .eyebrow { display: flex; align-items: center; gap: 0.35rem; color: var(--tone) }
+.answers { display: grid; gap: 0.5rem; margin-top: auto }
+.answers button { min-height: 2.75rem; white-space: normal }
+
 @media (max-width: 56rem) {
   .two-up { grid-template-columns: minmax(0, 1fr) }
 }

@@ -1,5 +1,6 @@
 // How numbers are written.
 import ../rules/plan { Plan }
+import ../rules/sequential { Interval }
 
 // A number with no more digits than it needs, such as 2 or 0.25.
 pub fn plain(number: F64) -> Text {
@@ -9,4 +10,27 @@ pub fn plain(number: F64) -> Text {
 
 pub fn threshold(plan: Plan) -> Text { "{plain(plan.threshold_percent())}%" }
 
+// A change with its sign, such as +4.25% or −0.30%.
+pub fn change(percent: F64, places: Int = 2) -> Text {
+  if percent > 10_000.0 { return "over +10,000%" }
+  "{if percent < 0.0 { "−" } else { "+" }}{percent.abs().to_fixed(places)}%"
+}
+
+pub fn slower_or_faster(percent: F64) -> Text {
+  "{percent.abs().to_fixed(2)}% {if percent < 0.0 { "faster" } else { "slower" }}"
+}
+
+pub fn bounds(range: Interval, plan: Plan) -> (Text, Text) {
+  (bound(range.low, plan.threshold_percent()), bound(range.high, plan.threshold_percent()))
+}
+
+// A trial stops as soon as a bound clears the threshold, so that may take extra digits to show.
+fn bound(percent: F64, limit: F64) -> Text {
+  var places = 2
+  while places < 6 and percent.to_fixed(places) == limit.to_fixed(places) { places += 1 }
+  change(percent, places: places)
+}
+
+expect change(-0.304) == "−0.30%" and change(F64.infinity()) == "over +10,000%"
+expect bound(2.0012, 2.0) == "+2.001%" and bound(2.012, 2.0) == "+2.01%"
 expect plain(2.0) == "2" and plain(0.25) == "0.25" and plain(1200.0) == "1200"

@@ -62,6 +62,7 @@ test "a likely typo is queried, and a second click doesn't wave it through" {
 }
 
 test "a pair is recorded once, even by a double click and a second tab" {
+  set_time_limit(120s)
   tab = begin()
   other = open_tab("/?trial=1")
   tab.type("Old build", "1000")

@@ -2,14 +2,18 @@
 import icons { Icon }
 import ../rules/notebook { Entry }
 import ../text/figures
+import ./drift_question { DriftQuestion }
 import ./pair_form { PairForm }
+import ./verdict_card { VerdictCard }
 
 pub view TrialScreen(id: Int, entry: Entry) {
   <title>"{entry.trial.plan.title} · Is the slowdown real?"</title>
   <Heading id={id} entry={entry}/>
   <div class="two-up">
-    if entry.trial.status() is :running {
-      <PairForm key={entry.trial.pairs.size} id={id} trial={entry.trial}/>
+    match entry.trial.status() {
+      :running => <PairForm key={entry.trial.pairs.size} id={id} trial={entry.trial}/>
+      :asking(asked) => <DriftQuestion id={id} asked={asked}/>
+      :ended(verdict) => <VerdictCard entry={entry} verdict={verdict}/>
     }
   </div>
 }

@@ -1,0 +1,61 @@
+// Sentences about a trial, which the screen and the written report share.
+import ../rules/balance
+import ../rules/drift { Drift }
+import ../rules/trial { Trial, Verdict }
+import ./figures
+
+pub table headline(verdict: Verdict) -> Str {
+  :real       => "The slowdown is real."
+  :negligible => "Any slowdown is negligible."
+  :unresolved => "The question is unresolved."
+}
+
+pub fn explain(trial: Trial, verdict: Verdict) -> List<Text> {
+  if verdict != :unresolved { return [measure(trial), weigh(trial)] }
+  cause = match trial.stop_reason {
+    some(reason) => "The trial was stopped early: “{reason}”."
+    none => "The budget of {trial.plan.runs} runs ran out first."
+  }
+
+  ["{cause} That is not evidence that nothing changed.", measure(trial), weigh(trial)]
+}
+
+fn measure(trial: Trial) -> Text {
+  estimate = trial.estimate() else return "No pair was counted."
+  measured = "The new build measured {figures.slower_or_faster(estimate)}."
+  (low, high) = figures.bounds(trial.interval() else return measured, trial.plan)
+  "{measured} With {trial.plan.confidence.label} confidence, the true change is between {low} and {high}."
+}
+
+// Says where the interval stands against the threshold.
+pub fn weigh(trial: Trial) -> Text {
+  range = trial.interval() else return "There are too few counted pairs to rule anything out."
+  threshold = "the {figures.threshold(trial.plan)} threshold"
+  (below, across) =
+    ("All of that range is below {threshold}.", "That range lies on both sides of {threshold}.")
+  match range.finding(trial.plan.threshold_percent()) {
+    some(_) if not balance.is_balanced(trial.pairs) => "That range clears {threshold}, but can't decide while exclusions leave one build going first more often."
+    some(:real) => "All of that range is above {threshold}."
+    some(:negligible) if range.high < 0.0 => "{below} The new build is faster."
+    some(:negligible) if range.low > 0.0 =>
+      "{below} The new build is slower, but by too little to matter."
+    some(:negligible) => "{below} A smaller slowdown is still possible."
+    none if range.low > 0.0 =>
+      "{across} The new build is slower, but perhaps by too little to matter."
+    none => across
+  }
+}
+
+pub fn slow_pairs(found: Drift) -> Text {
+  (first, last) = (found.from + 1, found.until)
+  match last - first {
+    0 => "pair {first}"
+    1 => "pairs {first} and {last}"
+    else => "pairs {first} to {last}"
+  }
+}
+
+pub fn describe_drift(found: Drift) -> Text {
+  others = if found.cause == :warm_up { "later" } else { "earlier" }
+  "The runs in {slow_pairs(found)} took {found.percent.to_fixed(0)}% longer than the {others} ones."
+}

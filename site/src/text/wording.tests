@@ -1,0 +1,19 @@
+import ../rules/samples { trial_of }
+
+fn steady_trial(new_time: F64) -> Trial {
+  trial_of([
+    (1000.0, new_time + 1.5),
+    (1000.0, new_time - 1.5),
+    (1000.0, new_time),
+    (1000.0, new_time),
+  ])
+}
+
+test "a change that's certain is said to be, even if the threshold isn't crossed" {
+  expect weigh(steady_trial(900.0))
+    == "All of that range is below the 2% threshold. The new build is faster."
+  expect weigh(steady_trial(1010.0))
+    == "All of that range is below the 2% threshold. The new build is slower, but by too little to matter."
+  expect weigh(steady_trial(1020.0))
+    == "That range lies on both sides of the 2% threshold. The new build is slower, but perhaps by too little to matter."
+}
