@@ -36,7 +36,7 @@ h2 { font-size: 1.4rem; line-height: 1.2 }
 .halves { display: grid; grid-template-columns: 1fr 1fr; gap: 1rem }
 .eyebrow { color: var(--muted-foreground); font-size: 0.75rem; font-weight: 600; letter-spacing: 0.08em; text-transform: uppercase }
 .question { font: 600 1.2rem var(--font-heading) }
-.card > button.primary { width: 100%; min-height: 2.75rem; margin-top: auto }
+:is(.plan, .interview > form) > .primary { width: 100%; min-height: 2.75rem; margin-top: auto }
 
 .heading { display: flex; flex-wrap: wrap; justify-content: space-between; align-items: end; gap: 0.75rem 2rem }
 .terms { display: flex; flex-wrap: wrap; align-items: center; gap: 0.25rem 1rem; color: var(--muted-foreground) }
@@ -60,6 +60,14 @@ h2 { font-size: 1.4rem; line-height: 1.2 }
 .asking .eyebrow { display: flex; align-items: center; gap: 0.35rem; color: var(--tone) }
 .answers { display: grid; gap: 0.5rem; margin-top: auto }
 .answers button { min-height: 2.75rem; white-space: normal }
+
+.interview form { display: flex; flex: 1; flex-direction: column; gap: 1rem; max-width: none }
+.ways-out { display: flex; justify-content: space-between; margin-block: -0.5rem }
+
+.ledger { outline: none }
+.disclosures { display: grid; gap: 0.35rem; margin: 0; padding-inline-start: 1.25rem }
+.excluded { color: var(--muted-foreground) }
+.reading .excluded { text-decoration: line-through }
 
 @media (max-width: 56rem) {
   .two-up { grid-template-columns: minmax(0, 1fr) }

@@ -43,7 +43,7 @@ pub fn Pair.counted_timings(self) -> Timings? {
 pub fn Pair.timings(self) -> Timings? {
   match @outcome {
     :counted(timings) | :excluded(timings, _, _) => timings
-    :failed(_, _, _) => none
+    :failed(old_time, new_time, _) => Timings { old_time: try old_time, new_time: try new_time }
   }
 }
 

@@ -4,6 +4,7 @@ import ../rules/trial { Trial }
 import ../rules/typos
 import ../state
 import ../text/typed
+import ./ways_out { WaysOut }
 
 pub view PairForm(id: Int, trial: Trial) {
   var is_submitted = false
@@ -31,50 +32,53 @@ pub view PairForm(id: Int, trial: Trial) {
     }
   }
 
-  <form class="card interview" on.submit={submit()} on.input={@is_submitted = false}>
-    <hgroup>
-      <p class="eyebrow">"Pair {trial.pairs.size + 1} of at most {trial.plan.max_pairs()}"</p>
-      <h2>
-        "Run the " <span class={@order.first.name}>{@order.first.word}</span> " build, then the "
-        <span class={@order.second.name}>{@order.second.word}</span> " one."
-      </h2>
-    </hgroup>
-    for place, build in [@order.first, @order.second] key build.name {
-      text = @draft.text_for(build)
-      is_wrong =
-        @is_submitted and not text.is_blank() and typed.timing(text, trial.plan.unit) is none
-      <label class="run {build.name}">
-        <span><b class="place">{place + 1}</b>{build.label}</span>
-        <span class="input">
-          <input
-            id="run-{place + 1}"
-            aria-label={build.label}
-            aria-invalid={is_wrong}
-            inputmode="decimal"
-            autocomplete="off"
-            autofocus={place == 0}
-            value={text}
-            on.input={state.set_draft(id, @draft.with_text(build, value))}
-          />
-          {trial.plan.unit.symbol}
-        </span>
-        if is_wrong {
-          <small class="danger" role="alert">
-            "Give a time above zero, such as 1250 or 1.25 s, with no thousands mark."
-          </small>
-        }
-      </label>
-    }
-    if @is_submitted and @is_suspect and @timings is some(entered) {
-      <div class="caution" role="alert">
-        <p>
-          "One of these is over twice or under half what I expected. Is it a typo? A recorded timing can't be edited."
-        </p>
-        <button type="button" on.click={state.record(id, trial.pairs.size, :counted(entered))}>
-          "It's right, record it"
-        </button>
-      </div>
-    }
-    <button class="primary">"Record this pair"</button>
-  </form>
+  <section class="card interview">
+    <form on.submit={submit()} on.input={@is_submitted = false}>
+      <hgroup>
+        <p class="eyebrow">"Pair {trial.pairs.size + 1} of at most {trial.plan.max_pairs()}"</p>
+        <h2>
+          "Run the " <span class={@order.first.name}>{@order.first.word}</span> " build, then the "
+          <span class={@order.second.name}>{@order.second.word}</span> " one."
+        </h2>
+      </hgroup>
+      for place, build in [@order.first, @order.second] key build.name {
+        text = @draft.text_for(build)
+        is_wrong =
+          @is_submitted and not text.is_blank() and typed.timing(text, trial.plan.unit) is none
+        <label class="run {build.name}">
+          <span><b class="place">{place + 1}</b>{build.label}</span>
+          <span class="input">
+            <input
+              id="run-{place + 1}"
+              aria-label={build.label}
+              aria-invalid={is_wrong}
+              inputmode="decimal"
+              autocomplete="off"
+              autofocus={place == 0}
+              value={text}
+              on.input={state.set_draft(id, @draft.with_text(build, value))}
+            />
+            {trial.plan.unit.symbol}
+          </span>
+          if is_wrong {
+            <small class="danger" role="alert">
+              "Give a time above zero, such as 1250 or 1.25 s, with no thousands mark."
+            </small>
+          }
+        </label>
+      }
+      if @is_submitted and @is_suspect and @timings is some(entered) {
+        <div class="caution" role="alert">
+          <p>
+            "One of these is over twice or under half what I expected. Is it a typo? A recorded timing can't be edited."
+          </p>
+          <button type="button" on.click={state.record(id, trial.pairs.size, :counted(entered))}>
+            "It's right, record it"
+          </button>
+        </div>
+      }
+      <button class="primary">"Record this pair"</button>
+    </form>
+    <WaysOut id={id} position={trial.pairs.size} old_time={@old_time} new_time={@new_time}/>
+  </section>
 }

@@ -3,6 +3,7 @@ import icons { Icon }
 import ../rules/notebook { Entry }
 import ../text/figures
 import ./drift_question { DriftQuestion }
+import ./ledger { Ledger }
 import ./pair_form { PairForm }
 import ./verdict_card { VerdictCard }
 
@@ -16,6 +17,7 @@ pub view TrialScreen(id: Int, entry: Entry) {
       :ended(verdict) => <VerdictCard entry={entry} verdict={verdict}/>
     }
   </div>
+  <Ledger id={id} entry={entry}/>
 }
 
 view Heading(id: Int, entry: Entry) {

@@ -1,0 +1,86 @@
+// The whole record of a trial, which the screen and the written report both show.
+import fields
+import ../rules/notebook { Entry }
+import ../rules/pair { Pair, Timing }
+import ../rules/sequential
+import ../rules/trial { Answer, Trial }
+import ./figures
+import ./wording
+
+pub data Row {
+  number: Int,
+  order: Text,
+  old_time: Text,
+  new_time: Text,
+  change: Text,
+  recorded_at: Moment,
+  standing: Text,
+  is_counted: Bool,
+}
+
+pub Row is fields.Fields
+
+pub fn rows(trial: Trial) -> List<Row> {
+  List.filled_by(trial.pairs.size, at => row_for(at + 1, trial.pairs[at]))
+}
+
+fn row_for(number: Int, pair: Pair) -> Row {
+  (old_time, new_time, standing) = match pair.outcome {
+    :counted(both) => (cell(both.old_time), cell(both.new_time), "Counted")
+    :excluded(both, reason, after_pair) =>
+      (cell(both.old_time), cell(both.new_time), "Excluded after pair {after_pair}: {reason}")
+    :failed(old_run, new_run, reason) =>
+      (cell(old_run), cell(new_run), "Excluded as failed: {reason}")
+  }
+
+  change =
+    pair.timings().map(it => figures.change(sequential.percent_of_log(it.log_ratio()))) else "–"
+  Row {
+    number,
+    order: pair.order.label,
+    old_time,
+    new_time,
+    change,
+    recorded_at: pair.recorded_at,
+    standing,
+    is_counted: pair.is_counted(),
+  }
+}
+
+fn cell(timing: Timing?) -> Text { figures.plain(timing else return "–") }
+
+// What else a skeptical reader would want to know, since each of these can sway a verdict.
+pub fn disclosures(entry: Entry) -> List<Text> {
+  var lines = entry.trial.answers.map(describe_answer)
+  if entry.trial.pairs.any(it => not it.is_counted() and it.timings() is not none) {
+    lines.push(without_exclusions(entry.trial))
+  }
+
+  lines
+}
+
+fn describe_answer(answer: Answer) -> Text {
+  suspect = if answer.drift.cause == :warm_up { "warm-up" } else { "heat" }
+  decision = if answer.is_excluded {
+    "That was confirmed, so they were excluded."
+  } else {
+    "That wasn't confirmed, so they were kept."
+  }
+
+  "After pair {answer.after_pair}, the page asked about {suspect}. {wording.describe_drift(answer.drift)} {decision}"
+}
+
+fn without_exclusions(trial: Trial) -> Text {
+  opening = "With the excluded pairs put back,"
+  range = sequential.interval(trial.pairs.filter_map(it => it.timings()), trial.plan.confidence)
+    else return "{opening} there would be too few pairs to rule anything out."
+
+  (low, high) = figures.bounds(range, trial.plan)
+  side = match range.finding(trial.plan.threshold_percent()) {
+    some(:real) => "all above"
+    some(:negligible) => "all below"
+    none => "on both sides of"
+  }
+
+  "{opening} the range would be {low} to {high}, which is {side} the threshold."
+}

@@ -1,0 +1,104 @@
+import test_tabs { BrowserTab, css, open_tab }
+import ../rules/samples
+import ../steps { asks_for_old_first, begin, enter }
+
+with test_tabs
+
+// Each row's two timings, its change and its standing.
+fn ledger(tab: BrowserTab) -> List<Text> {
+  tab.texts(css("td.reading, td.wrap")).chunks(4).map(cells => cells.join(" | "))
+}
+
+test "a pair is listed in the order that was asked for, with each timing under its own build" {
+  tab = begin()
+  orders: List<Text> = if asks_for_old_first(tab) {
+    ["old, new", "new, old"]
+  } else {
+    ["new, old", "old, new"]
+  }
+
+  enter(tab, [(1000.0, 1050.5), (1000.0, 980.0)])
+  expect ledger(tab) == ["1000 | 1050.5 | +5.05% | Counted", "1000 | 980 | −2.00% | Counted"]
+  expect tab.texts(css("td:nth-child(2)")) == orders
+}
+
+test "a pair is excluded whole, and only with a reason" {
+  tab = begin()
+  enter(tab, [(1000.0, 1050.0), (1000.0, 980.0)])
+  tab.click("Exclude pair 2")
+  tab.type("Reason", "Second thoughts")
+  tab.press("escape")
+  tab.click("Exclude pair 1")
+  expect tab.value("Reason") == ""
+  tab.type("Reason", "  ")
+  expect tab.is_disabled("Exclude both runs")
+  tab.type("Reason", "A backup ran")
+  tab.click("Exclude both runs")
+  expect ledger(tab) == [
+    "1000 | 1050 | +5.00% | Excluded after pair 2: A backup ran",
+    "1000 | 980 | −2.00% | Counted",
+  ]
+  expect tab.is_visible("Pair 3 of at most 20") and not tab.is_visible("Exclude pair 1")
+}
+
+test "a failed run takes its partner with it" {
+  tab = begin()
+  tab.type("New build", "990")
+  tab.click("A run failed…")
+  tab.click("The browser crashed")
+  tab.click("Exclude both runs")
+  expect ledger(tab) == ["– | 990 | – | Excluded as failed: The browser crashed"]
+  expect tab.is_visible("Pair 2 of at most 20") and tab.value("New build") == ""
+}
+
+test "a verdict that rests on an exclusion says so" {
+  tab = begin()
+  enter(tab, [(1200.0, 900.0)] + samples.slower)
+  tab.click("Exclude pair 1")
+  tab.click("I ran the wrong build")
+  tab.click("Exclude both runs")
+  expect tab.is_visible("The slowdown is real.") and not tab.is_visible("Exclude pair 2")
+  expect tab.texts(css(".disclosures li")) == [
+    "With the excluded pairs put back, the range would be −23.86% to +38.72%, which is on both sides of the threshold.",
+  ]
+}
+
+test "an answer about drift is recorded, whichever it is" {
+  (answer, decision, standing) = each(
+    (
+      "Yes, exclude pair 1",
+      "That was confirmed, so they were excluded.",
+      "Excluded after pair 4: The machine was warming up",
+    ),
+    ("No or not sure, keep pair 1", "That wasn't confirmed, so they were kept.", "Counted"),
+  )
+  tab = begin()
+  enter(tab, samples.cold_start)
+  tab.click(answer)
+  expect tab.texts(css("td.wrap")) == [standing, "Counted", "Counted", "Counted"]
+  expect tab.is_visible(
+    "After pair 4, the page asked about warm-up. The runs in pair 1 took 30% longer than the later ones. {decision}"
+  )
+}
+
+test "stopping early is unresolved" {
+  tab = begin()
+  tab.click("Stop early…")
+  tab.click("I ran out of time")
+  tab.click("Stop as unresolved")
+  expect tab.is_visible("The question is unresolved.")
+  expect tab.is_visible(
+    "The trial was stopped early: “I ran out of time”. That is not evidence that nothing changed."
+  )
+}
+
+test "an exclusion is refused if another tab reached the verdict meanwhile" {
+  tab = begin()
+  enter(tab, samples.slower[..4])
+  tab.click("Exclude pair 1")
+  tab.type("Reason", "Too late")
+  enter(open_tab("/?trial=1"), samples.slower[4..])
+  tab.click("Exclude both runs")
+  expect tab.is_visible("That wasn't recorded, because the trial had already moved on.")
+  expect tab.texts(css("td.wrap")) == List.filled(5, Text("Counted"))
+}
