@@ -17,7 +17,7 @@
 }
 
 body { background: var(--paper) }
-h1, h2 { font-weight: 600; letter-spacing: -0.01em }
+h1, h2 { font-family: var(--font-heading); font-weight: 600; letter-spacing: -0.01em }
 h1 { font-size: 2.2rem; line-height: 1.1; overflow-wrap: anywhere }
 h2 { font-size: 1.4rem; line-height: 1.2 }
 
@@ -32,6 +32,7 @@ h2 { font-size: 1.4rem; line-height: 1.2 }
 .hero p { max-width: 42rem; margin-top: 0.5rem; font-size: 1.1rem }
 
 .card { display: flex; flex-direction: column; gap: 1rem; min-width: 0; max-width: none; padding: clamp(1rem, 3vw, 1.5rem) }
+.card > * { margin-block: 0 }
 .two-up { display: grid; grid-template-columns: minmax(0, 2fr) minmax(0, 3fr); gap: 1.5rem }
 .halves { display: grid; grid-template-columns: 1fr 1fr; gap: 1rem }
 .eyebrow { color: var(--muted-foreground); font-size: 0.75rem; font-weight: 600; letter-spacing: 0.08em; text-transform: uppercase }
@@ -68,6 +69,36 @@ h2 { font-size: 1.4rem; line-height: 1.2 }
 .disclosures { display: grid; gap: 0.35rem; margin: 0; padding-inline-start: 1.25rem }
 .excluded { color: var(--muted-foreground) }
 .reading .excluded { text-decoration: line-through }
+
+.figures { display: flex; flex-wrap: wrap; justify-content: space-between; gap: 0.75rem 1.5rem; margin: 0 }
+.figures div { display: block }
+.figures dt { color: var(--muted-foreground); font-size: 0.85rem }
+.figures dd { margin: 0; font-size: 1.35rem; font-weight: 600; font-variant-numeric: tabular-nums }
+
+figure { display: flex; flex: 1; flex-direction: column; margin: 0 }
+figcaption { display: flex; flex-wrap: wrap; justify-content: center; gap: 0.25rem 1.25rem; margin-top: 0.25rem; color: var(--muted-foreground); font-size: 0.85rem }
+.key-dot::before, .key-area::before { content: ""; display: inline-block; width: 0.65rem; height: 0.65rem; margin-inline-end: 0.4rem; background: var(--tone, currentColor) }
+.key-dot::before { border-radius: 50% }
+.key-dot.hollow::before { border: 1.5px solid; background: none }
+.funnel .key-area::before { background: linear-gradient(var(--real) 50%, var(--negligible) 50%); opacity: 0.5 }
+
+.plot { position: relative; flex: 1; min-height: 14rem; margin: 0.5rem 0.5rem 2.75rem 3.25rem }
+.readings .plot { min-height: 10rem }
+.plot > svg { position: absolute; width: 100%; height: 100%; overflow: visible }
+.plot text { fill: var(--muted-foreground); font-size: 12px; font-variant-numeric: tabular-nums }
+.plot .tag { fill: var(--tone, var(--foreground)); font-weight: 700 }
+.plot .grid { stroke: var(--border) }
+.plot .zone { fill: var(--tone); opacity: 0.06 }
+.plot .zone.unresolved { opacity: 0.16 }
+.plot .threshold { stroke: var(--foreground); stroke-width: 1.5; stroke-dasharray: 5 4 }
+.plot stop { stop-color: var(--tone) }
+.plot .band { fill-opacity: 0.26 }
+.plot .range { stroke: var(--foreground); stroke-width: 4; stroke-linecap: butt }
+.plot .dot { fill: var(--tone, var(--muted-foreground)); stroke: var(--tone, var(--card)); stroke-width: 1.5 }
+.plot .dot.hollow { fill: var(--card) }
+.dense .dot { r: 1.5px; stroke-width: 0.75 }
+.plot .trace { fill: none; stroke: var(--tone); stroke-width: 1.5; vector-effect: non-scaling-stroke }
+.plot .trace.new_build { stroke-dasharray: 5 3 }
 
 @media (max-width: 56rem) {
   .two-up { grid-template-columns: minmax(0, 1fr) }

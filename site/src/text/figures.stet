@@ -16,6 +16,12 @@ pub fn change(percent: F64, places: Int = 2) -> Text {
   "{if percent < 0.0 { "−" } else { "+" }}{percent.abs().to_fixed(places)}%"
 }
 
+// A change for an axis, such as +5% or 0%.
+pub fn round_change(percent: F64) -> Text {
+  sign = if percent < 0.0 { "−" } else if percent > 0.0 { "+" } else { "" }
+  "{sign}{plain(percent.abs())}%"
+}
+
 pub fn slower_or_faster(percent: F64) -> Text {
   "{percent.abs().to_fixed(2)}% {if percent < 0.0 { "faster" } else { "slower" }}"
 }

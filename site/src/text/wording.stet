@@ -32,9 +32,9 @@ pub fn weigh(trial: Trial) -> Text {
   range = trial.interval() else return "There are too few counted pairs to rule anything out."
   threshold = "the {figures.threshold(trial.plan)} threshold"
   (below, across) =
-    ("All of that range is below {threshold}.", "That range lies on both sides of {threshold}.")
+    ("All of that range is below {threshold}.", "The range lies on both sides of {threshold}.")
   match range.finding(trial.plan.threshold_percent()) {
-    some(_) if not balance.is_balanced(trial.pairs) => "That range clears {threshold}, but can't decide while exclusions leave one build going first more often."
+    some(_) if not balance.is_balanced(trial.pairs) => "The range clears {threshold}, but can't decide while exclusions leave one build going first more often."
     some(:real) => "All of that range is above {threshold}."
     some(:negligible) if range.high < 0.0 => "{below} The new build is faster."
     some(:negligible) if range.low > 0.0 =>

@@ -15,5 +15,5 @@ test "a change that's certain is said to be, even if the threshold isn't crossed
   expect weigh(steady_trial(1010.0))
     == "All of that range is below the 2% threshold. The new build is slower, but by too little to matter."
   expect weigh(steady_trial(1020.0))
-    == "That range lies on both sides of the 2% threshold. The new build is slower, but perhaps by too little to matter."
+    == "The range lies on both sides of the 2% threshold. The new build is slower, but perhaps by too little to matter."
 }

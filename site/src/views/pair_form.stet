@@ -58,7 +58,7 @@ pub view PairForm(id: Int, trial: Trial) {
               value={text}
               on.input={state.set_draft(id, @draft.with_text(build, value))}
             />
-            {trial.plan.unit.symbol}
+            <span>{trial.plan.unit.symbol}</span>
           </span>
           if is_wrong {
             <small class="danger" role="alert">

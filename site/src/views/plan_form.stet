@@ -89,7 +89,7 @@ view Question(text: Str, unit: Str, edit answer: Text, is_valid: Bool, children:
         aria-invalid={not is_valid}
         value={edit @answer}
       />
-      {unit}
+      <span>{unit}</span>
     </span>
     <small class.danger={not is_valid} aria-live="polite">children()</small>
   </label>

@@ -1,10 +1,12 @@
 // One trial, from its first question to its verdict.
 import icons { Icon }
+import ../charts/readings { Readings }
 import ../rules/notebook { Entry }
 import ../text/figures
 import ./drift_question { DriftQuestion }
 import ./ledger { Ledger }
 import ./pair_form { PairForm }
+import ./standing { Standing }
 import ./verdict_card { VerdictCard }
 
 pub view TrialScreen(id: Int, entry: Entry) {
@@ -16,7 +18,14 @@ pub view TrialScreen(id: Int, entry: Entry) {
       :asking(asked) => <DriftQuestion id={id} asked={asked}/>
       :ended(verdict) => <VerdictCard entry={entry} verdict={verdict}/>
     }
+    <Standing trial={entry.trial}/>
   </div>
+  if entry.trial.pairs.any(it => it.timings() is not none) {
+    <section class="card">
+      <h2>"The readings " <small class="muted">"in {entry.trial.plan.unit.symbol}"</small></h2>
+      <Readings trial={entry.trial}/>
+    </section>
+  }
   <Ledger id={id} entry={entry}/>
 }
 

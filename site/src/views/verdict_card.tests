@@ -32,6 +32,6 @@ test "running out of runs is unresolved, and says that it proves nothing" {
     "The question is unresolved.",
     "The budget of 10 runs ran out first. That is not evidence that nothing changed.",
     "The new build measured 0.16% faster. With 95% confidence, the true change is between −11.20% and +12.26%.",
-    "That range lies on both sides of the 2% threshold.",
+    "The range lies on both sides of the 2% threshold.",
   ]
 }
