@@ -3,17 +3,24 @@
 import icons { Icon }
 import router
 import site
+import widgets/dialog
 import widgets/toasts
 import ./state
 import ./views/home { Home }
+import ./views/revise_screen { ReviseScreen }
 import ./views/trial_screen { TrialScreen }
 
 // The screens differ only in their query, so the page works from any folder of any static host.
 const config = site.Config { base: "./" }
 
+claim before state.delete(_) { dialog.confirm returned true }
+
 view Page() {
   <div class="frame">
-    <nav><a class="wordmark" href="?"><Icon name={icons.timer}/>"Is the slowdown real?"</a></nav>
+    <nav>
+      <a class="wordmark" href="?"><Icon name={icons.timer}/>"Is the slowdown real?"</a>
+      if state.entries.size > 0 { <a href="?#trials">"Your trials ({state.entries.size})"</a> }
+    </nav>
     <main>
       if state.is_unreadable {
         <p class="alert danger" role="alert">
@@ -24,14 +31,21 @@ view Page() {
     </main>
     <footer>"Your timings stay in this browser."</footer>
     <toasts.ToastList/>
+    <dialog.ConfirmDialog/>
   </div>
 }
 
 view Screen() {
-  if router.query("trial") is none {
+  live asked_for = router.query("trial") else router.query("revise")
+
+  if @asked_for is none {
     <Home/>
-  } else if router.query("trial")?.to_int() is some(id) and state.entries.get(id) is some(entry) {
-    <TrialScreen key={id} id={id} entry={entry}/>
+  } else if @asked_for?.to_int() is some(id) and state.entries.get(id) is some(entry) {
+    if router.query("trial") is not none {
+      <TrialScreen key={id} id={id} entry={entry}/>
+    } else {
+      <ReviseScreen key={id} id={id} entry={entry}/>
+    }
   } else {
     <h1>"That trial isn't here"</h1>
     <p>"It was deleted, or it's saved in another browser. " <a href="?">"Start a trial"</a></p>

@@ -34,6 +34,17 @@ pub fn start(plan: Plan) -> Int {
   @store.change(it => it.start(plan, seed, now))
 }
 
+// Returns the new trial's id, or none if another tab has just deleted the old one.
+pub fn revise(id: Int, plan: Plan) -> Int? {
+  (seed, now) = (new_seed(), Clock.now())
+  @store.change(it => it.revise(id, plan, seed, now)) catch _ { return none }
+}
+
+pub fn delete(id: Int) {
+  @store.change(it => it.delete(id))
+  @drafts.change(it => it.retain((other, _) => other != id))
+}
+
 pub fn apply(id: Int, step: Step) {
   @store.change(it => it.apply(id, step)) catch _ {
     toasts.show("That wasn't recorded, because the trial had already moved on.", kind: :warning)

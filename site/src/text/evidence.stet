@@ -1,6 +1,6 @@
 // The whole record of a trial, which the screen and the written report both show.
 import fields
-import ../rules/notebook { Entry }
+import ../rules/notebook { Attempt, Entry }
 import ../rules/pair { Pair, Timing }
 import ../rules/sequential
 import ../rules/trial { Answer, Trial }
@@ -51,12 +51,25 @@ fn cell(timing: Timing?) -> Text { figures.plain(timing else return "–") }
 
 // What else a skeptical reader would want to know, since each of these can sway a verdict.
 pub fn disclosures(entry: Entry) -> List<Text> {
-  var lines = entry.trial.answers.map(describe_answer)
+  var lines = entry.earlier.map(describe_attempt)
+  if not entry.earlier.is_empty() {
+    lines.push(
+      "Each attempt is another chance of a fluke, and the confidence here covers this one alone."
+    )
+  }
+
+  lines += entry.trial.answers.map(describe_answer)
   if entry.trial.pairs.any(it => not it.is_counted() and it.timings() is not none) {
     lines.push(without_exclusions(entry.trial))
   }
 
   lines
+}
+
+fn describe_attempt(attempt: Attempt) -> Text {
+  ending =
+    "It ended as {attempt.verdict.name} after {attempt.pair_count.with_noun("pair", "pairs")}."
+  "Trial {attempt.id} came first, with {wording.terms(attempt.plan)}. {ending}"
 }
 
 fn describe_answer(answer: Answer) -> Text {

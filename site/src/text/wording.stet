@@ -1,6 +1,7 @@
 // Sentences about a trial, which the screen and the written report share.
 import ../rules/balance
 import ../rules/drift { Drift }
+import ../rules/plan { Plan }
 import ../rules/trial { Trial, Verdict }
 import ./figures
 
@@ -8,6 +9,10 @@ pub table headline(verdict: Verdict) -> Str {
   :real       => "The slowdown is real."
   :negligible => "Any slowdown is negligible."
   :unresolved => "The question is unresolved."
+}
+
+pub fn terms(plan: Plan) -> Text {
+  "a {figures.threshold(plan)} threshold, {plan.runs} runs and {plan.confidence.label} confidence"
 }
 
 pub fn explain(trial: Trial, verdict: Verdict) -> List<Text> {

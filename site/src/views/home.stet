@@ -1,8 +1,10 @@
 // The first screen.
+import icons { Icon }
 import router
 import ../rules/plan { Plan }
 import ../state
 import ./plan_form { PlanForm }
+import ./trial_list { TrialList }
 
 const usual_plan = Plan {
   title: "",
@@ -20,5 +22,11 @@ pub view Home() {
       "Time the old build and the new one, a pair at a time. After each pair, this page tells you whether you can stop."
     </p>
   </hgroup>
+  if state.entries.keys().last_where(id => not state.entries[id].trial.has_ended()) is some(id) {
+    <a class="button resume" href="?trial={id}">
+      "Continue “{state.entries[id].trial.plan.title}”" <Icon name={icons.arrow_right}/>
+    </a>
+  }
   <PlanForm initial={usual_plan} on.start={router.push("?trial={state.start(value)}")}/>
+  if state.entries.size > 0 { <TrialList/> }
 }

@@ -42,6 +42,7 @@ view Heading(id: Int, entry: Entry) {
       <span>"Threshold " <b>{figures.threshold(@plan)}</b></span>
       <span>"Budget " <b>"{@plan.runs} runs"</b></span>
       <span>"Confidence " <b>{@plan.confidence.label}</b></span>
+      <a href="?revise={id}">"Change…"</a>
     </div>
   </header>
 }

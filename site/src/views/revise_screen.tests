@@ -1,0 +1,45 @@
+import test_tabs { css }
+import ../rules/samples
+import ../steps { begin, enter }
+
+with test_tabs
+
+test "changing the threshold ends the trial, and starts an empty one that mentions it" {
+  tab = begin()
+  enter(tab, samples.noisy[..3])
+  tab.type("Old build", "999")
+  tab.click("Change…")
+  tab.type("How small a slowdown matters?", "20")
+  tab.click("Fix these and begin")
+  expect tab.is_visible("Trial 2")
+    and tab.is_visible("Pair 1 of at most 20")
+    and tab.value("Old build") == ""
+  expect tab.texts(css(".terms b")) == ["20%", "40 runs", "95%"]
+  expect tab.texts(css(".disclosures li")) == [
+    "Trial 1 came first, with a 2% threshold, 40 runs and 95% confidence. It ended as unresolved after 3 pairs.",
+    "Each attempt is another chance of a fluke, and the confidence here covers this one alone.",
+  ]
+
+  tab.visit("/?trial=1")
+  expect tab.is_visible("The question is unresolved.")
+  expect tab.texts(css(".terms b")) == ["2%", "40 runs", "95%"]
+}
+
+test "backing out of a change leaves the trial as it was" {
+  tab = begin()
+  enter(tab, samples.noisy[..3])
+  tab.click("Change…")
+  tab.type("How many runs can you afford?", "100")
+  tab.click("Back to trial 1")
+  expect tab.is_visible("Pair 4 of at most 20")
+}
+
+test "a verdict stands when another trial follows it" {
+  tab = begin()
+  enter(tab, samples.slower)
+  tab.click("Change…")
+  tab.click("Fix these and begin")
+  expect tab.has_text(css(".disclosures"), "It ended as real after 5 pairs.")
+  tab.back()
+  expect tab.is_visible("The slowdown is real.")
+}

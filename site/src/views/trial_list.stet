@@ -1,0 +1,52 @@
+// The trials that are saved in this browser, newest first.
+import icons { Icon }
+import locale
+import widgets/dialog
+import ../rules/notebook { Entry }
+import ../state
+import ../text/figures
+
+action ask_to_delete(id: Int) {
+  skip if running
+
+  detail = "Its timings will be gone for good."
+  if await dialog.confirm(
+    "Delete trial {id}?",
+    detail: detail,
+    accept: "Delete",
+    is_destructive: true,
+  ) {
+    state.delete(id)
+  }
+}
+
+pub view TrialList() {
+  <section class="card trials" id="trials" tabindex="-1">
+    <h2>"Your trials"</h2>
+    <ul class="list">
+      for id in state.entries.keys().reversed() { <TrialRow id={id} entry={state.entries[id]}/> }
+    </ul>
+  </section>
+}
+
+view TrialRow(id: Int, entry: Entry) {
+  live trial = entry.trial
+
+  <li>
+    <div>
+      <a href="?trial={id}">{@trial.plan.title}</a>
+      <small>
+        "Trial {id} · {locale.moment_date(@trial.started_at)} · {figures.threshold(@trial.plan)} threshold · "
+        "{2 * @trial.pairs.size} of {@trial.plan.runs} runs"
+      </small>
+    </div>
+    if @trial.status() is :ended(verdict) {
+      <span class="outcome {verdict.name}">{verdict.name}</span>
+    } else {
+      <span class="outcome">"in progress"</span>
+    }
+    <button class="ghost icon" aria-label="Delete trial {id}" on.click={ask_to_delete(id)}>
+      <Icon name={icons.trash_2}/>
+    </button>
+  </li>
+}

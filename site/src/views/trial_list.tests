@@ -1,0 +1,31 @@
+import test_tabs { css }
+import ../rules/samples
+import ../steps { begin, enter }
+
+with test_tabs
+
+test "trials are listed newest first, and are deleted only after a yes" {
+  tab = begin()
+  enter(tab, samples.slower)
+  tab.click("Is the slowdown real?")
+  tab.click("Fix these and begin")
+  tab.click("Your trials (2)")
+  expect tab.texts(css(".trials a")) == ["Untitled change", "Lazy fonts"]
+  expect tab.texts(css(".outcome")) == ["in progress", "real"]
+  expect tab.texts(css(".trials small"))[1].ends_with("2% threshold · 10 of 40 runs")
+
+  tab.click("Delete trial 2")
+  tab.click("Cancel")
+  tab.click("Delete trial 1")
+  tab.click("Delete")
+  expect tab.texts(css(".trials a")) == ["Untitled change"]
+  tab.click("Untitled change")
+  expect tab.is_visible("Trial 2")
+}
+
+test "the first screen leads back to a trial that's in progress" {
+  tab = begin()
+  tab.visit("/")
+  tab.click("Continue “Lazy fonts”")
+  expect tab.is_visible("Pair 1 of at most 20")
+}
