@@ -99,11 +99,15 @@ figcaption { display: flex; flex-wrap: wrap; justify-content: center; gap: 0.25r
 .dense .dot { r: 1.5px; stroke-width: 0.75 }
 .plot .trace { fill: none; stroke: var(--tone); stroke-width: 1.5; vector-effect: non-scaling-stroke }
 .plot .trace.new_build { stroke-dasharray: 5 3 }
-
 .resume { justify-self: start; height: auto; white-space: normal; overflow-wrap: anywhere }
 .trials { outline: none }
 .trials li > div { flex: 1; overflow-wrap: anywhere }
 .outcome { color: var(--tone, var(--muted-foreground)); font-weight: 600; white-space: nowrap }
+
+.plot .area { fill: color-mix(in srgb, var(--tone) 32%, var(--card)) }
+
+.noise { grid-template-columns: 9.5rem 1fr; align-items: center; font-variant-numeric: tabular-nums }
+.prospects b { color: var(--tone); white-space: nowrap }
 
 @media (max-width: 56rem) {
   .two-up { grid-template-columns: minmax(0, 1fr) }

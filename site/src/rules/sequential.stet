@@ -39,12 +39,8 @@ pub fn interval(pairs: [Timings], confidence: Confidence) -> Interval? {
 
   spreads = try margin_in_spreads(pairs.size, confidence)
   ratios = log_ratios(pairs)
-  around(ratios.mean, spreads * ratios.spread() + rounding_margin(pairs, ratios.spread()))
-}
-
-// Both arguments are log ratios.
-pub fn around(mean: F64, margin: F64) -> Interval {
-  Interval { low: percent_of_log(mean - margin), high: percent_of_log(mean + margin) }
+  margin = spreads * ratios.spread() + rounding_margin(pairs, ratios.spread())
+  Interval { low: percent_of_log(ratios.mean - margin), high: percent_of_log(ratios.mean + margin) }
 }
 
 // How far the interval reaches on each side of the mean, as a multiple of the ratios' spread.

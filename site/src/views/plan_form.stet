@@ -4,6 +4,7 @@ import unicode
 import ../rules/plan { Confidence, Plan, Unit, max_runs, min_runs }
 import ../text/figures
 import ../text/typed
+import ./outlook { Outlook }
 
 pub view PlanForm(initial: Plan, on.start: Plan) {
   var title = initial.title
@@ -75,6 +76,7 @@ pub view PlanForm(initial: Plan, on.start: Plan) {
         <Icon name={icons.lock}/>"Fix these and begin"
       </button>
     </form>
+    <Outlook plan={@proposal}/>
   </div>
 }
 

@@ -1,0 +1,62 @@
+// Shows whether a budget is worth spending, before any of it is spent.
+import ../charts/odds { OddsChart }
+import ../rules/forecast { Forecast }
+import ../rules/plan { Plan }
+import ../text/figures
+
+// `plan` is none while the form has a mistake in it.
+pub view Outlook(plan: Plan?) {
+  var noise = 1.5
+
+  <section class="card outlook">
+    <hgroup>
+      <h2>"What could this budget settle?"</h2>
+      <p>"The chance of each verdict, going by your guess at the noise."</p>
+    </hgroup>
+    <label class="noise">
+      <span>"Runs vary by " <b>"±{@noise.to_fixed(1)}%"</b></span>
+      <input
+        type="range"
+        aria-label="How much runs vary"
+        min="0.1"
+        max="12"
+        step="0.1"
+        value={edit @noise}
+      />
+    </label>
+    if plan is some(proposal) {
+      // The title is dropped, so that typing it doesn't rehearse the trials again.
+      <Prospects plan={Plan { ..proposal, title: "" }} noise={@noise}/>
+    } else {
+      <p class="empty">"Give a threshold and a budget to see the forecast."</p>
+    }
+  </section>
+}
+
+view Prospects(plan: Plan, noise: F64) {
+  live forecast = Forecast(plan, noise)
+  live doubled = 2.0 * plan.threshold_percent()
+  live if_unchanged = @forecast.odds(0.0)
+  live if_doubled = @forecast.odds(@doubled)
+
+  <OddsChart
+    forecast={@forecast}
+    threshold={plan.threshold_percent()}
+    reach={max(@doubled, 3.0 * noise)}
+  />
+  <div class="halves prospects">
+    <p class="negligible">
+      "If nothing changed: " <b>"{@if_unchanged.negligible.to_fixed(0)}%"</b>
+      " chance of “negligible”. Expect about " <b>"{@if_unchanged.typical_runs} runs"</b> "."
+    </p>
+    <p class="real">
+      "If it's {figures.plain(@doubled)}% slower: " <b>"{@if_doubled.real.to_fixed(0)}%"</b>
+      " chance of “real”. Expect about " <b>"{@if_doubled.typical_runs} runs"</b> "."
+    </p>
+  </div>
+  if @if_unchanged.negligible < 50.0 and @if_doubled.real < 50.0 {
+    <p class="caution" role="status">
+      "Either way, expect “unresolved”. More runs or a quieter machine would help."
+    </p>
+  }
+}
