@@ -109,6 +109,18 @@ figcaption { display: flex; flex-wrap: wrap; justify-content: center; gap: 0.25r
 .noise { grid-template-columns: 9.5rem 1fr; align-items: center; font-variant-numeric: tabular-nums }
 .prospects b { color: var(--tone); white-space: nowrap }
 
+.card > .exports { margin-top: auto }
+.method { margin-top: 1rem }
+.method div { display: grid; grid-template-columns: repeat(auto-fit, minmax(min(24rem, 100%), 1fr)); gap: 0.75rem 2.5rem; margin-top: 0.75rem; color: var(--muted-foreground) }
+.method p { margin: 0 }
+
 @media (max-width: 56rem) {
   .two-up { grid-template-columns: minmax(0, 1fr) }
+}
+
+@media print {
+  body { background: none }
+  .exports, .terms a, .ledger button, .frame > nav, .frame > footer { display: none }
+  .card:not(.ledger) { break-inside: avoid }
+  figcaption { print-color-adjust: exact }
 }

@@ -3,6 +3,7 @@ import icons { Icon }
 import router
 import ../rules/plan { Plan }
 import ../state
+import ./method { Method }
 import ./plan_form { PlanForm }
 import ./trial_list { TrialList }
 
@@ -29,4 +30,5 @@ pub view Home() {
   }
   <PlanForm initial={usual_plan} on.start={router.push("?trial={state.start(value)}")}/>
   if state.entries.size > 0 { <TrialList/> }
+  <Method/>
 }

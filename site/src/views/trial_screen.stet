@@ -5,6 +5,7 @@ import ../rules/notebook { Entry }
 import ../text/figures
 import ./drift_question { DriftQuestion }
 import ./ledger { Ledger }
+import ./method { Method }
 import ./pair_form { PairForm }
 import ./standing { Standing }
 import ./verdict_card { VerdictCard }
@@ -16,7 +17,7 @@ pub view TrialScreen(id: Int, entry: Entry) {
     match entry.trial.status() {
       :running => <PairForm key={entry.trial.pairs.size} id={id} trial={entry.trial}/>
       :asking(asked) => <DriftQuestion id={id} asked={asked}/>
-      :ended(verdict) => <VerdictCard entry={entry} verdict={verdict}/>
+      :ended(verdict) => <VerdictCard id={id} entry={entry} verdict={verdict}/>
     }
     <Standing trial={entry.trial}/>
   </div>
@@ -27,6 +28,7 @@ pub view TrialScreen(id: Int, entry: Entry) {
     </section>
   }
   <Ledger id={id} entry={entry}/>
+  <Method/>
 }
 
 view Heading(id: Int, entry: Entry) {

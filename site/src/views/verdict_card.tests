@@ -1,6 +1,6 @@
 import test_tabs { css }
 import ../rules/samples
-import ../steps { begin, enter }
+import ../steps { asks_for_old_first, begin, enter }
 
 with test_tabs
 
@@ -34,4 +34,34 @@ test "running out of runs is unresolved, and says that it proves nothing" {
     "The new build measured 0.16% faster. With 95% confidence, the true change is between −11.20% and +12.26%.",
     "The range lies on both sides of the 2% threshold.",
   ]
+}
+
+test "the report has the verdict, the plan and every pair" {
+  tab = begin()
+  var orders = List<Text>()
+  for timings in [(1200.0, 900.0)] + samples.slower {
+    orders.push(if asks_for_old_first(tab) { "old, new" } else { "new, old" })
+    enter(tab, [timings])
+  }
+
+  tab.click("Exclude pair 1")
+  tab.type("Reason", "ps | grep found a <video>")
+  tab.click("Exclude both runs")
+  tab.click("Copy the report")
+  copied = tab.copied() else panic("nothing was copied")
+  lines = copied.lines()
+  expect lines[0] == "# Lazy fonts" and lines[2] == "**The slowdown is real.**"
+  expect lines[4].contains("between +4.24% and +14.92%")
+  expect copied.contains("with a 2% threshold, 40 runs and 95% confidence.")
+  expect copied.contains("Pairs counted: {orders[1..].count(it => it == "old, new")} with the old")
+  expect copied.contains("- Pairs excluded: 1.\n- With the excluded pairs put back")
+
+  rows = lines.filter(line => line.starts_with("| "))
+  expect rows.size == 7
+  expect rows[1].starts_with("| 1 | {orders[0]} | 1200 | 900 | −25.00% |")
+  expect rows[1].ends_with(`| Excluded after pair 6: ps \| grep found a \<video> |`)
+  expect rows[6].starts_with("| 6 | {orders[5]} | 1005 | 1120 | +11.44% |")
+
+  tab.click("Download")
+  expect tab.downloads().map(it => (it.name, it.text())) == [("slowdown-trial-1.md", copied)]
 }

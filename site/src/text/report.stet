@@ -1,0 +1,44 @@
+// The verdict and all its evidence as Markdown, for a bug or a code review.
+import ../rules/balance
+import ../rules/notebook { Entry }
+import ../rules/trial { Trial, Verdict }
+import ./evidence
+import ./wording
+
+pub fn markdown(id: Int, entry: Entry, verdict: Verdict) -> Text {
+  var blocks: List<Text> = ["# {entry.trial.plan.title}", "**{wording.headline(verdict)}**"]
+  blocks.push(wording.explain(entry.trial, verdict).join(" "))
+  blocks.push("## The record")
+  blocks.push((facts(id, entry.trial) + evidence.disclosures(entry)).map(line => "- {line}").join("\n"))
+  blocks.push(pair_table(entry.trial))
+  blocks.push("## Method")
+  blocks += wording.method
+
+  // A title such as "Lazy <img> loading" would otherwise be taken for HTML, and vanish.
+  blocks.join("\n\n").replace("<", `\<`) + "\n"
+}
+
+fn facts(id: Int, trial: Trial) -> List<Text> {
+  old_first = balance.count_in_order(trial.pairs, :old_first)
+  new_first = balance.count_in_order(trial.pairs, :new_first)
+  [
+    "Trial {id} was fixed at {trial.started_at}, before any timing, with {wording.terms(trial.plan)}.",
+    "Pairs counted: {old_first} with the old build first, and {new_first} with the new build first.",
+    "Pairs excluded: {trial.pairs.size - old_first - new_first}.",
+  ]
+}
+
+fn pair_table(trial: Trial) -> Text {
+  unit = trial.plan.unit.symbol
+  var lines: List<Text> = [
+    "| Pair | Order | Old ({unit}) | New ({unit}) | Change | Recorded | Standing |",
+    "|-:|-|-:|-:|-:|-|-|",
+  ]
+
+  for row in evidence.rows(trial) {
+    standing = row.standing.replace("|", `\|`)
+    lines.push("| {row.number} | {row.order} | {row.old_time} | {row.new_time} | {row.change} | {row.recorded_at} | {standing} |")
+  }
+
+  lines.join("\n")
+}
