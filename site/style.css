@@ -114,6 +114,14 @@ figcaption { display: flex; flex-wrap: wrap; justify-content: center; gap: 0.25r
 .method div { display: grid; grid-template-columns: repeat(auto-fit, minmax(min(24rem, 100%), 1fr)); gap: 0.75rem 2.5rem; margin-top: 0.75rem; color: var(--muted-foreground) }
 .method p { margin: 0 }
 
+.practice-menu { margin-top: 0.5rem }
+.practice-menu > div { display: grid; grid-template-columns: repeat(auto-fit, minmax(14rem, 1fr)); gap: 1rem; margin-top: 0.75rem }
+.practice-menu button { align-items: stretch; justify-content: start; gap: 0.25rem; border: 1px solid var(--border); border-radius: 12px; background: var(--card); text-align: start; white-space: normal }
+.practice-menu button:hover { border-color: var(--foreground) }
+.practice-menu b { display: flex; justify-content: space-between; align-items: center }
+.last-pair div { display: block }
+.last-pair dd { margin: 0; color: var(--tone); font-size: 1.5rem; font-weight: 600; font-variant-numeric: tabular-nums }
+
 @media (max-width: 56rem) {
   .two-up { grid-template-columns: minmax(0, 1fr) }
 }

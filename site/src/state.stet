@@ -5,6 +5,7 @@ import widgets/toasts
 import ./rules/notebook { Notebook, Step }
 import ./rules/pair { Build, Outcome }
 import ./rules/plan { Plan }
+import ./rules/practice { Scenario }
 
 // What has been typed so far for the pair at `position`.
 pub data Draft is Json { position: Int, old_text: Text = "", new_text: Text = "" }
@@ -29,9 +30,9 @@ pub live entries = @store.value.entries
 pub live is_unreadable = @store.is_unreadable
 
 // Returns the new trial's id.
-pub fn start(plan: Plan) -> Int {
+pub fn start(plan: Plan, scenario: Scenario? = none) -> Int {
   (seed, now) = (new_seed(), Clock.now())
-  @store.change(it => it.start(plan, seed, now))
+  @store.change(it => it.start(plan, seed, now, scenario: scenario))
 }
 
 // Returns the new trial's id, or none if another tab has just deleted the old one.

@@ -3,13 +3,15 @@ import json { Json }
 import ./drift { Drift }
 import ./pair { Outcome, Reason }
 import ./plan { Plan }
+import ./practice { Scenario }
 import ./trial { Refused, Trial, Verdict }
 
 // An earlier trial of the same change. Each new try is another chance of a fluke, so the later
 // trial keeps this record even if the earlier one is deleted.
 pub data Attempt { key id: Int, plan: Plan, pair_count: Int, verdict: Verdict }
 
-pub data Entry { trial: Trial, earlier: List<Attempt> = [] }
+// An entry has a `scenario` if it's for practice.
+pub data Entry { trial: Trial, earlier: List<Attempt> = [], scenario: Scenario? = none }
 
 pub type Step =
   | record(position: Int, outcome: Outcome, now: Moment)
@@ -36,8 +38,14 @@ spec fn follows(was: Trial, now: Trial) -> Bool {
 pub fn Notebook.new() -> Notebook { Notebook { entries: Map(), next_id: 1 } }
 
 // Returns the new trial's id.
-pub fn Notebook.start(edit self, plan: Plan, seed: u32, now: Moment) -> Int {
-  @add(Entry { trial: Trial(plan, seed, now) })
+pub fn Notebook.start(
+  edit self,
+  plan: Plan,
+  seed: u32,
+  now: Moment,
+  scenario: Scenario? = none,
+) -> Int {
+  @add(Entry { trial: Trial(plan, seed, now), scenario })
 }
 
 // Changing a trial's plan ends that trial and starts another, with none of its timings.

@@ -7,9 +7,11 @@ import ./wording
 
 pub fn markdown(id: Int, entry: Entry, verdict: Verdict) -> Text {
   var blocks: List<Text> = ["# {entry.trial.plan.title}", "**{wording.headline(verdict)}**"]
-  blocks.push(wording.explain(entry.trial, verdict).join(" "))
+  blocks.push(wording.explain(entry, verdict).join(" "))
   blocks.push("## The record")
-  blocks.push((facts(id, entry.trial) + evidence.disclosures(entry)).map(line => "- {line}").join("\n"))
+  blocks.push(
+    (facts(id, entry.trial) + evidence.disclosures(entry)).map(line => "- {line}").join("\n")
+  )
   blocks.push(pair_table(entry.trial))
   blocks.push("## Method")
   blocks += wording.method
@@ -37,7 +39,9 @@ fn pair_table(trial: Trial) -> Text {
 
   for row in evidence.rows(trial) {
     standing = row.standing.replace("|", `\|`)
-    lines.push("| {row.number} | {row.order} | {row.old_time} | {row.new_time} | {row.change} | {row.recorded_at} | {standing} |")
+    lines.push(
+      "| {row.number} | {row.order} | {row.old_time} | {row.new_time} | {row.change} | {row.recorded_at} | {standing} |"
+    )
   }
 
   lines.join("\n")

@@ -1,6 +1,7 @@
 // Sentences about a trial, which the screen and the written report share.
 import ../rules/balance
 import ../rules/drift { Drift }
+import ../rules/notebook { Entry }
 import ../rules/plan { Plan }
 import ../rules/trial { Trial, Verdict }
 import ./figures
@@ -22,7 +23,18 @@ pub fn terms(plan: Plan) -> Text {
   "a {figures.threshold(plan)} threshold, {plan.runs} runs and {plan.confidence.label} confidence"
 }
 
-pub fn explain(trial: Trial, verdict: Verdict) -> List<Text> {
+pub fn explain(entry: Entry, verdict: Verdict) -> List<Text> {
+  var sentences = grounds(entry.trial, verdict)
+  if entry.scenario is some(scenario) {
+    sentences.push(
+      "These timings were simulated, with a true change of {figures.change(scenario.slowdown)}."
+    )
+  }
+
+  sentences
+}
+
+fn grounds(trial: Trial, verdict: Verdict) -> List<Text> {
   if verdict != :unresolved { return [measure(trial), weigh(trial)] }
   cause = match trial.stop_reason {
     some(reason) => "The trial was stopped early: “{reason}”."

@@ -5,6 +5,7 @@ import ../rules/plan { Plan }
 import ../state
 import ./method { Method }
 import ./plan_form { PlanForm }
+import ./practice_card { PracticeMenu }
 import ./trial_list { TrialList }
 
 const usual_plan = Plan {
@@ -29,6 +30,7 @@ pub view Home() {
     </a>
   }
   <PlanForm initial={usual_plan} on.start={router.push("?trial={state.start(value)}")}/>
+  <PracticeMenu/>
   if state.entries.size > 0 { <TrialList/> }
   <Method/>
 }

@@ -4,6 +4,7 @@ import ../rules/trial { Trial }
 import ../rules/typos
 import ../state
 import ../text/typed
+import ./request { Request }
 import ./ways_out { WaysOut }
 
 pub view PairForm(id: Int, trial: Trial) {
@@ -34,13 +35,7 @@ pub view PairForm(id: Int, trial: Trial) {
 
   <section class="card interview">
     <form on.submit={submit()} on.input={@is_submitted = false}>
-      <hgroup>
-        <p class="eyebrow">"Pair {trial.pairs.size + 1} of at most {trial.plan.max_pairs()}"</p>
-        <h2>
-          "Run the " <span class={@order.first.name}>{@order.first.word}</span> " build, then the "
-          <span class={@order.second.name}>{@order.second.word}</span> " one."
-        </h2>
-      </hgroup>
+      <Request trial={trial}/>
       for place, build in [@order.first, @order.second] key build.name {
         text = @draft.text_for(build)
         is_wrong =

@@ -7,6 +7,7 @@ import ./drift_question { DriftQuestion }
 import ./ledger { Ledger }
 import ./method { Method }
 import ./pair_form { PairForm }
+import ./practice_card { PracticeCard }
 import ./standing { Standing }
 import ./verdict_card { VerdictCard }
 
@@ -15,6 +16,11 @@ pub view TrialScreen(id: Int, entry: Entry) {
   <Heading id={id} entry={entry}/>
   <div class="two-up">
     match entry.trial.status() {
+      :running if entry.scenario is some(scenario) => <PracticeCard
+        id={id}
+        trial={entry.trial}
+        scenario={scenario}
+      />
       :running => <PairForm key={entry.trial.pairs.size} id={id} trial={entry.trial}/>
       :asking(asked) => <DriftQuestion id={id} asked={asked}/>
       :ended(verdict) => <VerdictCard id={id} entry={entry} verdict={verdict}/>

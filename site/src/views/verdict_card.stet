@@ -25,7 +25,7 @@ pub view VerdictCard(id: Int, entry: Entry, verdict: Verdict) {
       <p class="eyebrow">"Verdict after {entry.trial.pairs.size.with_noun("pair", "pairs")}"</p>
       <h2>{wording.headline(verdict)}</h2>
     </hgroup>
-    for sentence in wording.explain(entry.trial, verdict) { <p>{sentence}</p> }
+    for sentence in wording.explain(entry, verdict) { <p>{sentence}</p> }
     <div class="row exports">
       <button class="primary" on.click={copy_report(@text)}>
         <Icon name={icons.clipboard}/>"Copy the report"
