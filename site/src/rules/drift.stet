@@ -45,7 +45,15 @@ pub fn find(pairs: [Pair], since: Size) -> Drift? {
     }
   }
 
-  clearest
+  clearest.map(found => trimmed(found, pairs))
+}
+
+// The question shouldn't begin or end its span with a pair that's excluded already.
+fn trimmed(found: Drift, pairs: [Pair]) -> Drift {
+  span = pairs[found.from..found.until]
+  first = span.find_where(it => it.is_counted()) else panic("a drift has a slow pair")
+  last = span.find_last_where(it => it.is_counted()) else first
+  Drift { ..found, from: found.from + first, until: found.from + last + 1 }
 }
 
 data Gap { percent: F64, score: F64 }

@@ -51,3 +51,12 @@ test "a steady machine is seldom questioned, however much slower the new build i
 
   expect questioned <= 16
 }
+
+test "a machine that stays hot is asked about its new pairs alone" {
+  var pairs = at_levels([100.0, 101.0, 99.0, 120.0, 120.0, 121.0, 119.0])
+  for at in 3..5 {
+    pairs[at].outcome = :excluded(Timings { old_time: 120.0, new_time: 120.0 }, "Hot", 5)
+  }
+
+  expect find(pairs, 0) is some(Drift { cause: :heat, from: 5, until: 7, .. })
+}
