@@ -59,6 +59,11 @@ pub fn Trial.interval(self) -> Interval? {
   sequential.interval(pair.counted(@pairs), @plan.confidence)
 }
 
+// This never decides anything. It shows a reader how much the exclusions mattered.
+pub fn Trial.interval_without_exclusions(self) -> Interval? {
+  sequential.interval(@pairs.filter_map(it => it.timings()), @plan.confidence)
+}
+
 pub fn Trial.estimate(self) -> F64? { sequential.estimate(pair.counted(@pairs)) }
 
 pub fn Trial.pairs_left(self) -> Int { @plan.max_pairs() - @pairs.size }
@@ -88,7 +93,7 @@ pub fn Trial.status(self) -> Status {
 }
 
 // There's at most one question after each pair, and none about a change that she chose to keep.
-fn Trial.open_question(self) -> Drift? {
+pub fn Trial.open_question(self) -> Drift? {
   if @answers.last()?.after_pair == @pairs.size { return none }
   kept = @answers.last_where(answer => not answer.is_excluded)
   drift.find(@pairs, kept?.drift.turning_point() else 0)

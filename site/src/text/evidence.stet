@@ -59,6 +59,10 @@ pub fn disclosures(entry: Entry) -> List<Text> {
   }
 
   lines += entry.trial.answers.map(describe_answer)
+  if entry.trial.has_ended() and entry.trial.open_question() is some(asked) {
+    lines.push("{wording.describe_drift(asked)} The page asked why, and got no answer.")
+  }
+
   if entry.trial.pairs.any(it => not it.is_counted() and it.timings() is not none) {
     lines.push(without_exclusions(entry.trial))
   }
@@ -85,7 +89,7 @@ fn describe_answer(answer: Answer) -> Text {
 
 fn without_exclusions(trial: Trial) -> Text {
   opening = "With the excluded pairs put back,"
-  range = sequential.interval(trial.pairs.filter_map(it => it.timings()), trial.plan.confidence)
+  range = trial.interval_without_exclusions()
     else return "{opening} there would be too few pairs to rule anything out."
 
   (low, high) = figures.bounds(range, trial.plan)

@@ -25,6 +25,10 @@ pub fn terms(plan: Plan) -> Text {
 
 pub fn explain(entry: Entry, verdict: Verdict) -> List<Text> {
   var sentences = grounds(entry.trial, verdict)
+  if verdict != :unresolved and rests_on_exclusions(entry.trial) {
+    sentences.push("This verdict depends on the exclusions, so read their reasons in the record.")
+  }
+
   if entry.scenario is some(scenario) {
     sentences.push(
       "These timings were simulated, with a true change of {figures.change(scenario.slowdown)}."
@@ -32,6 +36,11 @@ pub fn explain(entry: Entry, verdict: Verdict) -> List<Text> {
   }
 
   sentences
+}
+
+fn rests_on_exclusions(trial: Trial) -> Bool {
+  threshold = trial.plan.threshold_percent()
+  trial.interval_without_exclusions()?.finding(threshold) != trial.interval()?.finding(threshold)
 }
 
 fn grounds(trial: Trial, verdict: Verdict) -> List<Text> {
@@ -55,10 +64,13 @@ fn measure(trial: Trial) -> Text {
 pub fn weigh(trial: Trial) -> Text {
   range = trial.interval() else return "There are too few counted pairs to rule anything out."
   threshold = "the {figures.threshold(trial.plan)} threshold"
-  (below, across) =
-    ("All of that range is below {threshold}.", "The range lies on both sides of {threshold}.")
+  below = "All of that range is below {threshold}."
+  across = "The range lies on both sides of {threshold}."
+  held = "The range clears {threshold}, but can't decide"
   match range.finding(trial.plan.threshold_percent()) {
-    some(_) if not balance.is_balanced(trial.pairs) => "The range clears {threshold}, but can't decide while exclusions leave one build going first more often."
+    some(_) if not balance.is_balanced(trial.pairs) =>
+      "{held} while exclusions leave one build going first more often."
+    some(_) if trial.open_question() is not none => "{held} while the drift is unexplained."
     some(:real) => "All of that range is above {threshold}."
     some(:negligible) if range.high < 0.0 => "{below} The new build is faster."
     some(:negligible) if range.low > 0.0 =>

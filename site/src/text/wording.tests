@@ -17,3 +17,9 @@ test "a change that's certain is said to be, even if the threshold isn't crossed
   expect weigh(steady_trial(1020.0))
     == "The range lies on both sides of the 2% threshold. The new build is slower, but perhaps by too little to matter."
 }
+
+test "a range that a drift holds back isn't worded as a verdict" {
+  trial = trial_of([(1300.0, 1431.0), (1000.0, 1101.0), (1010.0, 1110.0), (995.0, 1096.0)])
+  expect weigh(trial)
+    == "The range clears the 2% threshold, but can't decide while the drift is unexplained."
+}

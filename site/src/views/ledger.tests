@@ -58,6 +58,7 @@ test "a verdict that rests on an exclusion says so" {
   tab.click("I ran the wrong build")
   tab.click("Exclude both runs")
   expect tab.is_visible("The slowdown is real.") and not tab.is_visible("Exclude pair 2")
+  expect tab.has_text(css(".verdict"), "This verdict depends on the exclusions")
   expect tab.texts(css(".disclosures li")) == [
     "With the excluded pairs put back, the range would be −23.86% to +38.72%, which is on both sides of the threshold.",
   ]

@@ -43,3 +43,14 @@ test "a verdict stands when another trial follows it" {
   tab.back()
   expect tab.is_visible("The slowdown is real.")
 }
+
+test "a question that's dodged by changing the plan stays in the record" {
+  tab = begin()
+  enter(tab, samples.cold_start)
+  tab.click("Change…")
+  tab.click("Fix these and begin")
+  tab.visit("/?trial=1")
+  expect tab.texts(css(".disclosures li")) == [
+    "The runs in pair 1 took 30% longer than the later ones. The page asked why, and got no answer.",
+  ]
+}
