@@ -57,6 +57,7 @@ h2 { font-size: 1.4rem; line-height: 1.2 }
 .unresolved, .asking { --tone: var(--unresolved) }
 
 .verdict, .asking { border-color: color-mix(in srgb, var(--tone) 45%, transparent); background: color-mix(in srgb, var(--tone) 6%, var(--card)); outline: none }
+.verdict p { overflow-wrap: anywhere }
 .verdict h2 { margin-top: 0.35rem; color: var(--tone); font-size: 2.3rem; line-height: 1.05 }
 .asking .eyebrow { display: flex; align-items: center; gap: 0.35rem; color: var(--tone) }
 .answers { display: grid; gap: 0.5rem; margin-top: auto }
@@ -66,6 +67,7 @@ h2 { font-size: 1.4rem; line-height: 1.2 }
 .ways-out { display: flex; justify-content: space-between; margin-block: -0.5rem }
 
 .ledger { outline: none }
+.ledger td.wrap { min-width: 12rem; overflow-wrap: anywhere }
 .disclosures { display: grid; gap: 0.35rem; margin: 0; padding-inline-start: 1.25rem }
 .excluded { color: var(--muted-foreground) }
 .reading .excluded { text-decoration: line-through }
@@ -106,13 +108,14 @@ figcaption { display: flex; flex-wrap: wrap; justify-content: center; gap: 0.25r
 
 .plot .area { fill: color-mix(in srgb, var(--tone) 32%, var(--card)) }
 
-.noise { grid-template-columns: 9.5rem 1fr; align-items: center; font-variant-numeric: tabular-nums }
+.noise { display: grid; grid-template-columns: 9.5rem 1fr; align-items: center; font-variant-numeric: tabular-nums }
+.noise > * { grid-column: auto }
 .prospects b { color: var(--tone); white-space: nowrap }
 
 .card > .exports { margin-top: auto }
 .method { margin-top: 1rem }
-.method div { display: grid; grid-template-columns: repeat(auto-fit, minmax(min(24rem, 100%), 1fr)); gap: 0.75rem 2.5rem; margin-top: 0.75rem; color: var(--muted-foreground) }
-.method p { margin: 0 }
+.method div { columns: 2 22rem; gap: 2.5rem; margin-top: 0.75rem; color: var(--muted-foreground) }
+.method p { margin: 0 0 0.75rem; break-inside: avoid }
 
 .practice-menu { margin-top: 0.5rem }
 .practice-menu > div { display: grid; grid-template-columns: repeat(auto-fit, minmax(14rem, 1fr)); gap: 1rem; margin-top: 0.75rem }
@@ -124,6 +127,8 @@ figcaption { display: flex; flex-wrap: wrap; justify-content: center; gap: 0.25r
 
 @media (max-width: 56rem) {
   .two-up { grid-template-columns: minmax(0, 1fr) }
+  .figures { column-gap: 0.75rem }
+  .figures dd { font-size: 1rem }
 }
 
 @media print {

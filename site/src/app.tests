@@ -1,4 +1,6 @@
 import test_tabs { css, open_tab }
+import ./rules/samples
+import ./steps { begin, enter }
 
 with test_tabs
 
@@ -9,7 +11,7 @@ test "the plan that she gives is fixed, and outlasts a reload" {
   tab.type("How many runs can you afford?", "25")
   expect tab.is_visible("That's 12 pairs of old and new, and a run to spare.")
   tab.type("Confidence", "99%")
-  tab.click("Fix these and begin")
+  tab.click("Lock these in and begin")
   tab.reload()
   expect tab.texts(css("h1")) == ["Lazy fonts"]
   expect tab.texts(css(".terms b")) == ["1.5%", "25 runs", "99%"]
@@ -26,12 +28,48 @@ test "a trial can't begin without a threshold and a budget" {
   )
   tab = open_tab("/")
   tab.type(question, answer)
-  expect tab.is_visible(hint) and tab.is_disabled("Fix these and begin")
+  expect tab.is_visible(hint) and tab.is_disabled("Lock these in and begin")
 }
 
 test "an address with no trial says so" {
   tab = open_tab(each("/?trial=7", "/?trial=x"))
   expect tab.is_visible("That trial isn't here")
   tab.click("Start a trial")
-  expect tab.is_visible("Fix these and begin")
+  expect tab.is_visible("Lock these in and begin")
+}
+
+test "damaged storage is reported, and the page still works" {
+  tab = open_tab("/")
+  tab.store(:unsent, "slowdown-notebook", "not a notebook")
+  expect tab.is_visible("The trials saved in this browser couldn't be read.")
+  tab.click("Lock these in and begin")
+  expect tab.is_visible("Pair 1 of at most 20")
+}
+
+test "the most extreme timings are drawn without a panic" {
+  tab = begin(runs: 10)
+  for at in 0..5 {
+    enter(tab, [if at % 2 == 0 { (0.001, 1e9) } else { (1e9, 0.001) }])
+    tab.click("It's right, record it")
+  }
+
+  expect tab.is_visible("The question is unresolved.") and tab.count(css("circle")) == 15
+  expect tab.texts(css(".figures dd"))[1] == "−100.00% to over +10,000%"
+}
+
+test "random clicks in the middle of a trial break nothing" {
+  set_time_limit(120s)
+  tab = begin()
+  enter(tab, samples.cold_start[..each(0, 3, 4)])
+  tab.run_random_steps(60)
+}
+
+test "both screens fit a phone" {
+  set_time_limit(120s)
+  tab = begin()
+  tab.resize(360, 800)
+  enter(tab, samples.cold_start)
+  expect not tab.overflows_horizontally(css("html"))
+  tab.visit("/")
+  expect not tab.overflows_horizontally(css("html"))
 }

@@ -5,7 +5,7 @@ pub fn begin(runs: Int = 40) -> BrowserTab {
   tab = open_tab("/")
   tab.type("What changed?", "Lazy fonts")
   tab.type("How many runs can you afford?", "{runs}")
-  tab.click("Fix these and begin")
+  tab.click("Lock these in and begin")
   tab
 }
 

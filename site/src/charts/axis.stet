@@ -8,7 +8,7 @@ pub data Tick { value: F64, label: Text }
 // An axis that has all of `values`, with some room at each end.
 pub fn covering(values: [F64]) -> Axis {
   (low, high) = (values.min() else 0.0, values.max() else 1.0)
-  room = if high > low { (high - low) * 0.18 } else { high.abs() * 0.01 }
+  room = max((high - low) * 0.18, high.abs() * 0.001)
   Axis { low: low - room, high: high + room }
 }
 

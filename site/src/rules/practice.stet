@@ -38,7 +38,7 @@ fn Scenario.time_run(self, trial: Trial, build: Build) -> Timing {
   time = longer(time, @cold * (-F64(runs_before)).exp())
   if is_throttling(trial) { time = longer(time, @hot) }
   if build == :new_build { time = longer(time, @slowdown) }
-  time.round_to(1)
+  if trial.plan.unit == :seconds { (time / 1000.0).round_to(4) } else { time.round_to(1) }
 }
 
 // The machine cools down once she has agreed that it's hot.

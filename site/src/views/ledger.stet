@@ -59,6 +59,7 @@ pub view Ledger(id: Int, entry: Entry) {
     <data_table.Table
       table={@table}
       label="Pairs"
+      cards={false}
       empty="Each pair will be listed here, whether or not it counts."
     >
       view cell(row, field) {

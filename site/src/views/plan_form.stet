@@ -31,7 +31,7 @@ pub view PlanForm(initial: Plan, on.start: Plan) {
     <form class="card plan" on.submit={if @proposal is some(chosen) { on.start(chosen) }}>
       <label>
         <span class="question">"What changed?"</span>
-        <input value={edit @title} maxlength="120" placeholder="Lazy font loading"/>
+        <input value={edit @title} maxlength="120" placeholder="A name for the report"/>
       </label>
       <Question
         text="How small a slowdown matters?"
@@ -40,7 +40,7 @@ pub view PlanForm(initial: Plan, on.start: Plan) {
         is_valid={@threshold is not none}
       >
         if @threshold is not none {
-          "Anything smaller will be called negligible."
+          "Anything smaller counts as negligible."
         } else {
           "Give a percentage from 0.01 to 100, with at most two decimals."
         }
@@ -72,8 +72,11 @@ pub view PlanForm(initial: Plan, on.start: Plan) {
           </select>
         </label>
       </div>
+      <small class="muted">
+        "These are fixed before the first timing, so that the results can't sway them. Changing them later starts a new trial."
+      </small>
       <button class="primary" disabled={@proposal is none}>
-        <Icon name={icons.lock}/>"Fix these and begin"
+        <Icon name={icons.lock}/>"Lock these in and begin"
       </button>
     </form>
     <Outlook plan={@proposal}/>

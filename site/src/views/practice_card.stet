@@ -55,10 +55,10 @@ pub view PracticeCard(id: Int, trial: Trial, scenario: Scenario) {
     if trial.pairs.last()?.timings() is some(last) {
       <dl class="halves last-pair">
         <div class="old_build">
-          <dt>"Last old run"</dt><dd>"{figures.plain(last.old_time)} ms"</dd>
+          <dt>"Last old run"</dt><dd>"{figures.plain(last.old_time)} {trial.plan.unit.symbol}"</dd>
         </div>
         <div class="new_build">
-          <dt>"Last new run"</dt><dd>"{figures.plain(last.new_time)} ms"</dd>
+          <dt>"Last new run"</dt><dd>"{figures.plain(last.new_time)} {trial.plan.unit.symbol}"</dd>
         </div>
       </dl>
     }

@@ -10,7 +10,7 @@ test "changing the threshold ends the trial, and starts an empty one that mentio
   tab.type("Old build", "999")
   tab.click("Change…")
   tab.type("How small a slowdown matters?", "20")
-  tab.click("Fix these and begin")
+  tab.click("Lock these in and begin")
   expect tab.is_visible("Trial 2")
     and tab.is_visible("Pair 1 of at most 20")
     and tab.value("Old build") == ""
@@ -38,7 +38,7 @@ test "a verdict stands when another trial follows it" {
   tab = begin()
   enter(tab, samples.slower)
   tab.click("Change…")
-  tab.click("Fix these and begin")
+  tab.click("Lock these in and begin")
   expect tab.has_text(css(".disclosures"), "It ended as real after 5 pairs.")
   tab.back()
   expect tab.is_visible("The slowdown is real.")
@@ -48,7 +48,7 @@ test "a question that's dodged by changing the plan stays in the record" {
   tab = begin()
   enter(tab, samples.cold_start)
   tab.click("Change…")
-  tab.click("Fix these and begin")
+  tab.click("Lock these in and begin")
   tab.visit("/?trial=1")
   expect tab.texts(css(".disclosures li")) == [
     "The runs in pair 1 took 30% longer than the later ones. The page asked why, and got no answer.",

@@ -8,7 +8,7 @@ pub view Standing(trial: Trial) {
   <section class="card standing" aria-label="Evidence">
     <dl class="figures">
       <div>
-        <dt>"Measured change"</dt><dd>{trial.estimate().map(it => figures.change(it)) else "–"}</dd>
+        <dt>"Change"</dt><dd>{trial.estimate().map(it => figures.change(it)) else "–"}</dd>
       </div>
       <div>
         <dt>"{trial.plan.confidence.label} range"</dt>

@@ -8,7 +8,7 @@ test "trials are listed newest first, and are deleted only after a yes" {
   tab = begin()
   enter(tab, samples.slower)
   tab.click("Is the slowdown real?")
-  tab.click("Fix these and begin")
+  tab.click("Lock these in and begin")
   tab.click("Your trials (2)")
   expect tab.texts(css(".trials a")) == ["Untitled change", "Lazy fonts"]
   expect tab.texts(css(".outcome")) == ["in progress", "real"]
