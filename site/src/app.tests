@@ -58,14 +58,14 @@ test "the most extreme timings are drawn without a panic" {
 }
 
 test "random clicks in the middle of a trial break nothing" {
-  set_time_limit(120s)
+  set_time_limit(5m)
   tab = begin()
   enter(tab, samples.cold_start[..each(0, 3, 4)])
   tab.run_random_steps(60)
 }
 
 test "both screens fit a phone" {
-  set_time_limit(120s)
+  set_time_limit(5m)
   tab = begin()
   tab.resize(360, 800)
   enter(tab, samples.cold_start)

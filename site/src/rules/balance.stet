@@ -11,7 +11,13 @@ pub fn lean(pairs: [Pair]) -> Int {
   count_in_order(pairs, :old_first) - count_in_order(pairs, :new_first)
 }
 
-pub fn is_balanced(pairs: [Pair]) -> Bool { -1 <= lean(pairs) <= 1 }
+pub fn is_balanced(pairs: [Pair]) -> Bool {
+  spec old_first = pairs.count(it => it is Pair { order: :old_first, outcome: :counted(_), .. })
+  spec new_first = pairs.count(it => it is Pair { order: :new_first, outcome: :counted(_), .. })
+  claim result == (old_first <= new_first + 1 and new_first <= old_first + 1)
+
+  -1 <= lean(pairs) <= 1
+}
 
 // The order that's behind goes next, which also makes up for exclusions. A tie goes to `toss`, so
 // that the schedule can't fall in step with something else on the machine.

@@ -5,7 +5,7 @@ import random
 import ./balance
 import ./drift { Drift }
 import ./pair { Order, Outcome, Pair, Reason }
-import ./plan { Plan }
+import ./plan { Plan, Runs }
 import ./sequential { Interval }
 
 // What she said when the page asked about a drift.
@@ -82,6 +82,9 @@ pub fn Trial.status(self) -> Status {
   claim if result is :ended(:unresolved) { is_out_of_runs or @stop_reason is not none }
   claim if is_out_of_runs { result is not :running }
   claim (result is :asking(_)) == (@open_question() is not none and @stop_reason is none)
+  claim if result is :ended(:real | :negligible) {
+    @pairs.count(it => it.outcome is :counted(_)) >= 4
+  }
 
   if @stop_reason is not none { return :ended(:unresolved) }
   if @open_question() is some(found) { return :asking(found) }
@@ -90,6 +93,16 @@ pub fn Trial.status(self) -> Status {
     some(:negligible) if balance.is_balanced(@pairs) => :ended(:negligible)
     else => if @pairs_left() > 0 { :running } else { :ended(:unresolved) }
   }
+}
+
+// Running out of runs never passes for evidence. Give a trial any other budget, larger or smaller,
+// and the same timings are still called real, or negligible, or neither.
+pub proof fn the_budget_is_not_evidence(trial: Trial, runs: Runs) {
+  require 2 * trial.pairs.size <= runs
+
+  spec rebudgeted = Trial { ..trial, plan: Plan { ..trial.plan, runs } }
+  claim (trial.status() is :ended(:negligible)) == (rebudgeted.status() is :ended(:negligible))
+  claim (trial.status() is :ended(:real)) == (rebudgeted.status() is :ended(:real))
 }
 
 // There's at most one question after each pair, and none about a change that she chose to keep.
@@ -132,6 +145,15 @@ pub fn Trial.exclude(edit self, position: Size, reason: Reason) {
 // Answers the question about `asked`, by excluding its slow pairs or by keeping them.
 pub fn Trial.answer(edit self, asked: Drift, is_excluded: Bool) {
   claim if fails or not is_excluded { identical(@pairs, old @pairs) }
+  claim if succeeds and is_excluded {
+    every at in 0..@pairs.size {
+      if asked.from <= at < asked.until {
+        not @pairs[at].is_counted()
+      } else {
+        identical(@pairs[at], (old @pairs)[at])
+      }
+    }
+  }
 
   if @status() != :asking(asked) { fail Refused {} }
   if is_excluded {
