@@ -21,42 +21,115 @@ h1, h2 { font-family: var(--font-heading); font-weight: 600; letter-spacing: -0.
 h1 { font-size: 2.2rem; line-height: 1.1; overflow-wrap: anywhere }
 h2 { font-size: 1.4rem; line-height: 1.2 }
 
+/* The frame */
 .frame { max-width: 74rem; margin-inline: auto; padding-inline: clamp(1rem, 3vw, 2rem) }
-.frame > nav { display: flex; justify-content: space-between; align-items: center; min-height: 3.5rem; border-bottom: 1px solid var(--border) }
-.frame > main { display: grid; grid-template-columns: minmax(0, 1fr); gap: 1.5rem; padding-block: 1.75rem 3rem }
-.frame > footer { padding-block: 1rem 2rem; border-top: 1px solid var(--border); color: var(--muted-foreground); font-size: 0.85rem }
-.wordmark { display: flex; align-items: center; gap: 0.5rem; color: inherit; font-weight: 600; text-decoration: none }
+.frame > nav {
+  display: flex;
+  justify-content: space-between;
+  align-items: center;
+  min-height: 3.5rem;
+  border-bottom: 1px solid var(--border);
+}
+.frame > main {
+  display: grid;
+  grid-template-columns: minmax(0, 1fr);
+  gap: 1.5rem;
+  padding-block: 1.75rem 3rem;
+}
+.frame > footer {
+  padding-block: 1rem 2rem;
+  border-top: 1px solid var(--border);
+  color: var(--muted-foreground);
+  font-size: 0.85rem;
+}
+.wordmark {
+  display: flex;
+  align-items: center;
+  gap: 0.5rem;
+  color: inherit;
+  font-weight: 600;
+  text-decoration: none;
+}
 
 .hero h1 { font-size: clamp(2.3rem, 6vw, 3.6rem) }
 .hero em { color: var(--real) }
 .hero p { max-width: 42rem; margin-top: 0.5rem; font-size: 1.1rem }
 
-.card { display: flex; flex-direction: column; gap: 1rem; min-width: 0; max-width: none; padding: clamp(1rem, 3vw, 1.5rem) }
-.card > * { margin-block: 0 }
+/* Parts that several screens use */
+.card {
+  display: flex;
+  flex-direction: column;
+  gap: 1rem;
+  min-width: 0;
+  max-width: none;
+  padding: clamp(1rem, 3vw, 1.5rem);
+}
+.card > :where(:not(dialog)), .caution p { margin-block: 0 }
 .two-up { display: grid; grid-template-columns: minmax(0, 2fr) minmax(0, 3fr); gap: 1.5rem }
 .halves { display: grid; grid-template-columns: 1fr 1fr; gap: 1rem }
-.eyebrow { color: var(--muted-foreground); font-size: 0.75rem; font-weight: 600; letter-spacing: 0.08em; text-transform: uppercase }
+.eyebrow {
+  color: var(--muted-foreground);
+  font-size: 0.75rem;
+  font-weight: 600;
+  letter-spacing: 0.08em;
+  text-transform: uppercase;
+}
 .question { font: 600 1.2rem var(--font-heading) }
 :is(.plan, .interview > form) > .primary { width: 100%; min-height: 2.75rem; margin-top: auto }
 
-.heading { display: flex; flex-wrap: wrap; justify-content: space-between; align-items: end; gap: 0.75rem 2rem }
-.terms { display: flex; flex-wrap: wrap; align-items: center; gap: 0.25rem 1rem; color: var(--muted-foreground) }
+/* A trial */
+.heading {
+  display: flex;
+  flex-wrap: wrap;
+  justify-content: space-between;
+  align-items: end;
+  gap: 0.75rem 2rem;
+}
+.terms {
+  display: flex;
+  flex-wrap: wrap;
+  align-items: center;
+  gap: 0.25rem 1rem;
+  color: var(--muted-foreground);
+}
 .terms b { color: var(--foreground) }
 
 .old_build { --tone: var(--old) }
 .new_build { --tone: var(--new) }
 
-.interview h2 { margin-top: 0.35rem; font-size: 1.75rem }
+.interview hgroup h2 { margin-top: 0.35rem; font-size: 1.75rem }
 .interview h2 span { color: var(--tone) }
 .run input { height: 3rem; font-size: 1.4rem; font-variant-numeric: tabular-nums }
-.place { display: inline-grid; place-items: center; width: 1.4rem; height: 1.4rem; margin-inline-end: 0.5rem; border-radius: 50%; background: var(--tone); color: var(--card); font-size: 0.8rem }
-.caution { display: grid; justify-items: start; gap: 0.5rem; padding: 0.75rem 1rem; border-radius: var(--radius); background: color-mix(in srgb, var(--unresolved) 13%, transparent) }
+.place {
+  display: inline-grid;
+  place-items: center;
+  width: 1.4rem;
+  height: 1.4rem;
+  margin-inline-end: 0.5rem;
+  border-radius: 50%;
+  background: var(--tone);
+  color: var(--card);
+  font-size: 0.8rem;
+}
+.caution {
+  display: grid;
+  justify-items: start;
+  gap: 0.5rem;
+  padding: 0.75rem 1rem;
+  border-radius: var(--radius);
+  background: color-mix(in srgb, var(--unresolved) 13%, transparent);
+}
 
 .real { --tone: var(--real) }
 .negligible { --tone: var(--negligible) }
 .unresolved, .asking { --tone: var(--unresolved) }
 
-.verdict, .asking { border-color: color-mix(in srgb, var(--tone) 45%, transparent); background: color-mix(in srgb, var(--tone) 6%, var(--card)); outline: none }
+.verdict, .asking {
+  border-color: color-mix(in srgb, var(--tone) 45%, transparent);
+  background: color-mix(in srgb, var(--tone) 6%, var(--card));
+  outline: none;
+}
+.verdict .exports { margin-top: auto }
 .verdict p { overflow-wrap: anywhere }
 .verdict h2 { margin-top: 0.35rem; color: var(--tone); font-size: 2.3rem; line-height: 1.05 }
 .asking .eyebrow { display: flex; align-items: center; gap: 0.35rem; color: var(--tone) }
@@ -72,17 +145,42 @@ h2 { font-size: 1.4rem; line-height: 1.2 }
 .excluded { color: var(--muted-foreground) }
 .reading .excluded { text-decoration: line-through }
 
-.figures { display: flex; flex-wrap: wrap; justify-content: space-between; gap: 0.75rem 1.5rem; margin: 0 }
+/* Figures and charts */
+.figures {
+  display: flex;
+  flex-wrap: wrap;
+  justify-content: space-between;
+  gap: 0.75rem 1.5rem;
+  margin: 0;
+}
 .figures div { display: block }
 .figures dt { color: var(--muted-foreground); font-size: 0.85rem }
 .figures dd { margin: 0; font-size: 1.35rem; font-weight: 600; font-variant-numeric: tabular-nums }
 
 figure { display: flex; flex: 1; flex-direction: column; margin: 0 }
-figcaption { display: flex; flex-wrap: wrap; justify-content: center; gap: 0.25rem 1.25rem; margin-top: 0.25rem; color: var(--muted-foreground); font-size: 0.85rem }
-.key-dot::before, .key-area::before { content: ""; display: inline-block; width: 0.65rem; height: 0.65rem; margin-inline-end: 0.4rem; background: var(--tone, currentColor) }
+figcaption {
+  display: flex;
+  flex-wrap: wrap;
+  justify-content: center;
+  gap: 0.25rem 1.25rem;
+  margin-top: 0.25rem;
+  color: var(--muted-foreground);
+  font-size: 0.85rem;
+}
+.key-dot::before, .key-area::before {
+  content: "";
+  display: inline-block;
+  width: 0.65rem;
+  height: 0.65rem;
+  margin-inline-end: 0.4rem;
+  background: var(--tone, currentColor);
+}
 .key-dot::before { border-radius: 50% }
 .key-dot.hollow::before { border: 1.5px solid; background: none }
-.funnel .key-area::before { background: linear-gradient(var(--real) 50%, var(--negligible) 50%); opacity: 0.5 }
+.funnel .key-area::before {
+  background: linear-gradient(var(--real) 50%, var(--negligible) 50%);
+  opacity: 0.5;
+}
 
 .plot { position: relative; flex: 1; min-height: 14rem; margin: 0.5rem 0.5rem 2.75rem 3.25rem }
 .readings .plot { min-height: 10rem }
@@ -96,11 +194,21 @@ figcaption { display: flex; flex-wrap: wrap; justify-content: center; gap: 0.25r
 .plot stop { stop-color: var(--tone) }
 .plot .band { fill-opacity: 0.26 }
 .plot .range { stroke: var(--foreground); stroke-width: 4; stroke-linecap: butt }
-.plot .dot { fill: var(--tone, var(--muted-foreground)); stroke: var(--tone, var(--card)); stroke-width: 1.5 }
+.plot .dot {
+  fill: var(--tone, var(--muted-foreground));
+  stroke: var(--tone, var(--card));
+  stroke-width: 1.5;
+}
 .plot .dot.hollow { fill: var(--card) }
 .dense .dot { r: 1.5px; stroke-width: 0.75 }
-.plot .trace { fill: none; stroke: var(--tone); stroke-width: 1.5; vector-effect: non-scaling-stroke }
+.plot .trace {
+  fill: none;
+  stroke: var(--tone);
+  stroke-width: 1.5;
+  vector-effect: non-scaling-stroke;
+}
 .plot .trace.new_build { stroke-dasharray: 5 3 }
+/* The first screen */
 .resume { justify-self: start; height: auto; white-space: normal; overflow-wrap: anywhere }
 .trials { outline: none }
 .trials li > div { flex: 1; overflow-wrap: anywhere }
@@ -108,27 +216,54 @@ figcaption { display: flex; flex-wrap: wrap; justify-content: center; gap: 0.25r
 
 .plot .area { fill: color-mix(in srgb, var(--tone) 32%, var(--card)) }
 
-.noise { display: grid; grid-template-columns: 9.5rem 1fr; align-items: center; font-variant-numeric: tabular-nums }
+.noise {
+  display: grid;
+  grid-template-columns: 9.5rem 1fr;
+  align-items: center;
+  font-variant-numeric: tabular-nums;
+}
 .noise > * { grid-column: auto }
 .prospects b { color: var(--tone); white-space: nowrap }
 
-.card > .exports { margin-top: auto }
+/* The method */
 .method { margin-top: 1rem }
 .method div { columns: 2 22rem; gap: 2.5rem; margin-top: 0.75rem; color: var(--muted-foreground) }
 .method p { margin: 0 0 0.75rem; break-inside: avoid }
 
+/* Practice */
 .practice-menu { margin-top: 0.5rem }
-.practice-menu > div { display: grid; grid-template-columns: repeat(auto-fit, minmax(14rem, 1fr)); gap: 1rem; margin-top: 0.75rem }
-.practice-menu button { align-items: stretch; justify-content: start; gap: 0.25rem; border: 1px solid var(--border); border-radius: 12px; background: var(--card); text-align: start; white-space: normal }
+.practice-menu > div {
+  display: grid;
+  grid-template-columns: repeat(auto-fit, minmax(14rem, 1fr));
+  gap: 1rem;
+  margin-top: 0.75rem;
+}
+.practice-menu button {
+  align-items: stretch;
+  justify-content: start;
+  gap: 0.25rem;
+  border: 1px solid var(--border);
+  border-radius: 12px;
+  background: var(--card);
+  text-align: start;
+  white-space: normal;
+}
 .practice-menu button:hover { border-color: var(--foreground) }
 .practice-menu b { display: flex; justify-content: space-between; align-items: center }
 .last-pair div { display: block }
-.last-pair dd { margin: 0; color: var(--tone); font-size: 1.5rem; font-weight: 600; font-variant-numeric: tabular-nums }
+.last-pair dd {
+  margin: 0;
+  color: var(--tone);
+  font-size: 1.5rem;
+  font-weight: 600;
+  font-variant-numeric: tabular-nums;
+}
 
 @media (max-width: 56rem) {
   .two-up { grid-template-columns: minmax(0, 1fr) }
   .figures { column-gap: 0.75rem }
   .figures dd { font-size: 1rem }
+  .ledger :is(th, td) { padding-inline: 0.3rem; font-size: 0.9rem }
 }
 
 @media print {
