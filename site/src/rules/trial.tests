@@ -58,6 +58,14 @@ test "a question isn't asked again, whichever way it's answered" {
   expect trial.pairs.map(it => it.is_counted()) == [not is_excluded, true, true, true, true]
 }
 
+test "heat that she chose to keep isn't asked about again, unless it gets worse" {
+  var trial = trial_of(samples.noisy[..3] + [(1200.0, 1220.0), (1225.0, 1195.0)])
+  :asking(asked) = trial.status() else panic("the last two pairs are slow")
+  trial.answer(asked, false)
+  record_all(edit trial, [(1180.0, 1240.0), (1500.0, 1560.0), (1550.0, 1500.0)])
+  expect trial.status() is :asking(Drift { cause: :heat, from: 6, until: 8, .. })
+}
+
 test "exclusions that tip the order hold the verdict back until it's even again" {
   var trial = trial_of([])
   for at in 0..8 {
