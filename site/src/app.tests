@@ -70,6 +70,7 @@ test "both screens fit a phone" {
   tab.resize(360, 800)
   enter(tab, samples.cold_start)
   expect not tab.overflows_horizontally(css("html"))
+  expect tab.count(css("thead th")) == tab.count(css("tbody tr:first-child > *"))
   tab.visit("/")
   expect not tab.overflows_horizontally(css("html"))
 }
