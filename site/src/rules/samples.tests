@@ -1,7 +1,7 @@
 // Plans and timings that several files' tests share. Their intervals were worked out by a separate
 // program, which solved the paper's inequality by bisection.
 import ./pair { Timings }
-import ./plan { Plan, Runs }
+import ./plan { Plan, Runs, Unit }
 import ./trial { Trial }
 
 // +9.45%, from +4.24% to +14.92%.
@@ -24,6 +24,13 @@ pub const cold_start: List<(F64, F64)> = [
   (1350.0, 1270.0), (1000.0, 1020.0), (1010.0, 990.0), (995.0, 1025.0),
 ]
 
+// The first three pairs are slower by exactly the score that raises a question, so rounding
+// decides.
+pub const borderline_drift: List<(F64, F64)> = [
+  (1200.0, 1300.0), (1200.0, 1300.0), (1300.0, 1300.0), (1200.0, 1200.0), (1200.0, 1200.0),
+  (1200.0, 1200.0),
+]
+
 pub fn plan_of(runs: Runs) -> Plan {
   Plan { title: "Lazy fonts", threshold: 2.0, runs, confidence: :ninety_five, unit: :milliseconds }
 }
@@ -34,8 +41,8 @@ pub fn record_all(edit trial: Trial, pairs: [(F64, F64)]) {
   }
 }
 
-pub fn trial_of(pairs: [(F64, F64)], runs: Runs = 40) -> Trial {
-  var made = Trial(plan_of(runs), 1, Clock.now())
+pub fn trial_of(pairs: [(F64, F64)], runs: Runs = 40, unit: Unit = :milliseconds) -> Trial {
+  var made = Trial(Plan { ..plan_of(runs), unit }, 1, Clock.now())
   record_all(edit made, pairs)
   made
 }

@@ -66,6 +66,12 @@ test "heat that she chose to keep isn't asked about again, unless it gets worse"
   expect trial.status() is :asking(Drift { cause: :heat, from: 6, until: 8, .. })
 }
 
+test "a borderline drift is treated alike in either unit" {
+  in_seconds = samples.borderline_drift.map(it => (it.0 / 1000.0, it.1 / 1000.0))
+  expect trial_of(samples.borderline_drift).status()
+    == trial_of(in_seconds, unit: :seconds).status()
+}
+
 test "exclusions that tip the order hold the verdict back until it's even again" {
   var trial = trial_of([])
   for at in 0..8 {
