@@ -1,0 +1,105 @@
+// Plays drawn interviews, on clocks that tick anywhere from every microsecond to every 100 seconds.
+import random
+import ./rules/pair { Outcome, Timing, Timings }
+import ./rules/plan { Confidence, Plan, Unit }
+import ./rules/samples { plan_of }
+import ./rules/sequential { Interval }
+import ./rules/trial { Trial }
+import ./text/typed
+
+// Durations here are whole nanoseconds, so that the model's step is exact.
+const one_second = 1_000_000_000
+
+// Types the duration in either unit, with trailing zeros, into a trial that's kept in `unit`.
+fn type_in(nanoseconds: Int, unit: Unit, edit rng: random.Rng) -> Timing {
+  text = if rng.below(2) == 0 {
+    "{nanoseconds / one_second}.{(nanoseconds % one_second).zero_pad(9)} s"
+  } else {
+    "{nanoseconds / 1_000_000}.{(nanoseconds % 1_000_000).zero_pad(6)} ms"
+  }
+
+  typed.timing(text, unit) else panic("{text} is a timing")
+}
+
+// Returns the trial as it stood after each move. Its seed alone decides the durations.
+fn play(take trial: Trial) -> List<Trial> {
+  var rng = random.new(trial.seed), history = List<Trial>()
+  tick = Int(10).pow(3 + rng.below(9))
+  (usual, slowdown, noise) = (5 + rng.below(100), rng.below(4), 1 + rng.below(3))
+  while not trial.has_ended() {
+    if trial.status() is :asking(asked) {
+      trial.answer(asked, rng.below(2) == 0)
+    } else if rng.below(8) == 0 and trial.pairs.find_last_where(it => it.is_counted()) is some(at) {
+      trial.exclude(at, "A backup ran")
+    } else {
+      // Now and then, one timing has a digit more than the rest.
+      timings = [usual, usual + slowdown].map(ticks => {
+        extra = if rng.below(20) == 0 { tick / 10 } else { 0 }
+        type_in((ticks + rng.below(noise)) * tick + extra, trial.plan.unit, edit rng)
+      })
+
+      outcome: Outcome = if rng.below(10) == 0 {
+        :failed(timings[0], timings[1], "Crashed")
+      } else {
+        :counted(Timings { old_time: timings[0], new_time: timings[1] })
+      }
+
+      trial.record(trial.pairs.size, outcome, Clock.now())
+    }
+
+    history.push(trial)
+  }
+
+  history
+}
+
+// The range as README.md describes it, worked out plainly.
+fn model_range(pairs: [Timings], plan: Plan, largest_step: Int) -> Interval? {
+  spreads = try sequential.margin_in_spreads(pairs.size, plan.confidence)
+  scale = if plan.unit == :seconds { 1e9 } else { 1e6 }
+  durations = pairs
+    .flat_map(it => [it.old_time, it.new_time])
+    .map(it => (it * scale).round().to_int() else panic("a timing is finite"))
+  var step = largest_step
+  while durations.any(it => it % step != 0) { step /= 10 }
+
+  ratios = pairs.map(it => (it.new_time / it.old_time).ln())
+  mean = ratios.sum() / F64(ratios.size)
+  spread = (ratios.sum(it => (it - mean).powi(2)) / F64(ratios.size)).sqrt()
+  margin = spreads * spread + max(0.0, F64(step) / F64(try durations.min()) - 2.0 * spread)
+  Interval { low: 100.0 * (mean - margin).expm1(), high: 100.0 * (mean + margin).expm1() }
+}
+
+fn agree(actual: Interval?, modeled: Interval?) -> Bool {
+  (some(a), some(b)) = (actual, modeled) else return actual == modeled
+  a.low.is_near(b.low, 1e-9) and a.high.is_near(b.high, 1e-9)
+}
+
+fn expect_modeled_ranges(trial: Trial, largest_step: Int) {
+  (counted, put_back) =
+    (trial.pairs.filter_map(it => it.counted_timings()), trial.pairs.filter_map(it => it.timings()))
+  expect agree(trial.interval(), model_range(counted, trial.plan, largest_step))
+  expect agree(trial.interval_without_exclusions(), model_range(put_back, trial.plan, largest_step))
+}
+
+test "each range is widened by the step of its own timings" (
+  seed: u32,
+  confidence: Confidence,
+  unit: Unit,
+) {
+  for trial in play(Trial(Plan { ..plan_of(30), confidence, unit }, seed, Clock.now())) {
+    expect_modeled_ranges(trial, one_second)
+  }
+}
+
+test "the same durations give exactly the same answers in every unit" (
+  seed: u32,
+  confidence: Confidence,
+) {
+  answers = Unit.all.map(unit => {
+    history = play(Trial(Plan { ..plan_of(30), confidence, unit }, seed, Clock.now()))
+    history.map(it => (it.status(), it.estimate(), it.interval(), it.interval_without_exclusions()))
+  })
+
+  for in_unit in answers { expect in_unit == answers[0] }
+}
