@@ -1,9 +1,20 @@
 // What the page makes of timings that have too few digits to show their noise.
-import test_tabs { BrowserTab, css }
+import test_tabs { BrowserTab, css, open_tab }
 import ./rules/samples
 import ./steps { begin, enter }
 
 with test_tabs
+
+// The page saved these millisecond trials under the earlier rule. Trial 1 has four pairs of 1200
+// and 1200, trial 2 has `samples.unchanged`, and trial 3 has three pairs of 1200 and 1300.
+const earlier_notebook: [u8] = embed "golden/earlier_notebook.json"
+
+fn open_earlier_trial(id: Int) -> BrowserTab {
+  tab = open_tab("/")
+  tab.store(:unsent, "slowdown-notebook", earlier_notebook.utf8_lossy())
+  tab.visit("/?trial={id}")
+  tab
+}
 
 fn range(tab: BrowserTab) -> Text { tab.texts(css(".figures dd"))[1] }
 
@@ -51,4 +62,19 @@ test "timings that show their noise aren't widened" {
   enter(tab, samples.unchanged)
   expect range(tab) == "−1.03% to +1.25%"
   expect tab.is_visible("Any slowdown is negligible.")
+}
+
+test "an earlier trial that has ended keeps its verdict and its range" {
+  (id, expected) = each((1, "−0.08% to +0.08%"), (2, "−1.03% to +1.25%"))
+  tab = open_earlier_trial(id)
+  expect range(tab) == expected
+  expect tab.is_visible("Any slowdown is negligible.") and not tab.is_visible("Record this pair")
+}
+
+test "an earlier trial that's still running ends by the rule that it began with" {
+  tab = open_earlier_trial(3)
+  enter(tab, [(1200.0, 1300.0)])
+  tab.reload()
+  expect range(tab) == "+8.24% to +8.42%"
+  expect tab.is_visible("The slowdown is real.")
 }

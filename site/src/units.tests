@@ -103,3 +103,13 @@ test "the same durations give exactly the same answers in every unit" (
 
   for in_unit in answers { expect in_unit == answers[0] }
 }
+
+test "an earlier trial's step is at most one of its own unit" (
+  seed: u32,
+  confidence: Confidence,
+  unit: Unit,
+) {
+  for trial in play(samples.earlier_trial(Plan { ..plan_of(30), confidence, unit }, seed)) {
+    expect_modeled_ranges(trial, if unit == :seconds { one_second } else { one_second / 1000 })
+  }
+}

@@ -1,5 +1,6 @@
 // Plans and timings that several files' tests share. Their intervals were worked out by a separate
 // program, which solved the paper's inequality by bisection.
+import json
 import ./pair { Timings }
 import ./plan { Plan, Runs, Unit }
 import ./trial { Trial }
@@ -45,4 +46,10 @@ pub fn trial_of(pairs: [(F64, F64)], runs: Runs = 40, unit: Unit = :milliseconds
   var made = Trial(Plan { ..plan_of(runs), unit }, 1, Clock.now())
   record_all(edit made, pairs)
   made
+}
+
+// A trial with no timings yet, as the page saved one under the earlier rule.
+pub fn earlier_trial(plan: Plan, seed: u32) -> Trial {
+  saved = `{"plan":PLAN,"started_at":"2027-01-01T09:00:00Z","seed":SEED,"pairs":[],"answers":[]}`
+  json.decode<Trial>(saved.replace("SEED", "{seed}").replace("PLAN", json.encode(plan)))
 }

@@ -72,6 +72,12 @@ test "a borderline drift is treated alike in either unit" {
     == trial_of(in_seconds, unit: :seconds).status()
 }
 
+test "an earlier trial keeps its question about a borderline drift" {
+  var trial = samples.earlier_trial(samples.plan_of(40), 1)
+  record_all(edit trial, samples.borderline_drift)
+  expect trial.status() is :asking(Drift { cause: :warm_up, from: 0, until: 3, .. })
+}
+
 test "exclusions that tip the order hold the verdict back until it's even again" {
   var trial = trial_of([])
   for at in 0..8 {
