@@ -9,7 +9,7 @@ import ./plot { Plot, Shapes }
 
 fn change_axis(trial: Trial) -> Axis {
   var values: List<F64> = [0.0, 2.0 * trial.plan.threshold_percent()]
-  values += pair.counted(trial.pairs).map(it => sequential.percent_of_log(it.log_ratio()))
+  values += pair.counted(trial.pairs).map(it => trial.change_in(it))
   if trial.interval() is some(range) {
     // The latest range gets extra room, to show how the earlier ones narrowed to it.
     roomy = axis.covering([range.low, min(range.high, 10_000.0)])
@@ -22,10 +22,11 @@ fn change_axis(trial: Trial) -> Axis {
 // The funnel's top edge from left to right, and then its bottom edge back again.
 fn outline(trial: Trial) -> List<(F64, F64)> {
   anything = Interval { low: -F64.infinity(), high: F64.infinity() }
+  counted = pair.counted_seconds(trial.pairs, trial.judged_unit())
   var top = List<(F64, F64)>(), bottom = List<(F64, F64)>()
   for size in 0..=trial.pairs.size {
     range =
-      sequential.interval(pair.counted(trial.pairs[..size]), trial.plan.confidence) else anything
+      sequential.interval(counted[..size].filter_map(it => it), trial.plan.confidence) else anything
     top.push((F64(size), range.high))
     bottom.push((F64(size), range.low))
   }
@@ -75,7 +76,7 @@ pub view Funnel(trial: Trial) {
         />
       }
       for at, recorded in trial.pairs key at {
-        change = sequential.percent_of_log((recorded.counted_timings() else continue).log_ratio())
+        change = trial.change_in(recorded.counted_timings() else continue)
         <circle class="dot" cx="{@x.from_left(F64(at + 1))}%" cy="{@y.from_top(change)}%" r="3.5"/>
       }
     </Plot>

@@ -1,7 +1,8 @@
 // Notices when the machine's speed changes during a trial. It watches each pair's level, which is
 // the two timings taken together, so a steady difference between the builds never looks like drift.
 import json { Json }
-import ./pair { Pair, Timings }
+import ./pair { Pair, Seconds }
+import ./plan { Unit }
 import ./sequential
 import ./summary { Summary }
 
@@ -30,10 +31,12 @@ pub fn Drift.turning_point(self) -> Size {
 
 // Tries each way to cut the pairs from `since` on into earlier and later, and returns the clearest
 // change.
-pub fn find(pairs: [Pair], since: Size) -> Drift? {
+pub fn find(pairs: [Pair], unit: Unit, since: Size) -> Drift? {
+  counted = pair.counted_seconds(pairs, unit)
   var clearest: Drift? = none, best_score = min_score
   for cut in since + 1..pairs.size {
-    (earlier, later) = (pair.counted(pairs[since..cut]), pair.counted(pairs[cut..]))
+    earlier = counted[since..cut].filter_map(it => it)
+    later = counted[cut..].filter_map(it => it)
     if compare(earlier, later, :warm_up) is some(gap) and gap.score > best_score {
       clearest = Drift { cause: :warm_up, from: since, until: cut, percent: gap.percent }
       best_score = gap.score
@@ -58,7 +61,7 @@ fn trimmed(found: Drift, pairs: [Pair]) -> Drift {
 
 data Gap { percent: F64, score: F64 }
 
-fn compare(slow: [Timings], steady: [Timings], cause: Cause) -> Gap? {
+fn compare(slow: [Seconds], steady: [Seconds], cause: Cause) -> Gap? {
   if slow.size < cause.min_slow_pairs or steady.size < min_steady_pairs { return none }
   (slow_levels, steady_levels) = (Summary.of(slow.map(level)), Summary.of(steady.map(level)))
   shift = slow_levels.mean - steady_levels.mean
@@ -75,4 +78,4 @@ fn compare(slow: [Timings], steady: [Timings], cause: Cause) -> Gap? {
   Gap { percent: sequential.percent_of_log(shift), score: shift / standard_error }
 }
 
-fn level(timings: Timings) -> F64 { (timings.old_time * timings.new_time).ln() / 2.0 }
+fn level(timings: Seconds) -> F64 { (timings.old_time * timings.new_time).ln() / 2.0 }

@@ -31,6 +31,7 @@ pub Notebook is Json
 
 spec fn follows(was: Trial, now: Trial) -> Bool {
   identical(now.plan, was.plan)
+    and now.rule == was.rule
     and trial.keeps_evidence(was.pairs, now.pairs)
     and (not was.has_ended() or identical(now, was))
 }
@@ -45,12 +46,15 @@ pub fn Notebook.start(
   now: Moment,
   scenario: Scenario? = none,
 ) -> Int {
+  claim @entries[result].trial.rule == :in_seconds
+
   @add(Entry { trial: Trial(plan, seed, now), scenario })
 }
 
 // Changing a trial's plan ends that trial and starts another, with none of its timings.
 pub fn Notebook.revise(edit self, id: Int, plan: Plan, seed: u32, now: Moment) -> Int {
   claim succeeds == (old @entries).has(id)
+  claim if succeeds { @entries[result].trial.rule == :in_seconds }
   claim if succeeds {
     @entries[id].trial.has_ended() and not (old @entries).has(result)
   }

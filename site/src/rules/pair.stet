@@ -2,6 +2,7 @@
 // no run is ever dropped without its partner.
 import json { Json }
 import unicode
+import ./plan { Unit }
 
 // How long one run took, in its trial's unit.
 pub type Timing = F64 where 0.000001 <= it <= 1_000_000_000.0
@@ -29,8 +30,21 @@ pub type Outcome =
 
 pub data Pair is Json { order: Order, outcome: Outcome, recorded_at: Moment }
 
+// What the statistics work on. They never see a trial's unit, so it can't sway them.
+pub data Seconds { old_time: F64, new_time: F64 }
+
+pub fn Timings.in_seconds(self, unit: Unit) -> Seconds {
+  Seconds { old_time: to_seconds(@old_time, unit), new_time: to_seconds(@new_time, unit) }
+}
+
+// This moves the decimal point, since dividing by 1000 would leave stray digits.
+fn to_seconds(timing: Timing, unit: Unit) -> F64 {
+  (digits, exponent) = timing.decimal_digits() else panic("a timing is finite")
+  F64.from_decimal(digits, exponent + unit.power_of_ten)
+}
+
 // Logarithms make "twice as slow" and "twice as fast" the same distance from no change.
-pub fn Timings.log_ratio(self) -> F64 { (@new_time / @old_time).ln() }
+pub fn Seconds.log_ratio(self) -> F64 { (@new_time / @old_time).ln() }
 
 pub fn Pair.is_counted(self) -> Bool { @outcome is :counted(_) }
 
@@ -48,3 +62,8 @@ pub fn Pair.timings(self) -> Timings? {
 }
 
 pub fn counted(pairs: [Pair]) -> List<Timings> { pairs.filter_map(it => it.counted_timings()) }
+
+// Each pair keeps its position, so one that doesn't count is none.
+pub fn counted_seconds(pairs: [Pair], unit: Unit) -> List<Seconds?> {
+  pairs.map(it => it.counted_timings()?.in_seconds(unit))
+}

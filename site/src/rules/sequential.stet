@@ -4,7 +4,7 @@
 //
 // It's the scale-invariant t-test of Wang and Ramdas, "Anytime-valid t-tests and confidence
 // sequences for Gaussian means with unknown variance" (2023), applied to each pair's log ratio.
-import ./pair { Timings }
+import ./pair { Seconds }
 import ./plan { Confidence }
 import ./summary { Summary }
 
@@ -28,13 +28,13 @@ pub fn percent_of_log(log_ratio: F64) -> F64 { 100.0 * log_ratio.expm1() }
 pub fn log_of_percent(percent: F64) -> F64 { (percent / 100.0).log1p() }
 
 // The best estimate of the slowdown in percent, from the geometric mean of the pairs' ratios.
-pub fn estimate(pairs: [Timings]) -> F64? {
+pub fn estimate(pairs: [Seconds]) -> F64? {
   if pairs.is_empty() { return none }
   percent_of_log(log_ratios(pairs).mean)
 }
 
 // Returns none until there are enough pairs to rule anything out.
-pub fn interval(pairs: [Timings], confidence: Confidence) -> Interval? {
+pub fn interval(pairs: [Seconds], confidence: Confidence) -> Interval? {
   claim if pairs.size < min_pairs { result is none }
 
   spreads = try margin_in_spreads(pairs.size, confidence)
@@ -53,21 +53,22 @@ pub fn margin_in_spreads(pair_count: Int, confidence: Confidence) -> F64? {
   (precision * (1.0 - root) / room).sqrt()
 }
 
-fn log_ratios(pairs: [Timings]) -> Summary { Summary.of(pairs.map(it => it.log_ratio())) }
+fn log_ratios(pairs: [Seconds]) -> Summary { Summary.of(pairs.map(it => it.log_ratio())) }
 
 // A coarse clock can read 12 s on every run of both builds, which looks like perfect evidence and
 // hides a slowdown of 8%. Noise averages rounding away, so the interval is widened only by as much
-// of the last digit as the noise doesn't cover.
-fn rounding_margin(pairs: [Timings], spread: F64) -> F64 {
-  var finest_digit = 1.0, shortest = F64.infinity()
+// of the timings' step as the noise doesn't cover. The step is the largest power of ten, up to one
+// second, of which every timing is a whole multiple.
+fn rounding_margin(pairs: [Seconds], spread: F64) -> F64 {
+  var step = 1.0, shortest = F64.infinity()
   for pair in pairs {
     for timing in [pair.old_time, pair.new_time] {
-      finest_digit = min(finest_digit, last_digit(timing))
+      step = min(step, last_digit(timing))
       shortest = min(shortest, timing)
     }
   }
 
-  max(0.0, finest_digit / shortest - 2.0 * spread)
+  max(0.0, step / shortest - 2.0 * spread)
 }
 
 // What the last digit that isn't zero is worth, such as 0.01 for 12.25.

@@ -1,18 +1,18 @@
 import random
 
-fn timings_of(pairs: [(F64, F64)]) -> List<Timings> {
-  pairs.map(((old_time, new_time)) => Timings { old_time, new_time })
+fn timings_of(pairs: [(F64, F64)]) -> List<Seconds> {
+  pairs.map(((old_time, new_time)) => Seconds { old_time, new_time })
 }
 
-fn noisy_pair(edit rng: random.Rng, slowdown: F64) -> Timings {
-  Timings {
+fn noisy_pair(edit rng: random.Rng, slowdown: F64) -> Seconds {
+  Seconds {
     old_time: 800.0 * (0.03 * rng.normal()).exp(),
     new_time: 8.0 * (100.0 + slowdown) * (0.03 * rng.normal()).exp(),
   }
 }
 
 // The paper's test statistic, written out plainly. It rejects a slowdown once it reaches 1 / risk.
-fn evidence_against(slowdown: F64, pairs: [Timings]) -> F64 {
+fn evidence_against(slowdown: F64, pairs: [Seconds]) -> F64 {
   errors = pairs.map(it => (it.new_time / it.old_time / (1.0 + slowdown / 100.0)).ln())
   (n, total, squares) = (F64(errors.size), errors.sum(), errors.sum(it => it * it))
   scaled = (n + 0.25) * squares
@@ -46,7 +46,7 @@ test "looking after each of 40 pairs misses the truth less often than the confid
     each((Confidence.ninety, 100), (Confidence.ninety_five, 50), (Confidence.ninety_nine, 10))
   var rng = random.new(1), misses = 0
   for _ in 0..1000 {
-    var pairs = List<Timings>()
+    var pairs = List<Seconds>()
     for _ in 0..40 {
       pairs.push(noisy_pair(edit rng, 2.0))
       if interval(pairs, confidence)?.finding(2.0) is not none {

@@ -4,8 +4,8 @@ import json { Json }
 import random
 import ./balance
 import ./drift { Drift }
-import ./pair { Order, Outcome, Pair, Reason }
-import ./plan { Plan, Runs }
+import ./pair { Order, Outcome, Pair, Reason, Seconds, Timings }
+import ./plan { Plan, Runs, Unit }
 import ./sequential { Interval }
 
 // What she said when the page asked about a drift.
@@ -14,6 +14,10 @@ pub data Answer { drift: Drift, is_excluded: Bool, after_pair: Int }
 pub type Verdict = real | negligible | unresolved
 
 pub type Status = running | asking(Drift) | ended(Verdict)
+
+// How a trial is judged. The earlier rule ignores the unit, so its step for timings in milliseconds
+// is never more than one millisecond.
+pub type Rule = ignores_unit | in_seconds
 
 // The trial has moved on, so the step no longer applies. A second tab can cause this.
 pub data Refused {}
@@ -25,9 +29,12 @@ pub type Trial {
   pub readonly pairs: List<Pair>,
   pub readonly answers: List<Answer>,
   pub readonly stop_reason: Reason?,
+  // The default is for trials that were saved without one.
+  pub readonly rule: Rule = :ignores_unit,
 }
   claim 2 * @pairs.size <= @plan.runs
   claim every method { identical(@plan, old @plan) }
+  claim every method { @rule == old @rule }
   claim every method { keeps_evidence(old @pairs, @pairs) }
   // A verdict is final, so nobody can go on adding or excluding pairs to get another.
   claim every method {
@@ -51,20 +58,47 @@ spec fn is_exclusion(was: Pair, now: Pair) -> Bool {
 
 pub fn Trial.new(plan: Plan, seed: u32, now: Moment) -> Trial {
   claim identical(result.plan, plan) and result.pairs.is_empty()
+  claim result.rule == :in_seconds
 
-  Trial { plan, started_at: now, seed, pairs: [], answers: [], stop_reason: none }
+  Trial {
+    plan,
+    started_at: now,
+    seed,
+    pairs: [],
+    answers: [],
+    stop_reason: none,
+    rule: :in_seconds,
+  }
 }
 
-pub fn Trial.interval(self) -> Interval? {
-  sequential.interval(pair.counted(@pairs), @plan.confidence)
+// The unit that the statistics take the timings to be in.
+pub fn Trial.judged_unit(self) -> Unit {
+  match @rule {
+    :ignores_unit => :seconds
+    :in_seconds => @plan.unit
+  }
 }
+
+fn Trial.counted(self) -> List<Seconds> {
+  claim result.size == @pairs.count(it => it.outcome is :counted(_))
+
+  pair.counted(@pairs).map(it => it.in_seconds(@judged_unit()))
+}
+
+pub fn Trial.interval(self) -> Interval? { sequential.interval(@counted(), @plan.confidence) }
 
 // This never decides anything. It shows a reader how much the exclusions mattered.
 pub fn Trial.interval_without_exclusions(self) -> Interval? {
-  sequential.interval(@pairs.filter_map(it => it.timings()), @plan.confidence)
+  every_pair = @pairs.filter_map(it => it.timings()?.in_seconds(@judged_unit()))
+  sequential.interval(every_pair, @plan.confidence)
 }
 
-pub fn Trial.estimate(self) -> F64? { sequential.estimate(pair.counted(@pairs)) }
+pub fn Trial.estimate(self) -> F64? { sequential.estimate(@counted()) }
+
+// One pair's slowdown, in percent.
+pub fn Trial.change_in(self, timings: Timings) -> F64 {
+  sequential.percent_of_log(timings.in_seconds(@judged_unit()).log_ratio())
+}
 
 pub fn Trial.pairs_left(self) -> Int { @plan.max_pairs() - @pairs.size }
 
@@ -109,7 +143,7 @@ pub proof fn the_budget_is_not_evidence(trial: Trial, runs: Runs) {
 pub fn Trial.open_question(self) -> Drift? {
   if @answers.last()?.after_pair == @pairs.size { return none }
   kept = @answers.last_where(answer => not answer.is_excluded)
-  drift.find(@pairs, kept?.drift.turning_point() else 0)
+  drift.find(@pairs, @judged_unit(), kept?.drift.turning_point() else 0)
 }
 
 // The toss comes from the seed, so reloading the page can't change the order.

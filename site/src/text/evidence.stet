@@ -2,7 +2,6 @@
 import fields
 import ../rules/notebook { Attempt, Entry }
 import ../rules/pair { Pair, Timing }
-import ../rules/sequential
 import ../rules/trial { Answer, Trial }
 import ./figures
 import ./wording
@@ -21,10 +20,10 @@ pub data Row {
 pub Row is fields.Fields
 
 pub fn rows(trial: Trial) -> List<Row> {
-  List.filled_by(trial.pairs.size, at => row_for(at + 1, trial.pairs[at]))
+  List.filled_by(trial.pairs.size, at => row_for(trial, at + 1, trial.pairs[at]))
 }
 
-fn row_for(number: Int, pair: Pair) -> Row {
+fn row_for(trial: Trial, number: Int, pair: Pair) -> Row {
   (old_time, new_time, standing) = match pair.outcome {
     :counted(both) => (cell(both.old_time), cell(both.new_time), "Counted")
     :excluded(both, reason, after_pair) =>
@@ -33,8 +32,7 @@ fn row_for(number: Int, pair: Pair) -> Row {
       (cell(old_run), cell(new_run), "Excluded as failed: {reason}")
   }
 
-  change =
-    pair.timings().map(it => figures.change(sequential.percent_of_log(it.log_ratio()))) else "–"
+  change = pair.timings().map(it => figures.change(trial.change_in(it))) else "–"
   Row {
     number,
     order: pair.order.label,
