@@ -78,3 +78,36 @@ test "an earlier trial that's still running ends by the rule that it began with"
   expect range(tab) == "+8.24% to +8.42%"
   expect tab.is_visible("The slowdown is real.")
 }
+
+test "the record and the report mention the earlier rule only where its range is narrower" {
+  sentence = "This trial was judged by an earlier rule for coarse timings, and the present one gives −8.00% to +8.69%."
+  id = each(1, 2)
+  expected: List<Text> = if id == 1 { [sentence] } else { [] }
+  tab = open_earlier_trial(id)
+  expect tab.texts(css(".disclosures li")) == expected
+  tab.click("Copy the report")
+  report = tab.copied() else panic("nothing was copied")
+  expect report.lines().filter(it => it.contains("earlier rule")).join("\n")
+    == expected.map(it => "- {it}").join("\n")
+}
+
+test "the trial that follows an earlier one has the present rule, even after a reload" {
+  tab = open_earlier_trial(1)
+  tab.click("Change…")
+  tab.click("Lock these in and begin")
+  enter(tab, List.filled(4, (1200.0, 1200.0)))
+  tab.reload()
+  expect range(tab) == "−8.00% to +8.69%" and not tab.has_text(css(".ledger"), "earlier rule")
+  tab.visit("/?trial=1")
+  expect range(tab) == "−0.08% to +0.08%" and tab.has_text(css(".ledger"), "earlier rule")
+}
+
+test "the funnel's band ends at the range, under either rule" {
+  is_earlier = each(true, false)
+  tab = if is_earlier { open_earlier_trial(1) } else { begin() }
+  if not is_earlier { enter(tab, List.filled(4, (1200.0, 1200.0))) }
+  ends =
+    ["x1", "y2", "y1"].map(name => (tab.attribute(css(".range"), name) else "").replace("%", ""))
+  band = tab.attribute(css(".band"), "points") else ""
+  expect band.contains("{ends[0]},{ends[1]} {ends[0]},{ends[2]}")
+}

@@ -113,3 +113,13 @@ test "an earlier trial's step is at most one of its own unit" (
     expect_modeled_ranges(trial, if unit == :seconds { one_second } else { one_second / 1000 })
   }
 }
+
+test "the present rule's range is given just when a trial's own is narrower" (seed: u32, unit: Unit, is_earlier: Bool) {
+  plan = Plan { ..plan_of(30), unit }
+  begun = if is_earlier { samples.earlier_trial(plan, seed) } else { Trial(plan, seed, Clock.now()) }
+  for trial in play(begun) {
+    present = model_range(trial.pairs.filter_map(it => it.counted_timings()), plan, one_second)
+    expected = if agree(trial.interval(), present) { none } else { present }
+    expect agree(trial.wider_present_interval(), expected)
+  }
+}

@@ -53,6 +53,13 @@ pub fn margin_in_spreads(pair_count: Int, confidence: Confidence) -> F64? {
   (precision * (1.0 - root) / room).sqrt()
 }
 
+// Whether the step widens the interval of `pairs` by more than that of `others`. The same margin
+// can differ in its last bits, which doesn't count.
+pub fn is_widened_more(pairs: [Seconds], others: [Seconds]) -> Bool {
+  margin = rounding_margin(pairs, log_ratios(pairs).spread())
+  margin > rounding_margin(others, log_ratios(others).spread()) + 1e-12
+}
+
 fn log_ratios(pairs: [Seconds]) -> Summary { Summary.of(pairs.map(it => it.log_ratio())) }
 
 // A coarse clock can read 12 s on every run of both builds, which looks like perfect evidence and

@@ -93,6 +93,13 @@ pub fn Trial.interval_without_exclusions(self) -> Interval? {
   sequential.interval(every_pair, @plan.confidence)
 }
 
+// The present rule's interval, if this trial's own is narrower. It never decides anything either.
+pub fn Trial.wider_present_interval(self) -> Interval? {
+  present = Trial { ..self, rule: :in_seconds }
+  range = try present.interval()
+  if sequential.is_widened_more(present.counted(), @counted()) { range } else { none }
+}
+
 pub fn Trial.estimate(self) -> F64? { sequential.estimate(@counted()) }
 
 // One pair's slowdown, in percent.
