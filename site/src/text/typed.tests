@@ -22,3 +22,9 @@ test "a timing has to be one number above zero" {
     :milliseconds,
   ) is none
 }
+
+test "0.28 s printed to 17 digits is still 0.28 s, in either unit" {
+  text = each("0.28000000000000003 s", "280.00000000000003 ms")
+  expect timing(text, :seconds) == 0.28
+  expect timing(text, :milliseconds) == 280.0
+}
