@@ -1,3 +1,5 @@
+import ../rules/pair { Timings }
+
 test "a threshold may have a percent sign or a decimal comma" {
   expect threshold(each("2.5", " 2.5 % ", "2,5")) == 2.5
 }
@@ -27,4 +29,21 @@ test "0.28 s printed to 17 digits is still 0.28 s, in either unit" {
   text = each("0.28000000000000003 s", "280.00000000000003 ms")
   expect timing(text, :seconds) == 0.28
   expect timing(text, :milliseconds) == 280.0
+}
+
+test "a duration with any number of digits comes to the same seconds, however it's typed and kept" (
+  whole: u16,
+  fraction: List<u8>,
+) {
+  (milliseconds, digits) = (1 + Int(whole), fraction.map(it => "{it}").join(""))
+  texts = [
+    "{milliseconds}.{digits}0 ms",
+    "{milliseconds / 1000}.{(milliseconds % 1000).zero_pad(3)}{digits} s",
+  ]
+  readings = Unit.all.flat_map(unit => texts.map(text => {
+    kept = timing(text, unit) else panic("{text} is a timing")
+    Timings { old_time: kept, new_time: kept }.in_seconds(unit).old_time
+  }))
+
+  for reading in readings { expect reading == readings[0] }
 }
