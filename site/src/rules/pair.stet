@@ -34,13 +34,7 @@ pub data Pair is Json { order: Order, outcome: Outcome, recorded_at: Moment }
 pub data Seconds { old_time: F64, new_time: F64 }
 
 pub fn Timings.in_seconds(self, unit: Unit) -> Seconds {
-  Seconds { old_time: to_seconds(@old_time, unit), new_time: to_seconds(@new_time, unit) }
-}
-
-// This moves the decimal point, since dividing by 1000 would leave stray digits.
-fn to_seconds(timing: Timing, unit: Unit) -> F64 {
-  (digits, exponent) = timing.decimal_digits() else panic("a timing is finite")
-  F64.from_decimal(digits, exponent + unit.power_of_ten)
+  Seconds { old_time: unit.convert(@old_time, :seconds), new_time: unit.convert(@new_time, :seconds) }
 }
 
 // Logarithms make "twice as slow" and "twice as fast" the same distance from no change.

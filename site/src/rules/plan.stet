@@ -21,6 +21,12 @@ pub table Unit | symbol: Str | label: Str     | power_of_ten: Int {
   seconds      | "s"         | "Seconds"      | 0
 }
 
+// This moves the decimal point, where multiplying by 1000 would leave stray digits.
+pub fn Unit.convert(self, time: F64, target: Unit) -> F64 {
+  (digits, exponent) = time.decimal_digits() else return time  // It isn't finite.
+  F64.from_decimal(digits, exponent + @power_of_ten - target.power_of_ten)
+}
+
 pub data Plan is Json {
   title: Text,
   threshold: Threshold,  // The smallest slowdown that matters.

@@ -13,8 +13,11 @@ pub fn timing(text: Str, unit: Unit) -> Timing? {
   given = Unit.all.first_where(it => text.trim().ends_with(it.symbol)) else unit
   number = try number_before(given.symbol, text)
 
-  // An exponent moves the point exactly, where multiplying by 1000 would leave stray digits.
-  Timing.of(try "{number}e{given.power_of_ten - unit.power_of_ten}".to_float())
+  // Past 15 digits, each unit rounds differently. So every timing passes through both, and is
+  // rounded alike whichever it's typed or kept in.
+  seconds = try "{number}e{given.power_of_ten}".to_float()
+  milliseconds = Unit.seconds.convert(seconds, :milliseconds)
+  Timing.of(Unit.milliseconds.convert(milliseconds, unit))
 }
 
 // Takes off the unit, if it's there, and turns a decimal comma into a point. "1,250" could mean two

@@ -23,6 +23,7 @@ test "a timing has to be one number above zero" {
     each("", "ms", "0", "-5", "NaN", "1,250", "1 250", "12 min", "9999999999"),
     :milliseconds,
   ) is none
+  expect timing("9".repeat(each(310, 400)), :milliseconds) is none
 }
 
 test "0.28 s printed to 17 digits is still 0.28 s, in either unit" {
