@@ -13,10 +13,14 @@ pub fn timing(text: Str, unit: Unit) -> Timing? {
   given = Unit.all.first_where(it => text.trim().ends_with(it.symbol)) else unit
   number = try number_before(given.symbol, text)
 
-  // Past 15 digits, each unit rounds differently. So every timing passes through both, and is
-  // rounded alike whichever it's typed or kept in.
+  // Past 15 digits, each unit may round differently. So every trial starts from the same number of
+  // milliseconds, which follows the reading in seconds if the two disagree.
   seconds = try "{number}e{given.power_of_ten}".to_float()
-  milliseconds = Unit.seconds.convert(seconds, :milliseconds)
+  var milliseconds = try "{number}e{given.power_of_ten + 3}".to_float()
+  if Unit.milliseconds.convert(milliseconds, :seconds) != seconds {
+    milliseconds = Unit.seconds.convert(seconds, :milliseconds)
+  }
+
   Timing.of(Unit.milliseconds.convert(milliseconds, unit))
 }
 

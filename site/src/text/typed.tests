@@ -32,6 +32,10 @@ test "0.28 s printed to 17 digits is still 0.28 s, in either unit" {
   expect timing(text, :milliseconds) == 280.0
 }
 
+test "a long timing that both units agree on is kept as it was typed" {
+  expect timing("1200.0999999046326", :milliseconds) == 1200.0999999046326
+}
+
 test "a duration with any number of digits comes to the same seconds, however it's typed and kept" (
   whole: u16,
   fraction: List<u8>,
