@@ -114,9 +114,18 @@ test "an earlier trial's step is at most one of its own unit" (
   }
 }
 
-test "the present rule's range is given just when a trial's own is narrower" (seed: u32, unit: Unit, is_earlier: Bool) {
+test "the present rule's range is given just when a trial's own is narrower" (
+  seed: u32,
+  unit: Unit,
+  is_earlier: Bool,
+) {
   plan = Plan { ..plan_of(30), unit }
-  begun = if is_earlier { samples.earlier_trial(plan, seed) } else { Trial(plan, seed, Clock.now()) }
+  begun = if is_earlier {
+    samples.earlier_trial(plan, seed)
+  } else {
+    Trial(plan, seed, Clock.now())
+  }
+
   for trial in play(begun) {
     present = model_range(trial.pairs.filter_map(it => it.counted_timings()), plan, one_second)
     expected = if agree(trial.interval(), present) { none } else { present }

@@ -34,7 +34,10 @@ pub data Pair is Json { order: Order, outcome: Outcome, recorded_at: Moment }
 pub data Seconds { old_time: F64, new_time: F64 }
 
 pub fn Timings.in_seconds(self, unit: Unit) -> Seconds {
-  Seconds { old_time: unit.convert(@old_time, :seconds), new_time: unit.convert(@new_time, :seconds) }
+  Seconds {
+    old_time: unit.convert(@old_time, :seconds),
+    new_time: unit.convert(@new_time, :seconds),
+  }
 }
 
 // Logarithms make "twice as slow" and "twice as fast" the same distance from no change.

@@ -67,7 +67,9 @@ pub fn disclosures(entry: Entry) -> List<Text> {
 
   if entry.trial.wider_present_interval() is some(range) {
     (low, high) = figures.bounds(range, entry.trial.plan)
-    lines.push("This trial was judged by an earlier rule for coarse timings, and the present one gives {low} to {high}.")
+    lines.push(
+      "This trial was judged by an earlier rule for coarse timings, and the present one gives {low} to {high}."
+    )
   }
 
   lines
