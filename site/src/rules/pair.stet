@@ -64,3 +64,21 @@ pub fn counted(pairs: [Pair]) -> List<Timings> { pairs.filter_map(it => it.count
 pub fn counted_seconds(pairs: [Pair], unit: Unit) -> List<Seconds?> {
   pairs.map(it => it.counted_timings()?.in_seconds(unit))
 }
+
+// Both timings of each pair that counts, in order, and nothing else. This calls none of the helpers
+// above, so that a slip in one of them can't get into the claims too.
+pub spec fn evidence(pairs: [Pair], unit: Unit) -> [Seconds] {
+  pairs.filter_map(it => match it.outcome {
+    :counted(both) => some(Seconds {
+      old_time: unit.convert(both.old_time, :seconds),
+      new_time: unit.convert(both.new_time, :seconds),
+    })
+    :excluded(_, _, _) | :failed(_, _, _) => none
+  })
+}
+
+pub proof fn counted_is_the_evidence(pairs: [Pair], unit: Unit) {
+  claim identical(counted(pairs).map(it => it.in_seconds(unit)), evidence(pairs, unit))
+
+  if pairs.size > 0 { counted_is_the_evidence(pairs[..pairs.size - 1], unit) }
+}

@@ -79,13 +79,24 @@ pub fn Trial.judged_unit(self) -> Unit {
   }
 }
 
+// What a verdict may rest on. The present rule converts the timings, and the earlier one doesn't.
+spec fn Trial.evidence(self) -> [Seconds] {
+  pair.evidence(@pairs, if @rule == :in_seconds { @plan.unit } else { :seconds })
+}
+
 fn Trial.counted(self) -> List<Seconds> {
   claim result.size == @pairs.count(it => it.outcome is :counted(_))
+  claim identical(result, @evidence())
 
+  proof pair.counted_is_the_evidence(@pairs, @judged_unit())
   pair.counted(@pairs).map(it => it.in_seconds(@judged_unit()))
 }
 
-pub fn Trial.interval(self) -> Interval? { sequential.interval(@counted(), @plan.confidence) }
+pub fn Trial.interval(self) -> Interval? {
+  claim identical(result, sequential.interval(@evidence(), @plan.confidence))
+
+  sequential.interval(@counted(), @plan.confidence)
+}
 
 // This never decides anything. It shows a reader how much the exclusions mattered.
 pub fn Trial.interval_without_exclusions(self) -> Interval? {
@@ -100,7 +111,11 @@ pub fn Trial.wider_present_interval(self) -> Interval? {
   if sequential.is_widened_more(present.counted(), @counted()) { range } else { none }
 }
 
-pub fn Trial.estimate(self) -> F64? { sequential.estimate(@counted()) }
+pub fn Trial.estimate(self) -> F64? {
+  claim identical(result, sequential.estimate(@evidence()))
+
+  sequential.estimate(@counted())
+}
 
 // One pair's slowdown, in percent.
 pub fn Trial.change_in(self, timings: Timings) -> F64 {
