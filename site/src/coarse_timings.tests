@@ -1,7 +1,7 @@
 // What the page makes of timings that have too few digits to show their noise.
-import test_tabs { BrowserTab, css, open_tab }
+import test_tabs { BrowserTab, css }
 import ./rules/samples
-import ./steps { begin, enter }
+import ./steps { begin, enter, open_notebook }
 
 with test_tabs
 
@@ -9,12 +9,7 @@ with test_tabs
 // and 1200, trial 2 has `samples.unchanged`, and trial 3 has three pairs of 1200 and 1300.
 const earlier_notebook: [u8] = embed "golden/earlier_notebook.json"
 
-fn open_earlier_trial(id: Int) -> BrowserTab {
-  tab = open_tab("/")
-  tab.store(:unsent, "slowdown-notebook", earlier_notebook.utf8_lossy())
-  tab.visit("/?trial={id}")
-  tab
-}
+fn open_earlier_trial(id: Int) -> BrowserTab { open_notebook(earlier_notebook, "/?trial={id}") }
 
 fn range(tab: BrowserTab) -> Text { tab.texts(css(".figures dd"))[1] }
 

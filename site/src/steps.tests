@@ -9,6 +9,14 @@ pub fn begin(runs: Int = 40) -> BrowserTab {
   tab
 }
 
+// Opens `address` in a browser that has saved this notebook.
+pub fn open_notebook(saved: [u8], address: Str) -> BrowserTab {
+  tab = open_tab("/")
+  tab.store(:unsent, "slowdown-notebook", saved.utf8_lossy())
+  tab.visit(address)
+  tab
+}
+
 pub fn enter(tab: BrowserTab, pairs: [(F64, F64)]) {
   for (old_time, new_time) in pairs {
     tab.type("Old build", "{old_time}")
