@@ -1,12 +1,17 @@
 // A verdict is worked out afresh from the saved timings, so every release has to judge them as the
 // build that saved them did, to the last bit. The answers here came from those builds. If one of
 // these tests fails, keep its answers, and give the change a new `Rule`.
+import codec
 import json
+import random
+import sha256
 import test_tabs { css }
 import ./rules/drift { Drift }
 import ./rules/notebook { Notebook }
+import ./rules/plan { Confidence, Percent, Plan, Unit }
+import ./rules/samples { plan_of, record_all }
 import ./rules/sequential { Interval }
-import ./rules/trial { Trial }
+import ./rules/trial { Rule, Trial }
 import ./steps { open_notebook }
 
 // The same interviews, as a build saved and judged them under each rule. Trials 11 to 15 score
@@ -75,4 +80,97 @@ test "the page gives those verdicts too, even after it has saved them again" wit
   tab.click("Lock these in and begin")
   tab.visit("/")
   expect tab.texts(css(".outcome")).reversed() == expected + ["in progress"]
+}
+
+// The notebooks hold what's worth reading. The tests below pin far more trials, by a digest.
+fn digest(trials: [Trial]) -> Text {
+  codec.hex(sha256.sha256(trials.flat_map(judgment).join("\n"))[..8])
+}
+
+fn trial_under(rule: Rule, plan: Plan, seed: u32) -> Trial {
+  match rule {
+    :ignores_unit => samples.earlier_trial(plan, seed)
+    :in_seconds => Trial(plan, seed, Clock.now())
+  }
+}
+
+// Each pair's ticks above the usual time. These score exactly the cutoff, whatever that time is.
+const on_the_cutoff: List<List<(Int, Int)>> = [
+  [(0, 1), (0, 1), (1, 1), (0, 0), (0, 0), (0, 0)],
+  [(1, 1), (1, 0), (0, 1), (0, 0), (0, 0), (0, 0)],
+  [(0, 1), (0, 0), (0, 1), (0, 1), (0, 1), (0, 0), (0, 0), (0, 0), (0, 0), (0, 0)],
+  [(0, 0), (0, 0), (0, 0), (0, 0), (0, 0), (0, 1), (0, 0), (0, 1), (0, 1), (0, 1)],
+]
+
+test "a drift that scores exactly the cutoff is rounded as it always was" {
+  (rule, question_count, expected) =
+    each((Rule.ignores_unit, 41, "deb13df70ffadac3"), (Rule.in_seconds, 24, "46727eb93804970f"))
+  trials = cutoff_trials(rule)
+  expect trials.count(it => it.status() is :asking(_)) == question_count
+  expect digest(trials) == expected
+}
+
+// There are 64, on a clock that ticks every 100 ms.
+fn cutoff_trials(rule: Rule) -> List<Trial> {
+  var trials = List<Trial>()
+  for ticks in on_the_cutoff {
+    for usual in 3..19 {
+      var trial = trial_under(rule, Plan { ..plan_of(40), threshold: 0.01 }, 1)
+      record_all(
+        edit trial,
+        ticks.map(it => (F64(100 * (usual + it.0)), F64(100 * (usual + it.1)))),
+      )
+      trials.push(trial)
+    }
+  }
+
+  trials
+}
+
+test "300 drawn interviews are judged as they always were, after every move" {
+  (rule, expected) =
+    each((Rule.ignores_unit, "f89e4b7234660f44"), (Rule.in_seconds, "51cd5282281f479e"))
+  trials = List.filled_by(300, seed => play(rule, u32(seed))).flat_map(it => it)
+  expect trials.any(it => it.pairs.size == 200)
+  expect digest(trials) == expected
+}
+
+// Returns the trial as it stood after each move. It draws only by `below`, whose numbers stay the
+// same from one release of Stet to the next.
+fn play(rule: Rule, seed: u32) -> List<Trial> {
+  var rng = random.new(seed), history = List<Trial>(), heat = 0
+  plan = Plan {
+    title: "Drawn",
+    threshold: Percent.units(1 + rng.below(600)),
+    runs: if seed % 20 == 0 { 400 } else { 10 + rng.below(70) },
+    confidence: Confidence.all[rng.below(3)],
+    unit: Unit.all[rng.below(2)],
+  }
+
+  var trial = trial_under(rule, plan, seed)
+
+  // These are in ticks of a clock, whose tick is from 0.1 ms to 10 s.
+  exponent = rng.below(6) - 4 - plan.unit.power_of_ten
+  (usual, slowdown, noise) = (10 + rng.below(200), rng.below(6), 1 + rng.below(6))
+  while not trial.has_ended() {
+    at = rng.below(trial.pairs.size + 1)
+    if trial.status() is :asking(asked) {
+      trial.answer(asked, rng.below(2) == 0)
+    } else if rng.below(10) == 0 and trial.pairs.get(at)?.is_counted() == true {
+      trial.exclude(at, "A backup ran")
+    } else {
+      if rng.below(8) == 0 { heat = rng.below(8) }
+      old_time = F64.from_decimal(usual + heat + rng.below(noise), exponent)
+      new_time = F64.from_decimal(usual + heat + slowdown + rng.below(noise), exponent)
+      if rng.below(12) == 0 {
+        trial.record(trial.pairs.size, :failed(old_time, new_time, "Crashed"), Clock.now())
+      } else {
+        record_all(edit trial, [(old_time, new_time)])
+      }
+    }
+
+    history.push(trial)
+  }
+
+  history
 }
