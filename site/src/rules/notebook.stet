@@ -33,6 +33,7 @@ spec fn follows(was: Trial, now: Trial) -> Bool {
   identical(now.plan, was.plan)
     and now.rule == was.rule
     and trial.keeps_evidence(was.pairs, now.pairs)
+    and trial.keeps_answers(was.answers, now.answers)
     and (not was.has_ended() or identical(now, was))
 }
 

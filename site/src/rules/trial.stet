@@ -35,7 +35,13 @@ pub type Trial {
   claim 2 * @pairs.size <= @plan.runs
   claim every method { identical(@plan, old @plan) }
   claim every method { @rule == old @rule }
+  claim every method { @seed == old @seed and @started_at == old @started_at }
   claim every method { keeps_evidence(old @pairs, @pairs) }
+  claim every method { keeps_answers(old @answers, @answers) }
+  // A pair, an answer or a reason to stop comes only from the step that gives one.
+  claim every method except [record] { @pairs.size == old @pairs.size }
+  claim every method except [answer] { identical(@answers, old @answers) }
+  claim every method except [stop] { @stop_reason == old @stop_reason }
   // A verdict is final, so nobody can go on adding or excluding pairs to get another.
   claim every method {
     if (old self).has_ended() { identical(self, old self) }
@@ -56,8 +62,14 @@ spec fn is_exclusion(was: Pair, now: Pair) -> Bool {
     and identical(was, Pair { ..now, outcome: :counted(timings) })
 }
 
+// Every answer about drift is still there as it was given, in the same order.
+pub spec fn keeps_answers(was: [Answer], now: [Answer]) -> Bool {
+  was.size <= now.size and every at in 0..was.size { identical(now[at], was[at]) }
+}
+
 pub fn Trial.new(plan: Plan, seed: u32, now: Moment) -> Trial {
   claim identical(result.plan, plan) and result.pairs.is_empty()
+  claim result.answers.is_empty() and result.stop_reason is none
   claim result.rule == :in_seconds
 
   Trial {
@@ -200,6 +212,15 @@ pub fn Trial.exclude(edit self, position: Size, reason: Reason) {
 
 // Answers the question about `asked`, by excluding its slow pairs or by keeping them.
 pub fn Trial.answer(edit self, asked: Drift, is_excluded: Bool) {
+  spec given = Answer { drift: asked, is_excluded, after_pair: old @pairs.size }
+  claim succeeds == ((old self).status() == :asking(asked))
+  claim if succeeds {
+    identical(@answers, old @answers + [given])
+  } else {
+    identical(self, old self)
+  }
+
+  claim if succeeds { @open_question() is none }
   claim if fails or not is_excluded { identical(@pairs, old @pairs) }
   claim if succeeds and is_excluded {
     every at in 0..@pairs.size {
