@@ -5,6 +5,7 @@ import router
 import site
 import widgets/dialog
 import widgets/toasts
+import ./rules/notebook { Notebook }
 import ./state
 import ./views/home { Home }
 import ./views/revise_screen { ReviseScreen }
@@ -13,7 +14,17 @@ import ./views/trial_screen { TrialScreen }
 // The screens differ only in their query, so the page works from any folder of any static host.
 const config = site.Config { base: "./" }
 
+// A trial is deleted only after a yes. The other two claims stop new code from going around that.
 claim before state.delete(_) { dialog.confirm returned true }
+claim never uses Notebook.delete except [state.delete]
+
+claim never uses Storage.set except [
+  state.start,
+  state.revise,
+  state.apply,
+  state.delete,
+  state.set_draft,
+]
 
 view Page() {
   <div class="frame">
