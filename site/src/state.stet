@@ -32,18 +32,22 @@ pub live is_unreadable = @store.is_unreadable
 // Returns the new trial's id.
 pub fn start(plan: Plan, scenario: Scenario? = none) -> Int {
   (seed, now) = (new_seed(), Clock.now())
-  @store.change(it => it.start(plan, seed, now, scenario: scenario))
+  id = @store.change(it => it.start(plan, seed, now, scenario: scenario))
+  drop_draft(id)
+  id
 }
 
 // Returns the new trial's id, or none if another tab has just deleted the old one.
 pub fn revise(id: Int, plan: Plan) -> Int? {
   (seed, now) = (new_seed(), Clock.now())
-  @store.change(it => it.revise(id, plan, seed, now)) catch _ { return none }
+  new_id = @store.change(it => it.revise(id, plan, seed, now)) catch _ { return none }
+  drop_draft(new_id)
+  new_id
 }
 
 pub fn delete(id: Int) {
   @store.change(it => it.delete(id))
-  @drafts.change(it => it.retain((other, _) => other != id))
+  drop_draft(id)
 }
 
 pub fn apply(id: Int, step: Step) {
@@ -62,5 +66,8 @@ pub fn draft_for(id: Int, position: Int) -> Draft {
 }
 
 pub fn set_draft(id: Int, draft: Draft) { @drafts.change(it => it[id] = draft) }
+
+// A new trial needs this too, since ids start again from 1 if the notebook can't be read.
+fn drop_draft(id: Int) { @drafts.change(it => it.retain((other, _) => other != id)) }
 
 fn new_seed() -> u32 { u32(Random.below(1 << 32)) }
