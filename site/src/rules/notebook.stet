@@ -8,10 +8,37 @@ import ./trial { Refused, Trial, Verdict }
 
 // An earlier trial of the same change. Each new try is another chance of a fluke, so the later
 // trial keeps this record even if the earlier one is deleted.
-pub data Attempt { key id: Int, plan: Plan, pair_count: Int, verdict: Verdict }
+pub data Attempt {
+  key id: Int,
+  plan: Plan,
+  pair_count: Int,
+  verdict: Verdict,
+  // Its verdict is then `:unresolved`, since an older build couldn't read an attempt that had none.
+  is_unfinished: Bool = false,
+}
+
+fn Attempt.of(id: Int, tried: Trial) -> Attempt {
+  claim result.id == id and identical(result.plan, tried.plan)
+  claim result.pair_count == tried.pairs.size
+  claim if tried.status() is :ended(verdict) {
+    result.verdict == verdict and not result.is_unfinished
+  } else {
+    result.is_unfinished
+  }
+
+  (verdict, is_unfinished) = match tried.status() {
+    :ended(reached) => (reached, false)
+    else => (Verdict.unresolved, true)
+  }
+
+  Attempt { id, plan: tried.plan, pair_count: tried.pairs.size, verdict, is_unfinished }
+}
 
 // An entry has a `scenario` if it's for practice.
 pub data Entry { trial: Trial, earlier: List<Attempt> = [], scenario: Scenario? = none }
+
+// The trials that come from one another by revising are a series, which has its first trial's id.
+fn series_of(id: Int, entry: Entry) -> Int { entry.earlier.first()?.id else id }
 
 pub type Step =
   | record(position: Int, outcome: Outcome, now: Moment)
@@ -23,7 +50,9 @@ pub type Notebook { pub readonly entries: Map<Int, Entry>, next_id: Int }
   claim every id, _ in @entries { id < @next_id }
   claim every method {
     every id, was in old @entries {
-      if @entries.get(id) is some(now) { follows(was.trial, now.trial) }
+      if @entries.get(id) is some(now) {
+        follows(was.trial, now.trial) and identical(now, Entry { ..was, trial: now.trial })
+      }
     }
   }
   claim every method except [delete] {
@@ -50,6 +79,11 @@ spec fn differs_only_in(was: Notebook, now: Notebook, ids: [Int]) -> Bool {
   every id: Int {
     ids.has(id) or identical(now.entries.get(id), was.entries.get(id))
   }
+}
+
+// One of the attempts is this trial, just as it stands.
+spec fn lists(attempts: [Attempt], id: Int, tried: Trial) -> Bool {
+  if Attempt.of(id, tried) returns attempt { attempts.has(attempt) }
 }
 
 pub fn Notebook.new() -> Notebook { Notebook { entries: Map(), next_id: 1 } }
@@ -87,12 +121,70 @@ pub fn Notebook.revise(edit self, id: Int, plan: Plan, seed: u32, now: Moment) -
     identical(@entries[result].trial.plan, plan) and @entries[result].trial.pairs.is_empty()
   }
 
+  // It joins the series, and lists each trial that's in it, and all that the revised one listed.
+  claim if succeeds {
+    series_of(result, @entries[result]) == series_of(id, @entries[id])
+  }
+
+  claim if succeeds {
+    every other, relative in @entries {
+      if other != result and series_of(other, relative) == series_of(id, @entries[id]) {
+        lists(@entries[result].earlier, other, relative.trial)
+      }
+    }
+  }
+
+  claim if succeeds {
+    every listed in @entries[id].earlier { @entries[result].earlier.any(it => it.id == listed.id) }
+  }
+
   edit entry = @entries.get(id) else fail Refused {}
   if not entry.trial.has_ended() { entry.trial.stop("A new trial took its place") }
-  :ended(verdict) = entry.trial.status() else panic("a stopped trial has ended")
-  attempt = Attempt { id, plan: entry.trial.plan, pair_count: entry.trial.pairs.size, verdict }
-  successor = Entry { ..entry, trial: Trial(plan, seed, now), earlier: entry.earlier + [attempt] }
-  @add(successor)
+  scenario = copy entry.scenario
+  earlier = @attempts_like(id)
+  @add(Entry { trial: Trial(plan, seed, now), earlier, scenario })
+}
+
+// Every attempt in this trial's series. She can go back and revise an old trial again, so there may
+// be later ones that it doesn't list itself.
+fn Notebook.attempts_like(self, id: Int) -> List<Attempt> {
+  claim result.first()?.id == series_of(id, @entries[id])
+  claim every listed in @entries[id].earlier { result.any(it => it.id == listed.id) }
+  claim every other, relative in @entries {
+    if series_of(other, relative) == series_of(id, @entries[id]) {
+      lists(result, other, relative.trial)
+    }
+  }
+
+  entry = @entries[id]
+  series = series_of(id, entry)
+  var attempts = entry.earlier + [Attempt.of(id, entry.trial)]
+  for other, relative in @entries {
+    invariant attempts.size > entry.earlier.size and attempts[0].id == series
+    invariant every at, listed in entry.earlier { attempts[at].id == listed.id }
+    invariant every done, seen in @entries {
+      if not _rest.has(done) and series_of(done, seen) == series {
+        lists(attempts, done, seen.trial)
+      }
+    }
+
+    if series_of(other, relative) == series {
+      update_or_add(edit attempts, Attempt.of(other, relative.trial))
+    }
+  }
+
+  attempts
+}
+
+fn update_or_add(edit attempts: List<Attempt>, take attempt: Attempt) {
+  claim attempts.has(attempt) and attempts.size >= old attempts.size
+  claim every at, was in old attempts { attempts[at].id == was.id }
+  claim every was in old attempts { was.id == attempt.id or attempts.has(was) }
+
+  match attempts.find_where(it => it.id == attempt.id) {
+    some(at) => attempts[at] = attempt
+    none => attempts.push(attempt)
+  }
 }
 
 pub fn Notebook.apply(edit self, id: Int, step: Step) {

@@ -49,7 +49,7 @@ fn cell(timing: Timing?) -> Text { figures.plain(timing else return "–") }
 
 // What else a skeptical reader would want to know, since each of these can sway a verdict.
 pub fn disclosures(entry: Entry) -> List<Text> {
-  var lines = entry.earlier.map(describe_attempt)
+  var lines = entry.earlier.sorted_by(it => it.id).map(describe_attempt)
   if not entry.earlier.is_empty() {
     lines.push(
       "Each attempt is another chance of a fluke, and the confidence here covers this one alone."
@@ -76,8 +76,13 @@ pub fn disclosures(entry: Entry) -> List<Text> {
 }
 
 fn describe_attempt(attempt: Attempt) -> Text {
-  ending =
-    "It ended as {attempt.verdict.name} after {attempt.pair_count.with_noun("pair", "pairs")}."
+  outcome: Text = if attempt.is_unfinished {
+    "had no verdict"
+  } else {
+    "ended as {attempt.verdict.name}"
+  }
+
+  ending = "It {outcome} after {attempt.pair_count.with_noun("pair", "pairs")}."
   "Trial {attempt.id} came first, with {wording.terms(attempt.plan)}. {ending}"
 }
 

@@ -54,3 +54,24 @@ test "a question that's dodged by changing the plan stays in the record" {
     "The runs in pair 1 took 30% longer than the later ones. The page asked why, and got no answer.",
   ]
 }
+
+test "going back to change the first trial again doesn't hide the attempts in between" {
+  tab = begin()
+  tab.click("Change…")
+  tab.click("Lock these in and begin")
+  enter(tab, samples.slower[..4])
+  tab.visit("/?revise=1")
+  tab.click("Lock these in and begin")
+  expect tab.texts(css(".disclosures li"))[..2] == [
+    "Trial 1 came first, with a 2% threshold, 40 runs and 95% confidence. It ended as unresolved after 0 pairs.",
+    "Trial 2 came first, with a 2% threshold, 40 runs and 95% confidence. It had no verdict after 4 pairs.",
+  ]
+
+  // Trial 2 can still be finished, and the next attempt then gives its verdict.
+  tab.visit("/?trial=2")
+  enter(tab, samples.slower[4..])
+  tab.visit("/?revise=3")
+  tab.click("Lock these in and begin")
+  expect tab.texts(css(".disclosures li"))[1]
+    == "Trial 2 came first, with a 2% threshold, 40 runs and 95% confidence. It ended as real after 5 pairs."
+}
