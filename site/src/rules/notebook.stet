@@ -13,7 +13,8 @@ pub data Attempt {
   plan: Plan,
   pair_count: Int,
   verdict: Verdict,
-  // Its verdict is then `:unresolved`, since an older build couldn't read an attempt that had none.
+  // An unfinished one's verdict is `:unresolved`, since an older build can't read one that has
+  // none.
   is_unfinished: Bool = false,
 }
 
@@ -40,14 +41,33 @@ pub data Entry { trial: Trial, earlier: List<Attempt> = [], scenario: Scenario? 
 // The trials that come from one another by revising are a series, which has its first trial's id.
 fn series_of(id: Int, entry: Entry) -> Int { entry.earlier.first()?.id else id }
 
+fn has_series(entries: Map<Int, Entry>, series: Int) -> Bool {
+  entries.any((id, entry) => series_of(id, entry) == series)
+}
+
 pub type Step =
   | record(position: Int, outcome: Outcome, now: Moment)
   | exclude(position: Size, reason: Reason)
   | answer(asked: Drift, is_excluded: Bool)
   | stop(Reason)
 
-pub type Notebook { pub readonly entries: Map<Int, Entry>, next_id: Int }
+// All that's left of a deleted trial, so that the next trial of its series can list it.
+data Deleted { series: Int, attempt: Attempt }
+
+pub type Notebook {
+  pub readonly entries: Map<Int, Entry>,
+  next_id: Int,
+  deleted: Map<Int, Deleted> = Map(),
+}
   claim every id, _ in @entries { id < @next_id }
+  claim every id, gone in @deleted {
+    gone.attempt.id == id and id < @next_id and not @entries.has(id)
+  }
+  claim every method {
+    every id, gone in old @deleted {
+      if has_series(@entries, gone.series) { identical(@deleted.get(id), some(gone)) }
+    }
+  }
   claim every method {
     every id, was in old @entries {
       if @entries.get(id) is some(now) {
@@ -86,6 +106,26 @@ spec fn lists(attempts: [Attempt], id: Int, tried: Trial) -> Bool {
   if Attempt.of(id, tried) returns attempt { attempts.has(attempt) }
 }
 
+// The attempts have each trial of `id`'s series apart from `newest`, whether or not it's deleted.
+// An older build kept nothing of a deleted trial, which is then known only from `id`'s own list.
+spec fn Notebook.lists_series(self, attempts: [Attempt], id: Int, newest: Int) -> Bool {
+  require @entries.has(id)
+
+  series = series_of(id, @entries[id])
+  has_present = every other, relative in @entries {
+    if other != newest and series_of(other, relative) == series {
+      lists(attempts, other, relative.trial)
+    }
+  }
+
+  has_deleted = every _, gone in @deleted { gone.series != series or attempts.has(gone.attempt) }
+  has_forgotten = every listed in @entries[id].earlier {
+    @entries.has(listed.id) or @deleted.has(listed.id) or attempts.has(listed)
+  }
+
+  has_present and has_deleted and has_forgotten
+}
+
 pub fn Notebook.new() -> Notebook { Notebook { entries: Map(), next_id: 1 } }
 
 // Returns the new trial's id.
@@ -98,6 +138,7 @@ pub fn Notebook.start(
 ) -> Int {
   claim @entries[result].trial.rule == :in_seconds
   claim identical(@entries[result].trial.plan, plan) and @entries[result].trial.pairs.is_empty()
+  claim @entries[result].earlier.is_empty() and @entries[result].scenario == scenario
   claim not (old @entries).has(result) and differs_only_in(old self, self, [result])
 
   @add(Entry { trial: Trial(plan, seed, now), scenario })
@@ -121,22 +162,12 @@ pub fn Notebook.revise(edit self, id: Int, plan: Plan, seed: u32, now: Moment) -
     identical(@entries[result].trial.plan, plan) and @entries[result].trial.pairs.is_empty()
   }
 
-  // It joins the series, and lists each trial that's in it, and all that the revised one listed.
   claim if succeeds {
     series_of(result, @entries[result]) == series_of(id, @entries[id])
   }
 
-  claim if succeeds {
-    every other, relative in @entries {
-      if other != result and series_of(other, relative) == series_of(id, @entries[id]) {
-        lists(@entries[result].earlier, other, relative.trial)
-      }
-    }
-  }
-
-  claim if succeeds {
-    every listed in @entries[id].earlier { @entries[result].earlier.any(it => it.id == listed.id) }
-  }
+  claim if succeeds { @lists_series(@entries[result].earlier, id, result) }
+  claim if succeeds { @entries[result].scenario == @entries[id].scenario }
 
   edit entry = @entries.get(id) else fail Refused {}
   if not entry.trial.has_ended() { entry.trial.stop("A new trial took its place") }
@@ -149,19 +180,17 @@ pub fn Notebook.revise(edit self, id: Int, plan: Plan, seed: u32, now: Moment) -
 // be later ones that it doesn't list itself.
 fn Notebook.attempts_like(self, id: Int) -> List<Attempt> {
   claim result.first()?.id == series_of(id, @entries[id])
-  claim every listed in @entries[id].earlier { result.any(it => it.id == listed.id) }
-  claim every other, relative in @entries {
-    if series_of(other, relative) == series_of(id, @entries[id]) {
-      lists(result, other, relative.trial)
-    }
-  }
+  claim @lists_series(result, id, @next_id)
 
   entry = @entries[id]
   series = series_of(id, entry)
   var attempts = entry.earlier + [Attempt.of(id, entry.trial)]
   for other, relative in @entries {
-    invariant attempts.size > entry.earlier.size and attempts[0].id == series
-    invariant every at, listed in entry.earlier { attempts[at].id == listed.id }
+    invariant attempts.first()?.id == series
+    invariant every listed in entry.earlier {
+      @entries.has(listed.id) or @deleted.has(listed.id) or attempts.has(listed)
+    }
+
     invariant every done, seen in @entries {
       if not _rest.has(done) and series_of(done, seen) == series {
         lists(attempts, done, seen.trial)
@@ -171,6 +200,23 @@ fn Notebook.attempts_like(self, id: Int) -> List<Attempt> {
     if series_of(other, relative) == series {
       update_or_add(edit attempts, Attempt.of(other, relative.trial))
     }
+  }
+
+  for _, gone in @deleted {
+    invariant attempts.first()?.id == series
+    invariant every listed in entry.earlier {
+      @entries.has(listed.id) or @deleted.has(listed.id) or attempts.has(listed)
+    }
+
+    invariant every other, relative in @entries {
+      if series_of(other, relative) == series { lists(attempts, other, relative.trial) }
+    }
+
+    invariant every done, seen in @deleted {
+      if not _rest.has(done) and seen.series == series { attempts.has(seen.attempt) }
+    }
+
+    if gone.series == series { update_or_add(edit attempts, gone.attempt) }
   }
 
   attempts
@@ -226,7 +272,19 @@ spec fn was_taken(step: Step, now: Trial) -> Bool {
 pub fn Notebook.delete(edit self, id: Int) {
   claim not @entries.has(id) and differs_only_in(old self, self, [id])
 
+  // Its attempt is remembered for just as long as its series has a trial left.
+  claim if (old @entries).get(id) is some(was) and has_series(@entries, series_of(id, was)) {
+    @deleted.get(id) == Deleted { series: series_of(id, was), attempt: Attempt.of(id, was.trial) }
+  }
+
+  claim if (old @entries).has(id) {
+    every _, gone in @deleted { has_series(@entries, gone.series) }
+  }
+
+  entry = @entries.get(id) else return
+  @deleted[id] = Deleted { series: series_of(id, entry), attempt: Attempt.of(id, entry.trial) }
   @entries.retain((other, _) => other != id)
+  @deleted.retain((_, gone) => has_series(@entries, gone.series))
 }
 
 fn Notebook.add(edit self, take entry: Entry) -> Int {

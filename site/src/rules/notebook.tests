@@ -1,3 +1,4 @@
+import json
 import ./pair { Timings }
 import ./samples { plan_of }
 
@@ -23,4 +24,44 @@ test "a deleted trial takes no more steps, and its id isn't used again" {
   expect notebook.start(plan_of(10), 1, Clock.now()) != id
   expect notebook.apply(id, :stop("Too late")) fails Refused {}
   expect notebook.revise(id, plan_of(20), 1, Clock.now()) fails Refused {}
+}
+
+test "deleting the last trial of a series leaves nothing of it in the browser" {
+  var notebook = Notebook()
+  first = notebook.start(plan_of(10), 1, Clock.now())
+  second = notebook.revise(first, plan_of(20), 2, Clock.now())
+  notebook.delete(second)
+  expect json.encode(notebook).contains(`"runs":20`)
+  notebook.delete(first)
+  expect not json.encode(notebook).contains(`"runs"`)
+}
+
+type Move = start | revise(u8) | delete(u8)
+
+test "a trial lists just those before it in its series, however they're revised and deleted" (
+  moves: List<Move>,
+) {
+  // The model has the first trial that each trial came from, and never forgets one.
+  var notebook = Notebook(), origins = Map<Int, Int>()
+  for move in moves {
+    ids = notebook.entries.keys()
+    match move {
+      :revise(pick) if not ids.is_empty() => {
+        revised = ids[pick % ids.size]
+        id = notebook.revise(revised, plan_of(10), 1, Clock.now())
+        origins[id] = origins[revised]
+      }
+      :delete(pick) if not ids.is_empty() => notebook.delete(ids[pick % ids.size])
+      else => {
+        id = notebook.start(plan_of(10), 1, Clock.now())
+        origins[id] = id
+      }
+    }
+
+    expect json.try_decode<Notebook>(json.encode(notebook)) == notebook
+    for id, entry in notebook.entries {
+      expect entry.earlier.map(it => it.id).sorted()
+        == origins.keys().filter(other => other < id and origins[other] == origins[id])
+    }
+  }
 }

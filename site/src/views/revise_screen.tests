@@ -75,3 +75,22 @@ test "going back to change the first trial again doesn't hide the attempts in be
   expect tab.texts(css(".disclosures li"))[1]
     == "Trial 2 came first, with a 2% threshold, 40 runs and 95% confidence. It ended as real after 5 pairs."
 }
+
+test "deleting an unwelcome attempt doesn't hide it from the next" {
+  tab = begin()
+  tab.click("Change…")
+  tab.click("Lock these in and begin")
+  enter(tab, samples.slower)
+  tab.visit("/")
+  tab.click("Delete trial 2")
+  tab.click("Delete")
+  for _ in 0..2 {
+    tab.visit("/?revise=1")
+    tab.click("Lock these in and begin")
+  }
+
+  expect tab.texts(css(".disclosures li"))[1..3] == [
+    "Trial 2 came first, with a 2% threshold, 40 runs and 95% confidence. It ended as real after 5 pairs.",
+    "Trial 3 came first, with a 2% threshold, 40 runs and 95% confidence. It had no verdict after 0 pairs.",
+  ]
+}
