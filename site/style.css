@@ -270,5 +270,8 @@ figcaption {
   body { background: none }
   .exports, .terms a, .ledger button, .frame > nav, .frame > footer { display: none }
   .card:not(.ledger) { break-inside: avoid }
+  /* Paper can't scroll, so the reasons have to fit beside timings that have all 17 digits. */
+  .ledger :is(th, td) { padding-inline: 0.25rem; font-size: 0.75rem }
+  .ledger td.wrap { min-width: 0 }
   figcaption { print-color-adjust: exact }
 }

@@ -1,0 +1,85 @@
+// The page under its print styles, at the width of a sheet of paper. These tests need Chromium.
+import json
+import test_tabs { BrowserTab, css }
+import ./rules/notebook { Notebook }
+import ./rules/pair { Timings }
+import ./rules/samples { plan_of }
+import ./steps { open_notebook }
+
+with test_tabs
+
+const saved: [u8] = embed "golden/present_rule.json"
+
+// In pixels, for A4 with margins of 2 cm.
+const paper_width = 642
+
+fn lay_on_paper(tab: BrowserTab) {
+  tab.resize(paper_width, 970)
+  tab.set_printing(true)
+}
+
+test "the printout has the verdict, the plan, and every timing, exclusion and answer" {
+  set_time_limit(120s)
+  tab = open_notebook(saved, "/?trial=3")
+  lay_on_paper(tab)
+  expect tab.texts(css("h1, .terms b")) == ["Warm-up confirmed", "2%", "40 runs", "95%"]
+  expect tab.texts(css(".verdict h2, .verdict > p")) == [
+    "The slowdown is real.",
+    "The new build measured 9.45% slower. With 95% confidence, the true change is between +4.24% and +14.92%.",
+    "All of that range is above the 2% threshold.",
+    "This verdict depends on the exclusions, so read their reasons in the record.",
+  ]
+  expect tab.texts(css(".disclosures li")) == [
+    "After pair 4, the page asked about warm-up. The runs in pair 1 took 32% longer than the later ones. That was confirmed, so they were excluded.",
+    "With the excluded pairs put back, the range would be −1.67% to +17.65%, which is on both sides of the threshold.",
+  ]
+
+  time = "Mar 1, 2027, 9:00 AM"
+  expect tab.texts(css("tr")) == [
+    "Pair Order Old (ms) New (ms) Change Recorded Standing",
+    "1 old, new 1400 1380 −1.43% {time} Excluded after pair 4: The machine was warming up",
+    "2 new, old 1000 1100 +10.00% {time} Counted",
+    "3 old, new 1020 1090 +6.86% {time} Counted",
+    "4 new, old 990 1105 +11.62% {time} Counted",
+    "5 old, new 1010 1085 +7.43% {time} Counted",
+    "6 old, new 1005 1120 +11.44% {time} Counted",
+  ]
+  expect tab.texts(css("figcaption")).size == 2 and tab.texts(css(".method p")).size == 4
+  expect tab.is_visible(css(".funnel .band")) and tab.is_visible(css(".readings .trace"))
+}
+
+test "the printout has no buttons, links or notices" {
+  set_time_limit(120s)
+  tab = open_notebook(saved, "/?trial=3")
+  tab.click("Copy the report")
+  notice = "The report was copied, as Markdown."
+  expect tab.is_visible(css("button, a")) and tab.is_visible(notice)
+  tab.click("Print")
+  lay_on_paper(tab)
+  expect not tab.is_visible(css("button, a")) and not tab.is_visible(notice)
+}
+
+test "the longest record fits the paper, even with 17-digit timings and the longest reasons" {
+  set_time_limit(120s)
+  var longest = Notebook()
+  id = longest.start(plan_of(400), 1, Clock.now())
+  timings = Timings { old_time: 1200.0999999046326, new_time: 1223.8999999761581 }
+  longest.apply(id, :record(0, :counted(timings), Clock.now()))
+  for at in 1..200 {
+    longest.apply(
+      id,
+      :record(at, :failed(timings.old_time, timings.new_time, "W".repeat(200)), Clock.now()),
+    )
+  }
+
+  tab = open_notebook(json.encode(longest), "/?trial=1")
+  lay_on_paper(tab)
+  expect tab.texts(css("td.wrap")).size == 200
+  expect not tab.overflows_horizontally(css("html, .ledger, .ledger :has(table), .ledger td"))
+
+  // A box that scrolled would end above the last row, and the paper would lose the rest.
+  last_row = tab.bounding_box(css("tbody tr:last-child"))
+  for around in tab.bounding_boxes(css("body :has(table)")) {
+    expect last_row.y + last_row.height <= around.y + around.height
+  }
+}
