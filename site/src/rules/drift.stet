@@ -29,12 +29,15 @@ pub fn Drift.turning_point(self) -> Size {
   }
 }
 
+pub fn find(pairs: [Pair], unit: Unit, since: Size) -> Drift? {
+  clearest_change(pair.counted_seconds(pairs, unit), since)
+}
+
 // Tries each way to cut the pairs from `since` on into earlier and later, and returns the clearest
 // change.
-pub fn find(pairs: [Pair], unit: Unit, since: Size) -> Drift? {
-  counted = pair.counted_seconds(pairs, unit)
+fn clearest_change(counted: [Seconds?], since: Size) -> Drift? {
   var clearest: Drift? = none, best_score = min_score
-  for cut in since + 1..pairs.size {
+  for cut in since + 1..counted.size {
     earlier = counted[since..cut].filter_map(it => it)
     later = counted[cut..].filter_map(it => it)
     if compare(earlier, later, :warm_up) is some(gap) and gap.score > best_score {
@@ -43,19 +46,19 @@ pub fn find(pairs: [Pair], unit: Unit, since: Size) -> Drift? {
     }
 
     if compare(later, earlier, :heat) is some(gap) and gap.score > best_score {
-      clearest = Drift { cause: :heat, from: cut, until: pairs.size, percent: gap.percent }
+      clearest = Drift { cause: :heat, from: cut, until: counted.size, percent: gap.percent }
       best_score = gap.score
     }
   }
 
-  clearest.map(found => trimmed(found, pairs))
+  clearest.map(found => trimmed(found, counted))
 }
 
 // The question shouldn't begin or end its span with a pair that's excluded already.
-fn trimmed(found: Drift, pairs: [Pair]) -> Drift {
-  span = pairs[found.from..found.until]
-  first = span.find_where(it => it.is_counted()) else panic("a drift has a slow pair")
-  last = span.find_last_where(it => it.is_counted()) else first
+fn trimmed(found: Drift, counted: [Seconds?]) -> Drift {
+  span = counted[found.from..found.until]
+  first = span.find_where(it => it is not none) else panic("a drift has a slow pair")
+  last = span.find_last_where(it => it is not none) else first
   Drift { ..found, from: found.from + first, until: found.from + last + 1 }
 }
 

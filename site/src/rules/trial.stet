@@ -173,6 +173,39 @@ pub proof fn the_budget_is_not_evidence(trial: Trial, runs: Runs) {
   claim (trial.status() is :ended(:real)) == (rebudgeted.status() is :ended(:real))
 }
 
+// A pair that doesn't count can't sway a trial. Put any other such pair in its place, with other
+// timings or the other order, and the range, the question and the verdict are all the same.
+pub proof fn an_excluded_pair_is_not_evidence(trial: Trial, other: Trial) {
+  require differ_only_where_uncounted(trial.pairs, other.pairs)
+  require identical(other, Trial { ..trial, pairs: other.pairs })
+
+  claim identical(other.interval(), trial.interval())
+  claim identical(other.open_question(), trial.open_question())
+  claim identical(other.status(), trial.status())
+
+  uncounted_pairs_are_ignored(trial.pairs, other.pairs, trial.judged_unit())
+  prove balance.is_balanced(other.pairs) == balance.is_balanced(trial.pairs)
+}
+
+proof fn uncounted_pairs_are_ignored(a: [Pair], b: [Pair], unit: Unit) {
+  require differ_only_where_uncounted(a, b)
+
+  claim identical(pair.evidence(a, unit), pair.evidence(b, unit))
+  claim identical(pair.counted_seconds(a, unit), pair.counted_seconds(b, unit))
+  claim balance.lean(a) == balance.lean(b)
+
+  if a.size > 0 {
+    uncounted_pairs_are_ignored(a[..a.size - 1], b[..a.size - 1], unit)
+  }
+}
+
+pub spec fn differ_only_where_uncounted(a: [Pair], b: [Pair]) -> Bool {
+  a.size == b.size and every at in 0..a.size {
+    identical(a[at], b[at])
+      or (a[at].outcome is not :counted(_) and b[at].outcome is not :counted(_))
+  }
+}
+
 // There's at most one question after each pair, and none about a change that she chose to keep.
 pub fn Trial.open_question(self) -> Drift? {
   if @answers.last()?.after_pair == @pairs.size { return none }
