@@ -1,4 +1,6 @@
+import codec
 import random
+import sha256
 import ./pair { Timings }
 
 fn pair_of(old_time: F64, new_time: F64) -> Pair {
@@ -60,4 +62,21 @@ test "a machine that stays hot is asked about its new pairs alone" {
   }
 
   expect find(pairs, :milliseconds, 0) is some(Drift { cause: :heat, from: 5, until: 7, .. })
+}
+
+// A saved trial can score exactly the cutoff, so even a tidier formula for the score could change
+// its verdict. If this fails, keep the digest, as saved_verdicts.tests explains.
+test "a drift's score is what it always was, to the last bit" {
+  var rng = random.new(3), scores = List<Text>()
+  for _ in 0..500 {
+    [slow, steady] = [15, 12].map(usual => List.filled_by(3 + rng.below(20), _ => Seconds {
+      old_time: F64(usual + rng.below(3)) / 10.0,
+      new_time: F64(usual + rng.below(3)) / 10.0,
+    })) else panic("there are two")
+
+    gap = compare(slow, steady, :heat) else panic("the slow pairs are over 2% slower")
+    scores.push("{gap.score}")
+  }
+
+  expect codec.hex(sha256.sha256(scores.join("\n"))[..8]) == "79107b87d9f4e6b2"
 }
