@@ -103,3 +103,21 @@ test "an exclusion is refused if another tab reached the verdict meanwhile" {
   expect tab.is_visible("That wasn't recorded, because the trial had already moved on.")
   expect tab.texts(css("td.wrap")) == List.filled(5, Text("Counted"))
 }
+
+test "excluding an earlier pair doesn't turn round the one that she's running" {
+  tab = begin()
+  enter(tab, samples.noisy[..2])
+  is_old_first = asks_for_old_first(tab)
+  tab.type(css("#run-1"), "1111")
+
+  // These two went in opposite orders, so one of them would favor each order for pair 3.
+  tab.click("Exclude pair {each(1, 2)}")
+  tab.click("I mistyped a timing")
+  tab.click("Exclude both runs")
+  tab.reload()
+  expect asks_for_old_first(tab) == is_old_first and tab.value(css("#run-1")) == "1111"
+
+  tab.type(css("#run-2"), "1122")
+  tab.click("Record this pair")
+  expect tab.texts(css("td:nth-child(2)"))[2] == if is_old_first { "old, new" } else { "new, old" }
+}
