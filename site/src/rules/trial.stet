@@ -42,6 +42,10 @@ pub type Trial {
   claim every method except [record] { @pairs.size == old @pairs.size }
   claim every method except [answer] { identical(@answers, old @answers) }
   claim every method except [stop] { @stop_reason == old @stop_reason }
+  // She may be running the pair that's asked for, so its order can't change until it's recorded.
+  claim every method except [record] {
+    if (old self).status() is :running { @next_order() == (old self).next_order() }
+  }
   // A verdict is final, so nobody can go on adding or excluding pairs to get another.
   claim every method {
     if (old self).has_ended() { identical(self, old self) }

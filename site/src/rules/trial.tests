@@ -101,3 +101,29 @@ test "a saved trial reads back, unless it has been edited to break a rule" {
   expect json.try_decode<Trial>(saved.replace("A backup ran", " ")) is none
   expect json.try_decode<Trial>(saved.replace(`"runs":14`, `"runs":10`)) is none
 }
+
+test "a pair is asked for in an order that isn't ahead, and is recorded in that order" (seed: u32) {
+  var trial = Trial(samples.plan_of(60), seed, Clock.now()), rng = random.new(seed)
+  var requests = List<Order>(), usual = 1000.0
+  while not trial.has_ended() {
+    if trial.status() is :running and requests.size == trial.pairs.size {
+      order = trial.next_order()
+      counting = trial.pairs.filter(it => it.is_counted())
+      expect 2 * counting.count(it => it.order == order) <= counting.size
+      requests.push(order)
+    }
+
+    at = rng.below(trial.pairs.size + 1)
+    if rng.below(3) == 0 and trial.pairs.get(at)?.is_counted() == true {
+      trial.exclude(at, "A backup ran")
+    } else if trial.status() is :asking(asked) {
+      trial.answer(asked, rng.below(2) == 0)
+    } else {
+      if rng.below(5) == 0 { usual = 1000.0 + 200.0 * rng.float() }
+      record_all(edit trial, [(usual + 20.0 * rng.normal(), 1.02 * usual + 20.0 * rng.normal())])
+    }
+
+    trial = json.decode<Trial>(json.encode(trial))
+    expect trial.pairs.map(it => it.order) == requests[..trial.pairs.size]
+  }
+}
