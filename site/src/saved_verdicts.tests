@@ -135,6 +135,11 @@ test "300 drawn interviews are judged as they always were, after every move" {
   expect digest(trials) == expected
 }
 
+// The builds that gave these answers saved no such field, and chose the order afresh.
+fn without_held_order(trial: Trial) -> Trial {
+  json.decode<Trial>(json.encode(trial).replace(`"held_order"`, `"unknown"`))
+}
+
 // Returns the trial as it stood after each move. It draws only by `below`, whose numbers stay the
 // same from one release of Stet to the next.
 fn play(rule: Rule, seed: u32) -> List<Trial> {
@@ -158,6 +163,7 @@ fn play(rule: Rule, seed: u32) -> List<Trial> {
       trial.answer(asked, rng.below(2) == 0)
     } else if rng.below(10) == 0 and trial.pairs.get(at)?.is_counted() == true {
       trial.exclude(at, "A backup ran")
+      trial = without_held_order(trial)
     } else {
       if rng.below(8) == 0 { heat = rng.below(8) }
       old_time = F64.from_decimal(usual + heat + rng.below(noise), exponent)

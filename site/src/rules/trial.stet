@@ -31,6 +31,8 @@ pub type Trial {
   pub readonly stop_reason: Reason?,
   // The default is for trials that were saved without one.
   pub readonly rule: Rule = :ignores_unit,
+  // The order that the next pair had been asked for in, if there has been an exclusion since.
+  pub readonly held_order: Order? = none,
 }
   claim 2 * @pairs.size <= @plan.runs
   claim every method { identical(@plan, old @plan) }
@@ -44,7 +46,10 @@ pub type Trial {
   claim every method except [stop] { @stop_reason == old @stop_reason }
   // She may be running the pair that's asked for, so its order can't change until it's recorded.
   claim every method except [record] {
-    if (old self).status() is :running { @next_order() == (old self).next_order() }
+    if (old self).has_asked() { @next_order() == (old self).next_order() }
+  }
+  claim every method except [record, stop] {
+    if (old self).has_asked() { @has_asked() } else { @held_order is none }
   }
   // A verdict is final, so nobody can go on adding or excluding pairs to get another.
   claim every method {
@@ -71,10 +76,13 @@ pub spec fn keeps_answers(was: [Answer], now: [Answer]) -> Bool {
   was.size <= now.size and every at in 0..was.size { identical(now[at], was[at]) }
 }
 
+// The next pair has been asked for, even if a question about drift has come up since.
+spec fn Trial.has_asked(self) -> Bool { @status() is :running or @held_order is not none }
+
 pub fn Trial.new(plan: Plan, seed: u32, now: Moment) -> Trial {
   claim identical(result.plan, plan) and result.pairs.is_empty()
   claim result.answers.is_empty() and result.stop_reason is none
-  claim result.rule == :in_seconds
+  claim result.rule == :in_seconds and result.held_order is none
 
   Trial {
     plan,
@@ -219,6 +227,13 @@ pub fn Trial.open_question(self) -> Drift? {
 
 // The toss comes from the seed, so reloading the page can't change the order.
 pub fn Trial.next_order(self) -> Order {
+  claim if @held_order is none {
+    every other: Order {
+      balance.count_in_order(@pairs, result) <= balance.count_in_order(@pairs, other)
+    }
+  }
+
+  if @held_order is some(order) { return order }
   var coin = random.stream(@seed, @pairs.size)
   balance.next_order(@pairs, if coin.below(2) == 0 { :old_first } else { :new_first })
 }
@@ -228,10 +243,14 @@ pub fn Trial.record(edit self, position: Int, outcome: Outcome, now: Moment) {
   spec added = Pair { order: (old self).next_order(), outcome, recorded_at: now }
   claim succeeds == ((old self).status() is :running and position == old @pairs.size)
   claim if succeeds { identical(@pairs, old @pairs + [added]) } else { identical(self, old self) }
-  claim if balance.is_balanced(old @pairs) { balance.is_balanced(@pairs) }
+  claim if succeeds { @held_order is none }
+  claim if balance.is_balanced(old @pairs) and old @held_order is none {
+    balance.is_balanced(@pairs)
+  }
 
   if @status() is not :running or position != @pairs.size { fail Refused {} }
   @pairs.push(Pair { order: @next_order(), outcome, recorded_at: now })
+  @held_order = none
 }
 
 pub fn Trial.exclude(edit self, position: Size, reason: Reason) {
@@ -244,6 +263,7 @@ pub fn Trial.exclude(edit self, position: Size, reason: Reason) {
   claim every at in 0..old @pairs.size { at == position or identical(@pairs[at], (old @pairs)[at]) }
 
   if @has_ended() or @pairs.get(position)?.is_counted() != true { fail Refused {} }
+  if @status() is :running { @held_order = @next_order() }
   exclude_range(edit @pairs, position, position + 1, reason)
 }
 
