@@ -1,7 +1,9 @@
 // A timing takes minutes to get, so one that she has typed never goes without a word.
+import json
 import test_tabs { css }
+import ./rules/notebook { Notebook }
 import ./rules/samples
-import ./steps { begin, enter }
+import ./steps { begin, enter, open_notebook }
 
 with test_tabs
 
@@ -25,4 +27,41 @@ test "giving up on a pair warns of a timing that can't be kept" {
   expect tab.texts(css("dialog .caution")) == [
     "“1,250” can't be read as a timing, so it won't be in the record. To keep it, cancel and correct it.",
   ]
+}
+
+// Every way for a pair's form to go, apart from recording it or deleting its trial.
+type Exit = give_up | stop | revise | decide_by_excluding
+
+test "however a pair is left, the timings that were typed are in the record and the report" (
+  old_time: u8?,
+  new_time: u8?,
+  exit: Exit,
+) {
+  set_time_limit(5m)
+  var notebook = Notebook()
+  id = notebook.start(samples.plan_of(14), 1, Clock.now())
+  for at, recorded in samples.trial_of([(1200.0, 900.0)] + samples.slower).pairs {
+    notebook.apply(id, :record(at, recorded.outcome, Clock.now()))
+  }
+
+  // No other figure on the page begins with these digits.
+  typed = [old_time, new_time].map(time => time.map(it => "98765{it}") else "")
+  tab = open_notebook(json.encode(notebook), "/?trial=1")
+  tab.type("Old build", typed[0])
+  tab.type("New build", typed[1])
+  clicks: List<Text> = match exit {
+    :give_up => ["A run failed…", "The browser crashed", "Exclude both runs"]
+    :stop => ["Stop early…", "I ran out of time", "Stop as unresolved"]
+    :revise => ["Change…", "Lock these in and begin"]
+    :decide_by_excluding => ["Exclude pair 1", "I ran the wrong build", "Exclude both runs"]
+  }
+
+  for label in clicks { tab.click(label) }
+  tab.visit("/?trial=1")
+  tab.click("Copy the report")
+  for shown in [tab.texts(css(".ledger"))[0], tab.copied() else panic("nothing was copied")] {
+    expect typed.all(it => shown.contains(it))
+    expect shown.contains("before pair 7 was recorded")
+      == (exit != :give_up and typed.any(it => it != ""))
+  }
 }
