@@ -119,6 +119,7 @@ h2 { font-size: 1.4rem; line-height: 1.2 }
   border-radius: var(--radius);
   background: color-mix(in srgb, var(--unresolved) 13%, transparent);
 }
+dialog .caution { margin-top: 0.75rem; overflow-wrap: anywhere }
 
 .real { --tone: var(--real) }
 .negligible { --tone: var(--negligible) }
@@ -142,6 +143,7 @@ h2 { font-size: 1.4rem; line-height: 1.2 }
 .ledger { outline: none }
 .ledger td.wrap { min-width: 12rem; overflow-wrap: anywhere }
 .disclosures { display: grid; gap: 0.35rem; margin: 0; padding-inline-start: 1.25rem }
+.disclosures li { overflow-wrap: anywhere }
 .excluded { color: var(--muted-foreground) }
 .reading .excluded { text-decoration: line-through }
 

@@ -1,26 +1,11 @@
 // What the page keeps in the browser. Other files change it only through the functions here.
-import json { Json }
 import storage
 import widgets/toasts
 import ./rules/notebook { Notebook, Step }
-import ./rules/pair { Build, Outcome }
+import ./rules/pair { Outcome }
 import ./rules/plan { Plan }
 import ./rules/practice { Scenario }
-
-// What has been typed so far for the pair at `position`.
-pub data Draft is Json { position: Int, old_text: Text = "", new_text: Text = "" }
-
-pub fn Draft.text_for(self, build: Build) -> Text {
-  if build == :old_build { @old_text } else { @new_text }
-}
-
-pub fn Draft.with_text(self, build: Build, text: Str) -> Draft {
-  if build == :old_build {
-    Draft { ..self, old_text: text }
-  } else {
-    Draft { ..self, new_text: text }
-  }
-}
+import ./text/draft { Draft }
 
 // A timing takes minutes to get, and `:unsent` is the area that outlasts a crash of the browser.
 live store = storage.slot("slowdown-notebook", Notebook(), area: :unsent)

@@ -32,20 +32,17 @@ test "giving up on a pair warns of a timing that can't be kept" {
 // Every way for a pair's form to go, apart from recording it or deleting its trial.
 type Exit = give_up | stop | revise | decide_by_excluding
 
-test "however a pair is left, the timings that were typed are in the record and the report" (
-  old_time: u8?,
-  new_time: u8?,
-  exit: Exit,
-) {
+test "however a pair is left, the timings that were typed are in the record and the report" {
   set_time_limit(5m)
+  exit = each(Exit.all)
   var notebook = Notebook()
   id = notebook.start(samples.plan_of(14), 1, Clock.now())
   for at, recorded in samples.trial_of([(1200.0, 900.0)] + samples.slower).pairs {
     notebook.apply(id, :record(at, recorded.outcome, Clock.now()))
   }
 
-  // No other figure on the page begins with these digits.
-  typed = [old_time, new_time].map(time => time.map(it => "98765{it}") else "")
+  // No other figure on the page has these digits.
+  typed = [each("", "987651"), each("", "987652")]
   tab = open_notebook(json.encode(notebook), "/?trial=1")
   tab.type("Old build", typed[0])
   tab.type("New build", typed[1])

@@ -3,6 +3,7 @@ import fields
 import ../rules/notebook { Attempt, Entry }
 import ../rules/pair { Pair, Timing }
 import ../rules/trial { Answer, Trial }
+import ./draft { Draft }
 import ./figures
 import ./wording
 
@@ -47,8 +48,9 @@ fn row_for(trial: Trial, number: Int, pair: Pair) -> Row {
 
 fn cell(timing: Timing?) -> Text { figures.plain(timing else return "–") }
 
-// What else a skeptical reader would want to know, since each of these can sway a verdict.
-pub fn disclosures(entry: Entry) -> List<Text> {
+// What else a skeptical reader would want to know, since each of these can sway a verdict. `draft`
+// is for the pair after the last one that was recorded.
+pub fn disclosures(entry: Entry, draft: Draft) -> List<Text> {
   var lines = entry.earlier.sorted_by(it => it.id).map(describe_attempt)
   if not entry.earlier.is_empty() {
     lines.push(
@@ -59,6 +61,10 @@ pub fn disclosures(entry: Entry) -> List<Text> {
   lines += entry.trial.answers.map(describe_answer)
   if entry.trial.has_ended() and entry.trial.open_question() is some(asked) {
     lines.push("{wording.describe_drift(asked)} The page asked why, and got no answer.")
+  }
+
+  if entry.trial.has_ended() and not draft.typed_builds().is_empty() {
+    lines.push(describe_unrecorded(draft))
   }
 
   if entry.trial.pairs.any(it => not it.is_counted() and it.timings() is not none) {
@@ -95,6 +101,11 @@ fn describe_answer(answer: Answer) -> Text {
   }
 
   "After pair {answer.after_pair}, the page asked about {suspect}. {wording.describe_drift(answer.drift)} {decision}"
+}
+
+fn describe_unrecorded(draft: Draft) -> Text {
+  runs = draft.typed_builds().map(it => "“{draft.text_for(it).trim()}” for the {it.word} build")
+  "The trial ended before pair {draft.position + 1} was recorded. What had been typed doesn't count: {runs.join(" and ")}."
 }
 
 fn without_exclusions(trial: Trial) -> Text {

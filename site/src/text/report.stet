@@ -2,15 +2,16 @@
 import ../rules/balance
 import ../rules/notebook { Entry }
 import ../rules/trial { Trial, Verdict }
+import ./draft { Draft }
 import ./evidence
 import ./wording
 
-pub fn markdown(id: Int, entry: Entry, verdict: Verdict) -> Text {
+pub fn markdown(id: Int, entry: Entry, draft: Draft, verdict: Verdict) -> Text {
   var blocks: List<Text> = ["# {entry.trial.plan.title}", "**{wording.headline(verdict)}**"]
   blocks.push(wording.explain(entry, verdict).join(" "))
   blocks.push("## The record")
   blocks.push(
-    (facts(id, entry.trial) + evidence.disclosures(entry)).map(line => "- {line}").join("\n")
+    (facts(id, entry.trial) + evidence.disclosures(entry, draft)).map(line => "- {line}").join("\n")
   )
   blocks.push(pair_table(entry.trial))
   blocks.push("## Method")

@@ -47,7 +47,7 @@ pub view Ledger(id: Int, entry: Entry) {
   live columns = columns_for(entry.trial.plan.unit.symbol, not entry.trial.has_ended())
   live table =
     data_table.table(evidence.rows(entry.trial), row => "{row.number}", @columns, query: every_pair)
-  live disclosures = evidence.disclosures(entry)
+  live disclosures = evidence.disclosures(entry, state.draft_for(id, entry.trial.pairs.size))
 
   <section class="card ledger" tabindex="-1">
     <h2>"The record"</h2>

@@ -74,6 +74,6 @@ pub view PairForm(id: Int, trial: Trial) {
       }
       <button class="primary">"Record this pair"</button>
     </form>
-    <WaysOut id={id} position={trial.pairs.size} old_time={@old_time} new_time={@new_time}/>
+    <WaysOut id={id} draft={@draft} unit={trial.plan.unit}/>
   </section>
 }

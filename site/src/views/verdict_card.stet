@@ -4,6 +4,7 @@ import icons { Icon }
 import widgets/toasts
 import ../rules/notebook { Entry }
 import ../rules/trial { Verdict }
+import ../state
 import ../text/report
 import ../text/wording
 
@@ -18,7 +19,7 @@ action copy_report(text: Text) {
 }
 
 pub view VerdictCard(id: Int, entry: Entry, verdict: Verdict) {
-  live text = report.markdown(id, entry, verdict)
+  live text = report.markdown(id, entry, state.draft_for(id, entry.trial.pairs.size), verdict)
 
   <section class="card verdict {verdict.name}" aria-label="Verdict" tabindex="-1" autofocus>
     <hgroup>
