@@ -18,3 +18,32 @@ test "a title or a reason isn't taken for Markdown" {
   expect lines[0] == "# {written}"
   expect lines.any(it => it.ends_with("| Excluded after pair 1: {written} |"))
 }
+
+const pieces: List<Text> = [
+  `\`, "`", "*", "_", "~", "[", "]", "(x)", "<b>", "&lt;", "|", "#", "$", "!", "é", "a b",
+  "https://a", "www.a",
+]
+
+// What a reader is sure to see, with "�" for whatever a renderer might act on. That includes the
+// start of an address, in which a backslash would be shown.
+fn as_read(source: Str) -> Text {
+  var shown = "", is_escaped = false
+  for char in source.replace("https://", "�").replace("www.", "�").chars {
+    if char == '\\' and not is_escaped {
+      is_escaped = true
+    } else {
+      shown.push_char(if not is_escaped and "`*_~[]<&|#$".contains("{char}") { '�' } else { char })
+      is_escaped = false
+    }
+  }
+
+  shown
+}
+
+test "whatever she types is read as she typed it, all through the report" (
+  first: u8,
+  rest: List<u8>,
+) {
+  words = ([first] + rest).map(it => pieces[it % pieces.size]).join("")
+  expect as_read(report_with(words)) == as_read(report_with("WORDS")).replace("WORDS", words)
+}
