@@ -7,18 +7,36 @@ import ./evidence
 import ./wording
 
 pub fn markdown(id: Int, entry: Entry, draft: Draft, verdict: Verdict) -> Text {
-  var blocks: List<Text> = ["# {entry.trial.plan.title}", "**{wording.headline(verdict)}**"]
-  blocks.push(wording.explain(entry, verdict).join(" "))
+  var blocks: List<Text> = [
+    "# {escaped(entry.trial.plan.title)}",
+    "**{wording.headline(verdict)}**",
+  ]
+  blocks.push(escaped(wording.explain(entry, verdict).join(" ")))
   blocks.push("## The record")
   blocks.push(
-    (facts(id, entry.trial) + evidence.disclosures(entry, draft)).map(line => "- {line}").join("\n")
+    (facts(id, entry.trial) + evidence.disclosures(entry, draft))
+      .map(line => "- {escaped(line)}")
+      .join("\n")
   )
   blocks.push(pair_table(entry.trial))
   blocks.push("## Method")
   blocks += wording.method
+  blocks.join("\n\n") + "\n"
+}
 
-  // A title such as "Lazy <img> loading" would otherwise be taken for HTML, and vanish.
-  blocks.join("\n\n").replace("<", `\<`) + "\n"
+// A title such as "Lazy <img> loading" or "Inline __proto__" would otherwise be taken for markup.
+fn escaped(words: Str) -> Text {
+  var text = ""
+  for char in words.chars {
+    if char is '\\' | '`' | '*' | '_' | '~' | '[' | ']' | '<' | '&' | '|' | '#' | '$' {
+      text.push('\\')
+    }
+
+    text.push_char(char)
+  }
+
+  // An address that was made into a link would show its backslashes.
+  text.replace("://", `\://`).replace("www.", `www\.`)
 }
 
 fn facts(id: Int, trial: Trial) -> List<Text> {
@@ -39,7 +57,7 @@ fn pair_table(trial: Trial) -> Text {
   ]
 
   for row in evidence.rows(trial) {
-    standing = row.standing.replace("|", `\|`)
+    standing = escaped(row.standing)
     lines.push(
       "| {row.number} | {row.order} | {row.old_time} | {row.new_time} | {row.change} | {row.recorded_at} | {standing} |"
     )
