@@ -23,3 +23,13 @@ test "a range that a drift holds back isn't worded as a verdict" {
   expect weigh(trial)
     == "The range clears the 2% threshold, but can't decide while the drift is unexplained."
 }
+
+const dependence = "This verdict depends on the exclusions, so read their reasons in the record."
+
+test "a real slowdown that exclusions leave unresolved is said to depend on them" {
+  var trial = trial_of(samples.slower[..4], runs: 10)
+  trial.exclude(0, "A backup ran")
+  samples.record_all(edit trial, samples.slower[4..])
+  expect trial.status() == :ended(:unresolved)
+  expect explain(Entry { trial }, :unresolved).has(dependence)
+}
