@@ -1,3 +1,4 @@
+import random
 import ../rules/samples { trial_of }
 
 fn steady_trial(new_time: F64) -> Trial {
@@ -32,4 +33,30 @@ test "a real slowdown that exclusions leave unresolved is said to depend on them
   samples.record_all(edit trial, samples.slower[4..])
   expect trial.status() == :ended(:unresolved)
   expect explain(Entry { trial }, :unresolved).has(dependence)
+}
+
+test "any verdict is said to depend on exclusions just when all the pairs would give another" (
+  seed: u32,
+) {
+  var trial = Trial(samples.plan_of(16), seed, Clock.now()), rng = random.new(seed)
+  new_time = 960.0 + 120.0 * rng.float()
+  loop {
+    match trial.status() {
+      :asking(asked) => trial.answer(asked, false)
+      :running if rng.below(4) == 0 and trial.pairs.last()?.is_counted() == true =>
+        trial.exclude(trial.pairs.size - 1, "A backup ran")
+      :running if rng.below(20) == 0 => trial.stop("I ran out of time")
+      :running => samples.record_all(edit trial, [(1000.0, new_time + 20.0 * rng.normal())])
+      :ended(verdict) => {
+        put_back: Verdict = match trial.interval_without_exclusions() {
+          some(range) if range.low > 2.0 => :real
+          some(range) if range.high < 2.0 => :negligible
+          else => :unresolved
+        }
+
+        expect explain(Entry { trial }, verdict).has(dependence) == (put_back != verdict)
+        return
+      }
+    }
+  }
 }
