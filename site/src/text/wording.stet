@@ -25,7 +25,7 @@ pub fn terms(plan: Plan) -> Text {
 
 pub fn explain(entry: Entry, verdict: Verdict) -> List<Text> {
   var sentences = grounds(entry.trial, verdict)
-  if verdict != :unresolved and rests_on_exclusions(entry.trial) {
+  if rests_on_exclusions(entry.trial, verdict) {
     sentences.push("This verdict depends on the exclusions, so read their reasons in the record.")
   }
 
@@ -38,9 +38,14 @@ pub fn explain(entry: Entry, verdict: Verdict) -> List<Text> {
   sentences
 }
 
-fn rests_on_exclusions(trial: Trial) -> Bool {
-  threshold = trial.plan.threshold_percent()
-  trial.interval_without_exclusions()?.finding(threshold) != trial.interval()?.finding(threshold)
+fn rests_on_exclusions(trial: Trial, verdict: Verdict) -> Bool {
+  // A question that was never answered leaves a trial unresolved, whatever its range.
+  if trial.open_question() is not none { return false }
+  match trial.interval_without_exclusions()?.finding(trial.plan.threshold_percent()) {
+    some(:real) => verdict != :real
+    some(:negligible) => verdict != :negligible
+    none => verdict != :unresolved
+  }
 }
 
 fn grounds(trial: Trial, verdict: Verdict) -> List<Text> {

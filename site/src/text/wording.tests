@@ -35,6 +35,12 @@ test "a real slowdown that exclusions leave unresolved is said to depend on them
   expect explain(Entry { trial }, :unresolved).has(dependence)
 }
 
+test "a trial that ends with a question open doesn't blame exclusions" {
+  var trial = trial_of([(1300.0, 1431.0), (1000.0, 1101.0), (1010.0, 1110.0), (995.0, 1096.0)])
+  trial.stop("A new trial took its place")
+  expect not explain(Entry { trial }, :unresolved).has(dependence)
+}
+
 test "any verdict is said to depend on exclusions just when all the pairs would give another" (
   seed: u32,
 ) {
