@@ -121,3 +121,17 @@ test "excluding an earlier pair doesn't turn round the one that she's running" {
   tab.click("Record this pair")
   expect tab.texts(css("td:nth-child(2)"))[2] == if is_old_first { "old, new" } else { "new, old" }
 }
+
+test "characters that can't be seen make neither a title nor a reason" {
+  unseen = each("\u{200b}", "\u{2060} \u{ad}", "\u{3164}", "\u{1}")
+  tab = open_tab("/")
+  tab.type("What changed?", unseen)
+  tab.click("Lock these in and begin")
+  enter(tab, samples.noisy[..1])
+  tab.click("Exclude pair 1")
+  tab.type("Reason", unseen)
+  expect tab.is_disabled("Exclude both runs")
+  tab.type("Reason", "熱{unseen}")
+  tab.click("Exclude both runs")
+  expect tab.has_text(css("td.wrap"), "熱") and tab.texts(css("h1")) == ["Untitled change"]
+}
