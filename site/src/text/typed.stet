@@ -1,6 +1,17 @@
 // Reads what people type.
+import unicode
 import ../rules/pair { Timing }
 import ../rules/plan { Percent, Runs, Threshold, Unit }
+
+// Returns none if there's nothing to see, as with a zero-width space.
+pub fn words(text: Str) -> Text? {
+  if unicode.trim_where(text, is_unseen).is_empty() { return none }
+  Text(unicode.trim(text))
+}
+
+fn is_unseen(char: Char) -> Bool {
+  char.is_space() or not unicode.is_printable(char) or unicode.is_default_ignorable(char)
+}
 
 pub fn threshold(text: Str) -> Threshold? {
   Threshold.of(try Percent.read(try number_before("%", text)))

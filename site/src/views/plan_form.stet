@@ -1,6 +1,5 @@
 // The questions that come before the first timing.
 import icons { Icon }
-import unicode
 import ../rules/plan { Confidence, Plan, Unit, max_runs, min_runs }
 import ../text/figures
 import ../text/typed
@@ -15,12 +14,7 @@ pub view PlanForm(initial: Plan, on.start: Plan) {
 
   live threshold = typed.threshold(@threshold_text)
   live runs = typed.runs(@runs_text)
-  live name = if unicode.trim(@title).is_empty() {
-    "Untitled change"
-  } else {
-    Text(unicode.trim(@title))
-  }
-
+  live name = typed.words(@title) else "Untitled change"
   live proposal: Plan? = if @threshold is some(threshold) and @runs is some(runs) {
     Plan { title: @name, threshold, runs, confidence: @confidence, unit: @unit }
   } else {

@@ -1,7 +1,7 @@
 // Asks for a reason, for anything that sets evidence aside. There's no way through without one.
-import unicode
 import widgets/dialog
 import ../rules/pair { Reason }
+import ../text/typed
 
 pub view ReasonDialog(
   title: Str,
@@ -13,7 +13,7 @@ pub view ReasonDialog(
 ) {
   var text = ""
 
-  live reason = Reason.of(unicode.trim(@text))
+  live reason = Reason.of(typed.words(@text) else "")
 
   <dialog.AlertDialog aria-label={title} on.close={on.close()}>
     <form
