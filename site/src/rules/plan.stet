@@ -38,4 +38,9 @@ pub data Plan is Json {
 // How many pairs the budget pays for. An odd run has no partner, so it's never asked for.
 pub fn Plan.max_pairs(self) -> Int { @runs / 2 }
 
-pub fn Plan.threshold_percent(self) -> F64 { F64(@threshold.units) / 100.0 }
+pub fn Plan.threshold_percent(self) -> F64 {
+  // The claims about a verdict share this with the code, so its scale is pinned here.
+  claim if @threshold == 2.5 { result == 2.5 }
+
+  F64(@threshold.units) / 100.0
+}

@@ -148,7 +148,12 @@ pub fn Trial.change_in(self, timings: Timings) -> F64 {
 
 pub fn Trial.pairs_left(self) -> Int { @plan.max_pairs() - @pairs.size }
 
-pub fn Trial.has_ended(self) -> Bool { @status() is :ended(_) }
+pub fn Trial.has_ended(self) -> Bool {
+  // Every claim that a verdict is final rests on this.
+  claim result == (@status() is not (:running | :asking(_)))
+
+  @status() is :ended(_)
+}
 
 pub fn Trial.status(self) -> Status {
   spec threshold = @plan.threshold_percent()
@@ -162,6 +167,7 @@ pub fn Trial.status(self) -> Status {
   claim if result is :ended(:unresolved) { is_out_of_runs or @stop_reason is not none }
   claim if is_out_of_runs { result is not :running }
   claim (result is :asking(_)) == (@open_question() is not none and @stop_reason is none)
+  claim if result is :asking(asked) { identical(@open_question(), some(asked)) }
   claim if result is :ended(:real | :negligible) {
     @pairs.count(it => it.outcome is :counted(_)) >= 4
   }
@@ -257,7 +263,9 @@ pub fn Trial.exclude(edit self, position: Size, reason: Reason) {
   claim succeeds
     == (not (old self).has_ended() and (old @pairs).get(position)?.is_counted() == true)
   claim if succeeds {
-    @pairs[position].outcome is :excluded(_, given, _) and given == reason
+    @pairs[position].outcome is :excluded(_, given, after_pair)
+      and given == reason
+      and after_pair == @pairs.size
   }
 
   claim every at in 0..old @pairs.size { at == position or identical(@pairs[at], (old @pairs)[at]) }
@@ -281,8 +289,10 @@ pub fn Trial.answer(edit self, asked: Drift, is_excluded: Bool) {
   claim if fails or not is_excluded { identical(@pairs, old @pairs) }
   claim if succeeds and is_excluded {
     every at in 0..@pairs.size {
-      if asked.from <= at < asked.until {
-        not @pairs[at].is_counted()
+      if asked.from <= at < asked.until and (old @pairs)[at].outcome is :counted(_) {
+        @pairs[at].outcome is :excluded(_, reason, after_pair)
+          and reason == asked.cause.reason
+          and after_pair == @pairs.size
       } else {
         identical(@pairs[at], (old @pairs)[at])
       }
