@@ -166,6 +166,10 @@ pub fn Notebook.revise(edit self, id: Int, plan: Plan, seed: u32, now: Moment) -
     series_of(result, @entries[result]) == series_of(id, @entries[id])
   }
 
+  claim if succeeds {
+    identical(@entries[id].trial.pairs, (old @entries)[id].trial.pairs)
+  }
+
   claim if succeeds { @lists_series(@entries[result].earlier, id, result) }
   claim if succeeds { @entries[result].scenario == @entries[id].scenario }
 
@@ -236,6 +240,10 @@ fn update_or_add(edit attempts: List<Attempt>, take attempt: Attempt) {
 pub fn Notebook.apply(edit self, id: Int, step: Step) {
   claim succeeds == ((old @entries).get(id) is some(was) and is_due(step, was.trial))
   claim if succeeds { was_taken(step, @entries[id].trial) } else { identical(self, old self) }
+  claim if succeeds {
+    did_no_more(step, (old @entries)[id].trial, @entries[id].trial)
+  }
+
   claim differs_only_in(old self, self, [id])
 
   edit entry = @entries.get(id) else fail Refused {}
@@ -266,6 +274,18 @@ spec fn was_taken(step: Step, now: Trial) -> Bool {
       and identical(given.drift, asked)
       and given.is_excluded == is_excluded
     :stop(reason) => now.stop_reason == reason
+  }
+}
+
+// No other pair was added or excluded along with the step.
+spec fn did_no_more(step: Step, was: Trial, now: Trial) -> Bool {
+  every at in 0..now.pairs.size {
+    identical(now.pairs.get(at), was.pairs.get(at)) or match step {
+      :record(position, _, _) => at == position
+      :exclude(position, _) => at == position
+      :answer(asked, is_excluded) => is_excluded and asked.from <= at < asked.until
+      :stop(_) => false
+    }
   }
 }
 

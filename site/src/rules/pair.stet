@@ -77,6 +77,19 @@ pub spec fn evidence(pairs: [Pair], unit: Unit) -> [Seconds] {
   })
 }
 
+// Likewise for each pair that has both its timings, whether or not it counts.
+pub spec fn all_put_back(pairs: [Pair], unit: Unit) -> [Seconds] {
+  pairs.filter_map(it => match it.outcome {
+    :counted(Timings { old_time, new_time })
+      | :excluded(Timings { old_time, new_time }, _, _)
+      | :failed(some(old_time), some(new_time), _) => some(Seconds {
+        old_time: unit.convert(old_time, :seconds),
+        new_time: unit.convert(new_time, :seconds),
+      })
+    :failed(_, _, _) => none
+  })
+}
+
 pub proof fn counted_is_the_evidence(pairs: [Pair], unit: Unit) {
   claim identical(counted(pairs).map(it => it.in_seconds(unit)), evidence(pairs, unit))
 
