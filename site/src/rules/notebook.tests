@@ -38,8 +38,11 @@ test "deleting the last trial of a series leaves nothing of it in the browser" {
 
 type Move = start | revise(u8) | delete(u8)
 
+// The whole notebook is checked after each move, so the time grows with the cube of their number.
+type Moves = List<Move> where it.size <= 100
+
 test "a trial lists just those before it in its series, however they're revised and deleted" (
-  moves: List<Move>,
+  moves: Moves,
 ) {
   // The model has the first trial that each trial came from, and never forgets one.
   var notebook = Notebook(), origins = Map<Int, Int>()
