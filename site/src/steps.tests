@@ -1,10 +1,11 @@
 // The steps that many page tests take.
 import test_tabs { BrowserTab, css, open_tab }
 
-pub fn begin(runs: Int = 40) -> BrowserTab {
+pub fn begin(runs: Int = 40, tick: Str = "") -> BrowserTab {
   tab = open_tab("/")
   tab.type("What changed?", "Lazy fonts")
   tab.type("How many runs can you afford?", "{runs}")
+  if tick != "" { tab.type("How often does the clock tick?", tick) }
   tab.click("Lock these in and begin")
   tab
 }

@@ -9,6 +9,9 @@ pub type Percent = Decimal(2)
 pub type Threshold = Percent where 0.01 <= it <= 100.0, "Give a percentage from 0.01 to 100."
 pub type Runs = Int where min_runs <= it <= max_runs, "Give a whole number from 10 to 400."
 
+// How often a clock ticks, in milliseconds whatever the trial's unit.
+pub type Tick = F64 where 0.001 <= it <= 10_000.0
+
 // `risk` is the chance that the interval ever misses the true slowdown, over a whole trial.
 pub table Confidence | label: Str | risk: F64 {
   ninety             | "90%"      | 0.10
@@ -33,6 +36,7 @@ pub data Plan is Json {
   runs: Runs,
   confidence: Confidence,
   unit: Unit,
+  tick: Tick? = none,
 }
 
 // How many pairs the budget pays for. An odd run has no partner, so it's never asked for.

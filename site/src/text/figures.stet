@@ -10,6 +10,8 @@ pub fn plain(number: F64) -> Text {
 
 pub fn threshold(plan: Plan) -> Text { "{plain(plan.threshold_percent())}%" }
 
+pub fn tick(plan: Plan) -> Text? { "{plain(try plan.tick)} ms" }
+
 // A change with its sign, such as +4.25% or −0.30%.
 pub fn change(percent: F64, places: Int = 2) -> Text {
   if percent > 10_000.0 { return "over +10,000%" }

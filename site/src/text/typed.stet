@@ -1,7 +1,7 @@
 // Reads what people type.
 import unicode
 import ../rules/pair { Timing }
-import ../rules/plan { Percent, Runs, Threshold, Unit }
+import ../rules/plan { Percent, Runs, Threshold, Tick, Unit }
 
 // Returns none if there's nothing to see, as with a zero-width space.
 pub fn words(text: Str) -> Text? {
@@ -18,6 +18,8 @@ pub fn threshold(text: Str) -> Threshold? {
 }
 
 pub fn runs(text: Str) -> Runs? { Runs.of(try text.trim().to_int()) }
+
+pub fn tick(text: Str) -> Tick? { Tick.of(try timing(text, :milliseconds)) }
 
 // Returns the timing in `unit`, even if it was typed with the other one, as in "1.25 s".
 pub fn timing(text: Str, unit: Unit) -> Timing? {

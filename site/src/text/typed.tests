@@ -13,6 +13,12 @@ test "a budget is a whole number within the limits" {
   expect runs(each("", "9", "401", "20.5")) is none
 }
 
+test "a tick is in milliseconds, within the limits" {
+  expect tick(each("16", " 16 ms ", "16,0", "0.016 s")) == 16.0
+  expect tick("0.001") == 0.001 and tick("0.9765625") == 0.9765625 and tick("10000") == 10_000.0
+  expect tick(each("", "0", "0.0009", "10000.1", "-16", "fast", "NaN", "1,000")) is none
+}
+
 test "a timing is converted to the trial's unit" {
   expect timing(each("1001", " 1001ms ", "1.001 s", "1001,0"), :milliseconds) == 1001.0
   expect timing(each("1.001", "1001 ms"), :seconds) == 1.001

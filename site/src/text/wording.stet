@@ -20,7 +20,11 @@ pub table headline(verdict: Verdict) -> Str {
 }
 
 pub fn terms(plan: Plan) -> Text {
-  "a {figures.threshold(plan)} threshold, {plan.runs} runs and {plan.confidence.label} confidence"
+  opening = "a {figures.threshold(plan)} threshold, {plan.runs} runs"
+  match figures.tick(plan) {
+    some(tick) => "{opening}, {plan.confidence.label} confidence and a clock tick of {tick}"
+    none => "{opening} and {plan.confidence.label} confidence"
+  }
 }
 
 pub fn explain(entry: Entry, verdict: Verdict) -> List<Text> {

@@ -4,7 +4,7 @@ import ../rules/forecast { Forecast }
 import ../rules/plan { Plan }
 import ../text/figures
 
-// `plan` is none while the form has a mistake in it.
+// `plan` is none while the threshold or the budget has a mistake in it.
 pub view Outlook(plan: Plan?) {
   var noise = 1.5
 
@@ -25,8 +25,13 @@ pub view Outlook(plan: Plan?) {
       />
     </label>
     if plan is some(proposal) {
-      // The title is dropped, so that typing it doesn't rehearse the trials again.
-      <Prospects plan={Plan { ..proposal, title: "" }} noise={@noise}/>
+      // The title and the tick are dropped, so that typing them doesn't rehearse the trials again.
+      <Prospects plan={Plan { ..proposal, title: "", tick: none }} noise={@noise}/>
+      if figures.tick(proposal) is some(tick) {
+        <p class="caution">
+          "This forecast leaves out the clock tick of {tick}, so a verdict may take more runs, or be out of reach."
+        </p>
+      }
     } else {
       <p class="empty">"Give a threshold and a budget to see the forecast."</p>
     }

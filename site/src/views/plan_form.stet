@@ -11,15 +11,21 @@ pub view PlanForm(initial: Plan, on.start: Plan) {
   var runs_text = "{initial.runs}"
   var confidence = initial.confidence
   var unit = initial.unit
+  var tick_text = initial.tick.map(it => figures.plain(it)) else ""
 
   live threshold = typed.threshold(@threshold_text)
   live runs = typed.runs(@runs_text)
+  live tick = typed.tick(@tick_text)
+  live is_tick_valid = @tick is not none or @tick_text.is_blank()
   live name = typed.words(@title) else "Untitled change"
-  live proposal: Plan? = if @threshold is some(threshold) and @runs is some(runs) {
-    Plan { title: @name, threshold, runs, confidence: @confidence, unit: @unit }
+  live sketch: Plan? = if @threshold is some(threshold) and @runs is some(runs) {
+    Plan { title: @name, threshold, runs, confidence: @confidence, unit: @unit, tick: @tick }
   } else {
     none
   }
+
+  // A mistake in the tick stops the trial, but not the forecast, which doesn't use it.
+  live proposal: Plan? = if @is_tick_valid { @sketch } else { none }
 
   <div class="two-up">
     <form class="card plan" on.submit={if @proposal is some(chosen) { on.start(chosen) }}>
@@ -66,6 +72,18 @@ pub view PlanForm(initial: Plan, on.start: Plan) {
           </select>
         </label>
       </div>
+      <Question
+        text="How often does the clock tick?"
+        unit="ms"
+        answer={edit @tick_text}
+        is_valid={@is_tick_valid}
+      >
+        if @is_tick_valid {
+          "Optional. A slowdown can hide between two ticks."
+        } else {
+          "Give a number from 0.001 to 10000, with no comma, or leave it blank."
+        }
+      </Question>
       <small class="muted">
         "These are fixed before the first timing, so that the results can't sway them. Changing them later starts a new trial."
       </small>
@@ -73,7 +91,7 @@ pub view PlanForm(initial: Plan, on.start: Plan) {
         <Icon name={icons.lock}/>"Lock these in and begin"
       </button>
     </form>
-    <Outlook plan={@proposal}/>
+    <Outlook plan={@sketch}/>
   </div>
 }
 

@@ -38,6 +38,7 @@ view TrialRow(id: Int, entry: Entry) {
       <small>
         "Trial {id} · {locale.moment_date(@trial.started_at)} · {figures.threshold(@trial.plan)} threshold · "
         "{2 * @trial.pairs.size} of {@trial.plan.runs} runs"
+        if figures.tick(@trial.plan) is some(tick) { " · {tick} clock tick" }
       </small>
     </div>
     if @trial.status() is :ended(verdict) {

@@ -50,6 +50,7 @@ view Heading(id: Int, entry: Entry) {
       <span>"Threshold " <b>{figures.threshold(@plan)}</b></span>
       <span>"Budget " <b>"{@plan.runs} runs"</b></span>
       <span>"Confidence " <b>{@plan.confidence.label}</b></span>
+      if figures.tick(@plan) is some(tick) { <span>"Clock tick " <b>{tick}</b></span> }
       <a href="?revise={id}">"Change…"</a>
     </div>
   </header>
