@@ -1,12 +1,14 @@
 // What the page makes of a clock that ticks, from the plan to the report.
 import test_tabs { BrowserTab, css, open_tab }
-import ./steps { begin }
+import ./steps { begin, enter }
 
 with test_tabs
 
 const question = "How often does the clock tick?"
 
 fn terms(tab: BrowserTab) -> List<Text> { tab.texts(css(".terms b")) }
+
+fn range(tab: BrowserTab) -> Text { tab.texts(css(".figures dd"))[1] }
 
 test "a tick that's out of range or isn't a number is refused, and no trial begins" {
   tab = open_tab("/")
@@ -49,4 +51,53 @@ test "the forecast says that it leaves a tick out" {
   expect not tab.is_visible(note)
   tab.type(question, "16")
   expect tab.is_visible(note) and tab.texts(css(".prospects b")) == odds
+}
+
+test "four equal pairs are widened by the tick, or by their step if that's more" {
+  (tick, timings, expected, sequel) = each(
+    ("16", (112.0, 112.0), "−13.31% to +15.36%", "Pair 5 of at most 20"),
+    ("16", (112.0, 128.0), "−0.93% to +31.84%", "Pair 5 of at most 20"),
+    ("16", (112.0, 160.0), "+23.84% to +64.79%", "The slowdown is real."),
+    ("1", (1200.0, 1200.0), "−8.00% to +8.69%", "Pair 5 of at most 20"),
+    ("", (112.0, 112.0), "−0.89% to +0.90%", "Any slowdown is negligible."),
+  )
+  tab = begin(tick: tick)
+  enter(tab, List.filled(4, timings))
+  expect range(tab) == expected
+  expect tab.is_visible(sequel)
+
+  ends =
+    ["x1", "y2", "y1"].map(name => (tab.attribute(css(".range"), name) else "").replace("%", ""))
+  band = tab.attribute(css(".band"), "points") else ""
+  expect band.contains("{ends[0]},{ends[1]} {ends[0]},{ends[2]}")
+}
+
+test "the tick is in milliseconds, even for a trial in seconds" {
+  tab = open_tab("/")
+  tab.type("Timings are in", "Seconds")
+  tab.type(question, "16")
+  tab.click("Lock these in and begin")
+  enter(tab, List.filled(4, (0.112, 0.112)))
+  expect range(tab) == "−13.31% to +15.36%" and tab.is_visible("Pair 5 of at most 20")
+}
+
+test "noise takes nothing off the tick" {
+  tab = begin(tick: "16")
+  enter(tab, [(3008.0, 3008.0), (3008.0, 3024.0), (3024.0, 3008.0), (3008.0, 3008.0)])
+  expect range(tab) == "−2.07% to +2.12%" and tab.is_visible("Pair 5 of at most 20")
+  enter(tab, [(3024.0, 3024.0)])
+  expect range(tab) == "−1.42% to +1.44%" and tab.is_visible("Any slowdown is negligible.")
+}
+
+test "an excluded pair is the shortest only for the range that puts it back" {
+  tab = begin(runs: 10, tick: "16")
+  enter(tab, [(96.0, 96.0)])
+  tab.click("Exclude pair 1")
+  tab.click("Another program was busy")
+  tab.click("Exclude both runs")
+  enter(tab, List.filled(4, (112.0, 112.0)))
+  expect range(tab) == "−13.31% to +15.36%" and tab.is_visible("The question is unresolved.")
+  expect tab.texts(css(".disclosures li")) == [
+    "With the excluded pairs put back, the range would be −15.35% to +18.14%, which is on both sides of the threshold.",
+  ]
 }
