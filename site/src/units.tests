@@ -1,7 +1,8 @@
 // Plays drawn interviews, on clocks that tick anywhere from every microsecond to every 100 seconds.
+import json
 import random
 import ./rules/pair { Outcome, Timing, Timings }
-import ./rules/plan { Confidence, Plan, Unit }
+import ./rules/plan { Confidence, Plan, Tick, Unit }
 import ./rules/samples { plan_of }
 import ./rules/sequential { Interval }
 import ./rules/trial { Trial }
@@ -66,20 +67,29 @@ fn model_range(pairs: [Timings], plan: Plan, largest_step: Int) -> Interval? {
   ratios = pairs.map(it => (it.new_time / it.old_time).ln())
   mean = ratios.sum() / F64(ratios.size)
   spread = (ratios.sum(it => (it - mean).powi(2)) / F64(ratios.size)).sqrt()
-  margin = spreads * spread + max(0.0, F64(step) / F64(try durations.min()) - 2.0 * spread)
+  shortest = F64(try durations.min())
+  by_step = max(0.0, F64(step) / shortest - 2.0 * spread)
+  by_tick = 1e6 * (plan.tick.map(it => F64(it)) else 0.0) / shortest
+  margin = spreads * spread + max(by_step, by_tick)
   Interval { low: 100.0 * (mean - margin).expm1(), high: 100.0 * (mean + margin).expm1() }
 }
 
-fn agree(actual: Interval?, modeled: Interval?) -> Bool {
+// The high ends may also differ by `share` of their size.
+fn agree(actual: Interval?, modeled: Interval?, share: F64 = 0.0) -> Bool {
   (some(a), some(b)) = (actual, modeled) else return actual == modeled
-  a.low.is_near(b.low, 1e-9) and a.high.is_near(b.high, 1e-9)
+  a.low.is_near(b.low, 1e-9)
+    and (a.high == b.high or a.high.is_near(b.high, 1e-9 + share * min(a.high, b.high).abs()))
 }
 
-fn expect_modeled_ranges(trial: Trial, largest_step: Int) {
+fn expect_modeled_ranges(trial: Trial, largest_step: Int, share: F64 = 0.0) {
   (counted, put_back) =
     (trial.pairs.filter_map(it => it.counted_timings()), trial.pairs.filter_map(it => it.timings()))
-  expect agree(trial.interval(), model_range(counted, trial.plan, largest_step))
-  expect agree(trial.interval_without_exclusions(), model_range(put_back, trial.plan, largest_step))
+  expect agree(trial.interval(), model_range(counted, trial.plan, largest_step), share: share)
+  expect agree(
+    trial.interval_without_exclusions(),
+    model_range(put_back, trial.plan, largest_step),
+    share: share,
+  )
 }
 
 test "each range is widened by the step of its own timings" (
@@ -131,4 +141,49 @@ test "the present rule's range is given just when a trial's own is narrower" (
     expected = if agree(trial.interval(), present) { none } else { present }
     expect agree(trial.wider_present_interval(), expected)
   }
+}
+
+test "with a tick, each range is widened by that or by the step, whichever is more" (
+  seed: u32,
+  confidence: Confidence,
+  unit: Unit,
+  tick: Tick,
+) {
+  for trial in play(Trial(Plan { ..plan_of(30), confidence, unit, tick }, seed, Clock.now())) {
+    // The tick may be far longer than the timings, which makes the high end vast.
+    expect_modeled_ranges(trial, one_second, share: 1e-12)
+    expect trial.wider_present_interval() is none
+  }
+}
+
+fn covers(outer: Interval?, inner: Interval?) -> Bool {
+  (some(a), some(b)) = (outer, inner) else return outer == inner
+  a.low <= b.low and b.high <= a.high
+}
+
+test "a tick never narrows either range" (seed: u32, unit: Unit, tick: Tick) {
+  for trial in play(Trial(Plan { ..plan_of(30), unit, tick }, seed, Clock.now())) {
+    tickless = json.decode<Trial>(json.encode(trial).replace(`"tick"`, `"unknown"`))
+    expect tickless.plan.tick is none and covers(trial.interval(), tickless.interval())
+    expect covers(trial.interval_without_exclusions(), tickless.interval_without_exclusions())
+  }
+}
+
+test "on a steady machine, no clock's tick hides the true change from the range" (
+  seed: u32,
+  unit: Unit,
+  tick: Tick,
+) {
+  var trial = Trial(Plan { ..plan_of(30), unit, tick }, seed, Clock.now()), rng = random.new(seed)
+
+  // These are the true times, in ticks. The clock counts only the whole ones.
+  old_time = 2.0 + 100.0 * rng.float()
+  new_time = old_time * (0.9 + 0.2 * rng.float())
+  per_tick = if unit == :seconds { tick / 1000.0 } else { tick }
+  while not trial.has_ended() {
+    samples.record_all(edit trial, [(old_time.floor() * per_tick, new_time.floor() * per_tick)])
+  }
+
+  range = trial.interval() else panic("a trial with no exclusions ends with a range")
+  expect range.low <= 100.0 * (new_time / old_time - 1.0) <= range.high
 }
