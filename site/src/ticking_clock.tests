@@ -101,3 +101,10 @@ test "an excluded pair is the shortest only for the range that puts it back" {
     "With the excluded pairs put back, the range would be −15.35% to +18.14%, which is on both sides of the threshold.",
   ]
 }
+
+test "the longest tick and the shortest timings are drawn without a panic" {
+  tab = begin(runs: 10, tick: "10000")
+  enter(tab, List.filled(5, (0.000001, 0.000001)))
+  expect range(tab) == "−100.00% to over +10,000%" and tab.count(css(".funnel .dot")) == 5
+  expect tab.is_visible("The question is unresolved.")
+}

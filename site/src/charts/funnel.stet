@@ -25,8 +25,8 @@ fn outline(trial: Trial) -> List<(F64, F64)> {
   counted = pair.counted_seconds(trial.pairs, trial.judged_unit())
   var top = List<(F64, F64)>(), bottom = List<(F64, F64)>()
   for size in 0..=trial.pairs.size {
-    range =
-      sequential.interval(counted[..size].filter_map(it => it), trial.plan.confidence) else anything
+    so_far = counted[..size].filter_map(it => it)
+    range = sequential.interval(so_far, trial.plan.confidence, trial.plan.tick_seconds()) else anything
     top.push((F64(size), range.high))
     bottom.push((F64(size), range.low))
   }

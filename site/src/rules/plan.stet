@@ -42,6 +42,12 @@ pub data Plan is Json {
 // How many pairs the budget pays for. An odd run has no partner, so it's never asked for.
 pub fn Plan.max_pairs(self) -> Int { @runs / 2 }
 
+pub fn Plan.tick_seconds(self) -> F64? {
+  claim (result is none) == (@tick is none)
+
+  Unit.milliseconds.convert(try @tick, :seconds)
+}
+
 pub fn Plan.threshold_percent(self) -> F64 {
   // The claims about a verdict share this with the code, so its scale is pinned here.
   claim if @threshold == 2.5 { result == 2.5 }

@@ -33,13 +33,13 @@ pub fn estimate(pairs: [Seconds]) -> F64? {
   percent_of_log(log_ratios(pairs).mean)
 }
 
-// Returns none until there are enough pairs to rule anything out.
-pub fn interval(pairs: [Seconds], confidence: Confidence) -> Interval? {
+// Returns none until there are enough pairs to rule anything out. The clock's `tick` is in seconds.
+pub fn interval(pairs: [Seconds], confidence: Confidence, tick: F64?) -> Interval? {
   claim if pairs.size < min_pairs { result is none }
 
   spreads = try margin_in_spreads(pairs.size, confidence)
   ratios = log_ratios(pairs)
-  margin = spreads * ratios.spread() + rounding_margin(pairs, ratios.spread())
+  margin = spreads * ratios.spread() + widening(pairs, ratios.spread(), tick)
   Interval { low: percent_of_log(ratios.mean - margin), high: percent_of_log(ratios.mean + margin) }
 }
 
@@ -62,20 +62,35 @@ pub fn is_widened_more(pairs: [Seconds], others: [Seconds]) -> Bool {
 
 fn log_ratios(pairs: [Seconds]) -> Summary { Summary.of(pairs.map(it => it.log_ratio())) }
 
+// A known tick counts in full. Taking the noise off it, as for the step, still gives false
+// verdicts.
+fn widening(pairs: [Seconds], spread: F64, tick: F64?) -> F64 {
+  claim if tick is none { identical(result, rounding_margin(pairs, spread)) }
+  claim not result < rounding_margin(pairs, spread)
+  claim if tick is some(seconds) { not result < seconds / shortest(pairs) }
+
+  by_step = rounding_margin(pairs, spread)
+  seconds = tick else return by_step
+  max(by_step, seconds / shortest(pairs))
+}
+
 // A coarse clock can read 12 s on every run of both builds, which looks like perfect evidence and
 // hides a slowdown of 8%. Noise averages rounding away, so the interval is widened only by as much
 // of the timings' step as the noise doesn't cover. The step is the largest power of ten, up to one
 // second, of which every timing is a whole multiple.
 fn rounding_margin(pairs: [Seconds], spread: F64) -> F64 {
-  var step = 1.0, shortest = F64.infinity()
+  var step = 1.0
   for pair in pairs {
-    for timing in [pair.old_time, pair.new_time] {
-      step = min(step, last_digit(timing))
-      shortest = min(shortest, timing)
-    }
+    step = min(step, min(last_digit(pair.old_time), last_digit(pair.new_time)))
   }
 
-  max(0.0, step / shortest - 2.0 * spread)
+  max(0.0, step / shortest(pairs) - 2.0 * spread)
+}
+
+fn shortest(pairs: [Seconds]) -> F64 {
+  var least = F64.infinity()
+  for pair in pairs { least = min(least, min(pair.old_time, pair.new_time)) }
+  least
 }
 
 // What the last digit that isn't zero is worth, such as 0.01 for 12.25.

@@ -117,18 +117,18 @@ fn Trial.counted(self) -> List<Seconds> {
 }
 
 pub fn Trial.interval(self) -> Interval? {
-  claim identical(result, sequential.interval(@evidence(), @plan.confidence))
+  claim identical(result, sequential.interval(@evidence(), @plan.confidence, @plan.tick_seconds()))
 
-  sequential.interval(@counted(), @plan.confidence)
+  sequential.interval(@counted(), @plan.confidence, @plan.tick_seconds())
 }
 
 // This never decides anything. It shows a reader how much the exclusions mattered.
 pub fn Trial.interval_without_exclusions(self) -> Interval? {
   spec unit = if @rule == :in_seconds { @plan.unit } else { Unit.seconds }
-  claim identical(result, sequential.interval(pair.all_put_back(@pairs, unit), @plan.confidence))
+  claim identical(result, sequential.interval(pair.all_put_back(@pairs, unit), @plan.confidence, @plan.tick_seconds()))
 
   every_pair = @pairs.filter_map(it => it.timings()?.in_seconds(@judged_unit()))
-  sequential.interval(every_pair, @plan.confidence)
+  sequential.interval(every_pair, @plan.confidence, @plan.tick_seconds())
 }
 
 // The present rule's interval, if this trial's own is narrower. It never decides anything either.
