@@ -1,6 +1,6 @@
 import test_tabs { css }
 import ../rules/samples
-import ../steps { asks_for_old_first, begin, enter }
+import ../steps { asks_for_old_first, begin, enter, open_notebook }
 
 with test_tabs
 
@@ -64,4 +64,29 @@ test "the report has the verdict, the plan and every pair" {
 
   tab.click("Download")
   expect tab.downloads().map(it => (it.name, it.text())) == [("slowdown-trial-1.md", copied)]
+}
+
+test "a negligible verdict and its report give the chance of missing a stall" {
+  ticking: List<(F64, F64)> = [
+    (3008.0, 3008.0), (3008.0, 3024.0), (3024.0, 3008.0), (3008.0, 3008.0), (3024.0, 3024.0),
+  ]
+  (tick, pairs, chance) = each(("", List.filled(4, (112.0, 112.0)), 66), ("16", ticking, 59))
+  sentence = "If a stall hits one new run in ten, the chance that all {pairs.size} counted pairs would miss it is {chance}%."
+  tab = begin(tick: tick)
+  enter(tab, pairs)
+  tab.click("Copy the report")
+  expect tab.is_visible(sentence) and tab.copied()?.contains(sentence) == true
+}
+
+// The build before ticks saved this trial, which has four pairs of 112 and 112.
+const before_ticks: [u8] = embed "../golden/before_ticks.json"
+
+test "a saved trial keeps its verdict and its range, and gives that chance too" {
+  tab = open_notebook(before_ticks, "/?trial=1")
+  expect tab.texts(css(".verdict h2, .verdict > p")) == [
+    "Any slowdown is negligible.",
+    "The new build measured 0.00% slower. With 95% confidence, the true change is between −0.89% and +0.90%.",
+    "All of that range is below the 2% threshold. A smaller slowdown is still possible.",
+    "If a stall hits one new run in ten, the chance that all 4 counted pairs would miss it is 66%.",
+  ]
 }
