@@ -1,4 +1,6 @@
+import json
 import random
+import ../rules/pair { Timings }
 import ../rules/samples { trial_of }
 
 fn steady_trial(new_time: F64) -> Trial {
@@ -64,5 +66,39 @@ test "any verdict is said to depend on exclusions just when all the pairs would 
         return
       }
     }
+  }
+}
+
+// For 4 to 28 pairs, in percent. A separate program worked these out.
+const chances_of_missing: List<Int> = [
+  66, 59, 53, 48, 43, 39, 35, 31, 28, 25, 23, 21, 19, 17, 15, 14, 12, 11, 10, 9, 8, 7, 6, 6, 5,
+]
+
+test "just the negligible verdicts of under 29 counted pairs give the chance of missing a stall" {
+  (threshold, verdict) =
+    each(("20", Verdict.negligible), ("1", Verdict.real), ("10", Verdict.unresolved))
+  for counted in 4..=32 {
+    // At 10%, these pairs use up the budget. The threshold is then changed to get each verdict.
+    var played = Trial(Plan { ..samples.plan_of(2 * counted + 4), threshold: 10.0 }, 1, Clock.now())
+    played.record(0, :failed(110.0, 121.0, "Crashed"), Clock.now())
+    played.record(
+      1,
+      :excluded(Timings { old_time: 110.0, new_time: 121.0 }, "Busy", 2),
+      Clock.now(),
+    )
+    samples.record_all(edit played, List.filled(counted, (110.0, 121.0)))
+    trial = json.decode<Trial>(
+      json.encode(played).replace(`"threshold":10.00`, `"threshold":` + threshold)
+    )
+    expect trial.status() == :ended(verdict)
+
+    expected: List<Text> = match chances_of_missing.get(counted - 4) {
+      some(chance) if verdict == :negligible => [
+        "If a stall hits one new run in ten, the chance that all {counted} counted pairs would miss it is {chance}%.",
+      ]
+      else => []
+    }
+
+    expect explain(Entry { trial }, verdict).filter(it => it.contains("stall")) == expected
   }
 }
