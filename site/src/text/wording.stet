@@ -29,6 +29,7 @@ pub fn terms(plan: Plan) -> Text {
 
 pub fn explain(entry: Entry, verdict: Verdict) -> List<Text> {
   var sentences = grounds(entry.trial, verdict)
+  if verdict == :negligible and missed_stall(entry.trial) is some(caveat) { sentences.push(caveat) }
   if rests_on_exclusions(entry.trial, verdict) {
     sentences.push("This verdict depends on the exclusions, so read their reasons in the record.")
   }
@@ -40,6 +41,16 @@ pub fn explain(entry: Entry, verdict: Verdict) -> List<Text> {
   }
 
   sentences
+}
+
+// From this many pairs on, the chance of missing such a stall is under 5%.
+const pairs_to_catch_a_stall = 29
+
+fn missed_stall(trial: Trial) -> Text? {
+  counted = trial.pairs.count(it => it.is_counted())
+  if counted >= pairs_to_catch_a_stall { return none }
+  chance = 100.0 * F64(0.9).pow(F64(counted))
+  "If a stall hits one new run in ten, the chance that all {counted} counted pairs would miss it is {chance.to_fixed(0)}%."
 }
 
 fn rests_on_exclusions(trial: Trial, verdict: Verdict) -> Bool {

@@ -22,6 +22,7 @@ test "a negligible slowdown isn't described as no change" {
     "Any slowdown is negligible.",
     "The new build measured 0.10% slower. With 95% confidence, the true change is between −1.03% and +1.25%.",
     "All of that range is below the 2% threshold. A smaller slowdown is still possible.",
+    "If a stall hits one new run in ten, the chance that all 4 counted pairs would miss it is 66%.",
   ]
 }
 
