@@ -53,7 +53,7 @@ view Screen() {
     <Home/>
   } else if @asked_for?.to_int() is some(id) and state.entries.get(id) is some(entry) {
     if router.query("trial") is not none {
-      <TrialScreen key={id} id={id} entry={entry}/>
+      <TrialScreen key={id} id={id} entry={entry} sequel={state.sequel(id)}/>
     } else {
       <ReviseScreen key={id} id={id} entry={entry}/>
     }

@@ -1,7 +1,7 @@
 // What the page keeps in the browser. Other files change it only through the functions here.
 import storage
 import widgets/toasts
-import ./rules/notebook { Notebook, Step }
+import ./rules/notebook { Notebook, Sequel, Step }
 import ./rules/pair { Outcome }
 import ./rules/plan { Plan }
 import ./rules/practice { Scenario }
@@ -13,6 +13,8 @@ live drafts = storage.slot("slowdown-drafts", Map<Int, Draft>(), area: :unsent)
 
 pub live entries = @store.value.entries
 pub live is_unreadable = @store.is_unreadable
+
+pub fn sequel(id: Int) -> Sequel { @store.value.sequel(id) }
 
 // Returns the new trial's id.
 pub fn start(plan: Plan, scenario: Scenario? = none) -> Int {

@@ -6,8 +6,8 @@ import ./plan { Plan }
 import ./practice { Scenario }
 import ./trial { Refused, Trial, Verdict }
 
-// An earlier trial of the same change. Each new try is another chance of a fluke, so the later
-// trial keeps this record even if the earlier one is deleted.
+// Another trial of the same change. Each new try is another chance of a fluke, so this record is
+// kept even if its trial is deleted.
 pub data Attempt {
   key id: Int,
   plan: Plan,
@@ -37,6 +37,10 @@ fn Attempt.of(id: Int, tried: Trial) -> Attempt {
 
 // An entry has a `scenario` if it's for practice.
 pub data Entry { trial: Trial, earlier: List<Attempt> = [], scenario: Scenario? = none }
+
+// What has happened in a trial's series since it began. `decided` has the earlier attempts that had
+// no verdict then, and have one now.
+pub data Sequel { later: List<Attempt> = [], decided: List<Attempt> = [] }
 
 // The trials that come from one another by revising are a series, which has its first trial's id.
 fn series_of(id: Int, entry: Entry) -> Int { entry.earlier.first()?.id else id }
@@ -224,6 +228,57 @@ fn Notebook.attempts_like(self, id: Int) -> List<Attempt> {
   }
 
   attempts
+}
+
+pub fn Notebook.sequel(self, id: Int) -> Sequel {
+  require @entries.has(id)
+
+  spec series = series_of(id, @entries[id])
+  spec earlier = @entries[id].earlier
+  claim every other, relative in @entries {
+    if series_of(other, relative) == series and Attempt.of(other, relative.trial) returns attempt {
+      tells_of(result, attempt, id, earlier)
+    }
+  }
+
+  claim every _, gone in @deleted {
+    gone.series != series or tells_of(result, gone.attempt, id, earlier)
+  }
+
+  claim every attempt in result.later { attempt.id > id }
+  claim every at in 1..result.later.size { result.later[at - 1].id <= result.later[at].id }
+
+  entry = @entries[id]
+  attempts = @attempts_like(id)
+  Sequel {
+    later: (attempts + @forgotten(series_of(id, entry)))
+      .filter(it => it.id > id)
+      .sorted_by(it => it.id),
+    decided: attempts.filter(
+      now => not now.is_unfinished
+        and entry.earlier.any(was => was.id == now.id and was.is_unfinished)
+    ),
+  }
+}
+
+// The sequel to trial `id` has this attempt if it came later, or has since reached a verdict.
+spec fn tells_of(sequel: Sequel, attempt: Attempt, id: Int, earlier: [Attempt]) -> Bool {
+  was_unfinished = any listed in earlier { listed.id == attempt.id and listed.is_unfinished }
+  (attempt.id <= id or sequel.later.has(attempt))
+    and (attempt.is_unfinished or not was_unfinished or sequel.decided.has(attempt))
+}
+
+// The attempts that an older build deleted, which are known only from the trials that list them.
+fn Notebook.forgotten(self, series: Int) -> List<Attempt> {
+  var found = Map<Int, Attempt>()
+  for id, entry in @entries {
+    if series_of(id, entry) != series { continue }
+    for listed in entry.earlier {
+      if not @entries.has(listed.id) and not @deleted.has(listed.id) { found[listed.id] = listed }
+    }
+  }
+
+  found.values()
 }
 
 fn update_or_add(edit attempts: List<Attempt>, take attempt: Attempt) {

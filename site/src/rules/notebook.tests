@@ -36,6 +36,16 @@ test "deleting the last trial of a series leaves nothing of it in the browser" {
   expect not json.encode(notebook).contains(`"runs"`)
 }
 
+test "a later trial that an older build deleted is listed once, from those that remember it" {
+  var notebook = Notebook()
+  for _ in 0..2 { _ = notebook.start(plan_of(10), 1, Clock.now()) }
+  for id in [1, 2, 3, 4, 5] { _ = notebook.revise(id, plan_of(10), 1, Clock.now()) }
+  for id in [3, 4] { notebook.delete(id) }
+  older = json.decode<Notebook>(json.encode(notebook).replace(`"deleted"`, `"unknown"`))
+  expect older.sequel(1).later.map(it => it.id) == [3, 5, 7]
+  expect older.sequel(2).later.map(it => it.id) == [4, 6]
+}
+
 type Move = start | revise(u8) | delete(u8)
 
 // The whole notebook is checked after each move, so the time grows with the cube of their number.

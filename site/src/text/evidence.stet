@@ -1,6 +1,6 @@
 // The whole record of a trial, which the screen and the written report both show.
 import fields
-import ../rules/notebook { Attempt, Entry }
+import ../rules/notebook { Attempt, Entry, Sequel }
 import ../rules/pair { Pair, Timing }
 import ../rules/trial { Answer, Trial }
 import ./draft { Draft }
@@ -50,9 +50,10 @@ fn cell(timing: Timing?) -> Text { figures.plain(timing else return "–") }
 
 // What else a skeptical reader would want to know, since each of these can sway a verdict. `draft`
 // is for the pair after the last one that was recorded.
-pub fn disclosures(entry: Entry, draft: Draft) -> List<Text> {
-  var lines = entry.earlier.sorted_by(it => it.id).map(describe_attempt)
-  if not entry.earlier.is_empty() {
+pub fn disclosures(entry: Entry, sequel: Sequel, draft: Draft) -> List<Text> {
+  var lines = entry.earlier.sorted_by(it => it.id).map(it => describe_earlier(it, sequel))
+  lines += sequel.later.map(it => describe_attempt(it, "later"))
+  if not lines.is_empty() {
     lines.push(
       "Each attempt is another chance of a fluke, and the confidence here covers this one alone."
     )
@@ -81,7 +82,13 @@ pub fn disclosures(entry: Entry, draft: Draft) -> List<Text> {
   lines
 }
 
-fn describe_attempt(attempt: Attempt) -> Text {
+fn describe_earlier(listed: Attempt, sequel: Sequel) -> Text {
+  line = describe_attempt(listed, "first")
+  now = sequel.decided.first_where(it => it.id == listed.id) else return line
+  "{line} It has since been called {now.verdict.name}, after {now.pair_count.with_noun("pair", "pairs")}."
+}
+
+fn describe_attempt(attempt: Attempt, when: Str) -> Text {
   outcome: Text = if attempt.is_unfinished {
     "had no verdict"
   } else {
@@ -89,7 +96,7 @@ fn describe_attempt(attempt: Attempt) -> Text {
   }
 
   ending = "It {outcome} after {attempt.pair_count.with_noun("pair", "pairs")}."
-  "Trial {attempt.id} came first, with {wording.terms(attempt.plan)}. {ending}"
+  "Trial {attempt.id} came {when}, with {wording.terms(attempt.plan)}. {ending}"
 }
 
 fn describe_answer(answer: Answer) -> Text {

@@ -65,7 +65,8 @@ test "each record has its whole series and no stranger, whatever is run, revised
     }
 
     for id, entry in book.entries {
-      expect disclosures(entry, Draft { position: 0 }) == modeled_record(id, at_start[id], model)
+      expect disclosures(entry, book.sequel(id), Draft { position: 0 })
+        == modeled_record(id, at_start[id], model)
     }
   }
 }

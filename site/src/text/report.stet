@@ -1,12 +1,12 @@
 // The verdict and all its evidence as Markdown, for a bug or a code review.
 import ../rules/balance
-import ../rules/notebook { Entry }
+import ../rules/notebook { Entry, Sequel }
 import ../rules/trial { Trial, Verdict }
 import ./draft { Draft }
 import ./evidence
 import ./wording
 
-pub fn markdown(id: Int, entry: Entry, draft: Draft, verdict: Verdict) -> Text {
+pub fn markdown(id: Int, entry: Entry, sequel: Sequel, draft: Draft, verdict: Verdict) -> Text {
   var blocks: List<Text> = [
     "# {escaped(entry.trial.plan.title)}",
     "**{wording.headline(verdict)}**",
@@ -14,7 +14,7 @@ pub fn markdown(id: Int, entry: Entry, draft: Draft, verdict: Verdict) -> Text {
   blocks.push(escaped(wording.explain(entry, verdict).join(" ")))
   blocks.push("## The record")
   blocks.push(
-    (facts(id, entry.trial) + evidence.disclosures(entry, draft))
+    (facts(id, entry.trial) + evidence.disclosures(entry, sequel, draft))
       .map(line => "- {escaped(line)}")
       .join("\n")
   )

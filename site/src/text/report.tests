@@ -9,7 +9,7 @@ fn report_with(words: Reason) -> Text {
   trial.exclude(0, words)
   trial.record(1, :failed(none, none, words), Clock.now())
   trial.stop(words)
-  markdown(1, Entry { trial }, Draft { position: 2, old_text: words }, :unresolved)
+  markdown(1, Entry { trial }, Sequel {}, Draft { position: 2, old_text: words }, :unresolved)
 }
 
 test "a title or a reason isn't taken for Markdown" {

@@ -1,7 +1,7 @@
 // Every pair that was run, whether or not it counts.
 import locale
 import extra/data_table
-import ../rules/notebook { Entry }
+import ../rules/notebook { Entry, Sequel }
 import ../rules/plan { max_runs }
 import ../state
 import ../text/evidence
@@ -40,14 +40,14 @@ fn columns_for(unit: Str, is_open: Bool) -> List<data_table.Column> {
   columns
 }
 
-pub view Ledger(id: Int, entry: Entry) {
+pub view Ledger(id: Int, entry: Entry, sequel: Sequel) {
   // The number of the pair that she's being asked to give a reason for.
   var excluding: Int? = none
 
   live columns = columns_for(entry.trial.plan.unit.symbol, not entry.trial.has_ended())
   live table =
     data_table.table(evidence.rows(entry.trial), row => "{row.number}", @columns, query: every_pair)
-  live disclosures = evidence.disclosures(entry, state.draft_for(id, entry.trial.pairs.size))
+  live disclosures = evidence.disclosures(entry, sequel, state.draft_for(id, entry.trial.pairs.size))
 
   <section class="card ledger" tabindex="-1">
     <h2>"The record"</h2>

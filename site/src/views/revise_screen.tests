@@ -51,6 +51,8 @@ test "a question that's dodged by changing the plan stays in the record" {
   tab.click("Lock these in and begin")
   tab.visit("/?trial=1")
   expect tab.texts(css(".disclosures li")) == [
+    "Trial 2 came later, with a 2% threshold, 40 runs and 95% confidence. It had no verdict after 0 pairs.",
+    "Each attempt is another chance of a fluke, and the confidence here covers this one alone.",
     "The runs in pair 1 took 30% longer than the later ones. The page asked why, and got no answer.",
   ]
 }

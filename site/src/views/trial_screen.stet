@@ -1,7 +1,7 @@
 // One trial, from its first question to its verdict.
 import icons { Icon }
 import ../charts/readings { Readings }
-import ../rules/notebook { Entry }
+import ../rules/notebook { Entry, Sequel }
 import ../text/figures
 import ./drift_question { DriftQuestion }
 import ./ledger { Ledger }
@@ -11,7 +11,7 @@ import ./practice_card { PracticeCard }
 import ./standing { Standing }
 import ./verdict_card { VerdictCard }
 
-pub view TrialScreen(id: Int, entry: Entry) {
+pub view TrialScreen(id: Int, entry: Entry, sequel: Sequel) {
   <title>"{entry.trial.plan.title} · Is the slowdown real?"</title>
   <Heading id={id} entry={entry}/>
   <div class="two-up">
@@ -23,7 +23,7 @@ pub view TrialScreen(id: Int, entry: Entry) {
       />
       :running => <PairForm key={entry.trial.pairs.size} id={id} trial={entry.trial}/>
       :asking(asked) => <DriftQuestion id={id} asked={asked}/>
-      :ended(verdict) => <VerdictCard id={id} entry={entry} verdict={verdict}/>
+      :ended(verdict) => <VerdictCard id={id} entry={entry} sequel={sequel} verdict={verdict}/>
     }
     <Standing trial={entry.trial}/>
   </div>
@@ -33,7 +33,7 @@ pub view TrialScreen(id: Int, entry: Entry) {
       <Readings trial={entry.trial}/>
     </section>
   }
-  <Ledger id={id} entry={entry}/>
+  <Ledger id={id} entry={entry} sequel={sequel}/>
   <Method/>
 }
 

@@ -2,7 +2,7 @@
 import browser
 import icons { Icon }
 import widgets/toasts
-import ../rules/notebook { Entry }
+import ../rules/notebook { Entry, Sequel }
 import ../rules/trial { Verdict }
 import ../state
 import ../text/report
@@ -18,8 +18,8 @@ action copy_report(text: Text) {
   }
 }
 
-pub view VerdictCard(id: Int, entry: Entry, verdict: Verdict) {
-  live text = report.markdown(id, entry, state.draft_for(id, entry.trial.pairs.size), verdict)
+pub view VerdictCard(id: Int, entry: Entry, sequel: Sequel, verdict: Verdict) {
+  live text = report.markdown(id, entry, sequel, state.draft_for(id, entry.trial.pairs.size), verdict)
 
   <section class="card verdict {verdict.name}" aria-label="Verdict" tabindex="-1" autofocus>
     <hgroup>
