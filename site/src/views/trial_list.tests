@@ -29,3 +29,20 @@ test "the first screen leads back to a trial that's in progress" {
   tab.click("Continue “Lazy fonts”")
   expect tab.is_visible("Pair 1 of at most 20")
 }
+
+test "the delete dialog says what will stay, just when something will" {
+  tab = begin()
+  tab.click("Change…")
+  tab.click("Lock these in and begin")
+  _ = begin()
+  tab.visit("/")
+
+  gone = "Its timings will be gone for good."
+  kept = "{gone} Its title, plan, number of pairs and verdict will stay in this browser until the trials linked to it by “Change…” are deleted too. Their records and reports will still list it."
+  (one, other) = each((1, 2), (2, 1))
+  for id in [3, one, other] {
+    tab.click("Delete trial {id}")
+    expect tab.texts(css("dialog p")) == [if id == one { kept } else { gone }]
+    tab.click("Delete")
+  }
+}
