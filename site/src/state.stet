@@ -16,6 +16,8 @@ pub live is_unreadable = @store.is_unreadable
 
 pub fn sequel(id: Int) -> Sequel { @store.value.sequel(id) }
 
+pub fn has_relative(id: Int) -> Bool { @store.value.has_relative(id) }
+
 // Returns the new trial's id.
 pub fn start(plan: Plan, scenario: Scenario? = none) -> Int {
   (seed, now) = (new_seed(), Clock.now())

@@ -344,8 +344,17 @@ spec fn did_no_more(step: Step, was: Trial, now: Trial) -> Bool {
   }
 }
 
+// Whether another trial of its series is still here.
+pub fn Notebook.has_relative(self, id: Int) -> Bool {
+  entry = @entries.get(id) else return false
+  @entries.any((other, relative) => other != id and series_of(other, relative) == series_of(id, entry))
+}
+
 pub fn Notebook.delete(edit self, id: Int) {
   claim not @entries.has(id) and differs_only_in(old self, self, [id])
+
+  // The page goes by `has_relative` when it tells her whether anything will stay.
+  claim if (old @entries).has(id) { @deleted.has(id) == (old self).has_relative(id) }
 
   // Its attempt is remembered for just as long as its series has a trial left.
   claim if (old @entries).get(id) is some(was) and has_series(@entries, series_of(id, was)) {

@@ -6,10 +6,13 @@ import ../rules/notebook { Entry }
 import ../state
 import ../text/figures
 
+const what_stays = "Its title, plan, number of pairs and verdict will stay in this browser until the trials linked to it by “Change…” are deleted too. Their records and reports will still list it."
+
 action ask_to_delete(id: Int) {
   skip if running
 
-  detail = "Its timings will be gone for good."
+  var detail = "Its timings will be gone for good."
+  if state.has_relative(id) { detail += " {what_stays}" }
   if await dialog.confirm(
     "Delete trial {id}?",
     detail: detail,
