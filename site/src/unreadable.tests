@@ -1,9 +1,10 @@
-import test_tabs { BrowserTab, css }
+import test_tabs { BrowserTab, css, open_tab }
 import ./steps { begin, enter }
 
 with test_tabs
 
 const notebook = "slowdown-notebook"
+const drafts = "slowdown-drafts"
 
 fn stored(tab: BrowserTab) -> List<Text> {
   tab.stored_keys(:unsent).filter_map(key => tab.stored(:unsent, key))
@@ -37,4 +38,55 @@ test "a damaged notebook is offered as it was, through saves and reloads, until 
     expect not tab.is_visible(warning) and tab.texts(css("td.reading")) == ["200", "210", "+5.00%"]
     tab.reload()
   }
+}
+
+type Move = damage_notebook(u8) | damage_drafts(u8) | save | reload | discard(u8, Bool)
+
+// Most moves load a page, which is slow.
+type Moves = List<Move> where it.size <= 8
+
+const damage: List<Text> = ["", `{"entries":[[1,`, "\u{feff} é\r\n熱\u{0} "]
+
+test "whatever can't be read is offered in every tab, until she discards that very text" (
+  moves: Moves,
+) {
+  set_time_limit(5m)
+  (tab, other) = (open_tab("/?trial=1"), open_tab("/?trial=1"))
+  var kept = List<Text>()
+  for at, move in moves {
+    match move {
+      :damage_notebook(pick) | :damage_drafts(pick) => {
+        // Damage on top of damage would lose the first through no fault of the page's.
+        key = if move is :damage_notebook(_) { notebook } else { drafts }
+        if tab.stored(:unsent, key) is some(text) and kept.has(text) { save_both(tab) }
+        kept.push(damage[pick % damage.size] + "?".repeat(at))
+        tab.store(:unsent, key, kept.last())
+      }
+      :save => save_both(tab)
+      :reload => tab.reload()
+      :discard(pick, is_yes) => if not kept.is_empty() {
+        place = pick % kept.size
+        offered = download(tab, place)
+        tab.click(css(".alert:nth-child({place + 1}) button", text: "Discard the text…"))
+        tab.click(if is_yes { "Discard" } else { "Cancel" })
+        if is_yes { kept.retain(it => it != offered) }
+        expect stored(tab).has(offered) == not is_yes
+      }
+    }
+
+    expect tab.count(css(".alert")) == kept.size and other.count(css(".alert")) == kept.size
+  }
+
+  expect List.filled_by(kept.size, place => download(other, place)).sorted() == kept.sorted()
+}
+
+fn save_both(tab: BrowserTab) {
+  tab.click("Is the slowdown real?")
+  tab.click("Lock these in and begin")
+  tab.type("Old build", "1")
+}
+
+fn download(tab: BrowserTab, place: Int) -> Text {
+  tab.click(css(".alert:nth-child({place + 1}) button", text: "Download the text"))
+  tab.downloads().last()?.text() else panic("nothing was downloaded")
 }
