@@ -51,6 +51,15 @@ h2 { font-size: 1.4rem; line-height: 1.2 }
   text-decoration: none;
 }
 
+.unread {
+  display: flex;
+  flex-wrap: wrap;
+  justify-content: space-between;
+  align-items: center;
+  gap: 0.5rem 1rem;
+}
+.unread p { margin: 0 }
+
 .hero h1 { font-size: clamp(2.3rem, 6vw, 3.6rem) }
 .hero em { color: var(--real) }
 .hero p { max-width: 42rem; margin-top: 0.5rem; font-size: 1.1rem }
@@ -270,7 +279,7 @@ figcaption {
 
 @media print {
   body { background: none }
-  .exports, .terms a, .ledger button, .frame > nav, .frame > footer { display: none }
+  .exports, .terms a, .ledger button, .unread, .frame > nav, .frame > footer { display: none }
   .card:not(.ledger) { break-inside: avoid }
   /* Paper can't scroll, so the reasons have to fit beside timings that have all 17 digits. */
   .ledger :is(th, td) { padding-inline: 0.25rem; font-size: 0.75rem }

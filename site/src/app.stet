@@ -10,12 +10,15 @@ import ./state
 import ./views/home { Home }
 import ./views/revise_screen { ReviseScreen }
 import ./views/trial_screen { TrialScreen }
+import ./views/unread_warning { UnreadWarning }
 
 // The screens differ only in their query, so the page works from any folder of any static host.
 const config = site.Config { base: "./" }
 
-// A trial is deleted only after a yes. The other two claims stop new code from going around that.
+// A trial is deleted, or unread text discarded, only after a yes. The other two claims stop new
+// code from going around that.
 claim before state.delete(_) { dialog.confirm returned true }
+claim before state.discard(_) { dialog.confirm returned true }
 claim never uses Notebook.delete except [state.delete]
 
 claim never uses Storage.set except [
@@ -24,6 +27,7 @@ claim never uses Storage.set except [
   state.apply,
   state.delete,
   state.set_draft,
+  state.discard,
 ]
 
 view Page() {
@@ -33,11 +37,7 @@ view Page() {
       if state.entries.size > 0 { <a href="?#trials">"Your trials ({state.entries.size})"</a> }
     </nav>
     <main>
-      if state.is_unreadable {
-        <p class="alert danger" role="alert">
-          "The trials saved in this browser couldn't be read."
-        </p>
-      }
+      for at, unread in state.unread key at { <UnreadWarning unread={unread}/> }
       <Screen/>
     </main>
     <footer>"Your timings stay in this browser."</footer>

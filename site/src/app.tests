@@ -41,7 +41,7 @@ test "an address with no trial says so" {
 test "damaged storage is reported, and the page still works" {
   tab = open_tab("/")
   tab.store(:unsent, "slowdown-notebook", "not a notebook")
-  expect tab.is_visible("The trials saved in this browser couldn't be read.")
+  expect tab.is_visible("Some trials saved in this browser couldn't be read.")
   tab.click("Lock these in and begin")
   expect tab.is_visible("Pair 1 of at most 20")
 }

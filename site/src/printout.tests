@@ -59,6 +59,15 @@ test "the printout has no buttons, links or notices" {
   expect not tab.is_visible(css("button, a")) and not tab.is_visible(notice)
 }
 
+test "the warning about unreadable text isn't printed" {
+  set_time_limit(120s)
+  tab = open_notebook(saved, "/?trial=3")
+  tab.store(:unsent, "slowdown-notebook.unread", "damaged")
+  expect tab.is_visible(css(".alert"))
+  lay_on_paper(tab)
+  expect not tab.is_visible(css(".alert, button"))
+}
+
 test "the longest record fits the paper, even with 17-digit timings and the longest reasons" {
   set_time_limit(120s)
   var longest = Notebook()

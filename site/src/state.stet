@@ -7,12 +7,31 @@ import ./rules/plan { Plan }
 import ./rules/practice { Scenario }
 import ./text/draft { Draft }
 
+const notebook_key = "slowdown-notebook"
+const drafts_key = "slowdown-drafts"
+
+pub table Slot | storage_key: Str {
+  notebook     | notebook_key
+  drafts       | drafts_key
+}
+
+// Saved text that couldn't be read. It's known by its text, since a save moves it to another key.
+pub data Unread { slot: Slot, text: Text }
+
 // A timing takes minutes to get, and `:unsent` is the area that outlasts a crash of the browser.
-live store = storage.slot("slowdown-notebook", Notebook(), area: :unsent)
-live drafts = storage.slot("slowdown-drafts", Map<Int, Draft>(), area: :unsent)
+live store = storage.slot(notebook_key, Notebook(), area: :unsent)
+live drafts = storage.slot(drafts_key, Map<Int, Draft>(), area: :unsent)
 
 pub live entries = @store.value.entries
-pub live is_unreadable = @store.is_unreadable
+pub var unread = List<Unread>()
+
+live other_tabs = storage.watch("slowdown-", on.outside_change: list_unread())
+
+task follow_saves {
+  restart on @store.value, @store.is_unreadable, @drafts.value, @drafts.is_unreadable
+
+  list_unread()
+}
 
 pub fn sequel(id: Int) -> Sequel { @store.value.sequel(id) }
 
@@ -60,3 +79,41 @@ pub fn set_draft(id: Int, draft: Draft) { @drafts.change(it => it[id] = draft) }
 fn drop_draft(id: Int) { @drafts.change(it => it.retain((other, _) => other != id)) }
 
 fn new_seed() -> u32 { u32(Random.below(1 << 32)) }
+
+// Each unread text by its key. Before a slot saves over one, it copies it to a free key that begins
+// with its own and ".unread".
+fn find_unread() -> Map<Text, Unread> {
+  var found = Map<Text, Unread>()
+  for (slot, is_unreadable) in [
+    (Slot.notebook, @store.is_unreadable),
+    (Slot.drafts, @drafts.is_unreadable),
+  ] {
+    for key in Storage.keys(:unsent) {
+      if (is_unreadable and key == slot.storage_key)
+          or key.starts_with("{slot.storage_key}.unread") {
+        found[key] = Unread { slot, text: Storage.get(:unsent, key) else continue }
+      }
+    }
+  }
+
+  found
+}
+
+fn list_unread() { @unread = Set.of(find_unread().values()).keys() }
+
+pub fn discard(unwanted: Unread) {
+  // Another tab may have saved something sound in its place, unheard.
+  @store.read_again()
+  @drafts.read_again()
+
+  // A tab goes on with the last value that it could read or couldn't save, which mustn't go too.
+  (trials, typed) = (copy @store.value, copy @drafts.value)
+  for key, found in find_unread() {
+    if found != unwanted { continue }
+    _ = Storage.set(:unsent, key, none)  // If that's refused, the warning stays.
+    if key == notebook_key { @store.set(trials) }
+    if key == drafts_key { @drafts.set(typed) }
+  }
+
+  list_unread()
+}

@@ -40,6 +40,63 @@ test "a damaged notebook is offered as it was, through saves and reloads, until 
   }
 }
 
+test "a yes keeps the trials that the tab still shows, even if they couldn't be saved" {
+  is_full = each(true, false)
+  tab = begin()
+  enter(tab, [(200.0, 210.0)])
+  tab.type("Old build", "123")
+  for key in [notebook, drafts] { tab.store(:unsent, key, "damaged") }
+  if is_full {
+    tab.reload()
+    tab.set_storage_full(true)
+    save_both(tab)
+    enter(tab, [(200.0, 210.0)])
+    tab.type("Old build", "123")
+    tab.set_storage_full(false)
+  }
+
+  expect stored(tab) == ["damaged", "damaged"]
+  for _ in 0..2 {
+    tab.click(css(".alert:first-child button", text: "Discard the text…"))
+    tab.click("Discard")
+  }
+
+  tab.reload()
+  expect tab.count(css(".alert")) == 0 and not stored(tab).has("damaged")
+  expect tab.texts(css("td.reading")) == ["200", "210", "+5.00%"]
+    and tab.value("Old build") == "123"
+}
+
+test "a yes discards just the text that was asked about, whatever another tab does meanwhile" {
+  tab = open_tab("/")
+  tab.store(:unsent, notebook, "first")
+  tab.click("Discard the text…")
+  other = begin()
+  other.store(:unsent, notebook, "second")
+  tab.click("Discard")
+  expect not stored(tab).has("first")
+  expect other.count(css(".alert")) == 1 and download(other, 0) == "second"
+}
+
+test "a tab that hadn't heard of the damage warns of it as soon as it saves" {
+  tab = begin()
+  tab.store(:unsent, each(notebook, drafts), "damaged", is_heard: false)
+  enter(tab, [(200.0, 210.0)])
+  expect download(tab, 0) == "damaged"
+}
+
+test "a tab that missed a new notebook doesn't take it for the damaged one" {
+  tab = begin()
+  sound = tab.stored(:unsent, notebook)
+  tab.store(:unsent, notebook, "damaged")
+  tab.reload()
+  tab.store(:unsent, "{notebook}.unread", "damaged", is_heard: false)
+  tab.store(:unsent, notebook, sound, is_heard: false)
+  tab.click("Discard the text…")
+  tab.click("Discard")
+  expect tab.count(css(".alert")) == 0 and tab.stored(:unsent, notebook) == sound
+}
+
 type Move = damage_notebook(u8) | damage_drafts(u8) | save | reload | discard(u8, Bool)
 
 // Most moves load a page, which is slow.
