@@ -47,7 +47,8 @@ pub view Ledger(id: Int, entry: Entry, sequel: Sequel) {
   live columns = columns_for(entry.trial.plan.unit.symbol, not entry.trial.has_ended())
   live table =
     data_table.table(evidence.rows(entry.trial), row => "{row.number}", @columns, query: every_pair)
-  live disclosures = evidence.disclosures(entry, sequel, state.draft_for(id, entry.trial.pairs.size))
+  live disclosures =
+    evidence.disclosures(entry, sequel, state.draft_for(id, entry.trial.pairs.size))
 
   <section class="card ledger" tabindex="-1">
     <h2>"The record"</h2>

@@ -135,3 +135,14 @@ test "characters that can't be seen make neither a title nor a reason" {
   tab.click("Exclude both runs")
   expect tab.has_text(css("td.wrap"), "熱") and tab.texts(css("h1")) == ["Untitled change"]
 }
+
+test "on a phone, each pair's standing, reason and button are in view" {
+  set_time_limit(120s)
+  tab = begin()
+  enter(tab, samples.cold_start)
+  tab.click("Yes, exclude pair 1")
+  tab.resize(360, 800)
+  boxes = tab.bounding_boxes(css("td.wrap, .ledger button"))
+  expect boxes.size == 7
+  for box in boxes { expect 0.0 <= box.x and box.x + box.width <= 360.0 }
+}
