@@ -146,3 +146,19 @@ test "on a phone, each pair's standing, reason and button are in view" {
   expect boxes.size == 7
   for box in boxes { expect 0.0 <= box.x and box.x + box.width <= 360.0 }
 }
+
+test "nothing in the record is hidden or scrolls sideways, at any width" {
+  set_time_limit(120s)
+  tab = begin()
+  enter(tab, List.filled(2, (1200.0999999046326, 1223.8999999761581)))
+  tab.click("Exclude pair 1")
+  tab.type("Reason", "W".repeat(60))
+  tab.click("Exclude both runs")
+  cells = tab.texts(css("tbody :is(span, button)"))
+  for width in [320, 360, 430, 568, 640, 667, 768, 844, 932, 1024] {
+    tab.resize(width, 800)
+    expect (width, tab.overflows_horizontally(css("html, .ledger, .ledger :has(table), td")))
+      == (width, false)
+    expect cells.all(it => tab.has_text(css("tbody"), it))
+  }
+}
