@@ -274,7 +274,43 @@ figcaption {
   .two-up { grid-template-columns: minmax(0, 1fr) }
   .figures { column-gap: 0.75rem }
   .figures dd { font-size: 1rem }
-  .ledger :is(th, td) { padding-inline: 0.3rem; font-size: 0.9rem }
+}
+
+@media (max-width: 74rem) {
+  .ledger :is(th, td) { padding-inline: 0.3rem }
+  .ledger td.wrap { min-width: 6rem }
+}
+
+/* On a phone, a pair's figures stay under their headings, and the rest of its row goes below. */
+@media screen and (max-width: 60rem) {
+  .ledger table { display: grid; grid-template-columns: min-content repeat(4, auto); min-width: 0 }
+  .ledger :is(thead, tbody, tr) {
+    display: grid;
+    grid-column: 1 / -1;
+    grid-template-columns: subgrid;
+  }
+  .ledger tr {
+    align-items: baseline;
+    padding-block: 0.4rem;
+    border-bottom: 1px solid var(--border);
+  }
+  .ledger :is(th, td) {
+    width: auto;
+    height: auto;
+    padding: 0.1rem 0.25rem;
+    overflow: visible;
+    border: 0;
+    background: none;
+    box-shadow: none;
+    font-size: 0.9rem;
+  }
+  .ledger :is(th, .reading) { white-space: normal }
+  .ledger .reading:has(+ .reading) { overflow-wrap: anywhere }
+  .ledger th:nth-child(n + 6) { position: absolute; clip-path: inset(50%) }
+  .ledger td:is(.date, .wrap) { grid-column: 2 / -1; min-width: 0 }
+  .ledger td.date { color: var(--muted-foreground) }
+  .ledger td.wrap:has(+ td button) { grid-column: 2 / 4 }
+  .ledger td.wrap + td { grid-column: 4 / -1; justify-self: end; padding: 0 }
 }
 
 @media print {

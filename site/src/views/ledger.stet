@@ -29,7 +29,7 @@ fn columns_for(unit: Str, is_open: Bool) -> List<data_table.Column> {
       cell_class: "reading",
     ),
     data_table.column("change", "Change", sortable: false, numeric: true, cell_class: "reading"),
-    data_table.column("recorded_at", "Recorded", sortable: false),
+    data_table.column("recorded_at", "Recorded", sortable: false, cell_class: "date"),
     data_table.column("standing", "Standing", sortable: false, cell_class: "wrap"),
   ]
 
