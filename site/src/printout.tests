@@ -18,6 +18,11 @@ fn lay_on_paper(tab: BrowserTab) {
   tab.set_printing(true)
 }
 
+fn orders_and_dates_are_on_one_line(tab: BrowserTab) -> Bool {
+  line = tab.bounding_box(css("tbody tr:first-child > :first-child span")).height
+  tab.bounding_boxes(css("td:is(:nth-child(2), .date) span")).all(it => it.height < 1.5 * line)
+}
+
 test "the printout has the verdict, the plan, and every timing, exclusion and answer" {
   set_time_limit(120s)
   tab = open_notebook(saved, "/?trial=3")
@@ -68,6 +73,15 @@ test "the warning about unreadable text isn't printed" {
   expect not tab.is_visible(css(".alert, button"))
 }
 
+test "each order and date is printed on one line, with no empty column beside them" {
+  set_time_limit(120s)
+  tab = open_notebook(saved, "/?trial={each(3, 9)}")
+  lay_on_paper(tab)
+  expect orders_and_dates_are_on_one_line(tab)
+  (table, standing) = (tab.bounding_box(css("table")), tab.bounding_boxes(css("td.wrap"))[0])
+  expect (standing.x + standing.width).is_near(table.x + table.width, 1.0)
+}
+
 test "the longest record fits the paper, even with 17-digit timings and the longest reasons" {
   set_time_limit(120s)
   var longest = Notebook()
@@ -85,6 +99,7 @@ test "the longest record fits the paper, even with 17-digit timings and the long
   lay_on_paper(tab)
   expect tab.texts(css("td.wrap")).size == 200
   expect not tab.overflows_horizontally(css("html, .ledger, .ledger :has(table), .ledger td"))
+  expect orders_and_dates_are_on_one_line(tab)
 
   // A box that scrolled would end above the last row, and the paper would lose the rest.
   last_row = tab.bounding_box(css("tbody tr:last-child"))
