@@ -314,11 +314,23 @@ figcaption {
 }
 
 @media print {
-  body { background: none }
-  .exports, .terms a, .ledger button, .unread, .frame > nav, .frame > footer { display: none }
+  :root { color-scheme: light }
+  html, body, .card { background: white }
+  .place { background: none; color: var(--tone) }
+  .exports, .terms a, .interview button, .unread, .frame > nav, .frame > footer { display: none }
+  /* This is the column of buttons. */
+  .ledger tr > :nth-child(8) { display: none }
   .card:not(.ledger) { break-inside: avoid }
   /* Paper can't scroll, so the reasons have to fit beside timings that have all 17 digits. */
+  .ledger, .ledger :has(> table) { margin: 0; padding: 0; border: 0; box-shadow: none }
   .ledger :is(th, td) { padding-inline: 0.25rem; font-size: 0.75rem }
+  .ledger td:is(.order, .date) { white-space: nowrap }
+  .ledger td.reading span {
+    display: inline-block;
+    max-width: 18ch;
+    white-space: normal;
+    overflow-wrap: break-word;
+  }
   .ledger td.wrap { min-width: 0 }
   figcaption { print-color-adjust: exact }
 }

@@ -20,7 +20,7 @@ fn lay_on_paper(tab: BrowserTab) {
 
 fn orders_and_dates_are_on_one_line(tab: BrowserTab) -> Bool {
   line = tab.bounding_box(css("tbody tr:first-child > :first-child span")).height
-  tab.bounding_boxes(css("td:is(:nth-child(2), .date) span")).all(it => it.height < 1.5 * line)
+  tab.bounding_boxes(css("td:is(.order, .date) span")).all(it => it.height < 1.5 * line)
 }
 
 test "the printout has the verdict, the plan, and every timing, exclusion and answer" {

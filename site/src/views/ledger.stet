@@ -13,7 +13,7 @@ const every_pair = data_table.Query { page_size: max_runs / 2 }
 fn columns_for(unit: Str, is_open: Bool) -> List<data_table.Column> {
   var columns: List<data_table.Column> = [
     data_table.column("number", "Pair", sortable: false),
-    data_table.column("order", "Order", sortable: false),
+    data_table.column("order", "Order", sortable: false, cell_class: "order"),
     data_table.column(
       "old_time",
       "Old ({unit})",
