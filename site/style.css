@@ -223,6 +223,7 @@ figcaption {
 .resume { justify-self: start; height: auto; white-space: normal; overflow-wrap: anywhere }
 .trials { outline: none }
 .trials li > div { flex: 1; overflow-wrap: anywhere }
+.trials small { white-space: normal }
 .outcome { color: var(--tone, var(--muted-foreground)); font-weight: 600; white-space: nowrap }
 
 .plot .area { fill: color-mix(in srgb, var(--tone) 32%, var(--card)) }

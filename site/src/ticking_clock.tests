@@ -44,6 +44,14 @@ test "the tick is shown wherever its plan is" {
   expect tab.count(css(".trials small"), showing: "0 of 40 runs · 16 ms clock tick") == 2
 }
 
+test "on a phone, the list of trials doesn't cut the tick off" {
+  set_time_limit(120s)
+  tab = begin(tick: "16")
+  tab.resize(360, 800)
+  tab.visit("/")
+  expect not tab.overflows_horizontally(css(".trials small"))
+}
+
 test "the forecast says that it leaves a tick out" {
   note = "This forecast leaves out the clock tick of 16 ms, so a verdict may take more runs, or be out of reach."
   tab = open_tab("/")
