@@ -26,7 +26,8 @@ fn outline(trial: Trial) -> List<(F64, F64)> {
   var top = List<(F64, F64)>(), bottom = List<(F64, F64)>()
   for size in 0..=trial.pairs.size {
     so_far = counted[..size].filter_map(it => it)
-    range = sequential.interval(so_far, trial.plan.confidence, trial.plan.tick_seconds()) else anything
+    range =
+      sequential.interval(so_far, trial.plan.confidence, trial.plan.tick_seconds()) else anything
     top.push((F64(size), range.high))
     bottom.push((F64(size), range.low))
   }

@@ -347,7 +347,9 @@ spec fn did_no_more(step: Step, was: Trial, now: Trial) -> Bool {
 // Whether another trial of its series is still here.
 pub fn Notebook.has_relative(self, id: Int) -> Bool {
   entry = @entries.get(id) else return false
-  @entries.any((other, relative) => other != id and series_of(other, relative) == series_of(id, entry))
+  @entries.any(
+    (other, relative) => other != id and series_of(other, relative) == series_of(id, entry)
+  )
 }
 
 pub fn Notebook.delete(edit self, id: Int) {

@@ -125,7 +125,10 @@ pub fn Trial.interval(self) -> Interval? {
 // This never decides anything. It shows a reader how much the exclusions mattered.
 pub fn Trial.interval_without_exclusions(self) -> Interval? {
   spec unit = if @rule == :in_seconds { @plan.unit } else { Unit.seconds }
-  claim identical(result, sequential.interval(pair.all_put_back(@pairs, unit), @plan.confidence, @plan.tick_seconds()))
+  claim identical(
+    result,
+    sequential.interval(pair.all_put_back(@pairs, unit), @plan.confidence, @plan.tick_seconds()),
+  )
 
   every_pair = @pairs.filter_map(it => it.timings()?.in_seconds(@judged_unit()))
   sequential.interval(every_pair, @plan.confidence, @plan.tick_seconds())

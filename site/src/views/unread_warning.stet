@@ -5,7 +5,7 @@ import ../state { Slot, Unread }
 
 table warning(slot: Slot) -> Str {
   :notebook => "Some trials saved in this browser couldn't be read."
-  :drafts => "Some timings that were typed but not yet recorded couldn't be read."
+  :drafts   => "Some timings that were typed but not yet recorded couldn't be read."
 }
 
 action ask_to_discard(unread: Unread) {
@@ -25,7 +25,9 @@ pub view UnreadWarning(unread: Unread) {
   <div class="alert danger unread" role="alert">
     <p>{warning(unread.slot)}</p>
     <div class="row">
-      <button on.click={Files.download(File([unread.text], "{unread.slot.storage_key}-unread.txt"))}>
+      <button
+        on.click={Files.download(File([unread.text], "{unread.slot.storage_key}-unread.txt"))}
+      >
         "Download the text"
       </button>
       <button on.click={ask_to_discard(unread)}>"Discard the text…"</button>

@@ -19,7 +19,8 @@ action copy_report(text: Text) {
 }
 
 pub view VerdictCard(id: Int, entry: Entry, sequel: Sequel, verdict: Verdict) {
-  live text = report.markdown(id, entry, sequel, state.draft_for(id, entry.trial.pairs.size), verdict)
+  live text =
+    report.markdown(id, entry, sequel, state.draft_for(id, entry.trial.pairs.size), verdict)
 
   <section class="card verdict {verdict.name}" aria-label="Verdict" tabindex="-1" autofocus>
     <hgroup>
