@@ -12,10 +12,22 @@ pub fn threshold(plan: Plan) -> Text { "{plain(plan.threshold_percent())}%" }
 
 pub fn tick(plan: Plan) -> Text? { "{plain(try plan.tick)} ms" }
 
-// A change with its sign, such as +4.25% or −0.30%.
+pub fn rounds_to_zero(percent: F64, places: Int = 2) -> Bool {
+  percent.abs().to_fixed(places) == F64(0.0).to_fixed(places)
+}
+
+// A change with its sign, such as +4.25% or −0.30%, or else 0.00%.
 pub fn change(percent: F64, places: Int = 2) -> Text {
   if percent > 10_000.0 { return "over +10,000%" }
-  "{if percent < 0.0 { "−" } else { "+" }}{percent.abs().to_fixed(places)}%"
+  sign = if rounds_to_zero(percent, places: places) {
+    ""
+  } else if percent < 0.0 {
+    "−"
+  } else {
+    "+"
+  }
+
+  "{sign}{percent.abs().to_fixed(places)}%"
 }
 
 // A change for an axis, such as +5% or 0%.
@@ -25,6 +37,7 @@ pub fn round_change(percent: F64) -> Text {
 }
 
 pub fn slower_or_faster(percent: F64) -> Text {
+  if rounds_to_zero(percent) { return "a change of {change(percent)}" }
   "{percent.abs().to_fixed(2)}% {if percent < 0.0 { "faster" } else { "slower" }}"
 }
 
@@ -40,5 +53,10 @@ fn bound(percent: F64, limit: F64) -> Text {
 }
 
 expect change(-0.304) == "−0.30%" and change(F64.infinity()) == "over +10,000%"
+expect change(each(-0.0049, -0.0, 0.0, 0.0049)) == "0.00%" and change(-0.0051) == "−0.01%"
+
+expect slower_or_faster(-0.0049) == "a change of 0.00%"
+  and slower_or_faster(0.0051) == "0.01% slower"
+
 expect bound(2.0012, 2.0) == "+2.001%" and bound(2.012, 2.0) == "+2.01%"
 expect plain(2.0) == "2" and plain(0.25) == "0.25" and plain(1200.0) == "1200"

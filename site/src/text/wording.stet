@@ -92,10 +92,12 @@ pub fn weigh(trial: Trial) -> Text {
       "{held} while exclusions leave one build going first more often."
     some(_) if trial.open_question() is not none => "{held} while the drift is unexplained."
     some(:real) => "All of that range is above {threshold}."
+    some(:negligible) if range.low <= 0.0 <= range.high =>
+      "{below} A smaller slowdown is still possible."
+    some(:negligible) if trial.estimate() is some(change) and figures.rounds_to_zero(change) =>
+      below
     some(:negligible) if range.high < 0.0 => "{below} The new build is faster."
-    some(:negligible) if range.low > 0.0 =>
-      "{below} The new build is slower, but by too little to matter."
-    some(:negligible) => "{below} A smaller slowdown is still possible."
+    some(:negligible) => "{below} The new build is slower, but by too little to matter."
     none if range.low > 0.0 =>
       "{across} The new build is slower, but perhaps by too little to matter."
     none => across

@@ -21,6 +21,14 @@ test "a change that's certain is said to be, even if the threshold isn't crossed
     == "The range lies on both sides of the 2% threshold. The new build is slower, but perhaps by too little to matter."
 }
 
+test "a change that rounds to zero has no sign or direction, even if it's certain" {
+  trial = trial_of(List.filled(4, (100_001.0, each(99_999.0, 100_003.0))))
+  expect explain(Entry { trial }, :negligible)[..2] == [
+    "The new build measured a change of 0.00%. With 95% confidence, the true change is between 0.00% and 0.00%.",
+    "All of that range is below the 2% threshold.",
+  ]
+}
+
 test "a range that a drift holds back isn't worded as a verdict" {
   trial = trial_of([(1300.0, 1431.0), (1000.0, 1101.0), (1010.0, 1110.0), (995.0, 1096.0)])
   expect weigh(trial)

@@ -86,7 +86,7 @@ test "a saved trial keeps its verdict and its range, and gives that chance too" 
   tab = open_notebook(before_ticks, "/?trial=1")
   expect tab.texts(css(".verdict h2, .verdict > p")) == [
     "Any slowdown is negligible.",
-    "The new build measured 0.00% slower. With 95% confidence, the true change is between −0.89% and +0.90%.",
+    "The new build measured a change of 0.00%. With 95% confidence, the true change is between −0.89% and +0.90%.",
     "All of that range is below the 2% threshold. A smaller slowdown is still possible.",
     "If a stall hits one new run in ten, the chance that all 4 counted pairs would miss it is 66%.",
   ]
