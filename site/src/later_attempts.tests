@@ -53,13 +53,13 @@ test "a trial lists a later one as it now stands, even once that's deleted" {
 test "an earlier attempt that had no verdict shows the one that it has since reached" {
   _ = begin()
   (second, third) = (change(1), change(1))
-  unfinished = "Trial 2 came first, {usual} It had no verdict after 0 pairs."
+  unfinished = "Trial 2 came earlier, {usual} It had no verdict after 0 pairs."
   enter(third, List.filled(4, (112.0, 112.0)))
   enter(second, List.filled(3, (112.0, 160.0)))
   expect record(third)[1] == unfinished
 
   enter(second, [(112.0, 160.0)])
-  original = "Trial 1 came first, {usual} It ended as unresolved after 0 pairs."
+  original = "Trial 1 came earlier, {usual} It ended as unresolved after 0 pairs."
   expected: List<Text> = [
     original,
     "{unfinished} It has since been called real, after 4 pairs.",

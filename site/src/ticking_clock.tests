@@ -36,7 +36,7 @@ test "the tick is shown wherever its plan is" {
   tab = begin(tick: "16")
   tab.click("Change…")
   tab.click("Lock these in and begin")
-  expect tab.has_text(css(".disclosures"), "Trial 1 came first, with {plan}")
+  expect tab.has_text(css(".disclosures"), "Trial 1 came earlier, with {plan}")
   tab.visit("/?trial=1")
   tab.click("Copy the report")
   expect tab.copied()?.contains("before any timing, with {plan}") == true

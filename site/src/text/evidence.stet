@@ -83,7 +83,7 @@ pub fn disclosures(entry: Entry, sequel: Sequel, draft: Draft) -> List<Text> {
 }
 
 fn describe_earlier(listed: Attempt, sequel: Sequel) -> Text {
-  line = describe_attempt(listed, "first")
+  line = describe_attempt(listed, "earlier")
   now = sequel.decided.first_where(it => it.id == listed.id) else return line
   "{line} It has since been called {now.verdict.name}, after {now.pair_count.with_noun("pair", "pairs")}."
 }

@@ -20,8 +20,8 @@ fn modeled_record(id: Int, at_start: Map<Int, Tried>, now: Map<Int, Tried>) -> L
   for other, tried in now {
     if other == id or tried.origin != now[id].origin { continue }
     lines.push(match at_start.get(other) {
-      some(was) if was.verdict is none and tried.verdict is some(verdict) => "{modeled_line(other, "first", was)} It has since been called {verdict}, after {tried.pair_count} pairs."
-      some(was) => modeled_line(other, "first", was)
+      some(was) if was.verdict is none and tried.verdict is some(verdict) => "{modeled_line(other, "earlier", was)} It has since been called {verdict}, after {tried.pair_count} pairs."
+      some(was) => modeled_line(other, "earlier", was)
       none => modeled_line(other, "later", tried)
     })
   }

@@ -16,7 +16,7 @@ test "changing the threshold ends the trial, and starts an empty one that mentio
     and tab.value("Old build") == ""
   expect tab.texts(css(".terms b")) == ["20%", "40 runs", "95%"]
   expect tab.texts(css(".disclosures li")) == [
-    "Trial 1 came first, with a 2% threshold, 40 runs and 95% confidence. It ended as unresolved after 3 pairs.",
+    "Trial 1 came earlier, with a 2% threshold, 40 runs and 95% confidence. It ended as unresolved after 3 pairs.",
     "Each attempt is another chance of a fluke, and the confidence here covers this one alone.",
   ]
 
@@ -65,8 +65,8 @@ test "going back to change the first trial again doesn't hide the attempts in be
   tab.visit("/?revise=1")
   tab.click("Lock these in and begin")
   expect tab.texts(css(".disclosures li"))[..2] == [
-    "Trial 1 came first, with a 2% threshold, 40 runs and 95% confidence. It ended as unresolved after 0 pairs.",
-    "Trial 2 came first, with a 2% threshold, 40 runs and 95% confidence. It had no verdict after 4 pairs.",
+    "Trial 1 came earlier, with a 2% threshold, 40 runs and 95% confidence. It ended as unresolved after 0 pairs.",
+    "Trial 2 came earlier, with a 2% threshold, 40 runs and 95% confidence. It had no verdict after 4 pairs.",
   ]
 
   // Trial 2 can still be finished, and the next attempt then gives its verdict.
@@ -75,7 +75,7 @@ test "going back to change the first trial again doesn't hide the attempts in be
   tab.visit("/?revise=3")
   tab.click("Lock these in and begin")
   expect tab.texts(css(".disclosures li"))[1]
-    == "Trial 2 came first, with a 2% threshold, 40 runs and 95% confidence. It ended as real after 5 pairs."
+    == "Trial 2 came earlier, with a 2% threshold, 40 runs and 95% confidence. It ended as real after 5 pairs."
 }
 
 test "deleting an unwelcome attempt doesn't hide it from the next" {
@@ -92,7 +92,7 @@ test "deleting an unwelcome attempt doesn't hide it from the next" {
   }
 
   expect tab.texts(css(".disclosures li"))[1..3] == [
-    "Trial 2 came first, with a 2% threshold, 40 runs and 95% confidence. It ended as real after 5 pairs.",
-    "Trial 3 came first, with a 2% threshold, 40 runs and 95% confidence. It had no verdict after 0 pairs.",
+    "Trial 2 came earlier, with a 2% threshold, 40 runs and 95% confidence. It ended as real after 5 pairs.",
+    "Trial 3 came earlier, with a 2% threshold, 40 runs and 95% confidence. It had no verdict after 0 pairs.",
   ]
 }
