@@ -82,6 +82,15 @@ test "the page gives those verdicts too, even after it has saved them again" wit
   expect tab.texts(css(".outcome")).reversed() == expected + ["in progress"]
 }
 
+// A tab that was opened before a release has to go on reading them. The build before measures gave
+// these digests.
+test "trials that name no measures are saved just as they were before measures" {
+  (saved, expected) =
+    each((earlier_notebook, "a1999c8400e0460d"), (present_notebook, "481e63afd5bad4df"))
+  saved_again = json.encode(json.decode<Notebook>(saved.utf8_lossy()))
+  expect codec.hex(sha256.sha256(saved_again)[..8]) == expected
+}
+
 // The notebooks hold what's worth reading. The tests below pin far more trials, by a digest.
 fn digest(trials: [Trial]) -> Text {
   codec.hex(sha256.sha256(trials.flat_map(judgment).join("\n"))[..8])
