@@ -8,7 +8,7 @@ import sha256
 import test_tabs { css }
 import ./rules/drift { Drift }
 import ./rules/notebook { Notebook }
-import ./rules/plan { Confidence, Percent, Plan, Unit }
+import ./rules/plan { Confidence, Measure, Percent, Plan, Unit }
 import ./rules/samples { plan_of, record_all }
 import ./rules/sequential { Interval }
 import ./rules/trial { Rule, Trial }
@@ -124,7 +124,8 @@ fn cutoff_trials(rule: Rule) -> List<Trial> {
   var trials = List<Trial>()
   for ticks in on_the_cutoff {
     for usual in 3..19 {
-      var trial = trial_under(rule, Plan { ..plan_of(40), threshold: 0.01 }, 1)
+      var trial =
+        trial_under(rule, Plan { ..plan_of(40), measures: [Measure { threshold: 0.01 }] }, 1)
       record_all(
         edit trial,
         ticks.map(it => (F64(100 * (usual + it.0)), F64(100 * (usual + it.1)))),
@@ -155,7 +156,7 @@ fn play(rule: Rule, seed: u32) -> List<Trial> {
   var rng = random.new(seed), history = List<Trial>(), heat = 0
   plan = Plan {
     title: "Drawn",
-    threshold: Percent.units(1 + rng.below(600)),
+    measures: [Measure { threshold: Percent.units(1 + rng.below(600)) }],
     runs: if seed % 20 == 0 { 400 } else { 10 + rng.below(70) },
     confidence: Confidence.all[rng.below(3)],
     unit: Unit.all[rng.below(2)],

@@ -8,7 +8,7 @@ import ./axis { Axis }
 import ./plot { Plot, Shapes }
 
 fn change_axis(trial: Trial) -> Axis {
-  var values: List<F64> = [0.0, 2.0 * trial.plan.threshold_percent()]
+  var values: List<F64> = [0.0, 2.0 * trial.plan.measures[0].threshold_percent()]
   values += pair.counted(trial.pairs).map(it => trial.change_in(it))
   if trial.interval() is some(range) {
     // The latest range gets extra room, to show how the earlier ones narrowed to it.
@@ -38,7 +38,7 @@ fn outline(trial: Trial) -> List<(F64, F64)> {
 pub view Funnel(trial: Trial) {
   live x = plot.pair_axis(trial)
   live y = change_axis(trial)
-  live line_at = @y.from_top(trial.plan.threshold_percent())
+  live line_at = @y.from_top(trial.plan.measures[0].threshold_percent())
 
   <figure class="funnel" class.dense={trial.pairs.size > 40}>
     <Plot
@@ -60,7 +60,7 @@ pub view Funnel(trial: Trial) {
       </Shapes>
       <line class="threshold" x1="0" x2="100%" y1="{@line_at}%" y2="{@line_at}%"/>
       <text class="tag" x="100%" y="{@line_at}%" dx="-8" dy="-6" text-anchor="end">
-        {figures.threshold(trial.plan)}
+        {figures.threshold(trial.plan.measures[0])}
       </text>
       <text class="tag real" x="100%" y="18" dx="-8" text-anchor="end">"Real"</text>
       <text class="tag negligible" x="100%" y="100%" dx="-8" dy="-9" text-anchor="end">

@@ -38,7 +38,8 @@ fn rehearse(margins: [F64?], pair_noise: F64, seed: Int) -> List<Interval?> {
 
 // The chance of each verdict, in percent, if the new build is truly slower by `slowdown` percent.
 pub fn Forecast.odds(self, slowdown: F64) -> Odds {
-  gap = sequential.log_of_percent(@plan.threshold_percent()) - sequential.log_of_percent(slowdown)
+  gap = sequential.log_of_percent(@plan.measures[0].threshold_percent())
+    - sequential.log_of_percent(slowdown)
   var real = 0, negligible = 0, lengths = List<Int>()
   for ranges in @rehearsals {
     last = ranges.find_where(range => range?.finding(gap) is not none) else (ranges.size - 1)

@@ -1,9 +1,12 @@
 // What is decided before the first timing.
 import json { Json }
+import unicode
 
-// Five pairs are the fewest from which the test can decide at every confidence.
+// Five pairs are the fewest from which the test can decide one measure at every confidence.
 pub const min_runs = 10
 pub const max_runs = 400
+pub const max_measures = 6
+pub const max_name_length = 40
 
 pub type Percent = Decimal(2)
 pub type Threshold = Percent where 0.01 <= it <= 100.0, "Give a percentage from 0.01 to 100."
@@ -12,7 +15,20 @@ pub type Runs = Int where min_runs <= it <= max_runs, "Give a whole number from 
 // How often a clock ticks, in milliseconds whatever the trial's unit.
 pub type Tick = F64 where 0.001 <= it <= 10_000.0
 
-// `risk` is the chance that the interval ever misses the true slowdown, over a whole trial.
+pub type Name = Text where 1 <= it.char_count() <= max_name_length and unicode.trim(it) == it
+
+// One of the timings that each run gives. `threshold` is the smallest slowdown in it that matters.
+pub data Measure { name: Name? = none, threshold: Threshold }
+
+// A plan has one measure with no name, or else several with different names.
+pub type Measures = List<Measure> where 1 <= it.size <= max_measures and are_well_named(it)
+
+fn are_well_named(measures: [Measure]) -> Bool {
+  if measures is [only] { return only.name is none }
+  Set.of(measures.filter_map(it => unicode.name_key(try it.name))).size == measures.size
+}
+
+// `risk` is the chance that any interval ever misses its true slowdown, over a whole trial.
 pub table Confidence | label: Str | risk: F64 {
   ninety             | "90%"      | 0.10
   ninety_five        | "95%"      | 0.05
@@ -30,9 +46,9 @@ pub fn Unit.convert(self, time: F64, target: Unit) -> F64 {
   F64.from_decimal(digits, exponent + @power_of_ten - target.power_of_ten)
 }
 
-pub data Plan is Json {
+pub data Plan {
   title: Text,
-  threshold: Threshold,  // The smallest slowdown that matters.
+  measures: Measures,
   runs: Runs,
   confidence: Confidence,
   unit: Unit,
@@ -48,9 +64,49 @@ pub fn Plan.tick_seconds(self) -> F64? {
   Unit.milliseconds.convert(try @tick, :seconds)
 }
 
-pub fn Plan.threshold_percent(self) -> F64 {
+pub fn Plan.has_named_measures(self) -> Bool { @measures.size > 1 }
+
+pub fn Measure.threshold_percent(self) -> F64 {
   // The claims about a verdict share this with the code, so its scale is pinned here.
   claim if @threshold == 2.5 { result == 2.5 }
 
   F64(@threshold.units) / 100.0
+}
+
+// A plan that names no measures is saved as it always was. One that does has no `threshold`, so an
+// older build refuses it, where it would otherwise judge the trial by one measure and drop the
+// rest.
+pub data SavedPlan is Json {
+  title: Text,
+  threshold: Threshold?,
+  runs: Runs,
+  confidence: Confidence,
+  unit: Unit,
+  tick: Tick? = none,
+  measures: List<Measure>? = none,
+}
+
+pub Plan is StandIn {
+  fn stand_in(self) -> SavedPlan {
+    SavedPlan {
+      title: @title,
+      threshold: if @has_named_measures() { none } else { @measures[0].threshold },
+      runs: @runs,
+      confidence: @confidence,
+      unit: @unit,
+      tick: @tick,
+      measures: if @has_named_measures() { @measures } else { none },
+    }
+  }
+
+  fn from_stand_in(take saved: SavedPlan) -> Plan? {
+    SavedPlan { title, threshold, runs, confidence, unit, tick, measures } = take saved
+    given: List<Measure> = match (threshold, measures) {
+      (some(only), none) => [Measure { threshold: only }]
+      (none, some(named)) => named
+      else => return none
+    }
+
+    Plan { title, measures: try Measures.of(given), runs, confidence, unit, tick }
+  }
 }

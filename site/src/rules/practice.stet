@@ -1,7 +1,7 @@
 // Simulated machines, for trying the interview without a benchmark.
 import random
 import ./pair { Build, Timing, Timings }
-import ./plan { Plan }
+import ./plan { Measure, Plan }
 import ./trial { Trial }
 
 // The numbers are percentages. `cold` is added to the first run and fades, and `hot` is added once
@@ -18,7 +18,7 @@ const pairs_before_throttling = 4
 pub fn Scenario.plan(self) -> Plan {
   Plan {
     title: "Practice: {@title}",
-    threshold: 2.0,
+    measures: [Measure { threshold: 2.0 }],
     runs: 60,
     confidence: :ninety_five,
     unit: :milliseconds,

@@ -2,7 +2,7 @@
 // program, which solved the paper's inequality by bisection.
 import json
 import ./pair { Timings }
-import ./plan { Plan, Runs, Unit }
+import ./plan { Measure, Name, Plan, Runs, Threshold, Unit }
 import ./trial { Trial }
 
 // +9.45%, from +4.24% to +14.92%.
@@ -33,7 +33,18 @@ pub const borderline_drift: List<(F64, F64)> = [
 ]
 
 pub fn plan_of(runs: Runs) -> Plan {
-  Plan { title: "Lazy fonts", threshold: 2.0, runs, confidence: :ninety_five, unit: :milliseconds }
+  Plan {
+    title: "Lazy fonts",
+    measures: [Measure { threshold: 2.0 }],
+    runs,
+    confidence: :ninety_five,
+    unit: :milliseconds,
+  }
+}
+
+pub fn plan_with(measures: [(Str, Threshold)], runs: Runs = 40) -> Plan {
+  named = measures.map(it => Measure { name: Name.of(Text(it.0)), threshold: it.1 })
+  Plan { ..plan_of(runs), measures: named }
 }
 
 pub fn record_all(edit trial: Trial, pairs: [(F64, F64)]) {

@@ -162,7 +162,7 @@ pub fn Trial.has_ended(self) -> Bool {
 }
 
 pub fn Trial.status(self) -> Status {
-  spec threshold = @plan.threshold_percent()
+  spec threshold = @plan.measures[0].threshold_percent()
   spec is_above = @interval() is some(range) and range.low > threshold
   spec is_below = @interval() is some(range) and range.high < threshold
   spec is_sound = balance.is_balanced(@pairs) and @open_question() is none and @stop_reason is none
@@ -180,7 +180,7 @@ pub fn Trial.status(self) -> Status {
 
   if @stop_reason is not none { return :ended(:unresolved) }
   if @open_question() is some(found) { return :asking(found) }
-  match @interval()?.finding(@plan.threshold_percent()) {
+  match @interval()?.finding(@plan.measures[0].threshold_percent()) {
     some(:real) if balance.is_balanced(@pairs) => :ended(:real)
     some(:negligible) if balance.is_balanced(@pairs) => :ended(:negligible)
     else => if @pairs_left() > 0 { :running } else { :ended(:unresolved) }

@@ -73,7 +73,7 @@ pub fn disclosures(entry: Entry, sequel: Sequel, draft: Draft) -> List<Text> {
   }
 
   if entry.trial.wider_present_interval() is some(range) {
-    (low, high) = figures.bounds(range, entry.trial.plan)
+    (low, high) = figures.bounds(range, entry.trial.plan.measures[0])
     lines.push(
       "This trial was judged by an earlier rule for coarse timings, and the present one gives {low} to {high}."
     )
@@ -120,8 +120,8 @@ fn without_exclusions(trial: Trial) -> Text {
   range = trial.interval_without_exclusions()
     else return "{opening} there would be too few pairs to rule anything out."
 
-  (low, high) = figures.bounds(range, trial.plan)
-  side = match range.finding(trial.plan.threshold_percent()) {
+  (low, high) = figures.bounds(range, trial.plan.measures[0])
+  side = match range.finding(trial.plan.measures[0].threshold_percent()) {
     some(:real) => "all above"
     some(:negligible) => "all below"
     none => "on both sides of"

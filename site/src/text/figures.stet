@@ -1,5 +1,5 @@
 // How numbers are written.
-import ../rules/plan { Plan }
+import ../rules/plan { Measure, Plan }
 import ../rules/sequential { Interval }
 
 // A number with no more digits than it needs, such as 2 or 0.25.
@@ -8,7 +8,7 @@ pub fn plain(number: F64) -> Text {
   digits.strip_suffix(".0") else digits
 }
 
-pub fn threshold(plan: Plan) -> Text { "{plain(plan.threshold_percent())}%" }
+pub fn threshold(measure: Measure) -> Text { "{plain(measure.threshold_percent())}%" }
 
 pub fn tick(plan: Plan) -> Text? { "{plain(try plan.tick)} ms" }
 
@@ -41,8 +41,8 @@ pub fn slower_or_faster(percent: F64) -> Text {
   "{percent.abs().to_fixed(2)}% {if percent < 0.0 { "faster" } else { "slower" }}"
 }
 
-pub fn bounds(range: Interval, plan: Plan) -> (Text, Text) {
-  (bound(range.low, plan.threshold_percent()), bound(range.high, plan.threshold_percent()))
+pub fn bounds(range: Interval, measure: Measure) -> (Text, Text) {
+  (bound(range.low, measure.threshold_percent()), bound(range.high, measure.threshold_percent()))
 }
 
 // A trial stops as soon as a bound clears the threshold, so that may take extra digits to show.

@@ -20,7 +20,7 @@ pub table headline(verdict: Verdict) -> Str {
 }
 
 pub fn terms(plan: Plan) -> Text {
-  opening = "a {figures.threshold(plan)} threshold, {plan.runs} runs"
+  opening = "a {figures.threshold(plan.measures[0])} threshold, {plan.runs} runs"
   match figures.tick(plan) {
     some(tick) => "{opening}, {plan.confidence.label} confidence and a clock tick of {tick}"
     none => "{opening} and {plan.confidence.label} confidence"
@@ -56,7 +56,7 @@ fn missed_stall(trial: Trial) -> Text? {
 fn rests_on_exclusions(trial: Trial, verdict: Verdict) -> Bool {
   // A question that was never answered leaves a trial unresolved, whatever its range.
   if trial.open_question() is not none { return false }
-  match trial.interval_without_exclusions()?.finding(trial.plan.threshold_percent()) {
+  match trial.interval_without_exclusions()?.finding(trial.plan.measures[0].threshold_percent()) {
     some(:real) => verdict != :real
     some(:negligible) => verdict != :negligible
     none => verdict != :unresolved
@@ -76,18 +76,18 @@ fn grounds(trial: Trial, verdict: Verdict) -> List<Text> {
 fn measure(trial: Trial) -> Text {
   estimate = trial.estimate() else return "No pair was counted."
   measured = "The new build measured {figures.slower_or_faster(estimate)}."
-  (low, high) = figures.bounds(trial.interval() else return measured, trial.plan)
+  (low, high) = figures.bounds(trial.interval() else return measured, trial.plan.measures[0])
   "{measured} With {trial.plan.confidence.label} confidence, the true change is between {low} and {high}."
 }
 
 // Says where the interval stands against the threshold.
 pub fn weigh(trial: Trial) -> Text {
   range = trial.interval() else return "There are too few counted pairs to rule anything out."
-  threshold = "the {figures.threshold(trial.plan)} threshold"
+  threshold = "the {figures.threshold(trial.plan.measures[0])} threshold"
   below = "All of that range is below {threshold}."
   across = "The range lies on both sides of {threshold}."
   held = "The range clears {threshold}, but can't decide"
-  match range.finding(trial.plan.threshold_percent()) {
+  match range.finding(trial.plan.measures[0].threshold_percent()) {
     some(_) if not balance.is_balanced(trial.pairs) =>
       "{held} while exclusions leave one build going first more often."
     some(_) if trial.open_question() is not none => "{held} while the drift is unexplained."

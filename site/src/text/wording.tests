@@ -1,6 +1,7 @@
 import json
 import random
 import ../rules/pair { Timings }
+import ../rules/plan { Measure }
 import ../rules/samples { trial_of }
 
 fn steady_trial(new_time: F64) -> Trial {
@@ -87,7 +88,11 @@ test "just the negligible verdicts of under 29 counted pairs give the chance of 
     each(("20", Verdict.negligible), ("1", Verdict.real), ("10", Verdict.unresolved))
   for counted in 4..=32 {
     // At 10%, these pairs use up the budget. The threshold is then changed to get each verdict.
-    var played = Trial(Plan { ..samples.plan_of(2 * counted + 4), threshold: 10.0 }, 1, Clock.now())
+    var played = Trial(
+      Plan { ..samples.plan_of(2 * counted + 4), measures: [Measure { threshold: 10.0 }] },
+      1,
+      Clock.now(),
+    )
     played.record(0, :failed(110.0, 121.0, "Crashed"), Clock.now())
     played.record(
       1,

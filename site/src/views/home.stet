@@ -1,19 +1,21 @@
 // The first screen.
 import icons { Icon }
 import router
-import ../rules/plan { Plan }
+import ../rules/plan { Measure, Plan }
 import ../state
 import ./method { Method }
 import ./plan_form { PlanForm }
 import ./practice_card { PracticeMenu }
 import ./trial_list { TrialList }
 
-const usual_plan = Plan {
-  title: "",
-  threshold: 2.0,
-  runs: 40,
-  confidence: :ninety_five,
-  unit: :milliseconds,
+fn usual_plan() -> Plan {
+  Plan {
+    title: "",
+    measures: [Measure { threshold: 2.0 }],
+    runs: 40,
+    confidence: :ninety_five,
+    unit: :milliseconds,
+  }
 }
 
 pub view Home() {
@@ -29,7 +31,7 @@ pub view Home() {
       "Continue “{state.entries[id].trial.plan.title}”" <Icon name={icons.arrow_right}/>
     </a>
   }
-  <PlanForm initial={usual_plan} on.start={router.push("?trial={state.start(value)}")}/>
+  <PlanForm initial={usual_plan()} on.start={router.push("?trial={state.start(value)}")}/>
   <PracticeMenu/>
   if state.entries.size > 0 { <TrialList/> }
   <Method/>

@@ -40,13 +40,13 @@ pub view Outlook(plan: Plan?) {
 
 view Prospects(plan: Plan, noise: F64) {
   live forecast = Forecast(plan, noise)
-  live doubled = 2.0 * plan.threshold_percent()
+  live doubled = 2.0 * plan.measures[0].threshold_percent()
   live if_unchanged = @forecast.odds(0.0)
   live if_doubled = @forecast.odds(@doubled)
 
   <OddsChart
     forecast={@forecast}
-    threshold={plan.threshold_percent()}
+    threshold={plan.measures[0].threshold_percent()}
     reach={max(@doubled, 3.0 * noise)}
   />
   <div class="halves prospects">

@@ -1,13 +1,13 @@
 // The questions that come before the first timing.
 import icons { Icon }
-import ../rules/plan { Confidence, Plan, Unit, max_runs, min_runs }
+import ../rules/plan { Confidence, Measure, Plan, Unit, max_runs, min_runs }
 import ../text/figures
 import ../text/typed
 import ./outlook { Outlook }
 
 pub view PlanForm(initial: Plan, on.start: Plan) {
   var title = initial.title
-  var threshold_text = figures.plain(initial.threshold_percent())
+  var threshold_text = figures.plain(initial.measures[0].threshold_percent())
   var runs_text = "{initial.runs}"
   var confidence = initial.confidence
   var unit = initial.unit
@@ -19,7 +19,14 @@ pub view PlanForm(initial: Plan, on.start: Plan) {
   live is_tick_valid = @tick is not none or @tick_text.is_blank()
   live name = typed.words(@title) else "Untitled change"
   live sketch: Plan? = if @threshold is some(threshold) and @runs is some(runs) {
-    Plan { title: @name, threshold, runs, confidence: @confidence, unit: @unit, tick: @tick }
+    Plan {
+      title: @name,
+      measures: [Measure { threshold }],
+      runs,
+      confidence: @confidence,
+      unit: @unit,
+      tick: @tick,
+    }
   } else {
     none
   }

@@ -14,7 +14,7 @@ pub view Standing(trial: Trial) {
         <dt>"{trial.plan.confidence.label} range"</dt>
         <dd>
           if trial.interval() is some(range) {
-            (low, high) = figures.bounds(range, trial.plan)
+            (low, high) = figures.bounds(range, trial.plan.measures[0])
             "{low} to {high}"
           } else {
             "Wide open"

@@ -39,7 +39,7 @@ view TrialRow(id: Int, entry: Entry) {
     <div>
       <a href="?trial={id}">{@trial.plan.title}</a>
       <small>
-        "Trial {id} · {locale.moment_date(@trial.started_at)} · {figures.threshold(@trial.plan)} threshold · "
+        "Trial {id} · {locale.moment_date(@trial.started_at)} · {figures.threshold(@trial.plan.measures[0])} threshold · "
         "{2 * @trial.pairs.size} of {@trial.plan.runs} runs"
         if figures.tick(@trial.plan) is some(tick) { " · {tick} clock tick" }
       </small>

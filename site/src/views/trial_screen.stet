@@ -47,7 +47,7 @@ view Heading(id: Int, entry: Entry) {
     </hgroup>
     <div class="terms">
       <Icon name={icons.lock}/>
-      <span>"Threshold " <b>{figures.threshold(@plan)}</b></span>
+      <span>"Threshold " <b>{figures.threshold(@plan.measures[0])}</b></span>
       <span>"Budget " <b>"{@plan.runs} runs"</b></span>
       <span>"Confidence " <b>{@plan.confidence.label}</b></span>
       if figures.tick(@plan) is some(tick) { <span>"Clock tick " <b>{tick}</b></span> }
