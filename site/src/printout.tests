@@ -2,7 +2,7 @@
 import json
 import test_tabs { BrowserTab, css }
 import ./rules/notebook { Notebook }
-import ./rules/pair { Timings }
+import ./rules/pair { Reading, Timings }
 import ./rules/samples { plan_of }
 import ./steps { open_notebook }
 
@@ -87,11 +87,18 @@ test "the longest record fits the paper, even with 17-digit timings and the long
   var longest = Notebook()
   id = longest.start(plan_of(400), 1, Clock.now())
   timings = Timings { old_time: 1200.0999999046326, new_time: 1223.8999999761581 }
-  longest.apply(id, :record(0, :counted(timings), Clock.now()))
+  longest.apply(id, :record(0, :counted([timings]), Clock.now()))
   for at in 1..200 {
     longest.apply(
       id,
-      :record(at, :failed(timings.old_time, timings.new_time, "W".repeat(200)), Clock.now()),
+      :record(
+        at,
+        :failed(
+          [Reading { old_time: timings.old_time, new_time: timings.new_time }],
+          "W".repeat(200),
+        ),
+        Clock.now(),
+      ),
     )
   }
 

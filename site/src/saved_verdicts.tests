@@ -8,6 +8,7 @@ import sha256
 import test_tabs { css }
 import ./rules/drift { Drift }
 import ./rules/notebook { Notebook }
+import ./rules/pair { Reading }
 import ./rules/plan { Confidence, Measure, Percent, Plan, Unit }
 import ./rules/samples { plan_of, record_all }
 import ./rules/sequential { Interval }
@@ -32,9 +33,9 @@ fn judgment(trial: Trial) -> List<Text> {
   [
     "status: {status}",
     "question: {describe_question(trial.open_question())}",
-    "estimate: {trial.estimate().map(it => "{it}") else "none"}",
-    "range: {describe_range(trial.interval())}",
-    "put back: {describe_range(trial.interval_without_exclusions())}",
+    "estimate: {trial.estimate(0).map(it => "{it}") else "none"}",
+    "range: {describe_range(trial.interval(0))}",
+    "put back: {describe_range(trial.interval_without_exclusions(0))}",
   ]
 }
 
@@ -179,7 +180,11 @@ fn play(rule: Rule, seed: u32) -> List<Trial> {
       old_time = F64.from_decimal(usual + heat + rng.below(noise), exponent)
       new_time = F64.from_decimal(usual + heat + slowdown + rng.below(noise), exponent)
       if rng.below(12) == 0 {
-        trial.record(trial.pairs.size, :failed(old_time, new_time, "Crashed"), Clock.now())
+        trial.record(
+          trial.pairs.size,
+          :failed([Reading { old_time, new_time }], "Crashed"),
+          Clock.now(),
+        )
       } else {
         record_all(edit trial, [(old_time, new_time)])
       }

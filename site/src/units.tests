@@ -1,7 +1,7 @@
 // Plays drawn interviews, on clocks that tick anywhere from every microsecond to every 100 seconds.
 import json
 import random
-import ./rules/pair { Outcome, Timing, Timings }
+import ./rules/pair { Outcome, Reading, Timing, Timings }
 import ./rules/plan { Confidence, Plan, Tick, Unit }
 import ./rules/samples { plan_of }
 import ./rules/sequential { Interval }
@@ -40,9 +40,9 @@ fn play(take trial: Trial) -> List<Trial> {
       })
 
       outcome: Outcome = if rng.below(10) == 0 {
-        :failed(timings[0], timings[1], "Crashed")
+        :failed([Reading { old_time: timings[0], new_time: timings[1] }], "Crashed")
       } else {
-        :counted(Timings { old_time: timings[0], new_time: timings[1] })
+        :counted([Timings { old_time: timings[0], new_time: timings[1] }])
       }
 
       trial.record(trial.pairs.size, outcome, Clock.now())
@@ -56,7 +56,7 @@ fn play(take trial: Trial) -> List<Trial> {
 
 // The range as README.md describes it, worked out plainly.
 fn model_range(pairs: [Timings], plan: Plan, largest_step: Int) -> Interval? {
-  spreads = try sequential.margin_in_spreads(pairs.size, plan.confidence)
+  spreads = try sequential.margin_in_spreads(pairs.size, plan.confidence.risk)
   scale = if plan.unit == :seconds { 1e9 } else { 1e6 }
   durations = pairs
     .flat_map(it => [it.old_time, it.new_time])
@@ -82,11 +82,13 @@ fn agree(actual: Interval?, modeled: Interval?, share: F64 = 0.0) -> Bool {
 }
 
 fn expect_modeled_ranges(trial: Trial, largest_step: Int, share: F64 = 0.0) {
-  (counted, put_back) =
-    (trial.pairs.filter_map(it => it.counted_timings()), trial.pairs.filter_map(it => it.timings()))
-  expect agree(trial.interval(), model_range(counted, trial.plan, largest_step), share: share)
+  (counted, put_back) = (
+    trial.pairs.filter_map(it => it.counted_timings(0)),
+    trial.pairs.filter_map(it => it.timings(0)),
+  )
+  expect agree(trial.interval(0), model_range(counted, trial.plan, largest_step), share: share)
   expect agree(
-    trial.interval_without_exclusions(),
+    trial.interval_without_exclusions(0),
     model_range(put_back, trial.plan, largest_step),
     share: share,
   )
@@ -108,7 +110,9 @@ test "the same durations give exactly the same answers in every unit" (
 ) {
   answers = Unit.all.map(unit => {
     history = play(Trial(Plan { ..plan_of(30), confidence, unit }, seed, Clock.now()))
-    history.map(it => (it.status(), it.estimate(), it.interval(), it.interval_without_exclusions()))
+    history.map(
+      it => (it.status(), it.estimate(0), it.interval(0), it.interval_without_exclusions(0))
+    )
   })
 
   for in_unit in answers { expect in_unit == answers[0] }
@@ -137,9 +141,9 @@ test "the present rule's range is given just when a trial's own is narrower" (
   }
 
   for trial in play(begun) {
-    present = model_range(trial.pairs.filter_map(it => it.counted_timings()), plan, one_second)
-    expected = if agree(trial.interval(), present) { none } else { present }
-    expect agree(trial.wider_present_interval(), expected)
+    present = model_range(trial.pairs.filter_map(it => it.counted_timings(0)), plan, one_second)
+    expected = if agree(trial.interval(0), present) { none } else { present }
+    expect agree(trial.wider_present_interval(0), expected)
   }
 }
 
@@ -152,7 +156,7 @@ test "with a tick, each range is widened by that or by the step, whichever is mo
   for trial in play(Trial(Plan { ..plan_of(30), confidence, unit, tick }, seed, Clock.now())) {
     // The tick may be far longer than the timings, which makes the high end vast.
     expect_modeled_ranges(trial, one_second, share: 1e-12)
-    expect trial.wider_present_interval() is none
+    expect trial.wider_present_interval(0) is none
   }
 }
 
@@ -164,8 +168,8 @@ fn covers(outer: Interval?, inner: Interval?) -> Bool {
 test "a tick never narrows either range" (seed: u32, unit: Unit, tick: Tick) {
   for trial in play(Trial(Plan { ..plan_of(30), unit, tick }, seed, Clock.now())) {
     tickless = json.decode<Trial>(json.encode(trial).replace(`"tick"`, `"unknown"`))
-    expect tickless.plan.tick is none and covers(trial.interval(), tickless.interval())
-    expect covers(trial.interval_without_exclusions(), tickless.interval_without_exclusions())
+    expect tickless.plan.tick is none and covers(trial.interval(0), tickless.interval(0))
+    expect covers(trial.interval_without_exclusions(0), tickless.interval_without_exclusions(0))
   }
 }
 
@@ -184,6 +188,6 @@ test "on a steady machine, no clock's tick hides the true change from the range"
     samples.record_all(edit trial, [(old_time.floor() * per_tick, new_time.floor() * per_tick)])
   }
 
-  range = trial.interval() else panic("a trial with no exclusions ends with a range")
+  range = trial.interval(0) else panic("a trial with no exclusions ends with a range")
   expect range.low <= 100.0 * (new_time / old_time - 1.0) <= range.high
 }

@@ -9,8 +9,8 @@ import ./plot { Plot, Shapes }
 
 fn change_axis(trial: Trial) -> Axis {
   var values: List<F64> = [0.0, 2.0 * trial.plan.measures[0].threshold_percent()]
-  values += pair.counted(trial.pairs).map(it => trial.change_in(it))
-  if trial.interval() is some(range) {
+  values += pair.counted(trial.pairs, 0).map(it => trial.change_in(it))
+  if trial.interval(0) is some(range) {
     // The latest range gets extra room, to show how the earlier ones narrowed to it.
     roomy = axis.covering([range.low, min(range.high, 10_000.0)])
     values += [roomy.low, roomy.high]
@@ -22,12 +22,12 @@ fn change_axis(trial: Trial) -> Axis {
 // The funnel's top edge from left to right, and then its bottom edge back again.
 fn outline(trial: Trial) -> List<(F64, F64)> {
   anything = Interval { low: -F64.infinity(), high: F64.infinity() }
-  counted = pair.counted_seconds(trial.pairs, trial.judged_unit())
+  counted = pair.counted_seconds(trial.pairs, 0, trial.judged_unit())
   var top = List<(F64, F64)>(), bottom = List<(F64, F64)>()
   for size in 0..=trial.pairs.size {
     so_far = counted[..size].filter_map(it => it)
-    range =
-      sequential.interval(so_far, trial.plan.confidence, trial.plan.tick_seconds()) else anything
+    range = sequential.interval(so_far, trial.plan.risk_per_range(), trial.plan.tick_seconds())
+      else anything
     top.push((F64(size), range.high))
     bottom.push((F64(size), range.low))
   }
@@ -66,7 +66,7 @@ pub view Funnel(trial: Trial) {
       <text class="tag negligible" x="100%" y="100%" dx="-8" dy="-9" text-anchor="end">
         "Negligible"
       </text>
-      if trial.interval() is some(range) {
+      if trial.interval(0) is some(range) {
         latest = @x.from_left(F64(trial.pairs.size))
         <line
           class="range"
@@ -77,7 +77,7 @@ pub view Funnel(trial: Trial) {
         />
       }
       for at, recorded in trial.pairs key at {
-        change = trial.change_in(recorded.counted_timings() else continue)
+        change = trial.change_in(recorded.counted_timings(0) else continue)
         <circle class="dot" cx="{@x.from_left(F64(at + 1))}%" cy="{@y.from_top(change)}%" r="3.5"/>
       }
     </Plot>

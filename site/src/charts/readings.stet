@@ -11,7 +11,7 @@ data Run { place: F64, build: Build, time: F64, is_counted: Bool }
 fn runs_of(trial: Trial) -> List<Run> {
   var runs = List<Run>()
   for at, recorded in trial.pairs {
-    both = recorded.timings() else continue
+    both = recorded.timings(0) else continue
     for (build, offset) in [(recorded.order.first, -0.15), (recorded.order.second, 0.15)] {
       time = if build == :old_build { both.old_time } else { both.new_time }
       runs.push(Run { place: F64(at + 1) + offset, build, time, is_counted: recorded.is_counted() })

@@ -3,7 +3,7 @@ import ./pair { Timings }
 const timings = Timings { old_time: 100.0, new_time: 101.0 }
 
 fn counted(order: Order) -> Pair {
-  Pair { order, outcome: :counted(timings), recorded_at: Clock.now() }
+  Pair { order, outcome: :counted([timings]), recorded_at: Clock.now() }
 }
 
 test "every second pair evens the orders up, however the coin falls" (tosses: List<Order>) {
@@ -17,7 +17,7 @@ test "every second pair evens the orders up, however the coin falls" (tosses: Li
 }
 
 test "an excluded pair's order is made up for" {
-  excluded = Pair { ..counted(:new_first), outcome: :excluded(timings, "A backup ran", 4) }
+  excluded = Pair { ..counted(:new_first), outcome: :excluded([timings], "A backup ran", 4) }
   pairs = [counted(:old_first), excluded, excluded, counted(:old_first)]
   expect not is_balanced(pairs)
   expect next_order(pairs, :old_first) == :new_first

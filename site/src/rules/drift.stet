@@ -30,7 +30,7 @@ pub fn Drift.turning_point(self) -> Size {
 }
 
 pub fn find(pairs: [Pair], unit: Unit, since: Size) -> Drift? {
-  clearest_change(pair.counted_seconds(pairs, unit), since)
+  clearest_change(pair.counted_seconds(pairs, 0, unit), since)
 }
 
 // Tries each way to cut the pairs from `since` on into earlier and later, and returns the clearest

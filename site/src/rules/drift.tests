@@ -6,7 +6,7 @@ import ./pair { Timings }
 fn pair_of(old_time: F64, new_time: F64) -> Pair {
   Pair {
     order: :old_first,
-    outcome: :counted(Timings { old_time, new_time }),
+    outcome: :counted([Timings { old_time, new_time }]),
     recorded_at: Clock.now(),
   }
 }
@@ -41,7 +41,7 @@ test "a change of under 2% isn't worth a question" {
 test "pairs that are excluded, or were already asked about, are left out" {
   var pairs = at_levels([130.0, 100.0, 101.0, 99.0, 100.0])
   expect find(pairs, :milliseconds, 0) is not none and find(pairs, :milliseconds, 1) is none
-  pairs[0].outcome = :excluded(Timings { old_time: 130.0, new_time: 130.0 }, "Cold", 5)
+  pairs[0].outcome = :excluded([Timings { old_time: 130.0, new_time: 130.0 }], "Cold", 5)
   expect find(pairs, :milliseconds, 0) is none
 }
 
@@ -58,7 +58,7 @@ test "a steady machine is seldom questioned, however much slower the new build i
 test "a machine that stays hot is asked about its new pairs alone" {
   var pairs = at_levels([100.0, 101.0, 99.0, 120.0, 120.0, 121.0, 119.0])
   for at in 3..5 {
-    pairs[at].outcome = :excluded(Timings { old_time: 120.0, new_time: 120.0 }, "Hot", 5)
+    pairs[at].outcome = :excluded([Timings { old_time: 120.0, new_time: 120.0 }], "Hot", 5)
   }
 
   expect find(pairs, :milliseconds, 0) is some(Drift { cause: :heat, from: 5, until: 7, .. })

@@ -16,8 +16,10 @@ pub type Forecast { plan: Plan, rehearsals: List<List<Interval?>> }
 
 // `noise` is the standard deviation of one run's time, in percent.
 pub fn Forecast.new(plan: Plan, noise: F64) -> Forecast {
-  margins =
-    List.filled_by(plan.max_pairs(), at => sequential.margin_in_spreads(at + 1, plan.confidence))
+  margins = List.filled_by(
+    plan.max_pairs(),
+    at => sequential.margin_in_spreads(at + 1, plan.risk_per_range()),
+  )
   pair_noise = F64(2.0).sqrt() * noise / 100.0
   Forecast {
     plan,

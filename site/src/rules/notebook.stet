@@ -312,7 +312,9 @@ pub fn Notebook.apply(edit self, id: Int, step: Step) {
 
 spec fn is_due(step: Step, was: Trial) -> Bool {
   match step {
-    :record(position, _, _) => was.status() is :running and position == was.pairs.size
+    :record(position, outcome, _) => was.status() is :running
+      and position == was.pairs.size
+      and outcome.measure_count() == was.plan.measures.size
     :exclude(position, _) => not was.has_ended() and was.pairs.get(position)?.is_counted() == true
     :answer(asked, _) => was.status() == :asking(asked)
     :stop(_) => not was.has_ended()

@@ -5,7 +5,10 @@ import ./samples { plan_of }
 test "a revised plan starts an empty trial, which remembers each earlier attempt" {
   var notebook = Notebook()
   first = notebook.start(plan_of(10), 1, Clock.now())
-  notebook.apply(first, :record(0, :counted(Timings { old_time: 9.0, new_time: 9.5 }), Clock.now()))
+  notebook.apply(
+    first,
+    :record(0, :counted([Timings { old_time: 9.0, new_time: 9.5 }]), Clock.now()),
+  )
   second = notebook.revise(first, plan_of(20), 2, Clock.now())
   expect notebook.entries[first].trial.plan.runs == 10
   expect notebook.entries[first].trial.status() == :ended(:unresolved)

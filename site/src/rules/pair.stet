@@ -19,14 +19,29 @@ pub table Order | first: Build | second: Build | label: Str {
   new_first     | :new_build   | :old_build    | "new, old"
 }
 
+// One measure of both runs.
 pub data Timings { old_time: Timing, new_time: Timing }
 
-// `after_pair` is how many pairs had been run when this one was excluded. A pair that has `failed`
-// was never finished, so it may lack either timing.
+// The same for a pair that was never finished, which may lack either timing.
+pub data Reading { old_time: Timing?, new_time: Timing? }
+
+pub fn Reading.both(self) -> Timings? {
+  Timings { old_time: try @old_time, new_time: try @new_time }
+}
+
+// Each list has an item for every measure, in the plan's order. `after_pair` is how many pairs had
+// been run when this one was excluded.
 pub type Outcome =
-  | counted(Timings)
-  | excluded(timings: Timings, reason: Reason, after_pair: Int)
-  | failed(old_time: Timing?, new_time: Timing?, reason: Reason)
+  | counted(List<Timings>)
+  | excluded(timings: List<Timings>, reason: Reason, after_pair: Int)
+  | failed(readings: List<Reading>, reason: Reason)
+
+pub fn Outcome.measure_count(self) -> Int {
+  match self {
+    :counted(timings) | :excluded(timings, _, _) => timings.size
+    :failed(readings, _) => readings.size
+  }
+}
 
 pub data Pair is Json { order: Order, outcome: Outcome, recorded_at: Moment }
 
@@ -45,53 +60,99 @@ pub fn Seconds.log_ratio(self) -> F64 { (@new_time / @old_time).ln() }
 
 pub fn Pair.is_counted(self) -> Bool { @outcome is :counted(_) }
 
-pub fn Pair.counted_timings(self) -> Timings? {
+pub fn Pair.counted_timings(self, measure: Int) -> Timings? {
   :counted(timings) = @outcome else return none
-  timings
+  timings.get(measure)
 }
 
-// Both timings, whether or not they count.
-pub fn Pair.timings(self) -> Timings? {
+// Both timings of a measure, whether or not they count.
+pub fn Pair.timings(self, measure: Int) -> Timings? {
   match @outcome {
-    :counted(timings) | :excluded(timings, _, _) => timings
-    :failed(old_time, new_time, _) => Timings { old_time: try old_time, new_time: try new_time }
+    :counted(timings) | :excluded(timings, _, _) => timings.get(measure)
+    :failed(readings, _) => readings.get(measure)?.both()
   }
 }
 
-pub fn counted(pairs: [Pair]) -> List<Timings> { pairs.filter_map(it => it.counted_timings()) }
-
-// Each pair keeps its position, so one that doesn't count is none.
-pub fn counted_seconds(pairs: [Pair], unit: Unit) -> List<Seconds?> {
-  pairs.map(it => it.counted_timings()?.in_seconds(unit))
+pub fn counted(pairs: [Pair], measure: Int) -> List<Timings> {
+  pairs.filter_map(it => it.counted_timings(measure))
 }
 
-// Both timings of each pair that counts, in order, and nothing else. This calls none of the helpers
-// above, so that a slip in one of them can't get into the claims too.
-pub spec fn evidence(pairs: [Pair], unit: Unit) -> [Seconds] {
+// Each pair keeps its position, so one that doesn't count is none.
+pub fn counted_seconds(pairs: [Pair], measure: Int, unit: Unit) -> List<Seconds?> {
+  pairs.map(it => it.counted_timings(measure)?.in_seconds(unit))
+}
+
+// A measure's two timings from each pair that counts, in order, and nothing else. This calls none
+// of the helpers above, so that a slip in one of them can't get into the claims too.
+pub spec fn evidence(pairs: [Pair], measure: Int, unit: Unit) -> [Seconds] {
   pairs.filter_map(it => match it.outcome {
-    :counted(both) => some(Seconds {
+    :counted(timings) if timings.get(measure) is some(both) => some(Seconds {
       old_time: unit.convert(both.old_time, :seconds),
       new_time: unit.convert(both.new_time, :seconds),
     })
-    :excluded(_, _, _) | :failed(_, _, _) => none
+    else => none
   })
 }
 
-// Likewise for each pair that has both its timings, whether or not it counts.
-pub spec fn all_put_back(pairs: [Pair], unit: Unit) -> [Seconds] {
+// Likewise for each pair that has both of that measure's timings, whether or not it counts.
+pub spec fn all_put_back(pairs: [Pair], measure: Int, unit: Unit) -> [Seconds] {
   pairs.filter_map(it => match it.outcome {
-    :counted(Timings { old_time, new_time })
-      | :excluded(Timings { old_time, new_time }, _, _)
-      | :failed(some(old_time), some(new_time), _) => some(Seconds {
-        old_time: unit.convert(old_time, :seconds),
-        new_time: unit.convert(new_time, :seconds),
-      })
-    :failed(_, _, _) => none
+    :counted(timings) | :excluded(timings, _, _) if timings.get(measure) is some(both) => some(
+      Seconds {
+        old_time: unit.convert(both.old_time, :seconds),
+        new_time: unit.convert(both.new_time, :seconds),
+      }
+    )
+    :failed(readings, _)
+      if readings.get(measure)
+        is some(Reading { old_time: some(old_time), new_time: some(new_time) }) => some(Seconds {
+          old_time: unit.convert(old_time, :seconds),
+          new_time: unit.convert(new_time, :seconds),
+        })
+    else => none
   })
 }
 
-pub proof fn counted_is_the_evidence(pairs: [Pair], unit: Unit) {
-  claim identical(counted(pairs).map(it => it.in_seconds(unit)), evidence(pairs, unit))
+pub proof fn counted_is_the_evidence(pairs: [Pair], measure: Int, unit: Unit) {
+  claim identical(
+    counted(pairs, measure).map(it => it.in_seconds(unit)),
+    evidence(pairs, measure, unit),
+  )
 
-  if pairs.size > 0 { counted_is_the_evidence(pairs[..pairs.size - 1], unit) }
+  if pairs.size > 0 {
+    counted_is_the_evidence(pairs[..pairs.size - 1], measure, unit)
+  }
+}
+
+// A pair with one measure is saved as it always was, so that an older build can still read it.
+pub type SavedOutcome =
+  | counted(Timings)
+  | excluded(timings: Timings, reason: Reason, after_pair: Int)
+  | failed(old_time: Timing?, new_time: Timing?, reason: Reason)
+  | all_counted(List<Timings>)
+  | all_excluded(timings: List<Timings>, reason: Reason, after_pair: Int)
+  | all_failed(readings: List<Reading>, reason: Reason)
+
+pub Outcome is StandIn {
+  fn stand_in(self) -> SavedOutcome {
+    match self {
+      :counted([only]) => :counted(only)
+      :excluded([only], reason, after_pair) => :excluded(only, reason, after_pair)
+      :failed([only], reason) => :failed(only.old_time, only.new_time, reason)
+      :counted(timings) => :all_counted(timings)
+      :excluded(timings, reason, after_pair) => :all_excluded(timings, reason, after_pair)
+      :failed(readings, reason) => :all_failed(readings, reason)
+    }
+  }
+
+  fn from_stand_in(take saved: SavedOutcome) -> Outcome? {
+    match take saved {
+      :counted(only) => :counted([only])
+      :excluded(only, reason, after_pair) => :excluded([only], reason, after_pair)
+      :failed(old_time, new_time, reason) => :failed([Reading { old_time, new_time }], reason)
+      :all_counted(timings) => :counted(timings)
+      :all_excluded(timings, reason, after_pair) => :excluded(timings, reason, after_pair)
+      :all_failed(readings, reason) => :failed(readings, reason)
+    }
+  }
 }

@@ -66,6 +66,15 @@ pub fn Plan.tick_seconds(self) -> F64? {
 
 pub fn Plan.has_named_measures(self) -> Bool { @measures.size > 1 }
 
+// The confidence covers all the measures together, so they split its risk equally.
+pub fn Plan.risk_per_range(self) -> F64 {
+  // The claims about a range share this with the code, so it's pinned here.
+  claim if @measures.size == 1 { result == @confidence.risk }
+  claim if @measures.size == 2 and @confidence == :ninety_five { result == 0.025 }
+
+  @confidence.risk / F64(@measures.size)
+}
+
 pub fn Measure.threshold_percent(self) -> F64 {
   // The claims about a verdict share this with the code, so its scale is pinned here.
   claim if @threshold == 2.5 { result == 2.5 }

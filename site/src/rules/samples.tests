@@ -32,6 +32,24 @@ pub const borderline_drift: List<(F64, F64)> = [
   (1200.0, 1200.0),
 ]
 
+// The next four are measures of the same five pairs. The ticket that asked for measures gave them,
+// and their ranges.
+pub const paint: List<(F64, F64)> = [
+  (401.0, 403.0), (404.0, 401.0), (399.0, 402.0), (402.0, 400.0), (400.0, 401.0),
+]
+
+pub const slow_load: List<(F64, F64)> = [
+  (1201.0, 1263.0), (1207.0, 1262.0), (1198.0, 1261.0), (1204.0, 1259.0), (1202.0, 1264.0),
+]
+
+pub const steady_load: List<(F64, F64)> = [
+  (1201.0, 1204.0), (1207.0, 1202.0), (1198.0, 1203.0), (1204.0, 1199.0), (1202.0, 1203.0),
+]
+
+pub const noisy_load: List<(F64, F64)> = [
+  (1201.0, 1234.0), (1227.0, 1192.0), (1188.0, 1223.0), (1214.0, 1199.0), (1202.0, 1231.0),
+]
+
 pub fn plan_of(runs: Runs) -> Plan {
   Plan {
     title: "Lazy fonts",
@@ -47,9 +65,32 @@ pub fn plan_with(measures: [(Str, Threshold)], runs: Runs = 40) -> Plan {
   Plan { ..plan_of(runs), measures: named }
 }
 
+pub fn paint_and_load(runs: Runs = 40) -> Plan {
+  plan_with([("Paint", 5.0), ("Load", 2.0)], runs: runs)
+}
+
+// Measures named A, B and so on, each with a threshold of 2%.
+pub fn lettered_plan(count: Int) -> Plan {
+  plan_with(["A", "B", "C", "D", "E", "F"][..count].map(name => (name, Threshold(2.0))))
+}
+
+// `measures` has each measure's pairs.
+pub fn record_each(edit trial: Trial, measures: [List<(F64, F64)>]) {
+  for at in 0..measures[0].size {
+    timings = measures.map(it => Timings { old_time: it[at].0, new_time: it[at].1 })
+    trial.record(trial.pairs.size, :counted(timings), Clock.now())
+  }
+}
+
+pub fn trial_with(plan: Plan, measures: [List<(F64, F64)>]) -> Trial {
+  var made = Trial(plan, 1, Clock.now())
+  record_each(edit made, measures)
+  made
+}
+
 pub fn record_all(edit trial: Trial, pairs: [(F64, F64)]) {
   for (old_time, new_time) in pairs {
-    trial.record(trial.pairs.size, :counted(Timings { old_time, new_time }), Clock.now())
+    trial.record(trial.pairs.size, :counted([Timings { old_time, new_time }]), Clock.now())
   }
 }
 

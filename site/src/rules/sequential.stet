@@ -5,7 +5,6 @@
 // It's the scale-invariant t-test of Wang and Ramdas, "Anytime-valid t-tests and confidence
 // sequences for Gaussian means with unknown variance" (2023), applied to each pair's log ratio.
 import ./pair { Seconds }
-import ./plan { Confidence }
 import ./summary { Summary }
 
 pub const min_pairs = 4
@@ -23,6 +22,12 @@ pub fn Interval.finding(self, threshold: F64) -> Finding? {
   if @low > threshold { :real } else if @high < threshold { :negligible } else { none }
 }
 
+// What the measures' findings come to. One that's real is enough, but all have to be negligible.
+pub fn overall(findings: [Finding?]) -> Finding? {
+  if findings.has(:real) { return :real }
+  if findings.all(it => it == :negligible) { :negligible } else { none }
+}
+
 pub fn percent_of_log(log_ratio: F64) -> F64 { 100.0 * log_ratio.expm1() }
 
 pub fn log_of_percent(percent: F64) -> F64 { (percent / 100.0).log1p() }
@@ -34,20 +39,20 @@ pub fn estimate(pairs: [Seconds]) -> F64? {
 }
 
 // Returns none until there are enough pairs to rule anything out. The clock's `tick` is in seconds.
-pub fn interval(pairs: [Seconds], confidence: Confidence, tick: F64?) -> Interval? {
+pub fn interval(pairs: [Seconds], risk: F64, tick: F64?) -> Interval? {
   claim if pairs.size < min_pairs { result is none }
 
-  spreads = try margin_in_spreads(pairs.size, confidence)
+  spreads = try margin_in_spreads(pairs.size, risk)
   ratios = log_ratios(pairs)
   margin = spreads * ratios.spread() + widening(pairs, ratios.spread(), tick)
   Interval { low: percent_of_log(ratios.mean - margin), high: percent_of_log(ratios.mean + margin) }
 }
 
 // How far the interval reaches on each side of the mean, as a multiple of the ratios' spread.
-pub fn margin_in_spreads(pair_count: Int, confidence: Confidence) -> F64? {
+pub fn margin_in_spreads(pair_count: Int, risk: F64) -> F64? {
   if pair_count < min_pairs { return none }
   precision = F64(pair_count) + prior_precision
-  root = (confidence.risk.powi(2) * prior_precision / precision).pow(1.0 / F64(pair_count))
+  root = (risk.powi(2) * prior_precision / precision).pow(1.0 / F64(pair_count))
   room = root * precision - prior_precision
   if room <= 0.0 { return none }
   (precision * (1.0 - root) / room).sqrt()

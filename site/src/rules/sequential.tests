@@ -1,4 +1,5 @@
 import random
+import ./plan { Confidence }
 
 fn timings_of(pairs: [(F64, F64)]) -> List<Seconds> {
   pairs.map(((old_time, new_time)) => Seconds { old_time, new_time })
@@ -23,7 +24,7 @@ test "five pairs give the figures that a separate program worked out" {
   pairs = timings_of([
     (1000.0, 1100.0), (1020.0, 1090.0), (990.0, 1105.0), (1010.0, 1085.0), (1005.0, 1120.0),
   ])
-  found = interval(pairs, :ninety_five, none) else panic("five pairs are enough")
+  found = interval(pairs, Confidence.ninety_five.risk, none) else panic("five pairs are enough")
   expect (found.low.to_fixed(3), found.high.to_fixed(3)) == ("4.244", "14.918")
   expect estimate(pairs)?.to_fixed(3) == "9.451"
 }
@@ -35,7 +36,7 @@ test "the interval ends just where the t-test starts to reject" (
 ) {
   var rng = random.new(seed)
   pairs = List.filled_by(5 + Int(extra), _ => noisy_pair(edit rng, 3.0))
-  found = interval(pairs, confidence, none) else panic("five pairs are enough")
+  found = interval(pairs, confidence.risk, none) else panic("five pairs are enough")
   for edge in [found.low, found.high] {
     expect evidence_against(edge, pairs).is_near(1.0 / confidence.risk, 1e-6)
   }
@@ -49,7 +50,7 @@ test "looking after each of 40 pairs misses the truth less often than the confid
     var pairs = List<Seconds>()
     for _ in 0..40 {
       pairs.push(noisy_pair(edit rng, 2.0))
-      if interval(pairs, confidence, none)?.finding(2.0) is not none {
+      if interval(pairs, confidence.risk, none)?.finding(2.0) is not none {
         misses += 1
         break
       }
@@ -63,9 +64,9 @@ test "looking after each of 40 pairs misses the truth less often than the confid
 test "too few pairs rule nothing out" {
   pairs = timings_of([(100.0, 200.0), (100.1, 200.1), (100.2, 200.1), (100.1, 200.3)])
   expect estimate([]) is none
-  expect interval(pairs[..3], :ninety, none) is none
-  expect interval(pairs, :ninety_five, none) is not none
-  expect interval(pairs, :ninety_nine, none) is none
+  expect interval(pairs[..3], Confidence.ninety.risk, none) is none
+  expect interval(pairs, Confidence.ninety_five.risk, none) is not none
+  expect interval(pairs, Confidence.ninety_nine.risk, none) is none
 }
 
 test "an interval that touches the threshold decides nothing" {
@@ -78,6 +79,6 @@ test "an interval that touches the threshold decides nothing" {
 test "a clock too coarse to see the threshold can't call a slowdown negligible" {
   coarse = timings_of(List.filled(50, (12.0, 12.0)))
   fine = timings_of(List.filled(50, (12.01, 12.01)))
-  expect interval(coarse, :ninety_five, none)?.finding(2.0) is none
-  expect interval(fine, :ninety_five, none)?.finding(2.0) == :negligible
+  expect interval(coarse, Confidence.ninety_five.risk, none)?.finding(2.0) is none
+  expect interval(fine, Confidence.ninety_five.risk, none)?.finding(2.0) == :negligible
 }

@@ -6,7 +6,7 @@ import ./balance
 import ./drift { Drift }
 import ./pair { Order, Outcome, Pair, Reason, Seconds, Timings }
 import ./plan { Plan, Runs, Unit }
-import ./sequential { Interval }
+import ./sequential { Finding, Interval }
 
 // What she said when the page asked about a drift.
 pub data Answer { drift: Drift, is_excluded: Bool, after_pair: Int }
@@ -35,6 +35,7 @@ pub type Trial {
   pub readonly held_order: Order? = none,
 }
   claim 2 * @pairs.size <= @plan.runs
+  claim every recorded in @pairs { recorded.outcome.measure_count() == @plan.measures.size }
   claim every method { identical(@plan, old @plan) }
   claim every method { @rule == old @rule }
   claim every method { @seed == old @seed and @started_at == old @started_at }
@@ -104,47 +105,73 @@ pub fn Trial.judged_unit(self) -> Unit {
 }
 
 // What a verdict may rest on. The present rule converts the timings, and the earlier one doesn't.
-spec fn Trial.evidence(self) -> [Seconds] {
-  pair.evidence(@pairs, if @rule == :in_seconds { @plan.unit } else { :seconds })
+// Here and below, a `measure` is a position in the plan's list.
+spec fn Trial.evidence(self, measure: Int) -> [Seconds] {
+  pair.evidence(@pairs, measure, if @rule == :in_seconds { @plan.unit } else { :seconds })
 }
 
-fn Trial.counted(self) -> List<Seconds> {
-  claim result.size == @pairs.count(it => it.outcome is :counted(_))
-  claim identical(result, @evidence())
+fn Trial.counted(self, measure: Int) -> List<Seconds> {
+  claim if 0 <= measure < @plan.measures.size {
+    result.size == @pairs.count(it => it.outcome is :counted(_))
+  }
 
-  proof pair.counted_is_the_evidence(@pairs, @judged_unit())
-  pair.counted(@pairs).map(it => it.in_seconds(@judged_unit()))
+  claim identical(result, @evidence(measure))
+
+  proof pair.counted_is_the_evidence(@pairs, measure, @judged_unit())
+  pair.counted(@pairs, measure).map(it => it.in_seconds(@judged_unit()))
 }
 
-pub fn Trial.interval(self) -> Interval? {
-  claim identical(result, sequential.interval(@evidence(), @plan.confidence, @plan.tick_seconds()))
+pub fn Trial.interval(self, measure: Int) -> Interval? {
+  claim identical(
+    result,
+    sequential.interval(@evidence(measure), @plan.risk_per_range(), @plan.tick_seconds()),
+  )
 
-  sequential.interval(@counted(), @plan.confidence, @plan.tick_seconds())
+  sequential.interval(@counted(measure), @plan.risk_per_range(), @plan.tick_seconds())
 }
 
 // This never decides anything. It shows a reader how much the exclusions mattered.
-pub fn Trial.interval_without_exclusions(self) -> Interval? {
+pub fn Trial.interval_without_exclusions(self, measure: Int) -> Interval? {
   spec unit = if @rule == :in_seconds { @plan.unit } else { Unit.seconds }
   claim identical(
     result,
-    sequential.interval(pair.all_put_back(@pairs, unit), @plan.confidence, @plan.tick_seconds()),
+    sequential.interval(
+      pair.all_put_back(@pairs, measure, unit),
+      @plan.risk_per_range(),
+      @plan.tick_seconds(),
+    ),
   )
 
-  every_pair = @pairs.filter_map(it => it.timings()?.in_seconds(@judged_unit()))
-  sequential.interval(every_pair, @plan.confidence, @plan.tick_seconds())
+  every_pair = @pairs.filter_map(it => it.timings(measure)?.in_seconds(@judged_unit()))
+  sequential.interval(every_pair, @plan.risk_per_range(), @plan.tick_seconds())
 }
 
 // The present rule's interval, if this trial's own is narrower. It never decides anything either.
-pub fn Trial.wider_present_interval(self) -> Interval? {
+pub fn Trial.wider_present_interval(self, measure: Int) -> Interval? {
   present = Trial { ..self, rule: :in_seconds }
-  range = try present.interval()
-  if sequential.is_widened_more(present.counted(), @counted()) { range } else { none }
+  range = try present.interval(measure)
+  if sequential.is_widened_more(present.counted(measure), @counted(measure)) { range } else { none }
 }
 
-pub fn Trial.estimate(self) -> F64? {
-  claim identical(result, sequential.estimate(@evidence()))
+pub fn Trial.estimate(self, measure: Int) -> F64? {
+  claim identical(result, sequential.estimate(@evidence(measure)))
 
-  sequential.estimate(@counted())
+  sequential.estimate(@counted(measure))
+}
+
+// Where each measure's range lies against its own threshold.
+pub fn Trial.findings(self) -> List<Finding?> {
+  List.filled_by(
+    @plan.measures.size,
+    at => @interval(at)?.finding(@plan.measures[at].threshold_percent()),
+  )
+}
+
+pub fn Trial.findings_without_exclusions(self) -> List<Finding?> {
+  List.filled_by(
+    @plan.measures.size,
+    at => @interval_without_exclusions(at)?.finding(@plan.measures[at].threshold_percent()),
+  )
 }
 
 // One pair's slowdown, in percent.
@@ -162,9 +189,14 @@ pub fn Trial.has_ended(self) -> Bool {
 }
 
 pub fn Trial.status(self) -> Status {
-  spec threshold = @plan.measures[0].threshold_percent()
-  spec is_above = @interval() is some(range) and range.low > threshold
-  spec is_below = @interval() is some(range) and range.high < threshold
+  spec is_above = any at, measure in @plan.measures {
+    @interval(at) is some(range) and range.low > measure.threshold_percent()
+  }
+
+  spec is_below = every at, measure in @plan.measures {
+    @interval(at) is some(range) and range.high < measure.threshold_percent()
+  }
+
   spec is_sound = balance.is_balanced(@pairs) and @open_question() is none and @stop_reason is none
   spec is_out_of_runs = 2 * @pairs.size + 2 > @plan.runs
 
@@ -180,7 +212,7 @@ pub fn Trial.status(self) -> Status {
 
   if @stop_reason is not none { return :ended(:unresolved) }
   if @open_question() is some(found) { return :asking(found) }
-  match @interval()?.finding(@plan.measures[0].threshold_percent()) {
+  match sequential.overall(@findings()) {
     some(:real) if balance.is_balanced(@pairs) => :ended(:real)
     some(:negligible) if balance.is_balanced(@pairs) => :ended(:negligible)
     else => if @pairs_left() > 0 { :running } else { :ended(:unresolved) }
@@ -203,7 +235,7 @@ pub proof fn an_excluded_pair_is_not_evidence(trial: Trial, other: Trial) {
   require differ_only_where_uncounted(trial.pairs, other.pairs)
   require identical(other, Trial { ..trial, pairs: other.pairs })
 
-  claim identical(other.interval(), trial.interval())
+  claim every measure: Int { identical(other.interval(measure), trial.interval(measure)) }
   claim identical(other.open_question(), trial.open_question())
   claim identical(other.status(), trial.status())
 
@@ -214,8 +246,14 @@ pub proof fn an_excluded_pair_is_not_evidence(trial: Trial, other: Trial) {
 proof fn uncounted_pairs_are_ignored(a: [Pair], b: [Pair], unit: Unit) {
   require differ_only_where_uncounted(a, b)
 
-  claim identical(pair.evidence(a, unit), pair.evidence(b, unit))
-  claim identical(pair.counted_seconds(a, unit), pair.counted_seconds(b, unit))
+  claim every measure: Int {
+    identical(pair.evidence(a, measure, unit), pair.evidence(b, measure, unit))
+  }
+
+  claim every measure: Int {
+    identical(pair.counted_seconds(a, measure, unit), pair.counted_seconds(b, measure, unit))
+  }
+
   claim balance.lean(a) == balance.lean(b)
 
   if a.size > 0 {
@@ -253,7 +291,9 @@ pub fn Trial.next_order(self) -> Order {
 // Adds the pair that was asked for at `position`, unless that one has been recorded already.
 pub fn Trial.record(edit self, position: Int, outcome: Outcome, now: Moment) {
   spec added = Pair { order: (old self).next_order(), outcome, recorded_at: now }
-  claim succeeds == ((old self).status() is :running and position == old @pairs.size)
+  spec has_every_measure = outcome.measure_count() == old @plan.measures.size
+  claim succeeds
+    == ((old self).status() is :running and position == old @pairs.size and has_every_measure)
   claim if succeeds { identical(@pairs, old @pairs + [added]) } else { identical(self, old self) }
   claim if succeeds { @held_order is none }
   claim if balance.is_balanced(old @pairs) and old @held_order is none {
@@ -261,6 +301,7 @@ pub fn Trial.record(edit self, position: Int, outcome: Outcome, now: Moment) {
   }
 
   if @status() is not :running or position != @pairs.size { fail Refused {} }
+  if outcome.measure_count() != @plan.measures.size { fail Refused {} }
   @pairs.push(Pair { order: @next_order(), outcome, recorded_at: now })
   @held_order = none
 }
@@ -324,7 +365,7 @@ pub fn Trial.stop(edit self, take reason: Reason) {
 fn exclude_range(edit pairs: List<Pair>, from: Int, until: Int, reason: Reason) {
   for at in 0..pairs.size {
     if from <= at < until and pairs[at].outcome is :counted(timings) {
-      pairs[at].outcome = :excluded(timings, reason, pairs.size)
+      pairs[at].outcome = :excluded(copy timings, reason, pairs.size)
     }
   }
 }

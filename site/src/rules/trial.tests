@@ -1,4 +1,5 @@
 import json
+import ./pair { Reading }
 import ./samples { record_all, trial_of }
 
 test "a clear slowdown is called real as soon as the interval clears the threshold" {
@@ -13,7 +14,7 @@ test "steady timings that agree are called negligible" {
 
 test "running out of runs is unresolved, even when the new build looks faster" {
   trial = trial_of(samples.noisy, runs: each(10, 11))
-  expect trial.estimate() is some(percent) and percent < 0.0
+  expect trial.estimate(0) is some(percent) and percent < 0.0
   expect trial.status() == :ended(:unresolved)
 }
 
@@ -26,7 +27,11 @@ test "nothing changes after a verdict" {
 
 test "the same pair can't be recorded or excluded twice" {
   var trial = trial_of(samples.noisy[..2])
-  expect trial.record(1, :failed(none, none, "Crashed"), Clock.now()) fails Refused {}
+  expect trial.record(
+    1,
+    :failed([Reading { old_time: none, new_time: none }], "Crashed"),
+    Clock.now(),
+  ) fails Refused {}
   trial.exclude(0, "A backup ran")
   expect trial.exclude(0, "Another reason") fails Refused {}
 }
@@ -34,9 +39,9 @@ test "the same pair can't be recorded or excluded twice" {
 test "excluded and failed pairs use up runs, but aren't evidence" {
   var trial = trial_of([(100.0, 300.0), (100.0, 110.0)], runs: 10)
   trial.exclude(0, "A backup ran")
-  trial.record(2, :failed(500.0, none, "Crashed"), Clock.now())
+  trial.record(2, :failed([Reading { old_time: 500.0, new_time: none }], "Crashed"), Clock.now())
   expect trial.pairs_left() == 2
-  expect trial.estimate()?.to_fixed(3) == "10.000"
+  expect trial.estimate(0)?.to_fixed(3) == "10.000"
 }
 
 test "a drift holds the verdict back until it's answered" {
@@ -89,7 +94,7 @@ test "exclusions that tip the order hold the verdict back until it's even again"
     if trial.pairs[at].order == :new_first { trial.exclude(at, "It disagrees with me") }
   }
 
-  expect trial.interval()?.finding(2.0) == :real and trial.status() == :running
+  expect trial.interval(0)?.finding(2.0) == :real and trial.status() == :running
   expect trial.next_order() == :new_first
 }
 

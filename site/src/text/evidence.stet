@@ -26,14 +26,14 @@ pub fn rows(trial: Trial) -> List<Row> {
 
 fn row_for(trial: Trial, number: Int, pair: Pair) -> Row {
   (old_time, new_time, standing) = match pair.outcome {
-    :counted(both) => (cell(both.old_time), cell(both.new_time), "Counted")
-    :excluded(both, reason, after_pair) =>
-      (cell(both.old_time), cell(both.new_time), "Excluded after pair {after_pair}: {reason}")
-    :failed(old_run, new_run, reason) =>
-      (cell(old_run), cell(new_run), "Excluded as failed: {reason}")
+    :counted(all) => (cell(all[0].old_time), cell(all[0].new_time), "Counted")
+    :excluded(all, reason, after_pair) =>
+      (cell(all[0].old_time), cell(all[0].new_time), "Excluded after pair {after_pair}: {reason}")
+    :failed(all, reason) =>
+      (cell(all[0].old_time), cell(all[0].new_time), "Excluded as failed: {reason}")
   }
 
-  change = pair.timings().map(it => figures.change(trial.change_in(it))) else "–"
+  change = pair.timings(0).map(it => figures.change(trial.change_in(it))) else "–"
   Row {
     number,
     order: pair.order.label,
@@ -68,11 +68,11 @@ pub fn disclosures(entry: Entry, sequel: Sequel, draft: Draft) -> List<Text> {
     lines.push(describe_unrecorded(draft))
   }
 
-  if entry.trial.pairs.any(it => not it.is_counted() and it.timings() is not none) {
+  if entry.trial.pairs.any(it => not it.is_counted() and it.timings(0) is not none) {
     lines.push(without_exclusions(entry.trial))
   }
 
-  if entry.trial.wider_present_interval() is some(range) {
+  if entry.trial.wider_present_interval(0) is some(range) {
     (low, high) = figures.bounds(range, entry.trial.plan.measures[0])
     lines.push(
       "This trial was judged by an earlier rule for coarse timings, and the present one gives {low} to {high}."
@@ -117,7 +117,7 @@ fn describe_unrecorded(draft: Draft) -> Text {
 
 fn without_exclusions(trial: Trial) -> Text {
   opening = "With the excluded pairs put back,"
-  range = trial.interval_without_exclusions()
+  range = trial.interval_without_exclusions(0)
     else return "{opening} there would be too few pairs to rule anything out."
 
   (low, high) = figures.bounds(range, trial.plan.measures[0])

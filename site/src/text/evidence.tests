@@ -50,7 +50,7 @@ test "each record has its whole series and no stranger, whatever is run, revised
         if model[id].verdict is not none { continue }
         for _ in 0..2 {
           timings = Timings { old_time: 112.0, new_time: 160.0 }
-          book.apply(id, :record(model[id].pair_count, :counted(timings), Clock.now()))
+          book.apply(id, :record(model[id].pair_count, :counted([timings]), Clock.now()))
           model[id].pair_count += 1
         }
 

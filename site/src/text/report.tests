@@ -1,4 +1,4 @@
-import ../rules/pair { Reason }
+import ../rules/pair { Reading, Reason }
 import ../rules/plan { Plan }
 import ../rules/samples
 
@@ -7,7 +7,7 @@ fn report_with(words: Reason) -> Text {
   var trial = Trial(Plan { ..samples.plan_of(40), title: words }, 1, Clock.now())
   samples.record_all(edit trial, samples.noisy[..1])
   trial.exclude(0, words)
-  trial.record(1, :failed(none, none, words), Clock.now())
+  trial.record(1, :failed([Reading { old_time: none, new_time: none }], words), Clock.now())
   trial.stop(words)
   markdown(1, Entry { trial }, Sequel {}, Draft { position: 2, old_text: words }, :unresolved)
 }

@@ -56,7 +56,7 @@ fn missed_stall(trial: Trial) -> Text? {
 fn rests_on_exclusions(trial: Trial, verdict: Verdict) -> Bool {
   // A question that was never answered leaves a trial unresolved, whatever its range.
   if trial.open_question() is not none { return false }
-  match trial.interval_without_exclusions()?.finding(trial.plan.measures[0].threshold_percent()) {
+  match trial.interval_without_exclusions(0)?.finding(trial.plan.measures[0].threshold_percent()) {
     some(:real) => verdict != :real
     some(:negligible) => verdict != :negligible
     none => verdict != :unresolved
@@ -74,15 +74,15 @@ fn grounds(trial: Trial, verdict: Verdict) -> List<Text> {
 }
 
 fn measure(trial: Trial) -> Text {
-  estimate = trial.estimate() else return "No pair was counted."
+  estimate = trial.estimate(0) else return "No pair was counted."
   measured = "The new build measured {figures.slower_or_faster(estimate)}."
-  (low, high) = figures.bounds(trial.interval() else return measured, trial.plan.measures[0])
+  (low, high) = figures.bounds(trial.interval(0) else return measured, trial.plan.measures[0])
   "{measured} With {trial.plan.confidence.label} confidence, the true change is between {low} and {high}."
 }
 
 // Says where the interval stands against the threshold.
 pub fn weigh(trial: Trial) -> Text {
-  range = trial.interval() else return "There are too few counted pairs to rule anything out."
+  range = trial.interval(0) else return "There are too few counted pairs to rule anything out."
   threshold = "the {figures.threshold(trial.plan.measures[0])} threshold"
   below = "All of that range is below {threshold}."
   across = "The range lies on both sides of {threshold}."
@@ -94,7 +94,7 @@ pub fn weigh(trial: Trial) -> Text {
     some(:real) => "All of that range is above {threshold}."
     some(:negligible) if range.low <= 0.0 <= range.high =>
       "{below} A smaller slowdown is still possible."
-    some(:negligible) if trial.estimate() is some(change) and figures.rounds_to_zero(change) =>
+    some(:negligible) if trial.estimate(0) is some(change) and figures.rounds_to_zero(change) =>
       below
     some(:negligible) if range.high < 0.0 => "{below} The new build is faster."
     some(:negligible) => "{below} The new build is slower, but by too little to matter."

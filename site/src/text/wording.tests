@@ -1,6 +1,6 @@
 import json
 import random
-import ../rules/pair { Timings }
+import ../rules/pair { Reading, Timings }
 import ../rules/plan { Measure }
 import ../rules/samples { trial_of }
 
@@ -65,7 +65,7 @@ test "any verdict is said to depend on exclusions just when all the pairs would 
       :running if rng.below(20) == 0 => trial.stop("I ran out of time")
       :running => samples.record_all(edit trial, [(1000.0, new_time + 20.0 * rng.normal())])
       :ended(verdict) => {
-        put_back: Verdict = match trial.interval_without_exclusions() {
+        put_back: Verdict = match trial.interval_without_exclusions(0) {
           some(range) if range.low > 2.0 => :real
           some(range) if range.high < 2.0 => :negligible
           else => :unresolved
@@ -93,10 +93,14 @@ test "just the negligible verdicts of under 29 counted pairs give the chance of 
       1,
       Clock.now(),
     )
-    played.record(0, :failed(110.0, 121.0, "Crashed"), Clock.now())
+    played.record(
+      0,
+      :failed([Reading { old_time: 110.0, new_time: 121.0 }], "Crashed"),
+      Clock.now(),
+    )
     played.record(
       1,
-      :excluded(Timings { old_time: 110.0, new_time: 121.0 }, "Busy", 2),
+      :excluded([Timings { old_time: 110.0, new_time: 121.0 }], "Busy", 2),
       Clock.now(),
     )
     samples.record_all(edit played, List.filled(counted, (110.0, 121.0)))

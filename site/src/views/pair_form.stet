@@ -21,12 +21,12 @@ pub view PairForm(id: Int, trial: Trial) {
   }
 
   live is_suspect =
-    @timings is some(entered) and typos.is_suspect(entered, pair.counted(trial.pairs))
+    @timings is some(entered) and typos.is_suspect(entered, pair.counted(trial.pairs, 0))
 
   fn submit() {
     @is_submitted = true
     if @timings is some(entered) {
-      if not @is_suspect { state.record(id, trial.pairs.size, :counted(entered)) }
+      if not @is_suspect { state.record(id, trial.pairs.size, :counted([entered])) }
     } else {
       has_first = typed.timing(@draft.text_for(@order.first), trial.plan.unit) is not none
       Window.focus(if has_first { "run-2" } else { "run-1" })
@@ -67,7 +67,7 @@ pub view PairForm(id: Int, trial: Trial) {
           <p>
             "One of these is over twice or under half what I expected. Is it a typo? A recorded timing can't be edited."
           </p>
-          <button type="button" on.click={state.record(id, trial.pairs.size, :counted(entered))}>
+          <button type="button" on.click={state.record(id, trial.pairs.size, :counted([entered]))}>
             "It's right, record it"
           </button>
         </div>

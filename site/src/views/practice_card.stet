@@ -35,7 +35,7 @@ pub view PracticeCard(id: Int, trial: Trial, scenario: Scenario) {
   var is_playing = false
 
   fn run_pair() {
-    state.record(id, trial.pairs.size, :counted(scenario.next_pair(trial)))
+    state.record(id, trial.pairs.size, :counted([scenario.next_pair(trial)]))
   }
 
   task play {
@@ -52,7 +52,7 @@ pub view PracticeCard(id: Int, trial: Trial, scenario: Scenario) {
     <p>
       "{story(scenario)} The timings are simulated, and you'll learn the truth after the verdict."
     </p>
-    if trial.pairs.last()?.timings() is some(last) {
+    if trial.pairs.last()?.timings(0) is some(last) {
       <dl class="halves last-pair">
         <div class="old_build">
           <dt>"Last old run"</dt><dd>"{figures.plain(last.old_time)} {trial.plan.unit.symbol}"</dd>

@@ -8,12 +8,12 @@ pub view Standing(trial: Trial) {
   <section class="card standing" aria-label="Evidence">
     <dl class="figures">
       <div>
-        <dt>"Change"</dt><dd>{trial.estimate().map(it => figures.change(it)) else "–"}</dd>
+        <dt>"Change"</dt><dd>{trial.estimate(0).map(it => figures.change(it)) else "–"}</dd>
       </div>
       <div>
         <dt>"{trial.plan.confidence.label} range"</dt>
         <dd>
-          if trial.interval() is some(range) {
+          if trial.interval(0) is some(range) {
             (low, high) = figures.bounds(range, trial.plan.measures[0])
             "{low} to {high}"
           } else {

@@ -27,7 +27,7 @@ pub view TrialScreen(id: Int, entry: Entry, sequel: Sequel) {
     }
     <Standing trial={entry.trial}/>
   </div>
-  if entry.trial.pairs.any(it => it.timings() is not none) {
+  if entry.trial.pairs.any(it => it.timings(0) is not none) {
     <section class="card">
       <h2>"The readings " <small class="muted">"in {entry.trial.plan.unit.symbol}"</small></h2>
       <Readings trial={entry.trial}/>

@@ -1,4 +1,5 @@
 // What she can do when the pair that's asked for can't be finished.
+import ../rules/pair { Reading }
 import ../rules/plan { Unit }
 import ../state
 import ../text/draft { Draft }
@@ -22,7 +23,11 @@ pub view WaysOut(id: Int, draft: Draft, unit: Unit) {
       title="Give up on pair {draft.position + 1}?"
       accept="Exclude both runs"
       suggestions={["The browser crashed", "The network dropped", "I was interrupted"]}
-      on.give={state.record(id, draft.position, :failed(@old_time, @new_time, value))}
+      on.give={state.record(
+        id,
+        draft.position,
+        :failed([Reading { old_time: @old_time, new_time: @new_time }], value),
+      )}
       on.close={@chosen = none}
     >
       "A run can't be repeated by itself. The whole pair is excluded, and uses two runs of the budget."
