@@ -17,9 +17,11 @@ pub table Cause | min_slow_pairs: Int | reason: Str {
   heat          | 2                   | "The machine was hot"
 }
 
-// The slow pairs are those at `from..until` that counted, and they took `percent` longer than the
-// rest.
-pub data Drift is Json { cause: Cause, from: Size, until: Size, percent: F64 }
+// The slow pairs are those at `from..until` that counted. In the measure at that position in the
+// plan, they took `percent` longer than the rest.
+pub data Drift { cause: Cause, from: Size, until: Size, percent: F64, measure: Size = 0 }
+
+pub Drift is Json { omits_defaults = true }
 
 // The position of the first pair after the machine's speed changed.
 pub fn Drift.turning_point(self) -> Size {
@@ -29,8 +31,16 @@ pub fn Drift.turning_point(self) -> Size {
   }
 }
 
-pub fn find(pairs: [Pair], unit: Unit, since: Size) -> Drift? {
-  clearest_change(pair.counted_seconds(pairs, 0, unit), since)
+// The drift of the first measure that has one.
+pub fn find(pairs: [Pair], measure_count: Size, unit: Unit, since: Size) -> Drift? {
+  claim if result is some(found) { found.measure < measure_count }
+
+  for measure in 0..measure_count {
+    found = clearest_change(pair.counted_seconds(pairs, measure, unit), since) else continue
+    return Drift { ..found, measure }
+  }
+
+  none
 }
 
 // Tries each way to cut the pairs from `since` on into earlier and later, and returns the clearest

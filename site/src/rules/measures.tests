@@ -46,6 +46,35 @@ test "a pair that lacks a measure, or has one too many, is neither recorded nor 
   expect json.try_decode<Trial>(saved.replace(`{"old_time":401,"new_time":403},`, "")) is none
 }
 
+test "the question is about the first measure that drifts, and its answer covers them all" {
+  (first_paint, measure) = each(((401.0, 403.0), 1), ((451.0, 453.0), 0))
+  is_excluded = each(true, false)
+  cold_load = [(1501.0, 1504.0)] + samples.steady_load[1..4]
+  var trial = trial_with(paint_and_load(), [[first_paint] + paint[1..4], cold_load])
+  :asking(asked) = trial.status() else panic("the first pair is slow")
+  expect (asked.cause, asked.from, asked.until, asked.measure) == (:warm_up, 0, 1, measure)
+  trial.answer(asked, is_excluded)
+  expect trial.status() == :running and (ranges(trial) == ["none", "none"]) == is_excluded
+
+  samples.record_each(edit trial, [paint[4..], samples.steady_load[4..]])
+  expect trial.open_question() is none
+  expect json.try_decode<Trial>(json.encode(trial)) == trial
+}
+
+test "a drift in one measure holds back another's verdict" {
+  var trial = trial_with(paint_and_load(), [[(451.0, 453.0)] + paint[1..4], samples.slow_load[..4]])
+  :asking(asked) = trial.status() else panic("the first pair is slow")
+  trial.answer(asked, false)
+  expect trial.status() == :ended(:real)
+}
+
+test "a saved answer about a measure that isn't in the plan can't be read" {
+  var trial = trial_with(paint_and_load(), [paint[..4], samples.cold_start])
+  :asking(asked) = trial.status() else panic("the first pair is slow")
+  trial.answer(asked, false)
+  expect json.try_decode<Trial>(json.encode(trial).replace(`"measure":1`, `"measure":2`)) is none
+}
+
 // The model keeps its own lists of each measure's pairs, and follows README.md's words.
 fn model_range(pairs: [Timings], plan: Plan) -> Interval? {
   (n, risk) = (F64(pairs.size), plan.confidence.risk / F64(plan.measures.size))

@@ -36,6 +36,7 @@ pub type Trial {
 }
   claim 2 * @pairs.size <= @plan.runs
   claim every recorded in @pairs { recorded.outcome.measure_count() == @plan.measures.size }
+  claim every given in @answers { given.drift.measure < @plan.measures.size }
   claim every method { identical(@plan, old @plan) }
   claim every method { @rule == old @rule }
   claim every method { @seed == old @seed and @started_at == old @started_at }
@@ -268,11 +269,12 @@ pub spec fn differ_only_where_uncounted(a: [Pair], b: [Pair]) -> Bool {
   }
 }
 
-// There's at most one question after each pair, and none about a change that she chose to keep.
+// There's at most one question after each pair, and none about a change that she chose to keep. An
+// answer covers every measure.
 pub fn Trial.open_question(self) -> Drift? {
   if @answers.last()?.after_pair == @pairs.size { return none }
   kept = @answers.last_where(answer => not answer.is_excluded)
-  drift.find(@pairs, @judged_unit(), kept?.drift.turning_point() else 0)
+  drift.find(@pairs, @plan.measures.size, @judged_unit(), kept?.drift.turning_point() else 0)
 }
 
 // The toss comes from the seed, so reloading the page can't change the order.
