@@ -2,7 +2,7 @@
 // advice for choosing a budget, and has no part in a verdict.
 import random
 import ./plan { Plan }
-import ./sequential { Interval }
+import ./sequential { Finding, Interval }
 import ./summary { Summary }
 
 const rehearsal_count = 500
@@ -10,11 +10,20 @@ const rehearsal_count = 500
 // `typical_runs` is the median length of a trial, however it ends.
 pub data Odds { real: F64, negligible: F64, typical_runs: Int }
 
-// Each rehearsal has its interval after every pair, as log ratios, for builds that don't differ. A
-// true slowdown only shifts those, so the same rehearsals serve for any slowdown.
-pub type Forecast { plan: Plan, rehearsals: List<List<Interval?>> }
+// One trial of builds that don't differ. After every pair, it has the changed measure's interval as
+// log ratios, and what the other measures come to. A true slowdown only shifts that interval, so
+// the same rehearsals serve for any slowdown.
+data Rehearsal { ranges: List<Interval?>, others: List<Finding?> }
 
-// `noise` is the standard deviation of one run's time, in percent.
+pub type Forecast { plan: Plan, rehearsals: List<Rehearsal> }
+
+// The true change goes in the first measure that has the smallest threshold.
+pub fn changed_measure(plan: Plan) -> Size {
+  plan.measures.find_where(measure => plan.measures.all(it => measure.threshold <= it.threshold))
+    else panic("a plan has a measure")
+}
+
+// `noise` is the standard deviation of one run's time in each measure, in percent.
 pub fn Forecast.new(plan: Plan, noise: F64) -> Forecast {
   margins = List.filled_by(
     plan.max_pairs(),
@@ -23,12 +32,31 @@ pub fn Forecast.new(plan: Plan, noise: F64) -> Forecast {
   pair_noise = F64(2.0).sqrt() * noise / 100.0
   Forecast {
     plan,
-    rehearsals: List.filled_by(rehearsal_count, seed => rehearse(margins, pair_noise, seed)),
+    rehearsals: List.filled_by(rehearsal_count, seed => rehearse(plan, margins, pair_noise, seed)),
   }
 }
 
-fn rehearse(margins: [F64?], pair_noise: F64, seed: Int) -> List<Interval?> {
-  var rng = random.new(seed), ratios = Summary.of([]), ranges = List<Interval?>()
+fn rehearse(plan: Plan, margins: [F64?], pair_noise: F64, seed: Int) -> Rehearsal {
+  var rng = random.new(seed), unchanged = List<List<Finding?>>()
+  ranges = draw_ranges(margins, pair_noise, edit rng)
+  for at, measure in plan.measures {
+    if at == changed_measure(plan) { continue }
+    gap = sequential.log_of_percent(measure.threshold_percent())
+    unchanged.push(draw_ranges(margins, pair_noise, edit rng).map(it => it?.finding(gap)))
+  }
+
+  others = List.filled_by(margins.size, at => sequential.overall(unchanged.map(it => it[at])))
+  Rehearsal { ranges, others }
+}
+
+// What all the measures come to after the pair at `position`, if the changed one's threshold is
+// `gap` above its true change.
+fn Rehearsal.finding(self, position: Int, gap: F64) -> Finding? {
+  sequential.overall([@ranges[position]?.finding(gap), @others[position]])
+}
+
+fn draw_ranges(margins: [F64?], pair_noise: F64, edit rng: random.Rng) -> List<Interval?> {
+  var ratios = Summary.of([]), ranges = List<Interval?>()
   for spreads in margins {
     ratios.add(pair_noise * rng.normal())
     margin = spreads.map(it => it * ratios.spread())
@@ -40,13 +68,14 @@ fn rehearse(margins: [F64?], pair_noise: F64, seed: Int) -> List<Interval?> {
 
 // The chance of each verdict, in percent, if the new build is truly slower by `slowdown` percent.
 pub fn Forecast.odds(self, slowdown: F64) -> Odds {
-  gap = sequential.log_of_percent(@plan.measures[0].threshold_percent())
-    - sequential.log_of_percent(slowdown)
+  threshold = @plan.measures[changed_measure(@plan)].threshold_percent()
+  gap = sequential.log_of_percent(threshold) - sequential.log_of_percent(slowdown)
   var real = 0, negligible = 0, lengths = List<Int>()
-  for ranges in @rehearsals {
-    last = ranges.find_where(range => range?.finding(gap) is not none) else (ranges.size - 1)
+  for rehearsal in @rehearsals {
+    var last = 0
+    while last < rehearsal.ranges.size - 1 and rehearsal.finding(last, gap) is none { last += 1 }
     lengths.push(2 * (last + 1))
-    match ranges[last]?.finding(gap) {
+    match rehearsal.finding(last, gap) {
       some(:real) => real += 1
       some(:negligible) => negligible += 1
       none => {}
