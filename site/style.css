@@ -109,6 +109,19 @@ h2 { font-size: 1.4rem; line-height: 1.2 }
 .interview hgroup h2 { margin-top: 0.35rem; font-size: 1.75rem }
 .interview h2 span { color: var(--tone) }
 .run input { height: 3rem; font-size: 1.4rem; font-variant-numeric: tabular-nums }
+fieldset.run {
+  display: grid;
+  grid-template-columns: repeat(2, minmax(0, 1fr));
+  align-items: end;
+  gap: 0.5rem 0.75rem;
+  min-width: 0;
+  margin: 0;
+  padding: 0;
+  border: 0;
+}
+fieldset.run legend { margin-bottom: 0.5rem; padding: 0; color: var(--tone); font-weight: 600 }
+fieldset.run label, .caution p, .last-pair dt { overflow-wrap: anywhere }
+fieldset.run input { height: 2.5rem; font-size: 1.15rem }
 .place {
   display: inline-grid;
   place-items: center;

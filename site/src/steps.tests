@@ -1,5 +1,8 @@
 // The steps that many page tests take.
+import json
 import test_tabs { BrowserTab, css, open_tab }
+import ./rules/notebook { Notebook }
+import ./rules/plan { Plan }
 
 pub fn begin(runs: Int = 40, tick: Str = "") -> BrowserTab {
   tab = open_tab("/")
@@ -22,6 +25,25 @@ pub fn enter(tab: BrowserTab, pairs: [(F64, F64)]) {
   for (old_time, new_time) in pairs {
     tab.type("Old build", "{old_time}")
     tab.type("New build", "{new_time}")
+    tab.click("Record this pair")
+  }
+}
+
+pub fn begin_with(plan: Plan) -> BrowserTab {
+  var notebook = Notebook()
+  id = notebook.start(plan, 1, Clock.now())
+  open_notebook(json.encode(notebook), "/?trial={id}")
+}
+
+pub fn type_measure(tab: BrowserTab, name: Str, old_text: Str, new_text: Str) {
+  tab.type("{name}, old build", old_text)
+  tab.type("{name}, new build", new_text)
+}
+
+pub fn enter_paint_and_load(tab: BrowserTab, paint: [(F64, F64)], load: [(F64, F64)]) {
+  for at in 0..paint.size {
+    type_measure(tab, "Paint", "{paint[at].0}", "{paint[at].1}")
+    type_measure(tab, "Load", "{load[at].0}", "{load[at].1}")
     tab.click("Record this pair")
   }
 }

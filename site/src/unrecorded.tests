@@ -3,7 +3,7 @@ import json
 import test_tabs { css }
 import ./rules/notebook { Notebook }
 import ./rules/samples
-import ./steps { begin, enter, open_notebook }
+import ./steps { begin, begin_with, enter, open_notebook, type_measure }
 
 with test_tabs
 
@@ -27,6 +27,23 @@ test "giving up on a pair warns of a timing that can't be kept" {
   expect tab.texts(css("dialog .caution")) == [
     "“1,250” can't be read as a timing, so it won't be in the record. To keep it, cancel and correct it.",
   ]
+}
+
+test "each timing that was typed is quoted with its measure" {
+  tab = begin_with(samples.paint_and_load())
+  type_measure(tab, "Paint", "401", "")
+  type_measure(tab, "Load", "1,201", "1399")
+  tab.click("A run failed…")
+  expect tab.texts(css("dialog .caution")) == [
+    "“1,201”, for Load in the old build, can't be read as a timing, so it won't be in the record. To keep it, cancel and correct it.",
+  ]
+  for label in ["Cancel", "Stop early…", "I ran out of time", "Stop as unresolved"] {
+    tab.click(label)
+  }
+
+  expect tab.texts(css(".disclosures li")).has(
+    "The trial ended before pair 1 was recorded. What had been typed doesn't count: “401” for Paint in the old build, “1,201” for Load in the old build and “1399” for Load in the new build."
+  )
 }
 
 // Every way for a pair's form to go, apart from recording it or deleting its trial.

@@ -75,6 +75,9 @@ pub fn Plan.risk_per_range(self) -> F64 {
   @confidence.risk / F64(@measures.size)
 }
 
+// This is empty if the plan names no measures.
+pub fn Measure.label(self) -> Text { @name.map(it => Text(it)) else "" }
+
 pub fn Measure.threshold_percent(self) -> F64 {
   // The claims about a verdict share this with the code, so its scale is pinned here.
   claim if @threshold == 2.5 { result == 2.5 }

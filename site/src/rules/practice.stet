@@ -1,7 +1,7 @@
 // Simulated machines, for trying the interview without a benchmark.
 import random
 import ./pair { Build, Timing, Timings }
-import ./plan { Measure, Plan }
+import ./plan { Measure, Plan, max_runs }
 import ./trial { Trial }
 
 // The numbers are percentages. `cold` is added to the first run and fades, and `hot` is added once
@@ -25,15 +25,19 @@ pub fn Scenario.plan(self) -> Plan {
   }
 }
 
-pub fn Scenario.next_pair(self, trial: Trial) -> Timings {
-  Timings { old_time: @time_run(trial, :old_build), new_time: @time_run(trial, :new_build) }
+// Every measure has the same true change and the same drift, and noise of its own.
+pub fn Scenario.next_pair(self, trial: Trial) -> List<Timings> {
+  List.filled_by(trial.plan.measures.size, measure => Timings {
+    old_time: @time_run(trial, :old_build, measure),
+    new_time: @time_run(trial, :new_build, measure),
+  })
 }
 
-fn Scenario.time_run(self, trial: Trial, build: Build) -> Timing {
+fn Scenario.time_run(self, trial: Trial, build: Build, measure: Int) -> Timing {
   runs_before = 2 * trial.pairs.size + if trial.next_order().first == build { 0 } else { 1 }
 
   // The seed is flipped, so that the noise has nothing in common with the trial's coin.
-  var rng = random.stream(~trial.seed, runs_before)
+  var rng = random.stream(~trial.seed, measure * max_runs + runs_before)
   var time = longer(usual_time, @noise * rng.normal())
   time = longer(time, @cold * (-F64(runs_before)).exp())
   if is_throttling(trial) { time = longer(time, @hot) }

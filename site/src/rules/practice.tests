@@ -6,7 +6,7 @@ fn play_out(scenario: Scenario, seed: u32) -> Trial {
   loop {
     match played.status() {
       :running =>
-        played.record(played.pairs.size, :counted([scenario.next_pair(played)]), Clock.now())
+        played.record(played.pairs.size, :counted(scenario.next_pair(played)), Clock.now())
       :asking(asked) => played.answer(asked, true)
       :ended(_) => return played
     }

@@ -1,8 +1,18 @@
 // A timing can't be edited once it's recorded, so a likely slip is queried first.
-import ./pair { Timings }
+import ./pair { Pair, Timings }
+
+// The measures that have a likely slip. Each goes by its own timings in the pairs that count.
+pub fn suspects(entered: [Timings], pairs: [Pair]) -> List<Size> {
+  var found = List<Size>()
+  for measure, timings in entered {
+    if is_suspect(timings, pair.counted(pairs, measure)) { found.push(measure) }
+  }
+
+  found
+}
 
 // Each build is compared with its own last timing. The first pair has only itself to go by.
-pub fn is_suspect(entered: Timings, earlier: [Timings]) -> Bool {
+fn is_suspect(entered: Timings, earlier: [Timings]) -> Bool {
   last = earlier.last() else return are_far_apart(entered.old_time, entered.new_time)
   are_far_apart(entered.old_time, last.old_time) or are_far_apart(entered.new_time, last.new_time)
 }

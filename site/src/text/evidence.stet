@@ -2,6 +2,7 @@
 import fields
 import ../rules/notebook { Attempt, Entry, Sequel }
 import ../rules/pair { Pair, Timing }
+import ../rules/plan { Plan }
 import ../rules/trial { Answer, Trial }
 import ./draft { Draft }
 import ./figures
@@ -64,8 +65,8 @@ pub fn disclosures(entry: Entry, sequel: Sequel, draft: Draft) -> List<Text> {
     lines.push("{wording.describe_drift(asked)} The page asked why, and got no answer.")
   }
 
-  if entry.trial.has_ended() and not draft.typed_builds().is_empty() {
-    lines.push(describe_unrecorded(draft))
+  if entry.trial.has_ended() and not draft.typed_fields(entry.trial.plan).is_empty() {
+    lines.push(describe_unrecorded(draft, entry.trial.plan))
   }
 
   if entry.trial.pairs.any(it => not it.is_counted() and it.timings(0) is not none) {
@@ -110,9 +111,10 @@ fn describe_answer(answer: Answer) -> Text {
   "After pair {answer.after_pair}, the page asked about {suspect}. {wording.describe_drift(answer.drift)} {decision}"
 }
 
-fn describe_unrecorded(draft: Draft) -> Text {
-  runs = draft.typed_builds().map(it => "“{draft.text_for(it).trim()}” for the {it.word} build")
-  "The trial ended before pair {draft.position + 1} was recorded. What had been typed doesn't count: {runs.join(" and ")}."
+fn describe_unrecorded(draft: Draft, plan: Plan) -> Text {
+  runs = draft.typed_fields(plan)
+    .map(it => "“{draft.text_for(it).trim()}” for {wording.describe_field(it, plan)}")
+  "The trial ended before pair {draft.position + 1} was recorded. What had been typed doesn't count: {wording.listed(runs)}."
 }
 
 fn without_exclusions(trial: Trial) -> Text {

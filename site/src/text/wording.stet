@@ -4,6 +4,7 @@ import ../rules/drift { Drift }
 import ../rules/notebook { Entry }
 import ../rules/plan { Plan }
 import ../rules/trial { Trial, Verdict }
+import ./draft { Field }
 import ./figures
 
 pub const method: List<Text> = [
@@ -17,6 +18,17 @@ pub table headline(verdict: Verdict) -> Str {
   :real       => "The slowdown is real."
   :negligible => "Any slowdown is negligible."
   :unresolved => "The question is unresolved."
+}
+
+// Joins items as in "a, b and c".
+pub fn listed(items: [Text]) -> Text {
+  if items.size < 2 { return items.join("") }
+  "{items[..items.size - 1].join(", ")} and {items[items.size - 1]}"
+}
+
+pub fn describe_field(field: Field, plan: Plan) -> Text {
+  build = "the {field.build.word} build"
+  plan.measures[field.measure].name.map(name => "{name} in {build}") else build
 }
 
 pub fn terms(plan: Plan) -> Text {

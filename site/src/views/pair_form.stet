@@ -1,9 +1,11 @@
 // Asks for the next pair of timings.
-import ../rules/pair { Build, Timings }
+import ../rules/pair
+import ../rules/plan { Plan }
 import ../rules/trial { Trial }
 import ../rules/typos
 import ../state
-import ../text/typed
+import ../text/draft { Draft, Field, fields }
+import ../text/wording
 import ./request { Request }
 import ./ways_out { WaysOut }
 
@@ -12,24 +14,23 @@ pub view PairForm(id: Int, trial: Trial) {
 
   live draft = state.draft_for(id, trial.pairs.size)
   live order = trial.next_order()
-  live old_time = typed.timing(@draft.old_text, trial.plan.unit)
-  live new_time = typed.timing(@draft.new_text, trial.plan.unit)
-  live timings: Timings? = if (@old_time, @new_time) is (some(old_time), some(new_time)) {
-    Timings { old_time, new_time }
+  live asked_for = fields(trial.plan, [@order.first, @order.second])
+  live timings = @draft.readings(trial.plan).filter_map(it => it.both())
+  live first_unread = @asked_for.find_where(field => @draft.timing(field, trial.plan) is none)
+  live suspects: List<Size> = if @first_unread is none {
+    typos.suspects(@timings, trial.pairs)
   } else {
-    none
+    []
   }
 
-  live is_suspect =
-    @timings is some(entered) and typos.is_suspect(entered, pair.counted(trial.pairs, 0))
+  fn record() { state.record(id, trial.pairs.size, :counted(@timings)) }
 
   fn submit() {
     @is_submitted = true
-    if @timings is some(entered) {
-      if not @is_suspect { state.record(id, trial.pairs.size, :counted([entered])) }
-    } else {
-      has_first = typed.timing(@draft.text_for(@order.first), trial.plan.unit) is not none
-      Window.focus(if has_first { "run-2" } else { "run-1" })
+    if @first_unread is some(at) {
+      Window.focus("run-{at + 1}")
+    } else if @suspects.is_empty() {
+      record()
     }
   }
 
@@ -37,43 +38,93 @@ pub view PairForm(id: Int, trial: Trial) {
     <form on.submit={submit()} on.input={@is_submitted = false}>
       <Request trial={trial}/>
       for place, build in [@order.first, @order.second] key build.name {
-        text = @draft.text_for(build)
-        is_wrong =
-          @is_submitted and not text.is_blank() and typed.timing(text, trial.plan.unit) is none
-        <label class="run {build.name}">
-          <span><b class="place">{place + 1}</b>{build.label}</span>
-          <span class="input">
-            <input
-              id="run-{place + 1}"
-              aria-label={build.label}
-              aria-invalid={is_wrong}
-              inputmode="decimal"
-              autocomplete="off"
-              autofocus={place == 0}
-              value={text}
-              on.input={state.set_draft(id, @draft.with_text(build, value))}
-            />
-            <span>{trial.plan.unit.symbol}</span>
-          </span>
-          if is_wrong {
-            <small class="danger" role="alert">
-              "Give a time above zero, such as 1250 or 1.25 s, with no thousands mark."
-            </small>
-          }
-        </label>
+        if trial.plan.has_named_measures() {
+          <fieldset class="run {build.name}">
+            <legend><b class="place">{place + 1}</b>{build.label}</legend>
+            for at, field in @asked_for key at {
+              if field.build != build { continue }
+              <TimingField
+                id={id}
+                plan={trial.plan}
+                draft={@draft}
+                field={field}
+                number={at + 1}
+                is_submitted={@is_submitted}
+              >
+                {trial.plan.measures[field.measure].label()}
+              </TimingField>
+            }
+          </fieldset>
+        } else {
+          <div class="run {build.name}">
+            <TimingField
+              id={id}
+              plan={trial.plan}
+              draft={@draft}
+              field={@asked_for[place]}
+              number={place + 1}
+              is_submitted={@is_submitted}
+            >
+              <b class="place">{place + 1}</b>{build.label}
+            </TimingField>
+          </div>
+        }
       }
-      if @is_submitted and @is_suspect and @timings is some(entered) {
+      if @is_submitted and not @suspects.is_empty() {
+        names = @suspects.map(at => trial.plan.measures[at].label())
         <div class="caution" role="alert">
           <p>
-            "One of these is over twice or under half what I expected. Is it a typo? A recorded timing can't be edited."
+            if trial.plan.has_named_measures() {
+              "In {wording.listed(names)}, a timing"
+            } else {
+              "One of these"
+            }
+            " is over twice or under half what I expected. Is it a typo? A recorded timing can't be edited."
           </p>
-          <button type="button" on.click={state.record(id, trial.pairs.size, :counted([entered]))}>
-            "It's right, record it"
-          </button>
+          <button type="button" on.click={record()}>"It's right, record it"</button>
         </div>
       }
       <button class="primary">"Record this pair"</button>
     </form>
-    <WaysOut id={id} draft={@draft} unit={trial.plan.unit}/>
+    <WaysOut id={id} draft={@draft} plan={trial.plan}/>
   </section>
+}
+
+// `number` is the field's place in the form, from 1. The children are its caption.
+view TimingField(
+  id: Int,
+  plan: Plan,
+  draft: Draft,
+  field: Field,
+  number: Int,
+  is_submitted: Bool,
+  children: view(),
+) {
+  live text = draft.text_for(field)
+  live label: Text = plan.measures[field.measure].name.map(
+    name => "{name}, {field.build.word} build"
+  ) else field.build.label
+  live is_wrong = is_submitted and not @text.is_blank() and draft.timing(field, plan) is none
+
+  <label>
+    <span>children()</span>
+    <span class="input">
+      <input
+        id="run-{number}"
+        aria-label={@label}
+        aria-invalid={@is_wrong}
+        inputmode="decimal"
+        autocomplete="off"
+        autofocus={number == 1}
+        value={@text}
+        on.input={state.set_draft(id, draft.with_text(field, value))}
+      />
+      <span>{plan.unit.symbol}</span>
+    </span>
+    if @is_wrong {
+      <small class="danger" role="alert">
+        "Give a time above zero, such as 1250 or 1.25 s, with no thousands mark."
+      </small>
+    }
+  </label>
 }

@@ -1,6 +1,7 @@
 import test_tabs { css, open_tab, role }
+import ../rules/plan { Plan }
 import ../rules/samples
-import ../steps { asks_for_old_first, begin, enter }
+import ../steps { asks_for_old_first, begin, begin_with, enter, enter_paint_and_load, type_measure }
 
 with test_tabs
 
@@ -75,6 +76,61 @@ test "a pair is recorded once, even by a double click and a second tab" {
   tab.type("Old build", "1000")
   other.type("New build", "1010")
   tab.double_click("Record this pair")
+  other.click("Record this pair")
+  expect tab.is_visible("Pair 2 of at most 20") and other.is_visible("Pair 2 of at most 20")
+}
+
+test "every measure of the first run is asked for, and then of the second" {
+  tab = begin_with(samples.paint_and_load())
+  for _ in 0..2 {
+    (first, second) = if asks_for_old_first(tab) { ("old", "new") } else { ("new", "old") }
+    for label in ["Paint, {first}", "Load, {first}", "Paint, {second}", "Load, {second}"] {
+      expect tab.is_focused("{label} build") and tab.value("{label} build") == ""
+      tab.type("{label} build", "1000")
+      tab.press("enter")
+    }
+  }
+
+  expect tab.is_visible("Pair 3 of at most 20")
+}
+
+test "a pair isn't recorded until every measure can be read, and what's typed outlasts a reload" {
+  labels = ["Paint, old build", "Paint, new build", "Load, old build", "Load, new build"]
+  var texts: List<Text> = ["401", "403", "1201", "1399"]
+  missing = each(0..4)
+  texts[missing] = each("", "1,250")
+  tab = begin_with(samples.paint_and_load())
+  for at, label in labels { tab.type(label, texts[at]) }
+  tab.click("Record this pair")
+  expect tab.is_focused(labels[missing])
+  tab.reload()
+  expect tab.is_visible("Pair 1 of at most 20") and labels.map(it => tab.value(it)) == texts
+}
+
+test "each measure is checked for typos against its own timings, and each suspect is named" {
+  (paint, load, names) =
+    each(("1120", "3008", "Paint"), ("112", "300", "Load"), ("3008", "112", "Paint and Load"))
+  tab = begin_with(Plan { ..samples.paint_and_load(), tick: 16.0 })
+  enter_paint_and_load(tab, List.filled(4, (112.0, 112.0)), List.filled(4, (3008.0, 3008.0)))
+  type_measure(tab, "Paint", "112", paint)
+  type_measure(tab, "Load", "3008", load)
+  tab.click("Record this pair")
+  expect tab.is_visible("Pair 5 of at most 20")
+  expect tab.texts(css(".caution p")) == [
+    "In {names}, a timing is over twice or under half what I expected. Is it a typo? A recorded timing can't be edited.",
+  ]
+  tab.click("It's right, record it")
+  expect tab.is_visible("Pair 6 of at most 20")
+}
+
+test "two tabs can type different measures of the same pair" {
+  tab = begin_with(samples.paint_and_load())
+  other = open_tab("/?trial=1")
+  tab.type("Paint, old build", "401")
+  other.type("Load, old build", "1201")
+  tab.type("Load, new build", "1263")
+  other.type("Paint, new build", "403")
+  tab.click("Record this pair")
   other.click("Record this pair")
   expect tab.is_visible("Pair 2 of at most 20") and other.is_visible("Pair 2 of at most 20")
 }

@@ -35,7 +35,7 @@ pub view PracticeCard(id: Int, trial: Trial, scenario: Scenario) {
   var is_playing = false
 
   fn run_pair() {
-    state.record(id, trial.pairs.size, :counted([scenario.next_pair(trial)]))
+    state.record(id, trial.pairs.size, :counted(scenario.next_pair(trial)))
   }
 
   task play {
@@ -52,13 +52,17 @@ pub view PracticeCard(id: Int, trial: Trial, scenario: Scenario) {
     <p>
       "{story(scenario)} The timings are simulated, and you'll learn the truth after the verdict."
     </p>
-    if trial.pairs.last()?.timings(0) is some(last) {
+    for at, measure in trial.plan.measures key at {
+      last = trial.pairs.last()?.timings(at) else continue
+      of_measure = measure.name.map(name => ": {name}") else ""
       <dl class="halves last-pair">
         <div class="old_build">
-          <dt>"Last old run"</dt><dd>"{figures.plain(last.old_time)} {trial.plan.unit.symbol}"</dd>
+          <dt>"Last old run{of_measure}"</dt>
+          <dd>"{figures.plain(last.old_time)} {trial.plan.unit.symbol}"</dd>
         </div>
         <div class="new_build">
-          <dt>"Last new run"</dt><dd>"{figures.plain(last.new_time)} {trial.plan.unit.symbol}"</dd>
+          <dt>"Last new run{of_measure}"</dt>
+          <dd>"{figures.plain(last.new_time)} {trial.plan.unit.symbol}"</dd>
         </div>
       </dl>
     }

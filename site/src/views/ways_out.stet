@@ -1,18 +1,14 @@
 // What she can do when the pair that's asked for can't be finished.
-import ../rules/pair { Reading }
-import ../rules/plan { Unit }
+import ../rules/plan { Plan }
 import ../state
 import ../text/draft { Draft }
-import ../text/typed
+import ../text/wording
 import ./reason_dialog { ReasonDialog }
 
 type Way = failing | stopping
 
-pub view WaysOut(id: Int, draft: Draft, unit: Unit) {
+pub view WaysOut(id: Int, draft: Draft, plan: Plan) {
   var chosen: Way? = none
-
-  live old_time = typed.timing(draft.old_text, unit)
-  live new_time = typed.timing(draft.new_text, unit)
 
   <div class="ways-out">
     <button class="ghost small" on.click={@chosen = :failing}>"A run failed…"</button>
@@ -23,19 +19,16 @@ pub view WaysOut(id: Int, draft: Draft, unit: Unit) {
       title="Give up on pair {draft.position + 1}?"
       accept="Exclude both runs"
       suggestions={["The browser crashed", "The network dropped", "I was interrupted"]}
-      on.give={state.record(
-        id,
-        draft.position,
-        :failed([Reading { old_time: @old_time, new_time: @new_time }], value),
-      )}
+      on.give={state.record(id, draft.position, :failed(draft.readings(plan), value))}
       on.close={@chosen = none}
     >
       "A run can't be repeated by itself. The whole pair is excluded, and uses two runs of the budget."
-      for build in draft.typed_builds() key build.name {
-        text = draft.text_for(build)
-        if typed.timing(text, unit) is none {
+      for at, field in draft.typed_fields(plan) key at {
+        if draft.timing(field, plan) is none {
           <span class="caution">
-            "“{text}” can't be read as a timing, so it won't be in the record. To keep it, cancel and correct it."
+            "“{draft.text_for(field)}”"
+            if plan.has_named_measures() { ", for {wording.describe_field(field, plan)}," }
+            " can't be read as a timing, so it won't be in the record. To keep it, cancel and correct it."
           </span>
         }
       }
