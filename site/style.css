@@ -101,6 +101,7 @@ h2 { font-size: 1.4rem; line-height: 1.2 }
   gap: 0.25rem 1rem;
   color: var(--muted-foreground);
 }
+.terms span { overflow-wrap: anywhere }
 .terms b { color: var(--foreground) }
 
 .old_build { --tone: var(--old) }

@@ -60,9 +60,11 @@ pub fn disclosures(entry: Entry, sequel: Sequel, draft: Draft) -> List<Text> {
     )
   }
 
-  lines += entry.trial.answers.map(describe_answer)
+  lines += entry.trial.answers.map(it => describe_answer(it, entry.trial.plan))
   if entry.trial.has_ended() and entry.trial.open_question() is some(asked) {
-    lines.push("{wording.describe_drift(asked)} The page asked why, and got no answer.")
+    lines.push(
+      "{wording.describe_drift(asked, entry.trial.plan)} The page asked why, and got no answer."
+    )
   }
 
   if entry.trial.has_ended() and not draft.typed_fields(entry.trial.plan).is_empty() {
@@ -100,7 +102,7 @@ fn describe_attempt(attempt: Attempt, when: Str) -> Text {
   "Trial {attempt.id} came {when}, with {wording.terms(attempt.plan)}. {ending}"
 }
 
-fn describe_answer(answer: Answer) -> Text {
+fn describe_answer(answer: Answer, plan: Plan) -> Text {
   suspect = if answer.drift.cause == :warm_up { "warm-up" } else { "heat" }
   decision = if answer.is_excluded {
     "That was confirmed, so they were excluded."
@@ -108,7 +110,7 @@ fn describe_answer(answer: Answer) -> Text {
     "That wasn't confirmed, so they were kept."
   }
 
-  "After pair {answer.after_pair}, the page asked about {suspect}. {wording.describe_drift(answer.drift)} {decision}"
+  "After pair {answer.after_pair}, the page asked about {suspect}. {wording.describe_drift(answer.drift, plan)} {decision}"
 }
 
 fn describe_unrecorded(draft: Draft, plan: Plan) -> Text {

@@ -20,7 +20,7 @@ pub fn markdown(id: Int, entry: Entry, sequel: Sequel, draft: Draft, verdict: Ve
   )
   blocks.push(pair_table(entry.trial))
   blocks.push("## Method")
-  blocks += wording.method
+  blocks += wording.method_for(entry.trial.plan)
   blocks.join("\n\n") + "\n"
 }
 

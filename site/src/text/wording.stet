@@ -3,6 +3,7 @@ import ../rules/balance
 import ../rules/drift { Drift }
 import ../rules/notebook { Entry }
 import ../rules/plan { Plan }
+import ../rules/sequential { Finding }
 import ../rules/trial { Trial, Verdict }
 import ./draft { Field }
 import ./figures
@@ -13,6 +14,12 @@ pub const method: List<Text> = [
   "The slowdown is real once the whole range is above the threshold, and negligible once it's all below. If the runs end first, it's unresolved.",
   "The confidence assumes that the pairs' log ratios are independent and roughly normal, and that no pair was excluded for its result.",
 ]
+
+const method_for_measures = "With several measures, each has its own range and threshold, and they split the risk equally. The slowdown is real once any range is all above its threshold, and negligible only when every range is all below its own at once."
+
+pub fn method_for(plan: Plan) -> List<Text> {
+  if plan.has_named_measures() { method + [method_for_measures] } else { method }
+}
 
 pub table headline(verdict: Verdict) -> Str {
   :real       => "The slowdown is real."
@@ -31,8 +38,18 @@ pub fn describe_field(field: Field, plan: Plan) -> Text {
   plan.measures[field.measure].name.map(name => "{name} in {build}") else build
 }
 
+// Goes after a statement about one measure, if the plan has several.
+fn in_measure(plan: Plan, measure: Int) -> Text {
+  plan.measures[measure].name.map(name => " in {name}") else ""
+}
+
+pub fn thresholds(plan: Plan) -> Text {
+  if plan.measures is [only] { return "a {figures.threshold(only)} threshold" }
+  "thresholds of {listed(plan.measures.map(it => "{figures.threshold(it)} for {it.label()}"))}"
+}
+
 pub fn terms(plan: Plan) -> Text {
-  opening = "a {figures.threshold(plan.measures[0])} threshold, {plan.runs} runs"
+  opening = "{thresholds(plan)}, {plan.runs} runs"
   match figures.tick(plan) {
     some(tick) => "{opening}, {plan.confidence.label} confidence and a clock tick of {tick}"
     none => "{opening} and {plan.confidence.label} confidence"
@@ -47,8 +64,9 @@ pub fn explain(entry: Entry, verdict: Verdict) -> List<Text> {
   }
 
   if entry.scenario is some(scenario) {
+    where_in = if entry.trial.plan.has_named_measures() { " in every measure" } else { "" }
     sentences.push(
-      "These timings were simulated, with a true change of {figures.change(scenario.slowdown)}."
+      "These timings were simulated, with a true change of {figures.change(scenario.slowdown)}{where_in}."
     )
   }
 
@@ -68,7 +86,7 @@ fn missed_stall(trial: Trial) -> Text? {
 fn rests_on_exclusions(trial: Trial, verdict: Verdict) -> Bool {
   // A question that was never answered leaves a trial unresolved, whatever its range.
   if trial.open_question() is not none { return false }
-  match trial.interval_without_exclusions(0)?.finding(trial.plan.measures[0].threshold_percent()) {
+  match sequential.overall(trial.findings_without_exclusions()) {
     some(:real) => verdict != :real
     some(:negligible) => verdict != :negligible
     none => verdict != :unresolved
@@ -76,33 +94,45 @@ fn rests_on_exclusions(trial: Trial, verdict: Verdict) -> Bool {
 }
 
 fn grounds(trial: Trial, verdict: Verdict) -> List<Text> {
-  if verdict != :unresolved { return [measure(trial), weigh(trial)] }
+  // The page and the report give every measure's figures, so the verdict repeats only the slow
+  // ones.
+  findings: List<Text> = if not trial.plan.has_named_measures() {
+    [measured(trial, 0), weigh(trial)]
+  } else if verdict == :real {
+    [weigh(trial)] + measures_found(trial, :real).map(at => measured(trial, at))
+  } else {
+    [weigh(trial)]
+  }
+
+  if verdict != :unresolved { return findings }
   cause = match trial.stop_reason {
     some(reason) => "The trial was stopped early: “{reason}”."
     none => "The budget of {trial.plan.runs} runs ran out first."
   }
 
-  ["{cause} That is not evidence that nothing changed.", measure(trial), weigh(trial)]
+  ["{cause} That is not evidence that nothing changed."] + findings
 }
 
-fn measure(trial: Trial) -> Text {
-  estimate = trial.estimate(0) else return "No pair was counted."
-  measured = "The new build measured {figures.slower_or_faster(estimate)}."
-  (low, high) = figures.bounds(trial.interval(0) else return measured, trial.plan.measures[0])
-  "{measured} With {trial.plan.confidence.label} confidence, the true change is between {low} and {high}."
+fn measured(trial: Trial, measure: Int) -> Text {
+  estimate = trial.estimate(measure) else return "No pair was counted."
+  opening =
+    "The new build measured {figures.slower_or_faster(estimate)}{in_measure(trial.plan, measure)}."
+  (low, high) =
+    figures.bounds(trial.interval(measure) else return opening, trial.plan.measures[measure])
+  "{opening} With {trial.plan.confidence.label} confidence, the true change is between {low} and {high}."
 }
 
-// Says where the interval stands against the threshold.
+// Says where the intervals stand against their thresholds.
 pub fn weigh(trial: Trial) -> Text {
+  // The measures count the same pairs, so they all have a range or none does.
   range = trial.interval(0) else return "There are too few counted pairs to rule anything out."
+  if trial.plan.has_named_measures() { return weigh_measures(trial) }
   threshold = "the {figures.threshold(trial.plan.measures[0])} threshold"
   below = "All of that range is below {threshold}."
   across = "The range lies on both sides of {threshold}."
-  held = "The range clears {threshold}, but can't decide"
   match range.finding(trial.plan.measures[0].threshold_percent()) {
-    some(_) if not balance.is_balanced(trial.pairs) =>
-      "{held} while exclusions leave one build going first more often."
-    some(_) if trial.open_question() is not none => "{held} while the drift is unexplained."
+    some(_) if hindrance(trial) is some(why) =>
+      "The range clears {threshold}, but can't decide while {why}."
     some(:real) => "All of that range is above {threshold}."
     some(:negligible) if range.low <= 0.0 <= range.high =>
       "{below} A smaller slowdown is still possible."
@@ -116,6 +146,66 @@ pub fn weigh(trial: Trial) -> Text {
   }
 }
 
+// What holds a verdict back, whatever the ranges.
+fn hindrance(trial: Trial) -> Str? {
+  if not balance.is_balanced(trial.pairs) {
+    return "exclusions leave one build going first more often"
+  }
+
+  if trial.open_question() is not none { "the drift is unexplained" } else { none }
+}
+
+fn weigh_measures(trial: Trial) -> Text {
+  var sentences = List<Text>()
+  held = hindrance(trial).map(why => ", but that can't decide while {why}") else ""
+  match sequential.overall(trial.findings()) {
+    some(:real) =>
+      sentences.push("{ranges_are(trial.plan, measures_found(trial, :real), "all above")}{held}.")
+    some(:negligible) => {
+      sentences.push("Every measure's range is all below its threshold{held}.")
+      may_be_slower = measures_found(trial, :negligible)
+        .any(at => trial.interval(at) is some(range) and range.high >= 0.0)
+      if held == "" and may_be_slower { sentences.push("A smaller slowdown is still possible.") }
+    }
+    none => {}
+  }
+
+  open = measures_found(trial, none)
+  if not open.is_empty() {
+    sentences.push("{ranges_are(trial.plan, open, "still open, on both sides of")}.")
+  }
+
+  slower = open.filter(at => trial.interval(at) is some(range) and range.low > 0.0)
+  if not slower.is_empty() {
+    sentences.push(
+      "The new build is slower in {names(trial.plan, slower)}, but perhaps by too little to matter."
+    )
+  }
+
+  sentences.join(" ")
+}
+
+fn measures_found(trial: Trial, finding: Finding?) -> List<Size> {
+  var found = List<Size>()
+  for at, its_finding in trial.findings() {
+    if its_finding == finding { found.push(at) }
+  }
+
+  found
+}
+
+pub fn names(plan: Plan, measures: [Size]) -> Text {
+  listed(measures.map(at => plan.measures[at].label()))
+}
+
+fn ranges_are(plan: Plan, measures: [Size], side: Str) -> Text {
+  if measures.size == 1 {
+    return "The range for {names(plan, measures)} is {side} its threshold"
+  }
+
+  "The ranges for {names(plan, measures)} are {side} their thresholds"
+}
+
 pub fn slow_pairs(found: Drift) -> Text {
   (first, last) = (found.from + 1, found.until)
   match last - first {
@@ -125,7 +215,7 @@ pub fn slow_pairs(found: Drift) -> Text {
   }
 }
 
-pub fn describe_drift(found: Drift) -> Text {
+pub fn describe_drift(found: Drift, plan: Plan) -> Text {
   others = if found.cause == :warm_up { "later" } else { "earlier" }
-  "The runs in {slow_pairs(found)} took {found.percent.to_fixed(0)}% longer than the {others} ones."
+  "The runs in {slow_pairs(found)} took {found.percent.to_fixed(0)}% longer{in_measure(plan, found.measure)} than the {others} ones."
 }

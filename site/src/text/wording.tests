@@ -36,6 +36,23 @@ test "a range that a drift holds back isn't worded as a verdict" {
     == "The range clears the 2% threshold, but can't decide while the drift is unexplained."
 }
 
+test "every measure that's above its threshold is named, and every one that's still open" {
+  (slow, unsure) = (List.filled(5, (112.0, 160.0)), List.filled(5, (1001.0, 1021.0)))
+  measures = [slow, samples.noisy_load, samples.steady_load, slow, unsure, slow]
+  expect weigh(samples.trial_with(samples.lettered_plan(6), measures))
+    == "The ranges for A, D and F are all above their thresholds. The ranges for B and E are still open, on both sides of their thresholds. The new build is slower in E, but perhaps by too little to matter."
+}
+
+test "nor are several ranges worded as a verdict while a drift holds them back" {
+  (load, cleared) = each(
+    (samples.slow_load, "The range for Load is all above its threshold"),
+    (List.filled(4, (1201.0, 1201.0)), "Every measure's range is all below its threshold"),
+  )
+  paint = [(451.0, 451.0)] + List.filled(3, (401.0, 401.0))
+  expect weigh(samples.trial_with(samples.paint_and_load(), [paint, load]))
+    == "{cleared}, but that can't decide while the drift is unexplained."
+}
+
 const dependence = "This verdict depends on the exclusions, so read their reasons in the record."
 
 test "a real slowdown that exclusions leave unresolved is said to depend on them" {
@@ -44,6 +61,19 @@ test "a real slowdown that exclusions leave unresolved is said to depend on them
   samples.record_all(edit trial, samples.slower[4..])
   expect trial.status() == :ended(:unresolved)
   expect explain(Entry { trial }, :unresolved).has(dependence)
+}
+
+test "a verdict depends on exclusions only if the ranges together would give another" {
+  // Put back, either pair leaves its measure open. That matters only if the measure is the slow
+  // one.
+  wild = Reading { old_time: 800.0, new_time: 400.0 }
+  blank = Reading { old_time: none, new_time: none }
+  (readings, does_depend) = each(([wild, blank], false), ([blank, wild], true))
+  var trial = Trial(samples.paint_and_load(), 1, Clock.now())
+  trial.record(0, :failed(readings, "Crashed"), Clock.now())
+  samples.record_each(edit trial, [samples.paint[..4], samples.slow_load[..4]])
+  expect trial.status() == :ended(:real)
+  expect explain(Entry { trial }, :real).has(dependence) == does_depend
 }
 
 test "a trial that ends with a question open doesn't blame exclusions" {

@@ -1,6 +1,7 @@
 // Asks about warm-up or heat. The trial waits until this is answered.
 import icons { Icon }
 import ../rules/drift { Cause, Drift }
+import ../rules/plan { Plan }
 import ../state
 import ../text/wording
 
@@ -14,17 +15,18 @@ table advice(cause: Cause) -> Str {
   :heat    => "A hot chip slows itself down. If that's the cause, let it cool before the next run."
 }
 
-pub view DriftQuestion(id: Int, asked: Drift) {
+pub view DriftQuestion(id: Int, plan: Plan, asked: Drift) {
   // The card takes the focus, and not a button, so that one Enter too many can't answer it.
   <section class="card interview asking" aria-label="A question" tabindex="-1" autofocus>
     <hgroup>
       <p class="eyebrow"><Icon name={icons.thermometer}/>"The readings have drifted"</p>
       <h2>{question(asked.cause)}</h2>
     </hgroup>
-    <p>{wording.describe_drift(asked)}</p>
+    <p>{wording.describe_drift(asked, plan)}</p>
     <p>{advice(asked.cause)}</p>
     <p class="muted">
       "Go by what you know of the machine, and not by the verdict that you hope for. Your answer goes in the record."
+      if plan.has_named_measures() { " It covers every measure." }
     </p>
     <div class="answers">
       <button on.click={state.apply(id, :answer(asked, true))}>

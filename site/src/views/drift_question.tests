@@ -1,6 +1,6 @@
-import test_tabs
+import test_tabs { css }
 import ../rules/samples
-import ../steps { begin, enter }
+import ../steps { begin, begin_with, enter, enter_paint_and_load }
 
 with test_tabs
 
@@ -23,4 +23,20 @@ test "heat is asked about even after the last pair, before the verdict" {
   expect tab.is_visible("The runs in pairs 4 and 5 took 20% longer than the earlier ones.")
   tab.click("Yes, exclude pairs 4 and 5")
   expect tab.is_visible("The question is unresolved.")
+}
+
+test "the question and its record name the first measure that drifts" {
+  (first_paint, drift) = each(
+    ((401.0, 403.0), "The runs in pair 1 took 25% longer in Load than the later ones."),
+    ((451.0, 453.0), "The runs in pair 1 took 13% longer in Paint than the later ones."),
+  )
+  tab = begin_with(samples.paint_and_load())
+  enter_paint_and_load(
+    tab,
+    [first_paint] + samples.paint[1..4],
+    [(1501.0, 1504.0)] + samples.steady_load[1..4],
+  )
+  expect tab.is_visible("Was the machine still warming up?") and tab.is_visible(drift)
+  tab.click(each("Yes, exclude pair 1", "No or not sure, keep pair 1"))
+  expect tab.is_visible("Pair 5 of at most 20") and tab.has_text(css(".disclosures"), drift)
 }

@@ -3,6 +3,7 @@ import icons { Icon }
 import router
 import ../rules/plan { Measure, Plan }
 import ../state
+import ../text/wording
 import ./method { Method }
 import ./plan_form { PlanForm }
 import ./practice_card { PracticeMenu }
@@ -34,5 +35,5 @@ pub view Home() {
   <PlanForm initial={usual_plan()} on.start={router.push("?trial={state.start(value)}")}/>
   <PracticeMenu/>
   if state.entries.size > 0 { <TrialList/> }
-  <Method/>
+  <Method paragraphs={wording.method}/>
 }

@@ -1,10 +1,8 @@
-import ../text/wording
-
-pub view Method() {
+pub view Method(paragraphs: [Text]) {
   <section class="method">
     <h2>"How it decides"</h2>
     <div>
-      for paragraph in wording.method { <p>{paragraph}</p> }
+      for paragraph in paragraphs { <p>{paragraph}</p> }
     </div>
   </section>
 }

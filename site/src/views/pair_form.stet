@@ -71,11 +71,10 @@ pub view PairForm(id: Int, trial: Trial) {
         }
       }
       if @is_submitted and not @suspects.is_empty() {
-        names = @suspects.map(at => trial.plan.measures[at].label())
         <div class="caution" role="alert">
           <p>
             if trial.plan.has_named_measures() {
-              "In {wording.listed(names)}, a timing"
+              "In {wording.names(trial.plan, @suspects)}, a timing"
             } else {
               "One of these"
             }

@@ -5,6 +5,7 @@ import widgets/dialog
 import ../rules/notebook { Entry }
 import ../state
 import ../text/figures
+import ../text/wording
 
 const what_stays = "Its title, plan, number of pairs and verdict will stay in this browser until the trials linked to it by “Change…” are deleted too. Their records and reports will still list it."
 
@@ -34,12 +35,17 @@ pub view TrialList() {
 
 view TrialRow(id: Int, entry: Entry) {
   live trial = entry.trial
+  live thresholds = if @trial.plan.measures is [only] {
+    "{figures.threshold(only)} threshold"
+  } else {
+    wording.thresholds(@trial.plan)
+  }
 
   <li>
     <div>
       <a href="?trial={id}">{@trial.plan.title}</a>
       <small>
-        "Trial {id} · {locale.moment_date(@trial.started_at)} · {figures.threshold(@trial.plan.measures[0])} threshold · "
+        "Trial {id} · {locale.moment_date(@trial.started_at)} · {@thresholds} · "
         "{2 * @trial.pairs.size} of {@trial.plan.runs} runs"
         if figures.tick(@trial.plan) is some(tick) { " · {tick} clock tick" }
       </small>

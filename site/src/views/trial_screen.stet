@@ -3,6 +3,7 @@ import icons { Icon }
 import ../charts/readings { Readings }
 import ../rules/notebook { Entry, Sequel }
 import ../text/figures
+import ../text/wording
 import ./drift_question { DriftQuestion }
 import ./ledger { Ledger }
 import ./method { Method }
@@ -22,7 +23,7 @@ pub view TrialScreen(id: Int, entry: Entry, sequel: Sequel) {
         scenario={scenario}
       />
       :running => <PairForm key={entry.trial.pairs.size} id={id} trial={entry.trial}/>
-      :asking(asked) => <DriftQuestion id={id} asked={asked}/>
+      :asking(asked) => <DriftQuestion id={id} plan={entry.trial.plan} asked={asked}/>
       :ended(verdict) => <VerdictCard id={id} entry={entry} sequel={sequel} verdict={verdict}/>
     }
     <Standing trial={entry.trial}/>
@@ -34,7 +35,7 @@ pub view TrialScreen(id: Int, entry: Entry, sequel: Sequel) {
     </section>
   }
   <Ledger id={id} entry={entry} sequel={sequel}/>
-  <Method/>
+  <Method paragraphs={wording.method_for(entry.trial.plan)}/>
 }
 
 view Heading(id: Int, entry: Entry) {
@@ -47,7 +48,12 @@ view Heading(id: Int, entry: Entry) {
     </hgroup>
     <div class="terms">
       <Icon name={icons.lock}/>
-      <span>"Threshold " <b>{figures.threshold(@plan.measures[0])}</b></span>
+      for at, measure in @plan.measures key at {
+        <span>
+          if measure.name is some(name) { "{name} threshold " } else { "Threshold " }
+          <b>{figures.threshold(measure)}</b>
+        </span>
+      }
       <span>"Budget " <b>"{@plan.runs} runs"</b></span>
       <span>"Confidence " <b>{@plan.confidence.label}</b></span>
       if figures.tick(@plan) is some(tick) { <span>"Clock tick " <b>{tick}</b></span> }

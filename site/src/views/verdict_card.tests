@@ -1,6 +1,9 @@
 import test_tabs { css }
+import ../rules/plan { Threshold }
 import ../rules/samples
-import ../steps { asks_for_old_first, begin, enter, open_notebook }
+import ../steps {
+  asks_for_old_first, begin, begin_with, enter, enter_paint_and_load, open_notebook,
+}
 
 with test_tabs
 
@@ -89,5 +92,43 @@ test "a saved trial keeps its verdict and its range, and gives that chance too" 
     "The new build measured a change of 0.00%. With 95% confidence, the true change is between −0.89% and +0.90%.",
     "All of that range is below the 2% threshold. A smaller slowdown is still possible.",
     "If a stall hits one new run in ten, the chance that all 4 counted pairs would miss it is 66%.",
+  ]
+}
+
+test "a real verdict names the slow measure, and any that's still open" {
+  (paint_threshold, still_open) = each(
+    (Threshold(5.0), ""),
+    (Threshold(2.0), " The range for Paint is still open, on both sides of its threshold."),
+  )
+  tab = begin_with(samples.plan_with([("Paint", paint_threshold), ("Load", 2.0)]))
+  enter_paint_and_load(tab, samples.paint[..4], samples.slow_load)
+  expect tab.texts(css(".verdict h2, .verdict > p")) == [
+    "The slowdown is real.",
+    "The range for Load is all above its threshold.{still_open}",
+    "The new build measured 4.89% slower in Load. With 95% confidence, the true change is between +2.64% and +7.18%.",
+  ]
+}
+
+test "a negligible verdict on several measures gives the chance of missing a stall once" {
+  tab = begin_with(samples.paint_and_load())
+  enter_paint_and_load(tab, samples.paint, samples.steady_load)
+  expect tab.texts(css(".verdict h2, .verdict > p")) == [
+    "Any slowdown is negligible.",
+    "Every measure's range is all below its threshold. A smaller slowdown is still possible.",
+    "If a stall hits one new run in ten, the chance that all 5 counted pairs would miss it is 59%.",
+  ]
+  tab.click("Copy the report")
+  for text in [tab.screen(), tab.copied() else ""] {
+    expect text.split_text("stall").list().size == 2
+  }
+}
+
+test "an unresolved verdict names the measure that's still open" {
+  tab = begin_with(samples.paint_and_load(runs: 10))
+  enter_paint_and_load(tab, samples.paint, samples.noisy_load)
+  expect tab.texts(css(".verdict h2, .verdict > p")) == [
+    "The question is unresolved.",
+    "The budget of 10 runs ran out first. That is not evidence that nothing changed.",
+    "The range for Load is still open, on both sides of its threshold.",
   ]
 }
