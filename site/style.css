@@ -170,6 +170,21 @@ dialog .caution { margin-top: 0.75rem; overflow-wrap: anywhere }
 .excluded { color: var(--muted-foreground) }
 .reading .excluded { text-decoration: line-through }
 
+.by-measure table { width: 100%; min-width: 0; table-layout: fixed }
+.by-measure :is(th, td) { height: auto; white-space: normal; overflow-wrap: anywhere }
+.by-measure td { padding-block: 0.2rem; border: 0 }
+.by-measure td.reading { font-variant-numeric: tabular-nums; text-align: end }
+.by-measure .pair { break-after: avoid }
+.by-measure .pair td { background: var(--muted) }
+.by-measure .pair div {
+  display: flex;
+  flex-wrap: wrap;
+  align-items: center;
+  gap: 0 1rem;
+  min-height: 1.9rem;
+}
+.by-measure .pair button { margin-inline-start: auto }
+
 /* Figures and charts */
 .figures {
   display: flex;
@@ -298,18 +313,18 @@ figcaption {
 
 /* On a phone, a pair's figures stay under their headings, and the rest of its row goes below. */
 @media screen and (max-width: 60rem) {
-  .ledger table { display: grid; grid-template-columns: min-content repeat(4, auto); min-width: 0 }
-  .ledger :is(thead, tbody, tr) {
+  .by-pair table { display: grid; grid-template-columns: min-content repeat(4, auto); min-width: 0 }
+  .by-pair :is(thead, tbody, tr) {
     display: grid;
     grid-column: 1 / -1;
     grid-template-columns: subgrid;
   }
-  .ledger tr {
+  .by-pair tr {
     align-items: baseline;
     padding-block: 0.4rem;
     border-bottom: 1px solid var(--border);
   }
-  .ledger :is(th, td) {
+  .by-pair :is(th, td) {
     width: auto;
     height: auto;
     padding: 0.1rem 0.25rem;
@@ -319,20 +334,21 @@ figcaption {
     box-shadow: none;
     font-size: 0.9rem;
   }
-  .ledger :is(th, .reading) { white-space: normal }
-  .ledger .reading:has(+ .reading) { overflow-wrap: anywhere }
-  .ledger th:nth-child(n + 6) { position: absolute; clip-path: inset(50%) }
-  .ledger td:is(.date, .wrap) { grid-column: 2 / -1; min-width: 0 }
-  .ledger td.date { color: var(--muted-foreground) }
-  .ledger td.wrap:has(+ td button) { grid-column: 2 / 4 }
-  .ledger td.wrap + td { grid-column: 4 / -1; justify-self: end; padding: 0 }
+  .by-pair :is(th, .reading) { white-space: normal }
+  .by-pair .reading:has(+ .reading) { overflow-wrap: anywhere }
+  .by-pair th:nth-child(n + 6) { position: absolute; clip-path: inset(50%) }
+  .by-pair td:is(.date, .wrap) { grid-column: 2 / -1; min-width: 0 }
+  .by-pair td.date { color: var(--muted-foreground) }
+  .by-pair td.wrap:has(+ td button) { grid-column: 2 / 4 }
+  .by-pair td.wrap + td { grid-column: 4 / -1; justify-self: end; padding: 0 }
 }
 
 @media print {
   :root { color-scheme: light }
   html, body, .card { background: white }
   .place { background: none; color: var(--tone) }
-  .exports, .terms a, .interview button, .unread, .frame > nav, .frame > footer { display: none }
+  .exports, .terms a, .unread, .frame > nav, .frame > footer { display: none }
+  :is(.interview, .ledger) button { display: none }
   /* This is the column of buttons. */
   .ledger tr > :nth-child(8) { display: none }
   .card:not(.ledger) { break-inside: avoid }

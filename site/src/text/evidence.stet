@@ -3,17 +3,39 @@ import fields
 import ../rules/notebook { Attempt, Entry, Sequel }
 import ../rules/pair { Pair, Timing }
 import ../rules/plan { Plan }
+import ../rules/sequential
 import ../rules/trial { Answer, Trial }
 import ./draft { Draft }
 import ./figures
 import ./wording
 
+// What the counted pairs say of one measure. `side` is where its range lies against its threshold.
+pub data Summary { name: Text, threshold: Text, change: Text, range: Text, side: Text }
+
+pub fn summary(trial: Trial, at: Int) -> Summary {
+  measure = trial.plan.measures[at]
+  range = trial.interval(at)
+  Summary {
+    name: measure.label(),
+    threshold: figures.threshold(measure),
+    change: trial.estimate(at).map(it => figures.change(it)) else "–",
+    range: range.map(it => figures.range(it, measure)) else "Wide open",
+    side: match range.map(it => it.finding(measure.threshold_percent())) {
+      some(some(:real)) => "Above its threshold"
+      some(some(:negligible)) => "Below its threshold"
+      some(none) => "Still open"
+      none => "Too few pairs"
+    },
+  }
+}
+
+// One measure of one pair.
+pub data Cells { measure: Text, old_time: Text, new_time: Text, change: Text }
+
 pub data Row {
   number: Int,
   order: Text,
-  old_time: Text,
-  new_time: Text,
-  change: Text,
+  measures: List<Cells>,
   recorded_at: Moment,
   standing: Text,
   is_counted: Bool,
@@ -26,25 +48,29 @@ pub fn rows(trial: Trial) -> List<Row> {
 }
 
 fn row_for(trial: Trial, number: Int, pair: Pair) -> Row {
-  (old_time, new_time, standing) = match pair.outcome {
-    :counted(all) => (cell(all[0].old_time), cell(all[0].new_time), "Counted")
-    :excluded(all, reason, after_pair) =>
-      (cell(all[0].old_time), cell(all[0].new_time), "Excluded after pair {after_pair}: {reason}")
-    :failed(all, reason) =>
-      (cell(all[0].old_time), cell(all[0].new_time), "Excluded as failed: {reason}")
-  }
-
-  change = pair.timings(0).map(it => figures.change(trial.change_in(it))) else "–"
   Row {
     number,
     order: pair.order.label,
-    old_time,
-    new_time,
-    change,
+    measures: List.filled_by(trial.plan.measures.size, at => cells_for(trial, pair, at)),
     recorded_at: pair.recorded_at,
-    standing,
+    standing: match pair.outcome {
+      :counted(_) => "Counted"
+      :excluded(_, reason, after_pair) => "Excluded after pair {after_pair}: {reason}"
+      :failed(_, reason) => "Excluded as failed: {reason}"
+    },
     is_counted: pair.is_counted(),
   }
+}
+
+fn cells_for(trial: Trial, pair: Pair, at: Int) -> Cells {
+  (old_time, new_time) = match pair.outcome {
+    :counted(timings) | :excluded(timings, _, _) =>
+      (cell(timings[at].old_time), cell(timings[at].new_time))
+    :failed(readings, _) => (cell(readings[at].old_time), cell(readings[at].new_time))
+  }
+
+  change = pair.timings(at).map(it => figures.change(trial.change_in(it))) else "–"
+  Cells { measure: trial.plan.measures[at].label(), old_time, new_time, change }
 }
 
 fn cell(timing: Timing?) -> Text { figures.plain(timing else return "–") }
@@ -71,18 +97,31 @@ pub fn disclosures(entry: Entry, sequel: Sequel, draft: Draft) -> List<Text> {
     lines.push(describe_unrecorded(draft, entry.trial.plan))
   }
 
-  if entry.trial.pairs.any(it => not it.is_counted() and it.timings(0) is not none) {
-    lines.push(without_exclusions(entry.trial))
+  measures = List.filled_by(entry.trial.plan.measures.size, at => at)
+  if entry.trial.pairs.any(
+    it => not it.is_counted() and measures.any(at => it.timings(at) is not none)
+  ) {
+    lines += measures.map(at => without_exclusions(entry.trial, at))
   }
 
+  // No trial under the earlier rule has a second measure.
   if entry.trial.wider_present_interval(0) is some(range) {
-    (low, high) = figures.bounds(range, entry.trial.plan.measures[0])
     lines.push(
-      "This trial was judged by an earlier rule for coarse timings, and the present one gives {low} to {high}."
+      "This trial was judged by an earlier rule for coarse timings, and the present one gives {figures.range(range, entry.trial.plan.measures[0])}."
     )
   }
 
+  if entry.trial.plan.has_named_measures() { lines.insert(0, describe_risk(entry.trial.plan)) }
   lines
+}
+
+fn describe_risk(plan: Plan) -> Text {
+  var pairs_needed = sequential.min_pairs
+  while sequential.margin_in_spreads(pairs_needed, plan.risk_per_range()) is none {
+    pairs_needed += 1
+  }
+
+  "The {plan.confidence.label} confidence covers the {plan.measures.size} measures together. So the risk is split equally, and each range is worked out at {figures.level_per_range(plan)}, which takes at least {pairs_needed} counted pairs."
 }
 
 fn describe_earlier(listed: Attempt, sequel: Sequel) -> Text {
@@ -119,17 +158,18 @@ fn describe_unrecorded(draft: Draft, plan: Plan) -> Text {
   "The trial ended before pair {draft.position + 1} was recorded. What had been typed doesn't count: {wording.listed(runs)}."
 }
 
-fn without_exclusions(trial: Trial) -> Text {
+fn without_exclusions(trial: Trial, at: Int) -> Text {
+  measure = trial.plan.measures[at]
   opening = "With the excluded pairs put back,"
-  range = trial.interval_without_exclusions(0)
-    else return "{opening} there would be too few pairs to rule anything out."
+  for_measure = measure.name.map(name => " for {name}") else ""
+  range = trial.interval_without_exclusions(at)
+    else return "{opening} there would be too few pairs{for_measure} to rule anything out."
 
-  (low, high) = figures.bounds(range, trial.plan.measures[0])
-  side = match range.finding(trial.plan.measures[0].threshold_percent()) {
+  side = match range.finding(measure.threshold_percent()) {
     some(:real) => "all above"
     some(:negligible) => "all below"
     none => "on both sides of"
   }
 
-  "{opening} the range would be {low} to {high}, which is {side} the threshold."
+  "{opening} the range{for_measure} would be {figures.range(range, measure)}, which is {side} the threshold."
 }

@@ -41,8 +41,22 @@ pub fn slower_or_faster(percent: F64) -> Text {
   "{percent.abs().to_fixed(2)}% {if percent < 0.0 { "faster" } else { "slower" }}"
 }
 
-pub fn bounds(range: Interval, measure: Measure) -> (Text, Text) {
-  (bound(range.low, measure.threshold_percent()), bound(range.high, measure.threshold_percent()))
+pub fn bounds(interval: Interval, measure: Measure) -> (Text, Text) {
+  (
+    bound(interval.low, measure.threshold_percent()),
+    bound(interval.high, measure.threshold_percent()),
+  )
+}
+
+pub fn range(interval: Interval, measure: Measure) -> Text {
+  (low, high) = bounds(interval, measure)
+  "{low} to {high}"
+}
+
+// The confidence of each measure's range, such as 97.5% or about 98.33%.
+pub fn level_per_range(plan: Plan) -> Text {
+  level = 100.0 - 100.0 * plan.risk_per_range()
+  "{if level.is_near(level.round_to(2), 1e-9) { "" } else { "about " }}{plain(level.round_to(2))}%"
 }
 
 // A trial stops as soon as a bound clears the threshold, so that may take extra digits to show.

@@ -12,6 +12,7 @@ pub fn markdown(id: Int, entry: Entry, sequel: Sequel, draft: Draft, verdict: Ve
     "**{wording.headline(verdict)}**",
   ]
   blocks.push(escaped(wording.explain(entry, verdict).join(" ")))
+  if entry.trial.plan.has_named_measures() { blocks.push(measure_table(entry.trial)) }
   blocks.push("## The record")
   blocks.push(
     (facts(id, entry.trial) + evidence.disclosures(entry, sequel, draft))
@@ -49,18 +50,35 @@ fn facts(id: Int, trial: Trial) -> List<Text> {
   ]
 }
 
+fn table_line(cells: [Text]) -> Text { "| {cells.map(it => escaped(it)).join(" | ")} |" }
+
+fn measure_table(trial: Trial) -> Text {
+  var lines: List<Text> = ["| Measure | Threshold | Change | Range | Standing |", "|-|-:|-:|-:|-|"]
+  for at in 0..trial.plan.measures.size {
+    found = evidence.summary(trial, at)
+    lines.push(table_line([found.name, found.threshold, found.change, found.range, found.side]))
+  }
+
+  lines.join("\n")
+}
+
+// A pair has a line for each measure, and a column to name them if the plan does.
 fn pair_table(trial: Trial) -> Text {
   unit = trial.plan.unit.symbol
+  (heading, rule) = if trial.plan.has_named_measures() { (" Measure |", "-|") } else { ("", "") }
   var lines: List<Text> = [
-    "| Pair | Order | Old ({unit}) | New ({unit}) | Change | Recorded | Standing |",
-    "|-:|-|-:|-:|-:|-|-|",
+    "| Pair | Order |{heading} Old ({unit}) | New ({unit}) | Change | Recorded | Standing |",
+    "|-:|-|{rule}-:|-:|-:|-|-|",
   ]
 
   for row in evidence.rows(trial) {
-    standing = escaped(row.standing)
-    lines.push(
-      "| {row.number} | {row.order} | {row.old_time} | {row.new_time} | {row.change} | {row.recorded_at} | {standing} |"
-    )
+    for it in row.measures {
+      var cells: List<Text> = ["{row.number}", row.order]
+      if trial.plan.has_named_measures() { cells.push(it.measure) }
+      lines.push(
+        table_line(cells + [it.old_time, it.new_time, it.change, "{row.recorded_at}", row.standing])
+      )
+    }
   }
 
   lines.join("\n")

@@ -1,6 +1,7 @@
 import ../rules/pair { Reading, Reason }
 import ../rules/plan { Plan }
 import ../rules/samples
+import ./draft { Field }
 
 // The report of a trial that has `words` in every place where she can type.
 fn report_with(words: Reason) -> Text {
@@ -46,4 +47,52 @@ test "whatever she types is read as she typed it, all through the report" (
 ) {
   words = ([first] + rest).map(it => pieces[it % pieces.size]).join("")
   expect as_read(report_with(words)) == as_read(report_with("WORDS")).replace("WORDS", words)
+}
+
+// A real verdict that has a measure's name in every place where one can be.
+fn report_naming(name: Str) -> Text {
+  var trial = Trial(samples.plan_with([("Paint", 2.0), (name, 2.0)]), 1, Clock.now())
+  samples.record_each(edit trial, [
+    samples.paint[..4],
+    [(1501.0, 1580.0)] + samples.slow_load[1..4],
+  ])
+  :asking(asked) = trial.status() else panic("the first pair is slow")
+  trial.answer(asked, true)
+  samples.record_each(edit trial, [samples.paint[..1], samples.slow_load[..1]])
+  draft = Draft { position: 5 }.with_text(Field { measure: 1, build: :old_build }, "12")
+  markdown(1, Entry { trial }, Sequel {}, draft, :real)
+}
+
+test "the report gives each measure's range and every timing, in tables that a name leaves whole" {
+  lines = report_naming("a|b *c*").lines()
+  name = `a\|b \*c\*`
+  expect lines[6..10] == [
+    "| Measure | Threshold | Change | Range | Standing |",
+    "|-|-:|-:|-:|-|",
+    "| Paint | 2% | 0.00% | −4.32% to +4.52% | Still open |",
+    "| {name} | 2% | +4.89% | +2.64% to +7.18% | Above its threshold |",
+  ]
+  expect lines.any(it => it.contains("with thresholds of 2% for Paint and 2% for {name}, 40 runs"))
+  expect lines.any(it => it.contains("each range is worked out at 97.5%"))
+
+  at = lines.find("| Pair | Order | Measure | Old (ms) | New (ms) | Change | Recorded | Standing |")
+    else panic("the pairs have no table")
+  expect lines[at + 1] == "|-:|-|-|-:|-:|-:|-|-|" and lines[at + 12] == ""
+  rows = lines[at + 2..at + 12].map(it => it.split_text(" | ").list())
+  expect rows.all(it => it.size == 8)
+  expect rows[..4].map(it => [it[0], it[2], it[3], it[4], it[5], it[7]].join(" ")) == [
+    "| 1 Paint 401 403 +0.50% Excluded after pair 4: The machine was warming up |",
+    "| 1 {name} 1501 1580 +5.26% Excluded after pair 4: The machine was warming up |",
+    "| 2 Paint 404 401 −0.74% Counted |",
+    "| 2 {name} 1207 1262 +4.56% Counted |",
+  ]
+}
+
+test "a measure's name is read as she typed it, and never starts a line or an item" (
+  picks: [u8; 4],
+) {
+  name = picks.map(it => pieces[it % pieces.size]).join("")
+  plain = report_naming("WORDS")
+  expect as_read(report_naming(name)) == as_read(plain).replace("WORDS", name)
+  expect not plain.contains("\nWORDS") and not plain.contains("- WORDS")
 }

@@ -1,6 +1,7 @@
 import test_tabs { BrowserTab, css, open_tab }
+import ../rules/plan { Confidence }
 import ../rules/samples
-import ../steps { asks_for_old_first, begin, enter }
+import ../steps { asks_for_old_first, begin, begin_with, enter, enter_paint_and_load, type_measure }
 
 with test_tabs
 
@@ -161,4 +162,62 @@ test "nothing in the record is hidden or scrolls sideways, at any width" {
       == (width, false)
     expect cells.all(it => tab.has_text(css("tbody"), it))
   }
+}
+
+// Each pair's number and standing, and then a line for each of its measures.
+fn by_measure(tab: BrowserTab) -> List<Text> {
+  tab.texts(css(".pair :is(b, .wrap), tbody tr:not(.pair)"))
+}
+
+test "a pair lists every measure's timings, and is excluded for them all" {
+  tab = begin_with(samples.paint_and_load())
+  enter_paint_and_load(tab, samples.paint[..2], samples.slow_load)
+  tab.click("Exclude pair 2")
+  tab.click("I mistyped a timing")
+  tab.click("Exclude both runs")
+  expect tab.texts(css("th")) == ["Measure", "Old (ms)", "New (ms)", "Change"]
+  expect by_measure(tab) == [
+    "Pair 1",
+    "Counted",
+    "Paint 401 403 +0.50%",
+    "Load 1201 1263 +5.16%",
+    "Pair 2",
+    "Excluded after pair 2: I mistyped a timing",
+    "Paint 404 401 −0.74%",
+    "Load 1207 1262 +4.56%",
+  ]
+  expect tab.count(css(".reading .excluded")) == 6 and tab.texts(css(".ledger button")).size == 1
+}
+
+test "a failed pair keeps what can be read, which is put back for a measure that has both timings" {
+  tab = begin_with(samples.paint_and_load())
+  type_measure(tab, "Paint", "401", "")
+  type_measure(tab, "Load", "1201", "1399")
+  for label in ["A run failed…", "The browser crashed", "Exclude both runs"] { tab.click(label) }
+  enter_paint_and_load(tab, samples.paint, samples.steady_load)
+  expect by_measure(tab)[..4] == [
+    "Pair 1",
+    "Excluded as failed: The browser crashed",
+    "Paint 401 – –",
+    "Load 1201 1399 +16.49%",
+  ]
+  expect tab.is_visible("Any slowdown is negligible.") and not tab.is_visible("Exclude pair 2")
+  expect tab.has_text(css(".verdict"), "This verdict depends on the exclusions")
+  expect tab.texts(css(".disclosures li"))[1..] == [
+    "With the excluded pairs put back, the range for Paint would be −1.88% to +2.02%, which is all below the threshold.",
+    "With the excluded pairs put back, the range for Load would be −11.14% to +18.38%, which is on both sides of the threshold.",
+  ]
+}
+
+test "the record says how the risk is split" {
+  (count, confidence, level, pairs) = each(
+    (2, Confidence.ninety_five, "97.5%", 4),
+    (3, Confidence.ninety_five, "about 98.33%", 4),
+    (4, Confidence.ninety_five, "98.75%", 5),
+    (5, Confidence.ninety_nine, "99.8%", 6),
+  )
+  tab = begin_with(Plan { ..samples.lettered_plan(count), confidence })
+  expect tab.texts(css(".disclosures li")) == [
+    "The {confidence.label} confidence covers the {count} measures together. So the risk is split equally, and each range is worked out at {level}, which takes at least {pairs} counted pairs.",
+  ]
 }
