@@ -154,7 +154,7 @@ dialog .caution { margin-top: 0.75rem; overflow-wrap: anywhere }
   outline: none;
 }
 .verdict .exports { margin-top: auto }
-.verdict p { overflow-wrap: anywhere }
+.verdict p, .asking p, .standing p { overflow-wrap: anywhere }
 .verdict h2 { margin-top: 0.35rem; color: var(--tone); font-size: 2.3rem; line-height: 1.05 }
 .asking .eyebrow { display: flex; align-items: center; gap: 0.35rem; color: var(--tone) }
 .answers { display: grid; gap: 0.5rem; margin-top: auto }
@@ -248,6 +248,39 @@ figcaption {
   vector-effect: non-scaling-stroke;
 }
 .plot .trace.new_build { stroke-dasharray: 5 3 }
+
+.ranges ul { display: grid; gap: 1rem; margin: 0; padding: 0; list-style: none }
+.ranges li {
+  display: grid;
+  grid-template-columns: minmax(0, 1fr) auto;
+  align-items: baseline;
+  gap: 0.15rem 1rem;
+  margin: 0;
+  break-inside: avoid;
+}
+.ranges h3 { margin: 0; font: 600 1.15rem var(--font-heading); overflow-wrap: anywhere }
+.ranges .waiting { --tone: var(--muted-foreground) }
+.ranges .side { color: var(--tone) }
+.ranges dl { display: flex; flex-wrap: wrap; grid-column: 1 / -1; gap: 0 1rem; margin: 0 }
+.ranges dl div { display: flex; gap: 0.35rem; font-size: 0.9rem }
+.ranges dt { color: var(--muted-foreground) }
+.ranges dd { margin: 0; font-weight: 600; font-variant-numeric: tabular-nums }
+.ranges svg { grid-column: 1 / -1; width: 100%; height: 1.75rem }
+.ranges .scale { height: 1.25rem; overflow: visible }
+.ranges text { fill: var(--muted-foreground); font-size: 12px }
+.ranges .zone { fill: var(--tone); opacity: 0.1 }
+.ranges .grid { stroke: var(--border) }
+.ranges .zero { stroke: var(--muted-foreground) }
+.ranges .range { stroke: var(--tone); stroke-width: 12 }
+.ranges .threshold { stroke: var(--foreground); stroke-width: 2; stroke-dasharray: 4 2 }
+.ranges .dot { fill: var(--card); stroke: var(--foreground); stroke-width: 1.5 }
+.ranges .key-area::before { width: 1.25rem }
+.key-line::before { content: ""; margin-inline-end: 0.4rem; border-inline-start: 2px dashed }
+
+.charts h2 { overflow-wrap: anywhere }
+.charts > div { display: grid; grid-template-columns: repeat(auto-fit, minmax(min(17rem, 100%), 1fr)); gap: 1rem 2rem }
+.charts .plot { min-height: 11rem }
+
 /* The first screen */
 .resume { justify-self: start; height: auto; white-space: normal; overflow-wrap: anywhere }
 .trials { outline: none }

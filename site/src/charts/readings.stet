@@ -2,16 +2,17 @@
 import ../rules/pair { Build }
 import ../rules/trial { Trial }
 import ../text/figures
+import ../text/wording
 import ./axis
 import ./plot { Plot, Shapes }
 
 // `place` is the pair's number, less a little for its first run and plus a little for its second.
 data Run { place: F64, build: Build, time: F64, is_counted: Bool }
 
-fn runs_of(trial: Trial) -> List<Run> {
+fn runs_of(trial: Trial, measure: Int) -> List<Run> {
   var runs = List<Run>()
   for at, recorded in trial.pairs {
-    both = recorded.timings(0) else continue
+    both = recorded.timings(measure) else continue
     for (build, offset) in [(recorded.order.first, -0.15), (recorded.order.second, 0.15)] {
       time = if build == :old_build { both.old_time } else { both.new_time }
       runs.push(Run { place: F64(at + 1) + offset, build, time, is_counted: recorded.is_counted() })
@@ -21,14 +22,14 @@ fn runs_of(trial: Trial) -> List<Run> {
   runs
 }
 
-pub view Readings(trial: Trial) {
-  live runs = runs_of(trial)
+pub view Readings(trial: Trial, measure: Int) {
+  live runs = runs_of(trial, measure)
   live x = plot.pair_axis(trial)
   live y = axis.covering(@runs.map(run => run.time))
 
   <figure class="readings" class.dense={trial.pairs.size > 40}>
     <Plot
-      description="Each build's timings, in the order that they were taken"
+      description="Each build's timings{wording.in_measure(trial.plan, measure)}, in the order that they were taken"
       x={@x}
       x_ticks={@x.ticks(figures.plain)}
       x_title="Pair"

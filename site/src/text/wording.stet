@@ -39,7 +39,7 @@ pub fn describe_field(field: Field, plan: Plan) -> Text {
 }
 
 // Goes after a statement about one measure, if the plan has several.
-fn in_measure(plan: Plan, measure: Int) -> Text {
+pub fn in_measure(plan: Plan, measure: Int) -> Text {
   plan.measures[measure].name.map(name => " in {name}") else ""
 }
 

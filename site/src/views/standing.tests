@@ -1,6 +1,7 @@
-import test_tabs { css, open_tab }
+import test_tabs { BrowserTab, css, open_tab }
+import ../rules/plan { Plan, Threshold, Tick }
 import ../rules/samples
-import ../steps { begin, enter, number_in, read_off }
+import ../steps { begin, begin_with, enter, enter_paint_and_load, number_in, read_off }
 
 with test_tabs
 
@@ -76,4 +77,101 @@ test "an excluded pair is left out of the band, and out of each build's line" {
     line = tab.attribute(css(".trace.{build}"), "points") else ""
     expect line.starts_with("{place[0]},{place[1]} ") and line.split(' ').list().size == 4
   }
+}
+
+// Each measure's name, side, change, range and threshold.
+fn ranges(tab: BrowserTab) -> List<Text> {
+  tab.texts(css(".ranges :is(h3, .side, dd)")).chunks(5).map(it => it.join(" | "))
+}
+
+test "each measure's range is given against its own threshold, even beside a real verdict" {
+  (threshold, paint) = each(
+    (Threshold(5.0), "Paint | Below its threshold | 0.00% | −4.32% to +4.52% | 5%"),
+    (Threshold(2.0), "Paint | Still open | 0.00% | −4.32% to +4.52% | 2%"),
+  )
+  tab = begin_with(samples.plan_with([("Paint", threshold), ("Load", 2.0)]))
+  expect ranges(tab)[1] == "Load | Too few pairs | – | Wide open | 2%"
+  enter_paint_and_load(tab, samples.paint[..4], samples.slow_load)
+  expect tab.is_visible("The slowdown is real.")
+  expect tab.texts(css(".figures dd")) == ["95%", "97.5%", "8 of 40"]
+  expect ranges(tab) == [paint, "Load | Above its threshold | +4.89% | +2.64% to +7.18% | 2%"]
+  expect tab.texts(css(".ranges .real h3")) == ["Load"]
+}
+
+test "the measure that keeps her running is pointed out, until it too is below its threshold" {
+  tab = begin_with(samples.paint_and_load())
+  enter_paint_and_load(tab, samples.paint[..4], samples.steady_load)
+  expect ranges(tab)[1] == "Load | Still open | −0.04% | −2.64% to +2.63% | 2%"
+  expect tab.texts(css(".ranges .unresolved h3")) == ["Load"]
+    and tab.is_visible("Pair 5 of at most 20")
+  expect tab.has_text(css(".standing > p"), "The range for Load is still open")
+  enter_paint_and_load(tab, samples.paint[4..], samples.steady_load[4..])
+  expect ranges(tab) == [
+    "Paint | Below its threshold | +0.05% | −1.88% to +2.02% | 5%",
+    "Load | Below its threshold | −0.02% | −1.17% to +1.15% | 2%",
+  ]
+
+  // By itself, Load has all the risk to spend.
+  alone = begin()
+  enter(alone, samples.steady_load[..4])
+  expect alone.texts(css(".figures dd"))[1] == "−1.61% to +1.55%"
+  expect alone.is_visible("Any slowdown is negligible.")
+}
+
+test "each measure has its own step and shortest timing" {
+  tick: Tick? = each(none, some(16.0))
+  (load, expected) = if tick is none {
+    (1200.0, ["0.00%", "−0.89% to +0.90%", "5%", "0.00%", "−8.00% to +8.69%", "2%"])
+  } else {
+    (3008.0, ["0.00%", "−13.31% to +15.36%", "5%", "0.00%", "−0.53% to +0.53%", "2%"])
+  }
+
+  tab = begin_with(Plan { ..samples.paint_and_load(), tick })
+  enter_paint_and_load(tab, List.filled(4, (112.0, 112.0)), List.filled(4, (load, load)))
+  expect tab.texts(css(".ranges dd")) == expected.map(it => Text(it))
+    and tab.is_visible("Pair 5 of at most 20")
+}
+
+// Reads a mark in one row of the ranges off the scale below them.
+fn read_across(tab: BrowserTab, row: Int, mark: Str, attribute: Str) -> F64 {
+  (zero, five) = (css(".scale text", text: "0%"), css(".scale text", text: "+5%"))
+  (left, right) = (number_in(tab.attribute(zero, "x")), number_in(tab.attribute(five, "x")))
+  place = number_in(tab.attribute(css(".ranges li:nth-child({row}) {mark}"), attribute))
+  (5.0 * (place - left) / (right - left)).round_to(1)
+}
+
+test "each measure's marks are where the scales say that they should be" {
+  tab = begin_with(samples.paint_and_load())
+  enter_paint_and_load(tab, samples.paint[..4], samples.slow_load)
+  (row, threshold, low, change, high, first_old) =
+    each((1, 5.0, -4.3, 0.0, 4.5, 401.0), (2, 2.0, 2.6, 4.9, 7.2, 1201.0))
+  marks = [(".threshold", "x1"), (".range", "x1"), (".dot", "cx"), (".range", "x2")]
+  expect marks.map(it => read_across(tab, row, it.0, it.1)) == [threshold, low, change, high]
+
+  card = ".charts:nth-of-type({row})"
+  expect [(".threshold", "y1"), (".range", "y1"), (".range", "y2")].map(
+    it => read_off(tab, "{card} .funnel", it.0, it.1)
+  ) == [threshold, low, high]
+  expect read_off(tab, "{card} .readings", "circle.old_build:nth-of-type(-n+2)", "cy") == first_old
+
+  // Each band changes color at its own threshold.
+  gradient = tab.attribute(css("{card} linearGradient"), "id") else ""
+  expect tab.count(css("#{gradient}")) == 1
+    and tab.attribute(css("{card} .band"), "fill") == "url(#{gradient})"
+}
+
+test "a vast range is drawn without a panic, and doesn't hide another" {
+  tab = begin_with(samples.paint_and_load())
+  for at in 0..4 {
+    enter_paint_and_load(
+      tab,
+      [if at % 2 == 0 { (0.001, 1e9) } else { (1e9, 0.001) }],
+      samples.steady_load[at..],
+    )
+    tab.click("It's right, record it")
+  }
+
+  expect ranges(tab)[0] == "Paint | Still open | 0.00% | −100.00% to over +10,000% | 5%"
+  ends = ["x1", "x2"].map(it => number_in(tab.attribute(css(".ranges li:last-child .range"), it)))
+  expect ends[1] - ends[0] > 5.0
 }

@@ -1,5 +1,6 @@
 // One trial, from its first question to its verdict.
 import icons { Icon }
+import ../charts/funnel { Funnel }
 import ../charts/readings { Readings }
 import ../rules/notebook { Entry, Sequel }
 import ../text/figures
@@ -28,11 +29,23 @@ pub view TrialScreen(id: Int, entry: Entry, sequel: Sequel) {
     }
     <Standing trial={entry.trial}/>
   </div>
-  if entry.trial.pairs.any(it => it.timings(0) is not none) {
-    <section class="card">
-      <h2>"The readings " <small class="muted">"in {entry.trial.plan.unit.symbol}"</small></h2>
-      <Readings trial={entry.trial}/>
-    </section>
+  for at, measure in entry.trial.plan.measures key at {
+    if not entry.trial.pairs.any(it => it.timings(at) is not none) { continue }
+    unit = entry.trial.plan.unit.symbol
+    if measure.name is some(name) {
+      <section class="card charts">
+        <h2>"{name} " <small class="muted">"its range, and its readings in {unit}"</small></h2>
+        <div>
+          <Funnel trial={entry.trial} measure={at}/>
+          <Readings trial={entry.trial} measure={at}/>
+        </div>
+      </section>
+    } else {
+      <section class="card">
+        <h2>"The readings " <small class="muted">"in {unit}"</small></h2>
+        <Readings trial={entry.trial} measure={at}/>
+      </section>
+    }
   }
   <Ledger id={id} entry={entry} sequel={sequel}/>
   <Method paragraphs={wording.method_for(entry.trial.plan)}/>
