@@ -154,7 +154,7 @@ dialog .caution { margin-top: 0.75rem; overflow-wrap: anywhere }
   outline: none;
 }
 .verdict .exports { margin-top: auto }
-.verdict p, .asking p, .standing p { overflow-wrap: anywhere }
+.verdict p, .asking p, .standing p, .outlook p { overflow-wrap: anywhere }
 .verdict h2 { margin-top: 0.35rem; color: var(--tone); font-size: 2.3rem; line-height: 1.05 }
 .asking .eyebrow { display: flex; align-items: center; gap: 0.35rem; color: var(--tone) }
 .answers { display: grid; gap: 0.5rem; margin-top: auto }
@@ -289,6 +289,12 @@ figcaption {
 .outcome { color: var(--tone, var(--muted-foreground)); font-weight: 600; white-space: nowrap }
 
 .plot .area { fill: color-mix(in srgb, var(--tone) 32%, var(--card)) }
+
+.measures { display: grid; gap: 0.5rem; min-width: 0; margin: 0; padding: 0; border: 0 }
+.measures legend { margin-bottom: 0.5rem; padding: 0 }
+.measures > div { display: grid; grid-template-columns: minmax(0, 1fr) 5.5rem auto; gap: 0 0.5rem }
+.measures > div > div { display: grid; grid-column: 1 / -1 }
+.plan button.small { align-self: start; justify-self: start }
 
 .noise {
   display: grid;

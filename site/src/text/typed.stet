@@ -1,7 +1,7 @@
 // Reads what people type.
 import unicode
 import ../rules/pair { Timing }
-import ../rules/plan { Percent, Runs, Threshold, Tick, Unit }
+import ../rules/plan { Name, Percent, Runs, Threshold, Tick, Unit }
 
 // Returns none if there's nothing to see, as with a zero-width space.
 pub fn words(text: Str) -> Text? {
@@ -12,6 +12,8 @@ pub fn words(text: Str) -> Text? {
 fn is_unseen(char: Char) -> Bool {
   char.is_space() or not unicode.is_printable(char) or unicode.is_default_ignorable(char)
 }
+
+pub fn name(text: Str) -> Name? { Name.of(try words(text)) }
 
 pub fn threshold(text: Str) -> Threshold? {
   Threshold.of(try Percent.read(try number_before("%", text)))

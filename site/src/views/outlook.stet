@@ -1,11 +1,13 @@
 // Shows whether a budget is worth spending, before any of it is spent.
 import ../charts/odds { OddsChart }
-import ../rules/forecast { Forecast }
+import ../rules/forecast { Forecast, changed_measure }
 import ../rules/plan { Plan }
 import ../text/figures
+import ../text/typed
 
-// `plan` is none while the threshold or the budget has a mistake in it.
-pub view Outlook(plan: Plan?) {
+// `plan` is none while a threshold or the budget has a mistake in it. `names` are its measures',
+// as they've been typed so far.
+pub view Outlook(plan: Plan?, names: [Text]) {
   var noise = 1.5
 
   <section class="card outlook">
@@ -27,6 +29,13 @@ pub view Outlook(plan: Plan?) {
     if plan is some(proposal) {
       // The title and the tick are dropped, so that typing them doesn't rehearse the trials again.
       <Prospects plan={Plan { ..proposal, title: "", tick: none }} noise={@noise}/>
+      if proposal.has_named_measures() {
+        at = changed_measure(proposal)
+        name = typed.name(names[at]).map(it => Text(it)) else "measure {at + 1}"
+        <p class="muted">
+          "This is for the whole trial's verdict. It takes the measures as independent and equally noisy. It puts the true change in {name}, the first with the smallest threshold, and leaves the others unchanged."
+        </p>
+      }
       if figures.tick(proposal) is some(tick) {
         <p class="caution">
           "This forecast leaves out the clock tick of {tick}, so a verdict may take more runs, or be out of reach."
@@ -40,15 +49,12 @@ pub view Outlook(plan: Plan?) {
 
 view Prospects(plan: Plan, noise: F64) {
   live forecast = Forecast(plan, noise)
-  live doubled = 2.0 * plan.measures[0].threshold_percent()
+  live threshold = plan.measures[changed_measure(plan)].threshold_percent()
+  live doubled = 2.0 * @threshold
   live if_unchanged = @forecast.odds(0.0)
   live if_doubled = @forecast.odds(@doubled)
 
-  <OddsChart
-    forecast={@forecast}
-    threshold={plan.measures[0].threshold_percent()}
-    reach={max(@doubled, 3.0 * noise)}
-  />
+  <OddsChart forecast={@forecast} threshold={@threshold} reach={max(@doubled, 3.0 * noise)}/>
   <div class="halves prospects">
     <p class="negligible">
       "If nothing changed: " <b>"{@if_unchanged.negligible.to_fixed(0)}%"</b>

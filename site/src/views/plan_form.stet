@@ -1,13 +1,27 @@
 // The questions that come before the first timing.
 import icons { Icon }
-import ../rules/plan { Confidence, Measure, Plan, Unit, max_runs, min_runs }
+import ../rules/plan { Confidence, Measure, Measures, Name, Plan, Unit, max_runs, min_runs }
 import ../text/figures
 import ../text/typed
+import ./measure_list { MeasureList, TypedMeasure, read_measures, threshold_hint }
 import ./outlook { Outlook }
+
+// The forecast goes by the thresholds alone. With numbers for names, it doesn't wait for hers, and
+// typing them doesn't rehearse the trials again.
+fn numbered_measures(thresholds: [Text]) -> Measures? {
+  var measures = List<Measure>()
+  for at, text in thresholds {
+    name = if thresholds.size > 1 { Name.of("{at + 1}") } else { none }
+    measures.push(Measure { name, threshold: try typed.threshold(text) })
+  }
+
+  Measures.of(measures)
+}
 
 pub view PlanForm(initial: Plan, on.start: Plan) {
   var title = initial.title
   var threshold_text = figures.plain(initial.measures[0].threshold_percent())
+  var named: List<TypedMeasure> = initial.measures.filter_map(it => TypedMeasure { name: try it.name, threshold: figures.plain(it.threshold_percent()) })
   var runs_text = "{initial.runs}"
   var confidence = initial.confidence
   var unit = initial.unit
@@ -18,21 +32,25 @@ pub view PlanForm(initial: Plan, on.start: Plan) {
   live tick = typed.tick(@tick_text)
   live is_tick_valid = @tick is not none or @tick_text.is_blank()
   live name = typed.words(@title) else "Untitled change"
-  live sketch: Plan? = if @threshold is some(threshold) and @runs is some(runs) {
-    Plan {
-      title: @name,
-      measures: [Measure { threshold }],
-      runs,
-      confidence: @confidence,
-      unit: @unit,
-      tick: @tick,
-    }
+  live numbered = if @named.is_empty() { numbered_measures([@threshold_text]) } else { numbered_measures(@named.map(it => it.threshold)) }
+  live chosen_measures = if @named.is_empty() { @numbered } else { read_measures(@named) }
+  live sketch: Plan? = if @numbered is some(measures) and @runs is some(runs) {
+    Plan { title: @name, measures, runs, confidence: @confidence, unit: @unit, tick: @tick }
   } else {
     none
   }
 
-  // A mistake in the tick stops the trial, but not the forecast, which doesn't use it.
-  live proposal: Plan? = if @is_tick_valid { @sketch } else { none }
+  // A mistake in the tick or in a name stops the trial, but not the forecast, which uses neither.
+  live proposal: Plan? = if @is_tick_valid and @chosen_measures is some(measures) {
+    @sketch.map(it => Plan { ..it, measures })
+  } else {
+    none
+  }
+
+  fn name_measures() {
+    @named = List.filled(2, TypedMeasure { threshold: @threshold_text })
+    Window.focus("measure-1")
+  }
 
   <div class="two-up">
     <form class="card plan" on.submit={if @proposal is some(chosen) { on.start(chosen) }}>
@@ -40,18 +58,18 @@ pub view PlanForm(initial: Plan, on.start: Plan) {
         <span class="question">"What changed?"</span>
         <input value={edit @title} maxlength="120" placeholder="A name for the report"/>
       </label>
-      <Question
-        text="How small a slowdown matters?"
-        unit="%"
-        answer={edit @threshold_text}
-        is_valid={@threshold is not none}
-      >
-        if @threshold is not none {
-          "Anything smaller counts as negligible."
-        } else {
-          "Give a percentage from 0.01 to 100, with at most two decimals."
-        }
-      </Question>
+      if @named.is_empty() {
+        <Question
+          text="How small a slowdown matters?"
+          unit="%"
+          answer={edit @threshold_text}
+          is_valid={@threshold is not none}
+        >
+          if @threshold is not none { "Anything smaller counts as negligible." } else { {threshold_hint} }
+        </Question>
+      } else {
+        <MeasureList rows={edit @named} on.emptied={Window.focus("name-measures")}/>
+      }
       <Question
         text="How many runs can you afford?"
         unit="runs"
@@ -91,6 +109,12 @@ pub view PlanForm(initial: Plan, on.start: Plan) {
           "Give a number from 0.001 to 10000, with no comma, or leave it blank."
         }
       </Question>
+      // This comes after the questions, so that it's not in the way of a plan that names none.
+      if @named.is_empty() {
+        <button type="button" id="name-measures" class="small" on.click={name_measures()}>
+          <Icon name={icons.plus}/>"Judge several measures"
+        </button>
+      }
       <small class="muted">
         "These are fixed before the first timing, so that the results can't sway them. Changing them later starts a new trial."
       </small>
@@ -98,7 +122,7 @@ pub view PlanForm(initial: Plan, on.start: Plan) {
         <Icon name={icons.lock}/>"Lock these in and begin"
       </button>
     </form>
-    <Outlook plan={@sketch}/>
+    <Outlook plan={@sketch} names={@named.map(it => it.name)}/>
   </div>
 }
 
