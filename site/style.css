@@ -110,17 +110,11 @@ h2 { font-size: 1.4rem; line-height: 1.2 }
 .interview hgroup h2 { margin-top: 0.35rem; font-size: 1.75rem }
 .interview h2 span { color: var(--tone) }
 .run input { height: 3rem; font-size: 1.4rem; font-variant-numeric: tabular-nums }
-fieldset.run {
-  display: grid;
-  grid-template-columns: repeat(2, minmax(0, 1fr));
-  align-items: end;
-  gap: 0.5rem 0.75rem;
-  min-width: 0;
-  margin: 0;
-  padding: 0;
-  border: 0;
-}
+fieldset.run { display: grid; gap: 0.4rem; min-width: 0; margin: 0; padding: 0; border: 0 }
 fieldset.run legend { margin-bottom: 0.5rem; padding: 0; color: var(--tone); font-weight: 600 }
+fieldset.run label { grid-template-columns: repeat(2, minmax(0, 1fr)); align-items: center }
+fieldset.run label > span { grid-column: auto }
+fieldset.run label > small { grid-column: 1 / -1 }
 fieldset.run label, .caution p, .last-pair dt { overflow-wrap: anywhere }
 fieldset.run input { height: 2.5rem; font-size: 1.15rem }
 .place {
@@ -171,7 +165,13 @@ dialog .caution { margin-top: 0.75rem; overflow-wrap: anywhere }
 .reading .excluded { text-decoration: line-through }
 
 .by-measure table { width: 100%; min-width: 0; table-layout: fixed }
-.by-measure :is(th, td) { height: auto; white-space: normal; overflow-wrap: anywhere }
+.by-measure table :is(th, td) {
+  height: auto;
+  padding-inline: 0.4rem;
+  white-space: normal;
+  overflow-wrap: anywhere;
+}
+.by-measure th:first-child { width: 34% }
 .by-measure td { padding-block: 0.2rem; border: 0 }
 .by-measure td.reading { font-variant-numeric: tabular-nums; text-align: end }
 .by-measure .pair { break-after: avoid }
@@ -249,10 +249,10 @@ figcaption {
 }
 .plot .trace.new_build { stroke-dasharray: 5 3 }
 
-.ranges ul { display: grid; gap: 1rem; margin: 0; padding: 0; list-style: none }
+.ranges ul { display: grid; flex: 1; gap: 1rem; margin: 0; padding: 0; list-style: none }
 .ranges li {
   display: grid;
-  grid-template-columns: minmax(0, 1fr) auto;
+  grid-template: auto auto minmax(1.75rem, 1fr) / minmax(0, 1fr) auto;
   align-items: baseline;
   gap: 0.15rem 1rem;
   margin: 0;
@@ -262,11 +262,18 @@ figcaption {
 .ranges .waiting { --tone: var(--muted-foreground) }
 .ranges .side { color: var(--tone) }
 .ranges dl { display: flex; flex-wrap: wrap; grid-column: 1 / -1; gap: 0 1rem; margin: 0 }
-.ranges dl div { display: flex; gap: 0.35rem; font-size: 0.9rem }
+.ranges dl div { display: flex; align-items: baseline; gap: 0.35rem; font-size: 0.9rem }
 .ranges dt { color: var(--muted-foreground) }
 .ranges dd { margin: 0; font-weight: 600; font-variant-numeric: tabular-nums }
-.ranges svg { grid-column: 1 / -1; width: 100%; height: 1.75rem }
-.ranges .scale { height: 1.25rem; overflow: visible }
+.ranges li svg {
+  grid-column: 1 / -1;
+  align-self: stretch;
+  width: 100%;
+  height: 0;
+  min-height: 100%;
+}
+.ranges figcaption { margin-top: 0.75rem }
+.ranges .scale { width: 100%; height: 1.25rem; overflow: visible }
 .ranges text { fill: var(--muted-foreground); font-size: 12px }
 .ranges .zone { fill: var(--tone); opacity: 0.1 }
 .ranges .grid { stroke: var(--border) }
@@ -278,7 +285,11 @@ figcaption {
 .key-line::before { content: ""; margin-inline-end: 0.4rem; border-inline-start: 2px dashed }
 
 .charts h2 { overflow-wrap: anywhere }
-.charts > div { display: grid; grid-template-columns: repeat(auto-fit, minmax(min(17rem, 100%), 1fr)); gap: 1rem 2rem }
+.charts > div {
+  display: grid;
+  grid-template-columns: repeat(auto-fit, minmax(min(16rem, 100%), 1fr));
+  gap: 1rem 1.5rem;
+}
 .charts .plot { min-height: 11rem }
 
 /* The first screen */
@@ -293,6 +304,7 @@ figcaption {
 .measures { display: grid; gap: 0.5rem; min-width: 0; margin: 0; padding: 0; border: 0 }
 .measures legend { margin-bottom: 0.5rem; padding: 0 }
 .measures > div { display: grid; grid-template-columns: minmax(0, 1fr) 5.5rem auto; gap: 0 0.5rem }
+.measures > div small { margin-top: 0.25rem }
 .measures > div > div { display: grid; grid-column: 1 / -1 }
 .plan button.small { align-self: start; justify-self: start }
 
@@ -380,6 +392,10 @@ figcaption {
   .by-pair td.date { color: var(--muted-foreground) }
   .by-pair td.wrap:has(+ td button) { grid-column: 2 / 4 }
   .by-pair td.wrap + td { grid-column: 4 / -1; justify-self: end; padding: 0 }
+}
+
+@media screen and (max-width: 30rem) {
+  .by-measure table :is(th, td) { padding-inline: 0.25rem; font-size: 0.85rem }
 }
 
 @media print {

@@ -1,6 +1,6 @@
 import test_tabs { css, open_tab }
 import ./rules/samples
-import ./steps { begin, enter }
+import ./steps { begin, begin_with, enter, enter_paint_and_load, open_widest }
 
 with test_tabs
 
@@ -73,4 +73,30 @@ test "both screens fit a phone" {
   expect tab.count(css("thead th")) == tab.count(css("tbody tr:first-child > *"))
   tab.visit("/")
   expect not tab.overflows_horizontally(css("html"))
+}
+
+test "six measures fit a phone on every screen, even with the widest names" {
+  set_time_limit(5m)
+  tab = open_widest(5)
+  tab.resize(320, 800)
+  parts = css("html, .card, .ledger :has(table), td, .ranges li, fieldset label, dialog")
+  for at in 1..=12 { tab.type(css("#run-{at}"), "1") }
+  for label in ["Record this pair", "Change…", "Lock these in and begin", "Your trials (2)"] {
+    tab.click(label)
+    expect (label, tab.overflows_horizontally(parts)) == (label, false)
+  }
+
+  tab.visit("/?trial=1")
+  expect tab.is_visible("The question is unresolved.")
+  for width in [320, 360, 568, 768, 1024] {
+    tab.resize(width, 800)
+    expect (width, tab.overflows_horizontally(parts)) == (width, false)
+  }
+}
+
+test "random clicks in a trial with several measures break nothing" {
+  set_time_limit(5m)
+  tab = begin_with(samples.paint_and_load())
+  enter_paint_and_load(tab, samples.paint[..4], samples.steady_load)
+  tab.run_random_steps(60)
 }

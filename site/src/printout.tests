@@ -4,7 +4,7 @@ import test_tabs { BrowserTab, css }
 import ./rules/notebook { Notebook }
 import ./rules/pair { Reading, Timings }
 import ./rules/samples { plan_of }
-import ./steps { open_notebook }
+import ./steps { open_notebook, open_widest }
 
 with test_tabs
 
@@ -109,6 +109,23 @@ test "the longest record fits the paper, even with 17-digit timings and the long
   expect orders_and_dates_are_on_one_line(tab)
 
   // A box that scrolled would end above the last row, and the paper would lose the rest.
+  last_row = tab.bounding_box(css("tbody tr:last-child"))
+  for around in tab.bounding_boxes(css("body :has(table)")) {
+    expect last_row.y + last_row.height <= around.y + around.height
+  }
+}
+
+test "six measures fit the paper with every timing, range and chart, and no buttons" {
+  set_time_limit(5m)
+  pair_count = each(3, 200)
+  tab = open_widest(pair_count)
+  lay_on_paper(tab)
+  expect not tab.is_visible(css("button, a"))
+  expect tab.texts(css("td.reading")).chunks(3).map(it => it.join(" "))
+    == List.filled(6 * pair_count, Text("1200.0999999046326 1223.8999999761581 +1.98%"))
+  expect [".ranges li", ".funnel", ".readings"].all(it => tab.count(css(it)) == 6)
+  expect not tab.overflows_horizontally(css("html, .card, .ledger :has(table), .ledger td"))
+
   last_row = tab.bounding_box(css("tbody tr:last-child"))
   for around in tab.bounding_boxes(css("body :has(table)")) {
     expect last_row.y + last_row.height <= around.y + around.height

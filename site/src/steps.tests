@@ -2,7 +2,9 @@
 import json
 import test_tabs { BrowserTab, css, open_tab }
 import ./rules/notebook { Notebook }
-import ./rules/plan { Plan }
+import ./rules/pair { Outcome, Reading, Timings }
+import ./rules/plan { Plan, Threshold }
+import ./rules/samples
 
 pub fn begin(runs: Int = 40, tick: Str = "") -> BrowserTab {
   tab = open_tab("/")
@@ -32,6 +34,22 @@ pub fn enter(tab: BrowserTab, pairs: [(F64, F64)]) {
 pub fn begin_with(plan: Plan) -> BrowserTab {
   var notebook = Notebook()
   id = notebook.start(plan, 1, Clock.now())
+  open_notebook(json.encode(notebook), "/?trial={id}")
+}
+
+// Six measures with the widest names. Each pair has 17-digit timings, and all but the first have
+// failed for the widest reason.
+pub fn open_widest(pair_count: Int) -> BrowserTab {
+  names = List.filled_by(6, at => "W".repeat(39) + "{at}")
+  var notebook = Notebook()
+  id = notebook.start(samples.plan_with(names.map(it => (it[..], Threshold(99.99))), runs: 400), 1, Clock.now())
+  (old_time, new_time) = (1200.0999999046326, 1223.8999999761581)
+  notebook.apply(id, :record(0, :counted(List.filled(6, Timings { old_time, new_time })), Clock.now()))
+  for at in 1..pair_count {
+    failed: Outcome = :failed(List.filled(6, Reading { old_time, new_time }), "W".repeat(200))
+    notebook.apply(id, :record(at, failed, Clock.now()))
+  }
+
   open_notebook(json.encode(notebook), "/?trial={id}")
 }
 

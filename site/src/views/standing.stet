@@ -12,7 +12,7 @@ pub view Standing(trial: Trial) {
   <section class="card standing" aria-label="Evidence">
     <dl class="figures">
       if @is_several {
-        <div><dt>"All ranges together"</dt><dd>{trial.plan.confidence.label}</dd></div>
+        <div><dt>"Confidence"</dt><dd>{trial.plan.confidence.label}</dd></div>
         <div><dt>"Each range"</dt><dd>{figures.level_per_range(trial.plan)}</dd></div>
       } else {
         found = evidence.summary(trial, 0)
