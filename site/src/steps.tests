@@ -42,9 +42,16 @@ pub fn begin_with(plan: Plan) -> BrowserTab {
 pub fn open_widest(pair_count: Int) -> BrowserTab {
   names = List.filled_by(6, at => "W".repeat(39) + "{at}")
   var notebook = Notebook()
-  id = notebook.start(samples.plan_with(names.map(it => (it[..], Threshold(99.99))), runs: 400), 1, Clock.now())
+  id = notebook.start(
+    samples.plan_with(names.map(it => (it[..], Threshold(99.99))), runs: 400),
+    1,
+    Clock.now(),
+  )
   (old_time, new_time) = (1200.0999999046326, 1223.8999999761581)
-  notebook.apply(id, :record(0, :counted(List.filled(6, Timings { old_time, new_time })), Clock.now()))
+  notebook.apply(
+    id,
+    :record(0, :counted(List.filled(6, Timings { old_time, new_time })), Clock.now()),
+  )
   for at in 1..pair_count {
     failed: Outcome = :failed(List.filled(6, Reading { old_time, new_time }), "W".repeat(200))
     notebook.apply(id, :record(at, failed, Clock.now()))

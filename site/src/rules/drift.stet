@@ -1,8 +1,7 @@
 // Notices when the machine's speed changes during a trial. It watches each pair's level, which is
 // the two timings taken together, so a steady difference between the builds never looks like drift.
 import json { Json }
-import ./pair { Pair, Seconds }
-import ./plan { Unit }
+import ./pair { Seconds }
 import ./sequential
 import ./summary { Summary }
 
@@ -31,12 +30,20 @@ pub fn Drift.turning_point(self) -> Size {
   }
 }
 
-// The drift of the first measure that has one.
-pub fn find(pairs: [Pair], measure_count: Size, unit: Unit, since: Size) -> Drift? {
-  claim if result is some(found) { found.measure < measure_count }
+// The drift of the first measure that has one. Each lists every pair, as none if it doesn't count.
+pub fn find(measures: [List<Seconds?>], since: Size) -> Drift? {
+  claim if result is some(found) {
+    found.measure < measures.size
+      and clearest_change(measures[found.measure], since) is some(clearest)
+      and identical(found, Drift { ..clearest, measure: found.measure })
+  }
 
-  for measure in 0..measure_count {
-    found = clearest_change(pair.counted_seconds(pairs, measure, unit), since) else continue
+  claim every at in 0..(result?.measure else measures.size) {
+    clearest_change(measures[at], since) is none
+  }
+
+  for measure, counted in measures {
+    found = clearest_change(counted, since) else continue
     return Drift { ..found, measure }
   }
 

@@ -1,7 +1,7 @@
 import codec
 import random
 import sha256
-import ./pair { Timings }
+import ./pair { Pair, Timings }
 
 fn pair_of(old_time: F64, new_time: F64) -> Pair {
   Pair {
@@ -11,48 +11,49 @@ fn pair_of(old_time: F64, new_time: F64) -> Pair {
   }
 }
 
+fn find_in(pairs: [Pair], since: Size) -> Drift? {
+  find(pair.counted_by_measure(pairs, 1, :milliseconds), since)
+}
+
 fn at_levels(levels: [F64]) -> List<Pair> { levels.map(it => pair_of(it, it)) }
 
 test "slow early pairs look like warm-up" {
-  found = find(at_levels([120.0, 120.0, 100.0, 101.0, 99.0]), 1, :milliseconds, 0)
+  found = find_in(at_levels([120.0, 120.0, 100.0, 101.0, 99.0]), 0)
   expect found is some(Drift { cause: :warm_up, from: 0, until: 2, .. })
   expect found?.percent.to_fixed(1) == "20.0"
 }
 
 test "one cold run is enough to ask about warm-up" {
   pairs = [pair_of(130.0, 101.0), pair_of(100.0, 102.0), pair_of(101.0, 99.0), pair_of(99.0, 100.0)]
-  expect find(pairs, 1, :milliseconds, 0) is some(Drift { cause: :warm_up, from: 0, until: 1, .. })
+  expect find_in(pairs, 0) is some(Drift { cause: :warm_up, from: 0, until: 1, .. })
 }
 
 test "two slow late pairs look like heat, but one doesn't" {
   pairs = at_levels([100.0, 101.0, 99.0, 110.0, 111.0])
-  expect find(pairs[..4], 1, :milliseconds, 0) is none
-  expect find(pairs, 1, :milliseconds, 0) is some(Drift { cause: :heat, from: 3, until: 5, .. })
+  expect find_in(pairs[..4], 0) is none
+  expect find_in(pairs, 0) is some(Drift { cause: :heat, from: 3, until: 5, .. })
 }
 
 test "a slow climb is noticed" {
-  expect find(at_levels(List.filled_by(8, i => 100.0 + F64(i))), 1, :milliseconds, 0)?.cause
-    == :heat
+  expect find_in(at_levels(List.filled_by(8, i => 100.0 + F64(i))), 0)?.cause == :heat
 }
 
 test "a change of under 2% isn't worth a question" {
-  expect find(at_levels([100.0, 100.0, 100.0, 101.0, 101.0]), 1, :milliseconds, 0) is none
+  expect find_in(at_levels([100.0, 100.0, 100.0, 101.0, 101.0]), 0) is none
 }
 
 test "pairs that are excluded, or were already asked about, are left out" {
   var pairs = at_levels([130.0, 100.0, 101.0, 99.0, 100.0])
-  expect find(pairs, 1, :milliseconds, 0) is not none and find(pairs, 1, :milliseconds, 1) is none
+  expect find_in(pairs, 0) is not none and find_in(pairs, 1) is none
   pairs[0].outcome = :excluded([Timings { old_time: 130.0, new_time: 130.0 }], "Cold", 5)
-  expect find(pairs, 1, :milliseconds, 0) is none
+  expect find_in(pairs, 0) is none
 }
 
 test "a steady machine is seldom questioned, however much slower the new build is" {
   var rng = random.new(2), questioned = 0
   for _ in 0..200 {
     pairs = List.filled_by(20, _ => pair_of(100.0 + 3.0 * rng.normal(), 150.0 + 4.5 * rng.normal()))
-    if any size in 0..=20 { find(pairs[..size], 1, :milliseconds, 0) is not none } {
-      questioned += 1
-    }
+    if any size in 0..=20 { find_in(pairs[..size], 0) is not none } { questioned += 1 }
   }
 
   expect questioned <= 16
@@ -64,7 +65,7 @@ test "a machine that stays hot is asked about its new pairs alone" {
     pairs[at].outcome = :excluded([Timings { old_time: 120.0, new_time: 120.0 }], "Hot", 5)
   }
 
-  expect find(pairs, 1, :milliseconds, 0) is some(Drift { cause: :heat, from: 5, until: 7, .. })
+  expect find_in(pairs, 0) is some(Drift { cause: :heat, from: 5, until: 7, .. })
 }
 
 // A saved trial can score exactly the cutoff, so even a tidier formula for the score could change

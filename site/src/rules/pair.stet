@@ -2,7 +2,7 @@
 // no run is ever dropped without its partner.
 import json { Json }
 import unicode
-import ./plan { Unit }
+import ./plan { Unit, max_measures }
 
 // How long one run took, in its trial's unit.
 pub type Timing = F64 where 0.000001 <= it <= 1_000_000_000.0
@@ -82,6 +82,12 @@ pub fn counted_seconds(pairs: [Pair], measure: Int, unit: Unit) -> List<Seconds?
   pairs.map(it => it.counted_timings(measure)?.in_seconds(unit))
 }
 
+pub fn counted_by_measure(pairs: [Pair], measure_count: Size, unit: Unit) -> List<List<Seconds?>> {
+  require measure_count <= max_measures
+
+  List.filled_by(measure_count, measure => counted_seconds(pairs, measure, unit))
+}
+
 // A measure's two timings from each pair that counts, in order, and nothing else. This calls none
 // of the helpers above, so that a slip in one of them can't get into the claims too.
 pub spec fn evidence(pairs: [Pair], measure: Int, unit: Unit) -> [Seconds] {
@@ -155,4 +161,8 @@ pub Outcome is StandIn {
       :all_failed(readings, reason) => :failed(readings, reason)
     }
   }
+}
+
+pub proof fn an_outcome_is_saved_whole(outcome: Outcome) {
+  claim identical(Outcome.from_stand_in(outcome.stand_in()), some(outcome))
 }

@@ -122,3 +122,8 @@ pub Plan is StandIn {
     Plan { title, measures: try Measures.of(given), runs, confidence, unit, tick }
   }
 }
+
+pub proof fn a_plan_is_saved_whole(plan: Plan) {
+  claim identical(Plan.from_stand_in(plan.stand_in()), some(plan))
+  claim (plan.stand_in().threshold is none) == (plan.measures.size > 1)
+}

@@ -5,6 +5,7 @@
 // It's the scale-invariant t-test of Wang and Ramdas, "Anytime-valid t-tests and confidence
 // sequences for Gaussian means with unknown variance" (2023), applied to each pair's log ratio.
 import ./pair { Seconds }
+import ./plan { Measure }
 import ./summary { Summary }
 
 pub const min_pairs = 4
@@ -20,6 +21,19 @@ pub type Finding = real | negligible
 // Returns none while the interval still touches the threshold.
 pub fn Interval.finding(self, threshold: F64) -> Finding? {
   if @low > threshold { :real } else if @high < threshold { :negligible } else { none }
+}
+
+// Where each measure's interval lies against its own threshold. `pairs` has a list for each.
+pub fn findings(
+  pairs: [List<Seconds>],
+  measures: [Measure],
+  risk: F64,
+  tick: F64?,
+) -> List<Finding?> {
+  List.filled_by(
+    measures.size,
+    at => interval(pairs[at], risk, tick)?.finding(measures[at].threshold_percent()),
+  )
 }
 
 // What the measures' findings come to. One that's real is enough, but all have to be negligible.

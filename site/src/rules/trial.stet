@@ -162,10 +162,16 @@ pub fn Trial.estimate(self, measure: Int) -> F64? {
 
 // Where each measure's range lies against its own threshold.
 pub fn Trial.findings(self) -> List<Finding?> {
-  List.filled_by(
-    @plan.measures.size,
-    at => @interval(at)?.finding(@plan.measures[at].threshold_percent()),
+  sequential.findings(
+    @counted_by_measure(),
+    @plan.measures,
+    @plan.risk_per_range(),
+    @plan.tick_seconds(),
   )
+}
+
+fn Trial.counted_by_measure(self) -> List<List<Seconds>> {
+  List.filled_by(@plan.measures.size, at => @counted(at))
 }
 
 pub fn Trial.findings_without_exclusions(self) -> List<Finding?> {
@@ -204,7 +210,7 @@ pub fn Trial.status(self) -> Status {
   claim (result is :ended(:real)) == (is_sound and is_above)
   claim (result is :ended(:negligible)) == (is_sound and is_below and not is_above)
   claim if result is :ended(:unresolved) { is_out_of_runs or @stop_reason is not none }
-  claim if is_out_of_runs { result is not :running }
+  claim if is_out_of_runs or @stop_reason is not none { result is not :running }
   claim (result is :asking(_)) == (@open_question() is not none and @stop_reason is none)
   claim if result is :asking(asked) { identical(@open_question(), some(asked)) }
   claim if result is :ended(:real | :negligible) {
@@ -220,6 +226,18 @@ pub fn Trial.status(self) -> Status {
   }
 }
 
+// No slowdown hides behind another measure, or behind a pair that counts for only some of them.
+pub proof fn negligible_clears_every_measure(trial: Trial, at: Size) {
+  require trial.status() is :ended(:negligible) and at < trial.plan.measures.size
+
+  claim trial.evidence(at).size == trial.pairs.count(it => it.outcome is :counted(_))
+  claim sequential.interval(
+    trial.evidence(at),
+    trial.plan.risk_per_range(),
+    trial.plan.tick_seconds(),
+  ) is some(range) and range.high < trial.plan.measures[at].threshold_percent()
+}
+
 // Running out of runs never passes for evidence. Give a trial any other budget, larger or smaller,
 // and the same timings are still called real, or negligible, or neither.
 pub proof fn the_budget_is_not_evidence(trial: Trial, runs: Runs) {
@@ -228,6 +246,8 @@ pub proof fn the_budget_is_not_evidence(trial: Trial, runs: Runs) {
   spec rebudgeted = Trial { ..trial, plan: Plan { ..trial.plan, runs } }
   claim (trial.status() is :ended(:negligible)) == (rebudgeted.status() is :ended(:negligible))
   claim (trial.status() is :ended(:real)) == (rebudgeted.status() is :ended(:real))
+
+  prove identical(rebudgeted.counted_by_measure(), trial.counted_by_measure())
 }
 
 // A pair that doesn't count can't sway a trial. Put any other such pair in its place, with other
@@ -241,6 +261,15 @@ pub proof fn an_excluded_pair_is_not_evidence(trial: Trial, other: Trial) {
   claim identical(other.status(), trial.status())
 
   uncounted_pairs_are_ignored(trial.pairs, other.pairs, trial.judged_unit())
+  spec (count, unit) = (trial.plan.measures.size, trial.judged_unit())
+  prove identical(
+    pair.counted_by_measure(trial.pairs, count, unit),
+    pair.counted_by_measure(other.pairs, count, unit),
+  )
+  prove if trial.counted_by_measure() returns mine {
+    if other.counted_by_measure() returns theirs { identical(mine, theirs) }
+  }
+
   prove balance.is_balanced(other.pairs) == balance.is_balanced(trial.pairs)
 }
 
@@ -274,7 +303,8 @@ pub spec fn differ_only_where_uncounted(a: [Pair], b: [Pair]) -> Bool {
 pub fn Trial.open_question(self) -> Drift? {
   if @answers.last()?.after_pair == @pairs.size { return none }
   kept = @answers.last_where(answer => not answer.is_excluded)
-  drift.find(@pairs, @plan.measures.size, @judged_unit(), kept?.drift.turning_point() else 0)
+  measures = pair.counted_by_measure(@pairs, @plan.measures.size, @judged_unit())
+  drift.find(measures, kept?.drift.turning_point() else 0)
 }
 
 // The toss comes from the seed, so reloading the page can't change the order.

@@ -21,7 +21,11 @@ fn numbered_measures(thresholds: [Text]) -> Measures? {
 pub view PlanForm(initial: Plan, on.start: Plan) {
   var title = initial.title
   var threshold_text = figures.plain(initial.measures[0].threshold_percent())
-  var named: List<TypedMeasure> = initial.measures.filter_map(it => TypedMeasure { name: try it.name, threshold: figures.plain(it.threshold_percent()) })
+  var named: List<TypedMeasure> = initial.measures.filter_map(it => TypedMeasure {
+    name: try it.name,
+    threshold: figures.plain(it.threshold_percent()),
+  })
+
   var runs_text = "{initial.runs}"
   var confidence = initial.confidence
   var unit = initial.unit
@@ -32,7 +36,12 @@ pub view PlanForm(initial: Plan, on.start: Plan) {
   live tick = typed.tick(@tick_text)
   live is_tick_valid = @tick is not none or @tick_text.is_blank()
   live name = typed.words(@title) else "Untitled change"
-  live numbered = if @named.is_empty() { numbered_measures([@threshold_text]) } else { numbered_measures(@named.map(it => it.threshold)) }
+  live numbered = if @named.is_empty() {
+    numbered_measures([@threshold_text])
+  } else {
+    numbered_measures(@named.map(it => it.threshold))
+  }
+
   live chosen_measures = if @named.is_empty() { @numbered } else { read_measures(@named) }
   live sketch: Plan? = if @numbered is some(measures) and @runs is some(runs) {
     Plan { title: @name, measures, runs, confidence: @confidence, unit: @unit, tick: @tick }
@@ -65,7 +74,11 @@ pub view PlanForm(initial: Plan, on.start: Plan) {
           answer={edit @threshold_text}
           is_valid={@threshold is not none}
         >
-          if @threshold is not none { "Anything smaller counts as negligible." } else { {threshold_hint} }
+          if @threshold is not none {
+            "Anything smaller counts as negligible."
+          } else {
+            {threshold_hint}
+          }
         </Question>
       } else {
         <MeasureList rows={edit @named} on.emptied={Window.focus("name-measures")}/>
