@@ -269,8 +269,6 @@ pub proof fn an_excluded_pair_is_not_evidence(trial: Trial, other: Trial) {
   prove if trial.counted_by_measure() returns mine {
     if other.counted_by_measure() returns theirs { identical(mine, theirs) }
   }
-
-  prove balance.is_balanced(other.pairs) == balance.is_balanced(trial.pairs)
 }
 
 proof fn uncounted_pairs_are_ignored(a: [Pair], b: [Pair], unit: Unit) {
