@@ -14,10 +14,10 @@ import tempfile
 import threading
 import time
 
-NOTEBOOK = pathlib.Path("site/src/golden/present_rule.json").read_text()
+GOLDEN = pathlib.Path("site/src/golden")
 
-# These are real, negligible, unresolved and unfinished.
-TRIALS = [3, 2, 5, 9]
+# These are real, negligible, unresolved and unfinished, and then two with several measures.
+TRIALS = [("present_rule", id) for id in [3, 2, 5, 9]] + [("measures", 1), ("measures", 2)]
 
 # Gives the page's backgrounds and its palest text, each from 0 for black to 255 for white.
 MEASURE = """(() => {
@@ -95,13 +95,14 @@ def check(browser, site):
     browser.visit(site, until=".plan")
     browser.evaluate("document.querySelector('.plan').requestSubmit()")
     key = "Object.keys(localStorage).find(key => key.endsWith('slowdown-notebook'))"
-    browser.evaluate(f"localStorage.setItem({key}, {json.dumps(NOTEBOOK)})")
-    for scheme, trial in itertools.product(["dark", "light"], TRIALS):
+    for scheme, (notebook, trial) in itertools.product(["dark", "light"], TRIALS):
+        saved = (GOLDEN / f"{notebook}.json").read_text()
+        browser.evaluate(f"localStorage.setItem({key}, {json.dumps(saved)})")
         features = [{"name": "prefers-color-scheme", "value": scheme}]
         browser.call("Emulation.setEmulatedMedia", media="print", features=features)
         browser.visit(f"{site}?trial={trial}", until=".ledger")
         paper, ink = browser.evaluate(MEASURE)
-        found = f"{scheme} mode prints trial {trial} as {ink:.0f} on {paper:.0f}"
+        found = f"{scheme} mode prints trial {trial} of {notebook} as {ink:.0f} on {paper:.0f}"
         assert paper == 255 and ink < 144, found
 
 

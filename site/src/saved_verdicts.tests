@@ -22,6 +22,10 @@ const earlier_judgments: [u8] = embed "golden/earlier_rule.txt"
 const present_notebook: [u8] = embed "golden/present_rule.json"
 const present_judgments: [u8] = embed "golden/present_rule.txt"
 
+// The first build with measures saved and judged this one.
+const measures_notebook: [u8] = embed "golden/measures.json"
+const measures_judgments: [u8] = embed "golden/measures.txt"
+
 // A float is printed with all the digits that it takes to tell it from its neighbors.
 fn judgment(trial: Trial) -> List<Text> {
   status: Text = match trial.status() {
@@ -30,13 +34,17 @@ fn judgment(trial: Trial) -> List<Text> {
     :ended(verdict) => verdict.name
   }
 
-  [
+  var lines: List<Text> = [
     "status: {status}",
     "question: {describe_question(trial.open_question())}",
-    "estimate: {trial.estimate(0).map(it => "{it}") else "none"}",
-    "range: {describe_range(trial.interval(0))}",
-    "put back: {describe_range(trial.interval_without_exclusions(0))}",
   ]
+  for at in 0..trial.plan.measures.size {
+    lines.push("estimate: {trial.estimate(at).map(it => "{it}") else "none"}")
+    lines.push("range: {describe_range(trial.interval(at))}")
+    lines.push("put back: {describe_range(trial.interval_without_exclusions(at))}")
+  }
+
+  lines
 }
 
 fn describe_question(question: Drift?) -> Text {
@@ -57,8 +65,11 @@ fn judge_all(saved: [u8]) -> List<Text> {
 }
 
 test "each saved trial keeps its verdict, its question and its ranges" {
-  (saved, judged) =
-    each((earlier_notebook, earlier_judgments), (present_notebook, present_judgments))
+  (saved, judged) = each(
+    (earlier_notebook, earlier_judgments),
+    (present_notebook, present_judgments),
+    (measures_notebook, measures_judgments),
+  )
   (lines, expected) = (judge_all(saved), judged.utf8_lossy())
   expect lines.size == expected.lines().size
   for at, line in expected.lines() { expect lines[at] == line }
