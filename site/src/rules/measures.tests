@@ -166,7 +166,11 @@ test "each range, and the verdict, agree with a plain model after every pair" (
       expect agree(trial.interval_without_exclusions(at), model_range(put_back[at], plan))
     }
 
-    verdict = model_verdict(counted, plan)
+    // An exclusion can tip the order, which holds a verdict back.
+    lean = trial.pairs
+      .filter(it => it.is_counted())
+      .sum(it => if it.order == :old_first { 1 } else { -1 })
+    verdict = if lean.abs() <= 1 { model_verdict(counted, plan) } else { Verdict.unresolved }
     expect trial.status()
       == if verdict == :unresolved and trial.pairs.size < 15 { :running } else { :ended(verdict) }
   }
