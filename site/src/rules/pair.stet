@@ -92,10 +92,8 @@ pub fn counted_by_measure(pairs: [Pair], measure_count: Size, unit: Unit) -> Lis
 // of the helpers above, so that a slip in one of them can't get into the claims too.
 pub spec fn evidence(pairs: [Pair], measure: Int, unit: Unit) -> [Seconds] {
   pairs.filter_map(it => match it.outcome {
-    :counted(timings) if timings.get(measure) is some(both) => some(Seconds {
-      old_time: unit.convert(both.old_time, :seconds),
-      new_time: unit.convert(both.new_time, :seconds),
-    })
+    :counted(timings) if timings.get(measure) is some(both) =>
+      converted(both.old_time, both.new_time, unit)
     else => none
   })
 }
@@ -103,20 +101,17 @@ pub spec fn evidence(pairs: [Pair], measure: Int, unit: Unit) -> [Seconds] {
 // Likewise for each pair that has both of that measure's timings, whether or not it counts.
 pub spec fn all_put_back(pairs: [Pair], measure: Int, unit: Unit) -> [Seconds] {
   pairs.filter_map(it => match it.outcome {
-    :counted(timings) | :excluded(timings, _, _) if timings.get(measure) is some(both) => some(
-      Seconds {
-        old_time: unit.convert(both.old_time, :seconds),
-        new_time: unit.convert(both.new_time, :seconds),
-      }
-    )
-    :failed(readings, _)
-      if readings.get(measure)
-        is some(Reading { old_time: some(old_time), new_time: some(new_time) }) => some(Seconds {
-          old_time: unit.convert(old_time, :seconds),
-          new_time: unit.convert(new_time, :seconds),
-        })
+    :counted(timings) | :excluded(timings, _, _) if timings.get(measure) is some(both) =>
+      converted(both.old_time, both.new_time, unit)
+    :failed(readings, _) if readings.get(measure) is some(kept) =>
+      converted(kept.old_time, kept.new_time, unit)
     else => none
   })
+}
+
+spec fn converted(old_time: Timing?, new_time: Timing?, unit: Unit) -> Seconds? {
+  (some(old_run), some(new_run)) = (old_time, new_time) else return none
+  Seconds { old_time: unit.convert(old_run, :seconds), new_time: unit.convert(new_run, :seconds) }
 }
 
 pub proof fn counted_is_the_evidence(pairs: [Pair], measure: Int, unit: Unit) {
