@@ -252,7 +252,7 @@ figcaption {
 .ranges ul { display: grid; flex: 1; gap: 1rem; margin: 0; padding: 0; list-style: none }
 .ranges li {
   display: grid;
-  grid-template: auto auto minmax(1.75rem, 1fr) / minmax(0, 1fr) auto;
+  grid-template: auto auto minmax(1.75rem, 1fr) auto / minmax(0, 1fr) auto;
   align-items: baseline;
   gap: 0.15rem 1rem;
   margin: 0;
@@ -265,15 +265,10 @@ figcaption {
 .ranges dl div { display: flex; align-items: baseline; gap: 0.35rem; font-size: 0.9rem }
 .ranges dt { color: var(--muted-foreground) }
 .ranges dd { margin: 0; font-weight: 600; font-variant-numeric: tabular-nums }
-.ranges li svg {
-  grid-column: 1 / -1;
-  align-self: stretch;
-  width: 100%;
-  height: 0;
-  min-height: 100%;
-}
+.ranges svg { grid-column: 1 / -1; align-self: stretch; width: 100% }
+.ranges svg:not(.scale) { height: 0; min-height: 100% }
 .ranges figcaption { margin-top: 0.75rem }
-.ranges .scale { width: 100%; height: 1.25rem; overflow: visible }
+.ranges .scale { height: 1.1rem; overflow: visible }
 .ranges text { fill: var(--muted-foreground); font-size: 12px }
 .ranges .zone { fill: var(--tone); opacity: 0.1 }
 .ranges .grid { stroke: var(--border) }

@@ -20,8 +20,8 @@ pub fn Axis.from_left(self, value: F64) -> F64 {
 pub fn Axis.from_top(self, value: F64) -> F64 { (100.0 - @from_left(value)).round_to(2) }
 
 // A few round values, a step of 1, 2 or 5 times a power of ten apart.
-pub fn Axis.ticks(self, label: fn(F64) -> Text) -> List<Tick> {
-  least_step = (@high - @low) / 7.0
+pub fn Axis.ticks(self, label: fn(F64) -> Text, most_steps: F64 = 7.0) -> List<Tick> {
+  least_step = (@high - @low) / most_steps
   exponent = least_step.log10().floor().to_int_clamped(-30, 30)
   digit = [1, 2, 5].first_where(it => F64.from_decimal(it, exponent) >= least_step) else 10
   step = F64.from_decimal(digit, exponent)

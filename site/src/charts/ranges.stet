@@ -1,23 +1,24 @@
-// Every measure's range on one scale, each against its own threshold.
+// Every measure's range against its own threshold, each on its own scale.
 import ../rules/sequential { Finding }
 import ../rules/trial { Trial }
 import ../text/evidence
 import ../text/figures
 import ./axis { Axis }
 
-// One range that's vast mustn't shrink the others to nothing. So the axis reaches only this many
-// times as far as the largest threshold or change, and such a range runs off its end.
+// A vast range mustn't squeeze its bottom end against its threshold. So the axis reaches only this
+// many times as far as its other marks, and such a range runs off its end.
 const most_reach = 5.0
 
-fn shared_axis(trial: Trial) -> Axis {
-  var marks: List<F64> = [0.0], ends = List<F64>()
-  for at, measure in trial.plan.measures {
-    marks += [1.5 * measure.threshold_percent(), min(trial.estimate(at) else 0.0, 10_000.0)]
-    if trial.interval(at) is some(range) { ends += [range.low, range.high] }
-  }
+// With any more, long labels would run together on a phone.
+const most_steps = 5.0
 
+fn row_axis(trial: Trial, at: Int) -> Axis {
+  range = trial.interval(at)
+  changes = [trial.estimate(at), range?.low].filter_map(it => min(try it, 10_000.0))
+  marks = changes + [0.0, trial.plan.measures[at].threshold_percent()]
+  high = range?.high else return axis.covering(marks)
   reach = most_reach * (marks.map(it => it.abs()).max() else panic("zero is marked"))
-  axis.covering(marks + ends.map(it => it.clamp(-reach, reach)))
+  axis.covering(marks + [min(high, reach)])
 }
 
 table tone(finding: Finding?) -> Literal {
@@ -27,19 +28,10 @@ table tone(finding: Finding?) -> Literal {
 }
 
 pub view Ranges(trial: Trial) {
-  live x = shared_axis(trial)
-
   <figure class="ranges">
     <ul>
-      for at in 0..trial.plan.measures.size { <RangeRow trial={trial} at={at} x={@x}/> }
+      for at in 0..trial.plan.measures.size { <RangeRow trial={trial} at={at}/> }
     </ul>
-    <svg class="scale" aria-hidden="true">
-      for tick in @x.ticks(figures.round_change) key tick.label {
-        <text class="x-tick" x="{@x.from_left(tick.value)}%" y="13" text-anchor="middle">
-          {tick.label}
-        </text>
-      }
-    </svg>
     <figcaption>
       <span class="key-dot hollow">"Measured"</span>
       <span class="key-area">"Not ruled out"</span>
@@ -48,11 +40,13 @@ pub view Ranges(trial: Trial) {
   </figure>
 }
 
-view RangeRow(trial: Trial, at: Int, x: Axis) {
+view RangeRow(trial: Trial, at: Int) {
+  live x = row_axis(trial, at)
+  live ticks = @x.ticks(figures.round_change, most_steps: most_steps)
   live found = evidence.summary(trial, at)
   live range = trial.interval(at)
   live threshold = trial.plan.measures[at].threshold_percent()
-  live line_at = x.from_left(@threshold)
+  live line_at = @x.from_left(@threshold)
 
   <li class={if @range is some(range) { tone(range.finding(@threshold)) } else { "waiting" }}>
     <h3>{@found.name}</h3>
@@ -65,22 +59,29 @@ view RangeRow(trial: Trial, at: Int, x: Axis) {
     <svg role="img" aria-label="The range for {@found.name}, against its threshold">
       <rect class="zone negligible" width="{@line_at}%" height="100%"/>
       <rect class="zone real" x="{@line_at}%" width="{100.0 - @line_at}%" height="100%"/>
-      for tick in x.ticks(figures.round_change) key tick.label {
-        across = x.from_left(tick.value)
+      for tick in @ticks key tick.label {
+        across = @x.from_left(tick.value)
         <line class="grid" class.zero={tick.value == 0.0} x1="{across}%" x2="{across}%" y2="100%"/>
       }
       if @range is some(range) {
         <line
           class="range"
-          x1="{x.from_left(range.low)}%"
-          x2="{x.from_left(range.high)}%"
+          x1="{@x.from_left(range.low)}%"
+          x2="{@x.from_left(range.high)}%"
           y1="50%"
           y2="50%"
         />
       }
       <line class="threshold" x1="{@line_at}%" x2="{@line_at}%" y2="100%"/>
       if trial.estimate(at) is some(change) {
-        <circle class="dot" cx="{x.from_left(change)}%" cy="50%" r="3.5"/>
+        <circle class="dot" cx="{@x.from_left(change)}%" cy="50%" r="3.5"/>
+      }
+    </svg>
+    <svg class="scale" aria-hidden="true">
+      for tick in @ticks key tick.label {
+        <text class="x-tick" x="{@x.from_left(tick.value)}%" y="13" text-anchor="middle">
+          {tick.label}
+        </text>
       }
     </svg>
   </li>

@@ -1,7 +1,9 @@
 import test_tabs { BrowserTab, css, open_tab }
 import ../rules/plan { Plan, Threshold, Tick }
 import ../rules/samples
-import ../steps { begin, begin_with, enter, enter_paint_and_load, number_in, read_off }
+import ../steps {
+  begin, begin_with, enter, enter_paint_and_load, number_in, read_off, type_measure,
+}
 
 with test_tabs
 
@@ -132,12 +134,14 @@ test "each measure has its own step and shortest timing" {
     and tab.is_visible("Pair 5 of at most 20")
 }
 
-// Reads a mark in one row of the ranges off the scale below them.
+// Reads a mark in one row of the ranges off the first and last labels of that row's scale.
 fn read_across(tab: BrowserTab, row: Int, mark: Str, attribute: Str) -> F64 {
-  (zero, five) = (css(".scale text", text: "0%"), css(".scale text", text: "+5%"))
-  (left, right) = (number_in(tab.attribute(zero, "x")), number_in(tab.attribute(five, "x")))
-  place = number_in(tab.attribute(css(".ranges li:nth-child({row}) {mark}"), attribute))
-  (5.0 * (place - left) / (right - left)).round_to(1)
+  item = ".ranges li:nth-child({row})"
+  labels = ["first", "last"].map(it => css("{item} .scale text:{it}-of-type"))
+  values = labels.map(it => number_in(tab.texts(it)[0]))
+  places = labels.map(it => number_in(tab.attribute(it, "x")))
+  place = number_in(tab.attribute(css("{item} {mark}"), attribute))
+  (values[0] + (values[1] - values[0]) * (place - places[0]) / (places[1] - places[0])).round_to(1)
 }
 
 test "each measure's marks are where the scales say that they should be" {
@@ -173,5 +177,66 @@ test "a vast range is drawn without a panic, and doesn't hide another" {
 
   expect ranges(tab)[0] == "Paint | Still open | 0.00% | −100.00% to over +10,000% | 5%"
   ends = ["x1", "x2"].map(it => number_in(tab.attribute(css(".ranges li:last-child .range"), it)))
-  expect ends[1] - ends[0] > 5.0
+  expect ends[1] - ends[0] > 25.0
+
+  // It can still be seen to start below its line.
+  (low, line) = (css(".ranges li:first-child .range"), css(".ranges li:first-child .threshold"))
+  expect number_in(tab.attribute(line, "x1")) - number_in(tab.attribute(low, "x1")) > 10.0
+}
+
+fn beside_noisy_blocking() -> BrowserTab {
+  blocking = [(51.0, 44.0), (38.0, 60.0), (47.0, 52.0), (62.0, 41.0), (44.0, 58.0)]
+  tab = begin_with(samples.plan_with([("Paint", 5.0), ("Blocking", 10.0)]))
+  for at, paint in samples.paint {
+    type_measure(tab, "Paint", "{paint.0}", "{paint.1}")
+    type_measure(tab, "Blocking", "{blocking[at].0}", "{blocking[at].1}")
+    tab.click("Record this pair")
+  }
+
+  tab
+}
+
+test "a noisy measure and a quiet one are each read off their own scale" {
+  tab = beside_noisy_blocking()
+  expect ranges(tab) == [
+    "Paint | Below its threshold | +0.05% | −1.88% to +2.02% | 5%",
+    "Blocking | Still open | +5.61% | −62.63% to +198.48% | 10%",
+  ]
+
+  marks = [(".threshold", "x1"), (".range", "x1"), (".range", "x2")]
+  expect marks.map(it => read_across(tab, 1, it.0, it.1)) == [5.0, -1.9, 2.0]
+  expect marks.map(it => read_across(tab, 2, it.0, it.1)) == [10.0, -62.6, 198.5]
+}
+
+test "beside a noisy measure, a range fills a quarter of its row and is clear of its line" {
+  set_time_limit(120s)
+  tab = beside_noisy_blocking()
+  for width in [320, 390, 1280] {
+    tab.resize(width, 800)
+    [row, range, line] = ["", ".range", ".threshold"].map(
+      it => tab.bounding_box(css(".ranges li:first-child {it}"))
+    ) else panic("there are three boxes")
+    expect range.width >= row.width / 4.0
+    expect line.x - (range.x + range.width) >= row.width / 5.0
+  }
+}
+
+test "even the longest labels of a scale stay apart, and on a phone's screen" {
+  set_time_limit(120s)
+  tab = begin_with(samples.plan_with([("Paint", 0.01), ("Load", 100.0)]))
+  tab.resize(320, 800)
+  for has_pair in [false, true] {
+    if has_pair {
+      enter_paint_and_load(tab, [(10000.0, 9999.9)], [(1.0, 1000.0)])
+      tab.click("It's right, record it")
+    }
+
+    for row in [1, 2] {
+      labels = tab.bounding_boxes(css(".ranges li:nth-child({row}) .scale text"))
+      expect labels.size >= 2 and labels.all(it => it.x >= 0.0 and it.x + it.width <= 320.0)
+      for at in 1..labels.size {
+        expect labels[at - 1].x + labels[at - 1].width < labels[at].x
+      }
+    }
+  }
 }
