@@ -1,6 +1,7 @@
 // All of one person's trials. The page saves a Notebook, and reaches a trial only through it.
 import json { Json }
 import ./drift { Drift }
+import ./keeping
 import ./pair { Outcome, Reason }
 import ./plan { Plan }
 import ./practice { Scenario }
@@ -35,8 +36,16 @@ fn Attempt.of(id: Int, tried: Trial) -> Attempt {
   Attempt { id, plan: tried.plan, pair_count: tried.pairs.size, verdict, is_unfinished }
 }
 
+// A trial's first `pair_count` pairs came from trial `from`, which may have been deleted since.
+pub data Kept { from: Int, pair_count: Int }
+
 // An entry has a `scenario` if it's for practice.
-pub data Entry { trial: Trial, earlier: List<Attempt> = [], scenario: Scenario? = none }
+pub data Entry {
+  trial: Trial,
+  earlier: List<Attempt> = [],
+  scenario: Scenario? = none,
+  kept: Kept? = none,
+}
 
 // What has happened in a trial's series since it began. `decided` has the earlier attempts that had
 // no verdict then, and have one now.
@@ -64,6 +73,9 @@ pub type Notebook {
   deleted: Map<Int, Deleted> = Map(),
 }
   claim every id, _ in @entries { id < @next_id }
+  claim every _, entry in @entries {
+    if entry.kept is some(kept) { 1 <= kept.pair_count <= entry.trial.pairs.size }
+  }
   claim every id, gone in @deleted {
     gone.attempt.id == id and id < @next_id and not @entries.has(id)
   }
@@ -143,14 +155,24 @@ pub fn Notebook.start(
   claim @entries[result].trial.rule == :in_seconds
   claim identical(@entries[result].trial.plan, plan) and @entries[result].trial.pairs.is_empty()
   claim @entries[result].earlier.is_empty() and @entries[result].scenario == scenario
+  claim @entries[result].kept is none
   claim not (old @entries).has(result) and differs_only_in(old self, self, [result])
 
   @add(Entry { trial: Trial(plan, seed, now), scenario })
 }
 
-// Changing a trial's plan ends that trial and starts another, with none of its timings.
-pub fn Notebook.revise(edit self, id: Int, plan: Plan, seed: u32, now: Moment) -> Int {
-  claim succeeds == (old @entries).has(id)
+// Changing a trial's plan ends that trial and starts another, with all of its timings or none.
+pub fn Notebook.revise(
+  edit self,
+  id: Int,
+  plan: Plan,
+  seed: u32,
+  now: Moment,
+  keeps_timings: Bool = false,
+) -> Int {
+  claim succeeds
+    == ((old @entries).get(id) is some(was)
+      and (not keeps_timings or keeping.can_keep(was.trial, plan)))
   claim if succeeds {
     differs_only_in(old self, self, [id, result])
   } else {
@@ -162,8 +184,21 @@ pub fn Notebook.revise(edit self, id: Int, plan: Plan, seed: u32, now: Moment) -
     @entries[id].trial.has_ended() and not (old @entries).has(result)
   }
 
+  claim if succeeds { identical(@entries[result].trial.plan, plan) }
+  claim if succeeds and not keeps_timings {
+    @entries[result].trial.pairs.is_empty()
+      and @entries[result].trial.answers.is_empty()
+      and @entries[result].kept is none
+  }
+
+  claim if succeeds and keeps_timings { has_kept_all(@entries[result], id, (old @entries)[id]) }
   claim if succeeds {
-    identical(@entries[result].trial.plan, plan) and @entries[result].trial.pairs.is_empty()
+    @entries[result].trial.stop_reason is none and @entries[result].trial.held_order is none
+  }
+
+  // Nobody gets to choose how timings are judged once she has seen them.
+  claim if succeeds and not @entries[result].trial.pairs.is_empty() {
+    keeping.judges_alike(@entries[id].trial.plan, @entries[result].trial.plan)
   }
 
   claim if succeeds {
@@ -178,10 +213,24 @@ pub fn Notebook.revise(edit self, id: Int, plan: Plan, seed: u32, now: Moment) -
   claim if succeeds { @entries[result].scenario == @entries[id].scenario }
 
   edit entry = @entries.get(id) else fail Refused {}
+  var successor = Trial(plan, seed, now), kept: Kept? = none
+  if keeps_timings {
+    successor = entry.trial.carried_on(plan, seed, now)
+    kept = Kept { from: id, pair_count: successor.pairs.size }
+  }
+
   if not entry.trial.has_ended() { entry.trial.stop("A new trial took its place") }
   scenario = copy entry.scenario
   earlier = @attempts_like(id)
-  @add(Entry { trial: Trial(plan, seed, now), earlier, scenario })
+  @add(Entry { trial: successor, earlier, scenario, kept })
+}
+
+// The entry has just the pairs and answers that trial `id` had, and says where they came from.
+spec fn has_kept_all(entry: Entry, id: Int, was: Entry) -> Bool {
+  identical(entry.trial.pairs, was.trial.pairs)
+    and identical(entry.trial.answers, was.trial.answers)
+    and entry.kept is some(kept)
+    and (kept.from, kept.pair_count) == (id, was.trial.pairs.size)
 }
 
 // Every attempt in this trial's series. She can go back and revise an old trial again, so there may

@@ -4,6 +4,7 @@ import json { Json }
 import random
 import ./balance
 import ./drift { Drift }
+import ./keeping
 import ./pair { Order, Outcome, Pair, Reason, Seconds, Timings }
 import ./plan { Plan, Runs, Unit }
 import ./sequential { Finding, Interval }
@@ -95,6 +96,23 @@ pub fn Trial.new(plan: Plan, seed: u32, now: Moment) -> Trial {
     stop_reason: none,
     rule: :in_seconds,
   }
+}
+
+// A new trial that begins with all of this one's pairs and answers.
+pub fn Trial.carried_on(self, plan: Plan, seed: u32, now: Moment) -> Trial {
+  claim succeeds == keeping.can_keep(self, plan)
+  claim if succeeds {
+    identical(result.pairs, @pairs) and identical(result.answers, @answers)
+  }
+
+  claim if succeeds { identical(result.plan, plan) and result.rule == :in_seconds }
+  claim if succeeds { result.stop_reason is none and result.held_order is none }
+
+  if not keeping.is_offered(self) or not keeping.obstacles(self, plan).is_empty() {
+    fail Refused {}
+  }
+
+  Trial { ..Trial(plan, seed, now), pairs: @pairs, answers: @answers }
 }
 
 // The unit that the statistics take the timings to be in.
