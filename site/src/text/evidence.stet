@@ -1,6 +1,6 @@
 // The whole record of a trial, which the screen and the written report both show.
 import fields
-import ../rules/notebook { Attempt, Entry, Sequel }
+import ../rules/notebook { Attempt, Entry, Kept, Sequel }
 import ../rules/pair { Pair, Timing }
 import ../rules/plan { Plan }
 import ../rules/sequential
@@ -86,6 +86,7 @@ pub fn disclosures(entry: Entry, sequel: Sequel, draft: Draft) -> List<Text> {
     )
   }
 
+  if entry.kept is some(kept) { lines.push(describe_kept(kept)) }
   lines += entry.trial.answers.map(it => describe_answer(it, entry.trial.plan))
   if entry.trial.has_ended() and entry.trial.open_question() is some(asked) {
     lines.push(
@@ -139,6 +140,16 @@ fn describe_attempt(attempt: Attempt, when: Str) -> Text {
 
   ending = "It {outcome} after {attempt.pair_count.with_noun("pair", "pairs")}."
   "Trial {attempt.id} came {when}, with {wording.terms(attempt.plan)}. {ending}"
+}
+
+fn describe_kept(kept: Kept) -> Text {
+  opening: Text = match kept.pair_count {
+    1 => "Pair 1 was"
+    2 => "Pairs 1 and 2 were"
+    else => "Pairs 1 to {kept.pair_count} were"
+  }
+
+  "{opening} kept from trial {kept.from}. The budget was chosen afterward, but the rest of the terms were fixed before any timing."
 }
 
 fn describe_answer(answer: Answer, plan: Plan) -> Text {

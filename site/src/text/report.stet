@@ -15,7 +15,7 @@ pub fn markdown(id: Int, entry: Entry, sequel: Sequel, draft: Draft, verdict: Ve
   if entry.trial.plan.has_named_measures() { blocks.push(measure_table(entry.trial)) }
   blocks.push("## The record")
   blocks.push(
-    (facts(id, entry.trial) + evidence.disclosures(entry, sequel, draft))
+    (facts(id, entry) + evidence.disclosures(entry, sequel, draft))
       .map(line => "- {escaped(line)}")
       .join("\n")
   )
@@ -40,11 +40,14 @@ fn escaped(words: Str) -> Text {
   text.replace("://", `\://`).replace("www.", `www\.`)
 }
 
-fn facts(id: Int, trial: Trial) -> List<Text> {
+fn facts(id: Int, entry: Entry) -> List<Text> {
+  trial = entry.trial
+  when =
+    entry.kept.map(it => "after {wording.pair_span(1, it.pair_count)}") else "before any timing"
   old_first = balance.count_in_order(trial.pairs, :old_first)
   new_first = balance.count_in_order(trial.pairs, :new_first)
   [
-    "Trial {id} was fixed at {trial.started_at}, before any timing, with {wording.terms(trial.plan)}.",
+    "Trial {id} was fixed at {trial.started_at}, {when}, with {wording.terms(trial.plan)}.",
     "Pairs counted: {old_first} with the old build first, and {new_first} with the new build first.",
     "Pairs excluded: {trial.pairs.size - old_first - new_first}.",
   ]

@@ -1,4 +1,5 @@
-import ../rules/pair { Reading, Reason }
+import ../rules/notebook { Notebook }
+import ../rules/pair { Reading, Reason, Timings }
 import ../rules/plan { Plan }
 import ../rules/samples
 import ./draft { Field }
@@ -95,4 +96,29 @@ test "a measure's name is read as she typed it, and never starts a line or an it
   plain = report_naming("WORDS")
   expect as_read(report_naming(name)) == as_read(plain).replace("WORDS", name)
   expect not plain.contains("\nWORDS") and not plain.contains("- WORDS")
+}
+
+test "a report says which pairs were kept, and not that its plan came before any timing" {
+  (count, span, kept) = each(
+    (1, "pair 1", "Pair 1 was"),
+    (2, "pairs 1 and 2", "Pairs 1 and 2 were"),
+    (3, "pairs 1 to 3", "Pairs 1 to 3 were"),
+  )
+  var book = Notebook()
+  for _ in 0..7 { _ = book.start(samples.plan_of(10), 1, Clock.now()) }
+  for at in 0..count {
+    book.apply(7, :record(at, :counted([Timings { old_time: 9.0, new_time: 9.5 }]), Clock.now()))
+  }
+
+  id = book.revise(7, samples.plan_of(20), 2, Clock.now(), keeps_timings: true)
+  book.apply(id, :record(count, :counted([Timings { old_time: 9.1, new_time: 9.4 }]), Clock.now()))
+  book.delete(7)
+  entry = book.entries[id]
+  lines = markdown(id, entry, book.sequel(id), Draft { position: count + 1 }, :unresolved).lines()
+  expect lines.has(
+    "- Trial 8 was fixed at {entry.trial.started_at}, after {span}, with a 2% threshold, 20 runs and 95% confidence."
+  )
+  expect lines.has(
+    "- {kept} kept from trial 7. The budget was chosen afterward, but the rest of the terms were fixed before any timing."
+  )
 }

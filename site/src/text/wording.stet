@@ -206,8 +206,9 @@ fn ranges_are(plan: Plan, measures: [Size], side: Str) -> Text {
   "The ranges for {names(plan, measures)} are {side} their thresholds"
 }
 
-pub fn slow_pairs(found: Drift) -> Text {
-  (first, last) = (found.from + 1, found.until)
+pub fn slow_pairs(found: Drift) -> Text { pair_span(found.from + 1, found.until) }
+
+pub fn pair_span(first: Int, last: Int) -> Text {
   match last - first {
     0 => "pair {first}"
     1 => "pairs {first} and {last}"
