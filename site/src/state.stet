@@ -45,10 +45,16 @@ pub fn start(plan: Plan, scenario: Scenario? = none) -> Int {
   id
 }
 
-// Returns the new trial's id, or none if another tab has just deleted the old one.
-pub fn revise(id: Int, plan: Plan) -> Int? {
+// Returns the new trial's id, or none if another tab has just deleted the old one, or taken it to
+// where its timings can't be kept.
+pub fn revise(id: Int, plan: Plan, keeps_timings: Bool) -> Int? {
   (seed, now) = (new_seed(), Clock.now())
-  new_id = @store.change(it => it.revise(id, plan, seed, now)) catch _ { return none }
+  new_id = @store.change(
+    it => it.revise(id, plan, seed, now, keeps_timings: keeps_timings)
+  ) catch _ {
+    return none
+  }
+
   drop_draft(new_id)
   new_id
 }

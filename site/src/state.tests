@@ -1,7 +1,8 @@
 // The claims stop at the Notebook. These check that the page hands it the right trial's id, and
 // saves the result over nothing that another tab has done.
 import test_tabs { BrowserTab, css, open_tab }
-import ./steps { begin, enter }
+import ./rules/samples
+import ./steps { ask_to_keep, begin, enter }
 
 with test_tabs
 
@@ -80,4 +81,25 @@ test "half a pair from a notebook that was damaged doesn't turn up in a new tria
   tab.click("Change…")
   tab.click("Lock these in and begin")
   expect tab.is_visible("Trial 2") and tab.value("Old build") == ""
+}
+
+test "going on keeps a pair that the tab hadn't heard of, or else says why it can't" {
+  (runs, shown) = each(
+    (20, "Pair 6 of at most 10"),
+    (
+      10,
+      "They use 10 runs, which leaves no room for another pair. That takes a budget of at least 12.",
+    ),
+  )
+  tab = begin()
+  enter(tab, samples.noisy[..4])
+  ask_to_keep(tab, runs)
+  unheard_by(tab, other => {
+    other.visit("/?trial=1")
+    enter(other, samples.noisy[4..])
+  })
+
+  tab.click("Lock these in and begin")
+  expect tab.is_visible(shown)
+  expect open_tab("/?trial=1").is_visible("Pair 6 of at most 20") == (runs == 10)
 }

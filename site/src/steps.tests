@@ -31,6 +31,18 @@ pub fn enter(tab: BrowserTab, pairs: [(F64, F64)]) {
   }
 }
 
+// Leaves the form that "Change…" opens ready to go on with this budget.
+pub fn ask_to_keep(tab: BrowserTab, runs: Int) {
+  tab.click("Change…")
+  tab.type("How many runs can you afford?", "{runs}")
+  tab.click("Keep the timings so far")
+}
+
+pub fn go_on(tab: BrowserTab, runs: Int) {
+  ask_to_keep(tab, runs)
+  tab.click("Lock these in and begin")
+}
+
 pub fn begin_with(plan: Plan) -> BrowserTab {
   var notebook = Notebook()
   id = notebook.start(plan, 1, Clock.now())

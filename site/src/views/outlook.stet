@@ -7,7 +7,7 @@ import ../text/typed
 
 // `plan` is none while a threshold or the budget has a mistake in it. `names` are its measures',
 // as they've been typed so far.
-pub view Outlook(plan: Plan?, names: [Text]) {
+pub view Outlook(plan: Plan?, names: [Text], has_kept: Bool) {
   var noise = 1.5
 
   <section class="card outlook">
@@ -34,6 +34,11 @@ pub view Outlook(plan: Plan?, names: [Text]) {
         name = typed.name(names[at]).map(it => Text(it)) else "measure {at + 1}"
         <p class="muted">
           "This is for the whole trial's verdict. It takes the measures as independent and equally noisy. It puts the true change in {name}, the first with the smallest threshold, and leaves the others unchanged."
+        </p>
+      }
+      if has_kept {
+        <p class="caution">
+          "This forecast leaves out the kept timings. It's for a trial that starts from nothing, with all {proposal.runs} runs."
         </p>
       }
       if figures.tick(proposal) is some(tick) {

@@ -1,7 +1,9 @@
 // The questions that come before the first timing.
 import icons { Icon }
 import ../rules/plan { Confidence, Measure, Measures, Name, Plan, Unit, max_runs, min_runs }
+import ../rules/trial { Trial }
 import ../text/figures
+import ../text/refusals
 import ../text/typed
 import ./measure_list { MeasureList, TypedMeasure, read_measures, threshold_hint }
 import ./outlook { Outlook }
@@ -18,7 +20,9 @@ fn numbered_measures(thresholds: [Text]) -> Measures? {
   Measures.of(measures)
 }
 
-pub view PlanForm(initial: Plan, on.start: Plan) {
+// `kept` is the trial whose timings the new one would begin with. The children follow the
+// questions.
+pub view PlanForm(initial: Plan, kept: read Trial? = none, children: view(), on.start: Plan) {
   var title = initial.title
   var threshold_text = figures.plain(initial.measures[0].threshold_percent())
   var named: List<TypedMeasure> = initial.measures.filter_map(it => TypedMeasure {
@@ -56,13 +60,21 @@ pub view PlanForm(initial: Plan, on.start: Plan) {
     none
   }
 
+  live objections: List<Text> = if kept is some(trial) and @proposal is some(chosen) {
+    refusals.reasons(trial, chosen)
+  } else {
+    []
+  }
+
+  live accepted: Plan? = if @objections.is_empty() { @proposal } else { none }
+
   fn name_measures() {
     @named = List.filled(2, TypedMeasure { threshold: @threshold_text })
     Window.focus("measure-1")
   }
 
   <div class="two-up">
-    <form class="card plan" on.submit={if @proposal is some(chosen) { on.start(chosen) }}>
+    <form class="card plan" on.submit={if @accepted is some(chosen) { on.start(chosen) }}>
       <label>
         <span class="question">"What changed?"</span>
         <input value={edit @title} maxlength="120" placeholder="A name for the report"/>
@@ -128,14 +140,29 @@ pub view PlanForm(initial: Plan, on.start: Plan) {
           <Icon name={icons.plus}/>"Judge several measures"
         </button>
       }
+      children()
+      if not @objections.is_empty() {
+        <div class="caution" role="alert">
+          <p><b>"The timings can't be kept."</b></p>
+          for at, reason in @objections key at { <p>{reason}</p> }
+          <p>"To start from nothing, uncheck the box."</p>
+        </div>
+      } else if kept is some(trial) and @accepted is some(chosen) {
+        used = 2 * trial.pairs.size
+        <p role="status">"They use {used} runs, so {chosen.runs - used} runs are left."</p>
+      }
       <small class="muted">
-        "These are fixed before the first timing, so that the results can't sway them. Changing them later starts a new trial."
+        if kept is none {
+          "These are fixed before the first timing, so that the results can't sway them. Changing them later starts a new trial."
+        } else {
+          "Only the title and the budget can change, so that the results can't sway how they're judged."
+        }
       </small>
-      <button class="primary" disabled={@proposal is none}>
+      <button class="primary" disabled={@accepted is none}>
         <Icon name={icons.lock}/>"Lock these in and begin"
       </button>
     </form>
-    <Outlook plan={@sketch} names={@named.map(it => it.name)}/>
+    <Outlook plan={@sketch} names={@named.map(it => it.name)} has_kept={kept is not none}/>
   </div>
 }
 

@@ -1,13 +1,18 @@
 // Changing a trial's plan, which starts a new trial.
 import router
+import ../rules/keeping
 import ../rules/notebook { Entry }
 import ../rules/plan { Plan }
 import ../state
 import ./plan_form { PlanForm }
 
 pub view ReviseScreen(id: Int, entry: Entry) {
+  var is_keeping = false
+
+  live is_offered = keeping.is_offered(entry.trial)
+
   fn revise(plan: Plan) {
-    new_id = state.revise(id, plan) else return
+    new_id = state.revise(id, plan, @is_keeping) else return
 
     // With `replace`, Back can't return to this form and start a second successor by accident.
     router.replace("?trial={new_id}")
@@ -22,9 +27,18 @@ pub view ReviseScreen(id: Int, entry: Entry) {
       } else {
         "Trial {id} will end as unresolved"
       }
-      ", and none of its timings carry over. The new trial's record will mention it. "
+      ", and {if @is_keeping { "all" } else { "none" }} of its timings carry over. The new trial's record will mention it. "
       <a href="?trial={id}">"Back to trial {id}"</a>
     </p>
   </hgroup>
-  <PlanForm initial={entry.trial.plan} on.start={revise(value)}/>
+  <PlanForm
+    initial={entry.trial.plan}
+    kept={if @is_keeping { entry.trial } else { none }}
+    on.start={revise(value)}
+  >
+    // If the offer ends while the box is checked, it stays, so that she's told why.
+    if @is_offered or @is_keeping {
+      <label><input type="checkbox" checked={edit @is_keeping}/>"Keep the timings so far"</label>
+    }
+  </PlanForm>
 }
