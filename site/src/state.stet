@@ -37,6 +37,8 @@ pub fn sequel(id: Int) -> Sequel { @store.value.sequel(id) }
 
 pub fn has_relative(id: Int) -> Bool { @store.value.has_relative(id) }
 
+pub fn sharing_pairs(id: Int) -> List<Int> { @store.value.sharing_pairs(id) }
+
 // Returns the new trial's id.
 pub fn start(plan: Plan, scenario: Scenario? = none) -> Int {
   (seed, now) = (new_seed(), Clock.now())

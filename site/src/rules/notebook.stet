@@ -36,8 +36,9 @@ fn Attempt.of(id: Int, tried: Trial) -> Attempt {
   Attempt { id, plan: tried.plan, pair_count: tried.pairs.size, verdict, is_unfinished }
 }
 
-// A trial's first `pair_count` pairs came from trial `from`, which may have been deleted since.
-pub data Kept { from: Int, pair_count: Int }
+// A trial's first `pair_count` pairs came from trial `from`, which may have been deleted since. That
+// one may have kept some too, so `origin` is the trial that recorded the first of them.
+pub data Kept { from: Int, pair_count: Int, origin: Int }
 
 // An entry has a `scenario` if it's for practice.
 pub data Entry {
@@ -53,6 +54,8 @@ pub data Sequel { later: List<Attempt> = [], decided: List<Attempt> = [] }
 
 // The trials that come from one another by revising are a series, which has its first trial's id.
 fn series_of(id: Int, entry: Entry) -> Int { entry.earlier.first()?.id else id }
+
+fn origin_of(id: Int, entry: Entry) -> Int { entry.kept?.origin else id }
 
 fn has_series(entries: Map<Int, Entry>, series: Int) -> Bool {
   entries.any((id, entry) => series_of(id, entry) == series)
@@ -216,7 +219,7 @@ pub fn Notebook.revise(
   var successor = Trial(plan, seed, now), kept: Kept? = none
   if keeps_timings {
     successor = entry.trial.carried_on(plan, seed, now)
-    kept = Kept { from: id, pair_count: successor.pairs.size }
+    kept = Kept { from: id, pair_count: successor.pairs.size, origin: origin_of(id, entry) }
   }
 
   if not entry.trial.has_ended() { entry.trial.stop("A new trial took its place") }
@@ -401,6 +404,12 @@ pub fn Notebook.has_relative(self, id: Int) -> Bool {
   @entries.any(
     (other, relative) => other != id and series_of(other, relative) == series_of(id, entry)
   )
+}
+
+// The other trials that have some of this one's pairs, since timings were kept.
+pub fn Notebook.sharing_pairs(self, id: Int) -> List<Int> {
+  origin = origin_of(id, @entries.get(id) else return [])
+  @entries.keys().filter(other => other != id and origin_of(other, @entries[other]) == origin)
 }
 
 pub fn Notebook.delete(edit self, id: Int) {

@@ -9,10 +9,16 @@ import ../text/wording
 
 const what_stays = "Its title, plan, number of pairs and verdict will stay in this browser until the trials linked to it by “Change…” are deleted too. Their records and reports will still list it."
 
+fn what_goes(id: Int) -> Text {
+  others = state.sharing_pairs(id).map(it => "trial {it}")
+  if others.is_empty() { return "Its timings will be gone for good." }
+  "Its timings will be gone for good, except for the pairs that it shares with {wording.listed(others)}."
+}
+
 action ask_to_delete(id: Int) {
   skip if running
 
-  var detail = "Its timings will be gone for good."
+  var detail = what_goes(id)
   if state.has_relative(id) { detail += " {what_stays}" }
   if await dialog.confirm(
     "Delete trial {id}?",

@@ -1,6 +1,6 @@
 import test_tabs { css }
 import ../rules/samples
-import ../steps { begin, enter }
+import ../steps { begin, enter, go_on }
 
 with test_tabs
 
@@ -43,6 +43,29 @@ test "the delete dialog says what will stay, just when something will" {
   for id in [3, one, other] {
     tab.click("Delete trial {id}")
     expect tab.texts(css("dialog p")) == [if id == one { kept } else { gone }]
+    tab.click("Delete")
+  }
+}
+
+test "the delete dialog names the trials that will still have some of the pairs" {
+  tab = begin()
+  enter(tab, samples.noisy[..1])
+  for _ in 0..2 { go_on(tab, 20) }
+  tab.click("Change…")
+  tab.click("Lock these in and begin")
+  enter(tab, samples.noisy[..1])
+  tab.visit("/")
+
+  // Trial 4 is in the same series, but started from nothing.
+  shared = ", except for the pairs that it shares with"
+  (one, other) = each((1, 3), (3, 1))
+  for (id, ending) in [
+    (2, "{shared} trial 1 and trial 3"),
+    (one, "{shared} trial {other}"),
+    (other, Text("")),
+  ] {
+    tab.click("Delete trial {id}")
+    expect tab.texts(css("dialog p"))[0].starts_with("Its timings will be gone for good{ending}. ")
     tab.click("Delete")
   }
 }
