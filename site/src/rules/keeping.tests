@@ -1,6 +1,6 @@
-import json
+import json { Json }
 import random
-import ./notebook { Notebook, Step }
+import ./notebook { Kept, Notebook, Step }
 import ./pair { Reading, Timings }
 import ./plan { Confidence, Runs }
 import ./samples { just_short, paint, paint_and_load, plan_of, plan_with, trial_of, trial_with }
@@ -129,4 +129,28 @@ test "a refusal to keep the timings leaves the old trial running" {
   in_seconds = Plan { ..plan_of(20), unit: :seconds }
   expect book.revise(id, in_seconds, 2, Clock.now(), keeps_timings: true) fails Refused {}
   expect book == before
+}
+
+// As this build first saved it, after the trial that it came from was deleted.
+const saved: [u8] = embed "../golden/kept.json"
+
+// What an older build needs of an entry.
+data OlderEntry is Json { trial: Trial }
+data OlderNotebook is Json { entries: Map<Int, OlderEntry> }
+
+test "a saved trial that kept its timings can't be read without saying so, even by an older build" {
+  text = saved.utf8_lossy()
+  var book = json.decode<Notebook>(text)
+  expect book.entries[2].kept == Kept { from: 1, pair_count: 5, origin: 1 }
+  expect book.entries[2].trial.pairs.size == 6
+    and book.entries[2].trial.status() == :ended(:negligible)
+  expect json.try_decode<Notebook>(text.replace(`"kept"`, `"unknown"`)) is none
+  expect json.try_decode<Notebook>(
+    text.replace(`"pair_count":5,"origin"`, `"pair_count":7,"origin"`)
+  ) is none
+  expect json.try_decode<OlderNotebook>(json.encode(book)) is none
+
+  _ = book.revise(2, plan_of(20), 3, Clock.now())
+  book.delete(2)
+  expect json.try_decode<OlderNotebook>(json.encode(book)) is not none
 }

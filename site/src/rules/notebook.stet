@@ -36,8 +36,8 @@ fn Attempt.of(id: Int, tried: Trial) -> Attempt {
   Attempt { id, plan: tried.plan, pair_count: tried.pairs.size, verdict, is_unfinished }
 }
 
-// A trial's first `pair_count` pairs came from trial `from`, which may have been deleted since. That
-// one may have kept some too, so `origin` is the trial that recorded the first of them.
+// A trial's first `pair_count` pairs came from trial `from`, which may have been deleted since.
+// That one may have kept some too, so `origin` is the trial that recorded the first of them.
 pub data Kept { from: Int, pair_count: Int, origin: Int }
 
 // An entry has a `scenario` if it's for practice.
@@ -46,6 +46,38 @@ pub data Entry {
   earlier: List<Attempt> = [],
   scenario: Scenario? = none,
   kept: Kept? = none,
+}
+
+// A trial that kept its timings is saved under another name, so that an older build refuses it.
+// That build would otherwise drop `kept`, and report that the plan came before any timing.
+pub data SavedEntry is Json {
+  trial: Trial?,
+  earlier: List<Attempt> = [],
+  scenario: Scenario? = none,
+  kept: Kept? = none,
+  carried_on: Trial? = none,
+}
+
+pub Entry is StandIn {
+  fn stand_in(self) -> SavedEntry {
+    SavedEntry {
+      trial: if @kept is none { @trial } else { none },
+      earlier: @earlier,
+      scenario: @scenario,
+      kept: @kept,
+      carried_on: if @kept is none { none } else { @trial },
+    }
+  }
+
+  fn from_stand_in(take saved: SavedEntry) -> Entry? {
+    SavedEntry { trial: fresh, earlier, scenario, kept, carried_on } = take saved
+    Entry { trial: try if kept is none { fresh } else { carried_on }, earlier, scenario, kept }
+  }
+}
+
+pub proof fn an_entry_is_saved_whole(entry: Entry) {
+  claim identical(Entry.from_stand_in(entry.stand_in()), some(entry))
+  claim (entry.stand_in().trial is none) == (entry.kept is not none)
 }
 
 // What has happened in a trial's series since it began. `decided` has the earlier attempts that had
