@@ -466,6 +466,8 @@ pub fn Notebook.delete(edit self, id: Int) {
 }
 
 fn Notebook.add(edit self, take entry: Entry) -> Int {
+  proved require if entry.kept is some(kept) { 1 <= kept.pair_count <= entry.trial.pairs.size }
+
   id = @next_id
   @next_id += 1
   @entries[id] = entry

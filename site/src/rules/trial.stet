@@ -268,6 +268,21 @@ pub proof fn the_budget_is_not_evidence(trial: Trial, runs: Runs) {
   prove identical(rebudgeted.counted_by_measure(), trial.counted_by_measure())
 }
 
+// Going on with the same timings neither moves a range nor gets around a question about drift.
+// It requires just what `Notebook.revise` claims, of a trial that was under the present rule.
+pub proof fn going_on_is_not_evidence(trial: Trial, next: Trial) {
+  require trial.rule == :in_seconds and next.rule == :in_seconds
+  require keeping.judges_alike(trial.plan, next.plan)
+  require identical(next.pairs, trial.pairs) and identical(next.answers, trial.answers)
+
+  claim every measure: Int { identical(next.interval(measure), trial.interval(measure)) }
+  claim identical(next.open_question(), trial.open_question())
+
+  prove identical(next.plan.risk_per_range(), trial.plan.risk_per_range())
+  prove identical(next.plan.tick, trial.plan.tick)
+  prove identical(next.plan.tick_seconds(), trial.plan.tick_seconds())
+}
+
 // A pair that doesn't count can't sway a trial. Put any other such pair in its place, with other
 // timings or the other order, and the range, the question and the verdict are all the same.
 pub proof fn an_excluded_pair_is_not_evidence(trial: Trial, other: Trial) {
