@@ -3,6 +3,7 @@ import test_tabs { BrowserTab, css, open_tab }
 import ./rules/samples { just_short }
 import ./steps {
   ask_to_keep, asks_for_old_first, begin, begin_with, enter, enter_paint_and_load, go_on,
+  open_widest,
 }
 
 with test_tabs
@@ -265,4 +266,30 @@ test "the timings of a trial that another tab decides aren't kept, or dropped wi
   ask_to_keep(tab, 60)
   enter(open_tab("/?trial=1"), samples.slower[4..])
   expect_refusal(tab, "Their trial has now been called real, which is final.")
+}
+
+test "the largest budget has room to go on from 199 pairs, but not from 200" {
+  set_time_limit(5m)
+  pair_count = each(199, 200)
+  tab = open_widest(pair_count)
+  ask_to_keep(tab, 400)
+  if pair_count == 200 {
+    expect_refusal(
+      tab,
+      "They use 400 runs, so even the largest budget has no room for another pair.",
+    )
+  } else {
+    tab.click(lock_in)
+    expect tab.is_visible("Pair 200 of at most 200") and record(tab).has(kept_line(199, 1))
+  }
+}
+
+test "the longest refusal fits a phone" {
+  set_time_limit(120s)
+  tab = open_widest(5)
+  tab.resize(320, 800)
+  ask_to_keep(tab, 10)
+  tab.click("Remove measure 6")
+  expect tab.count(css(".plan .caution p")) == 4
+  expect not tab.overflows_horizontally(css("html, .card, .caution"))
 }

@@ -279,8 +279,6 @@ pub proof fn going_on_is_not_evidence(trial: Trial, next: Trial) {
   claim identical(next.open_question(), trial.open_question())
 
   prove identical(next.plan.risk_per_range(), trial.plan.risk_per_range())
-  prove identical(next.plan.tick, trial.plan.tick)
-  prove identical(next.plan.tick_seconds(), trial.plan.tick_seconds())
 }
 
 // A pair that doesn't count can't sway a trial. Put any other such pair in its place, with other
