@@ -1,5 +1,42 @@
 # Reviews
 
+## 2027-01-08, of e24a2c4 (the same code, where the review below didn't look)
+
+**One bug found.**
+
+### The bug
+
+**Once the notice of a failed save is dismissed, later pairs are lost with no warning.**
+
+- **Input.** Block site data in Chromium, and begin a trial with the usual plan. Dismiss "Your changes couldn't be saved on this device", which comes before any timing. Record 1201/1213, 1209/1198, 1196/1207 and 1208/1199, and reload.
+- **The right answer.** The page says that these pairs aren't saved, since each took minutes and README.md says "You can close the page at any point". The notice that was dismissed spoke only of changes that had already been made.
+- **What it did.** Each pair was listed as counted, with no notice, even with pairs 150 s apart. "Stop early…" still said "For a break, just close the page". The reload asked nothing, and gave "That trial isn't here".
+- **Full storage does the same.** Record pair 1, fill the site's localStorage, record pair 2 and dismiss the notice. Pairs 3 to 5 get no notice, and a reload asks for pair 2.
+
+### What was tried
+
+All of it was on the built page, in Chromium.
+
+- When drift is asked about: 103 random trials of one to three measures, with warm-up, heat, ramps, exclusions, failed runs and both answers. All 234 questions matched a model in Python, and none was missed. That model follows drift.stet's rule, so it doesn't judge the rule.
+- The forecast for nine plans, which was within 3 points of a separate simulation, and 120 practice trials.
+- Printing to A4 with one measure and with six, a download, and three other languages and time zones.
+- Upgrading from three older builds with a tab still open, and rolling back to one.
+- Back, odd addresses and thresholds, what a deletion leaves in storage, and 6,751 random steps in two tabs, with no panic.
+- Notebooks of 500 small trials, and of 30 with 190 pairs of six measures. Loading, or entering a pair, took about 2 s at most.
+
+Not tried: other browsers, a screen reader, and the report in a Markdown renderer.
+
+### For the owner to decide
+
+These follow the rules as they're written, but could hurt a user. The worst is first.
+
+1. **A timing of zero can't be recorded, though blocking time is often zero.** One zero holds up the whole pair, and the way on is "A run failed…". With Load at 2% and Blocking at 10%, record the ticket's seven Steady pairs with Blocking near 50 in both builds, and mark two more with Blocking at 0/180 as failed. The trial is negligible, and doesn't say that this depends on the exclusions. Its record says that Blocking is still all below its threshold "with the excluded pairs put back", since those two lack a timing. Typing 1 or 0.001 for every zero is no cure: equal builds then get −63.21% to +171.83%. Should zero be allowed, or the plan form warn against such a measure?
+2. **A slowdown in the new build alone is put to her as heat.** Record Steady pairs 1 to 3, then 1203/1400 and 1199/1405. The page asks "Is the machine getting hot?", and says "The runs in pairs 4 and 5 took 8% longer". The old runs took no longer, and the new ones 16% longer. After a yes and Steady pairs 4 to 6, the trial is negligible, though it does say that this depends on the exclusions. Should the question give each build's change?
+3. **Trials that were set aside can't be brought back, even when they're sound.** Keep a trial's timings, roll back to 9cfc29f, start a trial, and release this build again. Every earlier trial is gone from the list, related or not, and the page says that they "couldn't be read". It offers only a download or a discard, though it reads that very text if it's put back by hand. Should it offer to restore them?
+4. **Some tabs can't save again, though they go on taking pairs.** One is a tab whose save failed for lack of room, once another tab has deleted a trial to make some. Another is an open tab of 9cfc29f, once this build has kept timings. Both show the notice, and a reload loses their pairs. Neither says what to do, and a running trial has no download. README.md says only that the older build sets the notebook aside.
+5. **After a "no", "the earlier ones" means only those since that change.** Record 1501/1534, 1499/1528, 1201/1226, 1203/1222 and 1198/1227, keep pairs 1 and 2, and record 1261/1283 and 1258/1288. The question and the record say that pairs 6 and 7 "took 5% longer than the earlier ones". They were about 4% quicker than the five counted pairs before them.
+6. **In a practice trial, clicking on and on answers the drift question.** In a window 1280 by 900, "Yes, exclude pair 1" comes up where "Simulate this pair" first was. Nine clicks there answered yes, at each pace from 0.15 s to 0.8 s.
+
 ## 2027-01-08, of 47d864c (kept timings, and a scale in each row)
 
 **No bug found.**
