@@ -1,0 +1,83 @@
+"""Drives the built page in Chromium, for the scripts beside this file."""
+import contextlib
+import functools
+import http.server
+import itertools
+import json
+import os
+import subprocess
+import tempfile
+import threading
+import time
+
+
+class Chromium:
+    def __init__(self, profile):
+        program = os.environ.get("CHROME") or os.environ.get("CHROME_PATH") or "chromium"
+        flags = ["--headless", "--no-sandbox", "--remote-debugging-pipe"]
+
+        # It takes its commands on file 3, and answers on file 4.
+        launch = ["sh", "-c", 'exec "$@" 3<&0 4>&1 </dev/null >/dev/null 2>&1', "sh", program]
+        self.process = subprocess.Popen(
+            launch + flags + [f"--user-data-dir={profile}"],
+            stdin=subprocess.PIPE,
+            stdout=subprocess.PIPE,
+        )
+        self.deadline = threading.Timer(120, self.process.kill)
+        self.deadline.daemon = True
+        self.deadline.start()
+        self.ids, self.session = itertools.count(1), {}
+        tab = self.call("Target.createTarget", url="about:blank")
+        self.session = self.call("Target.attachToTarget", **tab, flatten=True)
+
+    def call(self, method, **params):
+        request = {"id": next(self.ids), "method": method, "params": params, **self.session}
+        self.process.stdin.write(json.dumps(request).encode() + b"\0")
+        self.process.stdin.flush()
+        while (reply := self.read()).get("id") != request["id"]:
+            pass
+        assert "result" in reply, reply
+        return reply["result"]
+
+    def read(self):
+        message = bytearray()
+        while (byte := self.process.stdout.read(1)) != b"\0":
+            assert byte, "Chromium has gone"
+            message += byte
+        return json.loads(message)
+
+    def evaluate(self, code):
+        answer = self.call("Runtime.evaluate", expression=code, returnByValue=True)
+        assert "exceptionDetails" not in answer, answer
+        return answer["result"].get("value")
+
+    def wait_for(self, selector):
+        while not self.evaluate(f"document.querySelector({json.dumps(selector)}) != null"):
+            time.sleep(0.05)
+
+    def visit(self, address, until):
+        self.call("Page.navigate", url=address)
+        self.wait_for(until)
+
+    def close(self):
+        self.process.terminate()
+        self.process.wait()
+
+
+class QuietHandler(http.server.SimpleHTTPRequestHandler):
+    def log_message(self, *_):
+        pass
+
+
+@contextlib.contextmanager
+def open_site():
+    """Gives a new browser, and the address at which the built page is served."""
+    handler = functools.partial(QuietHandler, directory=os.environ["SITE"])
+    server = http.server.ThreadingHTTPServer(("127.0.0.1", 0), handler)
+    threading.Thread(target=server.serve_forever, daemon=True).start()
+    with tempfile.TemporaryDirectory(ignore_cleanup_errors=True) as profile:
+        browser = Chromium(profile)
+        try:
+            yield browser, f"http://127.0.0.1:{server.server_port}/"
+        finally:
+            browser.close()
