@@ -47,9 +47,22 @@ class Chromium:
         return json.loads(message)
 
     def evaluate(self, code):
-        answer = self.call("Runtime.evaluate", expression=code, returnByValue=True)
+        answer = self.call("Runtime.evaluate", expression=code, returnByValue=True, awaitPromise=True)
         assert "exceptionDetails" not in answer, answer
         return answer["result"].get("value")
+
+    def run(self, code):
+        """Runs the code with no pause, and then lets the page draw."""
+        frame = "await new Promise(requestAnimationFrame);"
+        self.evaluate(f"(async () => {{ {code}; {frame} {frame} }})()")
+
+    def click(self, label):
+        buttons = "[...document.querySelectorAll('button')]"
+        self.run(f"{buttons}.find(it => it.textContent.trim() == {json.dumps(label)}).click()")
+
+    def texts(self, selector):
+        matches = f"[...document.querySelectorAll({json.dumps(selector)})]"
+        return self.evaluate(f"{matches}.map(it => it.textContent)")
 
     def wait_for(self, selector):
         while not self.evaluate(f"document.querySelector({json.dumps(selector)}) != null"):
