@@ -4,6 +4,7 @@
 A page test can't do that, since it lets the page draw after each step.
 """
 import json
+import random
 
 from chromium import open_site
 
@@ -12,13 +13,14 @@ def field(label):
     return f"""document.querySelector('[aria-label="{label}"]')"""
 
 
-def fill(browser, texts):
+def fill(browser, texts, then=""):
     browser.run(
         "".join(
             f"""{field(label)}.value = {json.dumps(text)};
             {field(label)}.dispatchEvent(new Event("input", {{ bubbles: true }}));"""
             for label, text in texts.items()
         )
+        + then
     )
 
 
@@ -46,6 +48,50 @@ def check_one_pair(browser, site):
     expect_last_pair(browser, ["1201", "1213"])
 
 
+def fill_in_bursts(browser, draw, labels, draw_text):
+    """Fills some of the fields at once, several times over, and last all of them."""
+    given = {}
+    for count in [draw.randint(1, len(labels)) for _ in range(4)] + [len(labels)]:
+        burst = {label: draw_text(label) for label in draw.sample(labels, count)}
+        fill(browser, burst)
+        given |= burst
+        expect_fields(browser, given)
+    return given
+
+
+def check_every_form(browser, site, measure_count):
+    draw = random.Random(measure_count)
+    browser.visit(site, until=".plan")
+    labels = ["How many runs can you afford?", "How often does the clock tick?"]
+    if measure_count == 1:
+        labels.append("How small a slowdown matters?")
+    else:
+        for label in ["Judge several measures"] + ["Add a measure"] * (measure_count - 2):
+            browser.click(label)
+        for at in range(1, measure_count + 1):
+            labels += [f"Name of measure {at}", f"Threshold of measure {at}"]
+
+    def answer(label):
+        return f"M{draw.random()}" if label.startswith("Name") else str(draw.randint(10, 99))
+
+    plan = fill_in_bursts(browser, draw, labels, answer)
+    browser.click("Lock these in and begin")
+    names = [plan[label] for label in labels if label.startswith("Name")]
+    labels = [f"{name}, {build} build" for name in names for build in ["old", "new"]]
+    labels = labels or ["Old build", "New build"]
+    for _ in range(3):
+        given = fill_in_bursts(browser, draw, labels, lambda _: str(draw.randint(1000, 1999)))
+        browser.visit(browser.evaluate("location.href"), until=".interview")
+        expect_fields(browser, given)
+
+        # The script may not pause before it submits, either.
+        given = {label: str(draw.randint(1000, 1999)) for label in labels}
+        fill(browser, given, then="document.querySelector('.interview form').requestSubmit()")
+        expect_last_pair(browser, list(given.values()))
+
+
 if __name__ == "__main__":
     with open_site() as (browser, site):
         check_one_pair(browser, site)
+        for count in range(1, 7):
+            check_every_form(browser, site, count)

@@ -2,7 +2,7 @@
 // saves the result over nothing that another tab has done.
 import test_tabs { BrowserTab, css, open_tab }
 import ./rules/samples
-import ./steps { ask_to_keep, begin, enter }
+import ./steps { ask_to_keep, begin, begin_with, enter }
 
 with test_tabs
 
@@ -102,4 +102,19 @@ test "going on keeps a pair that the tab hadn't heard of, or else says why it ca
   tab.click("Lock these in and begin")
   expect tab.is_visible(shown)
   expect open_tab("/?trial=1").is_visible("Pair 6 of at most 20") == (runs == 10)
+}
+
+test "typing in one field changes no other, even one that the tab hadn't heard was filled" {
+  labels = ["Paint, old build", "Paint, new build", "Load, old build", "Load, new build"]
+  (first, second) = (each(0..4), each(0..4))
+  tab = begin_with(samples.paint_and_load())
+  other = open_tab("/", browser: "elsewhere")
+  other.store(:unsent, "slowdown-notebook", saved_by(tab))
+  other.visit("/?trial=1")
+  other.type(labels[first], "1")
+  tab.store(:unsent, "slowdown-drafts", other.stored(:unsent, "slowdown-drafts"), is_heard: false)
+  tab.type(labels[second], "2")
+  for at, label in labels {
+    expect tab.value(label) == if at == second { "2" } else if at == first { "1" } else { "" }
+  }
 }
