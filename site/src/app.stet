@@ -26,7 +26,7 @@ claim never uses Storage.set except [
   state.revise,
   state.apply,
   state.delete,
-  state.set_draft,
+  state.set_field,
   state.discard,
 ]
 

@@ -5,7 +5,7 @@ import ./rules/notebook { Notebook, Sequel, Step }
 import ./rules/pair { Outcome }
 import ./rules/plan { Plan }
 import ./rules/practice { Scenario }
-import ./text/draft { Draft }
+import ./text/draft { Draft, Field }
 
 const notebook_key = "slowdown-notebook"
 const drafts_key = "slowdown-drafts"
@@ -76,12 +76,17 @@ pub fn record(id: Int, position: Int, outcome: Outcome) {
   apply(id, :record(position, outcome, Clock.now()))
 }
 
-pub fn draft_for(id: Int, position: Int) -> Draft {
-  if @drafts.value.get(id) is some(draft) and draft.position == position { return draft }
+pub fn draft_for(id: Int, position: Int) -> Draft { draft_in(@drafts.value, id, position) }
+
+fn draft_in(typed: Map<Int, Draft>, id: Int, position: Int) -> Draft {
+  if typed.get(id) is some(draft) and draft.position == position { return draft }
   Draft { position }
 }
 
-pub fn set_draft(id: Int, draft: Draft) { @drafts.change(it => it[id] = draft) }
+// This takes just one field, since a view's copy of the others may be out of date.
+pub fn set_field(id: Int, position: Int, field: Field, text: Str) {
+  @drafts.change(it => it[id] = draft_in(it, id, position).with_text(field, text))
+}
 
 // A new trial needs this too, since ids start again from 1 if the notebook can't be read.
 fn drop_draft(id: Int) { @drafts.change(it => it.retain((other, _) => other != id)) }

@@ -116,7 +116,7 @@ view TimingField(
         autocomplete="off"
         autofocus={number == 1}
         value={@text}
-        on.input={state.set_draft(id, draft.with_text(field, value))}
+        on.input={state.set_field(id, draft.position, field, value)}
       />
       <span>{plan.unit.symbol}</span>
     </span>
