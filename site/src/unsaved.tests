@@ -1,5 +1,8 @@
 // The page never shows a timing that a reload would lose without saying so.
-import test_tabs { BrowserTab, css, open_blank_tab, open_tab }
+import json
+import random
+import test_tabs { BrowserTab, css, open_tab }
+import ./rules/notebook { Notebook }
 import ./rules/samples { just_short }
 import ./steps { begin, enter }
 
@@ -69,4 +72,59 @@ test "the warning stays in a tab that can't save over what another has done mean
   enter(tab, just_short[2..3])
   expect warns(tab) and has_pairs(report(tab), just_short[..3])
   expect open_tab("/?trial=1").is_visible("That trial isn't here")
+}
+
+type Move = type_half | record | give_up | exclude | fill | free | damage | erase | start_elsewhere
+
+fn make(move: Move, tab: BrowserTab, step: Int, key: Str) {
+  (short, long) = (F64(1000 + step), F64(1100 - step))
+  match move {
+    :type_half => tab.type("Old build", "{7000 + step}")
+    :record => enter(tab, [if step % 2 == 0 { (short, long) } else { (long, short) }])
+    :give_up => for label in ["A run failed…", "The browser crashed", "Exclude both runs"] {
+      tab.click(label)
+    }
+    :exclude => if tab.is_visible("Exclude pair 1") {
+      for label in ["Exclude pair 1", "I mistyped a timing", "Exclude both runs"] {
+        tab.click(label)
+      }
+    }
+    :fill | :free => tab.set_storage_full(move == :fill)
+    :damage => tab.store(:unsent, key, "damaged")
+    :erase => tab.store(:unsent, key, none)
+    :start_elsewhere => {
+      text = tab.stored(:unsent, "slowdown-notebook") else return
+      var saved = json.try_decode<Notebook>(text) else return
+      _ = saved.start(samples.plan_of(10), 1, Clock.now())
+      tab.store(:unsent, "slowdown-notebook", json.encode(saved))
+    }
+  }
+}
+
+// The trial's title and record, and whatever has been typed.
+fn evidence_in(tab: BrowserTab) -> List<Text> {
+  shown = tab.texts(css("h1, td.reading, td.wrap"))
+  if not tab.is_visible("Record this pair") { return shown }
+  shown + [tab.value("Old build"), tab.value("New build")]
+}
+
+test "there's a warning just when a reload would lose something, and its report has all of that" {
+  set_time_limit(5m)
+  var rng = random.new(each(1..=10))
+  (tab, reloaded) = (begin(), open_tab("/"))
+  for step in 0..16 {
+    if not tab.is_visible("Record this pair") { break }
+    move = Move.all[rng.below(Move.all.size)]
+    make(move, tab, step, if rng.below(2) == 0 { "slowdown-notebook" } else { "slowdown-drafts" })
+    reloaded.visit("/?trial=1")
+    shown = evidence_in(tab)
+    expect (step, move, warns(tab)) == (step, move, shown != evidence_in(reloaded))
+    if warns(tab) {
+      written = report(tab)
+      expect shown.all(it => written.contains(it))
+    }
+  }
+
+  was_warned = warns(tab)
+  expect asks_before_reload(tab) == was_warned
 }
