@@ -51,14 +51,30 @@ h2 { font-size: 1.4rem; line-height: 1.2 }
   text-decoration: none;
 }
 
-.unread {
+.unread, .unsaved {
   display: flex;
   flex-wrap: wrap;
   justify-content: space-between;
   align-items: center;
   gap: 0.5rem 1rem;
 }
-.unread p { margin: 0 }
+:is(.unread, .unsaved) p { margin: 0 }
+
+/* It stays in view, and whatever takes the focus is scrolled clear of it. */
+.unsaved {
+  position: sticky;
+  top: 0;
+  z-index: 10;
+  margin-top: 0.75rem;
+  padding: 0.6rem 0.75rem;
+  border: 1px solid var(--real);
+  border-radius: var(--radius);
+  background: color-mix(in srgb, var(--real) 10%, var(--card));
+  font-size: 0.9rem;
+}
+.unsaved p { flex: 1 1 24rem }
+.unsaved b { color: var(--real) }
+html:has(.unsaved) { scroll-padding-top: min(12rem, 50vh) }
 
 .hero h1 { font-size: clamp(2.3rem, 6vw, 3.6rem) }
 .hero em { color: var(--real) }
@@ -397,7 +413,7 @@ figcaption {
   :root { color-scheme: light }
   html, body, .card { background: white }
   .place { background: none; color: var(--tone) }
-  .exports, .terms a, .unread, .frame > nav, .frame > footer { display: none }
+  .exports, .terms a, .unread, .unsaved, .frame > nav, .frame > footer { display: none }
   :is(.interview, .ledger) button { display: none }
   /* This is the column of buttons. */
   .ledger tr > :nth-child(8) { display: none }

@@ -5,10 +5,15 @@ import http.server
 import itertools
 import json
 import os
+import pathlib
 import subprocess
 import tempfile
 import threading
 import time
+
+
+def field(label):
+    return f"""document.querySelector('[aria-label="{label}"]')"""
 
 
 class Chromium:
@@ -26,16 +31,24 @@ class Chromium:
         self.deadline = threading.Timer(120, self.process.kill)
         self.deadline.daemon = True
         self.deadline.start()
-        self.ids, self.session = itertools.count(1), {}
+        self.ids, self.session, self.questions = itertools.count(1), {}, []
         tab = self.call("Target.createTarget", url="about:blank")
         self.session = self.call("Target.attachToTarget", **tab, flatten=True)
+        self.call("Page.enable")
 
-    def call(self, method, **params):
+    def send(self, method, **params):
         request = {"id": next(self.ids), "method": method, "params": params, **self.session}
         self.process.stdin.write(json.dumps(request).encode() + b"\0")
         self.process.stdin.flush()
-        while (reply := self.read()).get("id") != request["id"]:
-            pass
+        return request["id"]
+
+    def call(self, method, **params):
+        """Says yes to any of the browser's questions meanwhile, and adds its kind to a list."""
+        id = self.send(method, **params)
+        while (reply := self.read()).get("id") != id:
+            if reply.get("method") == "Page.javascriptDialogOpening":
+                self.questions.append(reply["params"]["type"])
+                self.send("Page.handleJavaScriptDialog", accept=True)
         assert "result" in reply, reply
         return reply["result"]
 
@@ -47,7 +60,8 @@ class Chromium:
         return json.loads(message)
 
     def evaluate(self, code):
-        answer = self.call("Runtime.evaluate", expression=code, returnByValue=True, awaitPromise=True)
+        options = {"returnByValue": True, "awaitPromise": True, "userGesture": True}
+        answer = self.call("Runtime.evaluate", expression=code, **options)
         assert "exceptionDetails" not in answer, answer
         return answer["result"].get("value")
 
@@ -55,6 +69,15 @@ class Chromium:
         """Runs the code with no pause, and then lets the page draw."""
         frame = "await new Promise(requestAnimationFrame);"
         self.evaluate(f"(async () => {{ {code}; {frame} {frame} }})()")
+
+    def fill(self, texts, then=""):
+        """Sets the fields that have these labels, with an input event for each."""
+        steps = [
+            f"""{field(label)}.value = {json.dumps(text)};
+            {field(label)}.dispatchEvent(new Event("input", {{ bubbles: true }}));"""
+            for label, text in texts.items()
+        ]
+        self.run("".join(steps) + then)
 
     def click(self, label):
         buttons = "[...document.querySelectorAll('button')]"
@@ -83,12 +106,16 @@ class QuietHandler(http.server.SimpleHTTPRequestHandler):
 
 
 @contextlib.contextmanager
-def open_site():
+def open_site(blocks_site_data=False):
     """Gives a new browser, and the address at which the built page is served."""
     handler = functools.partial(QuietHandler, directory=os.environ["SITE"])
     server = http.server.ThreadingHTTPServer(("127.0.0.1", 0), handler)
     threading.Thread(target=server.serve_forever, daemon=True).start()
     with tempfile.TemporaryDirectory(ignore_cleanup_errors=True) as profile:
+        if blocks_site_data:
+            preferences = pathlib.Path(profile, "Default", "Preferences")
+            preferences.parent.mkdir()
+            preferences.write_text('{"profile":{"default_content_setting_values":{"cookies":2}}}')
         browser = Chromium(profile)
         try:
             yield browser, f"http://127.0.0.1:{server.server_port}/"

@@ -3,25 +3,9 @@
 
 A page test can't do that, since it lets the page draw after each step.
 """
-import json
 import random
 
-from chromium import open_site
-
-
-def field(label):
-    return f"""document.querySelector('[aria-label="{label}"]')"""
-
-
-def fill(browser, texts, then=""):
-    browser.run(
-        "".join(
-            f"""{field(label)}.value = {json.dumps(text)};
-            {field(label)}.dispatchEvent(new Event("input", {{ bubbles: true }}));"""
-            for label, text in texts.items()
-        )
-        + then
-    )
+from chromium import field, open_site
 
 
 def expect_fields(browser, texts):
@@ -38,9 +22,9 @@ def expect_last_pair(browser, timings):
 def check_one_pair(browser, site):
     browser.visit(site, until=".plan")
     browser.click("Lock these in and begin")
-    fill(browser, {"Old build": "1100"})
+    browser.fill({"Old build": "1100"})
     given = {"Old build": "1201", "New build": "1213"}
-    fill(browser, given)
+    browser.fill(given)
     expect_fields(browser, given)
     browser.visit(f"{site}?trial=1", until=".interview")
     expect_fields(browser, given)
@@ -53,7 +37,7 @@ def fill_in_bursts(browser, draw, labels, draw_text):
     given = {}
     for count in [draw.randint(1, len(labels)) for _ in range(4)] + [len(labels)]:
         burst = {label: draw_text(label) for label in draw.sample(labels, count)}
-        fill(browser, burst)
+        browser.fill(burst)
         given |= burst
         expect_fields(browser, given)
     return given
@@ -86,7 +70,7 @@ def check_every_form(browser, site, measure_count):
 
         # The script may not pause before it submits, either.
         given = {label: str(draw.randint(1000, 1999)) for label in labels}
-        fill(browser, given, then="document.querySelector('.interview form').requestSubmit()")
+        browser.fill(given, then="document.querySelector('.interview form').requestSubmit()")
         expect_last_pair(browser, list(given.values()))
 
 

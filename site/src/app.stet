@@ -11,6 +11,7 @@ import ./views/home { Home }
 import ./views/revise_screen { ReviseScreen }
 import ./views/trial_screen { TrialScreen }
 import ./views/unread_warning { UnreadWarning }
+import ./views/unsaved_warning { UnsavedWarning }
 
 // The screens differ only in their query, so the page works from any folder of any static host.
 const config = site.Config { base: "./" }
@@ -28,6 +29,7 @@ claim never uses Storage.set except [
   state.delete,
   state.set_field,
   state.discard,
+  state.save_again,
 ]
 
 view Page() {
@@ -36,11 +38,12 @@ view Page() {
       <a class="wordmark" href="?"><Icon name={icons.timer}/>"Is the slowdown real?"</a>
       if state.entries.size > 0 { <a href="?#trials">"Your trials ({state.entries.size})"</a> }
     </nav>
+    if not state.is_all_saved { <UnsavedWarning/> }
     <main>
       for at, unread in state.unread key at { <UnreadWarning unread={unread}/> }
       <Screen/>
     </main>
-    <footer>"Your timings stay in this browser."</footer>
+    <footer>if state.is_all_saved { "Your timings stay in this browser." }</footer>
     <toasts.ToastList/>
     <dialog.ConfirmDialog/>
   </div>

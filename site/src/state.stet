@@ -1,4 +1,5 @@
 // What the page keeps in the browser. Other files change it only through the functions here.
+import json
 import storage
 import widgets/toasts
 import ./rules/notebook { Notebook, Sequel, Step }
@@ -19,13 +20,77 @@ pub table Slot | storage_key: Str {
 pub data Unread { slot: Slot, text: Text }
 
 // A timing takes minutes to get, and `:unsent` is the area that outlasts a crash of the browser.
-live store = storage.slot(notebook_key, Notebook(), area: :unsent)
-live drafts = storage.slot(drafts_key, Map<Int, Draft>(), area: :unsent)
+live store = storage.slot(notebook_key, Notebook(), area: :unsent, shows_notice: false)
+live drafts = storage.slot(drafts_key, Map<Int, Draft>(), area: :unsent, shows_notice: false)
 
 pub live entries = @store.value.entries
 pub var unread = List<Unread>()
 
-live other_tabs = storage.watch("slowdown-", on.outside_change: list_unread())
+// A slot goes on with a value that it couldn't save, or whose saved text has since been spoiled.
+live is_store_adrift = @store.has_failed or @store.is_unreadable
+live are_drafts_adrift = @drafts.has_failed or @drafts.is_unreadable
+
+// What a reload would find. Each is read only while its slot is adrift, since that can be slow.
+var stored_notebook: Notebook? = none
+var stored_drafts: Map<Int, Draft>? = none
+
+// The trials of which a reload would lose something.
+pub live unsaved: List<Int> = @entries.keys().filter(id => {
+  position = @entries[id].trial.pairs.size
+  (@stored_notebook is some(book) and book.entries.get(id) != @entries[id])
+    or (@stored_drafts is some(typed) and draft_in(typed, id, position) != draft_for(id, position))
+})
+
+// A deletion can be unsaved too.
+pub live is_all_saved =
+  @unsaved.is_empty() and not (@stored_notebook is some(book) and book.entries != @entries)
+
+live other_tabs = storage.watch("slowdown-", on.outside_change: hear_other_tab())
+
+fn hear_other_tab() {
+  list_unread()
+  read_stored_notebook()
+  read_stored_drafts()
+}
+
+task follow_notebook {
+  restart on @store.value, @is_store_adrift
+
+  read_stored_notebook()
+}
+
+task follow_drafts {
+  restart on @drafts.value, @are_drafts_adrift
+
+  read_stored_drafts()
+}
+
+fn read_stored_notebook() {
+  @stored_notebook = if @is_store_adrift {
+    json.try_decode<Notebook>(stored_text(:notebook)) else Notebook()
+  } else {
+    none
+  }
+}
+
+fn read_stored_drafts() {
+  @stored_drafts = if @are_drafts_adrift {
+    json.try_decode<Map<Int, Draft>>(stored_text(:drafts)) else Map()
+  } else {
+    none
+  }
+}
+
+fn stored_text(slot: Slot) -> Text { Storage.get(:unsent, slot.storage_key) else "" }
+
+// Returns false if something still can't be saved.
+pub fn save_again() -> Bool {
+  if @is_store_adrift { @store.change(_ => {}) }
+  if @are_drafts_adrift { @drafts.change(_ => {}) }
+  read_stored_notebook()
+  read_stored_drafts()
+  @is_all_saved
+}
 
 task follow_saves {
   restart on @store.value, @store.is_unreadable, @drafts.value, @drafts.is_unreadable

@@ -11,8 +11,10 @@ with test_tabs
 fn warns(tab: BrowserTab) -> Bool { tab.is_visible(css(".unsaved[role=alert]")) }
 
 fn report(tab: BrowserTab) -> Text {
+  test_tabs.wait(1s)  // Chromium drops the eleventh download in a second.
+  before = tab.downloads().size
   tab.click(css(".unsaved button", showing: "Download"))
-  tab.downloads().last()?.text() else panic("nothing was downloaded")
+  tab.downloads().get(before)?.text() else panic("nothing was downloaded")
 }
 
 fn has_pairs(text: Str, pairs: [(F64, F64)]) -> Bool {
@@ -74,7 +76,72 @@ test "the warning stays in a tab that can't save over what another has done mean
   expect open_tab("/?trial=1").is_visible("That trial isn't here")
 }
 
-type Move = type_half | record | give_up | exclude | fill | free | damage | erase | start_elsewhere
+test "a verdict that couldn't be saved is in the report, and can be saved once there's room" {
+  tab = begin()
+  tab.set_storage_full(true)
+  enter(tab, samples.slower)
+  tab.click("Copy the report")
+  expect tab.copied() == report(tab)
+  tab.click("Try to save")
+  expect warns(tab) and tab.is_visible("It still couldn't be saved.")
+  tab.set_storage_full(false)
+  tab.click("Try to save")
+  expect not warns(tab) and not asks_before_reload(tab)
+  expect tab.is_visible("The slowdown is real.")
+}
+
+test "every screen offers the report of each trial that's unsaved, and moving between them asks nothing" {
+  tab = run_out_of_room()
+  tab.set_storage_full(true)
+  expect tab.texts(css(".unsaved b")) == ["Trial 2 isn't saved as it stands."]
+  for label in ["Is the slowdown real?", "Lock these in and begin"] { tab.click(label) }
+  enter(tab, samples.cold_start)
+  tab.click("Your trials (3)")
+  expect tab.texts(css(".unsaved b")) == ["2 trials aren't saved as they stand."]
+  tab.click("Copy the unsaved reports")
+  written = report(tab)
+  expect tab.copied() == written and has_pairs(written, just_short[..2] + samples.cold_start)
+  expect written.contains("The page is asking why.") and not written.contains("Trial 1 was fixed")
+  expect tab.browser_messages().is_empty()
+}
+
+test "a deletion that couldn't be saved is warned of too" {
+  tab = run_out_of_room()
+  open_tab("/").click("Lock these in and begin")
+  for label in ["Your trials (2)", "Delete trial 2", "Delete"] { tab.click(label) }
+  expect tab.texts(css(".unsaved :is(b, button)"))
+    == ["Your latest change isn't saved.", "Try to save"]
+}
+
+test "the warning stays in view on a phone, clear of the field that has the focus, and isn't printed" {
+  set_time_limit(120s)
+  tab = begin()
+  tab.resize(320, 568)
+  tab.set_storage_full(true)
+  for timings in just_short[..4] {
+    enter(tab, [timings])
+    box = tab.bounding_box(css(".unsaved"))
+    expect box.y >= 0.0 and box.y + box.height <= tab.bounding_box(css("#run-1")).y
+  }
+
+  tab.focus("Exclude pair 4")
+  expect tab.bounding_box(css(".unsaved")).y == 0.0
+  expect not tab.overflows_horizontally(css("html, .unsaved"))
+  tab.set_printing(true)
+  expect not warns(tab)
+}
+
+type Move =
+  | type_half
+  | record
+  | give_up
+  | exclude
+  | fill
+  | free
+  | retry
+  | damage
+  | erase
+  | start_elsewhere
 
 fn make(move: Move, tab: BrowserTab, step: Int, key: Str) {
   (short, long) = (F64(1000 + step), F64(1100 - step))
@@ -90,6 +157,7 @@ fn make(move: Move, tab: BrowserTab, step: Int, key: Str) {
       }
     }
     :fill | :free => tab.set_storage_full(move == :fill)
+    :retry => if warns(tab) { tab.click("Try to save") }
     :damage => tab.store(:unsent, key, "damaged")
     :erase => tab.store(:unsent, key, none)
     :start_elsewhere => {
@@ -121,7 +189,7 @@ test "there's a warning just when a reload would lose something, and its report 
     expect (step, move, warns(tab)) == (step, move, shown != evidence_in(reloaded))
     if warns(tab) {
       written = report(tab)
-      expect shown.all(it => written.contains(it))
+      expect shown.filter(it => not written.contains(it)) == []
     }
   }
 

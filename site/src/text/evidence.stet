@@ -163,10 +163,30 @@ fn describe_answer(answer: Answer, plan: Plan) -> Text {
   "After pair {answer.after_pair}, the page asked about {suspect}. {wording.describe_drift(answer.drift, plan)} {decision}"
 }
 
+// What a trial that's still going is waiting on. The screen shows these as its question or form.
+pub fn pending(trial: Trial, draft: Draft) -> List<Text> {
+  var lines = List<Text>()
+  if trial.open_question() is some(asked) {
+    lines.push("{wording.describe_drift(asked, trial.plan)} The page is asking why.")
+  }
+
+  if not draft.typed_fields(trial.plan).is_empty() {
+    lines.push(
+      "Pair {draft.position + 1} hasn't been recorded. What has been typed doesn't count yet: {quoted(draft, trial.plan)}."
+    )
+  }
+
+  lines
+}
+
 fn describe_unrecorded(draft: Draft, plan: Plan) -> Text {
+  "The trial ended before pair {draft.position + 1} was recorded. What had been typed doesn't count: {quoted(draft, plan)}."
+}
+
+fn quoted(draft: Draft, plan: Plan) -> Text {
   runs = draft.typed_fields(plan)
     .map(it => "“{draft.text_for(it).trim()}” for {wording.describe_field(it, plan)}")
-  "The trial ended before pair {draft.position + 1} was recorded. What had been typed doesn't count: {wording.listed(runs)}."
+  wording.listed(runs)
 }
 
 fn without_exclusions(trial: Trial, at: Int) -> Text {

@@ -6,12 +6,15 @@ import ./draft { Draft }
 import ./evidence
 import ./wording
 
-pub fn markdown(id: Int, entry: Entry, sequel: Sequel, draft: Draft, verdict: Verdict) -> Text {
-  var blocks: List<Text> = [
-    "# {escaped(entry.trial.plan.title)}",
-    "**{wording.headline(verdict)}**",
-  ]
-  blocks.push(escaped(wording.explain(entry, verdict).join(" ")))
+// With no verdict, it's the report of a trial that's still going.
+pub fn markdown(id: Int, entry: Entry, sequel: Sequel, draft: Draft, verdict: Verdict?) -> Text {
+  (headline, sentences) = match verdict {
+    some(reached) => (wording.headline(reached), wording.explain(entry, reached))
+    none => ("There's no verdict yet.", wording.so_far(entry) + evidence.pending(entry.trial, draft))
+  }
+
+  var blocks: List<Text> = ["# {escaped(entry.trial.plan.title)}", "**{headline}**"]
+  blocks.push(escaped(sentences.join(" ")))
   if entry.trial.plan.has_named_measures() { blocks.push(measure_table(entry.trial)) }
   blocks.push("## The record")
   blocks.push(

@@ -73,6 +73,13 @@ pub fn explain(entry: Entry, verdict: Verdict) -> List<Text> {
   sentences
 }
 
+// Where a trial stands that has no verdict yet.
+pub fn so_far(entry: Entry) -> List<Text> {
+  var sentences = overview(entry.trial)
+  if entry.scenario is not none { sentences.push("These timings were simulated.") }
+  sentences
+}
+
 // From this many pairs on, the chance of missing such a stall is under 5%.
 const pairs_to_catch_a_stall = 29
 
@@ -93,15 +100,16 @@ fn rests_on_exclusions(trial: Trial, verdict: Verdict) -> Bool {
   }
 }
 
+fn overview(trial: Trial) -> List<Text> {
+  if trial.plan.has_named_measures() { [weigh(trial)] } else { [measured(trial, 0), weigh(trial)] }
+}
+
 fn grounds(trial: Trial, verdict: Verdict) -> List<Text> {
   // The page and the report give every measure's figures, so the verdict repeats only the slow
   // ones.
-  findings: List<Text> = if not trial.plan.has_named_measures() {
-    [measured(trial, 0), weigh(trial)]
-  } else if verdict == :real {
-    [weigh(trial)] + measures_found(trial, :real).map(at => measured(trial, at))
-  } else {
-    [weigh(trial)]
+  var findings = overview(trial)
+  if trial.plan.has_named_measures() and verdict == :real {
+    findings += measures_found(trial, :real).map(at => measured(trial, at))
   }
 
   if verdict != :unresolved { return findings }

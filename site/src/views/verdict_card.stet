@@ -8,7 +8,7 @@ import ../state
 import ../text/report
 import ../text/wording
 
-action copy_report(text: Text) {
+pub action copy_report(text: Text) {
   skip if running
 
   if await Clipboard.write(text) {

@@ -41,7 +41,8 @@ pub view WaysOut(id: Int, draft: Draft, plan: Plan) {
       on.give={state.apply(id, :stop(value))}
       on.close={@chosen = none}
     >
-      "It will be reported as unresolved, and can't be resumed. For a break, just close the page."
+      "It will be reported as unresolved, and can't be resumed."
+      if state.is_all_saved { " For a break, just close the page." }
     </ReasonDialog>
   }
 }
