@@ -1,6 +1,6 @@
 // Going on from a trial with its timings. The figures are from the ticket that asked for it.
 import test_tabs { BrowserTab, css, open_tab }
-import ./rules/samples { just_short }
+import ./rules/samples { just_short, nearly_real }
 import ./steps {
   ask_to_keep, asks_for_old_first, begin, begin_with, enter, enter_paint_and_load, go_on,
   open_widest,
@@ -69,14 +69,12 @@ test "a trial that ended just short of an answer goes on to one" {
 
 test "kept timings can end as real under a new title, and there's then no offer" {
   tab = begin(runs: 10)
-  enter(tab, [
-    (1201.0, 1263.0), (1207.0, 1240.0), (1198.0, 1261.0), (1204.0, 1243.0), (1202.0, 1258.0),
-  ])
+  enter(tab, nearly_real[..5])
   expect tab.is_visible("The question is unresolved.") and figures(tab)[0] == "+1.47% to +7.01%"
   ask_to_keep(tab, 20)
   tab.type("What changed?", "Lazier fonts")
   tab.click(lock_in)
-  enter(tab, [(1205.0, 1256.0)])
+  enter(tab, nearly_real[5..])
   expect tab.is_visible("The slowdown is real.") and figures(tab)[0] == "+2.23% to +6.23%"
   expect tab.texts(css("h1")) == ["Lazier fonts"]
 
@@ -266,6 +264,38 @@ test "the timings of a trial that another tab decides aren't kept, or dropped wi
   ask_to_keep(tab, 60)
   enter(open_tab("/?trial=1"), samples.slower[4..])
   expect_refusal(tab, "Their trial has now been called real, which is final.")
+}
+
+test "timings are kept only once, even by a form that was open, and after their taker is deleted" {
+  tab = begin(runs: 10)
+  enter(tab, nearly_real[..5])
+  waiting = open_tab("/?trial=1")
+  ask_to_keep(waiting, 20)
+  go_on(tab, 20)
+  for label in ["Exclude pair 2", "I ran the wrong build", "Exclude both runs"] { tab.click(label) }
+  tab.visit("/?trial=1")
+  ask_to_keep(tab, 20)
+  taken = "Trial 2 has already taken them, and timings can be kept only once."
+  for form in [tab, waiting] {
+    expect form.is_disabled(lock_in) and form.is_visible("{taken} Go to trial 2")
+  }
+
+  tab.click("Go to trial 2")
+  go_on(tab, 30)
+  enter(tab, nearly_real[5..])
+  expect tab.is_visible("Trial 3") and tab.is_visible("The slowdown is real.")
+  expect figures(tab)[0] == "+2.55% to +6.50%" and report(tab).contains("Pairs excluded: 1.")
+  expect tab.texts(css("td.wrap"))[1] == "Excluded after pair 5: I ran the wrong build"
+
+  tab.visit("/")
+  for label in ["Delete trial 2", "Delete", "Delete trial 3", "Delete"] { tab.click(label) }
+  tab.visit("/?trial=1")
+  ask_to_keep(tab, 20)
+  expect tab.is_visible("{taken} That trial has since been deleted.") and tab.is_disabled(lock_in)
+  expect tab.count(css(".caution a")) == 0
+  tab.click(keep)
+  tab.click(lock_in)
+  expect tab.is_visible("Trial 4") and tab.is_visible("Pair 1 of at most 10")
 }
 
 test "the largest budget has room to go on from 199 pairs, but not from 200" {

@@ -85,8 +85,14 @@ fn stored_text(slot: Slot) -> Text { Storage.get(:unsent, slot.storage_key) else
 
 // Returns false if something still can't be saved.
 pub fn save_again() -> Bool {
-  if @is_store_adrift { @store.change(_ => {}) }
-  if @are_drafts_adrift { @drafts.change(_ => {}) }
+  if @is_store_adrift {
+    @store.change(_ => {})
+  }
+
+  if @are_drafts_adrift {
+    @drafts.change(_ => {})
+  }
+
   read_stored_notebook()
   read_stored_drafts()
   @is_all_saved

@@ -2,7 +2,7 @@
 // saves the result over nothing that another tab has done.
 import test_tabs { BrowserTab, css, open_tab }
 import ./rules/samples
-import ./steps { ask_to_keep, begin, begin_with, enter }
+import ./steps { ask_to_keep, begin, begin_with, enter, go_on }
 
 with test_tabs
 
@@ -102,6 +102,19 @@ test "going on keeps a pair that the tab hadn't heard of, or else says why it ca
   tab.click("Lock these in and begin")
   expect tab.is_visible(shown)
   expect open_tab("/?trial=1").is_visible("Pair 6 of at most 20") == (runs == 10)
+}
+
+test "a tab that hadn't heard that the timings were taken can't keep them again" {
+  tab = begin()
+  enter(tab, samples.noisy[..2])
+  ask_to_keep(tab, 20)
+  unheard_by(tab, other => {
+    other.visit("/?trial=1")
+    go_on(other, 20)
+  })
+
+  tab.click("Lock these in and begin")
+  expect tab.is_visible("Your trials (2)") and tab.is_visible("Go to trial 2")
 }
 
 test "typing in one field changes no other, even one that the tab hadn't heard was filled" {
