@@ -1,7 +1,7 @@
 import json { Json }
 import random
 import ./notebook { Kept, Notebook, Step }
-import ./pair { Reading, Timings }
+import ./pair { Pair, Reading, Timings }
 import ./plan { Confidence, Runs }
 import ./samples { just_short, paint, paint_and_load, plan_of, plan_with, trial_of, trial_with }
 import ./trial { Refused }
@@ -119,6 +119,53 @@ test "a trial that goes on again and again is just like one that had the whole b
 
   (kept, model) = (book.entries[id].trial, book.entries[whole].trial)
   expect (kept.pairs, kept.answers, kept.status()) == (model.pairs, model.answers, model.status())
+}
+
+type Move = keep(u8) | start_over(u8) | run_pair(u8) | exclude(u8, u8) | delete(u8)
+type Moves = List<Move> where it.size <= 40
+
+test "keeping leaves behind nothing that any trial added, and is refused only for a later trial" (
+  moves: Moves,
+) {
+  // The model has the pairs of every trial that there has been. No two pairs have the same timings.
+  var book = Notebook(), model = Map<Int, List<Pair>>()
+  _ = book.start(plan_of(100), 1, Clock.now())
+  for at, move in [Move.run_pair(0)] + moves {
+    :keep(pick) | :start_over(pick) | :run_pair(pick) | :exclude(pick, _) | :delete(pick) = move
+    if book.entries.is_empty() { return }
+    id = book.entries.keys()[pick % book.entries.size]
+    was = copy book.entries[id].trial
+    match move {
+      :keep(_) if not was.pairs.is_empty() and was.status() is not :ended(:real | :negligible) => {
+        sharers =
+          model.keys().filter(it => model[it].first()?.timings(0) == was.pairs[0].timings(0))
+        new_id = book.revise(id, was.plan, 1, Clock.now(), keeps_timings: true) catch _ {
+          expect sharers.any(it => it > id)
+          continue
+        }
+
+        kept = book.entries[new_id].trial.pairs
+        for other in sharers {
+          expect model[other].all(
+            pair => kept.any(
+              it => it.timings(0) == pair.timings(0) and (pair.is_counted() or not it.is_counted())
+            )
+          )
+        }
+      }
+      :start_over(_) => _ = book.revise(id, was.plan, 1, Clock.now())
+      :run_pair(_) if was.status() is :running => {
+        timings = Timings { old_time: F64(1000 + at), new_time: F64(1100 - at) }
+        book.apply(id, :record(was.pairs.size, :counted([timings]), Clock.now()))
+      }
+      :exclude(_, place) => book.apply(id, :exclude(place % 3, "The wrong build")) catch _ {}
+      :delete(_) => book.delete(id)
+      else => {}
+    }
+
+    book = json.decode<Notebook>(json.encode(book))
+    for other, entry in book.entries { model[other] = entry.trial.pairs }
+  }
 }
 
 test "a refusal to keep the timings leaves the old trial running" {

@@ -231,6 +231,13 @@ pub fn Notebook.revise(
     @entries[result].trial.stop_reason is none and @entries[result].trial.held_order is none
   }
 
+  // Keeping leaves nothing behind, since no other trial has gone on from these timings.
+  claim if succeeds and keeps_timings {
+    every other, relative in old @entries {
+      series_of(other, relative) != series_of(id, @entries[id]) or relative.kept?.from != id
+    }
+  }
+
   // Nobody gets to choose how timings are judged once she has seen them.
   claim if succeeds and not @entries[result].trial.pairs.is_empty() {
     keeping.judges_alike(@entries[id].trial.plan, @entries[result].trial.plan)
