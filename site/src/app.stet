@@ -43,7 +43,9 @@ view Page() {
       for at, unread in state.unread key at { <UnreadWarning unread={unread}/> }
       <Screen/>
     </main>
-    <footer>if state.is_all_saved { "Your timings stay in this browser." }</footer>
+    <footer>
+      if state.is_all_saved { "Your timings stay in this browser." }
+    </footer>
     <toasts.ToastList/>
     <dialog.ConfirmDialog/>
   </div>

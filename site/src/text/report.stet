@@ -10,7 +10,8 @@ import ./wording
 pub fn markdown(id: Int, entry: Entry, sequel: Sequel, draft: Draft, verdict: Verdict?) -> Text {
   (headline, sentences) = match verdict {
     some(reached) => (wording.headline(reached), wording.explain(entry, reached))
-    none => ("There's no verdict yet.", wording.so_far(entry) + evidence.pending(entry.trial, draft))
+    none =>
+      ("There's no verdict yet.", wording.so_far(entry) + evidence.pending(entry.trial, draft))
   }
 
   var blocks: List<Text> = ["# {escaped(entry.trial.plan.title)}", "**{headline}**"]

@@ -23,8 +23,11 @@ fn ask_before_unloading() { window.on_beforeunload(event => event.prevent_defaul
 pub view UnsavedWarning() {
   live ids = state.unsaved
   live noun = if @ids.size == 1 { "report" } else { "reports" }
-  live file_name: Text =
-    if @ids is [only] { "slowdown-trial-{only}.md" } else { "slowdown-trials.md" }
+  live file_name: Text = if @ids is [only] {
+    "slowdown-trial-{only}.md"
+  } else {
+    "slowdown-trials.md"
+  }
 
   <div class="unsaved" role="alert" on.mount={ask_before_unloading()}>
     <p>
@@ -35,7 +38,11 @@ pub view UnsavedWarning() {
           else => "{@ids.size} trials aren't saved as they stand."
         }
       </b>
-      if @ids.is_empty() { " Keep this page open." } else { " Keep this page open, and download the {@noun}." }
+      if @ids.is_empty() {
+        " Keep this page open."
+      } else {
+        " Keep this page open, and download the {@noun}."
+      }
       " To save, allow site data, or make room by deleting old trials in this tab. That may not work if another tab has changed them."
     </p>
     <div class="row">
@@ -43,7 +50,13 @@ pub view UnsavedWarning() {
         <button class="small" on.click={Files.download(File([reports()], @file_name))}>
           "Download the {@noun}"
         </button>
-        <button class="small" aria-label="Copy the unsaved {@noun}" on.click={verdict_card.copy_report(reports())}>"Copy"</button>
+        <button
+          class="small"
+          aria-label="Copy the unsaved {@noun}"
+          on.click={verdict_card.copy_report(reports())}
+        >
+          "Copy"
+        </button>
       }
       <button class="small" on.click={try_again()}>"Try to save"</button>
     </div>
