@@ -2,7 +2,7 @@
 import json
 import storage
 import widgets/toasts
-import ./rules/notebook { Notebook, Sequel, Step }
+import ./rules/notebook { Notebook, Sequel, Step, Taker }
 import ./rules/pair { Outcome }
 import ./rules/plan { Plan }
 import ./rules/practice { Scenario }
@@ -110,6 +110,8 @@ pub fn has_relative(id: Int) -> Bool { @store.value.has_relative(id) }
 
 pub fn sharing_pairs(id: Int) -> List<Int> { @store.value.sharing_pairs(id) }
 
+pub fn taker(id: Int) -> Taker? { @store.value.taker(id) }
+
 // Returns the new trial's id.
 pub fn start(plan: Plan, scenario: Scenario? = none) -> Int {
   (seed, now) = (new_seed(), Clock.now())
@@ -118,8 +120,8 @@ pub fn start(plan: Plan, scenario: Scenario? = none) -> Int {
   id
 }
 
-// Returns the new trial's id, or none if another tab has just deleted the old one, or taken it to
-// where its timings can't be kept.
+// Returns the new trial's id, or none if another tab has just deleted the old one, kept its
+// timings, or taken it to where they can't be kept.
 pub fn revise(id: Int, plan: Plan, keeps_timings: Bool) -> Int? {
   (seed, now) = (new_seed(), Clock.now())
   new_id = @store.change(

@@ -1,6 +1,6 @@
 import json { Json }
 import random
-import ./notebook { Kept, Notebook, Step }
+import ./notebook { Kept, Notebook, Step, Taker }
 import ./pair { Pair, Reading, Timings }
 import ./plan { Confidence, Runs }
 import ./samples { just_short, paint, paint_and_load, plan_of, plan_with, trial_of, trial_with }
@@ -200,4 +200,37 @@ test "a saved trial that kept its timings can't be read without saying so, even 
   _ = book.revise(2, plan_of(20), 3, Clock.now())
   book.delete(2)
   expect json.try_decode<OlderNotebook>(json.encode(book)) is not none
+}
+
+// The trial that kept trial 1's timings is saved twice, as an older build could have done.
+fn forked() -> Notebook {
+  var book = Notebook()
+  _ = book.start(plan_of(20), 1, Clock.now())
+  book.apply(1, :record(0, :counted([Timings { old_time: 9.0, new_time: 9.5 }]), Clock.now()))
+  _ = book.revise(1, plan_of(20), 2, Clock.now(), keeps_timings: true)
+  twin = json.encode(book.entries[2])
+  json.decode<Notebook>(
+    json.encode(book).replace(`],"next_id":3`, `,[3,` + twin + `]],"next_id":4`)
+  )
+}
+
+test "trials that already shared pairs can each go on, but the one that they came from can't" {
+  var book = forked()
+  expect book.revise(1, plan_of(20), 1, Clock.now(), keeps_timings: true) fails Refused {}
+  for id in [2, 3] {
+    _ = book.revise(id, plan_of(20), 1, Clock.now(), keeps_timings: true)
+  }
+
+  expect book.entries.keys().map(id => book.taker(id)?.id) == [2, 4, 5, none, none]
+}
+
+test "timings whose taker an older build deleted are still taken, if a later trial has them" {
+  var book = forked()
+  _ = book.revise(3, plan_of(20), 1, Clock.now(), keeps_timings: true)
+  for id in [2, 3] { book.delete(id) }
+  book =
+    json.decode<Notebook>(json.encode(book).replace(`,"kept":{"from":1`, `,"unknown":{"from":1`))
+  expect book.taker(1) == Taker { id: 4, is_deleted: false }
+  book.delete(4)
+  expect book.taker(1) == Taker { id: 4, is_deleted: true }
 }

@@ -99,8 +99,19 @@ pub type Step =
   | answer(asked: Drift, is_excluded: Bool)
   | stop(Reason)
 
-// All that's left of a deleted trial, so that the next trial of its series can list it.
-data Deleted { series: Int, attempt: Attempt }
+// All that's left of a deleted trial, so that the next trial of its series can list it, and so that
+// the timings which it took stay taken. An older build didn't save `kept`.
+data Deleted { series: Int, attempt: Attempt, kept: Kept? = none }
+
+// The trial that went on from another's timings.
+pub data Taker { id: Int, is_deleted: Bool }
+
+// The origin still tells, if the trial in between was deleted by an older build.
+fn came_from(kept: Kept?, id: Int) -> Bool {
+  claim result == (kept?.from == id or kept?.origin == id)
+
+  kept is some(source) and (source.from == id or source.origin == id)
+}
 
 pub type Notebook {
   pub readonly entries: Map<Int, Entry>,
@@ -129,6 +140,12 @@ pub type Notebook {
   claim every method except [delete] {
     every id, _ in old @entries { @entries.has(id) }
   }
+  // Nothing frees a trial's timings to be kept again, not even deleting the trial that took them.
+  claim every method {
+    every id, _ in old @entries {
+      if @entries.has(id) and (old self).is_taken(id) { @is_taken(id) }
+    }
+  }
   // An id is never used again, so a late step for a deleted trial can't reach a newer one.
   claim every method {
     @next_id >= old @next_id
@@ -143,6 +160,20 @@ spec fn follows(was: Trial, now: Trial) -> Bool {
     and trial.keeps_evidence(was.pairs, now.pairs)
     and trial.keeps_answers(was.answers, now.answers)
     and (not was.has_ended() or identical(now, was))
+}
+
+// Another trial of its series, which may have been deleted, went on from this one's timings.
+spec fn Notebook.is_taken(self, id: Int) -> Bool {
+  entry = @entries.get(id) else return false
+  by_present = any other, relative in @entries {
+    series_of(other, relative) == series_of(id, entry) and came_from(relative.kept, id)
+  }
+
+  by_deleted = any _, gone in @deleted {
+    gone.series == series_of(id, entry) and came_from(gone.kept, id)
+  }
+
+  by_present or by_deleted
 }
 
 // No trial has come, gone or changed, apart from these.
@@ -207,7 +238,8 @@ pub fn Notebook.revise(
 ) -> Int {
   claim succeeds
     == ((old @entries).get(id) is some(was)
-      and (not keeps_timings or keeping.can_keep(was.trial, plan)))
+      and (not keeps_timings
+        or (keeping.can_keep(was.trial, plan) and not (old self).is_taken(id))))
   claim if succeeds {
     differs_only_in(old self, self, [id, result])
   } else {
@@ -230,6 +262,8 @@ pub fn Notebook.revise(
   claim if succeeds {
     @entries[result].trial.stop_reason is none and @entries[result].trial.held_order is none
   }
+
+  claim if succeeds and keeps_timings { @is_taken(id) }
 
   // Keeping leaves nothing behind, since no other trial has gone on from these timings.
   claim if succeeds and keeps_timings {
@@ -254,6 +288,7 @@ pub fn Notebook.revise(
   claim if succeeds { @lists_series(@entries[result].earlier, id, result) }
   claim if succeeds { @entries[result].scenario == @entries[id].scenario }
 
+  if keeps_timings and @taker(id) is not none { fail Refused {} }
   edit entry = @entries.get(id) else fail Refused {}
   var successor = Trial(plan, seed, now), kept: Kept? = none
   if keeps_timings {
@@ -265,6 +300,19 @@ pub fn Notebook.revise(
   scenario = copy entry.scenario
   earlier = @attempts_like(id)
   @add(Entry { trial: successor, earlier, scenario, kept })
+}
+
+// Before timings could be kept only once, they may have had several takers. This is then the first.
+pub fn Notebook.taker(self, id: Int) -> Taker? {
+  claim (result is not none) == @is_taken(id)
+
+  series = series_of(id, try @entries.get(id))
+  present = @entries.keys()
+    .filter(it => series_of(it, @entries[it]) == series and came_from(@entries[it].kept, id))
+  gone =
+    @deleted.keys().filter(it => @deleted[it].series == series and came_from(@deleted[it].kept, id))
+  first = try (present + gone).min()
+  Taker { id: first, is_deleted: not @entries.has(first) }
 }
 
 // The entry has just the pairs and answers that trial `id` had, and says where they came from.
@@ -459,7 +507,8 @@ pub fn Notebook.delete(edit self, id: Int) {
 
   // Its attempt is remembered for just as long as its series has a trial left.
   claim if (old @entries).get(id) is some(was) and has_series(@entries, series_of(id, was)) {
-    @deleted.get(id) == Deleted { series: series_of(id, was), attempt: Attempt.of(id, was.trial) }
+    @deleted.get(id)
+      == Deleted { series: series_of(id, was), attempt: Attempt.of(id, was.trial), kept: was.kept }
   }
 
   claim if (old @entries).has(id) {
@@ -467,7 +516,12 @@ pub fn Notebook.delete(edit self, id: Int) {
   }
 
   entry = @entries.get(id) else return
-  @deleted[id] = Deleted { series: series_of(id, entry), attempt: Attempt.of(id, entry.trial) }
+  @deleted[id] = Deleted {
+    series: series_of(id, entry),
+    attempt: Attempt.of(id, entry.trial),
+    kept: entry.kept,
+  }
+
   @entries.retain((other, _) => other != id)
   @deleted.retain((_, gone) => has_series(@entries, gone.series))
 }

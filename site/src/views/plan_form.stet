@@ -1,5 +1,6 @@
 // The questions that come before the first timing.
 import icons { Icon }
+import ../rules/notebook { Taker }
 import ../rules/plan { Confidence, Measure, Measures, Name, Plan, Unit, max_runs, min_runs }
 import ../rules/trial { Trial }
 import ../text/figures
@@ -20,9 +21,15 @@ fn numbered_measures(thresholds: [Text]) -> Measures? {
   Measures.of(measures)
 }
 
-// `kept` is the trial whose timings the new one would begin with. The children follow the
-// questions.
-pub view PlanForm(initial: Plan, kept: read Trial? = none, children: view(), on.start: Plan) {
+// `kept` is the trial whose timings the new one would begin with, and `taker` is one that already
+// has. The children follow the questions.
+pub view PlanForm(
+  initial: Plan,
+  kept: read Trial? = none,
+  taker: Taker? = none,
+  children: view(),
+  on.start: Plan,
+) {
   var title = initial.title
   var threshold_text = figures.plain(initial.measures[0].threshold_percent())
   var named: List<TypedMeasure> = initial.measures.filter_map(it => TypedMeasure {
@@ -66,7 +73,8 @@ pub view PlanForm(initial: Plan, kept: read Trial? = none, children: view(), on.
     []
   }
 
-  live accepted: Plan? = if @objections.is_empty() { @proposal } else { none }
+  live is_refused = taker is not none or not @objections.is_empty()
+  live accepted: Plan? = if @is_refused { none } else { @proposal }
 
   fn name_measures() {
     @named = List.filled(2, TypedMeasure { threshold: @threshold_text })
@@ -141,10 +149,14 @@ pub view PlanForm(initial: Plan, kept: read Trial? = none, children: view(), on.
         </button>
       }
       children()
-      if not @objections.is_empty() {
+      if @is_refused {
         <div class="caution" role="alert">
           <p><b>"The timings can't be kept."</b></p>
-          for at, reason in @objections key at { <p>{reason}</p> }
+          if taker is some(first) {
+            <Taken taker={first}/>
+          } else {
+            for at, reason in @objections key at { <p>{reason}</p> }
+          }
           <p>"To start from nothing, uncheck the box."</p>
         </div>
       } else if kept is some(trial) and @accepted is some(chosen) {
@@ -164,6 +176,17 @@ pub view PlanForm(initial: Plan, kept: read Trial? = none, children: view(), on.
     </form>
     <Outlook plan={@sketch} names={@named.map(it => it.name)} has_kept={kept is not none}/>
   </div>
+}
+
+view Taken(taker: Taker) {
+  <p>
+    "Trial {taker.id} has already taken them, and timings can be kept only once. "
+    if taker.is_deleted {
+      "That trial has since been deleted."
+    } else {
+      <a href="?trial={taker.id}">"Go to trial {taker.id}"</a>
+    }
+  </p>
 }
 
 // A question with a number for its answer. The children are its hint.

@@ -34,6 +34,7 @@ pub view ReviseScreen(id: Int, entry: Entry) {
   <PlanForm
     initial={entry.trial.plan}
     kept={if @is_keeping { entry.trial } else { none }}
+    taker={if @is_keeping { state.taker(id) } else { none }}
     on.start={revise(value)}
   >
     // If the offer ends while the box is checked, it stays, so that she's told why.
