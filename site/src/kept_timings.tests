@@ -110,8 +110,10 @@ test "exclusions and answers come too, and an unanswered question is asked first
 
   enter(tab, just_short[4..6])
   expect tab.is_visible("Any slowdown is negligible.") and figures(tab)[0] == "−1.97% to +1.87%"
-  expect record(tab)[4]
-    == "With the excluded pairs put back, the range would be −1.41% to +1.39%, which is all below the threshold."
+  expect record(tab)[4..] == [
+    "With the excluded pairs put back, the range would be −1.41% to +1.39%, which is all below the threshold.",
+    "1 excluded pair couldn't be put back, since it has a timing that's missing or zero.",
+  ]
 }
 
 test "a budget needs room for just one more pair" {
@@ -169,6 +171,7 @@ test "timings can be kept twice, and the record says so once both earlier trials
     "Trial 2 came earlier, with a 2% threshold, 12 runs and 95% confidence. It ended as unresolved after 6 pairs.",
     "Each attempt is another chance of a fluke, and the confidence here covers this one alone.",
     kept_line(6, 2),
+    "1 excluded pair couldn't be put back, since it has a timing that's missing or zero.",
   ]
 
   enter(tab, just_short[5..6])

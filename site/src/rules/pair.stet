@@ -7,6 +7,10 @@ import ./plan { Unit, max_measures }
 // How long one run took, in its trial's unit.
 pub type Timing = F64 where 0.000001 <= it <= 1_000_000_000.0
 
+// What a run of a failed pair gave. A zero is kept in the record, but can't be in any range, since
+// no change is a percentage of it.
+pub type TimingOrZero = F64 where it == 0.0 or 0.000001 <= it <= 1_000_000_000.0
+
 pub type Reason = Text where not unicode.trim(it).is_empty(), "Give a reason."
 
 pub table Build | word: Str | label: Str {
@@ -23,10 +27,10 @@ pub table Order | first: Build | second: Build | label: Str {
 pub data Timings { old_time: Timing, new_time: Timing }
 
 // The same for a pair that was never finished, which may lack either timing.
-pub data Reading { old_time: Timing?, new_time: Timing? }
+pub data Reading { old_time: TimingOrZero?, new_time: TimingOrZero? }
 
 pub fn Reading.both(self) -> Timings? {
-  Timings { old_time: try @old_time, new_time: try @new_time }
+  Timings { old_time: try Timing.of(try @old_time), new_time: try Timing.of(try @new_time) }
 }
 
 // Each list has an item for every measure, in the plan's order. `after_pair` is how many pairs had
@@ -98,7 +102,8 @@ pub spec fn evidence(pairs: [Pair], measure: Int, unit: Unit) -> [Seconds] {
   })
 }
 
-// Likewise for each pair that has both of that measure's timings, whether or not it counts.
+// Likewise for each pair that has both of that measure's timings, whether or not it counts. Zero
+// isn't a timing.
 pub spec fn all_put_back(pairs: [Pair], measure: Int, unit: Unit) -> [Seconds] {
   pairs.filter_map(it => match it.outcome {
     :counted(timings) | :excluded(timings, _, _) if timings.get(measure) is some(both) =>
@@ -109,8 +114,9 @@ pub spec fn all_put_back(pairs: [Pair], measure: Int, unit: Unit) -> [Seconds] {
   })
 }
 
-spec fn converted(old_time: Timing?, new_time: Timing?, unit: Unit) -> Seconds? {
+spec fn converted(old_time: F64?, new_time: F64?, unit: Unit) -> Seconds? {
   (some(old_run), some(new_run)) = (old_time, new_time) else return none
+  if old_run == 0.0 or new_run == 0.0 { return none }
   Seconds { old_time: unit.convert(old_run, :seconds), new_time: unit.convert(new_run, :seconds) }
 }
 
@@ -129,7 +135,7 @@ pub proof fn counted_is_the_evidence(pairs: [Pair], measure: Int, unit: Unit) {
 pub type SavedOutcome =
   | counted(Timings)
   | excluded(timings: Timings, reason: Reason, after_pair: Int)
-  | failed(old_time: Timing?, new_time: Timing?, reason: Reason)
+  | failed(old_time: TimingOrZero?, new_time: TimingOrZero?, reason: Reason)
   | all_counted(List<Timings>)
   | all_excluded(timings: List<Timings>, reason: Reason, after_pair: Int)
   | all_failed(readings: List<Reading>, reason: Reason)

@@ -165,6 +165,13 @@ pub fn Trial.interval_without_exclusions(self, measure: Int) -> Interval? {
   sequential.interval(every_pair, @plan.risk_per_range(), @plan.tick_seconds())
 }
 
+// How many excluded pairs that interval leaves out, for lack of a timing.
+pub fn Trial.count_not_put_back(self, measure: Int) -> Int {
+  claim result == @pairs.size - pair.all_put_back(@pairs, measure, @plan.unit).size
+
+  @pairs.count(it => it.timings(measure) is none)
+}
+
 // The present rule's interval, if this trial's own is narrower. It never decides anything either.
 pub fn Trial.wider_present_interval(self, measure: Int) -> Interval? {
   present = Trial { ..self, rule: :in_seconds }

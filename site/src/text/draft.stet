@@ -1,6 +1,6 @@
 // A pair that hasn't been recorded yet.
 import json { Json }
-import ../rules/pair { Build, Reading, Timing }
+import ../rules/pair { Build, Reading, Timing, TimingOrZero }
 import ../rules/plan { Plan }
 import ./typed
 
@@ -48,10 +48,14 @@ pub fn Draft.timing(self, field: Field, plan: Plan) -> Timing? {
   typed.timing(@text_for(field), plan.unit)
 }
 
+pub fn Draft.timing_or_zero(self, field: Field, plan: Plan) -> TimingOrZero? {
+  typed.timing_or_zero(@text_for(field), plan.unit)
+}
+
 // Whatever can be read, for each measure.
 pub fn Draft.readings(self, plan: Plan) -> List<Reading> {
   List.filled_by(plan.measures.size, measure => Reading {
-    old_time: @timing(Field { measure, build: :old_build }, plan),
-    new_time: @timing(Field { measure, build: :new_build }, plan),
+    old_time: @timing_or_zero(Field { measure, build: :old_build }, plan),
+    new_time: @timing_or_zero(Field { measure, build: :new_build }, plan),
   })
 }

@@ -1,8 +1,8 @@
 // The whole record of a trial, which the screen and the written report both show.
 import fields
 import ../rules/notebook { Attempt, Entry, Kept, Sequel }
-import ../rules/pair { Pair, Timing }
-import ../rules/plan { Plan }
+import ../rules/pair { Pair }
+import ../rules/plan { Measure, Plan }
 import ../rules/sequential
 import ../rules/trial { Answer, Trial }
 import ./draft { Draft }
@@ -73,7 +73,7 @@ fn cells_for(trial: Trial, pair: Pair, at: Int) -> Cells {
   Cells { measure: trial.plan.measures[at].label(), old_time, new_time, change }
 }
 
-fn cell(timing: Timing?) -> Text { figures.plain(timing else return "–") }
+fn cell(timing: F64?) -> Text { figures.plain(timing else return "–") }
 
 // What else a skeptical reader would want to know, since each of these can sway a verdict. `draft`
 // is for the pair after the last one that was recorded.
@@ -98,11 +98,11 @@ pub fn disclosures(entry: Entry, sequel: Sequel, draft: Draft) -> List<Text> {
     lines.push(describe_unrecorded(draft, entry.trial.plan))
   }
 
-  measures = List.filled_by(entry.trial.plan.measures.size, at => at)
-  if entry.trial.pairs.any(
-    it => not it.is_counted() and measures.any(at => it.timings(at) is not none)
-  ) {
-    lines += measures.map(at => without_exclusions(entry.trial, at))
+  excluded = entry.trial.pairs.count(it => not it.is_counted())
+  for at, measure in entry.trial.plan.measures {
+    missing = entry.trial.count_not_put_back(at)
+    if missing < excluded { lines.push(without_exclusions(entry.trial, at)) }
+    if missing > 0 { lines.push(describe_missing(missing, measure)) }
   }
 
   // No trial under the earlier rule has a second measure.
@@ -189,12 +189,17 @@ fn quoted(draft: Draft, plan: Plan) -> Text {
   wording.listed(runs)
 }
 
+fn for_measure(measure: Measure) -> Text { measure.name.map(name => " for {name}") else "" }
+
+fn describe_missing(count: Int, measure: Measure) -> Text {
+  "{count.with_noun("excluded pair", "excluded pairs")} couldn't be put back{for_measure(measure)}, since {if count == 1 { "it" } else { "each" }} has a timing that's missing or zero."
+}
+
 fn without_exclusions(trial: Trial, at: Int) -> Text {
   measure = trial.plan.measures[at]
   opening = "With the excluded pairs put back,"
-  for_measure = measure.name.map(name => " for {name}") else ""
   range = trial.interval_without_exclusions(at)
-    else return "{opening} there would be too few pairs{for_measure} to rule anything out."
+    else return "{opening} there would be too few pairs{for_measure(measure)} to rule anything out."
 
   side = match range.finding(measure.threshold_percent()) {
     some(:real) => "all above"
@@ -202,5 +207,5 @@ fn without_exclusions(trial: Trial, at: Int) -> Text {
     none => "on both sides of"
   }
 
-  "{opening} the range{for_measure} would be {figures.range(range, measure)}, which is {side} the threshold."
+  "{opening} the range{for_measure(measure)} would be {figures.range(range, measure)}, which is {side} the threshold."
 }

@@ -1,6 +1,6 @@
 // Reads what people type.
 import unicode
-import ../rules/pair { Timing }
+import ../rules/pair { Timing, TimingOrZero }
 import ../rules/plan { Name, Percent, Runs, Threshold, Tick, Unit }
 
 // Returns none if there's nothing to see, as with a zero-width space.
@@ -25,7 +25,7 @@ pub fn tick(text: Str) -> Tick? { Tick.of(try timing(text, :milliseconds)) }
 
 // Returns the timing in `unit`, even if it was typed with the other one, as in "1.25 s".
 pub fn timing(text: Str, unit: Unit) -> Timing? {
-  given = Unit.all.first_where(it => text.trim().ends_with(it.symbol)) else unit
+  given = unit_in(text) else unit
   number = try number_before(given.symbol, text)
 
   // Past 15 digits, each unit may round differently. So every trial starts from the same number of
@@ -38,6 +38,18 @@ pub fn timing(text: Str, unit: Unit) -> Timing? {
 
   Timing.of(Unit.milliseconds.convert(milliseconds, unit))
 }
+
+pub fn timing_or_zero(text: Str, unit: Unit) -> TimingOrZero? {
+  if is_zero(text) { 0.0 } else { try timing(text, unit) }
+}
+
+// A number that's only too small to be read doesn't pass for zero.
+pub fn is_zero(text: Str) -> Bool {
+  number = number_before(unit_in(text)?.symbol else "", text) else return false
+  number.to_float() == 0.0 and not number.bytes.any(it => it is '1'..='9')
+}
+
+fn unit_in(text: Str) -> Unit? { Unit.all.first_where(it => text.trim().ends_with(it.symbol)) }
 
 // Takes off the unit, if it's there, and turns a decimal comma into a point. "1,250" could mean two
 // very different numbers, so it gives none.

@@ -58,3 +58,8 @@ test "a duration with any number of digits comes to the same seconds, however it
 
   for reading in readings { expect reading == readings[0] }
 }
+
+test "zero is told apart from what can't be read, in either unit" {
+  expect is_zero(each("0", " 0.000 ", "-0", "0,0", "0 ms", "0s"))
+  expect not is_zero(each("", "ms", ".", "10", "0 min", "0.0000001", "1e-400"))
+}

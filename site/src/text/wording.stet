@@ -63,6 +63,7 @@ pub fn explain(entry: Entry, verdict: Verdict) -> List<Text> {
     sentences.push("This verdict depends on the exclusions, so read their reasons in the record.")
   }
 
+  if verdict != :unresolved and not_put_back(entry.trial) is some(caveat) { sentences.push(caveat) }
   if entry.scenario is some(scenario) {
     where_in = if entry.trial.plan.has_named_measures() { " in every measure" } else { "" }
     sentences.push(
@@ -88,6 +89,21 @@ fn missed_stall(trial: Trial) -> Text? {
   if counted >= pairs_to_catch_a_stall { return none }
   chance = 100.0 * F64(0.9).pow(F64(counted))
   "If a stall hits one new run in ten, the chance that all {counted} counted pairs would miss it is {chance.to_fixed(0)}%."
+}
+
+fn not_put_back(trial: Trial) -> Text? {
+  lacking = List
+    .filled_by(trial.plan.measures.size, at => Size(at))
+    .filter(at => trial.count_not_put_back(at) > 0)
+  if lacking.is_empty() { return none }
+  count = trial.pairs.count(it => lacking.any(at => it.timings(at) is none))
+  for_measures = if trial.plan.has_named_measures() {
+    " for {names(trial.plan, lacking)}"
+  } else {
+    ""
+  }
+
+  "This verdict may depend on {count.with_noun("excluded pair", "excluded pairs")} that couldn't be put back{for_measures}."
 }
 
 fn rests_on_exclusions(trial: Trial, verdict: Verdict) -> Bool {

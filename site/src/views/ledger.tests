@@ -204,7 +204,7 @@ test "a failed pair keeps what can be read, which is put back for a measure that
   expect tab.is_visible("Any slowdown is negligible.") and not tab.is_visible("Exclude pair 2")
   expect tab.has_text(css(".verdict"), "This verdict depends on the exclusions")
   expect tab.texts(css(".disclosures li"))[1..] == [
-    "With the excluded pairs put back, the range for Paint would be −1.88% to +2.02%, which is all below the threshold.",
+    "1 excluded pair couldn't be put back for Paint, since it has a timing that's missing or zero.",
     "With the excluded pairs put back, the range for Load would be −11.14% to +18.38%, which is on both sides of the threshold.",
   ]
 }

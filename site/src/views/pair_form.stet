@@ -5,6 +5,7 @@ import ../rules/trial { Trial }
 import ../rules/typos
 import ../state
 import ../text/draft { Draft, Field, fields }
+import ../text/typed
 import ../text/wording
 import ./request { Request }
 import ./ways_out { WaysOut }
@@ -122,7 +123,11 @@ view TimingField(
     </span>
     if @is_wrong {
       <small class="danger" role="alert">
-        "Give a time above zero, such as 1250 or 1.25 s, with no thousands mark."
+        if typed.is_zero(@text) {
+          "Give a time above zero, since no change is a percentage of zero. If it's right, “A run failed…” keeps it in the record, but in no range."
+        } else {
+          "Give a time above zero, such as 1250 or 1.25 s, with no thousands mark."
+        }
       </small>
     }
   </label>

@@ -103,6 +103,9 @@ pub view PlanForm(
       } else {
         <MeasureList rows={edit @named} on.emptied={Window.focus("name-measures")}/>
       }
+      <small class="muted">
+        "Avoid a measure that can be zero, as blocking time can. No change is a percentage of zero, so a pair that has one can't count."
+      </small>
       <Question
         text="How many runs can you afford?"
         unit="runs"

@@ -24,7 +24,7 @@ pub view WaysOut(id: Int, draft: Draft, plan: Plan) {
     >
       "A run can't be repeated by itself. The whole pair is excluded, and uses two runs of the budget."
       for at, field in draft.typed_fields(plan) key at {
-        if draft.timing(field, plan) is none {
+        if draft.timing_or_zero(field, plan) is none {
           <span class="caution">
             "“{draft.text_for(field)}”"
             if plan.has_named_measures() { ", for {wording.describe_field(field, plan)}," }
