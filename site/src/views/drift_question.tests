@@ -40,3 +40,40 @@ test "the question and its record name the first measure that drifts" {
   tab.click(each("Yes, exclude pair 1", "No or not sure, keep pair 1"))
   expect tab.is_visible("Pair 5 of at most 20") and tab.has_text(css(".disclosures"), drift)
 }
+
+test "the question gives each build's own change, and so do the record and the report ever after" {
+  (old_times, old_change) =
+    each(((1203.0, 1199.0), "changed by 0%"), ((1140.0, 1142.0), "was 5% quicker"))
+  compared = "In pairs 4 and 5, compared with pairs 1 to 3, the old build {old_change} and the new build took 16% longer."
+  tab = begin()
+  enter(tab, samples.just_short[..3] + [(old_times.0, 1400.0), (old_times.1, 1405.0)])
+  expect tab.is_visible("Is the machine getting hot?") and tab.is_visible(compared)
+  expect tab.has_text(css(".asking"), "Heat or warm-up would slow both builds.")
+  for label in [
+    "Yes, exclude pairs 4 and 5", "Exclude pair 1", "I mistyped a timing", "Exclude both runs",
+    "Stop early…", "I ran out of time", "Stop as unresolved",
+  ] {
+    tab.click(label)
+  }
+
+  tab.reload()
+  tab.click("Copy the report")
+  line = "After pair 5, the page asked about heat. {compared} That was confirmed, so pairs 4 and 5 were excluded."
+  expect tab.is_visible(line) and tab.copied()?.contains(line) == true
+}
+
+test "after a no, the next question names just the pairs that it compares" {
+  tab = begin()
+  enter(tab, [
+    (1501.0, 1534.0), (1499.0, 1528.0), (1201.0, 1226.0), (1203.0, 1222.0), (1198.0, 1227.0),
+  ])
+  expect tab.is_visible(
+    "In pairs 1 and 2, compared with pairs 3 to 5, the old build took 25% longer and the new build took 25% longer."
+  )
+  tab.click("No or not sure, keep pairs 1 and 2")
+  enter(tab, [(1261.0, 1283.0), (1258.0, 1288.0)])
+  expect tab.is_visible("Is the machine getting hot?")
+  expect tab.is_visible(
+    "In pairs 6 and 7, compared with pairs 3 to 5, the old build took 5% longer and the new build took 5% longer."
+  )
+}
