@@ -105,7 +105,7 @@ test "exclusions and answers come too, and an unanswered question is asked first
   ]
   expect record(tab)[2..4] == [
     kept_line(if is_answered { 5 } else { 4 }, 1),
-    "After pair 4, the page asked about warm-up. The runs in pair 1 took 25% longer than the later ones. That was confirmed, so they were excluded.",
+    "After pair 4, the page asked about warm-up. In pair 1, compared with pairs 2 to 4, the old build took 25% longer and the new build took 25% longer. That was confirmed, so pair 1 was excluded.",
   ]
 
   enter(tab, just_short[4..6])

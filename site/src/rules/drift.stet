@@ -16,9 +16,21 @@ pub table Cause | min_slow_pairs: Int | reason: Str {
   heat          | 2                   | "The machine was hot"
 }
 
+// The positions of the counted pairs on each side of a drift, and how much longer each build took
+// in the slow ones, by their geometric means.
+pub data Comparison { slow: List<Size>, steady: List<Size>, old_percent: F64, new_percent: F64 }
+
 // The slow pairs are those at `from..until` that counted. In the measure at that position in the
-// plan, they took `percent` longer than the rest.
-pub data Drift { cause: Cause, from: Size, until: Size, percent: F64, measure: Size = 0 }
+// plan, they took `percent` longer than the rest, with both builds taken together. An answer saves
+// its `comparison`, since pairs may be excluded later, but one from an older build has none.
+pub data Drift {
+  cause: Cause,
+  from: Size,
+  until: Size,
+  percent: F64,
+  measure: Size = 0,
+  comparison: Comparison? = none,
+}
 
 pub Drift is Json { omits_defaults = true }
 
@@ -68,15 +80,39 @@ fn clearest_change(counted: [Seconds?], since: Size) -> Drift? {
     }
   }
 
-  clearest.map(found => trimmed(found, counted))
+  clearest.map(found => described(found, counted, since))
 }
 
-// The question shouldn't begin or end its span with a pair that's excluded already.
-fn trimmed(found: Drift, counted: [Seconds?]) -> Drift {
-  span = counted[found.from..found.until]
-  first = span.find_where(it => it is not none) else panic("a drift has a slow pair")
-  last = span.find_last_where(it => it is not none) else first
-  Drift { ..found, from: found.from + first, until: found.from + last + 1 }
+fn described(found: Drift, counted: [Seconds?], since: Size) -> Drift {
+  var slow = List<Size>(), steady = List<Size>()
+  for at in since..counted.size {
+    if counted[at] is none { continue }
+    if found.from <= at < found.until { slow.push(at) } else { steady.push(at) }
+  }
+
+  (slower, usual) = (mean_logs(slow, counted), mean_logs(steady, counted))
+
+  // The question shouldn't begin or end its span with a pair that's excluded already.
+  Drift {
+    ..found,
+    from: slow[0],
+    until: slow[slow.size - 1] + 1,
+    comparison: Comparison {
+      slow,
+      steady,
+      old_percent: sequential.percent_of_log(slower.0 - usual.0),
+      new_percent: sequential.percent_of_log(slower.1 - usual.1),
+    },
+  }
+}
+
+// The old build's, and then the new one's.
+fn mean_logs(positions: [Size], counted: [Seconds?]) -> (F64, F64) {
+  pairs = positions.filter_map(at => counted[at])
+  (
+    Summary.of(pairs.map(it => it.old_time.ln())).mean,
+    Summary.of(pairs.map(it => it.new_time.ln())).mean,
+  )
 }
 
 data Gap { percent: F64, score: F64 }

@@ -338,9 +338,9 @@ pub spec fn differ_only_where_uncounted(a: [Pair], b: [Pair]) -> Bool {
 // answer covers every measure.
 pub fn Trial.open_question(self) -> Drift? {
   if @answers.last()?.after_pair == @pairs.size { return none }
-  kept = @answers.last_where(answer => not answer.is_excluded)
+  since = @answers.last_where(answer => not answer.is_excluded)?.drift.turning_point() else 0
   measures = pair.counted_by_measure(@pairs, @plan.measures.size, @judged_unit())
-  drift.find(measures, kept?.drift.turning_point() else 0)
+  drift.find(measures, since)
 }
 
 // The toss comes from the seed, so reloading the page can't change the order.

@@ -154,10 +154,16 @@ fn describe_kept(kept: Kept) -> Text {
 
 fn describe_answer(answer: Answer, plan: Plan) -> Text {
   suspect = if answer.drift.cause == :warm_up { "warm-up" } else { "heat" }
+  they_were: Text = match answer.drift.comparison {
+    some(sides) =>
+      "{wording.pairs_at(sides.slow)} {if sides.slow.size == 1 { "was" } else { "were" }}"
+    none => "they were"
+  }
+
   decision = if answer.is_excluded {
-    "That was confirmed, so they were excluded."
+    "That was confirmed, so {they_were} excluded."
   } else {
-    "That wasn't confirmed, so they were kept."
+    "That wasn't confirmed, so {they_were} kept."
   }
 
   "After pair {answer.after_pair}, the page asked about {suspect}. {wording.describe_drift(answer.drift, plan)} {decision}"

@@ -41,6 +41,13 @@ pub fn slower_or_faster(percent: F64) -> Text {
   "{percent.abs().to_fixed(2)}% {if percent < 0.0 { "faster" } else { "slower" }}"
 }
 
+// A build's own change, to the nearest percent.
+pub fn longer_or_quicker(percent: F64) -> Text {
+  if rounds_to_zero(percent, places: 0) { return "changed by 0%" }
+  size = percent.abs().to_fixed(0)
+  if percent < 0.0 { "was {size}% quicker" } else { "took {size}% longer" }
+}
+
 pub fn bounds(interval: Interval, measure: Measure) -> (Text, Text) {
   (
     bound(interval.low, measure.threshold_percent()),
@@ -71,6 +78,9 @@ expect change(each(-0.0049, -0.0, 0.0, 0.0049)) == "0.00%" and change(-0.0051) =
 
 expect slower_or_faster(-0.0049) == "a change of 0.00%"
   and slower_or_faster(0.0051) == "0.01% slower"
+
+expect longer_or_quicker(each(-0.49, 0.0, 0.49)) == "changed by 0%"
+expect longer_or_quicker(-0.51) == "was 1% quicker" and longer_or_quicker(0.51) == "took 1% longer"
 
 expect bound(2.0012, 2.0) == "+2.001%" and bound(2.012, 2.0) == "+2.01%"
 expect plain(2.0) == "2" and plain(0.25) == "0.25" and plain(1200.0) == "1200"

@@ -240,7 +240,26 @@ pub fn pair_span(first: Int, last: Int) -> Text {
   }
 }
 
+// Names just these pairs, which are in order, as in "pairs 1 to 3, 5 and 6".
+pub fn pairs_at(positions: [Size]) -> Text {
+  var spans = List<Text>(), start = 0
+  for at, position in positions {
+    if positions.get(at + 1) == position + 1 { continue }
+    numbers = positions[start..at + 1].map(it => "{it + 1}")
+    if numbers.size > 2 { spans.push("{numbers[0]} to {position + 1}") } else { spans += numbers }
+    start = at + 1
+  }
+
+  "{if positions.size == 1 { "pair" } else { "pairs" }} {listed(spans)}"
+}
+
 pub fn describe_drift(found: Drift, plan: Plan) -> Text {
+  if found.comparison is some(sides) {
+    opening = plan.measures[found.measure].name.map(name => "For {name} in") else "In"
+    return "{opening} {pairs_at(sides.slow)}, compared with {pairs_at(sides.steady)}, the old build {figures.longer_or_quicker(sides.old_percent)} and the new build {figures.longer_or_quicker(sides.new_percent)}."
+  }
+
+  // An answer that an older build saved keeps the wording that it was given to.
   others = if found.cause == :warm_up { "later" } else { "earlier" }
   "The runs in {slow_pairs(found)} took {found.percent.to_fixed(0)}% longer{in_measure(plan, found.measure)} than the {others} ones."
 }

@@ -23,7 +23,7 @@ pub view DriftQuestion(id: Int, plan: Plan, asked: Drift) {
       <h2>{question(asked.cause)}</h2>
     </hgroup>
     <p>{wording.describe_drift(asked, plan)}</p>
-    <p>{advice(asked.cause)}</p>
+    <p>"Heat or warm-up would slow both builds. {advice(asked.cause)}"</p>
     <p class="muted">
       "Go by what you know of the machine, and not by the verdict that you hope for. Your answer goes in the record."
       if plan.has_named_measures() { " It covers every measure." }

@@ -11,7 +11,9 @@ test "a slow first pair brings a question about warm-up, which has to be answere
   tab.reload()
   expect tab.is_visible("Was the machine still warming up?")
     and not tab.is_visible("Record this pair")
-  expect tab.is_visible("The runs in pair 1 took 30% longer than the later ones.")
+  expect tab.is_visible(
+    "In pair 1, compared with pairs 2 to 4, the old build took 35% longer and the new build took 26% longer."
+  )
   tab.click(each("Yes, exclude pair 1", "No or not sure, keep pair 1"))
   expect tab.is_visible("Pair 5 of at most 20")
 }
@@ -20,15 +22,23 @@ test "heat is asked about even after the last pair, before the verdict" {
   tab = begin(runs: 10)
   enter(tab, samples.noisy[..3] + [(1200.0, 1220.0), (1225.0, 1195.0)])
   expect tab.is_visible("Is the machine getting hot?")
-  expect tab.is_visible("The runs in pairs 4 and 5 took 20% longer than the earlier ones.")
+  expect tab.is_visible(
+    "In pairs 4 and 5, compared with pairs 1 to 3, the old build took 21% longer and the new build took 19% longer."
+  )
   tab.click("Yes, exclude pairs 4 and 5")
   expect tab.is_visible("The question is unresolved.")
 }
 
 test "the question and its record name the first measure that drifts" {
   (first_paint, drift) = each(
-    ((401.0, 403.0), "The runs in pair 1 took 25% longer in Load than the later ones."),
-    ((451.0, 453.0), "The runs in pair 1 took 13% longer in Paint than the later ones."),
+    (
+      (401.0, 403.0),
+      "For Load in pair 1, compared with pairs 2 to 4, the old build took 25% longer and the new build took 25% longer.",
+    ),
+    (
+      (451.0, 453.0),
+      "For Paint in pair 1, compared with pairs 2 to 4, the old build took 12% longer and the new build took 13% longer.",
+    ),
   )
   tab = begin_with(samples.paint_and_load())
   enter_paint_and_load(

@@ -69,17 +69,17 @@ test "an answer about drift is recorded, whichever it is" {
   (answer, decision, standing) = each(
     (
       "Yes, exclude pair 1",
-      "That was confirmed, so they were excluded.",
+      "That was confirmed, so pair 1 was excluded.",
       "Excluded after pair 4: The machine was warming up",
     ),
-    ("No or not sure, keep pair 1", "That wasn't confirmed, so they were kept.", "Counted"),
+    ("No or not sure, keep pair 1", "That wasn't confirmed, so pair 1 was kept.", "Counted"),
   )
   tab = begin()
   enter(tab, samples.cold_start)
   tab.click(answer)
   expect tab.texts(css("td.wrap")) == [standing, "Counted", "Counted", "Counted"]
   expect tab.is_visible(
-    "After pair 4, the page asked about warm-up. The runs in pair 1 took 30% longer than the later ones. {decision}"
+    "After pair 4, the page asked about warm-up. In pair 1, compared with pairs 2 to 4, the old build took 35% longer and the new build took 26% longer. {decision}"
   )
 }
 

@@ -53,7 +53,7 @@ test "a question that's dodged by changing the plan stays in the record" {
   expect tab.texts(css(".disclosures li")) == [
     "Trial 2 came later, with a 2% threshold, 40 runs and 95% confidence. It had no verdict after 0 pairs.",
     "Each attempt is another chance of a fluke, and the confidence here covers this one alone.",
-    "The runs in pair 1 took 30% longer than the later ones. The page asked why, and got no answer.",
+    "In pair 1, compared with pairs 2 to 4, the old build took 35% longer and the new build took 26% longer. The page asked why, and got no answer.",
   ]
 }
 
