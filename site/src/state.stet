@@ -35,11 +35,17 @@ var stored_notebook: Notebook? = none
 var stored_drafts: Map<Int, Draft>? = none
 
 // The trials of which a reload would lose something.
-pub live unsaved: List<Int> = @entries.keys().filter(id => {
-  position = @entries[id].trial.pairs.size
-  (@stored_notebook is some(book) and book.entries.get(id) != @entries[id])
-    or (@stored_drafts is some(typed) and draft_in(typed, id, position) != draft_for(id, position))
-})
+pub live unsaved: List<Int> = @entries.keys().filter(
+  id => (@stored_notebook is some(book) and book.entries.get(id) != @entries[id])
+    or (@stored_drafts is some(stored) and lacks_typing(stored, id))
+)
+
+// The stored draft may have more than this tab's, from another tab, which loses nothing.
+fn lacks_typing(stored: Map<Int, Draft>, id: Int) -> Bool {
+  trial = @entries[id].trial
+  (shown, saved) = (draft_for(id, trial.pairs.size), draft_in(stored, id, trial.pairs.size))
+  shown.typed_fields(trial.plan).any(field => saved.text_for(field) != shown.text_for(field))
+}
 
 // A deletion can be unsaved too.
 pub live is_all_saved =

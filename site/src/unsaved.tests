@@ -76,6 +76,14 @@ test "the warning stays in a tab that can't save over what another has done mean
   expect open_tab("/?trial=1").is_visible("That trial isn't here")
 }
 
+test "what another tab types meanwhile doesn't keep the warning up" {
+  tab = run_out_of_room()
+  open_tab("/?trial=1").type("Old build", "999")
+  enter(tab, just_short[2..3])
+  expect not warns(tab) and not asks_before_reload(tab)
+  expect tab.is_visible("Pair 4 of at most 20")
+}
+
 test "a verdict that couldn't be saved is in the report, and can be saved once there's room" {
   tab = begin()
   tab.set_storage_full(true)
