@@ -1,6 +1,6 @@
 import test_tabs { css, open_tab }
 import ./rules/samples
-import ./steps { begin, begin_with, enter, enter_paint_and_load, open_widest }
+import ./testing/steps { begin, begin_with, enter, enter_paint_and_load, open_widest }
 
 with test_tabs
 

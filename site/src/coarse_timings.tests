@@ -1,7 +1,7 @@
 // What the page makes of timings that have too few digits to show their noise.
 import test_tabs { BrowserTab, css }
 import ./rules/samples
-import ./steps { begin, enter, open_notebook }
+import ./testing/steps { begin, enter, exclude, open_notebook, start_over }
 
 with test_tabs
 
@@ -12,12 +12,6 @@ const earlier_notebook: [u8] = embed "golden/earlier_notebook.json"
 fn open_earlier_trial(id: Int) -> BrowserTab { open_notebook(earlier_notebook, "/?trial={id}") }
 
 fn range(tab: BrowserTab) -> Text { tab.texts(css(".figures dd"))[1] }
-
-fn exclude_first_pair(tab: BrowserTab) {
-  tab.click("Exclude pair 1")
-  tab.click("Another program was busy")
-  tab.click("Exclude both runs")
-}
 
 test "four equal pairs leave a range of one step on each side" {
   (old_text, new_text, expected, sequel) = each(
@@ -43,7 +37,7 @@ test "four equal pairs leave a range of one step on each side" {
 test "an excluded pair sets the step only of the range that puts it back" {
   tab = begin(runs: 10)
   enter(tab, [(1234.0, 1236.0)])
-  exclude_first_pair(tab)
+  exclude(tab, 1, reason: "Another program was busy")
   enter(tab, List.filled(4, (1200.0, 1200.0)))
   expect range(tab) == "−8.00% to +8.69%"
   expect tab.is_visible("The question is unresolved.")
@@ -88,8 +82,7 @@ test "the record and the report mention the earlier rule only where its range is
 
 test "the trial that follows an earlier one has the present rule, even after a reload" {
   tab = open_earlier_trial(1)
-  tab.click("Change…")
-  tab.click("Lock these in and begin")
+  start_over(tab)
   enter(tab, List.filled(4, (1200.0, 1200.0)))
   tab.reload()
   expect range(tab) == "−8.00% to +8.69%" and not tab.has_text(css(".ledger"), "earlier rule")

@@ -1,9 +1,9 @@
 // Going on from a trial with its timings. The figures are from the ticket that asked for it.
 import test_tabs { BrowserTab, css, open_tab }
 import ./rules/samples { just_short, nearly_real }
-import ./steps {
-  ask_to_keep, asks_for_old_first, begin, begin_with, enter, enter_paint_and_load, go_on,
-  open_widest,
+import ./testing/steps {
+  ask_to_keep, asks_for_old_first, begin, begin_with, delete_trial, enter, enter_paint_and_load,
+  exclude, fail_pair, go_on, open_widest, stop_early,
 }
 
 with test_tabs
@@ -30,10 +30,6 @@ fn report(tab: BrowserTab) -> Text {
 
 fn kept_line(pair_count: Int, id: Int) -> Text {
   "Pairs 1 to {pair_count} were kept from trial {id}. The budget was chosen afterward, but the rest of the terms were fixed before any timing."
-}
-
-fn fail_pair(tab: BrowserTab) {
-  for label in ["A run failed…", "The browser crashed", "Exclude both runs"] { tab.click(label) }
 }
 
 test "a trial that ended just short of an answer goes on to one" {
@@ -129,11 +125,11 @@ test "a reason for stopping and a half-typed pair stay behind, and the trials th
   tab = begin(runs: 10)
   enter(tab, just_short[..3])
   tab.type("Old build", "1208")
-  for label in ["Stop early…", "I ran out of time", "Stop as unresolved"] { tab.click(label) }
+  stop_early(tab)
   go_on(tab, 20)
   expect tab.is_visible("Pair 4 of at most 10")
   expect tab.value("Old build") == "" and tab.value("New build") == ""
-  for label in ["Exclude pair 2", "I mistyped a timing", "Exclude both runs"] { tab.click(label) }
+  exclude(tab, 2)
   expect tab.texts(css("td.wrap"))[1] == "Excluded after pair 3: I mistyped a timing"
 
   tab.visit("/?trial=1")
@@ -163,7 +159,7 @@ test "timings can be kept twice, and the record says so once both earlier trials
   before = rows(tab)
   go_on(tab, 20)
   tab.visit("/")
-  for label in ["Delete trial 1", "Delete", "Delete trial 2", "Delete"] { tab.click(label) }
+  for id in [1, 2] { delete_trial(tab, id) }
   tab.visit("/?trial=3")
   expect tab.is_visible("Pair 7 of at most 10") and rows(tab) == before
   expect record(tab) == [
@@ -275,7 +271,7 @@ test "timings are kept only once, even by a form that was open, and after their 
   waiting = open_tab("/?trial=1")
   ask_to_keep(waiting, 20)
   go_on(tab, 20)
-  for label in ["Exclude pair 2", "I ran the wrong build", "Exclude both runs"] { tab.click(label) }
+  exclude(tab, 2, reason: "I ran the wrong build")
   tab.visit("/?trial=1")
   ask_to_keep(tab, 20)
   taken = "Trial 2 has already taken them, and timings can be kept only once."
@@ -291,7 +287,7 @@ test "timings are kept only once, even by a form that was open, and after their 
   expect tab.texts(css("td.wrap"))[1] == "Excluded after pair 5: I ran the wrong build"
 
   tab.visit("/")
-  for label in ["Delete trial 2", "Delete", "Delete trial 3", "Delete"] { tab.click(label) }
+  for id in [2, 3] { delete_trial(tab, id) }
   tab.visit("/?trial=1")
   ask_to_keep(tab, 20)
   expect tab.is_visible("{taken} That trial has since been deleted.") and tab.is_disabled(lock_in)

@@ -1,6 +1,6 @@
 // No trial of a series can be handed in as if the others hadn't happened.
 import test_tabs { BrowserTab, css, open_tab }
-import ./steps { begin, enter }
+import ./testing/steps { begin, delete_trial, enter }
 
 with test_tabs
 
@@ -16,12 +16,6 @@ fn change(id: Int, tick: Str = "") -> BrowserTab {
   tab.type("How often does the clock tick?", tick)
   tab.click("Lock these in and begin")
   tab
-}
-
-fn delete(id: Int) {
-  tab = open_tab("/")
-  tab.click("Delete trial {id}")
-  tab.click("Delete")
 }
 
 fn record(tab: BrowserTab) -> List<Text> { tab.texts(css(".disclosures li")) }
@@ -44,7 +38,7 @@ test "a trial lists a later one as it now stands, even once that's deleted" {
   expect record(first) == expected and report(first) == expected
   expect first.is_visible("Any slowdown is negligible.")
 
-  delete(2)
+  delete_trial(open_tab("/"), 2)
   expect begin().is_visible("Trial 3")
   first.reload()
   expect record(first) == expected and report(first) == expected
@@ -69,6 +63,6 @@ test "an earlier attempt that had no verdict shows the one that it has since rea
   expect report(second)
     == [original, "Trial 3 came later, {usual} It ended as negligible after 4 pairs.", fluke]
 
-  delete(2)
+  delete_trial(open_tab("/"), 2)
   expect record(third) == expected
 }

@@ -4,7 +4,7 @@ import test_tabs { BrowserTab, css }
 import ./rules/notebook { Notebook }
 import ./rules/pair { Reading, Timings }
 import ./rules/samples { plan_of }
-import ./steps { open_notebook, open_widest }
+import ./testing/steps { open_notebook, open_widest }
 
 with test_tabs
 

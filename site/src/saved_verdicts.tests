@@ -13,7 +13,7 @@ import ./rules/plan { Confidence, Measure, Percent, Plan, Unit }
 import ./rules/samples { plan_of, record_all }
 import ./rules/sequential { Interval }
 import ./rules/trial { Rule, Trial }
-import ./steps { open_notebook }
+import ./testing/steps { open_notebook }
 
 // The same interviews, as a build saved and judged them under each rule. Trials 11 to 15 score
 // exactly the drift check's cutoff, so rounding alone decides between a question and a verdict.

@@ -2,18 +2,12 @@
 // saves the result over nothing that another tab has done.
 import test_tabs { BrowserTab, css, open_tab }
 import ./rules/samples
-import ./steps { ask_to_keep, begin, begin_with, enter, go_on }
+import ./testing/steps { ask_to_keep, begin, begin_with, delete_trial, enter, go_on, start_over }
 
 with test_tabs
 
 fn timings_of(id: Int) -> List<Text> {
   open_tab("/?trial={id}").texts(css("td.reading")).chunks(3).map(it => "{it[0]} {it[1]}")
-}
-
-fn delete_in_another_tab(id: Int) {
-  tab = open_tab("/")
-  tab.click("Delete trial {id}")
-  tab.click("Delete")
 }
 
 // Takes these steps as another tab would, while `tab` is frozen and hears nothing of them.
@@ -35,7 +29,7 @@ test "three trials that are typed into at once keep their own timings, when one 
   for tab in tabs { tab.click("Record this pair") }
   for at, tab in tabs { tab.type("Old build", "99{at}") }
 
-  delete_in_another_tab(2)
+  delete_trial(open_tab("/"), 2)
   expect tabs[1].is_visible("That trial isn't here")
   expect timings_of(1) == ["1000 1100"] and timings_of(3) == ["1002 1102"]
   expect tabs[0].value("Old build") == "990" and tabs[2].value("Old build") == "992"
@@ -45,8 +39,7 @@ test "a tab that has missed a change neither loses a new trial nor brings back a
   _ = begin()
   tab = begin()
   unheard_by(tab, other => {
-    other.click("Delete trial 1")
-    other.click("Delete")
+    delete_trial(other, 1)
     other.click("Lock these in and begin")
     enter(other, [(300.0, 310.0)])
   })
@@ -61,8 +54,7 @@ test "a late pair for a deleted trial is refused, and doesn't reach the next one
   tab.type("Old build", "200")
   tab.type("New build", "210")
   unheard_by(tab, other => {
-    other.click("Delete trial 1")
-    other.click("Delete")
+    delete_trial(other, 1)
     other.click("Lock these in and begin")
   })
 
@@ -78,8 +70,7 @@ test "half a pair from a notebook that was damaged doesn't turn up in a new tria
 
   tab = begin()
   expect tab.is_visible("Trial 1") and tab.value("Old build") == ""
-  tab.click("Change…")
-  tab.click("Lock these in and begin")
+  start_over(tab)
   expect tab.is_visible("Trial 2") and tab.value("Old build") == ""
 }
 

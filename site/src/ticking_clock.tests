@@ -1,6 +1,6 @@
 // What the page makes of a clock that ticks, from the plan to the report.
 import test_tabs { BrowserTab, css, open_tab }
-import ./steps { begin, enter }
+import ./testing/steps { begin, enter, exclude, start_over }
 
 with test_tabs
 
@@ -34,8 +34,7 @@ test "the tick is fixed with the plan, and “Change…” offers it again" {
 test "the tick is shown wherever its plan is" {
   plan = "a 2% threshold, 40 runs, 95% confidence and a clock tick of 16 ms."
   tab = begin(tick: "16")
-  tab.click("Change…")
-  tab.click("Lock these in and begin")
+  start_over(tab)
   expect tab.has_text(css(".disclosures"), "Trial 1 came earlier, with {plan}")
   tab.visit("/?trial=1")
   tab.click("Copy the report")
@@ -100,9 +99,7 @@ test "noise takes nothing off the tick" {
 test "an excluded pair is the shortest only for the range that puts it back" {
   tab = begin(runs: 10, tick: "16")
   enter(tab, [(96.0, 96.0)])
-  tab.click("Exclude pair 1")
-  tab.click("Another program was busy")
-  tab.click("Exclude both runs")
+  exclude(tab, 1, reason: "Another program was busy")
   enter(tab, List.filled(4, (112.0, 112.0)))
   expect range(tab) == "−13.31% to +15.36%" and tab.is_visible("The question is unresolved.")
   expect tab.texts(css(".disclosures li")) == [

@@ -3,7 +3,9 @@ import json
 import test_tabs { css }
 import ./rules/notebook { Notebook }
 import ./rules/samples
-import ./steps { begin, begin_with, enter, open_notebook, type_measure }
+import ./testing/steps {
+  begin, begin_with, enter, exclude, fail_pair, open_notebook, start_over, stop_early, type_measure,
+}
 
 with test_tabs
 
@@ -12,9 +14,7 @@ test "stopping early doesn't hide a pair that was typed" {
   enter(tab, samples.noisy[..2])
   tab.type("Old build", "1111")
   tab.type("New build", "1.777 s")
-  tab.click("Stop early…")
-  tab.click("I ran out of time")
-  tab.click("Stop as unresolved")
+  stop_early(tab)
   expect tab.texts(css(".disclosures li")) == [
     "The trial ended before pair 3 was recorded. What had been typed doesn't count: “1111” for the old build and “1.777 s” for the new build.",
   ]
@@ -37,10 +37,8 @@ test "each timing that was typed is quoted with its measure" {
   expect tab.texts(css("dialog .caution")) == [
     "“1,201”, for Load in the old build, can't be read as a timing, so it won't be in the record. To keep it, cancel and correct it.",
   ]
-  for label in ["Cancel", "Stop early…", "I ran out of time", "Stop as unresolved"] {
-    tab.click(label)
-  }
-
+  tab.click("Cancel")
+  stop_early(tab)
   expect tab.texts(css(".disclosures li")).has(
     "The trial ended before pair 1 was recorded. What had been typed doesn't count: “401” for Paint in the old build, “1,201” for Load in the old build and “1399” for Load in the new build."
   )
@@ -63,14 +61,13 @@ test "however a pair is left, the timings that were typed are in the record and 
   tab = open_notebook(json.encode(notebook), "/?trial=1")
   tab.type("Old build", typed[0])
   tab.type("New build", typed[1])
-  clicks: List<Text> = match exit {
-    :give_up => ["A run failed…", "The browser crashed", "Exclude both runs"]
-    :stop => ["Stop early…", "I ran out of time", "Stop as unresolved"]
-    :revise => ["Change…", "Lock these in and begin"]
-    :decide_by_excluding => ["Exclude pair 1", "I ran the wrong build", "Exclude both runs"]
+  match exit {
+    :give_up => fail_pair(tab)
+    :stop => stop_early(tab)
+    :revise => start_over(tab)
+    :decide_by_excluding => exclude(tab, 1, reason: "I ran the wrong build")
   }
 
-  for label in clicks { tab.click(label) }
   tab.visit("/?trial=1")
   tab.click("Copy the report")
   for shown in [tab.texts(css(".ledger"))[0], tab.copied() else panic("nothing was copied")] {

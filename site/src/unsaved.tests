@@ -4,7 +4,7 @@ import random
 import test_tabs { BrowserTab, css, open_tab }
 import ./rules/notebook { Notebook }
 import ./rules/samples { just_short }
-import ./steps { begin, enter }
+import ./testing/steps { begin, delete_trial, enter, exclude, fail_pair }
 
 with test_tabs
 
@@ -69,8 +69,7 @@ test "the warning goes once there's room, and a later pair has saved the earlier
 
 test "the warning stays in a tab that can't save over what another has done meanwhile" {
   tab = run_out_of_room()
-  other = open_tab("/")
-  for label in ["Delete trial 1", "Delete"] { other.click(label) }
+  delete_trial(open_tab("/"), 1)
   enter(tab, just_short[2..3])
   expect warns(tab) and has_pairs(report(tab), just_short[..3])
   expect open_tab("/?trial=1").is_visible("That trial isn't here")
@@ -116,7 +115,8 @@ test "every screen offers the report of each trial that's unsaved, and moving be
 test "a deletion that couldn't be saved is warned of too" {
   tab = run_out_of_room()
   open_tab("/").click("Lock these in and begin")
-  for label in ["Your trials (2)", "Delete trial 2", "Delete"] { tab.click(label) }
+  tab.click("Your trials (2)")
+  delete_trial(tab, 2)
   expect tab.texts(css(".unsaved :is(b, button)"))
     == ["Your latest change isn't saved.", "Try to save"]
 }
@@ -156,14 +156,8 @@ fn make(move: Move, tab: BrowserTab, step: Int, key: Str) {
   match move {
     :type_half => tab.type("Old build", "{7000 + step}")
     :record => enter(tab, [if step % 2 == 0 { (short, long) } else { (long, short) }])
-    :give_up => for label in ["A run failed…", "The browser crashed", "Exclude both runs"] {
-      tab.click(label)
-    }
-    :exclude => if tab.is_visible("Exclude pair 1") {
-      for label in ["Exclude pair 1", "I mistyped a timing", "Exclude both runs"] {
-        tab.click(label)
-      }
-    }
+    :give_up => fail_pair(tab)
+    :exclude => if tab.is_visible("Exclude pair 1") { exclude(tab, 1) }
     :fill | :free => tab.set_storage_full(move == :fill)
     :retry => if warns(tab) { tab.click("Try to save") }
     :damage => tab.store(:unsent, key, "damaged")

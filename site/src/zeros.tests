@@ -2,7 +2,7 @@
 import test_tabs { BrowserTab, css, open_tab, role }
 import ./rules/plan { Measure, Plan }
 import ./rules/samples { just_short }
-import ./steps { begin_with, enter, type_measure }
+import ./testing/steps { begin_with, enter, fail_pair, type_measure }
 
 with test_tabs
 
@@ -10,12 +10,6 @@ with test_tabs
 const blocking: List<(F64, F64)> = [
   (50.1, 50.3), (49.8, 50.2), (50.4, 49.9), (50.2, 50.1), (49.9, 50.3), (50.3, 50.0), (50.1, 49.8),
 ]
-
-fn fail_pair(tab: BrowserTab) {
-  tab.click("A run failed…")
-  expect tab.count(css("dialog .caution")) == 0
-  for label in ["The browser crashed", "Exclude both runs"] { tab.click(label) }
-}
 
 fn report(tab: BrowserTab) -> Text {
   tab.click("Copy the report")

@@ -1,6 +1,6 @@
 import test_tabs { css }
 import ../rules/samples
-import ../steps { begin, begin_with, enter, enter_paint_and_load }
+import ../testing/steps { begin, begin_with, enter, enter_paint_and_load, exclude, stop_early }
 
 with test_tabs
 
@@ -59,13 +59,9 @@ test "the question gives each build's own change, and so do the record and the r
   enter(tab, samples.just_short[..3] + [(old_times.0, 1400.0), (old_times.1, 1405.0)])
   expect tab.is_visible("Is the machine getting hot?") and tab.is_visible(compared)
   expect tab.has_text(css(".asking"), "Heat or warm-up would slow both builds.")
-  for label in [
-    "Yes, exclude pairs 4 and 5", "Exclude pair 1", "I mistyped a timing", "Exclude both runs",
-    "Stop early…", "I ran out of time", "Stop as unresolved",
-  ] {
-    tab.click(label)
-  }
-
+  tab.click("Yes, exclude pairs 4 and 5")
+  exclude(tab, 1)
+  stop_early(tab)
   tab.reload()
   tab.click("Copy the report")
   line = "After pair 5, the page asked about heat. {compared} That was confirmed, so pairs 4 and 5 were excluded."

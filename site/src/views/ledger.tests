@@ -1,7 +1,10 @@
 import test_tabs { BrowserTab, css, open_tab }
 import ../rules/plan { Confidence }
 import ../rules/samples
-import ../steps { asks_for_old_first, begin, begin_with, enter, enter_paint_and_load, type_measure }
+import ../testing/steps {
+  asks_for_old_first, begin, begin_with, enter, enter_paint_and_load, exclude, exclude_in_own_words,
+  fail_pair, stop_early, type_measure,
+}
 
 with test_tabs
 
@@ -45,9 +48,7 @@ test "a pair is excluded whole, and only with a reason" {
 test "a failed run takes its partner with it" {
   tab = begin()
   tab.type("New build", "990")
-  tab.click("A run failed…")
-  tab.click("The browser crashed")
-  tab.click("Exclude both runs")
+  fail_pair(tab)
   expect ledger(tab) == ["– | 990 | – | Excluded as failed: The browser crashed"]
   expect tab.is_visible("Pair 2 of at most 20") and tab.value("New build") == ""
 }
@@ -55,9 +56,7 @@ test "a failed run takes its partner with it" {
 test "a verdict that rests on an exclusion says so" {
   tab = begin()
   enter(tab, [(1200.0, 900.0)] + samples.slower)
-  tab.click("Exclude pair 1")
-  tab.click("I ran the wrong build")
-  tab.click("Exclude both runs")
+  exclude(tab, 1, reason: "I ran the wrong build")
   expect tab.is_visible("The slowdown is real.") and not tab.is_visible("Exclude pair 2")
   expect tab.has_text(css(".verdict"), "This verdict depends on the exclusions")
   expect tab.texts(css(".disclosures li")) == [
@@ -85,9 +84,7 @@ test "an answer about drift is recorded, whichever it is" {
 
 test "stopping early is unresolved" {
   tab = begin()
-  tab.click("Stop early…")
-  tab.click("I ran out of time")
-  tab.click("Stop as unresolved")
+  stop_early(tab)
   expect tab.is_visible("The question is unresolved.")
   expect tab.is_visible(
     "The trial was stopped early: “I ran out of time”. That is not evidence that nothing changed."
@@ -112,9 +109,7 @@ test "excluding an earlier pair doesn't turn round the one that she's running" {
   tab.type(css("#run-1"), "1111")
 
   // These two went in opposite orders, so one of them would favor each order for pair 3.
-  tab.click("Exclude pair {each(1, 2)}")
-  tab.click("I mistyped a timing")
-  tab.click("Exclude both runs")
+  exclude(tab, each(1, 2))
   tab.reload()
   expect asks_for_old_first(tab) == is_old_first and tab.value(css("#run-1")) == "1111"
 
@@ -152,9 +147,7 @@ test "nothing in the record is hidden or scrolls sideways, at any width" {
   set_time_limit(120s)
   tab = begin()
   enter(tab, List.filled(2, (1200.0999999046326, 1223.8999999761581)))
-  tab.click("Exclude pair 1")
-  tab.type("Reason", "W".repeat(60))
-  tab.click("Exclude both runs")
+  exclude_in_own_words(tab, 1, "W".repeat(60))
   cells = tab.texts(css("tbody :is(span, button)"))
   for width in [320, 360, 430, 568, 640, 667, 768, 844, 932, 1024] {
     tab.resize(width, 800)
@@ -172,9 +165,7 @@ fn by_measure(tab: BrowserTab) -> List<Text> {
 test "a pair lists every measure's timings, and is excluded for them all" {
   tab = begin_with(samples.paint_and_load())
   enter_paint_and_load(tab, samples.paint[..2], samples.slow_load)
-  tab.click("Exclude pair 2")
-  tab.click("I mistyped a timing")
-  tab.click("Exclude both runs")
+  exclude(tab, 2)
   expect tab.texts(css("th")) == ["Measure", "Old (ms)", "New (ms)", "Change"]
   expect by_measure(tab) == [
     "Pair 1",
@@ -193,7 +184,7 @@ test "a failed pair keeps what can be read, which is put back for a measure that
   tab = begin_with(samples.paint_and_load())
   type_measure(tab, "Paint", "401", "")
   type_measure(tab, "Load", "1201", "1399")
-  for label in ["A run failed…", "The browser crashed", "Exclude both runs"] { tab.click(label) }
+  fail_pair(tab)
   enter_paint_and_load(tab, samples.paint, samples.steady_load)
   expect by_measure(tab)[..4] == [
     "Pair 1",

@@ -1,6 +1,6 @@
 import test_tabs { BrowserTab, css, open_tab }
 import ../rules/samples
-import ../steps { enter_paint_and_load, number_in }
+import ../testing/steps { enter_paint_and_load, number_in }
 
 with test_tabs
 

@@ -1,6 +1,6 @@
 import test_tabs { css }
 import ../rules/samples
-import ../steps { begin, enter }
+import ../testing/steps { begin, delete_trial, enter, start_over }
 
 with test_tabs
 
@@ -37,8 +37,7 @@ test "backing out of a change leaves the trial as it was" {
 test "a verdict stands when another trial follows it" {
   tab = begin()
   enter(tab, samples.slower)
-  tab.click("Change…")
-  tab.click("Lock these in and begin")
+  start_over(tab)
   expect tab.has_text(css(".disclosures"), "It ended as real after 5 pairs.")
   tab.back()
   expect tab.is_visible("The slowdown is real.")
@@ -47,8 +46,7 @@ test "a verdict stands when another trial follows it" {
 test "a question that's dodged by changing the plan stays in the record" {
   tab = begin()
   enter(tab, samples.cold_start)
-  tab.click("Change…")
-  tab.click("Lock these in and begin")
+  start_over(tab)
   tab.visit("/?trial=1")
   expect tab.texts(css(".disclosures li")) == [
     "Trial 2 came later, with a 2% threshold, 40 runs and 95% confidence. It had no verdict after 0 pairs.",
@@ -59,8 +57,7 @@ test "a question that's dodged by changing the plan stays in the record" {
 
 test "going back to change the first trial again doesn't hide the attempts in between" {
   tab = begin()
-  tab.click("Change…")
-  tab.click("Lock these in and begin")
+  start_over(tab)
   enter(tab, samples.slower[..4])
   tab.visit("/?revise=1")
   tab.click("Lock these in and begin")
@@ -80,12 +77,10 @@ test "going back to change the first trial again doesn't hide the attempts in be
 
 test "deleting an unwelcome attempt doesn't hide it from the next" {
   tab = begin()
-  tab.click("Change…")
-  tab.click("Lock these in and begin")
+  start_over(tab)
   enter(tab, samples.slower)
   tab.visit("/")
-  tab.click("Delete trial 2")
-  tab.click("Delete")
+  delete_trial(tab, 2)
   for _ in 0..2 {
     tab.visit("/?revise=1")
     tab.click("Lock these in and begin")

@@ -1,8 +1,8 @@
 import test_tabs { BrowserTab, css, open_tab }
 import ../rules/plan { Plan, Threshold, Tick }
 import ../rules/samples
-import ../steps {
-  begin, begin_with, enter, enter_paint_and_load, number_in, read_off, type_measure,
+import ../testing/steps {
+  begin, begin_with, enter, enter_paint_and_load, exclude, number_in, read_off, type_measure,
 }
 
 with test_tabs
@@ -13,9 +13,7 @@ test "the figures follow the pairs that count" {
   enter(tab, [(900.0, 1125.0)])
   expect tab.texts(css(".figures dd")) == ["+25.00%", "Wide open", "2 of 40"]
   enter(tab, samples.noisy)
-  tab.click("Exclude pair 1")
-  tab.click("I mistyped a timing")
-  tab.click("Exclude both runs")
+  exclude(tab, 1)
   expect tab.texts(css(".figures dd")) == ["−0.16%", "−11.20% to +12.26%", "12 of 40"]
   expect tab.count(css(".funnel .dot")) == 5
 }
@@ -66,9 +64,7 @@ test "a trial goes by its own confidence and unit" {
 test "an excluded pair is left out of the band, and out of each build's line" {
   tab = begin()
   enter(tab, samples.noisy[..4] + [(900.0, 1125.0)])
-  tab.click("Exclude pair 5")
-  tab.click("I mistyped a timing")
-  tab.click("Exclude both runs")
+  exclude(tab, 5)
   ends = ["x1", "y2", "y1"].map(name => number_in(tab.attribute(css(".range"), name)))
   expect tab.attribute(css(".band"), "points")?.contains("{ends[0]},{ends[1]} {ends[0]},{ends[2]}")
     == true

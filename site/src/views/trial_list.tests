@@ -1,6 +1,6 @@
 import test_tabs { css }
 import ../rules/samples
-import ../steps { begin, enter, go_on }
+import ../testing/steps { begin, delete_trial, enter, go_on, start_over }
 
 with test_tabs
 
@@ -16,8 +16,7 @@ test "trials are listed newest first, and are deleted only after a yes" {
 
   tab.click("Delete trial 2")
   tab.click("Cancel")
-  tab.click("Delete trial 1")
-  tab.click("Delete")
+  delete_trial(tab, 1)
   expect tab.texts(css(".trials a")) == ["Untitled change"]
   tab.click("Untitled change")
   expect tab.is_visible("Trial 2")
@@ -32,8 +31,7 @@ test "the first screen leads back to a trial that's in progress" {
 
 test "the delete dialog says what will stay, just when something will" {
   tab = begin()
-  tab.click("Change…")
-  tab.click("Lock these in and begin")
+  start_over(tab)
   _ = begin()
   tab.visit("/")
 
@@ -51,8 +49,7 @@ test "the delete dialog names the trials that will still have some of the pairs"
   tab = begin()
   enter(tab, samples.noisy[..1])
   for _ in 0..2 { go_on(tab, 20) }
-  tab.click("Change…")
-  tab.click("Lock these in and begin")
+  start_over(tab)
   enter(tab, samples.noisy[..1])
   tab.visit("/")
 

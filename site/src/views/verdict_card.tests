@@ -1,8 +1,9 @@
 import test_tabs { css }
 import ../rules/plan { Threshold }
 import ../rules/samples
-import ../steps {
-  asks_for_old_first, begin, begin_with, enter, enter_paint_and_load, open_notebook,
+import ../testing/steps {
+  asks_for_old_first, begin, begin_with, enter, enter_paint_and_load, exclude_in_own_words,
+  open_notebook,
 }
 
 with test_tabs
@@ -48,9 +49,7 @@ test "the report has the verdict, the plan and every pair" {
     enter(tab, [timings])
   }
 
-  tab.click("Exclude pair 1")
-  tab.type("Reason", "ps | grep found a <video>")
-  tab.click("Exclude both runs")
+  exclude_in_own_words(tab, 1, "ps | grep found a <video>")
   tab.click("Copy the report")
   copied = tab.copied() else panic("nothing was copied")
   lines = copied.lines()

@@ -1,10 +1,10 @@
 // The steps that many page tests take.
 import json
 import test_tabs { BrowserTab, css, open_tab }
-import ./rules/notebook { Notebook }
-import ./rules/pair { Outcome, Reading, Timings }
-import ./rules/plan { Plan, Threshold }
-import ./rules/samples
+import ../rules/notebook { Notebook }
+import ../rules/pair { Outcome, Reading, Timings }
+import ../rules/plan { Plan, Threshold }
+import ../rules/samples
 
 pub fn begin(runs: Int = 40, tick: Str = "") -> BrowserTab {
   tab = open_tab("/")
@@ -29,6 +29,45 @@ pub fn enter(tab: BrowserTab, pairs: [(F64, F64)]) {
     tab.type("New build", "{new_time}")
     tab.click("Record this pair")
   }
+}
+
+// The reason is one that the dialog suggests.
+pub fn exclude(tab: BrowserTab, number: Int, reason: Str = "I mistyped a timing") {
+  tab.click("Exclude pair {number}")
+  tab.click(reason)
+  tab.click("Exclude both runs")
+}
+
+pub fn exclude_in_own_words(tab: BrowserTab, number: Int, reason: Str) {
+  tab.click("Exclude pair {number}")
+  tab.type("Reason", reason)
+  tab.click("Exclude both runs")
+}
+
+// Whatever has been typed has to be fit to keep, so that the dialog has nothing to warn of.
+pub fn fail_pair(tab: BrowserTab) {
+  tab.click("A run failed…")
+  expect tab.count(css("dialog .caution")) == 0
+  tab.click("The browser crashed")
+  tab.click("Exclude both runs")
+}
+
+pub fn stop_early(tab: BrowserTab) {
+  tab.click("Stop early…")
+  tab.click("I ran out of time")
+  tab.click("Stop as unresolved")
+}
+
+// The tab has to be on the first screen.
+pub fn delete_trial(tab: BrowserTab, id: Int) {
+  tab.click("Delete trial {id}")
+  tab.click("Delete")
+}
+
+// Begins another trial with the same plan, and no timings.
+pub fn start_over(tab: BrowserTab) {
+  tab.click("Change…")
+  tab.click("Lock these in and begin")
 }
 
 // Leaves the form that "Change…" opens ready to go on with this budget.
