@@ -1,5 +1,6 @@
 import test_tabs { css, open_tab }
 import ./rules/samples
+import ./testing/shown { range, terms }
 import ./testing/steps { begin, begin_with, enter, enter_paint_and_load, open_widest }
 
 with test_tabs
@@ -14,7 +15,7 @@ test "the plan that she gives is fixed, and outlasts a reload" {
   tab.click("Lock these in and begin")
   tab.reload()
   expect tab.texts(css("h1")) == ["Lazy fonts"]
-  expect tab.texts(css(".terms b")) == ["1.5%", "25 runs", "99%"]
+  expect terms(tab) == ["1.5%", "25 runs", "99%"]
 }
 
 test "a trial can't begin without a threshold and a budget" {
@@ -54,7 +55,7 @@ test "the most extreme timings are drawn without a panic" {
   }
 
   expect tab.is_visible("The question is unresolved.") and tab.count(css("circle")) == 15
-  expect tab.texts(css(".figures dd"))[1] == "−100.00% to over +10,000%"
+  expect range(tab) == "−100.00% to over +10,000%"
 }
 
 test "random clicks in the middle of a trial break nothing" {

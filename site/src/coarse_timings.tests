@@ -1,6 +1,7 @@
 // What the page makes of timings that have too few digits to show their noise.
 import test_tabs { BrowserTab, css }
 import ./rules/samples
+import ./testing/shown { band_ends_at_range, copied_report, range, record }
 import ./testing/steps { begin, enter, exclude, open_notebook, start_over }
 
 with test_tabs
@@ -10,8 +11,6 @@ with test_tabs
 const earlier_notebook: [u8] = embed "golden/earlier_notebook.json"
 
 fn open_earlier_trial(id: Int) -> BrowserTab { open_notebook(earlier_notebook, "/?trial={id}") }
-
-fn range(tab: BrowserTab) -> Text { tab.texts(css(".figures dd"))[1] }
 
 test "four equal pairs leave a range of one step on each side" {
   (old_text, new_text, expected, sequel) = each(
@@ -41,7 +40,7 @@ test "an excluded pair sets the step only of the range that puts it back" {
   enter(tab, List.filled(4, (1200.0, 1200.0)))
   expect range(tab) == "−8.00% to +8.69%"
   expect tab.is_visible("The question is unresolved.")
-  expect tab.texts(css(".disclosures li")) == [
+  expect record(tab) == [
     "With the excluded pairs put back, the range would be −0.14% to +0.21%, which is all below the threshold.",
   ]
 }
@@ -73,10 +72,8 @@ test "the record and the report mention the earlier rule only where its range is
   id = each(1, 2)
   expected: List<Text> = if id == 1 { [sentence] } else { [] }
   tab = open_earlier_trial(id)
-  expect tab.texts(css(".disclosures li")) == expected
-  tab.click("Copy the report")
-  report = tab.copied() else panic("nothing was copied")
-  expect report.lines().filter(it => it.contains("earlier rule")).join("\n")
+  expect record(tab) == expected
+  expect copied_report(tab).lines().filter(it => it.contains("earlier rule")).join("\n")
     == expected.map(it => "- {it}").join("\n")
 }
 
@@ -94,8 +91,5 @@ test "the funnel's band ends at the range, under either rule" {
   is_earlier = each(true, false)
   tab = if is_earlier { open_earlier_trial(1) } else { begin() }
   if not is_earlier { enter(tab, List.filled(4, (1200.0, 1200.0))) }
-  ends =
-    ["x1", "y2", "y1"].map(name => (tab.attribute(css(".range"), name) else "").replace("%", ""))
-  band = tab.attribute(css(".band"), "points") else ""
-  expect band.contains("{ends[0]},{ends[1]} {ends[0]},{ends[2]}")
+  expect band_ends_at_range(tab)
 }

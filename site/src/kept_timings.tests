@@ -1,9 +1,12 @@
 // Going on from a trial with its timings. The figures are from the ticket that asked for it.
 import test_tabs { BrowserTab, css, open_tab }
 import ./rules/samples { just_short, nearly_real }
+import ./testing/shown {
+  asks_for_old_first, copied_report, figures, range, record, sides_and_ranges, standings,
+}
 import ./testing/steps {
-  ask_to_keep, asks_for_old_first, begin, begin_with, delete_trial, enter, enter_paint_and_load,
-  exclude, fail_pair, go_on, open_widest, stop_early,
+  ask_to_keep, begin, begin_with, delete_trial, enter, enter_paint_and_load, exclude, fail_pair,
+  go_on, open_widest, stop_early,
 }
 
 with test_tabs
@@ -17,16 +20,7 @@ fn five_steady_pairs() -> BrowserTab {
   tab
 }
 
-fn figures(tab: BrowserTab) -> List<Text> { tab.texts(css(".figures dd"))[1..] }
-
-fn record(tab: BrowserTab) -> List<Text> { tab.texts(css(".disclosures li")) }
-
 fn rows(tab: BrowserTab) -> List<Text> { tab.texts(css("tbody td:nth-child(-n+7)")) }
-
-fn report(tab: BrowserTab) -> Text {
-  tab.click("Copy the report")
-  tab.copied() else panic("nothing was copied")
-}
 
 fn kept_line(pair_count: Int, id: Int) -> Text {
   "Pairs 1 to {pair_count} were kept from trial {id}. The budget was chosen afterward, but the rest of the terms were fixed before any timing."
@@ -35,7 +29,7 @@ fn kept_line(pair_count: Int, id: Int) -> Text {
 test "a trial that ended just short of an answer goes on to one" {
   tab = five_steady_pairs()
   expect tab.is_visible("The question is unresolved.")
-  expect figures(tab) == ["−2.03% to +2.41%", "10 of 10"]
+  expect figures(tab)[1..] == ["−2.03% to +2.41%", "10 of 10"]
   before = rows(tab)
   test_tabs.wait(2m)
   ask_to_keep(tab, 20)
@@ -43,19 +37,19 @@ test "a trial that ended just short of an answer goes on to one" {
   tab.click(lock_in)
   for _ in 0..2 {
     expect tab.is_visible("Trial 2") and tab.is_visible("Pair 6 of at most 10")
-    expect figures(tab) == ["−2.03% to +2.41%", "10 of 20"] and rows(tab) == before
+    expect figures(tab)[1..] == ["−2.03% to +2.41%", "10 of 20"] and rows(tab) == before
     expect asks_for_old_first(tab) == (before.count(it => it == "old, new") == 2)
     tab.reload()
   }
 
   enter(tab, just_short[5..6])
-  expect tab.is_visible("Any slowdown is negligible.") and figures(tab)[0] == "−1.50% to +1.74%"
+  expect tab.is_visible("Any slowdown is negligible.") and range(tab) == "−1.50% to +1.74%"
   expect record(tab) == [
     "Trial 1 came earlier, with a 2% threshold, 10 runs and 95% confidence. It ended as unresolved after 5 pairs.",
     "Each attempt is another chance of a fluke, and the confidence here covers this one alone.",
     kept_line(5, 1),
   ]
-  expect report(tab).contains("\n- {kept_line(5, 1)}\n")
+  expect copied_report(tab).contains("\n- {kept_line(5, 1)}\n")
 
   tab.visit("/?trial=1")
   expect tab.is_visible("The question is unresolved.") and rows(tab) == before
@@ -66,12 +60,12 @@ test "a trial that ended just short of an answer goes on to one" {
 test "kept timings can end as real under a new title, and there's then no offer" {
   tab = begin(runs: 10)
   enter(tab, nearly_real[..5])
-  expect tab.is_visible("The question is unresolved.") and figures(tab)[0] == "+1.47% to +7.01%"
+  expect tab.is_visible("The question is unresolved.") and range(tab) == "+1.47% to +7.01%"
   ask_to_keep(tab, 20)
   tab.type("What changed?", "Lazier fonts")
   tab.click(lock_in)
   enter(tab, nearly_real[5..])
-  expect tab.is_visible("The slowdown is real.") and figures(tab)[0] == "+2.23% to +6.23%"
+  expect tab.is_visible("The slowdown is real.") and range(tab) == "+2.23% to +6.23%"
   expect tab.texts(css("h1")) == ["Lazier fonts"]
 
   // The second time, it's a trial with no pairs.
@@ -91,8 +85,8 @@ test "exclusions and answers come too, and an unanswered question is asked first
   tab.click("Yes, exclude pair 1")
   fail_pair(tab)
   if is_answered { go_on(tab, 20) }
-  expect tab.is_visible("Trial 2") and figures(tab) == ["Wide open", "10 of 20"]
-  expect tab.texts(css("td.wrap")) == [
+  expect tab.is_visible("Trial 2") and figures(tab)[1..] == ["Wide open", "10 of 20"]
+  expect standings(tab) == [
     "Excluded after pair 4: The machine was warming up",
     "Counted",
     "Counted",
@@ -105,7 +99,7 @@ test "exclusions and answers come too, and an unanswered question is asked first
   ]
 
   enter(tab, just_short[4..6])
-  expect tab.is_visible("Any slowdown is negligible.") and figures(tab)[0] == "−1.97% to +1.87%"
+  expect tab.is_visible("Any slowdown is negligible.") and range(tab) == "−1.97% to +1.87%"
   expect record(tab)[4..] == [
     "With the excluded pairs put back, the range would be −1.41% to +1.39%, which is all below the threshold.",
     "1 excluded pair couldn't be put back, since it has a timing that's missing or zero.",
@@ -130,12 +124,12 @@ test "a reason for stopping and a half-typed pair stay behind, and the trials th
   expect tab.is_visible("Pair 4 of at most 10")
   expect tab.value("Old build") == "" and tab.value("New build") == ""
   exclude(tab, 2)
-  expect tab.texts(css("td.wrap"))[1] == "Excluded after pair 3: I mistyped a timing"
+  expect standings(tab)[1] == "Excluded after pair 3: I mistyped a timing"
 
   tab.visit("/?trial=1")
   expect tab.has_text(css(".verdict"), "The trial was stopped early: “I ran out of time”.")
   expect tab.has_text(css(".disclosures"), "“1208” for the old build")
-  expect tab.texts(css("td.wrap")) == ["Counted", "Counted", "Counted"]
+  expect standings(tab) == ["Counted", "Counted", "Counted"]
 }
 
 test "several measures go on until the last is below its threshold" {
@@ -143,12 +137,11 @@ test "several measures go on until the last is below its threshold" {
   enter_paint_and_load(tab, samples.paint, just_short)
   expect tab.is_visible("The question is unresolved.")
   go_on(tab, 20)
-  ranges = css(".ranges :is(.side, dl > :nth-child(2) dd)")
   enter_paint_and_load(tab, [(403.0, 402.0)], just_short[5..])
-  expect tab.texts(ranges)[2..] == ["Still open", "−1.80% to +2.06%"]
+  expect sides_and_ranges(tab)[2..] == ["Still open", "−1.80% to +2.06%"]
   enter_paint_and_load(tab, [(401.0, 402.0)], just_short[6..])
   expect tab.is_visible("Any slowdown is negligible.")
-  expect tab.texts(ranges)
+  expect sides_and_ranges(tab)
     == ["Below its threshold", "−1.01% to +1.09%", "Below its threshold", "−1.33% to +1.66%"]
 }
 
@@ -171,7 +164,7 @@ test "timings can be kept twice, and the record says so once both earlier trials
   ]
 
   enter(tab, just_short[5..6])
-  expect report(tab).contains("\n- {kept_line(6, 2)}\n")
+  expect copied_report(tab).contains("\n- {kept_line(6, 2)}\n")
 }
 
 test "the box is unchecked at first, and then nothing is kept, even by a trial that had kept some" {
@@ -283,8 +276,8 @@ test "timings are kept only once, even by a form that was open, and after their 
   go_on(tab, 30)
   enter(tab, nearly_real[5..])
   expect tab.is_visible("Trial 3") and tab.is_visible("The slowdown is real.")
-  expect figures(tab)[0] == "+2.55% to +6.50%" and report(tab).contains("Pairs excluded: 1.")
-  expect tab.texts(css("td.wrap"))[1] == "Excluded after pair 5: I ran the wrong build"
+  expect range(tab) == "+2.55% to +6.50%" and copied_report(tab).contains("Pairs excluded: 1.")
+  expect standings(tab)[1] == "Excluded after pair 5: I ran the wrong build"
 
   tab.visit("/")
   for id in [2, 3] { delete_trial(tab, id) }

@@ -1,5 +1,6 @@
 // No trial of a series can be handed in as if the others hadn't happened.
-import test_tabs { BrowserTab, css, open_tab }
+import test_tabs { BrowserTab, open_tab }
+import ./testing/shown { copied_report, record }
 import ./testing/steps { begin, delete_trial, enter }
 
 with test_tabs
@@ -18,13 +19,9 @@ fn change(id: Int, tick: Str = "") -> BrowserTab {
   tab
 }
 
-fn record(tab: BrowserTab) -> List<Text> { tab.texts(css(".disclosures li")) }
-
-// The same lines in the report, where they follow three about the plan and the pairs.
-fn report(tab: BrowserTab) -> List<Text> {
-  tab.click("Copy the report")
-  copied = tab.copied() else panic("nothing was copied")
-  copied.lines().filter_map(it => Text(try it.strip_prefix("- ")))[3..]
+// The record's lines as the report has them, after three about the plan and the pairs.
+fn record_in_report(tab: BrowserTab) -> List<Text> {
+  copied_report(tab).lines().filter_map(it => Text(try it.strip_prefix("- ")))[3..]
 }
 
 test "a trial lists a later one as it now stands, even once that's deleted" {
@@ -35,13 +32,13 @@ test "a trial lists a later one as it now stands, even once that's deleted" {
 
   enter(second, List.filled(4, (112.0, 160.0)))
   expected: List<Text> = ["Trial 2 came later, {ticking} It ended as real after 4 pairs.", fluke]
-  expect record(first) == expected and report(first) == expected
+  expect record(first) == expected and record_in_report(first) == expected
   expect first.is_visible("Any slowdown is negligible.")
 
   delete_trial(open_tab("/"), 2)
   expect begin().is_visible("Trial 3")
   first.reload()
-  expect record(first) == expected and report(first) == expected
+  expect record(first) == expected and record_in_report(first) == expected
 }
 
 test "an earlier attempt that had no verdict shows the one that it has since reached" {
@@ -59,8 +56,8 @@ test "an earlier attempt that had no verdict shows the one that it has since rea
     "{unfinished} It has since been called real, after 4 pairs.",
     fluke,
   ]
-  expect record(third) == expected and report(third) == expected
-  expect report(second)
+  expect record(third) == expected and record_in_report(third) == expected
+  expect record_in_report(second)
     == [original, "Trial 3 came later, {usual} It ended as negligible after 4 pairs.", fluke]
 
   delete_trial(open_tab("/"), 2)

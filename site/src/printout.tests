@@ -4,6 +4,7 @@ import test_tabs { BrowserTab, css }
 import ./rules/notebook { Notebook }
 import ./rules/pair { Reading, Timings }
 import ./rules/samples { plan_of }
+import ./testing/shown { record, standings, verdict }
 import ./testing/steps { open_notebook, open_widest }
 
 with test_tabs
@@ -28,13 +29,13 @@ test "the printout has the verdict, the plan, and every timing, exclusion and an
   tab = open_notebook(saved, "/?trial=3")
   lay_on_paper(tab)
   expect tab.texts(css("h1, .terms b")) == ["Warm-up confirmed", "2%", "40 runs", "95%"]
-  expect tab.texts(css(".verdict h2, .verdict > p")) == [
+  expect verdict(tab) == [
     "The slowdown is real.",
     "The new build measured 9.45% slower. With 95% confidence, the true change is between +4.24% and +14.92%.",
     "All of that range is above the 2% threshold.",
     "This verdict depends on the exclusions, so read their reasons in the record.",
   ]
-  expect tab.texts(css(".disclosures li")) == [
+  expect record(tab) == [
     "After pair 4, the page asked about warm-up. The runs in pair 1 took 32% longer than the later ones. That was confirmed, so they were excluded.",
     "With the excluded pairs put back, the range would be −1.67% to +17.65%, which is on both sides of the threshold.",
   ]
@@ -104,7 +105,7 @@ test "the longest record fits the paper, even with 17-digit timings and the long
 
   tab = open_notebook(json.encode(longest), "/?trial=1")
   lay_on_paper(tab)
-  expect tab.texts(css("td.wrap")).size == 200
+  expect standings(tab).size == 200
   expect not tab.overflows_horizontally(css("html, .ledger, .ledger :has(table), .ledger td"))
   expect orders_and_dates_are_on_one_line(tab)
 

@@ -1,14 +1,11 @@
 // What the page makes of a clock that ticks, from the plan to the report.
-import test_tabs { BrowserTab, css, open_tab }
+import test_tabs { css, open_tab }
+import ./testing/shown { band_ends_at_range, copied_report, range, record, terms }
 import ./testing/steps { begin, enter, exclude, start_over }
 
 with test_tabs
 
 const question = "How often does the clock tick?"
-
-fn terms(tab: BrowserTab) -> List<Text> { tab.texts(css(".terms b")) }
-
-fn range(tab: BrowserTab) -> Text { tab.texts(css(".figures dd"))[1] }
 
 test "a tick that's out of range or isn't a number is refused, and no trial begins" {
   tab = open_tab("/")
@@ -37,8 +34,7 @@ test "the tick is shown wherever its plan is" {
   start_over(tab)
   expect tab.has_text(css(".disclosures"), "Trial 1 came earlier, with {plan}")
   tab.visit("/?trial=1")
-  tab.click("Copy the report")
-  expect tab.copied()?.contains("before any timing, with {plan}") == true
+  expect copied_report(tab).contains("before any timing, with {plan}")
   tab.visit("/")
   expect tab.count(css(".trials small"), showing: "0 of 40 runs · 16 ms clock tick") == 2
 }
@@ -72,11 +68,7 @@ test "four equal pairs are widened by the tick, or by their step if that's more"
   enter(tab, List.filled(4, timings))
   expect range(tab) == expected
   expect tab.is_visible(sequel)
-
-  ends =
-    ["x1", "y2", "y1"].map(name => (tab.attribute(css(".range"), name) else "").replace("%", ""))
-  band = tab.attribute(css(".band"), "points") else ""
-  expect band.contains("{ends[0]},{ends[1]} {ends[0]},{ends[2]}")
+  expect band_ends_at_range(tab)
 }
 
 test "the tick is in milliseconds, even for a trial in seconds" {
@@ -102,7 +94,7 @@ test "an excluded pair is the shortest only for the range that puts it back" {
   exclude(tab, 1, reason: "Another program was busy")
   enter(tab, List.filled(4, (112.0, 112.0)))
   expect range(tab) == "−13.31% to +15.36%" and tab.is_visible("The question is unresolved.")
-  expect tab.texts(css(".disclosures li")) == [
+  expect record(tab) == [
     "With the excluded pairs put back, the range would be −15.35% to +18.14%, which is on both sides of the threshold.",
   ]
 }

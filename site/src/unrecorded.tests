@@ -3,6 +3,7 @@ import json
 import test_tabs { css }
 import ./rules/notebook { Notebook }
 import ./rules/samples
+import ./testing/shown { copied_report, record }
 import ./testing/steps {
   begin, begin_with, enter, exclude, fail_pair, open_notebook, start_over, stop_early, type_measure,
 }
@@ -15,7 +16,7 @@ test "stopping early doesn't hide a pair that was typed" {
   tab.type("Old build", "1111")
   tab.type("New build", "1.777 s")
   stop_early(tab)
-  expect tab.texts(css(".disclosures li")) == [
+  expect record(tab) == [
     "The trial ended before pair 3 was recorded. What had been typed doesn't count: “1111” for the old build and “1.777 s” for the new build.",
   ]
 }
@@ -39,7 +40,7 @@ test "each timing that was typed is quoted with its measure" {
   ]
   tab.click("Cancel")
   stop_early(tab)
-  expect tab.texts(css(".disclosures li")).has(
+  expect record(tab).has(
     "The trial ended before pair 1 was recorded. What had been typed doesn't count: “401” for Paint in the old build, “1,201” for Load in the old build and “1399” for Load in the new build."
   )
 }
@@ -69,10 +70,9 @@ test "however a pair is left, the timings that were typed are in the record and 
   }
 
   tab.visit("/?trial=1")
-  tab.click("Copy the report")
-  for shown in [tab.texts(css(".ledger"))[0], tab.copied() else panic("nothing was copied")] {
-    expect typed.all(it => shown.contains(it))
-    expect shown.contains("before pair 7 was recorded")
+  for text in [tab.texts(css(".ledger"))[0], copied_report(tab)] {
+    expect typed.all(it => text.contains(it))
+    expect text.contains("before pair 7 was recorded")
       == (exit != :give_up and typed.any(it => it != ""))
   }
 }

@@ -4,13 +4,14 @@ import random
 import test_tabs { BrowserTab, css, open_tab }
 import ./rules/notebook { Notebook }
 import ./rules/samples { just_short }
+import ./testing/shown { copied_report }
 import ./testing/steps { begin, delete_trial, enter, exclude, fail_pair }
 
 with test_tabs
 
 fn warns(tab: BrowserTab) -> Bool { tab.is_visible(css(".unsaved[role=alert]")) }
 
-fn report(tab: BrowserTab) -> Text {
+fn downloaded_report(tab: BrowserTab) -> Text {
   test_tabs.wait(1s)  // Chromium drops the eleventh download in a second.
   before = tab.downloads().size
   tab.click(css(".unsaved button", showing: "Download"))
@@ -38,8 +39,8 @@ test "pairs that can't be saved are warned of, and their report is offered with 
   }
 
   if not can_save {
-    expect has_pairs(report(tab), just_short[..4])
-    expect report(tab).lines()[2] == "**There's no verdict yet.**"
+    expect has_pairs(downloaded_report(tab), just_short[..4])
+    expect downloaded_report(tab).lines()[2] == "**There's no verdict yet.**"
   }
 
   expect tab.is_visible("Your timings stay in this browser.") == can_save
@@ -71,7 +72,7 @@ test "the warning stays in a tab that can't save over what another has done mean
   tab = run_out_of_room()
   delete_trial(open_tab("/"), 1)
   enter(tab, just_short[2..3])
-  expect warns(tab) and has_pairs(report(tab), just_short[..3])
+  expect warns(tab) and has_pairs(downloaded_report(tab), just_short[..3])
   expect open_tab("/?trial=1").is_visible("That trial isn't here")
 }
 
@@ -87,8 +88,7 @@ test "a verdict that couldn't be saved is in the report, and can be saved once t
   tab = begin()
   tab.set_storage_full(true)
   enter(tab, samples.slower)
-  tab.click("Copy the report")
-  expect tab.copied() == report(tab)
+  expect copied_report(tab) == downloaded_report(tab)
   tab.click("Try to save")
   expect warns(tab) and tab.is_visible("It still couldn't be saved.")
   tab.set_storage_full(false)
@@ -106,7 +106,7 @@ test "every screen offers the report of each trial that's unsaved, and moving be
   tab.click("Your trials (3)")
   expect tab.texts(css(".unsaved b")) == ["2 trials aren't saved as they stand."]
   tab.click("Copy the unsaved reports")
-  written = report(tab)
+  written = downloaded_report(tab)
   expect tab.copied() == written and has_pairs(written, just_short[..2] + samples.cold_start)
   expect written.contains("The page is asking why.") and not written.contains("Trial 1 was fixed")
   expect tab.browser_messages().is_empty()
@@ -190,7 +190,7 @@ test "there's a warning just when a reload would lose something, and its report 
     shown = evidence_in(tab)
     expect (step, move, warns(tab)) == (step, move, shown != evidence_in(reloaded))
     if warns(tab) {
-      written = report(tab)
+      written = downloaded_report(tab)
       expect shown.filter(it => not written.contains(it)) == []
     }
   }

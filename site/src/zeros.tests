@@ -1,7 +1,8 @@
 // A timing of zero can't count, and the record never passes it off as evidence that was put back.
-import test_tabs { BrowserTab, css, open_tab, role }
+import test_tabs { css, open_tab, role }
 import ./rules/plan { Measure, Plan }
 import ./rules/samples { just_short }
+import ./testing/shown { copied_report, range, record }
 import ./testing/steps { begin_with, enter, fail_pair, type_measure }
 
 with test_tabs
@@ -10,11 +11,6 @@ with test_tabs
 const blocking: List<(F64, F64)> = [
   (50.1, 50.3), (49.8, 50.2), (50.4, 49.9), (50.2, 50.1), (49.9, 50.3), (50.3, 50.0), (50.1, 49.8),
 ]
-
-fn report(tab: BrowserTab) -> Text {
-  tab.click("Copy the report")
-  tab.copied() else panic("nothing was copied")
-}
 
 test "zeros are refused, kept in a failed pair, and said not to have been put back" {
   tab = begin_with(samples.plan_with([("Load", 2.0), ("Blocking", 10.0)]))
@@ -43,9 +39,9 @@ test "zeros are refused, kept in a failed pair, and said not to have been put ba
     expect tab.is_visible("Any slowdown is negligible.") and tab.is_visible(caveat)
     expect tab.texts(css(".ranges dl > :nth-child(2) dd"))
       == ["−1.33% to +1.66%", "−1.45% to +1.35%"]
-    expect tab.texts(css(".disclosures li"))[1..] == lines
+    expect record(tab)[1..] == lines
     expect tab.count(css("tr", text: "Blocking 0 180 –")) == 2
-    written = report(tab)
+    written = copied_report(tab)
     expect (lines + [caveat]).all(it => written.contains(it))
     expect written.lines().count(it => it.contains("| Blocking | 0 | 180 | – |")) == 2
     tab.reload()
@@ -58,8 +54,8 @@ test "a pair that failed with nothing typed couldn't be put back either" {
   if has_failed { fail_pair(tab) }
   enter(tab, blocking[..4])
   expect tab.is_visible("Any slowdown is negligible.")
-  expect tab.texts(css(".figures dd"))[1] == "−2.78% to +2.86%"
-  for text in [tab.screen(), report(tab)] {
+  expect range(tab) == "−2.78% to +2.86%"
+  for text in [tab.screen(), copied_report(tab)] {
     expect not text.contains("With the excluded pairs put back")
     for sentence in [
       "1 excluded pair couldn't be put back, since it has a timing that's missing or zero.",

@@ -123,20 +123,3 @@ pub fn enter_paint_and_load(tab: BrowserTab, paint: [(F64, F64)], load: [(F64, F
     tab.click("Record this pair")
   }
 }
-
-pub fn asks_for_old_first(tab: BrowserTab) -> Bool {
-  tab.texts(css(".interview h2")) == ["Run the old build, then the new one."]
-}
-
-// Reads a mark's height off a chart as a person would, from the two lowest labels on its axis.
-pub fn read_off(tab: BrowserTab, chart: Str, mark: Str, attribute: Str) -> F64 {
-  labels = tab.texts(css("{chart} .y-tick"))
-  places = labels.map(label => number_in(tab.attribute(css("{chart} .y-tick", text: label), "y")))
-  place = number_in(tab.attribute(css("{chart} {mark}"), attribute))
-  (first, second) = (number_in(labels[0]), number_in(labels[1]))
-  (first + (second - first) * (place - places[0]) / (places[1] - places[0])).round_to(1)
-}
-
-pub fn number_in(text: Text?) -> F64 {
-  (text else "").replace("%", "").replace("−", "-").to_float() else panic("that isn't a number")
-}

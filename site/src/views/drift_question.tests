@@ -1,5 +1,6 @@
 import test_tabs { css }
 import ../rules/samples
+import ../testing/shown { copied_report }
 import ../testing/steps { begin, begin_with, enter, enter_paint_and_load, exclude, stop_early }
 
 with test_tabs
@@ -63,9 +64,8 @@ test "the question gives each build's own change, and so do the record and the r
   exclude(tab, 1)
   stop_early(tab)
   tab.reload()
-  tab.click("Copy the report")
   line = "After pair 5, the page asked about heat. {compared} That was confirmed, so pairs 4 and 5 were excluded."
-  expect tab.is_visible(line) and tab.copied()?.contains(line) == true
+  expect tab.is_visible(line) and copied_report(tab).contains(line)
 }
 
 test "after a no, the next question names just the pairs that it compares" {

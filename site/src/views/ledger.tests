@@ -1,9 +1,10 @@
 import test_tabs { BrowserTab, css, open_tab }
 import ../rules/plan { Confidence }
 import ../rules/samples
+import ../testing/shown { asks_for_old_first, record, standings }
 import ../testing/steps {
-  asks_for_old_first, begin, begin_with, enter, enter_paint_and_load, exclude, exclude_in_own_words,
-  fail_pair, stop_early, type_measure,
+  begin, begin_with, enter, enter_paint_and_load, exclude, exclude_in_own_words, fail_pair,
+  stop_early, type_measure,
 }
 
 with test_tabs
@@ -59,7 +60,7 @@ test "a verdict that rests on an exclusion says so" {
   exclude(tab, 1, reason: "I ran the wrong build")
   expect tab.is_visible("The slowdown is real.") and not tab.is_visible("Exclude pair 2")
   expect tab.has_text(css(".verdict"), "This verdict depends on the exclusions")
-  expect tab.texts(css(".disclosures li")) == [
+  expect record(tab) == [
     "With the excluded pairs put back, the range would be −23.86% to +38.72%, which is on both sides of the threshold.",
   ]
 }
@@ -76,7 +77,7 @@ test "an answer about drift is recorded, whichever it is" {
   tab = begin()
   enter(tab, samples.cold_start)
   tab.click(answer)
-  expect tab.texts(css("td.wrap")) == [standing, "Counted", "Counted", "Counted"]
+  expect standings(tab) == [standing, "Counted", "Counted", "Counted"]
   expect tab.is_visible(
     "After pair 4, the page asked about warm-up. In pair 1, compared with pairs 2 to 4, the old build took 35% longer and the new build took 26% longer. {decision}"
   )
@@ -99,7 +100,7 @@ test "an exclusion is refused if another tab reached the verdict meanwhile" {
   enter(open_tab("/?trial=1"), samples.slower[4..])
   tab.click("Exclude both runs")
   expect tab.is_visible("That wasn't recorded, because the trial had already moved on.")
-  expect tab.texts(css("td.wrap")) == List.filled(5, Text("Counted"))
+  expect standings(tab) == List.filled(5, Text("Counted"))
 }
 
 test "excluding an earlier pair doesn't turn round the one that she's running" {
@@ -194,7 +195,7 @@ test "a failed pair keeps what can be read, which is put back for a measure that
   ]
   expect tab.is_visible("Any slowdown is negligible.") and not tab.is_visible("Exclude pair 2")
   expect tab.has_text(css(".verdict"), "This verdict depends on the exclusions")
-  expect tab.texts(css(".disclosures li"))[1..] == [
+  expect record(tab)[1..] == [
     "1 excluded pair couldn't be put back for Paint, since it has a timing that's missing or zero.",
     "With the excluded pairs put back, the range for Load would be −11.14% to +18.38%, which is on both sides of the threshold.",
   ]
@@ -208,7 +209,7 @@ test "the record says how the risk is split" {
     (5, Confidence.ninety_nine, "99.8%", 6),
   )
   tab = begin_with(Plan { ..samples.lettered_plan(count), confidence })
-  expect tab.texts(css(".disclosures li")) == [
+  expect record(tab) == [
     "The {confidence.label} confidence covers the {count} measures together. So the risk is split equally, and each range is worked out at {level}, which takes at least {pairs} counted pairs.",
   ]
 }

@@ -1,6 +1,7 @@
 import test_tabs { BrowserTab, css, open_tab }
 import ../rules/samples
-import ../testing/steps { enter_paint_and_load, number_in }
+import ../testing/shown { number_in, sides_and_ranges }
+import ../testing/steps { enter_paint_and_load }
 
 with test_tabs
 
@@ -18,7 +19,7 @@ fn plan_measures(measures: [(Str, Str)]) -> BrowserTab {
   tab
 }
 
-fn terms(tab: BrowserTab) -> Text { tab.texts(css(".terms > span")).join(", ") }
+fn labeled_terms(tab: BrowserTab) -> Text { tab.texts(css(".terms > span")).join(", ") }
 
 test "the measures are fixed with the plan, shown wherever it is, and offered by “Change…”" {
   tab = plan_measures([(" Paint ", "5"), ("Load", "2")])
@@ -26,7 +27,7 @@ test "the measures are fixed with the plan, shown wherever it is, and offered by
   tab.click(begin)
   enter_paint_and_load(tab, samples.paint, samples.noisy_load)
   expect tab.is_visible("The question is unresolved.")
-  expect tab.texts(css(".ranges :is(.side, dl > :nth-child(2) dd)"))
+  expect sides_and_ranges(tab)
     == ["Below its threshold", "−1.88% to +2.02%", "Still open", "−7.02% to +9.22%"]
 
   tab.click("Change…")
@@ -39,14 +40,15 @@ test "the measures are fixed with the plan, shown wherever it is, and offered by
   tab.click(begin)
   two = "thresholds of 5% for Paint and 2% for Load"
   three = "thresholds of 5% for Paint, 2% for Load and 7.5% for Script"
-  expect terms(tab)
+  expect labeled_terms(tab)
     == "Paint threshold 5%, Load threshold 2%, Script threshold 7.5%, Budget 10 runs, Confidence 95%"
   expect tab.is_visible(
     "Trial 1 came earlier, with {two}, 10 runs and 95% confidence. It ended as unresolved after 5 pairs."
   )
 
   tab.visit("/?trial=1")
-  expect terms(tab) == "Paint threshold 5%, Load threshold 2%, Budget 10 runs, Confidence 95%"
+  expect labeled_terms(tab)
+    == "Paint threshold 5%, Load threshold 2%, Budget 10 runs, Confidence 95%"
   expect tab.is_visible(
     "Trial 2 came later, with {three}, 10 runs and 95% confidence. It had no verdict after 0 pairs."
   )
@@ -82,7 +84,7 @@ test "there can't be seven measures, or just one with a name" {
 
   tab.click("Remove measure 1")
   tab.click(begin)
-  expect terms(tab) == "Threshold 2%, Budget 40 runs, Confidence 95%"
+  expect labeled_terms(tab) == "Threshold 2%, Budget 40 runs, Confidence 95%"
 }
 
 test "the focus follows the measures as they come and go" {

@@ -1,5 +1,5 @@
 import test_tabs { BrowserTab, css, open_tab }
-import ../testing/steps { number_in }
+import ../testing/shown { number_in }
 
 with test_tabs
 

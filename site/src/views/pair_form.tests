@@ -1,9 +1,8 @@
 import test_tabs { css, open_tab, role }
 import ../rules/plan { Plan }
 import ../rules/samples
-import ../testing/steps {
-  asks_for_old_first, begin, begin_with, enter, enter_paint_and_load, type_measure,
-}
+import ../testing/shown { asks_for_old_first }
+import ../testing/steps { begin, begin_with, enter, enter_paint_and_load, type_measure }
 
 with test_tabs
 

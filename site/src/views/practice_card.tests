@@ -1,4 +1,5 @@
 import test_tabs { css, open_tab, wait }
+import ../testing/shown { copied_report }
 
 with test_tabs
 
@@ -27,6 +28,5 @@ test "practice stops for questions, and tells the truth only at the end" {
   }
 
   expect tab.is_visible(truth) and tab.has_text(css(".disclosures"), "asked about warm-up")
-  tab.click("Copy the report")
-  expect tab.copied()?.contains(truth) == true
+  expect copied_report(tab).contains(truth)
 }

@@ -1,5 +1,6 @@
 import test_tabs { css }
 import ../rules/samples
+import ../testing/shown { record, terms }
 import ../testing/steps { begin, delete_trial, enter, start_over }
 
 with test_tabs
@@ -14,15 +15,15 @@ test "changing the threshold ends the trial, and starts an empty one that mentio
   expect tab.is_visible("Trial 2")
     and tab.is_visible("Pair 1 of at most 20")
     and tab.value("Old build") == ""
-  expect tab.texts(css(".terms b")) == ["20%", "40 runs", "95%"]
-  expect tab.texts(css(".disclosures li")) == [
+  expect terms(tab) == ["20%", "40 runs", "95%"]
+  expect record(tab) == [
     "Trial 1 came earlier, with a 2% threshold, 40 runs and 95% confidence. It ended as unresolved after 3 pairs.",
     "Each attempt is another chance of a fluke, and the confidence here covers this one alone.",
   ]
 
   tab.visit("/?trial=1")
   expect tab.is_visible("The question is unresolved.")
-  expect tab.texts(css(".terms b")) == ["2%", "40 runs", "95%"]
+  expect terms(tab) == ["2%", "40 runs", "95%"]
 }
 
 test "backing out of a change leaves the trial as it was" {
@@ -48,7 +49,7 @@ test "a question that's dodged by changing the plan stays in the record" {
   enter(tab, samples.cold_start)
   start_over(tab)
   tab.visit("/?trial=1")
-  expect tab.texts(css(".disclosures li")) == [
+  expect record(tab) == [
     "Trial 2 came later, with a 2% threshold, 40 runs and 95% confidence. It had no verdict after 0 pairs.",
     "Each attempt is another chance of a fluke, and the confidence here covers this one alone.",
     "In pair 1, compared with pairs 2 to 4, the old build took 35% longer and the new build took 26% longer. The page asked why, and got no answer.",
@@ -61,7 +62,7 @@ test "going back to change the first trial again doesn't hide the attempts in be
   enter(tab, samples.slower[..4])
   tab.visit("/?revise=1")
   tab.click("Lock these in and begin")
-  expect tab.texts(css(".disclosures li"))[..2] == [
+  expect record(tab)[..2] == [
     "Trial 1 came earlier, with a 2% threshold, 40 runs and 95% confidence. It ended as unresolved after 0 pairs.",
     "Trial 2 came earlier, with a 2% threshold, 40 runs and 95% confidence. It had no verdict after 4 pairs.",
   ]
@@ -71,7 +72,7 @@ test "going back to change the first trial again doesn't hide the attempts in be
   enter(tab, samples.slower[4..])
   tab.visit("/?revise=3")
   tab.click("Lock these in and begin")
-  expect tab.texts(css(".disclosures li"))[1]
+  expect record(tab)[1]
     == "Trial 2 came earlier, with a 2% threshold, 40 runs and 95% confidence. It ended as real after 5 pairs."
 }
 
@@ -86,7 +87,7 @@ test "deleting an unwelcome attempt doesn't hide it from the next" {
     tab.click("Lock these in and begin")
   }
 
-  expect tab.texts(css(".disclosures li"))[1..3] == [
+  expect record(tab)[1..3] == [
     "Trial 2 came earlier, with a 2% threshold, 40 runs and 95% confidence. It ended as real after 5 pairs.",
     "Trial 3 came earlier, with a 2% threshold, 40 runs and 95% confidence. It had no verdict after 0 pairs.",
   ]

@@ -1,20 +1,19 @@
 import test_tabs { BrowserTab, css, open_tab }
 import ../rules/plan { Plan, Threshold, Tick }
 import ../rules/samples
-import ../testing/steps {
-  begin, begin_with, enter, enter_paint_and_load, exclude, number_in, read_off, type_measure,
-}
+import ../testing/shown { band_ends_at_range, figures, number_in, range, read_off }
+import ../testing/steps { begin, begin_with, enter, enter_paint_and_load, exclude, type_measure }
 
 with test_tabs
 
 test "the figures follow the pairs that count" {
   tab = begin()
-  expect tab.texts(css(".figures dd")) == ["–", "Wide open", "0 of 40"]
+  expect figures(tab) == ["–", "Wide open", "0 of 40"]
   enter(tab, [(900.0, 1125.0)])
-  expect tab.texts(css(".figures dd")) == ["+25.00%", "Wide open", "2 of 40"]
+  expect figures(tab) == ["+25.00%", "Wide open", "2 of 40"]
   enter(tab, samples.noisy)
   exclude(tab, 1)
-  expect tab.texts(css(".figures dd")) == ["−0.16%", "−11.20% to +12.26%", "12 of 40"]
+  expect figures(tab) == ["−0.16%", "−11.20% to +12.26%", "12 of 40"]
   expect tab.count(css(".funnel .dot")) == 5
 }
 
@@ -26,12 +25,7 @@ test "the funnel's marks are where its axis says that they should be" {
   expect read_off(tab, ".funnel", ".range", "y2") == 14.9
   expect read_off(tab, ".funnel", "circle:nth-of-type(1)", "cy") == 10.0
   expect read_off(tab, ".funnel", "circle:nth-of-type(2)", "cy") == 6.9
-
-  // The band's two edges meet the ends of the latest range.
-  ends =
-    ["x1", "y2", "y1"].map(name => (tab.attribute(css(".range"), name) else "").replace("%", ""))
-  band = tab.attribute(css(".band"), "points") else ""
-  expect band.contains("{ends[0]},{ends[1]} {ends[0]},{ends[2]}")
+  expect band_ends_at_range(tab)
 }
 
 test "the readings show each build's own timings, and which are in question or excluded" {
@@ -57,7 +51,7 @@ test "a trial goes by its own confidence and unit" {
   enter(tab, [(1.02, 1.09), (0.99, 1.105), (1.01, 1.085), (1.005, 1.12)])
 
   // At 95%, these same timings are enough for a verdict.
-  expect tab.texts(css(".figures dd")) == ["+9.45%", "+0.18% to +19.58%", "10 of 40"]
+  expect figures(tab) == ["+9.45%", "+0.18% to +19.58%", "10 of 40"]
   expect tab.is_visible("Pair 6 of at most 20") and tab.is_visible("Old (s)")
 }
 
@@ -65,9 +59,7 @@ test "an excluded pair is left out of the band, and out of each build's line" {
   tab = begin()
   enter(tab, samples.noisy[..4] + [(900.0, 1125.0)])
   exclude(tab, 5)
-  ends = ["x1", "y2", "y1"].map(name => number_in(tab.attribute(css(".range"), name)))
-  expect tab.attribute(css(".band"), "points")?.contains("{ends[0]},{ends[1]} {ends[0]},{ends[2]}")
-    == true
+  expect band_ends_at_range(tab)
 
   for build in ["old_build", "new_build"] {
     first_dot = css(".readings circle.{build}:nth-of-type(-n+2)")
@@ -91,7 +83,7 @@ test "each measure's range is given against its own threshold, even beside a rea
   expect ranges(tab)[1] == "Load | Too few pairs | – | Wide open | 2%"
   enter_paint_and_load(tab, samples.paint[..4], samples.slow_load)
   expect tab.is_visible("The slowdown is real.")
-  expect tab.texts(css(".figures dd")) == ["95%", "97.5%", "8 of 40"]
+  expect figures(tab) == ["95%", "97.5%", "8 of 40"]
   expect ranges(tab) == [paint, "Load | Above its threshold | +4.89% | +2.64% to +7.18% | 2%"]
   expect tab.texts(css(".ranges .real h3")) == ["Load"]
 }
@@ -112,7 +104,7 @@ test "the measure that keeps her running is pointed out, until it too is below i
   // By itself, Load has all the risk to spend.
   alone = begin()
   enter(alone, samples.steady_load[..4])
-  expect alone.texts(css(".figures dd"))[1] == "−1.61% to +1.55%"
+  expect range(alone) == "−1.61% to +1.55%"
   expect alone.is_visible("Any slowdown is negligible.")
 }
 

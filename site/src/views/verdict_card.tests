@@ -1,9 +1,9 @@
-import test_tabs { css }
+import test_tabs
 import ../rules/plan { Threshold }
 import ../rules/samples
+import ../testing/shown { asks_for_old_first, copied_report, verdict }
 import ../testing/steps {
-  asks_for_old_first, begin, begin_with, enter, enter_paint_and_load, exclude_in_own_words,
-  open_notebook,
+  begin, begin_with, enter, enter_paint_and_load, exclude_in_own_words, open_notebook,
 }
 
 with test_tabs
@@ -11,7 +11,7 @@ with test_tabs
 test "a real slowdown ends the interview early" {
   tab = begin()
   enter(tab, samples.slower)
-  expect tab.texts(css(".verdict h2, .verdict > p")) == [
+  expect verdict(tab) == [
     "The slowdown is real.",
     "The new build measured 9.45% slower. With 95% confidence, the true change is between +4.24% and +14.92%.",
     "All of that range is above the 2% threshold.",
@@ -22,7 +22,7 @@ test "a real slowdown ends the interview early" {
 test "a negligible slowdown isn't described as no change" {
   tab = begin()
   enter(tab, samples.unchanged)
-  expect tab.texts(css(".verdict h2, .verdict > p")) == [
+  expect verdict(tab) == [
     "Any slowdown is negligible.",
     "The new build measured 0.10% slower. With 95% confidence, the true change is between −1.03% and +1.25%.",
     "All of that range is below the 2% threshold. A smaller slowdown is still possible.",
@@ -33,7 +33,7 @@ test "a negligible slowdown isn't described as no change" {
 test "running out of runs is unresolved, and says that it proves nothing" {
   tab = begin(runs: 10)
   enter(tab, samples.noisy)
-  expect tab.texts(css(".verdict h2, .verdict > p")) == [
+  expect verdict(tab) == [
     "The question is unresolved.",
     "The budget of 10 runs ran out first. That is not evidence that nothing changed.",
     "The new build measured 0.16% faster. With 95% confidence, the true change is between −11.20% and +12.26%.",
@@ -50,8 +50,7 @@ test "the report has the verdict, the plan and every pair" {
   }
 
   exclude_in_own_words(tab, 1, "ps | grep found a <video>")
-  tab.click("Copy the report")
-  copied = tab.copied() else panic("nothing was copied")
+  copied = copied_report(tab)
   lines = copied.lines()
   expect lines[0] == "# Lazy fonts" and lines[2] == "**The slowdown is real.**"
   expect lines[4].contains("between +4.24% and +14.92%")
@@ -77,8 +76,7 @@ test "a negligible verdict and its report give the chance of missing a stall" {
   sentence = "If a stall hits one new run in ten, the chance that all {pairs.size} counted pairs would miss it is {chance}%."
   tab = begin(tick: tick)
   enter(tab, pairs)
-  tab.click("Copy the report")
-  expect tab.is_visible(sentence) and tab.copied()?.contains(sentence) == true
+  expect tab.is_visible(sentence) and copied_report(tab).contains(sentence)
 }
 
 // The build before ticks saved this trial, which has four pairs of 112 and 112.
@@ -86,7 +84,7 @@ const before_ticks: [u8] = embed "../golden/before_ticks.json"
 
 test "a saved trial keeps its verdict and its range, and gives that chance too" {
   tab = open_notebook(before_ticks, "/?trial=1")
-  expect tab.texts(css(".verdict h2, .verdict > p")) == [
+  expect verdict(tab) == [
     "Any slowdown is negligible.",
     "The new build measured a change of 0.00%. With 95% confidence, the true change is between −0.89% and +0.90%.",
     "All of that range is below the 2% threshold. A smaller slowdown is still possible.",
@@ -101,7 +99,7 @@ test "a real verdict names the slow measure, and any that's still open" {
   )
   tab = begin_with(samples.plan_with([("Paint", paint_threshold), ("Load", 2.0)]))
   enter_paint_and_load(tab, samples.paint[..4], samples.slow_load)
-  expect tab.texts(css(".verdict h2, .verdict > p")) == [
+  expect verdict(tab) == [
     "The slowdown is real.",
     "The range for Load is all above its threshold.{still_open}",
     "The new build measured 4.89% slower in Load. With 95% confidence, the true change is between +2.64% and +7.18%.",
@@ -111,13 +109,12 @@ test "a real verdict names the slow measure, and any that's still open" {
 test "a negligible verdict on several measures gives the chance of missing a stall once" {
   tab = begin_with(samples.paint_and_load())
   enter_paint_and_load(tab, samples.paint, samples.steady_load)
-  expect tab.texts(css(".verdict h2, .verdict > p")) == [
+  expect verdict(tab) == [
     "Any slowdown is negligible.",
     "Every measure's range is all below its threshold. A smaller slowdown is still possible.",
     "If a stall hits one new run in ten, the chance that all 5 counted pairs would miss it is 59%.",
   ]
-  tab.click("Copy the report")
-  for text in [tab.screen(), tab.copied() else ""] {
+  for text in [tab.screen(), copied_report(tab)] {
     expect text.split_text("stall").list().size == 2
   }
 }
@@ -125,7 +122,7 @@ test "a negligible verdict on several measures gives the chance of missing a sta
 test "an unresolved verdict names the measure that's still open" {
   tab = begin_with(samples.paint_and_load(runs: 10))
   enter_paint_and_load(tab, samples.paint, samples.noisy_load)
-  expect tab.texts(css(".verdict h2, .verdict > p")) == [
+  expect verdict(tab) == [
     "The question is unresolved.",
     "The budget of 10 runs ran out first. That is not evidence that nothing changed.",
     "The range for Load is still open, on both sides of its threshold.",
