@@ -1,7 +1,7 @@
 import test_tabs { css, open_tab }
 import ./rules/samples
 import ./testing/shown { range, terms }
-import ./testing/steps { begin, begin_with, enter, enter_paint_and_load, open_widest }
+import ./testing/steps { begin, begin_with, enter, enter_measures, open_widest }
 
 with test_tabs
 
@@ -98,6 +98,6 @@ test "six measures fit a phone on every screen, even with the widest names" {
 test "random clicks in a trial with several measures break nothing" {
   set_time_limit(5m)
   tab = begin_with(samples.paint_and_load())
-  enter_paint_and_load(tab, samples.paint[..4], samples.steady_load)
+  enter_measures(tab, [samples.paint[..4], samples.steady_load])
   tab.run_random_steps(60)
 }

@@ -5,8 +5,8 @@ import ./testing/shown {
   asks_for_old_first, copied_report, figures, range, record, sides_and_ranges, standings,
 }
 import ./testing/steps {
-  ask_to_keep, begin, begin_with, delete_trial, enter, enter_paint_and_load, exclude, fail_pair,
-  go_on, open_widest, stop_early,
+  ask_to_keep, begin, begin_with, delete_trial, enter, enter_measures, exclude, fail_pair, go_on,
+  open_widest, stop_early,
 }
 
 with test_tabs
@@ -134,12 +134,12 @@ test "a reason for stopping and a half-typed pair stay behind, and the trials th
 
 test "several measures go on until the last is below its threshold" {
   tab = begin_with(samples.paint_and_load(runs: 10))
-  enter_paint_and_load(tab, samples.paint, just_short)
+  enter_measures(tab, [samples.paint, just_short])
   expect tab.is_visible("The question is unresolved.")
   go_on(tab, 20)
-  enter_paint_and_load(tab, [(403.0, 402.0)], just_short[5..])
+  enter_measures(tab, [[(403.0, 402.0)], just_short[5..]])
   expect sides_and_ranges(tab)[2..] == ["Still open", "−1.80% to +2.06%"]
-  enter_paint_and_load(tab, [(401.0, 402.0)], just_short[6..])
+  enter_measures(tab, [[(401.0, 402.0)], just_short[6..]])
   expect tab.is_visible("Any slowdown is negligible.")
   expect sides_and_ranges(tab)
     == ["Below its threshold", "−1.01% to +1.09%", "Below its threshold", "−1.33% to +1.66%"]
@@ -226,7 +226,7 @@ test "the form says why the timings can't be kept" {
 
 test "the form says why they can't be kept for other measures" {
   tab = begin_with(samples.paint_and_load(runs: 10))
-  enter_paint_and_load(tab, samples.paint, just_short)
+  enter_measures(tab, [samples.paint, just_short])
   ask_to_keep(tab, 20)
   match each(0..3) {
     0 => {

@@ -10,7 +10,7 @@ import ./rules/drift { Drift }
 import ./rules/notebook { Notebook }
 import ./rules/pair { Reading }
 import ./rules/plan { Confidence, Measure, Percent, Plan, Unit }
-import ./rules/samples { plan_of, record_all }
+import ./rules/samples { plan_of, record_each }
 import ./rules/sequential { Interval }
 import ./rules/trial { Rule, Trial }
 import ./testing/steps { open_notebook }
@@ -138,10 +138,9 @@ fn cutoff_trials(rule: Rule) -> List<Trial> {
     for usual in 3..19 {
       var trial =
         trial_under(rule, Plan { ..plan_of(40), measures: [Measure { threshold: 0.01 }] }, 1)
-      record_all(
-        edit trial,
+      record_each(edit trial, [
         ticks.map(it => (F64(100 * (usual + it.0)), F64(100 * (usual + it.1)))),
-      )
+      ])
       trials.push(trial)
     }
   }
@@ -197,7 +196,7 @@ fn play(rule: Rule, seed: u32) -> List<Trial> {
           Clock.now(),
         )
       } else {
-        record_all(edit trial, [(old_time, new_time)])
+        record_each(edit trial, [[(old_time, new_time)]])
       }
     }
 

@@ -3,7 +3,7 @@ import json
 import random
 import ./rules/pair { Outcome, Reading, Timing, Timings }
 import ./rules/plan { Confidence, Plan, Tick, Unit }
-import ./rules/samples { plan_of }
+import ./rules/samples { agree, plan_of }
 import ./rules/sequential { Interval }
 import ./rules/trial { Trial }
 import ./text/typed
@@ -72,13 +72,6 @@ fn model_range(pairs: [Timings], plan: Plan, largest_step: Int) -> Interval? {
   by_tick = 1e6 * (plan.tick.map(it => F64(it)) else 0.0) / shortest
   margin = spreads * spread + max(by_step, by_tick)
   Interval { low: 100.0 * (mean - margin).expm1(), high: 100.0 * (mean + margin).expm1() }
-}
-
-// The high ends may also differ by `share` of their size.
-fn agree(actual: Interval?, modeled: Interval?, share: F64 = 0.0) -> Bool {
-  (some(a), some(b)) = (actual, modeled) else return actual == modeled
-  a.low.is_near(b.low, 1e-9)
-    and (a.high == b.high or a.high.is_near(b.high, 1e-9 + share * min(a.high, b.high).abs()))
 }
 
 fn expect_modeled_ranges(trial: Trial, largest_step: Int, share: F64 = 0.0) {
@@ -185,7 +178,7 @@ test "on a steady machine, no clock's tick hides the true change from the range"
   new_time = old_time * (0.9 + 0.2 * rng.float())
   per_tick = if unit == :seconds { tick / 1000.0 } else { tick }
   while not trial.has_ended() {
-    samples.record_all(edit trial, [(old_time.floor() * per_tick, new_time.floor() * per_tick)])
+    samples.record_each(edit trial, [[(old_time.floor() * per_tick, new_time.floor() * per_tick)]])
   }
 
   range = trial.interval(0) else panic("a trial with no exclusions ends with a range")

@@ -53,7 +53,7 @@ test "however a pair is left, the timings that were typed are in the record and 
   exit = each(Exit.all)
   var notebook = Notebook()
   id = notebook.start(samples.plan_of(14), 1, Clock.now())
-  for at, recorded in samples.trial_of([(1200.0, 900.0)] + samples.slower).pairs {
+  for at, recorded in samples.trial_of([[(1200.0, 900.0)] + samples.slower]).pairs {
     notebook.apply(id, :record(at, recorded.outcome, Clock.now()))
   }
 

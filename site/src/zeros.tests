@@ -3,17 +3,12 @@ import test_tabs { css, open_tab, role }
 import ./rules/plan { Measure, Plan }
 import ./rules/samples { just_short }
 import ./testing/shown { copied_report, range, record }
-import ./testing/steps { begin_with, enter, fail_pair, type_measure }
+import ./testing/steps { begin_with, enter, enter_measures, fail_pair, type_measure }
 
 with test_tabs
 
-// The ticket that found this gave these timings, and the ranges below.
-const blocking: List<(F64, F64)> = [
-  (50.1, 50.3), (49.8, 50.2), (50.4, 49.9), (50.2, 50.1), (49.9, 50.3), (50.3, 50.0), (50.1, 49.8),
-]
-
 test "zeros are refused, kept in a failed pair, and said not to have been put back" {
-  tab = begin_with(samples.plan_with([("Load", 2.0), ("Blocking", 10.0)]))
+  tab = begin_with(samples.load_and_blocking())
   for _ in 0..2 {
     type_measure(tab, "Load", "1204", "1206")
     type_measure(tab, "Blocking", "0", "180")
@@ -24,12 +19,7 @@ test "zeros are refused, kept in a failed pair, and said not to have been put ba
     fail_pair(tab)
   }
 
-  for at in 0..7 {
-    type_measure(tab, "Load", "{just_short[at].0}", "{just_short[at].1}")
-    type_measure(tab, "Blocking", "{blocking[at].0}", "{blocking[at].1}")
-    tab.click("Record this pair")
-  }
-
+  enter_measures(tab, [just_short, samples.blocking], names: ["Load", "Blocking"])
   lines: List<Text> = [
     "With the excluded pairs put back, the range for Load would be −0.86% to +1.19%, which is all below the threshold.",
     "2 excluded pairs couldn't be put back for Blocking, since each has a timing that's missing or zero.",
@@ -52,7 +42,7 @@ test "a pair that failed with nothing typed couldn't be put back either" {
   has_failed = each(true, false)
   tab = begin_with(Plan { ..samples.plan_of(40), measures: [Measure { threshold: 10.0 }] })
   if has_failed { fail_pair(tab) }
-  enter(tab, blocking[..4])
+  enter(tab, samples.blocking[..4])
   expect tab.is_visible("Any slowdown is negligible.")
   expect range(tab) == "−2.78% to +2.86%"
   for text in [tab.screen(), copied_report(tab)] {

@@ -3,15 +3,17 @@ import random
 import ./notebook { Kept, Notebook, Step, Taker }
 import ./pair { Pair, Reading, Timings }
 import ./plan { Confidence, Runs }
-import ./samples { just_short, paint, paint_and_load, plan_of, plan_with, trial_of, trial_with }
+import ./samples { just_short, paint, paint_and_load, plan_of, plan_with, trial_of }
 import ./trial { Refused }
 
 test "timings are offered once there's a pair, and until they're called real or negligible" {
-  var failed = trial_of([])
+  var failed = trial_of([[]])
   failed.record(0, :failed([Reading { old_time: none, new_time: none }], "Crashed"), Clock.now())
-  expect [failed, trial_of(samples.cold_start), trial_of(samples.noisy, runs: 10)].all(is_offered)
+  expect [failed, trial_of([samples.cold_start]), trial_of([samples.noisy], plan: plan_of(10))].all(
+    is_offered
+  )
 
-  refused = trial_of(each(samples.noisy[..0], samples.slower[..], samples.unchanged[..]))
+  refused = trial_of([each(samples.noisy[..0], samples.slower[..], samples.unchanged[..])])
   expect not is_offered(refused)
   expect refused.carried_on(plan_of(100), 1, Clock.now()) fails Refused {}
 }
@@ -33,12 +35,12 @@ test "only the title and the budget can change, and the budget needs room for a 
   ]
 
   for (plan, expected) in cases {
-    expect obstacles(trial_with(was, [just_short[..5]]), plan) == expected
+    expect obstacles(trial_of([just_short[..5]], plan: was), plan) == expected
   }
 }
 
 test "measures can't be added, renamed, dropped or moved, but a name's case can change" {
-  trial = trial_with(paint_and_load(), [paint, just_short])
+  trial = trial_of([paint, just_short], plan: paint_and_load())
   for plan in [
     plan_with([("Paint", 5.0), ("Load", 2.0), ("Script", 2.0)]),
     plan_with([("Paint", 5.0), ("Loaded", 2.0)]),
@@ -54,7 +56,7 @@ test "measures can't be added, renamed, dropped or moved, but a name's case can 
 }
 
 test "the order that a half-run pair was asked for in stays behind" {
-  var trial = trial_of(samples.noisy[..3])
+  var trial = trial_of([samples.noisy[..3]])
   asked = trial.next_order()
   for at in 0..3 {
     if trial.pairs[at].order != asked { trial.exclude(at, "A backup ran") }
@@ -67,10 +69,10 @@ test "the order that a half-run pair was asked for in stays behind" {
 test "timings from under the earlier rule are judged as they would be in a trial begun today" {
   pairs = each(List.filled(3, (1200.0, 1200.0)), samples.borderline_drift)
   var earlier = samples.earlier_trial(plan_of(40), 1)
-  samples.record_all(edit earlier, pairs)
+  samples.record_each(edit earlier, [pairs])
   var kept = earlier.carried_on(plan_of(40), 1, Clock.now())
-  samples.record_all(edit kept, [(1200.0, 1200.0)])
-  fresh = trial_of(pairs + [(1200.0, 1200.0)])
+  samples.record_each(edit kept, [[(1200.0, 1200.0)]])
+  fresh = trial_of([pairs + [(1200.0, 1200.0)]])
   expect (kept.status(), kept.interval(0)) == (fresh.status(), fresh.interval(0))
 }
 

@@ -3,7 +3,7 @@ import json
 import random
 import ./pair { Outcome, Reading, Timings }
 import ./plan { Confidence, Percent, Plan, Tick }
-import ./samples { lettered_plan, paint, paint_and_load, trial_with }
+import ./samples { agree, lettered_plan, paint, paint_and_load, trial_of }
 import ./sequential { Interval }
 import ./trial { Refused, Trial, Verdict }
 
@@ -15,13 +15,13 @@ fn ranges(trial: Trial) -> List<Text> {
 }
 
 test "one measure that's above its threshold is enough for “real”" {
-  trial = trial_with(paint_and_load(), [paint[..4], samples.slow_load[..4]])
+  trial = trial_of([paint[..4], samples.slow_load[..4]], plan: paint_and_load())
   expect trial.status() == :ended(:real) and trial.findings() == [:negligible, :real]
   expect ranges(trial) == ["-4.32 to 4.52", "2.64 to 7.18"]
 }
 
 test "“negligible” waits for every measure" {
-  var trial = trial_with(paint_and_load(), [paint[..4], samples.steady_load[..4]])
+  var trial = trial_of([paint[..4], samples.steady_load[..4]], plan: paint_and_load())
   expect trial.status() == :running and trial.findings() == [:negligible, none]
   samples.record_each(edit trial, [paint[4..], samples.steady_load[4..]])
   expect trial.status() == :ended(:negligible)
@@ -31,15 +31,15 @@ test "“negligible” waits for every measure" {
 test "four pairs are enough for a range with three measures, but not with four" {
   (count, pair_count) = each((3, 4), (4, 5))
   pairs = List.filled(pair_count, (112.0, 112.0))
-  expect ranges(trial_with(lettered_plan(count), List.filled(count, pairs[1..])))
+  expect ranges(trial_of(List.filled(count, pairs[1..]), plan: lettered_plan(count)))
     .all(it => it == "none")
-  trial = trial_with(lettered_plan(count), List.filled(count, pairs))
+  trial = trial_of(List.filled(count, pairs), plan: lettered_plan(count))
   expect trial.status() == :ended(:negligible)
   expect ranges(trial) == List.filled(count, Text("-0.89 to 0.90"))
 }
 
 test "a pair that lacks a measure, or has one too many, is neither recorded nor read back" {
-  var trial = trial_with(paint_and_load(), [paint[..1], samples.slow_load[..1]])
+  var trial = trial_of([paint[..1], samples.slow_load[..1]], plan: paint_and_load())
   expect samples.record_each(edit trial, List.filled(each(1, 3), paint)) fails Refused {}
   saved = json.encode(trial)
   expect json.try_decode<Trial>(saved) == trial
@@ -50,7 +50,7 @@ test "the question is about the first measure that drifts, and its answer covers
   (first_paint, measure) = each(((401.0, 403.0), 1), ((451.0, 453.0), 0))
   is_excluded = each(true, false)
   cold_load = [(1501.0, 1504.0)] + samples.steady_load[1..4]
-  var trial = trial_with(paint_and_load(), [[first_paint] + paint[1..4], cold_load])
+  var trial = trial_of([[first_paint] + paint[1..4], cold_load], plan: paint_and_load())
   :asking(asked) = trial.status() else panic("the first pair is slow")
   expect (asked.cause, asked.from, asked.until, asked.measure) == (:warm_up, 0, 1, measure)
   trial.answer(asked, is_excluded)
@@ -62,14 +62,15 @@ test "the question is about the first measure that drifts, and its answer covers
 }
 
 test "a drift in one measure holds back another's verdict" {
-  var trial = trial_with(paint_and_load(), [[(451.0, 453.0)] + paint[1..4], samples.slow_load[..4]])
+  var trial =
+    trial_of([[(451.0, 453.0)] + paint[1..4], samples.slow_load[..4]], plan: paint_and_load())
   :asking(asked) = trial.status() else panic("the first pair is slow")
   trial.answer(asked, false)
   expect trial.status() == :ended(:real)
 }
 
 test "a saved answer about a measure that isn't in the plan can't be read" {
-  var trial = trial_with(paint_and_load(), [paint[..4], samples.cold_start])
+  var trial = trial_of([paint[..4], samples.cold_start], plan: paint_and_load())
   :asking(asked) = trial.status() else panic("the first pair is slow")
   trial.answer(asked, false)
   expect json.try_decode<Trial>(json.encode(trial).replace(`"measure":1`, `"measure":2`)) is none
@@ -103,11 +104,6 @@ fn model_verdict(measures: [List<Timings>], plan: Plan) -> Verdict {
   }
 
   if below == measures.size { :negligible } else { :unresolved }
-}
-
-fn agree(actual: Interval?, modeled: Interval?) -> Bool {
-  (some(a), some(b)) = (actual, modeled) else return actual == modeled
-  a.low.is_near(b.low, 1e-7) and a.high.is_near(b.high, 1e-7 + 1e-9 * b.high.abs())
 }
 
 test "each range, and the verdict, agree with a plain model after every pair" (
@@ -162,8 +158,12 @@ test "each range, and the verdict, agree with a plain model after every pair" (
 
     expect json.try_decode<Trial>(json.encode(trial)) == trial
     for at in 0..count {
-      expect agree(trial.interval(at), model_range(counted[at], plan))
-      expect agree(trial.interval_without_exclusions(at), model_range(put_back[at], plan))
+      for (range, pairs) in [
+        (trial.interval(at), counted[at]),
+        (trial.interval_without_exclusions(at), put_back[at]),
+      ] {
+        expect agree(range, model_range(pairs, plan), within: 1e-7, share: 1e-9)
+      }
     }
 
     // An exclusion can tip the order, which holds a verdict back.

@@ -1,8 +1,10 @@
-// Plans and timings that several files' tests share. Their intervals were worked out by a separate
-// program, which solved the paper's inequality by bisection.
+// Plans and timings that several files' tests share. A pair is the old build's time and then the
+// new one's. The ranges in these comments were worked out by a separate program, which solved the
+// inequality of the paper that sequential.stet cites, by bisection.
 import json
 import ./pair { Timings }
-import ./plan { Measure, Name, Plan, Runs, Threshold, Unit }
+import ./plan { Measure, Name, Plan, Runs, Threshold }
+import ./sequential { Interval }
 import ./trial { Trial }
 
 // +9.45%, from +4.24% to +14.92%.
@@ -25,6 +27,11 @@ pub const cold_start: List<(F64, F64)> = [
   (1350.0, 1270.0), (1000.0, 1020.0), (1010.0, 990.0), (995.0, 1025.0),
 ]
 
+// The range is above 2%, but the first pair raises a question.
+pub const cold_and_slower: List<(F64, F64)> = [
+  (1300.0, 1431.0), (1000.0, 1101.0), (1010.0, 1110.0), (995.0, 1096.0),
+]
+
 // The first three pairs are slower by exactly the score that raises a question, so rounding
 // decides.
 pub const borderline_drift: List<(F64, F64)> = [
@@ -32,8 +39,7 @@ pub const borderline_drift: List<(F64, F64)> = [
   (1200.0, 1200.0),
 ]
 
-// The next four are measures of the same five pairs. The ticket that asked for measures gave them,
-// and their ranges.
+// The next four are measures of the same five pairs.
 pub const paint: List<(F64, F64)> = [
   (401.0, 403.0), (404.0, 401.0), (399.0, 402.0), (402.0, 400.0), (400.0, 401.0),
 ]
@@ -50,13 +56,18 @@ pub const noisy_load: List<(F64, F64)> = [
   (1201.0, 1234.0), (1227.0, 1192.0), (1188.0, 1223.0), (1214.0, 1199.0), (1202.0, 1231.0),
 ]
 
-// The ticket that asked for kept timings gave this. Five pairs are from -2.03% to +2.41%.
+// Five pairs are from -2.03% to +2.41%, and the sixth makes them negligible.
 pub const just_short: List<(F64, F64)> = [
   (1201.0, 1213.0), (1209.0, 1198.0), (1196.0, 1207.0), (1208.0, 1199.0), (1202.0, 1209.0),
   (1205.0, 1203.0), (1199.0, 1204.0),
 ]
 
-// The same ticket gave this. Five pairs are from +1.47% to +7.01%.
+// A second measure of those seven pairs.
+pub const blocking: List<(F64, F64)> = [
+  (50.1, 50.3), (49.8, 50.2), (50.4, 49.9), (50.2, 50.1), (49.9, 50.3), (50.3, 50.0), (50.1, 49.8),
+]
+
+// Five pairs are from +1.47% to +7.01%, and the sixth makes them real.
 pub const nearly_real: List<(F64, F64)> = [
   (1201.0, 1263.0), (1207.0, 1240.0), (1198.0, 1261.0), (1204.0, 1243.0), (1202.0, 1258.0),
   (1205.0, 1256.0),
@@ -81,12 +92,16 @@ pub fn paint_and_load(runs: Runs = 40) -> Plan {
   plan_with([("Paint", 5.0), ("Load", 2.0)], runs: runs)
 }
 
+pub fn load_and_blocking(runs: Runs = 40) -> Plan {
+  plan_with([("Load", 2.0), ("Blocking", 10.0)], runs: runs)
+}
+
 // Measures named A, B and so on, each with a threshold of 2%.
 pub fn lettered_plan(count: Int) -> Plan {
   plan_with(["A", "B", "C", "D", "E", "F"][..count].map(name => (name, Threshold(2.0))))
 }
 
-// `measures` has each measure's pairs.
+// `measures` has a list of pairs for each measure, even if there's only one.
 pub fn record_each(edit trial: Trial, measures: [List<(F64, F64)>]) {
   for at in 0..measures[0].size {
     timings = measures.map(it => Timings { old_time: it[at].0, new_time: it[at].1 })
@@ -94,21 +109,9 @@ pub fn record_each(edit trial: Trial, measures: [List<(F64, F64)>]) {
   }
 }
 
-pub fn trial_with(plan: Plan, measures: [List<(F64, F64)>]) -> Trial {
-  var made = Trial(plan, 1, Clock.now())
+pub fn trial_of(measures: [List<(F64, F64)>], plan: Plan? = none) -> Trial {
+  var made = Trial(plan else plan_of(40), 1, Clock.now())
   record_each(edit made, measures)
-  made
-}
-
-pub fn record_all(edit trial: Trial, pairs: [(F64, F64)]) {
-  for (old_time, new_time) in pairs {
-    trial.record(trial.pairs.size, :counted([Timings { old_time, new_time }]), Clock.now())
-  }
-}
-
-pub fn trial_of(pairs: [(F64, F64)], runs: Runs = 40, unit: Unit = :milliseconds) -> Trial {
-  var made = Trial(Plan { ..plan_of(runs), unit }, 1, Clock.now())
-  record_all(edit made, pairs)
   made
 }
 
@@ -116,4 +119,11 @@ pub fn trial_of(pairs: [(F64, F64)], runs: Runs = 40, unit: Unit = :milliseconds
 pub fn earlier_trial(plan: Plan, seed: u32) -> Trial {
   saved = `{"plan":PLAN,"started_at":"2027-01-01T09:00:00Z","seed":SEED,"pairs":[],"answers":[]}`
   json.decode<Trial>(saved.replace("SEED", "{seed}").replace("PLAN", json.encode(plan)))
+}
+
+// The ends may differ by `within` points, and the high ends by `share` of their size as well.
+pub fn agree(actual: Interval?, modeled: Interval?, within: F64 = 1e-9, share: F64 = 0.0) -> Bool {
+  (some(a), some(b)) = (actual, modeled) else return actual == modeled
+  a.low.is_near(b.low, within)
+    and (a.high == b.high or a.high.is_near(b.high, within + share * min(a.high, b.high).abs()))
 }

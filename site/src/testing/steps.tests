@@ -116,10 +116,17 @@ pub fn type_measure(tab: BrowserTab, name: Str, old_text: Str, new_text: Str) {
   tab.type("{name}, new build", new_text)
 }
 
-pub fn enter_paint_and_load(tab: BrowserTab, paint: [(F64, F64)], load: [(F64, F64)]) {
-  for at in 0..paint.size {
-    type_measure(tab, "Paint", "{paint[at].0}", "{paint[at].1}")
-    type_measure(tab, "Load", "{load[at].0}", "{load[at].1}")
+// `measures` has each measure's pairs, of which it enters as many as the first has.
+pub fn enter_measures(
+  tab: BrowserTab,
+  measures: [List<(F64, F64)>],
+  names: [Str] = ["Paint", "Load"],
+) {
+  for at in 0..measures[0].size {
+    for measure, pairs in measures {
+      type_measure(tab, names[measure], "{pairs[at].0}", "{pairs[at].1}")
+    }
+
     tab.click("Record this pair")
   }
 }

@@ -7,7 +7,7 @@ import ./draft { Field }
 // The report of a trial that has `words` in every place where she can type.
 fn report_with(words: Reason) -> Text {
   var trial = Trial(Plan { ..samples.plan_of(40), title: words }, 1, Clock.now())
-  samples.record_all(edit trial, samples.noisy[..1])
+  samples.record_each(edit trial, [samples.noisy[..1]])
   trial.exclude(0, words)
   trial.record(1, :failed([Reading { old_time: none, new_time: none }], words), Clock.now())
   trial.stop(words)

@@ -2,14 +2,11 @@ import json
 import random
 import ../rules/pair { Reading, Timings }
 import ../rules/plan { Measure }
-import ../rules/samples { trial_of }
+import ../rules/samples { plan_of, trial_of }
 
 fn steady_trial(new_time: F64) -> Trial {
   trial_of([
-    (1000.0, new_time + 1.5),
-    (1000.0, new_time - 1.5),
-    (1000.0, new_time),
-    (1000.0, new_time),
+    [(1000.0, new_time + 1.5), (1000.0, new_time - 1.5), (1000.0, new_time), (1000.0, new_time)],
   ])
 }
 
@@ -23,7 +20,7 @@ test "a change that's certain is said to be, even if the threshold isn't crossed
 }
 
 test "a change that rounds to zero has no sign or direction, even if it's certain" {
-  trial = trial_of(List.filled(4, (100_001.0, each(99_999.0, 100_003.0))))
+  trial = trial_of([List.filled(4, (100_001.0, each(99_999.0, 100_003.0)))])
   expect explain(Entry { trial }, :negligible)[..2] == [
     "The new build measured a change of 0.00%. With 95% confidence, the true change is between 0.00% and 0.00%.",
     "All of that range is below the 2% threshold.",
@@ -31,7 +28,7 @@ test "a change that rounds to zero has no sign or direction, even if it's certai
 }
 
 test "a range that a drift holds back isn't worded as a verdict" {
-  trial = trial_of([(1300.0, 1431.0), (1000.0, 1101.0), (1010.0, 1110.0), (995.0, 1096.0)])
+  trial = trial_of([samples.cold_and_slower])
   expect weigh(trial)
     == "The range clears the 2% threshold, but can't decide while the drift is unexplained."
 }
@@ -39,7 +36,7 @@ test "a range that a drift holds back isn't worded as a verdict" {
 test "every measure that's above its threshold is named, and every one that's still open" {
   (slow, unsure) = (List.filled(5, (112.0, 160.0)), List.filled(5, (1001.0, 1021.0)))
   measures = [slow, samples.noisy_load, samples.steady_load, slow, unsure, slow]
-  expect weigh(samples.trial_with(samples.lettered_plan(6), measures))
+  expect weigh(samples.trial_of(measures, plan: samples.lettered_plan(6)))
     == "The ranges for A, D and F are all above their thresholds. The ranges for B and E are still open, on both sides of their thresholds. The new build is slower in E, but perhaps by too little to matter."
 }
 
@@ -49,16 +46,16 @@ test "nor are several ranges worded as a verdict while a drift holds them back" 
     (List.filled(4, (1201.0, 1201.0)), "Every measure's range is all below its threshold"),
   )
   paint = [(451.0, 451.0)] + List.filled(3, (401.0, 401.0))
-  expect weigh(samples.trial_with(samples.paint_and_load(), [paint, load]))
+  expect weigh(samples.trial_of([paint, load], plan: samples.paint_and_load()))
     == "{cleared}, but that can't decide while the drift is unexplained."
 }
 
 const dependence = "This verdict depends on the exclusions, so read their reasons in the record."
 
 test "a real slowdown that exclusions leave unresolved is said to depend on them" {
-  var trial = trial_of(samples.slower[..4], runs: 10)
+  var trial = trial_of([samples.slower[..4]], plan: plan_of(10))
   trial.exclude(0, "A backup ran")
-  samples.record_all(edit trial, samples.slower[4..])
+  samples.record_each(edit trial, [samples.slower[4..]])
   expect trial.status() == :ended(:unresolved)
   expect explain(Entry { trial }, :unresolved).has(dependence)
 }
@@ -77,7 +74,7 @@ test "a verdict depends on exclusions only if the ranges together would give ano
 }
 
 test "a trial that ends with a question open doesn't blame exclusions" {
-  var trial = trial_of([(1300.0, 1431.0), (1000.0, 1101.0), (1010.0, 1110.0), (995.0, 1096.0)])
+  var trial = trial_of([samples.cold_and_slower])
   trial.stop("A new trial took its place")
   expect not explain(Entry { trial }, :unresolved).has(dependence)
 }
@@ -93,7 +90,7 @@ test "any verdict is said to depend on exclusions just when all the pairs would 
       :running if rng.below(4) == 0 and trial.pairs.last()?.is_counted() == true =>
         trial.exclude(trial.pairs.size - 1, "A backup ran")
       :running if rng.below(20) == 0 => trial.stop("I ran out of time")
-      :running => samples.record_all(edit trial, [(1000.0, new_time + 20.0 * rng.normal())])
+      :running => samples.record_each(edit trial, [[(1000.0, new_time + 20.0 * rng.normal())]])
       :ended(verdict) => {
         put_back: Verdict = match trial.interval_without_exclusions(0) {
           some(range) if range.low > 2.0 => :real
@@ -133,7 +130,7 @@ test "just the negligible verdicts of under 29 counted pairs give the chance of 
       :excluded([Timings { old_time: 110.0, new_time: 121.0 }], "Busy", 2),
       Clock.now(),
     )
-    samples.record_all(edit played, List.filled(counted, (110.0, 121.0)))
+    samples.record_each(edit played, [List.filled(counted, (110.0, 121.0))])
     trial = json.decode<Trial>(
       json.encode(played).replace(`"threshold":10.00`, `"threshold":` + threshold)
     )

@@ -1,7 +1,7 @@
 import test_tabs { css }
 import ../rules/samples
 import ../testing/shown { copied_report }
-import ../testing/steps { begin, begin_with, enter, enter_paint_and_load, exclude, stop_early }
+import ../testing/steps { begin, begin_with, enter, enter_measures, exclude, stop_early }
 
 with test_tabs
 
@@ -42,11 +42,10 @@ test "the question and its record name the first measure that drifts" {
     ),
   )
   tab = begin_with(samples.paint_and_load())
-  enter_paint_and_load(
-    tab,
+  enter_measures(tab, [
     [first_paint] + samples.paint[1..4],
     [(1501.0, 1504.0)] + samples.steady_load[1..4],
-  )
+  ])
   expect tab.is_visible("Was the machine still warming up?") and tab.is_visible(drift)
   tab.click(each("Yes, exclude pair 1", "No or not sure, keep pair 1"))
   expect tab.is_visible("Pair 5 of at most 20") and tab.has_text(css(".disclosures"), drift)

@@ -3,8 +3,8 @@ import ../rules/plan { Confidence }
 import ../rules/samples
 import ../testing/shown { asks_for_old_first, record, standings }
 import ../testing/steps {
-  begin, begin_with, enter, enter_paint_and_load, exclude, exclude_in_own_words, fail_pair,
-  stop_early, type_measure,
+  begin, begin_with, enter, enter_measures, exclude, exclude_in_own_words, fail_pair, stop_early,
+  type_measure,
 }
 
 with test_tabs
@@ -165,7 +165,7 @@ fn by_measure(tab: BrowserTab) -> List<Text> {
 
 test "a pair lists every measure's timings, and is excluded for them all" {
   tab = begin_with(samples.paint_and_load())
-  enter_paint_and_load(tab, samples.paint[..2], samples.slow_load)
+  enter_measures(tab, [samples.paint[..2], samples.slow_load])
   exclude(tab, 2)
   expect tab.texts(css("th")) == ["Measure", "Old (ms)", "New (ms)", "Change"]
   expect by_measure(tab) == [
@@ -186,7 +186,7 @@ test "a failed pair keeps what can be read, which is put back for a measure that
   type_measure(tab, "Paint", "401", "")
   type_measure(tab, "Load", "1201", "1399")
   fail_pair(tab)
-  enter_paint_and_load(tab, samples.paint, samples.steady_load)
+  enter_measures(tab, [samples.paint, samples.steady_load])
   expect by_measure(tab)[..4] == [
     "Pair 1",
     "Excluded as failed: The browser crashed",

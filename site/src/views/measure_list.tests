@@ -1,7 +1,7 @@
 import test_tabs { BrowserTab, css, open_tab }
 import ../rules/samples
 import ../testing/shown { number_in, sides_and_ranges }
-import ../testing/steps { enter_paint_and_load }
+import ../testing/steps { enter_measures }
 
 with test_tabs
 
@@ -25,7 +25,7 @@ test "the measures are fixed with the plan, shown wherever it is, and offered by
   tab = plan_measures([(" Paint ", "5"), ("Load", "2")])
   tab.type("How many runs can you afford?", "10")
   tab.click(begin)
-  enter_paint_and_load(tab, samples.paint, samples.noisy_load)
+  enter_measures(tab, [samples.paint, samples.noisy_load])
   expect tab.is_visible("The question is unresolved.")
   expect sides_and_ranges(tab)
     == ["Below its threshold", "−1.88% to +2.02%", "Still open", "−7.02% to +9.22%"]

@@ -2,7 +2,7 @@ import test_tabs { css, open_tab, role }
 import ../rules/plan { Plan }
 import ../rules/samples
 import ../testing/shown { asks_for_old_first }
-import ../testing/steps { begin, begin_with, enter, enter_paint_and_load, type_measure }
+import ../testing/steps { begin, begin_with, enter, enter_measures, type_measure }
 
 with test_tabs
 
@@ -112,7 +112,7 @@ test "each measure is checked for typos against its own timings, and each suspec
   (paint, load, names) =
     each(("1120", "3008", "Paint"), ("112", "300", "Load"), ("3008", "112", "Paint and Load"))
   tab = begin_with(Plan { ..samples.paint_and_load(), tick: 16.0 })
-  enter_paint_and_load(tab, List.filled(4, (112.0, 112.0)), List.filled(4, (3008.0, 3008.0)))
+  enter_measures(tab, [List.filled(4, (112.0, 112.0)), List.filled(4, (3008.0, 3008.0))])
   type_measure(tab, "Paint", "112", paint)
   type_measure(tab, "Load", "3008", load)
   tab.click("Record this pair")

@@ -2,7 +2,7 @@ import test_tabs { BrowserTab, css, open_tab }
 import ../rules/plan { Plan, Threshold, Tick }
 import ../rules/samples
 import ../testing/shown { band_ends_at_range, figures, number_in, range, read_off }
-import ../testing/steps { begin, begin_with, enter, enter_paint_and_load, exclude, type_measure }
+import ../testing/steps { begin, begin_with, enter, enter_measures, exclude }
 
 with test_tabs
 
@@ -81,7 +81,7 @@ test "each measure's range is given against its own threshold, even beside a rea
   )
   tab = begin_with(samples.plan_with([("Paint", threshold), ("Load", 2.0)]))
   expect ranges(tab)[1] == "Load | Too few pairs | – | Wide open | 2%"
-  enter_paint_and_load(tab, samples.paint[..4], samples.slow_load)
+  enter_measures(tab, [samples.paint[..4], samples.slow_load])
   expect tab.is_visible("The slowdown is real.")
   expect figures(tab) == ["95%", "97.5%", "8 of 40"]
   expect ranges(tab) == [paint, "Load | Above its threshold | +4.89% | +2.64% to +7.18% | 2%"]
@@ -90,12 +90,12 @@ test "each measure's range is given against its own threshold, even beside a rea
 
 test "the measure that keeps her running is pointed out, until it too is below its threshold" {
   tab = begin_with(samples.paint_and_load())
-  enter_paint_and_load(tab, samples.paint[..4], samples.steady_load)
+  enter_measures(tab, [samples.paint[..4], samples.steady_load])
   expect ranges(tab)[1] == "Load | Still open | −0.04% | −2.64% to +2.63% | 2%"
   expect tab.texts(css(".ranges .unresolved h3")) == ["Load"]
     and tab.is_visible("Pair 5 of at most 20")
   expect tab.has_text(css(".standing > p"), "The range for Load is still open")
-  enter_paint_and_load(tab, samples.paint[4..], samples.steady_load[4..])
+  enter_measures(tab, [samples.paint[4..], samples.steady_load[4..]])
   expect ranges(tab) == [
     "Paint | Below its threshold | +0.05% | −1.88% to +2.02% | 5%",
     "Load | Below its threshold | −0.02% | −1.17% to +1.15% | 2%",
@@ -117,7 +117,7 @@ test "each measure has its own step and shortest timing" {
   }
 
   tab = begin_with(Plan { ..samples.paint_and_load(), tick })
-  enter_paint_and_load(tab, List.filled(4, (112.0, 112.0)), List.filled(4, (load, load)))
+  enter_measures(tab, [List.filled(4, (112.0, 112.0)), List.filled(4, (load, load))])
   expect tab.texts(css(".ranges dd")) == expected.map(it => Text(it))
     and tab.is_visible("Pair 5 of at most 20")
 }
@@ -134,7 +134,7 @@ fn read_across(tab: BrowserTab, row: Int, mark: Str, attribute: Str) -> F64 {
 
 test "each measure's marks are where the scales say that they should be" {
   tab = begin_with(samples.paint_and_load())
-  enter_paint_and_load(tab, samples.paint[..4], samples.slow_load)
+  enter_measures(tab, [samples.paint[..4], samples.slow_load])
   (row, threshold, low, change, high, first_old) =
     each((1, 5.0, -4.3, 0.0, 4.5, 401.0), (2, 2.0, 2.6, 4.9, 7.2, 1201.0))
   marks = [(".threshold", "x1"), (".range", "x1"), (".dot", "cx"), (".range", "x2")]
@@ -155,11 +155,10 @@ test "each measure's marks are where the scales say that they should be" {
 test "a vast range is drawn without a panic, and doesn't hide another" {
   tab = begin_with(samples.paint_and_load())
   for at in 0..4 {
-    enter_paint_and_load(
-      tab,
+    enter_measures(tab, [
       [if at % 2 == 0 { (0.001, 1e9) } else { (1e9, 0.001) }],
       samples.steady_load[at..],
-    )
+    ])
     tab.click("It's right, record it")
   }
 
@@ -173,14 +172,11 @@ test "a vast range is drawn without a panic, and doesn't hide another" {
 }
 
 fn beside_noisy_blocking() -> BrowserTab {
-  blocking = [(51.0, 44.0), (38.0, 60.0), (47.0, 52.0), (62.0, 41.0), (44.0, 58.0)]
+  blocking: List<(F64, F64)> = [
+    (51.0, 44.0), (38.0, 60.0), (47.0, 52.0), (62.0, 41.0), (44.0, 58.0),
+  ]
   tab = begin_with(samples.plan_with([("Paint", 5.0), ("Blocking", 10.0)]))
-  for at, paint in samples.paint {
-    type_measure(tab, "Paint", "{paint.0}", "{paint.1}")
-    type_measure(tab, "Blocking", "{blocking[at].0}", "{blocking[at].1}")
-    tab.click("Record this pair")
-  }
-
+  enter_measures(tab, [samples.paint, blocking], names: ["Paint", "Blocking"])
   tab
 }
 
@@ -215,7 +211,7 @@ test "even the longest labels of a scale stay apart, and on a phone's screen" {
   tab.resize(320, 800)
   for has_pair in [false, true] {
     if has_pair {
-      enter_paint_and_load(tab, [(10000.0, 9999.9)], [(1.0, 1000.0)])
+      enter_measures(tab, [[(10000.0, 9999.9)], [(1.0, 1000.0)]])
       tab.click("It's right, record it")
     }
 

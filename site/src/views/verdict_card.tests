@@ -3,7 +3,7 @@ import ../rules/plan { Threshold }
 import ../rules/samples
 import ../testing/shown { asks_for_old_first, copied_report, verdict }
 import ../testing/steps {
-  begin, begin_with, enter, enter_paint_and_load, exclude_in_own_words, open_notebook,
+  begin, begin_with, enter, enter_measures, exclude_in_own_words, open_notebook,
 }
 
 with test_tabs
@@ -98,7 +98,7 @@ test "a real verdict names the slow measure, and any that's still open" {
     (Threshold(2.0), " The range for Paint is still open, on both sides of its threshold."),
   )
   tab = begin_with(samples.plan_with([("Paint", paint_threshold), ("Load", 2.0)]))
-  enter_paint_and_load(tab, samples.paint[..4], samples.slow_load)
+  enter_measures(tab, [samples.paint[..4], samples.slow_load])
   expect verdict(tab) == [
     "The slowdown is real.",
     "The range for Load is all above its threshold.{still_open}",
@@ -108,7 +108,7 @@ test "a real verdict names the slow measure, and any that's still open" {
 
 test "a negligible verdict on several measures gives the chance of missing a stall once" {
   tab = begin_with(samples.paint_and_load())
-  enter_paint_and_load(tab, samples.paint, samples.steady_load)
+  enter_measures(tab, [samples.paint, samples.steady_load])
   expect verdict(tab) == [
     "Any slowdown is negligible.",
     "Every measure's range is all below its threshold. A smaller slowdown is still possible.",
@@ -121,7 +121,7 @@ test "a negligible verdict on several measures gives the chance of missing a sta
 
 test "an unresolved verdict names the measure that's still open" {
   tab = begin_with(samples.paint_and_load(runs: 10))
-  enter_paint_and_load(tab, samples.paint, samples.noisy_load)
+  enter_measures(tab, [samples.paint, samples.noisy_load])
   expect verdict(tab) == [
     "The question is unresolved.",
     "The budget of 10 runs ran out first. That is not evidence that nothing changed.",
