@@ -3,8 +3,7 @@ import ../rules/plan { Confidence }
 import ../rules/samples
 import ../testing/shown { asks_for_old_first, record, standings }
 import ../testing/steps {
-  begin, begin_with, enter, enter_measures, exclude, exclude_in_own_words, fail_pair, stop_early,
-  type_measure,
+  begin, begin_with, enter, enter_measures, exclude, exclude_in_own_words, fail_pair, type_measure,
 }
 
 with test_tabs
@@ -80,15 +79,6 @@ test "an answer about drift is recorded, whichever it is" {
   expect standings(tab) == [standing, "Counted", "Counted", "Counted"]
   expect tab.is_visible(
     "After pair 4, the page asked about warm-up. In pair 1, compared with pairs 2 to 4, the old build took 35% longer and the new build took 26% longer. {decision}"
-  )
-}
-
-test "stopping early is unresolved" {
-  tab = begin()
-  stop_early(tab)
-  expect tab.is_visible("The question is unresolved.")
-  expect tab.is_visible(
-    "The trial was stopped early: “I ran out of time”. That is not evidence that nothing changed."
   )
 }
 

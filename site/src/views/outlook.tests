@@ -40,3 +40,12 @@ test "a plan that's too small for the noise gets a warning, and the guess outlas
   tab.type("How many runs can you afford?", "400")
   expect tab.is_visible("±4.0%") and not tab.is_visible(warning)
 }
+
+test "the forecast says that it leaves a tick out" {
+  note = "This forecast leaves out the clock tick of 16 ms, so a verdict may take more runs, or be out of reach."
+  tab = open_tab("/")
+  odds = tab.texts(css(".prospects b"))
+  expect not tab.is_visible(note)
+  tab.type("How often does the clock tick?", "16")
+  expect tab.is_visible(note) and tab.texts(css(".prospects b")) == odds
+}

@@ -66,3 +66,11 @@ test "the delete dialog names the trials that will still have some of the pairs"
     tab.click("Delete")
   }
 }
+
+test "on a phone, the list of trials doesn't cut the tick off" {
+  set_time_limit(120s)
+  tab = begin(tick: "16")
+  tab.resize(360, 800)
+  tab.visit("/")
+  expect not tab.overflows_horizontally(css(".trials small"))
+}

@@ -1,12 +1,13 @@
-// Plays drawn interviews, on clocks that tick anywhere from every microsecond to every 100 seconds.
+// How the step and the tick widen a range, and that the unit makes no difference. These play drawn
+// interviews, on clocks that tick anywhere from every microsecond to every 100 seconds.
 import json
 import random
-import ./rules/pair { Outcome, Reading, Timing, Timings }
-import ./rules/plan { Confidence, Plan, Tick, Unit }
-import ./rules/samples { agree, plan_of }
-import ./rules/sequential { Interval }
-import ./rules/trial { Trial }
-import ./text/typed
+import ../text/typed
+import ./pair { Outcome, Reading, Timing, Timings }
+import ./plan { Confidence, Plan, Tick, Unit }
+import ./samples { agree, plan_of }
+import ./sequential { Interval }
+import ./trial { Trial }
 
 // Durations here are whole nanoseconds, so that the model's step is exact.
 const one_second = 1_000_000_000

@@ -1,14 +1,15 @@
-// What the page makes of timings that have too few digits to show their noise.
-import test_tabs { BrowserTab, css }
-import ./rules/samples
-import ./testing/shown { band_ends_at_range, copied_report, range, record }
-import ./testing/steps { begin, enter, exclude, open_notebook, start_over }
+// What the page makes of timings that have too few digits to show their noise, and of a clock that
+// ticks.
+import test_tabs { BrowserTab, css, open_tab }
+import ../rules/samples
+import ../testing/shown { band_ends_at_range, copied_report, range, record }
+import ../testing/steps { begin, enter, exclude, open_notebook, start_over }
 
 with test_tabs
 
 // The page saved these millisecond trials under the earlier rule. Trial 1 has four pairs of 1200
 // and 1200, trial 2 has `samples.unchanged`, and trial 3 has three pairs of 1200 and 1300.
-const earlier_notebook: [u8] = embed "golden/earlier_notebook.json"
+const earlier_notebook: [u8] = embed "../golden/earlier_notebook.json"
 
 fn open_earlier_trial(id: Int) -> BrowserTab { open_notebook(earlier_notebook, "/?trial={id}") }
 
@@ -92,4 +93,54 @@ test "the funnel's band ends at the range, under either rule" {
   tab = if is_earlier { open_earlier_trial(1) } else { begin() }
   if not is_earlier { enter(tab, List.filled(4, (1200.0, 1200.0))) }
   expect band_ends_at_range(tab)
+}
+
+test "four equal pairs are widened by the tick, or by their step if that's more" {
+  (tick, timings, expected, sequel) = each(
+    ("16", (112.0, 112.0), "−13.31% to +15.36%", "Pair 5 of at most 20"),
+    ("16", (112.0, 128.0), "−0.93% to +31.84%", "Pair 5 of at most 20"),
+    ("16", (112.0, 160.0), "+23.84% to +64.79%", "The slowdown is real."),
+    ("1", (1200.0, 1200.0), "−8.00% to +8.69%", "Pair 5 of at most 20"),
+    ("", (112.0, 112.0), "−0.89% to +0.90%", "Any slowdown is negligible."),
+  )
+  tab = begin(tick: tick)
+  enter(tab, List.filled(4, timings))
+  expect range(tab) == expected
+  expect tab.is_visible(sequel)
+  expect band_ends_at_range(tab)
+}
+
+test "the tick is in milliseconds, even for a trial in seconds" {
+  tab = open_tab("/")
+  tab.type("Timings are in", "Seconds")
+  tab.type("How often does the clock tick?", "16")
+  tab.click("Lock these in and begin")
+  enter(tab, List.filled(4, (0.112, 0.112)))
+  expect range(tab) == "−13.31% to +15.36%" and tab.is_visible("Pair 5 of at most 20")
+}
+
+test "noise takes nothing off the tick" {
+  tab = begin(tick: "16")
+  enter(tab, [(3008.0, 3008.0), (3008.0, 3024.0), (3024.0, 3008.0), (3008.0, 3008.0)])
+  expect range(tab) == "−2.07% to +2.12%" and tab.is_visible("Pair 5 of at most 20")
+  enter(tab, [(3024.0, 3024.0)])
+  expect range(tab) == "−1.42% to +1.44%" and tab.is_visible("Any slowdown is negligible.")
+}
+
+test "an excluded pair is the shortest only for the range that puts it back" {
+  tab = begin(runs: 10, tick: "16")
+  enter(tab, [(96.0, 96.0)])
+  exclude(tab, 1, reason: "Another program was busy")
+  enter(tab, List.filled(4, (112.0, 112.0)))
+  expect range(tab) == "−13.31% to +15.36%" and tab.is_visible("The question is unresolved.")
+  expect record(tab) == [
+    "With the excluded pairs put back, the range would be −15.35% to +18.14%, which is on both sides of the threshold.",
+  ]
+}
+
+test "the longest tick and the shortest timings are drawn without a panic" {
+  tab = begin(runs: 10, tick: "10000")
+  enter(tab, List.filled(5, (0.000001, 0.000001)))
+  expect range(tab) == "−100.00% to over +10,000%" and tab.count(css(".funnel .dot")) == 5
+  expect tab.is_visible("The question is unresolved.")
 }

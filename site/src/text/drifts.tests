@@ -1,12 +1,12 @@
 // Whatever the page says of a drift has to be true of the timings, for a reader who checks it.
 import json
 import random
-import ./rules/notebook { Entry, Sequel }
-import ./rules/pair { Timings }
-import ./rules/samples
-import ./rules/trial { Trial }
-import ./text/draft { Draft }
-import ./text/evidence
+import ../rules/notebook { Entry, Sequel }
+import ../rules/pair { Timings }
+import ../rules/samples
+import ../rules/trial { Trial }
+import ./draft { Draft }
+import ./evidence
 
 fn between(text: Str, opening: Str, closing: Str) -> Text {
   (_, some(rest)) = text.cut_text(opening) else panic("“{opening}” isn't in “{text}”")

@@ -6,25 +6,25 @@ import json
 import random
 import sha256
 import test_tabs { css }
-import ./rules/drift { Drift }
-import ./rules/notebook { Notebook }
-import ./rules/pair { Reading }
-import ./rules/plan { Confidence, Measure, Percent, Plan, Unit }
-import ./rules/samples { plan_of, record_each }
-import ./rules/sequential { Interval }
-import ./rules/trial { Rule, Trial }
-import ./testing/steps { open_notebook }
+import ../testing/steps { open_notebook }
+import ./drift { Drift }
+import ./notebook { Notebook }
+import ./pair { Reading }
+import ./plan { Confidence, Measure, Percent, Plan, Unit }
+import ./samples { plan_of, record_each }
+import ./sequential { Interval }
+import ./trial { Rule, Trial }
 
 // The same interviews, as a build saved and judged them under each rule. Trials 11 to 15 score
 // exactly the drift check's cutoff, so rounding alone decides between a question and a verdict.
-const earlier_notebook: [u8] = embed "golden/earlier_rule.json"
-const earlier_judgments: [u8] = embed "golden/earlier_rule.txt"
-const present_notebook: [u8] = embed "golden/present_rule.json"
-const present_judgments: [u8] = embed "golden/present_rule.txt"
+const earlier_notebook: [u8] = embed "../golden/earlier_rule.json"
+const earlier_judgments: [u8] = embed "../golden/earlier_rule.txt"
+const present_notebook: [u8] = embed "../golden/present_rule.json"
+const present_judgments: [u8] = embed "../golden/present_rule.txt"
 
 // The first build with measures saved and judged this one.
-const measures_notebook: [u8] = embed "golden/measures.json"
-const measures_judgments: [u8] = embed "golden/measures.txt"
+const measures_notebook: [u8] = embed "../golden/measures.json"
+const measures_judgments: [u8] = embed "../golden/measures.txt"
 
 // A float is printed with all the digits that it takes to tell it from its neighbors.
 fn judgment(trial: Trial) -> List<Text> {

@@ -1,5 +1,5 @@
 import test_tabs { BrowserTab, css, open_tab }
-import ./testing/steps { begin, enter }
+import ../testing/steps { begin, enter }
 
 with test_tabs
 

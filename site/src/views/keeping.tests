@@ -1,10 +1,10 @@
-// Going on from a trial with its timings. The figures are from the ticket that asked for it.
+// Going on from a trial with its timings, by "Keep the timings so far".
 import test_tabs { BrowserTab, css, open_tab }
-import ./rules/samples { just_short, nearly_real }
-import ./testing/shown {
+import ../rules/samples { just_short, nearly_real }
+import ../testing/shown {
   asks_for_old_first, copied_report, figures, range, record, sides_and_ranges, standings,
 }
-import ./testing/steps {
+import ../testing/steps {
   ask_to_keep, begin, begin_with, delete_trial, enter, enter_measures, exclude, fail_pair, go_on,
   open_widest, stop_early,
 }

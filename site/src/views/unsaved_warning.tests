@@ -2,10 +2,10 @@
 import json
 import random
 import test_tabs { BrowserTab, css, open_tab }
-import ./rules/notebook { Notebook }
-import ./rules/samples { just_short }
-import ./testing/shown { copied_report }
-import ./testing/steps { begin, delete_trial, enter, exclude, fail_pair }
+import ../rules/notebook { Notebook }
+import ../rules/samples { just_short }
+import ../testing/shown { copied_report }
+import ../testing/steps { begin, delete_trial, enter, exclude, fail_pair }
 
 with test_tabs
 

@@ -1,15 +1,15 @@
 // The page under its print styles, at the width of a sheet of paper. These tests need Chromium.
 import json
 import test_tabs { BrowserTab, css }
-import ./rules/notebook { Notebook }
-import ./rules/pair { Reading, Timings }
-import ./rules/samples { plan_of }
-import ./testing/shown { record, standings, verdict }
-import ./testing/steps { open_notebook, open_widest }
+import ../rules/notebook { Notebook }
+import ../rules/pair { Reading, Timings }
+import ../rules/samples { plan_of }
+import ../testing/shown { record, standings, verdict }
+import ../testing/steps { open_notebook, open_widest }
 
 with test_tabs
 
-const saved: [u8] = embed "golden/present_rule.json"
+const saved: [u8] = embed "../golden/present_rule.json"
 
 // In pixels, for A4 with margins of 2 cm.
 const paper_width = 642
