@@ -22,7 +22,7 @@ pub data Comparison { slow: List<Size>, steady: List<Size>, old_percent: F64, ne
 
 // The slow pairs are those at `from..until` that counted. In the measure at that position in the
 // plan, they took `percent` longer than the rest, with both builds taken together. An answer saves
-// its `comparison`, since pairs may be excluded later, but one from an older build has none.
+// its `comparison`, since pairs may be excluded later, but one from an older release has none.
 pub data Drift {
   cause: Cause,
   from: Size,

@@ -180,14 +180,15 @@ test "a refusal to keep the timings leaves the old trial running" {
   expect book == before
 }
 
-// As this build first saved it, after the trial that it came from was deleted.
+// As the first release that could keep timings saved it, after the trial that it came from was
+// deleted.
 const saved: [u8] = embed "../golden/kept.json"
 
-// What an older build needs of an entry.
+// What an older release needs of an entry.
 data OlderEntry is Json { trial: Trial }
 data OlderNotebook is Json { entries: Map<Int, OlderEntry> }
 
-test "a saved trial that kept its timings can't be read without saying so, even by an older build" {
+test "a saved trial that kept its timings can't be read without saying so, even by an older release" {
   text = saved.utf8_lossy()
   var book = json.decode<Notebook>(text)
   expect book.entries[2].kept == Kept { from: 1, pair_count: 5, origin: 1 }
@@ -204,7 +205,7 @@ test "a saved trial that kept its timings can't be read without saying so, even 
   expect json.try_decode<OlderNotebook>(json.encode(book)) is not none
 }
 
-// The trial that kept trial 1's timings is saved twice, as an older build could have done.
+// The trial that kept trial 1's timings is saved twice, as an older release could have done.
 fn forked() -> Notebook {
   var book = Notebook()
   _ = book.start(plan_of(20), 1, Clock.now())
@@ -226,7 +227,7 @@ test "trials that already shared pairs can each go on, but the one that they cam
   expect book.entries.keys().map(id => book.taker(id)?.id) == [2, 4, 5, none, none]
 }
 
-test "timings whose taker an older build deleted are still taken, if a later trial has them" {
+test "timings whose taker an older release deleted are still taken, if a later trial has them" {
   var book = forked()
   _ = book.revise(3, plan_of(20), 1, Clock.now(), keeps_timings: true)
   for id in [2, 3] { book.delete(id) }

@@ -14,7 +14,7 @@ pub data Attempt {
   plan: Plan,
   pair_count: Int,
   verdict: Verdict,
-  // An unfinished one's verdict is `:unresolved`, since an older build can't read one that has
+  // An unfinished one's verdict is `:unresolved`, since an older release can't read one that has
   // none.
   is_unfinished: Bool = false,
 }
@@ -48,8 +48,8 @@ pub data Entry {
   kept: Kept? = none,
 }
 
-// A trial that kept its timings is saved under another name, so that an older build refuses it.
-// That build would otherwise drop `kept`, and report that the plan came before any timing.
+// A trial that kept its timings is saved under another name, so that an older release refuses it.
+// That release would otherwise drop `kept`, and report that the plan came before any timing.
 pub data SavedEntry is Json {
   trial: Trial?,
   earlier: List<Attempt> = [],
@@ -100,13 +100,13 @@ pub type Step =
   | stop(Reason)
 
 // All that's left of a deleted trial, so that the next trial of its series can list it, and so that
-// the timings which it took stay taken. An older build didn't save `kept`.
+// the timings which it took stay taken. An older release didn't save `kept`.
 data Deleted { series: Int, attempt: Attempt, kept: Kept? = none }
 
 // The trial that went on from another's timings.
 pub data Taker { id: Int, is_deleted: Bool }
 
-// The origin still tells, if the trial in between was deleted by an older build.
+// The origin still tells, if the trial in between was deleted by an older release.
 fn came_from(kept: Kept?, id: Int) -> Bool {
   claim result == (kept?.from == id or kept?.origin == id)
 
@@ -189,7 +189,7 @@ spec fn lists(attempts: [Attempt], id: Int, tried: Trial) -> Bool {
 }
 
 // The attempts have each trial of `id`'s series apart from `newest`, whether or not it's deleted.
-// An older build kept nothing of a deleted trial, which is then known only from `id`'s own list.
+// An older release kept nothing of a deleted trial, which is then known only from `id`'s own list.
 spec fn Notebook.lists_series(self, attempts: [Attempt], id: Int, newest: Int) -> Bool {
   require @entries.has(id)
 
@@ -407,7 +407,7 @@ spec fn tells_of(sequel: Sequel, attempt: Attempt, id: Int, earlier: [Attempt]) 
     and (attempt.is_unfinished or not was_unfinished or sequel.decided.has(attempt))
 }
 
-// The attempts that an older build deleted, which are known only from the trials that list them.
+// The attempts that an older release deleted, which are known only from the trials that list them.
 fn Notebook.forgotten(self, series: Int) -> List<Attempt> {
   var found = Map<Int, Attempt>()
   for id, entry in @entries {

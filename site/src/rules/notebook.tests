@@ -39,7 +39,7 @@ test "deleting the last trial of a series leaves nothing of it in the browser" {
   expect not json.encode(notebook).contains(`"runs"`)
 }
 
-test "a later trial that an older build deleted is listed once, from those that remember it" {
+test "a later trial that an older release deleted is listed once, from those that remember it" {
   var notebook = Notebook()
   for _ in 0..2 { _ = notebook.start(plan_of(10), 1, Clock.now()) }
   for id in [1, 2, 3, 4, 5] { _ = notebook.revise(id, plan_of(10), 1, Clock.now()) }

@@ -131,7 +131,7 @@ pub proof fn counted_is_the_evidence(pairs: [Pair], measure: Int, unit: Unit) {
   }
 }
 
-// A pair with one measure is saved as it always was, so that an older build can still read it.
+// A pair with one measure is saved as it always was, so that an older release can still read it.
 pub type SavedOutcome =
   | counted(Timings)
   | excluded(timings: Timings, reason: Reason, after_pair: Int)

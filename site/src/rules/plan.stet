@@ -86,7 +86,7 @@ pub fn Measure.threshold_percent(self) -> F64 {
 }
 
 // A plan that names no measures is saved as it always was. One that does has no `threshold`, so an
-// older build refuses it, where it would otherwise judge the trial by one measure and drop the
+// older release refuses it, where it would otherwise judge the trial by one measure and drop the
 // rest.
 pub data SavedPlan is Json {
   title: Text,

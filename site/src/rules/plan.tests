@@ -30,10 +30,10 @@ test "a saved plan reads back, unless it has been edited to break a rule" {
   expect json.try_decode<Plan>(saved.replace(was, now)) is none
 }
 
-// This is all that the build before measures asked of a plan's threshold.
+// This is all that the release before measures asked of a plan's threshold.
 data OlderPlan is Json { threshold: Threshold }
 
-test "an older build refuses a plan that names measures, and reads any other" {
+test "an older release refuses a plan that names measures, and reads any other" {
   expect json.try_decode<OlderPlan>(json.encode(plan_with([("Paint", 5.0), ("Load", 2.0)]))) is none
   expect json.try_decode<OlderPlan>(json.encode(plan_of(40))) == OlderPlan { threshold: 2.0 }
 }

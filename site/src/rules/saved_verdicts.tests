@@ -1,6 +1,6 @@
 // A verdict is worked out afresh from the saved timings, so every release has to judge them as the
-// build that saved them did, to the last bit. The answers here came from those builds. If one of
-// these tests fails, keep its answers, and give the change a new `Rule`.
+// release that saved them did, to the last bit. The answers here came from those releases. If one
+// of these tests fails, keep its answers, and give the change a new `Rule`.
 import codec
 import json
 import random
@@ -15,14 +15,14 @@ import ./samples { plan_of, record_each }
 import ./sequential { Interval }
 import ./trial { Rule, Trial }
 
-// The same interviews, as a build saved and judged them under each rule. Trials 11 to 15 score
+// The same interviews, as a release saved and judged them under each rule. Trials 11 to 15 score
 // exactly the drift check's cutoff, so rounding alone decides between a question and a verdict.
 const earlier_notebook: [u8] = embed "../golden/earlier_rule.json"
 const earlier_judgments: [u8] = embed "../golden/earlier_rule.txt"
 const present_notebook: [u8] = embed "../golden/present_rule.json"
 const present_judgments: [u8] = embed "../golden/present_rule.txt"
 
-// The first build with measures saved and judged this one.
+// The first release with measures saved and judged this one.
 const measures_notebook: [u8] = embed "../golden/measures.json"
 const measures_judgments: [u8] = embed "../golden/measures.txt"
 
@@ -94,8 +94,8 @@ test "the page gives those verdicts too, even after it has saved them again" wit
   expect tab.texts(css(".outcome")).reversed() == expected + ["in progress"]
 }
 
-// A tab that was opened before a release has to go on reading them. The build before measures gave
-// these digests.
+// A tab that was opened before a release has to go on reading them. The release before measures
+// gave these digests.
 test "trials that name no measures are saved just as they were before measures" {
   (saved, expected) =
     each((earlier_notebook, "a1999c8400e0460d"), (present_notebook, "481e63afd5bad4df"))
@@ -156,7 +156,7 @@ test "300 drawn interviews are judged as they always were, after every move" {
   expect digest(trials) == expected
 }
 
-// The builds that gave these answers saved no such field, and chose the order afresh.
+// The releases that gave these answers saved no such field, and chose the order afresh.
 fn without_held_order(trial: Trial) -> Trial {
   json.decode<Trial>(json.encode(trial).replace(`"held_order"`, `"unknown"`))
 }

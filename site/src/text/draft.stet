@@ -13,7 +13,7 @@ pub fn fields(plan: Plan, builds: [Build]) -> List<Field> {
 }
 
 // What has been typed so far for the pair at `position`. The first measure's texts are apart from
-// the `others`, where an older build looks for them.
+// the `others`, where an older release looks for them.
 pub data Draft is Json {
   position: Int,
   old_text: Text = "",

@@ -259,7 +259,7 @@ pub fn describe_drift(found: Drift, plan: Plan) -> Text {
     return "{opening} {pairs_at(sides.slow)}, compared with {pairs_at(sides.steady)}, the old build {figures.longer_or_quicker(sides.old_percent)} and the new build {figures.longer_or_quicker(sides.new_percent)}."
   }
 
-  // An answer that an older build saved keeps the wording that it was given to.
+  // An answer that an older release saved keeps the wording that it was given to.
   others = if found.cause == :warm_up { "later" } else { "earlier" }
   "The runs in {slow_pairs(found)} took {found.percent.to_fixed(0)}% longer{in_measure(plan, found.measure)} than the {others} ones."
 }

@@ -45,7 +45,7 @@ test "half a pair isn't recorded, but outlasts a reload" {
   expect tab.value("Old build") == "1234.5" and tab.value("New build") == ""
 }
 
-test "half a pair that the build before measures saved is still there" {
+test "half a pair that the release before measures saved is still there" {
   tab = begin()
   tab.store(:unsent, "slowdown-drafts", `[[1,{"position":0,"old_text":"","new_text":"1.2 s"}]]`)
   tab.reload()

@@ -79,7 +79,7 @@ test "a negligible verdict and its report give the chance of missing a stall" {
   expect tab.is_visible(sentence) and copied_report(tab).contains(sentence)
 }
 
-// The build before ticks saved this trial, which has four pairs of 112 and 112.
+// The release before ticks saved this trial, which has four pairs of 112 and 112.
 const before_ticks: [u8] = embed "../golden/before_ticks.json"
 
 test "a saved trial keeps its verdict and its range, and gives that chance too" {
