@@ -1,6 +1,6 @@
 import test_tabs { css }
 import ../rules/samples
-import ../testing/shown { copied_report }
+import ../testing/shown { copied_report, range, record, standings }
 import ../testing/steps { begin, begin_with, enter, enter_measures, exclude, stop_early }
 
 with test_tabs
@@ -81,4 +81,33 @@ test "after a no, the next question names just the pairs that it compares" {
   expect tab.is_visible(
     "In pairs 6 and 7, compared with pairs 3 to 5, the old build took 5% longer and the new build took 5% longer."
   )
+}
+
+test "a pair that's already excluded is left out of the question, and keeps its own reason" {
+  (answer, decision, expected_range, slow_standing) = each(
+    (
+      "Yes, exclude pairs 1 to 3",
+      "That was confirmed, so pairs 1 and 3 were excluded.",
+      "Wide open",
+      "Excluded after pair 6: The machine was warming up",
+    ),
+    (
+      "No or not sure, keep pairs 1 to 3",
+      "That wasn't confirmed, so pairs 1 and 3 were kept.",
+      "+1.26% to +2.80%",
+      "Counted",
+    ),
+  )
+  tab = begin()
+  enter(tab, [(1501.0, 1534.0), (1499.0, 1528.0), (1502.0, 1530.0)])
+  exclude(tab, 2, reason: "I ran the wrong build")
+  enter(tab, [(1201.0, 1226.0), (1203.0, 1222.0), (1198.0, 1227.0)])
+  compared = "In pairs 1 and 3, compared with pairs 4 to 6, the old build took 25% longer and the new build took 25% longer."
+  expect tab.is_visible("Was the machine still warming up?") and tab.is_visible(compared)
+
+  tab.click(answer)
+  expect record(tab)[0] == "After pair 6, the page asked about warm-up. {compared} {decision}"
+  expect range(tab) == expected_range
+  expect standings(tab)[..3]
+    == [slow_standing, "Excluded after pair 3: I ran the wrong build", slow_standing]
 }

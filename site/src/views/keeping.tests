@@ -190,11 +190,23 @@ test "the heading and the forecast follow the box" {
   expect tab.texts(css(".prospects b")) == odds
 }
 
+const no_room =
+  "They use 10 runs, which leaves no room for another pair. That takes a budget of at least 12."
+
+const fixed = "was fixed before the first timing, so it has to stay"
+const taken = "Trial 2 has already taken them, and timings can be kept only once."
+
+// Why the form says that the timings can't be kept.
+fn reasons(tab: BrowserTab) -> List<Text> {
+  lines = tab.texts(css(".plan .caution p"))
+  expect lines.first() == "The timings can't be kept."
+  expect lines.last() == "To start from nothing, uncheck the box."
+  lines[1..lines.size - 1]
+}
+
 // The form gives this reason alone and starts nothing, until the box is unchecked.
 fn expect_refusal(tab: BrowserTab, reason: Str) {
-  expect tab.texts(css(".plan .caution p"))[1..]
-    == [Text(reason), "To start from nothing, uncheck the box."]
-  expect tab.is_disabled(lock_in)
+  expect reasons(tab) == [Text(reason)] and tab.is_disabled(lock_in)
   tab.press_in("How many runs can you afford?", "enter")
   expect tab.is_visible("Your trials (1)")
   tab.click(keep)
@@ -203,9 +215,6 @@ fn expect_refusal(tab: BrowserTab, reason: Str) {
 }
 
 test "the form says why the timings can't be kept" {
-  no_room =
-    "They use 10 runs, which leaves no room for another pair. That takes a budget of at least 12."
-  fixed = "was fixed before the first timing, so it has to stay"
   (question, answer, reason) = each(
     ("How many runs can you afford?", "10", Text(no_room)),
     ("How many runs can you afford?", "11", Text(no_room)),
@@ -250,6 +259,27 @@ test "the form says why they can't be kept for other measures" {
   }
 }
 
+test "the form gives every reason in order, until the timings are taken, and then only that" {
+  tab = five_steady_pairs()
+  ask_to_keep(tab, 10)
+  tab.type("Timings are in", "Seconds")
+  tab.type("How small a slowdown matters?", "3")
+  tab.type("Confidence", "99%")
+  tab.type("How often does the clock tick?", "1")
+  expect reasons(tab) == [
+    no_room,
+    "They're in milliseconds, so the unit has to stay the same.",
+    "The threshold {fixed} 2%.",
+    "The confidence {fixed} 95%.",
+    "The clock tick {fixed} blank.",
+  ]
+
+  go_on(open_tab("/?trial=1"), 20)
+  expect reasons(tab) == ["{taken} Go to trial 2"]
+  tab.type("How many runs can you afford?", "x")
+  expect reasons(tab) == ["{taken} Go to trial 2"]
+}
+
 test "the timings of a trial that another tab decides aren't kept, or dropped without a word" {
   tab = begin()
   enter(tab, samples.slower[..4])
@@ -267,7 +297,6 @@ test "timings are kept only once, even by a form that was open, and after their 
   exclude(tab, 2, reason: "I ran the wrong build")
   tab.visit("/?trial=1")
   ask_to_keep(tab, 20)
-  taken = "Trial 2 has already taken them, and timings can be kept only once."
   for form in [tab, waiting] {
     expect form.is_disabled(lock_in) and form.is_visible("{taken} Go to trial 2")
   }

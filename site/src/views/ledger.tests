@@ -3,7 +3,8 @@ import ../rules/plan { Confidence }
 import ../rules/samples
 import ../testing/shown { asks_for_old_first, record, standings }
 import ../testing/steps {
-  begin, begin_with, enter, enter_measures, exclude, exclude_in_own_words, fail_pair, type_measure,
+  begin, begin_with, enter, enter_measures, exclude, exclude_in_own_words, fail_pair, go_on,
+  start_over, type_measure,
 }
 
 with test_tabs
@@ -201,5 +202,31 @@ test "the record says how the risk is split" {
   tab = begin_with(Plan { ..samples.lettered_plan(count), confidence })
   expect record(tab) == [
     "The {confidence.label} confidence covers the {count} measures together. So the risk is split equally, and each range is worked out at {level}, which takes at least {pairs} counted pairs.",
+  ]
+}
+
+test "each kind of line has its place in the record" {
+  tab = begin_with(samples.load_and_blocking(runs: 10))
+  cold_load = [(1501.0, 1504.0)] + samples.just_short[1..4]
+  enter_measures(tab, [cold_load, samples.blocking], names: ["Load", "Blocking"])
+  tab.click("Yes, exclude pair 1")
+  fail_pair(tab)
+  go_on(tab, 20)
+  tab.type("Load, old build", "1202")
+  start_over(tab)
+  tab.visit("/?trial=2")
+  thresholds = "thresholds of 2% for Load and 10% for Blocking"
+  expect record(tab) == [
+    "The 95% confidence covers the 2 measures together. So the risk is split equally, and each range is worked out at 97.5%, which takes at least 4 counted pairs.",
+    "Trial 1 came earlier, with {thresholds}, 10 runs and 95% confidence. It ended as unresolved after 5 pairs.",
+    "Trial 3 came later, with {thresholds}, 20 runs and 95% confidence. It had no verdict after 0 pairs.",
+    "Each attempt is another chance of a fluke, and the confidence here covers this one alone.",
+    "Pairs 1 to 5 were kept from trial 1. The budget was chosen afterward, but the rest of the terms were fixed before any timing.",
+    "After pair 4, the page asked about warm-up. For Load in pair 1, compared with pairs 2 to 4, the old build took 25% longer and the new build took 25% longer. That was confirmed, so pair 1 was excluded.",
+    "The trial ended before pair 6 was recorded. What had been typed doesn't count: “1202” for Load in the old build.",
+    "With the excluded pairs put back, the range for Load would be −5.16% to +5.15%, which is on both sides of the threshold.",
+    "1 excluded pair couldn't be put back for Load, since it has a timing that's missing or zero.",
+    "With the excluded pairs put back, the range for Blocking would be −4.60% to +4.82%, which is all below the threshold.",
+    "1 excluded pair couldn't be put back for Blocking, since it has a timing that's missing or zero.",
   ]
 }

@@ -70,3 +70,22 @@ test "the tick is shown wherever its plan is" {
   tab.visit("/")
   expect tab.count(css(".trials small"), showing: "0 of 40 runs · 16 ms clock tick") == 2
 }
+
+test "measures start at the threshold before them, and the single one comes back as it was" {
+  single = "How small a slowdown matters?"
+  tab = open_tab("/")
+  tab.type(single, "3.5")
+  tab.click("Judge several measures")
+  expect [1, 2].map(it => tab.value("Threshold of measure {it}")) == ["3.5", "3.5"]
+  tab.type("Threshold of measure 1", "5")
+  tab.type("Threshold of measure 2", "7")
+  tab.click("Add a measure")
+  expect tab.value("Threshold of measure 3") == "7"
+  for _ in 0..3 { tab.click("Remove measure 1") }
+  expect tab.value(single) == "3.5"
+
+  // The forecast doesn't use the tick, so a mistake there stops only the trial.
+  tab.type(tick_question, "fast")
+  expect tab.is_disabled("Lock these in and begin")
+  expect tab.has_text(css(".prospects"), "If it's 7% slower")
+}

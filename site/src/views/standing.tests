@@ -1,7 +1,9 @@
 import test_tabs { BrowserTab, css, open_tab }
 import ../rules/plan { Plan, Threshold, Tick }
 import ../rules/samples
-import ../testing/shown { band_ends_at_range, figures, number_in, range, read_off }
+import ../testing/shown {
+  asks_for_old_first, band_ends_at_range, figures, number_in, range, read_off,
+}
 import ../testing/steps { begin, begin_with, enter, enter_measures, exclude }
 
 with test_tabs
@@ -67,6 +69,26 @@ test "an excluded pair is left out of the band, and out of each build's line" {
     line = tab.attribute(css(".trace.{build}"), "points") else ""
     expect line.starts_with("{place[0]},{place[1]} ") and line.split(' ').list().size == 4
   }
+}
+
+test "a range that clears the threshold waits while exclusions have tipped the order" {
+  tab = begin()
+  var swapped = List<Int>()
+  for at in 0..8 {
+    (quicker, slower) = samples.slow_load[at / 2]
+    if asks_for_old_first(tab) {
+      enter(tab, [(quicker, slower)])
+    } else {
+      enter(tab, [(slower, quicker)])
+      swapped.push(at + 1)
+    }
+  }
+
+  for number in swapped { exclude(tab, number) }
+  expect range(tab) == "+3.54% to +6.25%" and tab.is_visible("Pair 9 of at most 20")
+  expect tab.texts(css(".standing > p")) == [
+    "The range clears the 2% threshold, but can't decide while exclusions leave one build going first more often. A verdict needs the whole range on one side of the line.",
+  ]
 }
 
 // Each measure's name, side, change, range and threshold.

@@ -112,6 +112,24 @@ test "every screen offers the report of each trial that's unsaved, and moving be
   expect tab.browser_messages().is_empty()
 }
 
+test "the download has each unsaved trial in order, with what's typed, and no practice's truth" {
+  tab = open_tab("/")
+  tab.set_storage_full(true)
+  tab.click("Lock these in and begin")
+  enter(tab, just_short[..1])
+  tab.type("Old build", "1209")
+  first = downloaded_report(tab)
+  expect first.contains(
+    "Pair 2 hasn't been recorded. What has been typed doesn't count yet: “1209” for the old build."
+  )
+
+  for label in ["Is the slowdown real?", "A cold start", "Simulate this pair"] { tab.click(label) }
+  second = downloaded_report(tab).strip_prefix("{first}\n") else panic("trial 1 isn't first")
+  expect second.starts_with("# Practice: A cold start\n")
+  expect second.contains("These timings were simulated.") and not second.contains("true change")
+  expect tab.downloads().map(it => it.name) == ["slowdown-trial-1.md", "slowdown-trials.md"]
+}
+
 test "a deletion that couldn't be saved is warned of too" {
   tab = run_out_of_room()
   open_tab("/").click("Lock these in and begin")

@@ -1,9 +1,10 @@
 import test_tabs
 import ../rules/plan { Threshold }
 import ../rules/samples
-import ../testing/shown { asks_for_old_first, copied_report, verdict }
+import ../testing/shown { asks_for_old_first, copied_report, record, verdict }
 import ../testing/steps {
-  begin, begin_with, enter, enter_measures, exclude_in_own_words, open_notebook,
+  begin, begin_with, enter, enter_measures, exclude, exclude_in_own_words, open_notebook,
+  stop_early,
 }
 
 with test_tabs
@@ -39,6 +40,17 @@ test "running out of runs is unresolved, and says that it proves nothing" {
     "The new build measured 0.16% faster. With 95% confidence, the true change is between −11.20% and +12.26%.",
     "The range lies on both sides of the 2% threshold.",
   ]
+}
+
+test "a trial with no counted pair rules nothing out, even with its one pair put back" {
+  tab = begin()
+  enter(tab, samples.just_short[..1])
+  exclude(tab, 1)
+  stop_early(tab)
+  expect verdict(tab)[2..]
+    == ["No pair was counted.", "There are too few counted pairs to rule anything out."]
+  expect record(tab)
+    == ["With the excluded pairs put back, there would be too few pairs to rule anything out."]
 }
 
 test "the report has the verdict, the plan and every pair" {

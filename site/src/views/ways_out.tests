@@ -5,7 +5,7 @@ import test_tabs { css, role }
 import ../rules/notebook { Notebook }
 import ../rules/plan { Measure, Plan }
 import ../rules/samples { just_short }
-import ../testing/shown { copied_report, range, record }
+import ../testing/shown { copied_report, range, record, verdict }
 import ../testing/steps {
   begin, begin_with, enter, enter_measures, exclude, fail_pair, open_notebook, start_over,
   stop_early, type_measure,
@@ -136,4 +136,24 @@ test "a pair that failed with nothing typed couldn't be put back either" {
       expect text.contains(sentence) == has_failed
     }
   }
+}
+
+test "each measure puts back the failed pairs that it can, and the verdict counts the rest" {
+  tab = begin_with(samples.load_and_blocking())
+  type_measure(tab, "Load", "1204", "")
+  type_measure(tab, "Blocking", "50.2", "50.1")
+  fail_pair(tab)
+  type_measure(tab, "Load", "1204", "1206")
+  type_measure(tab, "Blocking", "0", "180")
+  fail_pair(tab)
+  enter_measures(tab, [just_short, samples.blocking], names: ["Load", "Blocking"])
+  expect verdict(tab)[0] == "Any slowdown is negligible."
+  expect verdict(tab).last()
+    == "This verdict may depend on 2 excluded pairs that couldn't be put back for Load and Blocking."
+  expect record(tab)[1..] == [
+    "With the excluded pairs put back, the range for Load would be −1.05% to +1.38%, which is all below the threshold.",
+    "1 excluded pair couldn't be put back for Load, since it has a timing that's missing or zero.",
+    "With the excluded pairs put back, the range for Blocking would be −1.21% to +1.07%, which is all below the threshold.",
+    "1 excluded pair couldn't be put back for Blocking, since it has a timing that's missing or zero.",
+  ]
 }
