@@ -4,6 +4,7 @@ import ../rules/pair
 import ../rules/sequential { Interval }
 import ../rules/trial { Trial }
 import ../text/figures
+import ../text/phrases
 import ../text/wording
 import ./axis { Axis }
 import ./plot { Plot, Shapes }
@@ -40,10 +41,11 @@ pub view Funnel(trial: Trial, measure: Int) {
   live x = plot.pair_axis(trial)
   live y = change_axis(trial, measure)
   live line_at = @y.from_top(trial.plan.measures[measure].threshold_percent())
+  live in_measure = phrases.naming("in", trial.plan, [measure])
 
   <figure class="funnel" class.dense={trial.pairs.size > 40}>
     <Plot
-      description="The range of possible slowdowns{wording.in_measure(trial.plan, measure)} after each pair, against the threshold"
+      description="The range of possible slowdowns{@in_measure} after each pair, against the threshold"
       x={@x}
       x_ticks={@x.ticks(figures.plain)}
       x_title="Pair"

@@ -2,6 +2,7 @@
 import ../rules/pair { Build }
 import ../rules/trial { Trial }
 import ../text/figures
+import ../text/phrases
 import ../text/wording
 import ./axis
 import ./plot { Plot, Shapes }
@@ -26,10 +27,11 @@ pub view Readings(trial: Trial, measure: Int) {
   live runs = runs_of(trial, measure)
   live x = plot.pair_axis(trial)
   live y = axis.covering(@runs.map(run => run.time))
+  live in_measure = phrases.naming("in", trial.plan, [measure])
 
   <figure class="readings" class.dense={trial.pairs.size > 40}>
     <Plot
-      description="Each build's timings{wording.in_measure(trial.plan, measure)}, in the order that they were taken"
+      description="Each build's timings{@in_measure}, in the order that they were taken"
       x={@x}
       x_ticks={@x.ticks(figures.plain)}
       x_title="Pair"

@@ -7,6 +7,7 @@ import ../rules/sequential
 import ../rules/trial { Answer, Trial }
 import ./draft { Draft }
 import ./figures
+import ./phrases
 import ./wording
 
 // What the counted pairs say of one measure. `side` is where its range lies against its threshold.
@@ -99,10 +100,10 @@ pub fn disclosures(entry: Entry, sequel: Sequel, draft: Draft) -> List<Text> {
   }
 
   excluded = entry.trial.pairs.count(it => not it.is_counted())
-  for at, measure in entry.trial.plan.measures {
+  for at in 0..entry.trial.plan.measures.size {
     missing = entry.trial.count_not_put_back(at)
     if missing < excluded { lines.push(without_exclusions(entry.trial, at)) }
-    if missing > 0 { lines.push(describe_missing(missing, measure)) }
+    if missing > 0 { lines.push(describe_missing(missing, entry.trial.plan, at)) }
   }
 
   // No trial under the earlier rule has a second measure.
@@ -139,24 +140,18 @@ fn describe_attempt(attempt: Attempt, when: Str) -> Text {
   }
 
   ending = "It {outcome} after {attempt.pair_count.with_noun("pair", "pairs")}."
-  "Trial {attempt.id} came {when}, with {wording.terms(attempt.plan)}. {ending}"
+  "Trial {attempt.id} came {when}, with {phrases.terms(attempt.plan)}. {ending}"
 }
 
 fn describe_kept(kept: Kept) -> Text {
-  opening: Text = match kept.pair_count {
-    1 => "Pair 1 was"
-    2 => "Pairs 1 and 2 were"
-    else => "Pairs 1 to {kept.pair_count} were"
-  }
-
-  "{opening} kept from trial {kept.from}. The budget was chosen afterward, but the rest of the terms were fixed before any timing."
+  pairs = phrases.capitalized(phrases.pairs_between(0, kept.pair_count))
+  "{pairs} {phrases.was_or_were(kept.pair_count)} kept from trial {kept.from}. The budget was chosen afterward, but the rest of the terms were fixed before any timing."
 }
 
 fn describe_answer(answer: Answer, plan: Plan) -> Text {
   suspect = if answer.drift.cause == :warm_up { "warm-up" } else { "heat" }
   they_were: Text = match answer.drift.comparison {
-    some(sides) =>
-      "{wording.pairs_at(sides.slow)} {if sides.slow.size == 1 { "was" } else { "were" }}"
+    some(sides) => "{phrases.pairs_at(sides.slow)} {phrases.was_or_were(sides.slow.size)}"
     none => "they were"
   }
 
@@ -191,21 +186,21 @@ fn describe_unrecorded(draft: Draft, plan: Plan) -> Text {
 
 fn quoted(draft: Draft, plan: Plan) -> Text {
   runs = draft.typed_fields(plan)
-    .map(it => "“{draft.text_for(it).trim()}” for {wording.describe_field(it, plan)}")
-  wording.listed(runs)
+    .map(it => "“{draft.text_for(it).trim()}” for {phrases.field_name(it, plan)}")
+  phrases.listed(runs)
 }
 
-fn for_measure(measure: Measure) -> Text { measure.name.map(name => " for {name}") else "" }
-
-fn describe_missing(count: Int, measure: Measure) -> Text {
-  "{count.with_noun("excluded pair", "excluded pairs")} couldn't be put back{for_measure(measure)}, since {if count == 1 { "it" } else { "each" }} has a timing that's missing or zero."
+fn describe_missing(count: Int, plan: Plan, at: Size) -> Text {
+  for_measure = phrases.naming("for", plan, [at])
+  "{count.with_noun("excluded pair", "excluded pairs")} couldn't be put back{for_measure}, since {if count == 1 { "it" } else { "each" }} has a timing that's missing or zero."
 }
 
 fn without_exclusions(trial: Trial, at: Int) -> Text {
   measure = trial.plan.measures[at]
+  for_measure = phrases.naming("for", trial.plan, [at])
   opening = "With the excluded pairs put back,"
   range = trial.interval_without_exclusions(at)
-    else return "{opening} there would be too few pairs{for_measure(measure)} to rule anything out."
+    else return "{opening} there would be too few pairs{for_measure} to rule anything out."
 
   side = match range.finding(measure.threshold_percent()) {
     some(:real) => "all above"
@@ -213,5 +208,5 @@ fn without_exclusions(trial: Trial, at: Int) -> Text {
     none => "on both sides of"
   }
 
-  "{opening} the range{for_measure(measure)} would be {figures.range(range, measure)}, which is {side} the threshold."
+  "{opening} the range{for_measure} would be {figures.range(range, measure)}, which is {side} the threshold."
 }

@@ -3,6 +3,7 @@ import ../rules/keeping { Obstacle, key_of }
 import ../rules/plan { Plan, max_runs }
 import ../rules/trial { Trial }
 import ./figures
+import ./phrases
 import ./wording
 
 // This is empty if they can be.
@@ -26,7 +27,7 @@ fn describe(obstacle: Obstacle, trial: Trial, plan: Plan) -> Text {
     :measures => describe_measures(was, plan)
     :threshold if was.measures is [only] => "The threshold {fixed} {figures.threshold(only)}."
     :threshold =>
-      "The {wording.thresholds(was)} were fixed before the first timing, so they have to stay."
+      "The {phrases.thresholds(was)} were fixed before the first timing, so they have to stay."
     :confidence => "The confidence {fixed} {was.confidence.label}."
     :tick => "The clock tick {fixed} {figures.tick(was) else "blank"}."
   }
@@ -36,8 +37,8 @@ fn describe_measures(was: Plan, plan: Plan) -> Text {
   lacked =
     plan.measures.filter(it => it.name is not none and not was.measures.map(key_of).has(key_of(it)))
   if not lacked.is_empty() {
-    return "They have nothing for {wording.listed(lacked.map(it => it.label()))}."
+    return "They have nothing for {phrases.listed(lacked.map(it => it.label()))}."
   }
 
-  "Pairs are kept whole, so the measures have to stay {wording.listed(was.measures.map(it => it.label()))}, in that order."
+  "Pairs are kept whole, so the measures have to stay {phrases.listed(was.measures.map(it => it.label()))}, in that order."
 }

@@ -4,6 +4,7 @@ import ../rules/notebook { Entry, Sequel }
 import ../rules/trial { Trial, Verdict }
 import ./draft { Draft }
 import ./evidence
+import ./phrases
 import ./wording
 
 // With no verdict, it's the report of a trial that's still going.
@@ -47,11 +48,11 @@ fn escaped(words: Str) -> Text {
 fn facts(id: Int, entry: Entry) -> List<Text> {
   trial = entry.trial
   when =
-    entry.kept.map(it => "after {wording.pair_span(1, it.pair_count)}") else "before any timing"
+    entry.kept.map(it => "after {phrases.pairs_between(0, it.pair_count)}") else "before any timing"
   old_first = balance.count_in_order(trial.pairs, :old_first)
   new_first = balance.count_in_order(trial.pairs, :new_first)
   [
-    "Trial {id} was fixed at {trial.started_at}, {when}, with {wording.terms(trial.plan)}.",
+    "Trial {id} was fixed at {trial.started_at}, {when}, with {phrases.terms(trial.plan)}.",
     "Pairs counted: {old_first} with the old build first, and {new_first} with the new build first.",
     "Pairs excluded: {trial.pairs.size - old_first - new_first}.",
   ]

@@ -5,8 +5,8 @@ import ../rules/notebook { Entry }
 import ../rules/plan { Plan }
 import ../rules/sequential { Finding }
 import ../rules/trial { Trial, Verdict }
-import ./draft { Field }
 import ./figures
+import ./phrases
 
 pub const method: List<Text> = [
   "Each pair gives one ratio of new time to old, so whatever slows both runs cancels out. Among the pairs that count, the order that has been used less goes next, and a coin breaks ties.",
@@ -25,35 +25,6 @@ pub table headline(verdict: Verdict) -> Str {
   :real       => "The slowdown is real."
   :negligible => "Any slowdown is negligible."
   :unresolved => "The question is unresolved."
-}
-
-// Joins items as in "a, b and c".
-pub fn listed(items: [Text]) -> Text {
-  if items.size < 2 { return items.join("") }
-  "{items[..items.size - 1].join(", ")} and {items[items.size - 1]}"
-}
-
-pub fn describe_field(field: Field, plan: Plan) -> Text {
-  build = "the {field.build.word} build"
-  plan.measures[field.measure].name.map(name => "{name} in {build}") else build
-}
-
-// Goes after a statement about one measure, if the plan has several.
-pub fn in_measure(plan: Plan, measure: Int) -> Text {
-  plan.measures[measure].name.map(name => " in {name}") else ""
-}
-
-pub fn thresholds(plan: Plan) -> Text {
-  if plan.measures is [only] { return "a {figures.threshold(only)} threshold" }
-  "thresholds of {listed(plan.measures.map(it => "{figures.threshold(it)} for {it.label()}"))}"
-}
-
-pub fn terms(plan: Plan) -> Text {
-  opening = "{thresholds(plan)}, {plan.runs} runs"
-  match figures.tick(plan) {
-    some(tick) => "{opening}, {plan.confidence.label} confidence and a clock tick of {tick}"
-    none => "{opening} and {plan.confidence.label} confidence"
-  }
 }
 
 pub fn explain(entry: Entry, verdict: Verdict) -> List<Text> {
@@ -97,12 +68,7 @@ fn not_put_back(trial: Trial) -> Text? {
     .filter(at => trial.count_not_put_back(at) > 0)
   if lacking.is_empty() { return none }
   count = trial.pairs.count(it => lacking.any(at => it.timings(at) is none))
-  for_measures = if trial.plan.has_named_measures() {
-    " for {names(trial.plan, lacking)}"
-  } else {
-    ""
-  }
-
+  for_measures = phrases.naming("for", trial.plan, lacking)
   "This verdict may depend on {count.with_noun("excluded pair", "excluded pairs")} that couldn't be put back{for_measures}."
 }
 
@@ -139,8 +105,8 @@ fn grounds(trial: Trial, verdict: Verdict) -> List<Text> {
 
 fn measured(trial: Trial, measure: Int) -> Text {
   estimate = trial.estimate(measure) else return "No pair was counted."
-  opening =
-    "The new build measured {figures.slower_or_faster(estimate)}{in_measure(trial.plan, measure)}."
+  in_measure = phrases.naming("in", trial.plan, [measure])
+  opening = "The new build measured {figures.slower_or_faster(estimate)}{in_measure}."
   (low, high) =
     figures.bounds(trial.interval(measure) else return opening, trial.plan.measures[measure])
   "{opening} With {trial.plan.confidence.label} confidence, the true change is between {low} and {high}."
@@ -202,7 +168,7 @@ fn weigh_measures(trial: Trial) -> Text {
   slower = open.filter(at => trial.interval(at) is some(range) and range.low > 0.0)
   if not slower.is_empty() {
     sentences.push(
-      "The new build is slower in {names(trial.plan, slower)}, but perhaps by too little to matter."
+      "The new build is slower in {phrases.names(trial.plan, slower)}, but perhaps by too little to matter."
     )
   }
 
@@ -218,48 +184,24 @@ fn measures_found(trial: Trial, finding: Finding?) -> List<Size> {
   found
 }
 
-pub fn names(plan: Plan, measures: [Size]) -> Text {
-  listed(measures.map(at => plan.measures[at].label()))
-}
-
 fn ranges_are(plan: Plan, measures: [Size], side: Str) -> Text {
   if measures.size == 1 {
-    return "The range for {names(plan, measures)} is {side} its threshold"
+    return "The range for {phrases.names(plan, measures)} is {side} its threshold"
   }
 
-  "The ranges for {names(plan, measures)} are {side} their thresholds"
+  "The ranges for {phrases.names(plan, measures)} are {side} their thresholds"
 }
 
-pub fn slow_pairs(found: Drift) -> Text { pair_span(found.from + 1, found.until) }
-
-pub fn pair_span(first: Int, last: Int) -> Text {
-  match last - first {
-    0 => "pair {first}"
-    1 => "pairs {first} and {last}"
-    else => "pairs {first} to {last}"
-  }
-}
-
-// Names just these pairs, which are in order, as in "pairs 1 to 3, 5 and 6".
-pub fn pairs_at(positions: [Size]) -> Text {
-  var spans = List<Text>(), start = 0
-  for at, position in positions {
-    if positions.get(at + 1) == position + 1 { continue }
-    numbers = positions[start..at + 1].map(it => "{it + 1}")
-    if numbers.size > 2 { spans.push("{numbers[0]} to {position + 1}") } else { spans += numbers }
-    start = at + 1
-  }
-
-  "{if positions.size == 1 { "pair" } else { "pairs" }} {listed(spans)}"
-}
+pub fn slow_pairs(found: Drift) -> Text { phrases.pairs_between(found.from, found.until) }
 
 pub fn describe_drift(found: Drift, plan: Plan) -> Text {
   if found.comparison is some(sides) {
-    opening = plan.measures[found.measure].name.map(name => "For {name} in") else "In"
-    return "{opening} {pairs_at(sides.slow)}, compared with {pairs_at(sides.steady)}, the old build {figures.longer_or_quicker(sides.old_percent)} and the new build {figures.longer_or_quicker(sides.new_percent)}."
+    opening = phrases.capitalized("{phrases.naming("for", plan, [found.measure])} in")
+    return "{opening} {phrases.pairs_at(sides.slow)}, compared with {phrases.pairs_at(sides.steady)}, the old build {figures.longer_or_quicker(sides.old_percent)} and the new build {figures.longer_or_quicker(sides.new_percent)}."
   }
 
   // An answer that an older release saved keeps the wording that it was given to.
   others = if found.cause == :warm_up { "later" } else { "earlier" }
-  "The runs in {slow_pairs(found)} took {found.percent.to_fixed(0)}% longer{in_measure(plan, found.measure)} than the {others} ones."
+  in_measure = phrases.naming("in", plan, [found.measure])
+  "The runs in {slow_pairs(found)} took {found.percent.to_fixed(0)}% longer{in_measure} than the {others} ones."
 }

@@ -146,8 +146,3 @@ test "just the negligible verdicts of under 29 counted pairs give the chance of 
     expect explain(Entry { trial }, verdict).filter(it => it.contains("stall")) == expected
   }
 }
-
-test "a list of pairs skips those that weren't compared" {
-  expect pairs_at([4]) == "pair 5" and pairs_at([0, 2]) == "pairs 1 and 3"
-  expect pairs_at([0, 1, 2, 4, 5, 7, 8, 9]) == "pairs 1 to 3, 5, 6 and 8 to 10"
-}

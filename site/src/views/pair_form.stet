@@ -5,6 +5,7 @@ import ../rules/trial { Trial }
 import ../rules/typos
 import ../state
 import ../text/draft { Draft, Field, fields }
+import ../text/phrases
 import ../text/typed
 import ../text/wording
 import ./request { Request }
@@ -75,7 +76,7 @@ pub view PairForm(id: Int, trial: Trial) {
         <div class="caution" role="alert">
           <p>
             if trial.plan.has_named_measures() {
-              "In {wording.names(trial.plan, @suspects)}, a timing"
+              "In {phrases.names(trial.plan, @suspects)}, a timing"
             } else {
               "One of these"
             }

@@ -5,6 +5,7 @@ import widgets/dialog
 import ../rules/notebook { Entry }
 import ../state
 import ../text/figures
+import ../text/phrases
 import ../text/wording
 
 const what_stays = "Its title, plan, number of pairs and verdict will stay in this browser until the trials linked to it by “Change…” are deleted too. Their records and reports will still list it."
@@ -12,7 +13,7 @@ const what_stays = "Its title, plan, number of pairs and verdict will stay in th
 fn what_goes(id: Int) -> Text {
   others = state.sharing_pairs(id).map(it => "trial {it}")
   if others.is_empty() { return "Its timings will be gone for good." }
-  "Its timings will be gone for good, except for the pairs that it shares with {wording.listed(others)}."
+  "Its timings will be gone for good, except for the pairs that it shares with {phrases.listed(others)}."
 }
 
 action ask_to_delete(id: Int) {
@@ -44,7 +45,7 @@ view TrialRow(id: Int, entry: Entry) {
   live thresholds = if @trial.plan.measures is [only] {
     "{figures.threshold(only)} threshold"
   } else {
-    wording.thresholds(@trial.plan)
+    phrases.thresholds(@trial.plan)
   }
 
   <li>

@@ -2,6 +2,7 @@
 import ../rules/plan { Plan }
 import ../state
 import ../text/draft { Draft }
+import ../text/phrases
 import ../text/wording
 import ./reason_dialog { ReasonDialog }
 
@@ -27,7 +28,7 @@ pub view WaysOut(id: Int, draft: Draft, plan: Plan) {
         if draft.timing_or_zero(field, plan) is none {
           <span class="caution">
             "“{draft.text_for(field)}”"
-            if plan.has_named_measures() { ", for {wording.describe_field(field, plan)}," }
+            if plan.has_named_measures() { ", for {phrases.field_name(field, plan)}," }
             " can't be read as a timing, so it won't be in the record. To keep it, cancel and correct it."
           </span>
         }
