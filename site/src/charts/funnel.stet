@@ -5,7 +5,6 @@ import ../rules/sequential { Interval }
 import ../rules/trial { Trial }
 import ../text/figures
 import ../text/phrases
-import ../text/wording
 import ./axis { Axis }
 import ./plot { Plot, Shapes }
 

@@ -1,8 +1,8 @@
 // Every measure's range against its own threshold, each on its own scale.
 import ../rules/sequential { Finding }
 import ../rules/trial { Trial }
-import ../text/evidence
 import ../text/figures
+import ../text/tables
 import ./axis { Axis }
 
 // A vast range mustn't squeeze its bottom end against its threshold. So the axis reaches only this
@@ -43,7 +43,7 @@ pub view Ranges(trial: Trial) {
 view RangeRow(trial: Trial, at: Int) {
   live x = row_axis(trial, at)
   live ticks = @x.ticks(figures.round_change, most_steps: most_steps)
-  live found = evidence.summary(trial, at)
+  live found = tables.measure_row(trial, at)
   live range = trial.interval(at)
   live threshold = trial.plan.measures[at].threshold_percent()
   live line_at = @x.from_left(@threshold)

@@ -3,7 +3,6 @@ import ../rules/pair { Build }
 import ../rules/trial { Trial }
 import ../text/figures
 import ../text/phrases
-import ../text/wording
 import ./axis
 import ./plot { Plot, Shapes }
 

@@ -5,8 +5,8 @@ import ../rules/notebook { Entry, Sequel }
 import ../rules/pair { Timings }
 import ../rules/samples
 import ../rules/trial { Trial }
+import ./disclosures
 import ./draft { Draft }
-import ./evidence
 
 fn between(text: Str, opening: Str, closing: Str) -> Text {
   (_, some(rest)) = text.cut_text(opening) else panic("“{opening}” isn't in “{text}”")
@@ -32,7 +32,7 @@ fn percent_in(text: Str) -> F64 {
 fn geometric_mean(times: [F64]) -> F64 { (times.sum(it => it.ln()) / F64(times.size)).exp() }
 
 fn drift_lines(trial: Trial) -> List<Text> {
-  evidence.disclosures(Entry { trial }, Sequel {}, Draft { position: trial.pairs.size })
+  disclosures.lines(Entry { trial }, Sequel {}, Draft { position: trial.pairs.size })
     .filter(it => it.starts_with("After pair"))
 }
 

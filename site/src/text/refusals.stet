@@ -4,7 +4,6 @@ import ../rules/plan { Plan, max_runs }
 import ../rules/trial { Trial }
 import ./figures
 import ./phrases
-import ./wording
 
 // This is empty if they can be.
 pub fn reasons(trial: Trial, plan: Plan) -> List<Text> {

@@ -2,17 +2,19 @@
 import ../rules/balance
 import ../rules/notebook { Entry, Sequel }
 import ../rules/trial { Trial, Verdict }
+import ./disclosures
 import ./draft { Draft }
-import ./evidence
+import ./method
 import ./phrases
-import ./wording
+import ./tables
+import ./verdicts
 
 // With no verdict, it's the report of a trial that's still going.
 pub fn markdown(id: Int, entry: Entry, sequel: Sequel, draft: Draft, verdict: Verdict?) -> Text {
   (headline, sentences) = match verdict {
-    some(reached) => (wording.headline(reached), wording.explain(entry, reached))
+    some(reached) => (verdicts.headline(reached), verdicts.explain(entry, reached))
     none =>
-      ("There's no verdict yet.", wording.so_far(entry) + evidence.pending(entry.trial, draft))
+      ("There's no verdict yet.", verdicts.so_far(entry) + disclosures.pending(entry.trial, draft))
   }
 
   var blocks: List<Text> = ["# {escaped(entry.trial.plan.title)}", "**{headline}**"]
@@ -20,13 +22,13 @@ pub fn markdown(id: Int, entry: Entry, sequel: Sequel, draft: Draft, verdict: Ve
   if entry.trial.plan.has_named_measures() { blocks.push(measure_table(entry.trial)) }
   blocks.push("## The record")
   blocks.push(
-    (facts(id, entry) + evidence.disclosures(entry, sequel, draft))
+    (facts(id, entry) + disclosures.lines(entry, sequel, draft))
       .map(line => "- {escaped(line)}")
       .join("\n")
   )
   blocks.push(pair_table(entry.trial))
   blocks.push("## Method")
-  blocks += wording.method_for(entry.trial.plan)
+  blocks += method.paragraphs_for(entry.trial.plan)
   blocks.join("\n\n") + "\n"
 }
 
@@ -63,7 +65,7 @@ fn table_line(cells: [Text]) -> Text { "| {cells.map(it => escaped(it)).join(" |
 fn measure_table(trial: Trial) -> Text {
   var lines: List<Text> = ["| Measure | Threshold | Change | Range | Standing |", "|-|-:|-:|-:|-|"]
   for at in 0..trial.plan.measures.size {
-    found = evidence.summary(trial, at)
+    found = tables.measure_row(trial, at)
     lines.push(table_line([found.name, found.threshold, found.change, found.range, found.side]))
   }
 
@@ -79,7 +81,7 @@ fn pair_table(trial: Trial) -> Text {
     "|-:|-|{rule}-:|-:|-:|-|-|",
   ]
 
-  for row in evidence.rows(trial) {
+  for row in tables.pair_rows(trial) {
     for it in row.measures {
       var cells: List<Text> = ["{row.number}", row.order]
       if trial.plan.has_named_measures() { cells.push(it.measure) }

@@ -3,7 +3,7 @@ import icons { Icon }
 import ../rules/drift { Cause, Drift }
 import ../rules/plan { Plan }
 import ../state
-import ../text/wording
+import ../text/drifts
 
 table question(cause: Cause) -> Str {
   :warm_up => "Was the machine still warming up?"
@@ -22,7 +22,7 @@ pub view DriftQuestion(id: Int, plan: Plan, asked: Drift) {
       <p class="eyebrow"><Icon name={icons.thermometer}/>"The readings have drifted"</p>
       <h2>{question(asked.cause)}</h2>
     </hgroup>
-    <p>{wording.describe_drift(asked, plan)}</p>
+    <p>{drifts.describe(asked, plan)}</p>
     <p>"Heat or warm-up would slow both builds. {advice(asked.cause)}"</p>
     <p class="muted">
       "Go by what you know of the machine, and not by the verdict that you hope for. Your answer goes in the record."
@@ -30,10 +30,10 @@ pub view DriftQuestion(id: Int, plan: Plan, asked: Drift) {
     </p>
     <div class="answers">
       <button on.click={state.apply(id, :answer(asked, true))}>
-        "Yes, exclude {wording.slow_pairs(asked)}"
+        "Yes, exclude {drifts.slow_pairs(asked)}"
       </button>
       <button on.click={state.apply(id, :answer(asked, false))}>
-        "No or not sure, keep {wording.slow_pairs(asked)}"
+        "No or not sure, keep {drifts.slow_pairs(asked)}"
       </button>
     </div>
   </section>

@@ -3,8 +3,8 @@ import icons { Icon }
 import router
 import ../rules/plan { Measure, Plan }
 import ../state
-import ../text/wording
-import ./method { Method }
+import ../text/method
+import ./method_section { MethodSection }
 import ./plan_form { PlanForm }
 import ./practice_card { PracticeMenu }
 import ./trial_list { TrialList }
@@ -35,5 +35,5 @@ pub view Home() {
   <PlanForm initial={usual_plan()} on.start={router.push("?trial={state.start(value)}")}/>
   <PracticeMenu/>
   if state.entries.size > 0 { <TrialList/> }
-  <Method paragraphs={wording.method}/>
+  <MethodSection paragraphs={method.paragraphs}/>
 }

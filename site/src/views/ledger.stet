@@ -4,7 +4,8 @@ import extra/data_table
 import ../rules/notebook { Entry, Sequel }
 import ../rules/plan { Plan, max_runs }
 import ../state
-import ../text/evidence { Row }
+import ../text/disclosures
+import ../text/tables { PairRow }
 import ./reason_dialog { ReasonDialog }
 
 const every_pair = data_table.Query { page_size: max_runs / 2 }
@@ -57,16 +58,19 @@ pub view Ledger(id: Int, entry: Entry, sequel: Sequel) {
 
   live is_open = not entry.trial.has_ended()
   live columns = columns_for(entry.trial.plan, @is_open)
-  live table =
-    data_table.table(evidence.rows(entry.trial), row => "{row.number}", @columns, query: every_pair)
-  live disclosures =
-    evidence.disclosures(entry, sequel, state.draft_for(id, entry.trial.pairs.size))
+  live table = data_table.table(
+    tables.pair_rows(entry.trial),
+    row => "{row.number}",
+    @columns,
+    query: every_pair,
+  )
+  live lines = disclosures.lines(entry, sequel, state.draft_for(id, entry.trial.pairs.size))
 
   <section class="card ledger" tabindex="-1">
     <h2>"The record"</h2>
-    if not @disclosures.is_empty() {
+    if not @lines.is_empty() {
       <ul class="disclosures">
-        for at, line in @disclosures key at { <li>{line}</li> }
+        for at, line in @lines key at { <li>{line}</li> }
       </ul>
     }
     if entry.trial.plan.has_named_measures() {
@@ -78,7 +82,7 @@ pub view Ledger(id: Int, entry: Entry, sequel: Sequel) {
         empty={nothing_yet}
       >
         view row(_, row) {
-          <PairRows
+          <PairByMeasure
             row={row.record}
             is_open={@is_open}
             on.exclude={@excluding = row.record.number}
@@ -122,7 +126,7 @@ pub view Ledger(id: Int, entry: Entry, sequel: Sequel) {
 
 // Six measures won't fit side by side on a phone or on paper. So a pair has a line of its own, and
 // then one for each measure.
-view PairRows(row: Row, is_open: Bool, on.exclude) {
+view PairByMeasure(row: PairRow, is_open: Bool, on.exclude) {
   <tr class="pair">
     <td colspan="4">
       <div>
@@ -144,11 +148,11 @@ view PairRows(row: Row, is_open: Bool, on.exclude) {
   }
 }
 
-view Cell(row: Row, text: Str) {
+view Cell(row: PairRow, text: Str) {
   <span class.excluded={not row.is_counted}>{text}</span>
 }
 
-view ExcludeButton(row: Row, on.exclude) {
+view ExcludeButton(row: PairRow, on.exclude) {
   if row.is_counted {
     <button class="ghost small" aria-label="Exclude pair {row.number}" on.click={on.exclude()}>
       "Exclude…"

@@ -1,5 +1,4 @@
 // Asks for the next pair of timings.
-import ../rules/pair
 import ../rules/plan { Plan }
 import ../rules/trial { Trial }
 import ../rules/typos
@@ -7,7 +6,6 @@ import ../state
 import ../text/draft { Draft, Field, fields }
 import ../text/phrases
 import ../text/typed
-import ../text/wording
 import ./request { Request }
 import ./ways_out { WaysOut }
 

@@ -2,9 +2,9 @@
 import ../charts/funnel { Funnel }
 import ../charts/ranges { Ranges }
 import ../rules/trial { Trial }
-import ../text/evidence
 import ../text/figures
-import ../text/wording
+import ../text/tables
+import ../text/verdicts
 
 pub view Standing(trial: Trial) {
   live is_several = trial.plan.has_named_measures()
@@ -15,7 +15,7 @@ pub view Standing(trial: Trial) {
         <div><dt>"Confidence"</dt><dd>{trial.plan.confidence.label}</dd></div>
         <div><dt>"Each range"</dt><dd>{figures.level_per_range(trial.plan)}</dd></div>
       } else {
-        found = evidence.summary(trial, 0)
+        found = tables.measure_row(trial, 0)
         <div><dt>"Change"</dt><dd>{found.change}</dd></div>
         <div><dt>"{trial.plan.confidence.label} range"</dt><dd>{found.range}</dd></div>
       }
@@ -24,7 +24,7 @@ pub view Standing(trial: Trial) {
     if @is_several { <Ranges trial={trial}/> } else { <Funnel trial={trial} measure={0}/> }
     if not trial.has_ended() {
       <p class="muted" role="status">
-        "{wording.weigh(trial)} "
+        "{verdicts.weigh(trial)} "
         if @is_several {
           "A verdict needs one whole range above its line, or every range below."
         } else {

@@ -6,7 +6,6 @@ import ../rules/notebook { Entry }
 import ../state
 import ../text/figures
 import ../text/phrases
-import ../text/wording
 
 const what_stays = "Its title, plan, number of pairs and verdict will stay in this browser until the trials linked to it by “Change…” are deleted too. Their records and reports will still list it."
 

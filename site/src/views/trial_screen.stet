@@ -4,10 +4,10 @@ import ../charts/funnel { Funnel }
 import ../charts/readings { Readings }
 import ../rules/notebook { Entry, Sequel }
 import ../text/figures
-import ../text/wording
+import ../text/method
 import ./drift_question { DriftQuestion }
 import ./ledger { Ledger }
-import ./method { Method }
+import ./method_section { MethodSection }
 import ./pair_form { PairForm }
 import ./practice_card { PracticeCard }
 import ./standing { Standing }
@@ -48,7 +48,7 @@ pub view TrialScreen(id: Int, entry: Entry, sequel: Sequel) {
     }
   }
   <Ledger id={id} entry={entry} sequel={sequel}/>
-  <Method paragraphs={wording.method_for(entry.trial.plan)}/>
+  <MethodSection paragraphs={method.paragraphs_for(entry.trial.plan)}/>
 }
 
 view Heading(id: Int, entry: Entry) {

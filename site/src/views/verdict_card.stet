@@ -6,7 +6,7 @@ import ../rules/notebook { Entry, Sequel }
 import ../rules/trial { Verdict }
 import ../state
 import ../text/report
-import ../text/wording
+import ../text/verdicts
 
 pub action copy_report(text: Text) {
   skip if running
@@ -25,9 +25,9 @@ pub view VerdictCard(id: Int, entry: Entry, sequel: Sequel, verdict: Verdict) {
   <section class="card verdict {verdict.name}" aria-label="Verdict" tabindex="-1" autofocus>
     <hgroup>
       <p class="eyebrow">"Verdict after {entry.trial.pairs.size.with_noun("pair", "pairs")}"</p>
-      <h2>{wording.headline(verdict)}</h2>
+      <h2>{verdicts.headline(verdict)}</h2>
     </hgroup>
-    for sentence in wording.explain(entry, verdict) { <p>{sentence}</p> }
+    for sentence in verdicts.explain(entry, verdict) { <p>{sentence}</p> }
     <div class="row exports">
       <button class="primary" on.click={copy_report(@text)}>
         <Icon name={icons.clipboard}/>"Copy the report"

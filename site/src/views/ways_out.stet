@@ -3,7 +3,6 @@ import ../rules/plan { Plan }
 import ../state
 import ../text/draft { Draft }
 import ../text/phrases
-import ../text/wording
 import ./reason_dialog { ReasonDialog }
 
 type Way = failing | stopping

@@ -1,25 +1,12 @@
-// Sentences about a trial, which the screen and the written report share.
+// What a trial's ranges come to, in its verdict and while it's running.
 import ../rules/balance
-import ../rules/drift { Drift }
 import ../rules/notebook { Entry }
 import ../rules/plan { Plan }
 import ../rules/sequential { Finding }
 import ../rules/trial { Trial, Verdict }
 import ./figures
 import ./phrases
-
-pub const method: List<Text> = [
-  "Each pair gives one ratio of new time to old, so whatever slows both runs cancels out. Among the pairs that count, the order that has been used less goes next, and a coin breaks ties.",
-  "The range is a confidence sequence for the mean log ratio, from a sequential t-test (Wang and Ramdas, 2023, with c² = 0.25). Unlike an ordinary confidence interval, it stays valid when it's read after every pair. It needs at least four pairs, and is widened if the timings have too few digits to show their noise. If the plan gives the clock's tick, each side is widened by at least that, as a share of the shortest timing.",
-  "The slowdown is real once the whole range is above the threshold, and negligible once it's all below. If the runs end first, it's unresolved.",
-  "The confidence assumes that the pairs' log ratios are independent and roughly normal, and that no pair was excluded for its result.",
-]
-
-const method_for_measures = "With several measures, each has its own range and threshold, and they split the risk equally. The slowdown is real once any range is all above its threshold, and negligible only when every range is all below its own at once."
-
-pub fn method_for(plan: Plan) -> List<Text> {
-  if plan.has_named_measures() { method + [method_for_measures] } else { method }
-}
+import ./put_back
 
 pub table headline(verdict: Verdict) -> Str {
   :real       => "The slowdown is real."
@@ -30,11 +17,7 @@ pub table headline(verdict: Verdict) -> Str {
 pub fn explain(entry: Entry, verdict: Verdict) -> List<Text> {
   var sentences = grounds(entry.trial, verdict)
   if verdict == :negligible and missed_stall(entry.trial) is some(caveat) { sentences.push(caveat) }
-  if rests_on_exclusions(entry.trial, verdict) {
-    sentences.push("This verdict depends on the exclusions, so read their reasons in the record.")
-  }
-
-  if verdict != :unresolved and not_put_back(entry.trial) is some(caveat) { sentences.push(caveat) }
+  sentences += put_back.caveats(entry.trial, verdict)
   if entry.scenario is some(scenario) {
     where_in = if entry.trial.plan.has_named_measures() { " in every measure" } else { "" }
     sentences.push(
@@ -60,26 +43,6 @@ fn missed_stall(trial: Trial) -> Text? {
   if counted >= pairs_to_catch_a_stall { return none }
   chance = 100.0 * F64(0.9).pow(F64(counted))
   "If a stall hits one new run in ten, the chance that all {counted} counted pairs would miss it is {chance.to_fixed(0)}%."
-}
-
-fn not_put_back(trial: Trial) -> Text? {
-  lacking = List
-    .filled_by(trial.plan.measures.size, at => Size(at))
-    .filter(at => trial.count_not_put_back(at) > 0)
-  if lacking.is_empty() { return none }
-  count = trial.pairs.count(it => lacking.any(at => it.timings(at) is none))
-  for_measures = phrases.naming("for", trial.plan, lacking)
-  "This verdict may depend on {count.with_noun("excluded pair", "excluded pairs")} that couldn't be put back{for_measures}."
-}
-
-fn rests_on_exclusions(trial: Trial, verdict: Verdict) -> Bool {
-  // A question that was never answered leaves a trial unresolved, whatever its range.
-  if trial.open_question() is not none { return false }
-  match sequential.overall(trial.findings_without_exclusions()) {
-    some(:real) => verdict != :real
-    some(:negligible) => verdict != :negligible
-    none => verdict != :unresolved
-  }
 }
 
 fn overview(trial: Trial) -> List<Text> {
@@ -190,18 +153,4 @@ fn ranges_are(plan: Plan, measures: [Size], side: Str) -> Text {
   }
 
   "The ranges for {phrases.names(plan, measures)} are {side} their thresholds"
-}
-
-pub fn slow_pairs(found: Drift) -> Text { phrases.pairs_between(found.from, found.until) }
-
-pub fn describe_drift(found: Drift, plan: Plan) -> Text {
-  if found.comparison is some(sides) {
-    opening = phrases.capitalized("{phrases.naming("for", plan, [found.measure])} in")
-    return "{opening} {phrases.pairs_at(sides.slow)}, compared with {phrases.pairs_at(sides.steady)}, the old build {figures.longer_or_quicker(sides.old_percent)} and the new build {figures.longer_or_quicker(sides.new_percent)}."
-  }
-
-  // An answer that an older release saved keeps the wording that it was given to.
-  others = if found.cause == :warm_up { "later" } else { "earlier" }
-  in_measure = phrases.naming("in", plan, [found.measure])
-  "The runs in {slow_pairs(found)} took {found.percent.to_fixed(0)}% longer{in_measure} than the {others} ones."
 }

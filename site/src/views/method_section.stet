@@ -1,4 +1,4 @@
-pub view Method(paragraphs: [Text]) {
+pub view MethodSection(paragraphs: [Text]) {
   <section class="method">
     <h2>"How it decides"</h2>
     <div>

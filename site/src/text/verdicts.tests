@@ -1,8 +1,7 @@
 import json
-import random
 import ../rules/pair { Reading, Timings }
 import ../rules/plan { Measure }
-import ../rules/samples { plan_of, trial_of }
+import ../rules/samples { trial_of }
 
 fn steady_trial(new_time: F64) -> Trial {
   trial_of([
@@ -48,61 +47,6 @@ test "nor are several ranges worded as a verdict while a drift holds them back" 
   paint = [(451.0, 451.0)] + List.filled(3, (401.0, 401.0))
   expect weigh(samples.trial_of([paint, load], plan: samples.paint_and_load()))
     == "{cleared}, but that can't decide while the drift is unexplained."
-}
-
-const dependence = "This verdict depends on the exclusions, so read their reasons in the record."
-
-test "a real slowdown that exclusions leave unresolved is said to depend on them" {
-  var trial = trial_of([samples.slower[..4]], plan: plan_of(10))
-  trial.exclude(0, "A backup ran")
-  samples.record_each(edit trial, [samples.slower[4..]])
-  expect trial.status() == :ended(:unresolved)
-  expect explain(Entry { trial }, :unresolved).has(dependence)
-}
-
-test "a verdict depends on exclusions only if the ranges together would give another" {
-  // Put back, either pair leaves its measure open. That matters only if the measure is the slow
-  // one.
-  wild = Reading { old_time: 800.0, new_time: 400.0 }
-  blank = Reading { old_time: none, new_time: none }
-  (readings, does_depend) = each(([wild, blank], false), ([blank, wild], true))
-  var trial = Trial(samples.paint_and_load(), 1, Clock.now())
-  trial.record(0, :failed(readings, "Crashed"), Clock.now())
-  samples.record_each(edit trial, [samples.paint[..4], samples.slow_load[..4]])
-  expect trial.status() == :ended(:real)
-  expect explain(Entry { trial }, :real).has(dependence) == does_depend
-}
-
-test "a trial that ends with a question open doesn't blame exclusions" {
-  var trial = trial_of([samples.cold_and_slower])
-  trial.stop("A new trial took its place")
-  expect not explain(Entry { trial }, :unresolved).has(dependence)
-}
-
-test "any verdict is said to depend on exclusions just when all the pairs would give another" (
-  seed: u32,
-) {
-  var trial = Trial(samples.plan_of(16), seed, Clock.now()), rng = random.new(seed)
-  new_time = 960.0 + 120.0 * rng.float()
-  loop {
-    match trial.status() {
-      :asking(asked) => trial.answer(asked, false)
-      :running if rng.below(4) == 0 and trial.pairs.last()?.is_counted() == true =>
-        trial.exclude(trial.pairs.size - 1, "A backup ran")
-      :running if rng.below(20) == 0 => trial.stop("I ran out of time")
-      :running => samples.record_each(edit trial, [[(1000.0, new_time + 20.0 * rng.normal())]])
-      :ended(verdict) => {
-        put_back: Verdict = match trial.interval_without_exclusions(0) {
-          some(range) if range.low > 2.0 => :real
-          some(range) if range.high < 2.0 => :negligible
-          else => :unresolved
-        }
-
-        expect explain(Entry { trial }, verdict).has(dependence) == (put_back != verdict)
-        return
-      }
-    }
-  }
 }
 
 // For 4 to 28 pairs, in percent. A separate program worked these out.
