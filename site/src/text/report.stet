@@ -1,7 +1,7 @@
 // The verdict and all its evidence as Markdown, for a bug or a code review.
 import ../rules/balance
 import ../rules/notebook { Entry, Sequel }
-import ../rules/trial { Trial, Verdict }
+import ../rules/trial { Trial }
 import ./disclosures
 import ./draft { Draft }
 import ./method
@@ -9,11 +9,11 @@ import ./phrases
 import ./tables
 import ./verdicts
 
-// With no verdict, it's the report of a trial that's still going.
-pub fn markdown(id: Int, entry: Entry, sequel: Sequel, draft: Draft, verdict: Verdict?) -> Text {
-  (headline, sentences) = match verdict {
-    some(reached) => (verdicts.headline(reached), verdicts.explain(entry, reached))
-    none =>
+// A trial that's still going has a report too, which says that there's no verdict.
+pub fn markdown(id: Int, entry: Entry, sequel: Sequel, draft: Draft) -> Text {
+  (headline, sentences) = match entry.trial.status() {
+    :ended(verdict) => (verdicts.headline(verdict), verdicts.explain(entry, verdict))
+    :running | :asking(_) =>
       ("There's no verdict yet.", verdicts.so_far(entry) + disclosures.pending(entry.trial, draft))
   }
 

@@ -11,7 +11,7 @@ fn report_with(words: Reason) -> Text {
   trial.exclude(0, words)
   trial.record(1, :failed([Reading { old_time: none, new_time: none }], words), Clock.now())
   trial.stop(words)
-  markdown(1, Entry { trial }, Sequel {}, Draft { position: 2, old_text: words }, :unresolved)
+  markdown(1, Entry { trial }, Sequel {}, Draft { position: 2, old_text: words })
 }
 
 test "a title or a reason isn't taken for Markdown" {
@@ -61,7 +61,8 @@ fn report_naming(name: Str) -> Text {
   trial.answer(asked, true)
   samples.record_each(edit trial, [samples.paint[..1], samples.slow_load[..1]])
   draft = Draft { position: 5 }.with_text(Field { measure: 1, build: :old_build }, "12")
-  markdown(1, Entry { trial }, Sequel {}, draft, :real)
+  expect trial.status() == :ended(:real)
+  markdown(1, Entry { trial }, Sequel {}, draft)
 }
 
 test "the report gives each measure's range and every timing, in tables that a name leaves whole" {
@@ -112,9 +113,10 @@ test "a report says which pairs were kept, and not that its plan came before any
 
   id = book.revise(7, samples.plan_of(20), 2, Clock.now(), keeps_timings: true)
   book.apply(id, :record(count, :counted([Timings { old_time: 9.1, new_time: 9.4 }]), Clock.now()))
+  book.apply(id, :stop("I ran out of time"))
   book.delete(7)
   entry = book.entries[id]
-  lines = markdown(id, entry, book.sequel(id), Draft { position: count + 1 }, :unresolved).lines()
+  lines = markdown(id, entry, book.sequel(id), Draft { position: count + 1 }).lines()
   expect lines.has(
     "- Trial 8 was fixed at {entry.trial.started_at}, after {span}, with a 2% threshold, 20 runs and 95% confidence."
   )

@@ -25,7 +25,7 @@ pub view TrialScreen(id: Int, entry: Entry, sequel: Sequel) {
       />
       :running => <PairForm key={entry.trial.pairs.size} id={id} trial={entry.trial}/>
       :asking(asked) => <DriftQuestion id={id} plan={entry.trial.plan} asked={asked}/>
-      :ended(verdict) => <VerdictCard id={id} entry={entry} sequel={sequel} verdict={verdict}/>
+      :ended(verdict) => <VerdictCard id={id} entry={entry} verdict={verdict}/>
     }
     <Standing trial={entry.trial}/>
   </div>

@@ -2,16 +2,7 @@
 import browser
 import widgets/toasts
 import ../state
-import ../text/report
-import ./verdict_card
-
-fn report_of(id: Int) -> Text {
-  entry = state.entries[id]
-  verdict = if entry.trial.status() is :ended(reached) { some(reached) } else { none }
-  report.markdown(id, entry, state.sequel(id), state.draft_for(id, entry.trial.pairs.size), verdict)
-}
-
-fn reports() -> Text { state.unsaved.map(id => report_of(id)).join("\n") }
+import ./exports
 
 fn try_again() {
   if not state.save_again() { toasts.show("It still couldn't be saved.", kind: :error) }
@@ -23,11 +14,6 @@ fn ask_before_unloading() { window.on_beforeunload(event => event.prevent_defaul
 pub view UnsavedWarning() {
   live ids = state.unsaved
   live noun = if @ids.size == 1 { "report" } else { "reports" }
-  live file_name: Text = if @ids is [only] {
-    "slowdown-trial-{only}.md"
-  } else {
-    "slowdown-trials.md"
-  }
 
   <div class="unsaved" role="alert" on.mount={ask_before_unloading()}>
     <p>
@@ -47,13 +33,13 @@ pub view UnsavedWarning() {
     </p>
     <div class="row">
       if not @ids.is_empty() {
-        <button class="small" on.click={Files.download(File([reports()], @file_name))}>
+        <button class="small" on.click={exports.download_reports(@ids)}>
           "Download the {@noun}"
         </button>
         <button
           class="small"
           aria-label="Copy the unsaved {@noun}"
-          on.click={verdict_card.copy_report(reports())}
+          on.click={exports.copy_reports(@ids)}
         >
           "Copy"
         </button>
