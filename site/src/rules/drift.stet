@@ -20,15 +20,19 @@ pub table Cause | min_slow_pairs: Int | reason: Str {
 // in the slow ones, by their geometric means.
 pub data Comparison { slow: List<Size>, steady: List<Size>, old_percent: F64, new_percent: F64 }
 
-// The slow pairs are those at `from..until` that counted. In the measure at that position in the
-// plan, they took `percent` longer than the rest, with both builds taken together. An answer saves
-// its `comparison`, since pairs may be excluded later, but one from an older release has none.
+// This is saved with its answer, and an older release saved no `comparison`. That's why the slow
+// pairs are here twice, and why `percent` stays. Only `drift_at` makes a new one.
 pub data Drift {
   cause: Cause,
+  // The span that an answer applies to, from the first slow pair to the last.
   from: Size,
   until: Size,
+  // How much longer the slow pairs took, with both builds taken together. The page shows this only
+  // for an old answer, which has no `comparison`.
   percent: F64,
+  // A position in the plan's list.
   measure: Size = 0,
+  // What the question said. It can't be worked out again later, since pairs may be excluded.
   comparison: Comparison? = none,
 }
 
@@ -46,63 +50,70 @@ pub fn Drift.turning_point(self) -> Size {
 pub fn find(measures: [List<Seconds?>], since: Size) -> Drift? {
   claim if result is some(found) {
     found.measure < measures.size
-      and clearest_change(measures[found.measure], since) is some(clearest)
-      and identical(found, Drift { ..clearest, measure: found.measure })
+      and clearest_cut(measures[found.measure], since) is some(cut)
+      and identical(found, drift_at(cut, measures[found.measure], since, found.measure))
   }
 
   claim every at in 0..(result?.measure else measures.size) {
-    clearest_change(measures[at], since) is none
+    clearest_cut(measures[at], since) is none
   }
 
   for measure, counted in measures {
-    found = clearest_change(counted, since) else continue
-    return Drift { ..found, measure }
+    cut = clearest_cut(counted, since) else continue
+    return drift_at(cut, counted, since, measure)
   }
 
   none
 }
 
-// Tries each way to cut the pairs from `since` on into earlier and later, and returns the clearest
-// change.
-fn clearest_change(counted: [Seconds?], since: Size) -> Drift? {
-  var clearest: Drift? = none, best_score = min_score
-  for cut in since + 1..counted.size {
-    earlier = counted[since..cut].filter_map(it => it)
-    later = counted[cut..].filter_map(it => it)
-    if compare(earlier, later, :warm_up) is some(gap) and gap.score > best_score {
-      clearest = Drift { cause: :warm_up, from: since, until: cut, percent: gap.percent }
-      best_score = gap.score
+// The pairs before the position `at` are the slow ones for warm-up, and the steady ones for heat.
+data Cut { at: Size, cause: Cause, shift: Shift }
+
+// Tries each way to cut the pairs from `since` on into earlier and later.
+fn clearest_cut(counted: [Seconds?], since: Size) -> Cut? {
+  var clearest: Cut? = none, best_score = min_score
+  for at in since + 1..counted.size {
+    earlier = counted[since..at].filter_map(it => it)
+    later = counted[at..].filter_map(it => it)
+    if shift_between(earlier, later, :warm_up) is some(shift) and shift.score > best_score {
+      clearest = Cut { at, cause: :warm_up, shift }
+      best_score = shift.score
     }
 
-    if compare(later, earlier, :heat) is some(gap) and gap.score > best_score {
-      clearest = Drift { cause: :heat, from: cut, until: counted.size, percent: gap.percent }
-      best_score = gap.score
+    if shift_between(later, earlier, :heat) is some(shift) and shift.score > best_score {
+      clearest = Cut { at, cause: :heat, shift }
+      best_score = shift.score
     }
   }
 
-  clearest.map(found => described(found, counted, since))
+  clearest
 }
 
-fn described(found: Drift, counted: [Seconds?], since: Size) -> Drift {
-  var slow = List<Size>(), steady = List<Size>()
+fn drift_at(cut: Cut, counted: [Seconds?], since: Size, measure: Size) -> Drift {
+  var earlier = List<Size>(), later = List<Size>()
   for at in since..counted.size {
     if counted[at] is none { continue }
-    if found.from <= at < found.until { slow.push(at) } else { steady.push(at) }
+    if at < cut.at { earlier.push(at) } else { later.push(at) }
   }
 
-  (slower, usual) = (mean_logs(slow, counted), mean_logs(steady, counted))
-
-  // The question shouldn't begin or end its span with a pair that's excluded already.
+  (slow, steady) = if cut.cause == :warm_up { (earlier, later) } else { (later, earlier) }
   Drift {
-    ..found,
+    cause: cut.cause,
     from: slow[0],
     until: slow[slow.size - 1] + 1,
-    comparison: Comparison {
-      slow,
-      steady,
-      old_percent: sequential.percent_of_log(slower.0 - usual.0),
-      new_percent: sequential.percent_of_log(slower.1 - usual.1),
-    },
+    percent: cut.shift.percent,
+    measure,
+    comparison: compare(slow, steady, counted),
+  }
+}
+
+fn compare(slow: [Size], steady: [Size], counted: [Seconds?]) -> Comparison {
+  (slower, usual) = (mean_logs(slow, counted), mean_logs(steady, counted))
+  Comparison {
+    slow,
+    steady,
+    old_percent: sequential.percent_of_log(slower.0 - usual.0),
+    new_percent: sequential.percent_of_log(slower.1 - usual.1),
   }
 }
 
@@ -115,9 +126,13 @@ fn mean_logs(positions: [Size], counted: [Seconds?]) -> (F64, F64) {
   )
 }
 
-data Gap { percent: F64, score: F64 }
+// How far the slow pairs' level is above the steady ones'. The `score` is in standard errors.
+data Shift { percent: F64, score: F64 }
 
-fn compare(slow: [Seconds], steady: [Seconds], cause: Cause) -> Gap? {
+// This arithmetic is pinned to the last bit, along with `level` and `Summary`. A saved trial can
+// score exactly `min_score`, so even a tidier formula could change its verdict. To change it, add a
+// `Rule` and keep this for the trials that began under the others.
+fn shift_between(slow: [Seconds], steady: [Seconds], cause: Cause) -> Shift? {
   if slow.size < cause.min_slow_pairs or steady.size < min_steady_pairs { return none }
   (slow_levels, steady_levels) = (Summary.of(slow.map(level)), Summary.of(steady.map(level)))
   shift = slow_levels.mean - steady_levels.mean
@@ -131,7 +146,7 @@ fn compare(slow: [Seconds], steady: [Seconds], cause: Cause) -> Gap? {
     ratio_deviations / F64(steady.size - 1),
   )
   standard_error = (variance / F64(slow.size) + variance / F64(steady.size)).sqrt()
-  Gap { percent: sequential.percent_of_log(shift), score: shift / standard_error }
+  Shift { percent: sequential.percent_of_log(shift), score: shift / standard_error }
 }
 
 fn level(timings: Seconds) -> F64 { (timings.old_time * timings.new_time).ln() / 2.0 }

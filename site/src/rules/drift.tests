@@ -78,8 +78,8 @@ test "a drift's score is what it always was, to the last bit" {
       new_time: F64(usual + rng.below(3)) / 10.0,
     })) else panic("there are two")
 
-    gap = compare(slow, steady, :heat) else panic("the slow pairs are over 2% slower")
-    scores.push("{gap.score}")
+    shift = shift_between(slow, steady, :heat) else panic("the slow pairs are over 2% slower")
+    scores.push("{shift.score}")
   }
 
   expect codec.hex(sha256.sha256(scores.join("\n"))[..8]) == "79107b87d9f4e6b2"
