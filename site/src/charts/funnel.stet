@@ -23,7 +23,7 @@ fn change_axis(trial: Trial, measure: Int) -> Axis {
 // The funnel's top edge from left to right, and then its bottom edge back again.
 fn outline(trial: Trial, measure: Int) -> List<(F64, F64)> {
   anything = Interval { low: -F64.infinity(), high: F64.infinity() }
-  counted = pair.counted_seconds(trial.pairs, measure, trial.judged_unit())
+  counted = pair.timeline(trial.pairs, measure, trial.judged_unit())
   var top = List<(F64, F64)>(), bottom = List<(F64, F64)>()
   for size in 0..=trial.pairs.size {
     so_far = counted[..size].filter_map(it => it)

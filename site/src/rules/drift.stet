@@ -46,7 +46,7 @@ pub fn Drift.turning_point(self) -> Size {
   }
 }
 
-// The drift of the first measure that has one. Each lists every pair, as none if it doesn't count.
+// The drift of the first measure that has one. Each is given as a `pair.timeline`.
 pub fn find(measures: [List<Seconds?>], since: Size) -> Drift? {
   claim if result is some(found) {
     found.measure < measures.size

@@ -12,7 +12,7 @@ fn pair_of(old_time: F64, new_time: F64) -> Pair {
 }
 
 fn find_in(pairs: [Pair], since: Size) -> Drift? {
-  find(pair.counted_by_measure(pairs, 1, :milliseconds), since)
+  find(pair.timelines(pairs, 1, :milliseconds), since)
 }
 
 fn at_levels(levels: [F64]) -> List<Pair> { levels.map(it => pair_of(it, it)) }

@@ -81,15 +81,16 @@ pub fn counted(pairs: [Pair], measure: Int) -> List<Timings> {
   pairs.filter_map(it => it.counted_timings(measure))
 }
 
-// Each pair keeps its position, so one that doesn't count is none.
-pub fn counted_seconds(pairs: [Pair], measure: Int, unit: Unit) -> List<Seconds?> {
+// A measure's timings with each pair in its position, so one that doesn't count is none.
+pub fn timeline(pairs: [Pair], measure: Int, unit: Unit) -> List<Seconds?> {
   pairs.map(it => it.counted_timings(measure)?.in_seconds(unit))
 }
 
-pub fn counted_by_measure(pairs: [Pair], measure_count: Size, unit: Unit) -> List<List<Seconds?>> {
+// One for each measure.
+pub fn timelines(pairs: [Pair], measure_count: Size, unit: Unit) -> List<List<Seconds?>> {
   require measure_count <= max_measures
 
-  List.filled_by(measure_count, measure => counted_seconds(pairs, measure, unit))
+  List.filled_by(measure_count, measure => timeline(pairs, measure, unit))
 }
 
 // A measure's two timings from each pair that counts, in order, and nothing else. This calls none

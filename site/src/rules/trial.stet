@@ -161,8 +161,12 @@ pub fn Trial.interval_without_exclusions(self, measure: Int) -> Interval? {
     ),
   )
 
-  every_pair = @pairs.filter_map(it => it.timings(measure)?.in_seconds(@judged_unit()))
-  sequential.interval(every_pair, @plan.risk_per_range(), @plan.tick_seconds())
+  sequential.interval(@put_back(measure), @plan.risk_per_range(), @plan.tick_seconds())
+}
+
+// Every pair that has both of this measure's timings, whether or not it counts.
+fn Trial.put_back(self, measure: Int) -> List<Seconds> {
+  @pairs.filter_map(it => it.timings(measure)?.in_seconds(@judged_unit()))
 }
 
 // How many excluded pairs that interval leaves out, for lack of a timing.
@@ -186,24 +190,19 @@ pub fn Trial.estimate(self, measure: Int) -> F64? {
 }
 
 // Where each measure's range lies against its own threshold.
-pub fn Trial.findings(self) -> List<Finding?> {
-  sequential.findings(
-    @counted_by_measure(),
-    @plan.measures,
-    @plan.risk_per_range(),
-    @plan.tick_seconds(),
-  )
+pub fn Trial.findings(self) -> List<Finding?> { findings_under(@plan, @counted_by_measure()) }
+
+pub fn Trial.findings_without_exclusions(self) -> List<Finding?> {
+  findings_under(@plan, List.filled_by(@plan.measures.size, at => @put_back(at)))
 }
 
+// The lemmas below show that two trials give the same lists here, which is why these have a name.
 fn Trial.counted_by_measure(self) -> List<List<Seconds>> {
   List.filled_by(@plan.measures.size, at => @counted(at))
 }
 
-pub fn Trial.findings_without_exclusions(self) -> List<Finding?> {
-  List.filled_by(
-    @plan.measures.size,
-    at => @interval_without_exclusions(at)?.finding(@plan.measures[at].threshold_percent()),
-  )
+fn findings_under(plan: Plan, pairs: [List<Seconds>]) -> List<Finding?> {
+  sequential.findings(pairs, plan.measures, plan.risk_per_range(), plan.tick_seconds())
 }
 
 // One pair's slowdown, in percent.
@@ -301,8 +300,8 @@ pub proof fn an_excluded_pair_is_not_evidence(trial: Trial, other: Trial) {
   uncounted_pairs_are_ignored(trial.pairs, other.pairs, trial.judged_unit())
   spec (count, unit) = (trial.plan.measures.size, trial.judged_unit())
   prove identical(
-    pair.counted_by_measure(trial.pairs, count, unit),
-    pair.counted_by_measure(other.pairs, count, unit),
+    pair.timelines(trial.pairs, count, unit),
+    pair.timelines(other.pairs, count, unit),
   )
   prove if trial.counted_by_measure() returns mine {
     if other.counted_by_measure() returns theirs { identical(mine, theirs) }
@@ -317,7 +316,7 @@ proof fn uncounted_pairs_are_ignored(a: [Pair], b: [Pair], unit: Unit) {
   }
 
   claim every measure: Int {
-    identical(pair.counted_seconds(a, measure, unit), pair.counted_seconds(b, measure, unit))
+    identical(pair.timeline(a, measure, unit), pair.timeline(b, measure, unit))
   }
 
   claim balance.lean(a) == balance.lean(b)
@@ -339,7 +338,7 @@ pub spec fn differ_only_where_uncounted(a: [Pair], b: [Pair]) -> Bool {
 pub fn Trial.open_question(self) -> Drift? {
   if @answers.last()?.after_pair == @pairs.size { return none }
   since = @answers.last_where(answer => not answer.is_excluded)?.drift.turning_point() else 0
-  measures = pair.counted_by_measure(@pairs, @plan.measures.size, @judged_unit())
+  measures = pair.timelines(@pairs, @plan.measures.size, @judged_unit())
   drift.find(measures, since)
 }
 
