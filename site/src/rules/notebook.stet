@@ -9,7 +9,8 @@ import ./trial { Refused, Trial, Verdict }
 
 part notebook/steps, notebook/series, notebook/taking, notebook/older_releases
 
-// An entry has a `scenario` if it's for practice.
+// `earlier` has the attempts before this one in its series, as they stood when it began. It has a
+// `scenario` if it's for practice.
 pub data Entry {
   trial: Trial,
   earlier: List<Attempt> = [],
@@ -105,6 +106,7 @@ pub fn Notebook.revise(
   now: Moment,
   keeps_timings: Bool = false,
 ) -> Int {
+  // When it's allowed, and that it touches no third trial.
   claim succeeds
     == ((old @entries).get(id) is some(was)
       and (not keeps_timings
@@ -115,29 +117,42 @@ pub fn Notebook.revise(
     identical(self, old self)
   }
 
-  claim if succeeds { @entries[result].trial.rule == :in_seconds }
+  // The old trial ends, with the pairs that it had.
+  claim if succeeds { @entries[id].trial.has_ended() }
   claim if succeeds {
-    @entries[id].trial.has_ended() and not (old @entries).has(result)
+    identical(@entries[id].trial.pairs, (old @entries)[id].trial.pairs)
   }
 
+  // The new one has a new id, the new plan and the present rule, and is practice if the old was.
+  claim if succeeds { not (old @entries).has(result) }
   claim if succeeds { identical(@entries[result].trial.plan, plan) }
+  claim if succeeds { @entries[result].trial.rule == :in_seconds }
+  claim if succeeds { @entries[result].scenario == @entries[id].scenario }
+
+  // It joins the old one's series, and lists every attempt in it.
+  claim if succeeds { @are_related(id, result) }
+  claim if succeeds { @lists_series(@entries[result].earlier, id, result) }
+
+  // It takes all of the pairs and answers or none, and never a stop or a half-run pair's order.
+  claim if succeeds and keeps_timings { has_kept_all(@entries[result], id, (old @entries)[id]) }
+  claim if succeeds and keeps_timings { @is_taken(id) }
   claim if succeeds and not keeps_timings {
     @entries[result].trial.pairs.is_empty()
       and @entries[result].trial.answers.is_empty()
       and @entries[result].kept is none
   }
 
-  claim if succeeds and keeps_timings { has_kept_all(@entries[result], id, (old @entries)[id]) }
   claim if succeeds {
     @entries[result].trial.stop_reason is none and @entries[result].trial.held_order is none
   }
 
-  claim if succeeds and keeps_timings { @is_taken(id) }
-
+  // The last two rule out the harms that the first is there to prevent. They follow from those
+  // above, but stay, since they'd still catch a gap in `is_taken` or `can_keep`.
+  //
   // Keeping leaves nothing behind, since no other trial has gone on from these timings.
   claim if succeeds and keeps_timings {
     every other, relative in old @entries {
-      series_of(other, relative) != series_of(id, @entries[id]) or relative.kept?.from != id
+      not @are_related(id, other) or relative.kept?.from != id
     }
   }
 
@@ -145,17 +160,6 @@ pub fn Notebook.revise(
   claim if succeeds and not @entries[result].trial.pairs.is_empty() {
     keeping.judges_alike(@entries[id].trial.plan, @entries[result].trial.plan)
   }
-
-  claim if succeeds {
-    series_of(result, @entries[result]) == series_of(id, @entries[id])
-  }
-
-  claim if succeeds {
-    identical(@entries[id].trial.pairs, (old @entries)[id].trial.pairs)
-  }
-
-  claim if succeeds { @lists_series(@entries[result].earlier, id, result) }
-  claim if succeeds { @entries[result].scenario == @entries[id].scenario }
 
   if keeps_timings and @taker(id) is not none { fail Refused {} }
   edit entry = @entries.get(id) else fail Refused {}

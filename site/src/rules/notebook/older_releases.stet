@@ -36,9 +36,8 @@ pub proof fn an_entry_is_saved_whole(entry: Entry) {
 // The attempts that an older release deleted, which are known only from the trials that list them.
 fn Notebook.forgotten(self, series: Int) -> List<Attempt> {
   var found = Map<Int, Attempt>()
-  for id, entry in @entries {
-    if series_of(id, entry) != series { continue }
-    for listed in entry.earlier {
+  for id in @members(series) {
+    for listed in @entries[id].earlier {
       if not @entries.has(listed.id) and not @deleted.has(listed.id) { found[listed.id] = listed }
     }
   }

@@ -5,16 +5,30 @@ part of notebook
 // A series has its first trial's id.
 fn series_of(id: Int, entry: Entry) -> Int { entry.earlier.first()?.id else id }
 
+// This takes just the entries, since `delete` needs it while the notebook is half changed.
 fn has_series(entries: Map<Int, Entry>, series: Int) -> Bool {
   entries.any((id, entry) => series_of(id, entry) == series)
+}
+
+// The trials of a series that are still here.
+fn Notebook.members(self, series: Int) -> List<Int> {
+  @entries.keys().filter(id => series_of(id, @entries[id]) == series)
+}
+
+fn Notebook.deleted_members(self, series: Int) -> List<Int> {
+  @deleted.keys().filter(id => @deleted[id].series == series)
+}
+
+// The claims go by this, and not by the lists above, so that a slip there can't get into them too.
+spec fn Notebook.are_related(self, one: Int, other: Int) -> Bool {
+  (some(first), some(second)) = (@entries.get(one), @entries.get(other)) else return false
+  series_of(one, first) == series_of(other, second)
 }
 
 // Whether another trial of its series is still here.
 pub fn Notebook.has_relative(self, id: Int) -> Bool {
   entry = @entries.get(id) else return false
-  @entries.any(
-    (other, relative) => other != id and series_of(other, relative) == series_of(id, entry)
-  )
+  @members(series_of(id, entry)).any(other => other != id)
 }
 
 // What one trial's record says of another in its series. It's kept even if its trial is deleted.
@@ -52,43 +66,35 @@ fn Notebook.attempts_like(self, id: Int) -> List<Attempt> {
   claim @lists_series(result, id, @next_id)
 
   entry = @entries[id]
-  series = series_of(id, entry)
+  current = @current_attempts(series_of(id, entry))
   var attempts = entry.earlier + [Attempt.of(id, entry.trial)]
-  for other, relative in @entries {
-    invariant attempts.first()?.id == series
+  for at, attempt in current {
+    invariant attempts.first()?.id == series_of(id, entry)
+    invariant every done in 0..at { attempts.has(current[done]) }
     invariant every listed in entry.earlier {
       @entries.has(listed.id) or @deleted.has(listed.id) or attempts.has(listed)
     }
 
-    invariant every done, seen in @entries {
-      if not _rest.has(done) and series_of(done, seen) == series {
-        lists(attempts, done, seen.trial)
-      }
-    }
-
-    if series_of(other, relative) == series {
-      update_or_add(edit attempts, Attempt.of(other, relative.trial))
-    }
-  }
-
-  for _, gone in @deleted {
-    invariant attempts.first()?.id == series
-    invariant every listed in entry.earlier {
-      @entries.has(listed.id) or @deleted.has(listed.id) or attempts.has(listed)
-    }
-
-    invariant every other, relative in @entries {
-      if series_of(other, relative) == series { lists(attempts, other, relative.trial) }
-    }
-
-    invariant every done, seen in @deleted {
-      if not _rest.has(done) and seen.series == series { attempts.has(seen.attempt) }
-    }
-
-    if gone.series == series { update_or_add(edit attempts, gone.attempt) }
+    update_or_add(edit attempts, attempt)
   }
 
   attempts
+}
+
+// Each trial of a series as it now stands, or stood when it was deleted.
+fn Notebook.current_attempts(self, series: Int) -> List<Attempt> {
+  claim every id, entry in @entries {
+    if series_of(id, entry) == series { lists(result, id, entry.trial) }
+  }
+
+  claim every _, gone in @deleted { gone.series != series or result.has(gone.attempt) }
+  claim every attempt in result { @entries.has(attempt.id) or @deleted.has(attempt.id) }
+  claim every one in result {
+    every other in result { one.id != other.id or one == other }
+  }
+
+  @members(series).map(id => Attempt.of(id, @entries[id].trial))
+    + @deleted_members(series).map(id => @deleted[id].attempt)
 }
 
 fn update_or_add(edit attempts: List<Attempt>, take attempt: Attempt) {
@@ -109,9 +115,7 @@ spec fn Notebook.lists_series(self, attempts: [Attempt], id: Int, newest: Int) -
 
   series = series_of(id, @entries[id])
   has_present = every other, relative in @entries {
-    if other != newest and series_of(other, relative) == series {
-      lists(attempts, other, relative.trial)
-    }
+    if other != newest and @are_related(id, other) { lists(attempts, other, relative.trial) }
   }
 
   has_deleted = every _, gone in @deleted { gone.series != series or attempts.has(gone.attempt) }
@@ -137,7 +141,7 @@ pub fn Notebook.sequel(self, id: Int) -> Sequel {
   spec series = series_of(id, @entries[id])
   spec earlier = @entries[id].earlier
   claim every other, relative in @entries {
-    if series_of(other, relative) == series and Attempt.of(other, relative.trial) returns attempt {
+    if @are_related(id, other) and Attempt.of(other, relative.trial) returns attempt {
       tells_of(result, attempt, id, earlier)
     }
   }

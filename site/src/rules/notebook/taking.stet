@@ -21,10 +21,8 @@ pub fn Notebook.taker(self, id: Int) -> Taker? {
   claim (result is not none) == @is_taken(id)
 
   series = series_of(id, try @entries.get(id))
-  present = @entries.keys()
-    .filter(it => series_of(it, @entries[it]) == series and came_from(@entries[it].kept, id))
-  gone =
-    @deleted.keys().filter(it => @deleted[it].series == series and came_from(@deleted[it].kept, id))
+  present = @members(series).filter(other => came_from(@entries[other].kept, id))
+  gone = @deleted_members(series).filter(other => came_from(@deleted[other].kept, id))
   first = try (present + gone).min()
   Taker { id: first, is_deleted: not @entries.has(first) }
 }
@@ -40,7 +38,7 @@ fn came_from(kept: Kept?, id: Int) -> Bool {
 spec fn Notebook.is_taken(self, id: Int) -> Bool {
   entry = @entries.get(id) else return false
   by_present = any other, relative in @entries {
-    series_of(other, relative) == series_of(id, entry) and came_from(relative.kept, id)
+    @are_related(id, other) and came_from(relative.kept, id)
   }
 
   by_deleted = any _, gone in @deleted {
