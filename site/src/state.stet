@@ -1,5 +1,6 @@
-// What the page keeps in the browser. Other files change it only through the functions here.
-import json
+// What the page keeps in the browser, and the changes that other files can make to it. Its two
+// parts deal with what couldn't be saved, and with what couldn't be read.
+import json { Json }
 import storage
 import widgets/toasts
 import ./rules/notebook { Notebook, Sequel, Step, Taker }
@@ -8,107 +9,17 @@ import ./rules/plan { Plan }
 import ./rules/practice { Scenario }
 import ./text/draft { Draft, Field }
 
+part state/unsaved, state/unreadable
+
+const key_prefix = "slowdown-"
 const notebook_key = "slowdown-notebook"
 const drafts_key = "slowdown-drafts"
-
-pub table Slot | storage_key: Str {
-  notebook     | notebook_key
-  drafts       | drafts_key
-}
-
-// Saved text that couldn't be read. It's known by its text, since a save moves it to another key.
-pub data Unread { slot: Slot, text: Text }
 
 // A timing takes minutes to get, and `:unsent` is the area that outlasts a crash of the browser.
 live store = storage.slot(notebook_key, Notebook(), area: :unsent, shows_notice: false)
 live drafts = storage.slot(drafts_key, Map<Int, Draft>(), area: :unsent, shows_notice: false)
 
 pub live entries = @store.value.entries
-pub var unread = List<Unread>()
-
-// A slot goes on with a value that it couldn't save, or whose saved text has since been spoiled.
-live is_store_adrift = @store.has_failed or @store.is_unreadable
-live are_drafts_adrift = @drafts.has_failed or @drafts.is_unreadable
-
-// What a reload would find. Each is read only while its slot is adrift, since that can be slow.
-var stored_notebook: Notebook? = none
-var stored_drafts: Map<Int, Draft>? = none
-
-// The trials of which a reload would lose something.
-pub live unsaved: List<Int> = @entries.keys().filter(
-  id => (@stored_notebook is some(book) and book.entries.get(id) != @entries[id])
-    or (@stored_drafts is some(stored) and lacks_typing(stored, id))
-)
-
-// The stored draft may have more than this tab's, from another tab, which loses nothing.
-fn lacks_typing(stored: Map<Int, Draft>, id: Int) -> Bool {
-  trial = @entries[id].trial
-  (shown, saved) = (draft_for(id, trial.pairs.size), draft_in(stored, id, trial.pairs.size))
-  shown.typed_fields(trial.plan).any(field => saved.text_for(field) != shown.text_for(field))
-}
-
-// A deletion can be unsaved too.
-pub live is_all_saved =
-  @unsaved.is_empty() and not (@stored_notebook is some(book) and book.entries != @entries)
-
-live other_tabs = storage.watch("slowdown-", on.outside_change: hear_other_tab())
-
-fn hear_other_tab() {
-  list_unread()
-  read_stored_notebook()
-  read_stored_drafts()
-}
-
-task follow_notebook {
-  restart on @store.value, @is_store_adrift
-
-  read_stored_notebook()
-}
-
-task follow_drafts {
-  restart on @drafts.value, @are_drafts_adrift
-
-  read_stored_drafts()
-}
-
-fn read_stored_notebook() {
-  @stored_notebook = if @is_store_adrift {
-    json.try_decode<Notebook>(stored_text(:notebook)) else Notebook()
-  } else {
-    none
-  }
-}
-
-fn read_stored_drafts() {
-  @stored_drafts = if @are_drafts_adrift {
-    json.try_decode<Map<Int, Draft>>(stored_text(:drafts)) else Map()
-  } else {
-    none
-  }
-}
-
-fn stored_text(slot: Slot) -> Text { Storage.get(:unsent, slot.storage_key) else "" }
-
-// Returns false if something still can't be saved.
-pub fn save_again() -> Bool {
-  if @is_store_adrift {
-    @store.change(_ => {})
-  }
-
-  if @are_drafts_adrift {
-    @drafts.change(_ => {})
-  }
-
-  read_stored_notebook()
-  read_stored_drafts()
-  @is_all_saved
-}
-
-task follow_saves {
-  restart on @store.value, @store.is_unreadable, @drafts.value, @drafts.is_unreadable
-
-  list_unread()
-}
 
 pub fn sequel(id: Int) -> Sequel { @store.value.sequel(id) }
 
@@ -171,41 +82,3 @@ pub fn set_field(id: Int, position: Int, field: Field, text: Str) {
 fn drop_draft(id: Int) { @drafts.change(it => it.retain((other, _) => other != id)) }
 
 fn new_seed() -> u32 { u32(Random.below(1 << 32)) }
-
-// Each unread text by its key. Before a slot saves over one, it copies it to a free key that begins
-// with its own and ".unread".
-fn find_unread() -> Map<Text, Unread> {
-  var found = Map<Text, Unread>()
-  for (slot, is_unreadable) in [
-    (Slot.notebook, @store.is_unreadable),
-    (Slot.drafts, @drafts.is_unreadable),
-  ] {
-    for key in Storage.keys(:unsent) {
-      if (is_unreadable and key == slot.storage_key)
-          or key.starts_with("{slot.storage_key}.unread") {
-        found[key] = Unread { slot, text: Storage.get(:unsent, key) else continue }
-      }
-    }
-  }
-
-  found
-}
-
-fn list_unread() { @unread = Set.of(find_unread().values()).keys() }
-
-pub fn discard(unwanted: Unread) {
-  // Another tab may have saved something sound in its place, unheard.
-  @store.read_again()
-  @drafts.read_again()
-
-  // A tab goes on with the last value that it could read or couldn't save, which mustn't go too.
-  (trials, typed) = (copy @store.value, copy @drafts.value)
-  for key, found in find_unread() {
-    if found != unwanted { continue }
-    _ = Storage.set(:unsent, key, none)  // If that's refused, the warning stays.
-    if key == notebook_key { @store.set(trials) }
-    if key == drafts_key { @drafts.set(typed) }
-  }
-
-  list_unread()
-}
