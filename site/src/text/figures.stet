@@ -1,5 +1,5 @@
 // How numbers are written.
-import ../rules/plan { Measure, Plan }
+import ../rules/plan { Measure, Plan, Tick }
 import ../rules/sequential { Interval }
 
 // A number with no more digits than it needs, such as 2 or 0.25.
@@ -10,7 +10,7 @@ pub fn plain(number: F64) -> Text {
 
 pub fn threshold(measure: Measure) -> Text { "{plain(measure.threshold_percent())}%" }
 
-pub fn tick(plan: Plan) -> Text? { "{plain(try plan.tick)} ms" }
+pub fn tick(length: Tick?) -> Text? { "{plain(try length)} ms" }
 
 pub fn rounds_to_zero(percent: F64, places: Int = 2) -> Bool {
   percent.abs().to_fixed(places) == F64(0.0).to_fixed(places)

@@ -76,7 +76,7 @@ pub fn thresholds(plan: Plan) -> Text {
 
 pub fn terms(plan: Plan) -> Text {
   opening = "{thresholds(plan)}, {plan.runs} runs"
-  match figures.tick(plan) {
+  match figures.tick(plan.tick) {
     some(tick) => "{opening}, {plan.confidence.label} confidence and a clock tick of {tick}"
     none => "{opening} and {plan.confidence.label} confidence"
   }

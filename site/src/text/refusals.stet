@@ -28,7 +28,7 @@ fn describe(obstacle: Obstacle, trial: Trial, plan: Plan) -> Text {
     :threshold =>
       "The {phrases.thresholds(was)} were fixed before the first timing, so they have to stay."
     :confidence => "The confidence {fixed} {was.confidence.label}."
-    :tick => "The clock tick {fixed} {figures.tick(was) else "blank"}."
+    :tick => "The clock tick {fixed} {figures.tick(was.tick) else "blank"}."
   }
 }
 

@@ -1,25 +1,11 @@
 // The measures that a plan names, as she types them.
 import icons { Icon }
 import unicode
-import ../rules/plan { Measure, Measures, max_measures, max_name_length }
+import ../rules/plan { max_measures, max_name_length }
 import ../text/typed
-
-pub data TypedMeasure { name: Text = "", threshold: Text }
+import ../text/typed_plan { TypedMeasure }
 
 pub const threshold_hint = "Give a percentage from 0.01 to 100, with at most two decimals."
-
-// Returns none unless every one can be read, and together they can be a plan's.
-pub fn read_measures(rows: [TypedMeasure]) -> Measures? {
-  var measures = List<Measure>()
-  for row in rows {
-    measures.push(Measure {
-      name: try typed.name(row.name),
-      threshold: try typed.threshold(row.threshold),
-    })
-  }
-
-  Measures.of(measures)
-}
 
 fn name_problem(rows: [TypedMeasure], at: Int) -> Text? {
   name = typed.words(rows[at].name) else return "Give this measure a name, such as “First paint”."

@@ -4,11 +4,12 @@ import ../rules/forecast { Forecast, changed_measure }
 import ../rules/plan { Plan }
 import ../text/figures
 import ../text/typed
+import ../text/typed_plan { TypedPlan }
 
-// `plan` is none while a threshold or the budget has a mistake in it. `names` are its measures',
-// as they've been typed so far.
-pub view Outlook(plan: Plan?, names: [Text], has_kept: Bool) {
+pub view Outlook(form: TypedPlan, has_kept: Bool) {
   var noise = 1.5
+
+  live plan = form.for_forecast()
 
   <section class="card outlook">
     <hgroup>
@@ -26,22 +27,21 @@ pub view Outlook(plan: Plan?, names: [Text], has_kept: Bool) {
         value={edit @noise}
       />
     </label>
-    if plan is some(proposal) {
-      // The title and the tick are dropped, so that typing them doesn't rehearse the trials again.
-      <Prospects plan={Plan { ..proposal, title: "", tick: none }} noise={@noise}/>
-      if proposal.has_named_measures() {
-        at = changed_measure(proposal)
-        name = typed.name(names[at]).map(it => Text(it)) else "measure {at + 1}"
+    if @plan is some(plan) {
+      <Prospects plan={plan} noise={@noise}/>
+      if plan.has_named_measures() {
+        at = changed_measure(plan)
+        name = typed.name(form.measures[at].name).map(it => Text(it)) else "measure {at + 1}"
         <p class="muted">
           "This is for the whole trial's verdict. It takes the measures as independent and equally noisy. It puts the true change in {name}, the first with the smallest threshold, and leaves the others unchanged."
         </p>
       }
       if has_kept {
         <p class="caution">
-          "This forecast leaves out the kept timings. It's for a trial that starts from nothing, with all {proposal.runs} runs."
+          "This forecast leaves out the kept timings. It's for a trial that starts from nothing, with all {plan.runs} runs."
         </p>
       }
-      if figures.tick(proposal) is some(tick) {
+      if figures.tick(typed.tick(form.tick)) is some(tick) {
         <p class="caution">
           "This forecast leaves out the clock tick of {tick}, so a verdict may take more runs, or be out of reach."
         </p>

@@ -1,25 +1,13 @@
 // The questions that come before the first timing.
 import icons { Icon }
 import ../rules/notebook { Taker }
-import ../rules/plan { Confidence, Measure, Measures, Name, Plan, Unit, max_runs, min_runs }
+import ../rules/plan { Confidence, Plan, Unit, max_runs, min_runs }
 import ../rules/trial { Trial }
-import ../text/figures
 import ../text/refusals
 import ../text/typed
-import ./measure_list { MeasureList, TypedMeasure, read_measures, threshold_hint }
+import ../text/typed_plan { TypedMeasure, TypedPlan }
+import ./measure_list { MeasureList, threshold_hint }
 import ./outlook { Outlook }
-
-// The forecast goes by the thresholds alone. With numbers for names, it doesn't wait for hers, and
-// typing them doesn't rehearse the trials again.
-fn numbered_measures(thresholds: [Text]) -> Measures? {
-  var measures = List<Measure>()
-  for at, text in thresholds {
-    name = if thresholds.size > 1 { Name.of("{at + 1}") } else { none }
-    measures.push(Measure { name, threshold: try typed.threshold(text) })
-  }
-
-  Measures.of(measures)
-}
 
 // `kept` is the trial whose timings the new one would begin with, and `taker` is one that already
 // has. The children follow the questions.
@@ -30,78 +18,62 @@ pub view PlanForm(
   children: view(),
   on.start: Plan,
 ) {
-  var title = initial.title
-  var threshold_text = figures.plain(initial.measures[0].threshold_percent())
-  var named: List<TypedMeasure> = initial.measures.filter_map(it => TypedMeasure {
-    name: try it.name,
-    threshold: figures.plain(it.threshold_percent()),
-  })
+  var form = TypedPlan.of(initial)
 
-  var runs_text = "{initial.runs}"
-  var confidence = initial.confidence
-  var unit = initial.unit
-  var tick_text = initial.tick.map(it => figures.plain(it)) else ""
+  // The single threshold comes back as it was, if she names measures and then removes them all.
+  var set_aside = @form.measures[0].threshold
 
-  live threshold = typed.threshold(@threshold_text)
-  live runs = typed.runs(@runs_text)
-  live tick = typed.tick(@tick_text)
-  live is_tick_valid = @tick is not none or @tick_text.is_blank()
-  live name = typed.words(@title) else "Untitled change"
-  live numbered = if @named.is_empty() {
-    numbered_measures([@threshold_text])
-  } else {
-    numbered_measures(@named.map(it => it.threshold))
-  }
-
-  live chosen_measures = if @named.is_empty() { @numbered } else { read_measures(@named) }
-  live sketch: Plan? = if @numbered is some(measures) and @runs is some(runs) {
-    Plan { title: @name, measures, runs, confidence: @confidence, unit: @unit, tick: @tick }
-  } else {
-    none
-  }
-
-  // A mistake in the tick or in a name stops the trial, but not the forecast, which uses neither.
-  live proposal: Plan? = if @is_tick_valid and @chosen_measures is some(measures) {
-    @sketch.map(it => Plan { ..it, measures })
-  } else {
-    none
-  }
-
-  live objections: List<Text> = if kept is some(trial) and @proposal is some(chosen) {
-    refusals.reasons(trial, chosen)
+  live is_threshold_valid = typed.threshold(@form.measures[0].threshold) is not none
+  live runs = typed.runs(@form.runs)
+  live is_tick_valid = @form.tick.is_blank() or typed.tick(@form.tick) is not none
+  live plan = @form.to_plan()
+  live objections: List<Text> = if kept is some(trial) and @plan is some(plan) {
+    refusals.reasons(trial, plan)
   } else {
     []
   }
 
   live is_refused = taker is not none or not @objections.is_empty()
-  live accepted: Plan? = if @is_refused { none } else { @proposal }
 
   fn name_measures() {
-    @named = List.filled(2, TypedMeasure { threshold: @threshold_text })
+    @set_aside = @form.measures[0].threshold
+    @form.has_names = true
+    @form.measures = List.filled(2, TypedMeasure { threshold: @set_aside })
     Window.focus("measure-1")
   }
 
+  fn drop_names() {
+    @form.has_names = false
+    @form.measures = [TypedMeasure { threshold: @set_aside }]
+    Window.focus("name-measures")
+  }
+
+  fn submit() {
+    if @plan is some(plan) and not @is_refused { on.start(plan) }
+  }
+
   <div class="two-up">
-    <form class="card plan" on.submit={if @accepted is some(chosen) { on.start(chosen) }}>
+    <form class="card plan" on.submit={submit()}>
       <label>
         <span class="question">"What changed?"</span>
-        <input value={edit @title} maxlength="120" placeholder="A name for the report"/>
+        <input value={edit @form.title} maxlength="120" placeholder="A name for the report"/>
       </label>
-      if @named.is_empty() {
+      if not @form.has_names {
+        // allow(old-index): There's just one measure, so it can't move.
         <Question
           text="How small a slowdown matters?"
           unit="%"
-          answer={edit @threshold_text}
-          is_valid={@threshold is not none}
+          answer={edit @form.measures[0].threshold}
+          is_valid={@is_threshold_valid}
         >
-          if @threshold is not none {
+          if @is_threshold_valid {
             "Anything smaller counts as negligible."
           } else {
             {threshold_hint}
           }
         </Question>
       } else {
-        <MeasureList rows={edit @named} on.emptied={Window.focus("name-measures")}/>
+        <MeasureList rows={edit @form.measures} on.emptied={drop_names()}/>
       }
       <small class="muted">
         "Avoid a measure that can be zero, as blocking time can. No change is a percentage of zero, so a pair that has one can't count."
@@ -109,7 +81,7 @@ pub view PlanForm(
       <Question
         text="How many runs can you afford?"
         unit="runs"
-        answer={edit @runs_text}
+        answer={edit @form.runs}
         is_valid={@runs is not none}
       >
         match @runs {
@@ -122,13 +94,13 @@ pub view PlanForm(
       <div class="halves">
         <label>
           "Confidence"
-          <select value={edit @confidence}>
+          <select value={edit @form.confidence}>
             for choice in Confidence.all { <option value={choice.name}>{choice.label}</option> }
           </select>
         </label>
         <label>
           "Timings are in"
-          <select value={edit @unit}>
+          <select value={edit @form.unit}>
             for choice in Unit.all { <option value={choice.name}>{choice.label}</option> }
           </select>
         </label>
@@ -136,7 +108,7 @@ pub view PlanForm(
       <Question
         text="How often does the clock tick?"
         unit="ms"
-        answer={edit @tick_text}
+        answer={edit @form.tick}
         is_valid={@is_tick_valid}
       >
         if @is_tick_valid {
@@ -146,7 +118,7 @@ pub view PlanForm(
         }
       </Question>
       // This comes after the questions, so that it's not in the way of a plan that names none.
-      if @named.is_empty() {
+      if not @form.has_names {
         <button type="button" id="name-measures" class="small" on.click={name_measures()}>
           <Icon name={icons.plus}/>"Judge several measures"
         </button>
@@ -162,9 +134,9 @@ pub view PlanForm(
           }
           <p>"To start from nothing, uncheck the box."</p>
         </div>
-      } else if kept is some(trial) and @accepted is some(chosen) {
+      } else if kept is some(trial) and @plan is some(plan) {
         used = 2 * trial.pairs.size
-        <p role="status">"They use {used} runs, so {chosen.runs - used} runs are left."</p>
+        <p role="status">"They use {used} runs, so {plan.runs - used} runs are left."</p>
       }
       <small class="muted">
         if kept is none {
@@ -173,11 +145,11 @@ pub view PlanForm(
           "Only the title and the budget can change, so that the results can't sway how they're judged."
         }
       </small>
-      <button class="primary" disabled={@accepted is none}>
+      <button class="primary" disabled={@plan is none or @is_refused}>
         <Icon name={icons.lock}/>"Lock these in and begin"
       </button>
     </form>
-    <Outlook plan={@sketch} names={@named.map(it => it.name)} has_kept={kept is not none}/>
+    <Outlook form={@form} has_kept={kept is not none}/>
   </div>
 }
 

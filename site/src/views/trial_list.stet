@@ -53,7 +53,7 @@ view TrialRow(id: Int, entry: Entry) {
       <small>
         "Trial {id} · {locale.moment_date(@trial.started_at)} · {@thresholds} · "
         "{2 * @trial.pairs.size} of {@trial.plan.runs} runs"
-        if figures.tick(@trial.plan) is some(tick) { " · {tick} clock tick" }
+        if figures.tick(@trial.plan.tick) is some(tick) { " · {tick} clock tick" }
       </small>
     </div>
     if @trial.status() is :ended(verdict) {

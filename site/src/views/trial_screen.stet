@@ -69,7 +69,7 @@ view Heading(id: Int, entry: Entry) {
       }
       <span>"Budget " <b>"{@plan.runs} runs"</b></span>
       <span>"Confidence " <b>{@plan.confidence.label}</b></span>
-      if figures.tick(@plan) is some(tick) { <span>"Clock tick " <b>{tick}</b></span> }
+      if figures.tick(@plan.tick) is some(tick) { <span>"Clock tick " <b>{tick}</b></span> }
       <a href="?revise={id}">"Change…"</a>
     </div>
   </header>
