@@ -1,18 +1,35 @@
 // Why a trial's timings can't be kept under a new plan.
 import ../rules/keeping { Obstacle, key_of }
+import ../rules/notebook { Taker }
 import ../rules/plan { Plan, max_runs }
 import ../rules/trial { Trial }
 import ./figures
 import ./phrases
 
-// This is empty if they can be.
-pub fn reasons(trial: Trial, plan: Plan) -> List<Text> {
+// The trial whose timings she has asked to keep, and any other that has already taken them.
+pub data Source { trial: Trial, taker: Taker? }
+
+// The form follows the text with a link to the trial that `see_trial` names.
+pub data Refusal { text: Text, see_trial: Int? = none }
+
+// No plan can free timings that are taken, so that's said alone, and even if there's no `plan` since
+// the form has a mistake in it. The other reasons wait for a plan.
+pub fn reasons(source: Source, plan: Plan?) -> List<Refusal> {
+  if source.taker is some(taker) { return [already_taken(taker)] }
+  (trial, wanted) = (source.trial, plan else return [])
+
   // Another tab can decide the trial while the form is open.
   if not keeping.is_offered(trial) and trial.status() is :ended(verdict) {
-    return ["Their trial has now been called {verdict.name}, which is final."]
+    return [Refusal { text: "Their trial has now been called {verdict.name}, which is final." }]
   }
 
-  keeping.obstacles(trial, plan).map(it => describe(it, trial, plan))
+  keeping.obstacles(trial, wanted).map(it => Refusal { text: describe(it, trial, wanted) })
+}
+
+fn already_taken(taker: Taker) -> Refusal {
+  text = "Trial {taker.id} has already taken them, and timings can be kept only once."
+  if taker.is_deleted { return Refusal { text: "{text} That trial has since been deleted." } }
+  Refusal { text, see_trial: taker.id }
 }
 
 fn describe(obstacle: Obstacle, trial: Trial, plan: Plan) -> Text {

@@ -1,23 +1,14 @@
 // The questions that come before the first timing.
 import icons { Icon }
-import ../rules/notebook { Taker }
 import ../rules/plan { Confidence, Plan, Unit, max_runs, min_runs }
-import ../rules/trial { Trial }
-import ../text/refusals
+import ../text/refusals { Refusal, Source }
 import ../text/typed
 import ../text/typed_plan { TypedMeasure, TypedPlan }
 import ./measure_list { MeasureList, threshold_hint }
 import ./outlook { Outlook }
 
-// `kept` is the trial whose timings the new one would begin with, and `taker` is one that already
-// has. The children follow the questions.
-pub view PlanForm(
-  initial: Plan,
-  kept: read Trial? = none,
-  taker: Taker? = none,
-  children: view(),
-  on.start: Plan,
-) {
+// `kept` is where the new trial's first timings would come from. The children follow the questions.
+pub view PlanForm(initial: Plan, kept: Source? = none, children: view(), on.start: Plan) {
   var form = TypedPlan.of(initial)
 
   // The single threshold comes back as it was, if she names measures and then removes them all.
@@ -27,13 +18,11 @@ pub view PlanForm(
   live runs = typed.runs(@form.runs)
   live is_tick_valid = @form.tick.is_blank() or typed.tick(@form.tick) is not none
   live plan = @form.to_plan()
-  live objections: List<Text> = if kept is some(trial) and @plan is some(plan) {
-    refusals.reasons(trial, plan)
+  live refused: List<Refusal> = if kept is some(source) {
+    refusals.reasons(source, @plan)
   } else {
     []
   }
-
-  live is_refused = taker is not none or not @objections.is_empty()
 
   fn name_measures() {
     @set_aside = @form.measures[0].threshold
@@ -49,7 +38,7 @@ pub view PlanForm(
   }
 
   fn submit() {
-    if @plan is some(plan) and not @is_refused { on.start(plan) }
+    if @plan is some(plan) and @refused.is_empty() { on.start(plan) }
   }
 
   <div class="two-up">
@@ -124,18 +113,10 @@ pub view PlanForm(
         </button>
       }
       children()
-      if @is_refused {
-        <div class="caution" role="alert">
-          <p><b>"The timings can't be kept."</b></p>
-          if taker is some(first) {
-            <Taken taker={first}/>
-          } else {
-            for at, reason in @objections key at { <p>{reason}</p> }
-          }
-          <p>"To start from nothing, uncheck the box."</p>
-        </div>
-      } else if kept is some(trial) and @plan is some(plan) {
-        used = 2 * trial.pairs.size
+      if not @refused.is_empty() {
+        <Refusals reasons={@refused}/>
+      } else if kept is some(source) and @plan is some(plan) {
+        used = 2 * source.trial.pairs.size
         <p role="status">"They use {used} runs, so {plan.runs - used} runs are left."</p>
       }
       <small class="muted">
@@ -145,7 +126,7 @@ pub view PlanForm(
           "Only the title and the budget can change, so that the results can't sway how they're judged."
         }
       </small>
-      <button class="primary" disabled={@plan is none or @is_refused}>
+      <button class="primary" disabled={@plan is none or not @refused.is_empty()}>
         <Icon name={icons.lock}/>"Lock these in and begin"
       </button>
     </form>
@@ -153,15 +134,17 @@ pub view PlanForm(
   </div>
 }
 
-view Taken(taker: Taker) {
-  <p>
-    "Trial {taker.id} has already taken them, and timings can be kept only once. "
-    if taker.is_deleted {
-      "That trial has since been deleted."
-    } else {
-      <a href="?trial={taker.id}">"Go to trial {taker.id}"</a>
+view Refusals(reasons: [Refusal]) {
+  <div class="caution" role="alert">
+    <p><b>"The timings can't be kept."</b></p>
+    for at, reason in reasons key at {
+      <p>
+        {reason.text}
+        if reason.see_trial is some(id) { " " <a href="?trial={id}">"Go to trial {id}"</a> }
+      </p>
     }
-  </p>
+    <p>"To start from nothing, uncheck the box."</p>
+  </div>
 }
 
 // A question with a number for its answer. The children are its hint.

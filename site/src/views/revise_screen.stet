@@ -4,12 +4,18 @@ import ../rules/keeping
 import ../rules/notebook { Entry }
 import ../rules/plan { Plan }
 import ../state
+import ../text/refusals { Source }
 import ./plan_form { PlanForm }
 
 pub view ReviseScreen(id: Int, entry: Entry) {
   var is_keeping = false
 
   live is_offered = keeping.is_offered(entry.trial)
+  live kept: Source? = if @is_keeping {
+    Source { trial: entry.trial, taker: state.taker(id) }
+  } else {
+    none
+  }
 
   fn revise(plan: Plan) {
     new_id = state.revise(id, plan, @is_keeping) else return
@@ -31,12 +37,7 @@ pub view ReviseScreen(id: Int, entry: Entry) {
       <a href="?trial={id}">"Back to trial {id}"</a>
     </p>
   </hgroup>
-  <PlanForm
-    initial={entry.trial.plan}
-    kept={if @is_keeping { entry.trial } else { none }}
-    taker={if @is_keeping { state.taker(id) } else { none }}
-    on.start={revise(value)}
-  >
+  <PlanForm initial={entry.trial.plan} kept={@kept} on.start={revise(value)}>
     // If the offer ends while the box is checked, it stays, so that she's told why.
     if @is_offered or @is_keeping {
       <label><input type="checkbox" checked={edit @is_keeping}/>"Keep the timings so far"</label>
