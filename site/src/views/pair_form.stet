@@ -1,4 +1,5 @@
 // Asks for the next pair of timings.
+import ../rules/pair { Build }
 import ../rules/plan { Plan }
 import ../rules/trial { Trial }
 import ../rules/typos
@@ -12,6 +13,7 @@ import ./ways_out { WaysOut }
 pub view PairForm(id: Int, trial: Trial) {
   var is_submitted = false
 
+  live has_names = trial.plan.has_named_measures()
   live draft = state.draft_for(id, trial.pairs.size)
   live order = trial.next_order()
   live asked_for = fields(trial.plan, [@order.first, @order.second])
@@ -38,42 +40,30 @@ pub view PairForm(id: Int, trial: Trial) {
     <form on.submit={submit()} on.input={@is_submitted = false}>
       <Request trial={trial}/>
       for place, build in [@order.first, @order.second] key build.name {
-        if trial.plan.has_named_measures() {
-          <fieldset class="run {build.name}">
-            <legend><b class="place">{place + 1}</b>{build.label}</legend>
-            for at, field in @asked_for key at {
-              if field.build != build { continue }
-              <TimingField
-                id={id}
-                plan={trial.plan}
-                draft={@draft}
-                field={field}
-                number={at + 1}
-                is_submitted={@is_submitted}
-              >
-                {trial.plan.measures[field.measure].label()}
-              </TimingField>
-            }
-          </fieldset>
-        } else {
-          <div class="run {build.name}">
+        <Run build={build} place={place + 1} has_names={@has_names}>
+          for at, field in @asked_for key at {
+            if field.build != build { continue }
             <TimingField
               id={id}
               plan={trial.plan}
               draft={@draft}
-              field={@asked_for[place]}
-              number={place + 1}
+              field={field}
+              number={at + 1}
               is_submitted={@is_submitted}
             >
-              <b class="place">{place + 1}</b>{build.label}
+              if @has_names {
+                {trial.plan.measures[field.measure].label()}
+              } else {
+                <RunCaption build={build} place={place + 1}/>
+              }
             </TimingField>
-          </div>
-        }
+          }
+        </Run>
       }
       if @is_submitted and not @suspects.is_empty() {
         <div class="caution" role="alert">
           <p>
-            if trial.plan.has_named_measures() {
+            if @has_names {
               "In {phrases.names(trial.plan, @suspects)}, a timing"
             } else {
               "One of these"
@@ -87,6 +77,22 @@ pub view PairForm(id: Int, trial: Trial) {
     </form>
     <WaysOut id={id} draft={@draft} plan={trial.plan}/>
   </section>
+}
+
+// The children are a run's fields. Several share its caption, and a single one has it as its own.
+view Run(build: Build, place: Int, has_names: Bool, children: view()) {
+  if has_names {
+    <fieldset class="run {build.name}">
+      <legend><RunCaption build={build} place={place}/></legend>
+      children()
+    </fieldset>
+  } else {
+    <div class="run {build.name}">children()</div>
+  }
+}
+
+view RunCaption(build: Build, place: Int) {
+  <b class="place">{place}</b>{build.label}
 }
 
 // `number` is the field's place in the form, from 1. The children are its caption.
