@@ -12,8 +12,8 @@ pub data Source { trial: Trial, taker: Taker? }
 // The form follows the text with a link to the trial that `see_trial` names.
 pub data Refusal { text: Text, see_trial: Int? = none }
 
-// No plan can free timings that are taken, so that's said alone, and even if there's no `plan` since
-// the form has a mistake in it. The other reasons wait for a plan.
+// No plan can free timings that are taken, so that's said alone, and even if there's no `plan`
+// since the form has a mistake in it. The other reasons wait for a plan.
 pub fn reasons(source: Source, plan: Plan?) -> List<Refusal> {
   if source.taker is some(taker) { return [already_taken(taker)] }
   (trial, wanted) = (source.trial, plan else return [])
@@ -28,7 +28,10 @@ pub fn reasons(source: Source, plan: Plan?) -> List<Refusal> {
 
 fn already_taken(taker: Taker) -> Refusal {
   text = "Trial {taker.id} has already taken them, and timings can be kept only once."
-  if taker.is_deleted { return Refusal { text: "{text} That trial has since been deleted." } }
+  if taker.is_deleted {
+    return Refusal { text: "{text} That trial has since been deleted." }
+  }
+
   Refusal { text, see_trial: taker.id }
 }
 
