@@ -1,9 +1,21 @@
 import test_tabs { css, open_tab }
 import ./rules/samples
-import ./testing/shown { range }
+import ./testing/shown { range, terms, verdict }
 import ./testing/steps { begin, begin_with, enter, enter_measures, open_widest }
 
 with test_tabs
+
+test "the example in README.md runs as it's shown there" {
+  tab = open_tab("/")
+  tab.click("Lock these in and begin")
+  expect terms(tab) == ["2%", "40 runs", "95%"]
+  enter(tab, [(1201.0, 1263.0), (1207.0, 1262.0), (1198.0, 1261.0), (1204.0, 1259.0)])
+  expect verdict(tab) == [
+    "The slowdown is real.",
+    "The new build measured 4.89% slower. With 95% confidence, the true change is between +3.54% and +6.25%.",
+    "All of that range is above the 2% threshold.",
+  ]
+}
 
 test "an address with no trial says so" {
   tab = open_tab(each("/?trial=7", "/?trial=x"))
