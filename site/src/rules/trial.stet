@@ -169,7 +169,7 @@ fn Trial.put_back(self, measure: Int) -> List<Seconds> {
   @pairs.filter_map(it => it.timings(measure)?.in_seconds(@judged_unit()))
 }
 
-// How many excluded pairs that interval leaves out, for lack of a timing.
+// How many excluded pairs that leaves out, for lack of a timing.
 pub fn Trial.count_not_put_back(self, measure: Int) -> Int {
   claim result == @pairs.size - pair.all_put_back(@pairs, measure, @plan.unit).size
 
